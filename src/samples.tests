@@ -1,0 +1,31 @@
+// Small schemes for the tests to start from.
+import time
+import ./scheme { Day, Depth, Field, Outlet, Scheme, Stage, Supply }
+
+// Day 0 is the first of June.
+pub fn june(day: Int) -> time.Date {
+  time.Date.read("2027-06-01")?.plus_days(day) else panic("a test's dates are near 2027")
+}
+
+// A field that loses nothing, on which a millimetre is a cubic metre.
+pub fn paddy(name: Str, start: Depth, outlets: List<Outlet> = [], gate: Bool = false) -> Field {
+  Field {
+    name,
+    area: 1000,
+    bund: 150,
+    start,
+    seepage: 0,
+    planted: june(0),
+    has_canal_gate: gate,
+    outlets,
+  }
+}
+
+pub fn weather(day: Int, rain: Depth = 0, evaporation: Depth = 0, supply: Supply = 0) -> Day {
+  Day { date: june(day), rain, evaporation, supply }
+}
+
+// The crop wants 40 to 80 mm throughout.
+pub fn scheme_of(fields: List<Field>, days: List<Day>) -> Scheme {
+  Scheme { fields, stages: [Stage { name: "growing", days: 100, low: 40, high: 80 }], days }
+}

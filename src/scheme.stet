@@ -1,0 +1,64 @@
+// An irrigation scheme: its fields, their connections, the crop's stages and the forecast.
+import time
+
+pub type Millimetres = Decimal(2)
+
+// Cubic metres. A hundredth of a millimetre on a square metre is the last decimal place, so turning
+// a depth into a volume never rounds. Water is always counted as a volume.
+pub type Volume = Decimal(5)
+
+// These ranges are far beyond any real paddy. They keep the arithmetic from overflowing.
+pub type Depth = Millimetres where 0 <= it <= 10_000
+pub type Area = Int where 1 <= it <= 10_000_000  // square metres
+pub type Supply = Volume where 0 <= it <= 1_000_000_000
+
+// A field is identified by its position in `Scheme.fields`.
+pub type Source = canal | field(Size)
+pub type Outlet = ditch | field(Size)
+
+pub data Field {
+  name: Text,
+  area: Area,
+  bund: Depth,
+  start: Depth,
+  seepage: Depth,  // each day
+  planted: time.Date,
+  has_canal_gate: Bool,
+  outlets: List<Outlet>,
+}
+
+pub data Stage { name: Text, days: Size, low: Depth, high: Depth } where low <= high
+
+pub data Day { date: time.Date, rain: Depth, evaporation: Depth, supply: Supply }
+
+// The fields are in downhill order, so an outlet always leads to a later field.
+pub data Scheme { fields: List<Field>, stages: List<Stage>, days: List<Day> }
+
+// The volume that covers this field to the given depth.
+pub fn Field.volume(self, depth: Depth) -> Volume { Volume.units(@area * depth.units) }
+
+pub fn Field.capacity(self) -> Volume { @volume(@bund) }
+
+// Where water that overtops the bund goes. The ditch stands for anywhere outside the scheme.
+pub fn Field.spillway(self) -> Outlet { @outlets.first() else :ditch }
+
+// The position in `stages` of the field's stage, or none before planting and after the last stage.
+pub fn Field.stage_on(self, date: time.Date, stages: [Stage]) -> Size? {
+  var age = time.days_between(@planted, date)
+  if age < 0 { return none }
+  for at, stage in stages {
+    if age < stage.days { return at }
+    age -= stage.days
+  }
+
+  none
+}
+
+// The least and the most water that a field should hold at the end of a day.
+pub data Target { low: Volume, high: Volume }
+
+// A field with no crop may hold anything that fits under its bund.
+pub fn Field.target_on(self, date: time.Date, stages: [Stage]) -> Target {
+  at = @stage_on(date, stages) else return Target { low: 0, high: @capacity() }
+  Target { low: @volume(stages[at].low), high: @volume(stages[at].high) }
+}
