@@ -1,0 +1,103 @@
+import ./samples { june, paddy }
+
+const field_header = "field,area_m2,bund_mm,start_mm,seepage_mm,planted\n"
+const two_fields = "low,1000,150,20,0,2027-06-01\ntop,1000,150,30,0,2027-06-01\n"
+
+fn texts_with(
+  fields: Str = two_fields,
+  connections: Str = "canal,top\ntop,low\ntop,ditch\n",
+  stages: Str = "growing,100,40,80\n",
+  forecast: Str = "2027-06-01,1.5,4.25,300\n",
+) -> Texts {
+  Texts {
+    fields: "{field_header}{fields}",
+    connections: "from,to\n{connections}",
+    stages: "stage,days,min_mm,max_mm\n{stages}",
+    forecast: "date,rain_mm,evaporation_mm,canal_m3\n{forecast}",
+  }
+}
+
+fn complaint(texts: Texts) -> Text {
+  _ = read_scheme(texts) catch e { return "{e.file.file_name}: {e.message}" }
+  "none"
+}
+
+test "reads a scheme, and puts its fields in downhill order" {
+  expect read_scheme(texts_with()) == Scheme {
+    fields: [paddy("top", 30, [:field(1), :ditch], gate: true), paddy("low", 20)],
+    stages: [Stage { name: "growing", days: 100, low: 40, high: 80 }],
+    days: [Day { date: june(0), rain: 1.5, evaporation: 4.25, supply: 300 }],
+  }
+}
+
+test "fields that aren't connected keep their order" {
+  expect read_scheme(texts_with(connections: "")).fields == [paddy("low", 20), paddy("top", 30)]
+}
+
+test "accepts a spreadsheet's marks, spaces and extra columns" {
+  connections = "\u{feff}to, from, note\r\ntop, canal,\r\n\r\nlow, top,old gate\r\nditch, top,\r\n"
+  expect read_scheme(Texts { ..texts_with(), connections }) == read_scheme(texts_with())
+}
+
+test "mistakes in the fields" {
+  expect complaint(texts_with(fields: "")) == "fields.csv: it has no rows"
+  expect complaint(texts_with(fields: "ditch,1,9,0,0,2027-06-01"))
+    == "fields.csv: a field can't be named ditch, on line 2"
+  expect complaint(texts_with(fields: "{two_fields}low,1,9,0,0,2027-06-01"))
+    == "fields.csv: low is listed twice, on line 4"
+  expect complaint(texts_with(fields: "a,1,9,9.01,0,2027-06-01"))
+    == "fields.csv: start_mm is above bund_mm, on line 2"
+}
+
+test "a cell that doesn't fit its column is named" {
+  expect complaint(texts_with(fields: "a,0,9,0,0,2027-06-01"))
+    == "fields.csv: area_m2: must be 1 to 10000000, on line 2"
+  expect complaint(texts_with(fields: "a,1,9,0,0,2027-02-30"))
+    == "fields.csv: planted: must be a date, such as 2026-01-02, on line 2"
+  expect complaint(texts_with(fields: " ,1,9,0,0,2027-06-01"))
+    == "fields.csv: field: can't be blank, on line 2"
+  expect complaint(texts_with(forecast: "2027-06-01,-1,0,0"))
+    == "forecast.csv: rain_mm: must be 0 to 10000, on line 2"
+  expect complaint(texts_with(forecast: "2027-06-01,0.001,0,0"))
+    == "forecast.csv: rain_mm: must be a number with at most 2 decimal places, on line 2"
+  expect complaint(texts_with(forecast: "2027-06-01,0,0"))
+    == "forecast.csv: a row has a different number of cells than the header, on line 2"
+  expect complaint(Texts { ..texts_with(), connections: "from,into\ncanal,top" })
+    == "connections.csv: the first line has no column named to"
+}
+
+test "mistakes in the connections" {
+  expect complaint(texts_with(connections: "ditch,top"))
+    == "connections.csv: water comes from a field or the canal, not ditch, on line 2"
+  expect complaint(texts_with(connections: "top,lower"))
+    == "connections.csv: water goes to a field or the ditch, not lower, on line 2"
+  expect complaint(texts_with(connections: "canal,ditch"))
+    == "connections.csv: the canal has to lead to a field, on line 2"
+  expect complaint(texts_with(connections: "top,low\ntop,low"))
+    == "connections.csv: top to low is listed twice, on line 3"
+  expect complaint(texts_with(connections: "top,low\nlow,top"))
+    == "connections.csv: water can't run in a circle: top -> low -> top"
+  expect complaint(texts_with(connections: "top,top"))
+    == "connections.csv: water can't run in a circle: top -> top"
+}
+
+test "a file of connections that has lost its header isn't taken for an empty one" {
+  expect complaint(Texts { ..texts_with(), connections: "top,low\n" })
+    == "connections.csv: the first line has no column named from"
+}
+
+test "mistakes in the stages and the forecast" {
+  expect complaint(texts_with(stages: "a,1,50,40"))
+    == "stages.csv: min_mm is above max_mm, on line 2"
+  expect complaint(texts_with(forecast: "2027-06-01,0,0,0\n2027-06-03,0,0,0"))
+    == "forecast.csv: 2027-06-03 isn't the day after 2027-06-01, on line 3"
+  expect complaint(texts_with(forecast: "2027-06-01,0,0,0\n2027-06-01,0,0,0"))
+    == "forecast.csv: 2027-06-01 isn't the day after 2027-06-01, on line 3"
+}
+
+test "a scheme whose water couldn't be added up is refused" {
+  fields = List.filled_by(1000, at => "f{at},10000000,9,0,0,2027-06-01\n").join("")
+  forecast = List.filled_by(400, day => "{june(day)},0,0,0\n").join("")
+  expect complaint(texts_with(fields: fields, connections: "", forecast: forecast))
+    == "forecast.csv: too many days to count the water of so much land"
+}
