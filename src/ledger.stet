@@ -24,6 +24,24 @@ pub data DayPlan { turns: List<Turn>, accounts: List<Account> }
 
 pub type Refusal = no_water_moved | not_connected | over_supply | overdrawn | over_bund
 
+pub fn from_canal(turns: [Turn]) -> Volume {
+  turns.sum(turn => if turn.from is :canal { turn.volume } else { 0 })
+}
+
+pub fn to_ditch(turns: [Turn]) -> Volume {
+  turns.sum(turn => if turn.to is :ditch { turn.volume } else { 0 })
+}
+
+// What overtopped a bund and left the scheme.
+pub fn spilled_away(fields: [Field], accounts: [Account]) -> Volume {
+  var total: Volume = 0
+  for at, field in fields {
+    if field.spillway() is :ditch { total += accounts[at].spilled_out }
+  }
+
+  total
+}
+
 // The most that the field could hold at any moment, in whichever order the gates are opened.
 fn Account.peak(self) -> Volume { @start + @rain + @spilled_in + @received }
 

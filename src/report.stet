@@ -1,0 +1,134 @@
+// Lays out a plan for a person to read. Volumes are printed exactly, and depths are rounded.
+import unicode
+import ./ledger { Account, DayPlan, Turn }
+import ./scheme { Day, Field, Outlet, Scheme, Source, Volume }
+
+fn cubic_metres(volume: Volume) -> Text { volume.text().without_trailing_zeros() }
+
+// Puts spaces in place of the trailing zeros, so that a column's decimal points line up.
+fn volume_cell(volume: Volume, places: Int) -> Text {
+  (whole, fraction) = split_at_point(volume)
+  whole + fraction.pad_end(places)
+}
+
+// The second part begins with the point, and is empty for a whole number.
+fn split_at_point(volume: Volume) -> (Text, Text) {
+  text = cubic_metres(volume)
+  point = text.find_or_end('.')
+  (text[..point], text[point..])
+}
+
+fn fraction_width(volumes: [Volume]) -> Int {
+  volumes.map(volume => split_at_point(volume).1.size).max() else 0
+}
+
+// How deep this volume would lie on the field, to the nearest tenth of a millimetre.
+fn depth(volume: Volume, field: Field) -> Text {
+  tenths = (volume.units + field.area * 5) / (field.area * 10)
+  "{tenths / 10}.{tenths % 10}"
+}
+
+fn depth_or_dash(volume: Volume, field: Field) -> Text {
+  if volume == 0 { "-" } else { depth(volume, field) }
+}
+
+fn indented_table(rows: [List<Text>], alignments: [unicode.Align]) -> Text {
+  unicode.format_table(rows, alignments).lines().map(line => "  {line.trim_end()}\n").join("")
+}
+
+// Spills are listed with the turns, and come first, since they happen before any gate is opened.
+fn movement_table(fields: [Field], day: DayPlan) -> Text {
+  var movements = List<(Text, Turn)>()
+  for at, account in day.accounts {
+    if account.spilled_out == 0 { continue }
+    spill = Turn { from: :field(at), to: fields[at].spillway(), volume: account.spilled_out }
+    movements.push(("spill", spill))
+  }
+
+  for at, turn in day.turns { movements.push(("{at + 1}", turn)) }
+  if movements.is_empty() { return "  No turns.\n" }
+
+  places = fraction_width(movements.map(((_, turn)) => turn.volume))
+  var rows: List<List<Text>> = [["Turn", "From", "To", "m3", "mm out", "mm in"]]
+  for (label, turn) in movements {
+    (from, out): (Text, Text) = match turn.from {
+      :canal => ("canal", "-")
+      :field(at) => (fields[at].name, depth(turn.volume, fields[at]))
+    }
+
+    (to, into): (Text, Text) = match turn.to {
+      :ditch => ("ditch", "-")
+      :field(at) => (fields[at].name, depth(turn.volume, fields[at]))
+    }
+
+    rows.push([label, from, to, volume_cell(turn.volume, places), out, into])
+  }
+
+  indented_table(rows, [:left, :left, :left, :right, :right, :right])
+}
+
+fn stage_cells(scheme: Scheme, field: Field, day: Day) -> List<Text> {
+  at = field.stage_on(day.date, scheme.stages) else return ["no crop", "any"]
+  stage = scheme.stages[at]
+  low = stage.low.text().without_trailing_zeros()
+  high = stage.high.text().without_trailing_zeros()
+  [stage.name, "{low}-{high}"]
+}
+
+fn depth_table(scheme: Scheme, day: Day, accounts: [Account]) -> Text {
+  var rows: List<List<Text>> = [
+    ["Field", "Stage", "Wanted", "Start", "Rain", "In", "Out", "Lost", "End"],
+  ]
+
+  for at, account in accounts {
+    field = scheme.fields[at]
+    depths: List<Text> = [
+      depth(account.start, field),
+      depth_or_dash(account.rain, field),
+      depth_or_dash(account.spilled_in + account.received, field),
+      depth_or_dash(account.spilled_out + account.released, field),
+      depth_or_dash(account.evaporated + account.seeped, field),
+      depth(account.water, field),
+    ]
+
+    rows.push([field.name] + stage_cells(scheme, field, day) + depths)
+  }
+
+  indented_table(rows, [:left, :left, :right, :right, :right, :right, :right, :right, :right])
+}
+
+fn day_section(scheme: Scheme, day: Day, plan: DayPlan) -> Text {
+  used = cubic_metres(ledger.from_canal(plan.turns))
+  heading = "{day.date}: {used} of the canal's {cubic_metres(day.supply)} m3 used"
+  "{heading}\n{movement_table(scheme.fields, plan)}\n{depth_table(scheme, day, plan.accounts)}"
+}
+
+// Each line is added up on its own. None is worked out from the others.
+fn balance_section(fields: [Field], plan: [DayPlan]) -> Text {
+  lines: List<(Text, Volume)> = [
+    ("  In the fields at the start", plan[0].accounts.sum(account => account.start)),
+    ("+ Rain", plan.sum(day => day.accounts.sum(account => account.rain))),
+    ("+ From the canal", plan.sum(day => ledger.from_canal(day.turns))),
+    ("- Evaporated", plan.sum(day => day.accounts.sum(account => account.evaporated))),
+    ("- Seeped away", plan.sum(day => day.accounts.sum(account => account.seeped))),
+    ("- Drained to the ditch", plan.sum(day => ledger.to_ditch(day.turns))),
+    ("- Spilled to the ditch", plan.sum(day => ledger.spilled_away(fields, day.accounts))),
+    ("= In the fields at the end", plan[plan.size - 1].accounts.sum(account => account.water)),
+  ]
+
+  places = fraction_width(lines.map(line => line.1))
+  var rows = List<List<Text>>()
+  for (label, volume) in lines { rows.push([label, volume_cell(volume, places)]) }
+  "Water balance, in m3\n{indented_table(rows, [:left, :right])}"
+}
+
+pub fn write(scheme: Scheme, plan: [DayPlan]) -> Text {
+  require plan.size == scheme.days.size > 0
+
+  fields = scheme.fields.size.with_noun("field", "fields")
+  dates = "{scheme.days[0].date} to {scheme.days[plan.size - 1].date}"
+  var sections: List<Text> = ["Plan for {fields}, {dates}. Depths are in mm.\n"]
+  for today, day in scheme.days { sections.push(day_section(scheme, day, plan[today])) }
+  sections.push(balance_section(scheme.fields, plan))
+  sections.join("\n")
+}
