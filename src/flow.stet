@@ -1,0 +1,187 @@
+// A network in which water is already flowing, and can be rerouted. It knows nothing of paddies.
+//
+// Rerouting follows chains of changes, each of which sends more along an arc or takes back some of
+// what the arc carries. If any chain could do what's asked, one is found (Dinic's algorithm).
+import ./scheme { Volume }
+
+// More than any scheme's water.
+pub const unlimited: Volume = 45_000_000_000_000
+
+pub type NodeId = Size
+pub type ArcId = Size
+
+// Rerouting never takes `flow` below `low` or above `high`. If it starts outside them, it can only
+// get closer.
+pub data Arc {
+  from: NodeId,
+  to: NodeId,
+  flow: Volume = 0,
+  low: Volume = 0,
+  high: Volume = unlimited,
+}
+
+// A node, and the amount that it may be filled or emptied to.
+pub data Goal { node: NodeId, level: Volume }
+
+pub table Direction | sign: Int {
+  fill              | 1
+  empty             | -1
+}
+
+type Node {
+  held: Volume,
+  arcs: List<ArcId> = [],
+
+  // The rest is only used during a call of `reroute`.
+  partner_level: Volume? = none,
+  distance: Int? = none,
+  next_arc: Size = 0,  // the arcs before this one are known to lead nowhere
+}
+
+pub type Network { nodes: List<Node> = [], arcs: List<Arc> = [] }
+
+pub fn Network.new() -> Network { Network {} }
+
+pub fn Network.add_node(edit self, held: Volume = 0) -> NodeId {
+  @nodes.push(Node { held })
+  @nodes.size - 1
+}
+
+// The arc's flow has already happened, so adding it doesn't change what its nodes hold.
+pub fn Network.add_arc(edit self, arc: Arc) -> ArcId {
+  id = @arcs.size
+  @nodes[arc.from].arcs.push(id)
+  @nodes[arc.to].arcs.push(id)
+  @arcs.push(arc)
+  id
+}
+
+pub fn Network.held(self, node: NodeId) -> Volume { @nodes[node].held }
+pub fn Network.flow(self, arc: ArcId) -> Volume { @arcs[arc].flow }
+
+// How much has to move before the goal is reached. It's negative if the node is past it.
+pub fn Network.gap(self, goal: Goal, direction: Direction) -> Volume {
+  (goal.level - @held(goal.node)) * direction.sign
+}
+
+fn Arc.other_end(self, node: NodeId) -> NodeId {
+  if node == @from { @to } else { @from }
+}
+
+// Whether it takes more flow, rather than less, to fill or empty this end of the arc.
+fn Arc.helps_by_rising(self, node: NodeId, direction: Direction) -> Bool {
+  (node == @to) == (direction == :fill)
+}
+
+// How much this arc can still do to fill or empty the node at one end of it.
+fn Arc.slack(self, node: NodeId, direction: Direction) -> Volume {
+  if @helps_by_rising(node, direction) { @high - @flow } else { @flow - @low }
+}
+
+// How much a node can give to one that's being filled, or take from one that's being emptied.
+fn Node.offer(self, direction: Direction) -> Volume {
+  level = @partner_level else return 0
+  (@held - level) * direction.sign
+}
+
+// Fills or empties the nodes of `goals` as far toward their levels as it can. The water comes from
+// or goes to the `partners`, which don't go past their own levels. No other node's amount changes.
+pub fn Network.reroute(edit self, direction: Direction, goals: [Goal], partners: [Goal]) {
+  for partner in partners { @nodes[partner.node].partner_level = partner.level }
+
+  var found = true
+  while found and partners.any(partner => @gap(partner, direction) < 0) {
+    unmet = goals.filter(goal => @gap(goal, direction) > 0)
+    var reached = unmet.map(goal => goal.node)
+    found = @measure_distances(direction, edit reached)
+    if found {
+      for goal in unmet { @serve(direction, goal) }
+    }
+
+    for node in reached {
+      @nodes[node].distance = none
+      @nodes[node].next_arc = 0
+    }
+  }
+
+  for partner in partners { @nodes[partner.node].partner_level = none }
+}
+
+// Searches outward from the nodes in `reached`, adding those that it meets, as far as the nearest
+// partners that have something to offer. Returns whether there are any.
+fn Network.measure_distances(edit self, direction: Direction, edit reached: List<NodeId>) -> Bool {
+  for node in reached { @nodes[node].distance = 0 }
+
+  var done = 0, distance = 0, found = false
+  while done < reached.size and not found {
+    distance += 1
+    ring_end = reached.size
+    for at in done..ring_end {
+      node = reached[at]
+      for slot in 0..@nodes[node].arcs.size {
+        arc = @arcs[@nodes[node].arcs[slot]]
+        next = arc.other_end(node)
+        if arc.slack(node, direction) <= 0 or @nodes[next].distance is not none { continue }
+        @nodes[next].distance = distance
+        reached.push(next)
+        if @nodes[next].offer(direction) > 0 { found = true }
+      }
+    }
+
+    done = ring_end
+  }
+
+  found
+}
+
+// One link in a chain of changes: an arc, and the end of it that's nearer to the goal.
+data Step { node: NodeId, arc: ArcId }
+
+// Uses up the shortest chains between the goal and the partners, until it's met or none is left.
+fn Network.serve(edit self, direction: Direction, goal: Goal) {
+  var chain = List<Step>(), node = goal.node
+  while @gap(goal, direction) > 0 {
+    if @nodes[node].offer(direction) > 0 {
+      @apply(direction, goal, chain, node)
+      chain.clear()
+      node = goal.node
+    } else if @next_arc_from(node, direction) is some(arc) {
+      chain.push(Step { node, arc })
+      node = @arcs[arc].other_end(node)
+    } else {
+      node = (chain.pop() else return).node
+      @nodes[node].next_arc += 1
+    }
+  }
+}
+
+// An arc that has slack, and leads one step further from the goals.
+fn Network.next_arc_from(edit self, node: NodeId, direction: Direction) -> ArcId? {
+  further = @nodes[node].distance.map(distance => distance + 1)
+  while @nodes[node].arcs.get(@nodes[node].next_arc) is some(id) {
+    arc = @arcs[id]
+    if arc.slack(node, direction) > 0 and @nodes[arc.other_end(node)].distance == further {
+      return id
+    }
+
+    @nodes[node].next_arc += 1
+  }
+
+  none
+}
+
+// Moves as much as the goal, the partner and every step between them allow.
+fn Network.apply(edit self, direction: Direction, goal: Goal, chain: [Step], partner: NodeId) {
+  var amount = min(@gap(goal, direction), @nodes[partner].offer(direction))
+  for step in chain {
+    amount = min(amount, @arcs[step.arc].slack(step.node, direction))
+  }
+
+  for step in chain {
+    edit arc = @arcs[step.arc]
+    arc.flow += if arc.helps_by_rising(step.node, direction) { amount } else { -amount }
+  }
+
+  @nodes[goal.node].held += amount * direction.sign
+  @nodes[partner].held -= amount * direction.sign
+}

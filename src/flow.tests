@@ -1,0 +1,81 @@
+fn network_of(held: [Volume], arcs: [Arc]) -> Network {
+  var network = Network.new()
+  for amount in held { _ = network.add_node(amount) }
+  for arc in arcs { _ = network.add_arc(arc) }
+  network
+}
+
+fn Network.amounts(self) -> List<Volume> { @nodes.map(node => node.held) }
+
+test "a chain moves no more than its narrowest arc allows" {
+  var network = network_of([10, 0, 0], [Arc { from: 0, to: 1, high: 4 }, Arc { from: 1, to: 2 }])
+  network.reroute(:fill, [Goal { node: 2, level: 9 }], [Goal { node: 0, level: 0 }])
+  expect network.amounts() == [6, 0, 4]
+}
+
+test "flow is taken back, but not below the arc's least" {
+  var network = network_of([0, 10], [Arc { from: 0, to: 1, flow: 10, low: 7 }])
+  network.reroute(:empty, [Goal { node: 1, level: 0 }], [Goal { node: 0, level: unlimited }])
+  expect (network.amounts(), network.flow(0)) == ([3, 7], 7)
+}
+
+const node_count = 6
+type Place = Int where 0 <= it < node_count
+type Amount = Int where 0 <= it <= 6
+data DrawnArc { from: Place, to: Place, flow: Amount, low: Amount, high: Amount }
+
+// Nodes 0 and 1 give and nodes 2 and 3 take. The most that can move between them is the least that
+// can cross from one side to the other of any split of the nodes.
+fn narrowest_cut(arcs: [Arc], amounts: [Volume]) -> Volume {
+  var narrowest = unlimited
+  for split in 0..(1 << node_count) {
+    gives = List.filled_by(node_count, node => ((split >> node) & 1) == 1)
+    var width: Volume = 0
+    for node, amount in amounts {
+      if gives[node] != (node < 2) { width += amount }
+    }
+
+    for arc in arcs {
+      if gives[arc.from] and not gives[arc.to] { width += max(arc.high - arc.flow, 0) }
+      if gives[arc.to] and not gives[arc.from] { width += max(arc.flow - arc.low, 0) }
+    }
+
+    narrowest = min(narrowest, width)
+  }
+
+  narrowest
+}
+
+test "moves all that can be moved, within the bounds, and loses none" (
+  drawn: List<DrawnArc>,
+  drawn_amounts: [Amount; 4],
+  direction: Direction,
+) {
+  amounts = drawn_amounts.map(amount => Volume(amount))
+  arcs = drawn.map(arc => {
+    low = Volume(min(arc.low, arc.high))
+    Arc { from: arc.from, to: arc.to, flow: Volume(arc.flow), low, high: Volume(arc.high) }
+  })
+
+  before = network_of([amounts[0], amounts[1], 0, 0, 0, 0], arcs)
+  givers = [Goal { node: 0, level: 0 }, Goal { node: 1, level: 0 }]
+  takers = [Goal { node: 2, level: amounts[2] }, Goal { node: 3, level: amounts[3] }]
+  var after = copy before
+  match direction {
+    :fill => after.reroute(:fill, takers, givers)
+    :empty => after.reroute(:empty, givers, takers)
+  }
+
+  expect after.held(2) + after.held(3) == narrowest_cut(arcs, amounts)
+  for node, amount in amounts { expect 0 <= after.held(node) <= amount }
+  expect (after.held(4), after.held(5)) == (0, 0)
+
+  var expected = before.amounts()
+  for id, arc in arcs {
+    expect min(arc.low, arc.flow) <= after.flow(id) <= max(arc.high, arc.flow)
+    expected[arc.from] -= after.flow(id) - arc.flow
+    expected[arc.to] += after.flow(id) - arc.flow
+  }
+
+  expect after.amounts() == expected
+}
