@@ -6,6 +6,7 @@ import io
 import system
 import ./input
 import ./ledger
+import ./planner
 import ./report
 
 // Plans irrigation turns for connected rice paddies.
@@ -37,8 +38,7 @@ fn main() -> u8 {
     return io.report(1, "paddy: {system.unquoted_line("{e.file.file_name}: {e.message}")}")
   }
 
-  schedule = List.filled(scheme.days.size, List<ledger.Turn>())
-  plan = ledger.carry_out(scheme, schedule) catch refusal {
+  plan = ledger.carry_out(scheme, planner.schedule(scheme)) catch refusal {
     panic("the ledger refused a planned turn: {refusal}")
   }
 

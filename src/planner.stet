@@ -1,0 +1,132 @@
+// Chooses the turns. The ledger checks them afterward, so a slip here can't overtop a bund.
+//
+// Each day becomes a layer of a flow network, with two nodes for each field. All that comes in
+// arrives at its inlet, and passes to its pool along an arc that carries no more than the bund
+// holds. The field's outlets lead from the pool, and what stays there faces the day's losses.
+import ./flow { Arc, ArcId, Direction, Goal, Network, NodeId, unlimited }
+import ./ledger { Turn }
+import ./scheme { Day, Field, Outlet, Scheme, Source, Volume }
+
+// The flow along a gate's arc is the volume of its turn.
+data Gate { from: Source, to: Outlet, arc: ArcId }
+
+// One field on one day. Its pool has to hold from `least` to `most` for it to end the day in range.
+data Plot { pool: NodeId, least: Volume, most: Volume, loss: Volume, millimetre: Volume }
+
+// The level at which the plot is this many millimetres too shallow, or when emptying, too deep.
+fn Plot.goal(self, direction: Direction, millimetres_off: Int = 0) -> Goal {
+  level = match direction {
+    :fill => @least - @millimetre * millimetres_off
+    :empty => @most + @millimetre * millimetres_off
+  }
+
+  Goal { node: @pool, level }
+}
+
+fn plot_of(pool: NodeId, field: Field, day: Day, scheme: Scheme) -> Plot {
+  target = field.target_on(day.date, scheme.stages)
+  loss = field.volume(day.evaporation) + field.volume(field.seepage)
+
+  // A field that may be dry isn't watered just to cover its losses.
+  least: Volume = if target.low == 0 { 0 } else { target.low + loss }
+  Plot { pool, least, most: target.high + loss, loss, millimetre: field.volume(1) }
+}
+
+type Planner { network: Network, canal: NodeId, ditch: NodeId, gates_by_day: List<List<Gate>> = [] }
+
+fn Planner.new() -> Planner {
+  var network = Network.new()
+  canal = network.add_node()
+  ditch = network.add_node()
+  Planner { network, canal, ditch }
+}
+
+// Adds a layer for the day, with every gate shut.
+fn Planner.open_day(edit self, scheme: Scheme, day: Day, starts: [Volume]) -> List<Plot> {
+  inlets = starts.map(_ => @network.add_node())
+  var plots = List<Plot>()
+  for at, account in ledger.after_rain(scheme.fields, day, starts) {
+    field = scheme.fields[at]
+    pool = @network.add_node(account.water)
+    through = Arc { from: inlets[at], to: pool, flow: account.water, high: field.capacity() }
+    _ = @network.add_arc(through)
+    plots.push(plot_of(pool, field, day, scheme))
+  }
+
+  @add_gates(scheme.fields, day, inlets, plots)
+  plots
+}
+
+// The gates are listed from the canal down, so that water reaches a field before it's passed on.
+fn Planner.add_gates(edit self, fields: [Field], day: Day, inlets: [NodeId], plots: [Plot]) {
+  supply = @network.add_node()
+  _ = @network.add_arc(Arc { from: @canal, to: supply, high: day.supply })
+
+  var gates = List<Gate>()
+  for at, field in fields {
+    if not field.has_canal_gate { continue }
+    arc = @network.add_arc(Arc { from: supply, to: inlets[at] })
+    gates.push(Gate { from: :canal, to: :field(at), arc })
+  }
+
+  for at, field in fields {
+    for outlet in field.outlets {
+      to = match outlet {
+        :ditch => @ditch
+        :field(below) => inlets[below]
+      }
+
+      arc = @network.add_arc(Arc { from: plots[at].pool, to })
+      gates.push(Gate { from: :field(at), to: outlet, arc })
+    }
+  }
+
+  @gates_by_day.push(gates)
+}
+
+fn Planner.millimetres_off(self, plot: Plot, direction: Direction) -> Int {
+  @network.gap(plot.goal(direction), direction).units.ceil_div(plot.millimetre.units)
+}
+
+// Brings the plots toward their ranges a millimetre at a time, always helping those that are
+// furthest off. So when there isn't enough water or room for all, they end up equally far off.
+fn Planner.share(edit self, direction: Direction, plots: [Plot], partners: [Goal]) {
+  var waiting = plots.filter(plot => @millimetres_off(plot, direction) > 0)
+  while waiting.map(plot => @millimetres_off(plot, direction)).max() is some(worst) {
+    @network.reroute(direction, waiting.map(plot => plot.goal(direction, worst - 1)), partners)
+
+    // If a plot is still that far off, nothing more can reach it.
+    waiting.retain(plot => 0 < @millimetres_off(plot, direction) < worst)
+  }
+}
+
+// Each source is only used for what the ones before it can't supply, and likewise each outlet.
+fn Planner.meet_targets(edit self, plots: [Plot]) {
+  at_least = plots.map(plot => plot.goal(:fill))
+  at_most = plots.map(plot => plot.goal(:empty))
+
+  @share(:fill, plots, at_most)
+  @share(:fill, plots, [Goal { node: @canal, level: -unlimited }])
+  @share(:fill, plots, at_least)
+
+  @share(:empty, plots, [Goal { node: @ditch, level: unlimited }])
+  @share(:empty, plots, at_most)
+}
+
+fn Planner.turns(self, gates: [Gate]) -> List<Turn> {
+  gates
+    .map(gate => Turn { from: gate.from, to: gate.to, volume: @network.flow(gate.arc) })
+    .filter(turn => turn.volume > 0)
+}
+
+// Returns the turns for each day of the forecast.
+pub fn schedule(scheme: Scheme) -> List<List<Turn>> {
+  var planner = Planner.new(), starts = scheme.fields.map(field => field.volume(field.start))
+  for day in scheme.days {
+    plots = planner.open_day(scheme, day, starts)
+    planner.meet_targets(plots)
+    starts = plots.map(plot => max(planner.network.held(plot.pool) - plot.loss, 0))
+  }
+
+  planner.gates_by_day.map(gates => planner.turns(gates))
+}

@@ -1,0 +1,59 @@
+import ./samples { june, paddy, scheme_of, weather }
+
+// The volume in each field at the end of each day. It's also the depth, for an ordinary `paddy`.
+fn outcome(scheme: Scheme) -> List<List<Volume>> {
+  ledger.carry_out(scheme, schedule(scheme)).map(day => day.accounts.map(account => account.water))
+}
+
+test "a field in its range is left alone" {
+  scheme = scheme_of([paddy("a", 50, [:ditch], gate: true)], [weather(0, supply: 100)])
+  expect schedule(scheme) == [[]]
+}
+
+test "canal water is passed down to a field that has no gate" {
+  fields = [paddy("top", 40, [:field(1)], gate: true), paddy("low", 30)]
+  expect schedule(scheme_of(fields, [weather(0, supply: 10)])) == [
+    [
+      Turn { from: :canal, to: :field(0), volume: 10 },
+      Turn { from: :field(0), to: :field(1), volume: 10 },
+    ],
+  ]
+}
+
+test "a field stays too deep rather than overtop the one below" {
+  low = Field { ..paddy("low", 120, [:ditch]), area: 100 }
+  scheme = scheme_of([paddy("top", 120, [:field(1)]), low], [weather(0, rain: 10), weather(1)])
+  expect outcome(scheme) == [[128, 8], [121, 8]]
+}
+
+test "two fields share the room in the one below" {
+  fields = [paddy("a", 120, [:field(2)]), paddy("b", 110, [:field(2)]), paddy("c", 130, [:ditch])]
+  expect outcome(scheme_of(fields, [weather(0)])) == [[105, 105, 80]]
+}
+
+test "a second outlet is used when the first is full" {
+  fields = [paddy("a", 120, [:field(1), :field(2)]), paddy("b", 75), paddy("c", 45)]
+  expect outcome(scheme_of(fields, [weather(0)])) == [[80, 80, 80]]
+}
+
+test "scarce water leaves the fields equally far below their ranges" {
+  large = Field { ..paddy("large", 20, gate: true), area: 3000 }
+  fields = [paddy("a", 10, gate: true), large, paddy("c", 38, gate: true)]
+  expect outcome(scheme_of(fields, [weather(0, supply: 50)])) == [[30, 90, 38]]
+}
+
+test "surplus from above is used before the canal" {
+  fields = [paddy("top", 110, [:ditch, :field(1)]), paddy("low", 10, gate: true)]
+  expect schedule(scheme_of(fields, [weather(0, supply: 100)]))
+    == [[Turn { from: :field(0), to: :field(1), volume: 30 }]]
+}
+
+test "a field gives what it can spare, but isn't taken below its range" {
+  fields = [paddy("top", 60, [:field(1)]), paddy("low", 0)]
+  expect outcome(scheme_of(fields, [weather(0, evaporation: 5)])) == [[40, 10]]
+}
+
+test "a field with no crop gets no canal water" {
+  fields = [Field { ..paddy("a", 0, gate: true), planted: june(9) }]
+  expect schedule(scheme_of(fields, [weather(0, evaporation: 5, supply: 100)])) == [[]]
+}
