@@ -56,6 +56,13 @@ pub fn Network.add_arc(edit self, arc: Arc) -> ArcId {
   id
 }
 
+// The arc's flow won't change again.
+pub fn Network.freeze(edit self, id: ArcId) {
+  edit arc = @arcs[id]
+  arc.low = arc.flow
+  arc.high = arc.flow
+}
+
 pub fn Network.held(self, node: NodeId) -> Volume { @nodes[node].held }
 pub fn Network.flow(self, arc: ArcId) -> Volume { @arcs[arc].flow }
 

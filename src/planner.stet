@@ -3,8 +3,12 @@
 // Each day becomes a layer of a flow network, with two nodes for each field. All that comes in
 // arrives at its inlet, and passes to its pool along an arc that carries no more than the bund
 // holds. The field's outlets lead from the pool, and what stays there faces the day's losses.
+//
+// What's left is carried overnight, along an arc to the next day's inlet that keeps it in the
+// field's range. So a day's needs can be met by changing earlier turns, as by filling a field
+// before the canal closes, but never at the cost of an earlier day's target.
 import ./flow { Arc, ArcId, Direction, Goal, Network, NodeId, unlimited }
-import ./ledger { Turn }
+import ./ledger { Account, Turn }
 import ./scheme { Day, Field, Outlet, Scheme, Source, Volume }
 
 // The flow along a gate's arc is the volume of its turn.
@@ -12,6 +16,9 @@ data Gate { from: Source, to: Outlet, arc: ArcId }
 
 // One field on one day. Its pool has to hold from `least` to `most` for it to end the day in range.
 data Plot { pool: NodeId, least: Volume, most: Volume, loss: Volume, millimetre: Volume }
+
+// One field between two days. The inlet holds its water, which came along the overnight arc.
+data Morning { inlet: NodeId, overnight: ArcId? }
 
 // The level at which the plot is this many millimetres too shallow, or when emptying, too deep.
 fn Plot.goal(self, direction: Direction, millimetres_off: Int = 0) -> Goal {
@@ -41,11 +48,34 @@ fn Planner.new() -> Planner {
   Planner { network, canal, ditch }
 }
 
+// Takes the day's losses from the plot, and carries the rest to a new inlet.
+fn Planner.pass_night(edit self, plot: Plot) -> Morning {
+  left = @network.held(plot.pool) - plot.loss
+
+  // More water in a field that ran dry would be lost rather than stored, so it gets no arc.
+  if left < 0 {
+    return Morning { inlet: @network.add_node(), overnight: none }
+  }
+
+  inlet = @network.add_node(left)
+  low = max(plot.least - plot.loss, 0)
+  arc = Arc { from: plot.pool, to: inlet, flow: left, low, high: plot.most - plot.loss }
+  Morning { inlet, overnight: @network.add_arc(arc) }
+}
+
+fn Planner.after_rain(self, fields: [Field], day: Day, mornings: [Morning]) -> List<Account> {
+  ledger.after_rain(fields, day, mornings.map(morning => @network.held(morning.inlet)))
+}
+
 // Adds a layer for the day, with every gate shut.
-fn Planner.open_day(edit self, scheme: Scheme, day: Day, starts: [Volume]) -> List<Plot> {
-  inlets = starts.map(_ => @network.add_node())
+fn Planner.open_day(edit self, scheme: Scheme, day: Day, mornings: [Morning]) -> List<Plot> {
+  inlets = mornings.map(morning => morning.inlet)
   var plots = List<Plot>()
-  for at, account in ledger.after_rain(scheme.fields, day, starts) {
+  for at, account in @after_rain(scheme.fields, day, mornings) {
+    // A change to what a spilling field began with would change the spill, which is no turn of
+    // ours.
+    if account.spilled_out > 0 and mornings[at].overnight is some(arc) { @network.freeze(arc) }
+
     field = scheme.fields[at]
     pool = @network.add_node(account.water)
     through = Arc { from: inlets[at], to: pool, flow: account.water, high: field.capacity() }
@@ -101,14 +131,18 @@ fn Planner.share(edit self, direction: Direction, plots: [Plot], partners: [Goal
 }
 
 // Each source is only used for what the ones before it can't supply, and likewise each outlet.
+// To draw on the ditch is to cancel earlier draining, and to empty into the canal is to cancel
+// earlier watering. Both save water, so they come early.
 fn Planner.meet_targets(edit self, plots: [Plot]) {
   at_least = plots.map(plot => plot.goal(:fill))
   at_most = plots.map(plot => plot.goal(:empty))
 
   @share(:fill, plots, at_most)
+  @share(:fill, plots, [Goal { node: @ditch, level: 0 }])
   @share(:fill, plots, [Goal { node: @canal, level: -unlimited }])
   @share(:fill, plots, at_least)
 
+  @share(:empty, plots, [Goal { node: @canal, level: 0 }])
   @share(:empty, plots, [Goal { node: @ditch, level: unlimited }])
   @share(:empty, plots, at_most)
 }
@@ -121,11 +155,15 @@ fn Planner.turns(self, gates: [Gate]) -> List<Turn> {
 
 // Returns the turns for each day of the forecast.
 pub fn schedule(scheme: Scheme) -> List<List<Turn>> {
-  var planner = Planner.new(), starts = scheme.fields.map(field => field.volume(field.start))
+  var planner = Planner.new()
+  var mornings = scheme.fields.map(field => {
+    Morning { inlet: planner.network.add_node(field.volume(field.start)), overnight: none }
+  })
+
   for day in scheme.days {
-    plots = planner.open_day(scheme, day, starts)
+    plots = planner.open_day(scheme, day, mornings)
     planner.meet_targets(plots)
-    starts = plots.map(plot => max(planner.network.held(plot.pool) - plot.loss, 0))
+    mornings = plots.map(plot => planner.pass_night(plot))
   }
 
   planner.gates_by_day.map(gates => planner.turns(gates))

@@ -23,7 +23,9 @@ test "canal water is passed down to a field that has no gate" {
 test "a field stays too deep rather than overtop the one below" {
   low = Field { ..paddy("low", 120, [:ditch]), area: 100 }
   scheme = scheme_of([paddy("top", 120, [:field(1)]), low], [weather(0, rain: 10), weather(1)])
-  expect outcome(scheme) == [[128, 8], [121, 8]]
+
+  // The low field is drained to the bottom of its range, to make the most room for the second day.
+  expect outcome(scheme) == [[128, 4], [117, 8]]
 }
 
 test "two fields share the room in the one below" {
@@ -56,4 +58,20 @@ test "a field gives what it can spare, but isn't taken below its range" {
 test "a field with no crop gets no canal water" {
   fields = [Field { ..paddy("a", 0, gate: true), planted: june(9) }]
   expect schedule(scheme_of(fields, [weather(0, evaporation: 5, supply: 100)])) == [[]]
+}
+
+test "a field is filled ahead of the days when the canal is closed" {
+  days = [0, 1, 2].map(day => weather(day, evaporation: 10, supply: if day == 0 { 99 } else { 0 }))
+  expect outcome(scheme_of([paddy("a", 50, gate: true)], days)) == [[60], [50], [40]]
+}
+
+test "filling ahead stops at the top of the range" {
+  days = [weather(0, supply: 99), weather(1, evaporation: 50)]
+  expect outcome(scheme_of([paddy("a", 50, gate: true)], days)) == [[80], [30]]
+}
+
+test "a field is lowered early when its way out is too narrow for one day" {
+  low = Field { ..paddy("low", 0, [:ditch]), bund: 60, planted: june(9) }
+  scheme = scheme_of([paddy("top", 80, [:field(1)]), low], [weather(0), weather(1, rain: 40)])
+  expect outcome(scheme).map(day => day[0]) == [60, 80]
 }
