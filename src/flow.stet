@@ -18,6 +18,7 @@ pub data Arc {
   flow: Volume = 0,
   low: Volume = 0,
   high: Volume = unlimited,
+  is_elastic: Bool = false,  // whether a search may stretch it past `high`
 }
 
 // A node, and the amount that it may be filled or emptied to.
@@ -27,6 +28,8 @@ pub table Direction | sign: Int {
   fill              | 1
   empty             | -1
 }
+
+pub data Search { direction: Direction, may_stretch: Bool = false }
 
 type Node {
   held: Volume,
@@ -61,6 +64,7 @@ pub fn Network.freeze(edit self, id: ArcId) {
   edit arc = @arcs[id]
   arc.low = arc.flow
   arc.high = arc.flow
+  arc.is_elastic = false
 }
 
 pub fn Network.held(self, node: NodeId) -> Volume { @nodes[node].held }
@@ -81,8 +85,9 @@ fn Arc.helps_by_rising(self, node: NodeId, direction: Direction) -> Bool {
 }
 
 // How much this arc can still do to fill or empty the node at one end of it.
-fn Arc.slack(self, node: NodeId, direction: Direction) -> Volume {
-  if @helps_by_rising(node, direction) { @high - @flow } else { @flow - @low }
+fn Arc.slack(self, node: NodeId, search: Search) -> Volume {
+  if not @helps_by_rising(node, search.direction) { return @flow - @low }
+  if @is_elastic and search.may_stretch { unlimited } else { @high - @flow }
 }
 
 // How much a node can give to one that's being filled, or take from one that's being emptied.
@@ -93,16 +98,16 @@ fn Node.offer(self, direction: Direction) -> Volume {
 
 // Fills or empties the nodes of `goals` as far toward their levels as it can. The water comes from
 // or goes to the `partners`, which don't go past their own levels. No other node's amount changes.
-pub fn Network.reroute(edit self, direction: Direction, goals: [Goal], partners: [Goal]) {
+pub fn Network.reroute(edit self, search: Search, goals: [Goal], partners: [Goal]) {
   for partner in partners { @nodes[partner.node].partner_level = partner.level }
 
   var found = true
-  while found and partners.any(partner => @gap(partner, direction) < 0) {
-    unmet = goals.filter(goal => @gap(goal, direction) > 0)
+  while found and partners.any(partner => @gap(partner, search.direction) < 0) {
+    unmet = goals.filter(goal => @gap(goal, search.direction) > 0)
     var reached = unmet.map(goal => goal.node)
-    found = @measure_distances(direction, edit reached)
+    found = @measure_distances(search, edit reached)
     if found {
-      for goal in unmet { @serve(direction, goal) }
+      for goal in unmet { @serve(search, goal) }
     }
 
     for node in reached {
@@ -116,7 +121,7 @@ pub fn Network.reroute(edit self, direction: Direction, goals: [Goal], partners:
 
 // Searches outward from the nodes in `reached`, adding those that it meets, as far as the nearest
 // partners that have something to offer. Returns whether there are any.
-fn Network.measure_distances(edit self, direction: Direction, edit reached: List<NodeId>) -> Bool {
+fn Network.measure_distances(edit self, search: Search, edit reached: List<NodeId>) -> Bool {
   for node in reached { @nodes[node].distance = 0 }
 
   var done = 0, distance = 0, found = false
@@ -128,10 +133,10 @@ fn Network.measure_distances(edit self, direction: Direction, edit reached: List
       for slot in 0..@nodes[node].arcs.size {
         arc = @arcs[@nodes[node].arcs[slot]]
         next = arc.other_end(node)
-        if arc.slack(node, direction) <= 0 or @nodes[next].distance is not none { continue }
+        if arc.slack(node, search) <= 0 or @nodes[next].distance is not none { continue }
         @nodes[next].distance = distance
         reached.push(next)
-        if @nodes[next].offer(direction) > 0 { found = true }
+        if @nodes[next].offer(search.direction) > 0 { found = true }
       }
     }
 
@@ -145,14 +150,14 @@ fn Network.measure_distances(edit self, direction: Direction, edit reached: List
 data Step { node: NodeId, arc: ArcId }
 
 // Uses up the shortest chains between the goal and the partners, until it's met or none is left.
-fn Network.serve(edit self, direction: Direction, goal: Goal) {
+fn Network.serve(edit self, search: Search, goal: Goal) {
   var chain = List<Step>(), node = goal.node
-  while @gap(goal, direction) > 0 {
-    if @nodes[node].offer(direction) > 0 {
-      @apply(direction, goal, chain, node)
+  while @gap(goal, search.direction) > 0 {
+    if @nodes[node].offer(search.direction) > 0 {
+      @apply(search, goal, chain, node)
       chain.clear()
       node = goal.node
-    } else if @next_arc_from(node, direction) is some(arc) {
+    } else if @next_arc_from(node, search) is some(arc) {
       chain.push(Step { node, arc })
       node = @arcs[arc].other_end(node)
     } else {
@@ -163,13 +168,11 @@ fn Network.serve(edit self, direction: Direction, goal: Goal) {
 }
 
 // An arc that has slack, and leads one step further from the goals.
-fn Network.next_arc_from(edit self, node: NodeId, direction: Direction) -> ArcId? {
+fn Network.next_arc_from(edit self, node: NodeId, search: Search) -> ArcId? {
   further = @nodes[node].distance.map(distance => distance + 1)
   while @nodes[node].arcs.get(@nodes[node].next_arc) is some(id) {
     arc = @arcs[id]
-    if arc.slack(node, direction) > 0 and @nodes[arc.other_end(node)].distance == further {
-      return id
-    }
+    if arc.slack(node, search) > 0 and @nodes[arc.other_end(node)].distance == further { return id }
 
     @nodes[node].next_arc += 1
   }
@@ -178,17 +181,17 @@ fn Network.next_arc_from(edit self, node: NodeId, direction: Direction) -> ArcId
 }
 
 // Moves as much as the goal, the partner and every step between them allow.
-fn Network.apply(edit self, direction: Direction, goal: Goal, chain: [Step], partner: NodeId) {
-  var amount = min(@gap(goal, direction), @nodes[partner].offer(direction))
+fn Network.apply(edit self, search: Search, goal: Goal, chain: [Step], partner: NodeId) {
+  var amount = min(@gap(goal, search.direction), @nodes[partner].offer(search.direction))
   for step in chain {
-    amount = min(amount, @arcs[step.arc].slack(step.node, direction))
+    amount = min(amount, @arcs[step.arc].slack(step.node, search))
   }
 
   for step in chain {
     edit arc = @arcs[step.arc]
-    arc.flow += if arc.helps_by_rising(step.node, direction) { amount } else { -amount }
+    arc.flow += if arc.helps_by_rising(step.node, search.direction) { amount } else { -amount }
   }
 
-  @nodes[goal.node].held += amount * direction.sign
-  @nodes[partner].held -= amount * direction.sign
+  @nodes[goal.node].held += amount * search.direction.sign
+  @nodes[partner].held -= amount * search.direction.sign
 }

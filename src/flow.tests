@@ -9,14 +9,31 @@ fn Network.amounts(self) -> List<Volume> { @nodes.map(node => node.held) }
 
 test "a chain moves no more than its narrowest arc allows" {
   var network = network_of([10, 0, 0], [Arc { from: 0, to: 1, high: 4 }, Arc { from: 1, to: 2 }])
-  network.reroute(:fill, [Goal { node: 2, level: 9 }], [Goal { node: 0, level: 0 }])
+  network.reroute(
+    Search { direction: :fill },
+    [Goal { node: 2, level: 9 }],
+    [Goal { node: 0, level: 0 }],
+  )
   expect network.amounts() == [6, 0, 4]
 }
 
 test "flow is taken back, but not below the arc's least" {
   var network = network_of([0, 10], [Arc { from: 0, to: 1, flow: 10, low: 7 }])
-  network.reroute(:empty, [Goal { node: 1, level: 0 }], [Goal { node: 0, level: unlimited }])
+  network.reroute(
+    Search { direction: :empty },
+    [Goal { node: 1, level: 0 }],
+    [Goal { node: 0, level: unlimited }],
+  )
   expect (network.amounts(), network.flow(0)) == ([3, 7], 7)
+}
+
+test "an elastic arc stretches only when the search allows it, and not once it's frozen" {
+  (may_stretch, is_frozen) = (each(false, true), each(false, true))
+  var network = network_of([10, 0], [Arc { from: 0, to: 1, high: 0, is_elastic: true }])
+  if is_frozen { network.freeze(0) }
+  search = Search { direction: :fill, may_stretch }
+  network.reroute(search, [Goal { node: 1, level: 10 }], [Goal { node: 0, level: 0 }])
+  expect network.held(1) == if may_stretch and not is_frozen { 10 } else { 0 }
 }
 
 const node_count = 6
@@ -62,8 +79,8 @@ test "moves all that can be moved, within the bounds, and loses none" (
   takers = [Goal { node: 2, level: amounts[2] }, Goal { node: 3, level: amounts[3] }]
   var after = copy before
   match direction {
-    :fill => after.reroute(:fill, takers, givers)
-    :empty => after.reroute(:empty, givers, takers)
+    :fill => after.reroute(Search { direction: :fill }, takers, givers)
+    :empty => after.reroute(Search { direction: :empty }, givers, takers)
   }
 
   expect after.held(2) + after.held(3) == narrowest_cut(arcs, amounts)

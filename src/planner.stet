@@ -7,7 +7,7 @@
 // What's left is carried overnight, along an arc to the next day's inlet that keeps it in the
 // field's range. So a day's needs can be met by changing earlier turns, as by filling a field
 // before the canal closes, but never at the cost of an earlier day's target.
-import ./flow { Arc, ArcId, Direction, Goal, Network, NodeId, unlimited }
+import ./flow { Arc, ArcId, Direction, Goal, Network, NodeId, Search, unlimited }
 import ./ledger { Account, Turn }
 import ./scheme { Day, Field, Outlet, Scheme, Source, Volume }
 
@@ -59,12 +59,43 @@ fn Planner.pass_night(edit self, plot: Plot) -> Morning {
 
   inlet = @network.add_node(left)
   low = max(plot.least - plot.loss, 0)
-  arc = Arc { from: plot.pool, to: inlet, flow: left, low, high: plot.most - plot.loss }
+  high = plot.most - plot.loss
+  arc = Arc { from: plot.pool, to: inlet, flow: left, low, high, is_elastic: true }
   Morning { inlet, overnight: @network.add_arc(arc) }
 }
 
 fn Planner.after_rain(self, fields: [Field], day: Day, mornings: [Morning]) -> List<Account> {
   ledger.after_rain(fields, day, mornings.map(morning => @network.held(morning.inlet)))
+}
+
+// Changes earlier turns so that the day's rain fits under the bunds, as far as it can.
+fn Planner.prepare_for_rain(edit self, fields: [Field], day: Day, mornings: [Morning]) {
+  // Each field's own rain comes first, since that may stop the spills that would reach the others.
+  var brims = List<Goal>()
+  for at, field in fields {
+    brims.push(Goal { node: mornings[at].inlet, level: field.capacity() - field.volume(day.rain) })
+  }
+
+  @lower_to(brims, false)
+
+  // A bund matters more than a range, so the last resort leaves fields too deep on earlier days.
+  for may_stretch in [false, true] {
+    var lower_brims = copy brims
+    for at, account in @after_rain(fields, day, mornings) {
+      lower_brims[at].level -= account.spilled_in
+    }
+
+    @lower_to(lower_brims, may_stretch)
+  }
+}
+
+// Empties the nodes that are above their levels, by watering less, by draining more, and then into
+// the nodes that are below theirs.
+fn Planner.lower_to(edit self, levels: [Goal], may_stretch: Bool) {
+  search = Search { direction: :empty, may_stretch }
+  @network.reroute(search, levels, [Goal { node: @canal, level: 0 }])
+  @network.reroute(search, levels, [Goal { node: @ditch, level: unlimited }])
+  @network.reroute(search, levels, levels)
 }
 
 // Adds a layer for the day, with every gate shut.
@@ -123,7 +154,8 @@ fn Planner.millimetres_off(self, plot: Plot, direction: Direction) -> Int {
 fn Planner.share(edit self, direction: Direction, plots: [Plot], partners: [Goal]) {
   var waiting = plots.filter(plot => @millimetres_off(plot, direction) > 0)
   while waiting.map(plot => @millimetres_off(plot, direction)).max() is some(worst) {
-    @network.reroute(direction, waiting.map(plot => plot.goal(direction, worst - 1)), partners)
+    goals = waiting.map(plot => plot.goal(direction, worst - 1))
+    @network.reroute(Search { direction }, goals, partners)
 
     // If a plot is still that far off, nothing more can reach it.
     waiting.retain(plot => 0 < @millimetres_off(plot, direction) < worst)
@@ -161,6 +193,7 @@ pub fn schedule(scheme: Scheme) -> List<List<Turn>> {
   })
 
   for day in scheme.days {
+    planner.prepare_for_rain(scheme.fields, day, mornings)
     plots = planner.open_day(scheme, day, mornings)
     planner.meet_targets(plots)
     mornings = plots.map(plot => planner.pass_night(plot))

@@ -75,3 +75,30 @@ test "a field is lowered early when its way out is too narrow for one day" {
   scheme = scheme_of([paddy("top", 80, [:field(1)]), low], [weather(0), weather(1, rain: 40)])
   expect outcome(scheme).map(day => day[0]) == [60, 80]
 }
+
+fn spills(scheme: Scheme) -> List<Volume> {
+  plan = ledger.carry_out(scheme, schedule(scheme))
+  plan.map(day => day.accounts.sum(account => account.spilled_out))
+}
+
+test "a field is lowered ahead of a storm, but not below its range" {
+  fields = [paddy("a", 80, [:ditch])]
+  storm = scheme_of(fields, [weather(0), weather(1, rain: 100)])
+  expect (outcome(storm), spills(storm)) == ([[50], [80]], [0, 0])
+
+  deluge = scheme_of(fields, [weather(0), weather(1, rain: 120)])
+  expect (outcome(deluge), spills(deluge)) == ([[40], [80]], [0, 10])
+}
+
+test "room is made for a spill that can't be stopped" {
+  fields = [paddy("top", 40, [:field(1)]), Field { ..paddy("low", 80, [:ditch]), bund: 190 }]
+  scheme = scheme_of(fields, [weather(0), weather(1, rain: 120)])
+  plan = ledger.carry_out(scheme, schedule(scheme))
+  expect plan[1].accounts.map(account => account.spilled_out) == [10, 0]
+}
+
+test "a release is held back if the next day's rain would then overtop the field below" {
+  low = Field { ..paddy("low", 40), bund: 100 }
+  scheme = scheme_of([paddy("top", 110, [:field(1)]), low], [weather(0), weather(1, rain: 40)])
+  expect (outcome(scheme), spills(scheme)) == ([[90, 60], [130, 100]], [0, 0])
+}
