@@ -29,7 +29,11 @@ pub table Direction | sign: Int {
   empty             | -1
 }
 
-pub data Search { direction: Direction, may_stretch: Bool = false }
+pub data Search {
+  direction: Direction,
+  may_stretch: Bool = false,
+  first_arc: ArcId = 0,  // the arcs that were added before this one are left alone
+}
 
 type Node {
   held: Volume,
@@ -67,6 +71,7 @@ pub fn Network.freeze(edit self, id: ArcId) {
   arc.is_elastic = false
 }
 
+pub fn Network.arc_count(self) -> Size { @arcs.size }
 pub fn Network.held(self, node: NodeId) -> Volume { @nodes[node].held }
 pub fn Network.flow(self, arc: ArcId) -> Volume { @arcs[arc].flow }
 
@@ -85,9 +90,11 @@ fn Arc.helps_by_rising(self, node: NodeId, direction: Direction) -> Bool {
 }
 
 // How much this arc can still do to fill or empty the node at one end of it.
-fn Arc.slack(self, node: NodeId, search: Search) -> Volume {
-  if not @helps_by_rising(node, search.direction) { return @flow - @low }
-  if @is_elastic and search.may_stretch { unlimited } else { @high - @flow }
+fn Network.slack(self, id: ArcId, node: NodeId, search: Search) -> Volume {
+  if id < search.first_arc { return 0 }
+  arc = @arcs[id]
+  if not arc.helps_by_rising(node, search.direction) { return arc.flow - arc.low }
+  if arc.is_elastic and search.may_stretch { unlimited } else { arc.high - arc.flow }
 }
 
 // How much a node can give to one that's being filled, or take from one that's being emptied.
@@ -131,9 +138,9 @@ fn Network.measure_distances(edit self, search: Search, edit reached: List<NodeI
     for at in done..ring_end {
       node = reached[at]
       for slot in 0..@nodes[node].arcs.size {
-        arc = @arcs[@nodes[node].arcs[slot]]
-        next = arc.other_end(node)
-        if arc.slack(node, search) <= 0 or @nodes[next].distance is not none { continue }
+        id = @nodes[node].arcs[slot]
+        next = @arcs[id].other_end(node)
+        if @slack(id, node, search) <= 0 or @nodes[next].distance is not none { continue }
         @nodes[next].distance = distance
         reached.push(next)
         if @nodes[next].offer(search.direction) > 0 { found = true }
@@ -171,8 +178,8 @@ fn Network.serve(edit self, search: Search, goal: Goal) {
 fn Network.next_arc_from(edit self, node: NodeId, search: Search) -> ArcId? {
   further = @nodes[node].distance.map(distance => distance + 1)
   while @nodes[node].arcs.get(@nodes[node].next_arc) is some(id) {
-    arc = @arcs[id]
-    if arc.slack(node, search) > 0 and @nodes[arc.other_end(node)].distance == further { return id }
+    next = @arcs[id].other_end(node)
+    if @slack(id, node, search) > 0 and @nodes[next].distance == further { return id }
 
     @nodes[node].next_arc += 1
   }
@@ -183,9 +190,7 @@ fn Network.next_arc_from(edit self, node: NodeId, search: Search) -> ArcId? {
 // Moves as much as the goal, the partner and every step between them allow.
 fn Network.apply(edit self, search: Search, goal: Goal, chain: [Step], partner: NodeId) {
   var amount = min(@gap(goal, search.direction), @nodes[partner].offer(search.direction))
-  for step in chain {
-    amount = min(amount, @arcs[step.arc].slack(step.node, search))
-  }
+  for step in chain { amount = min(amount, @slack(step.arc, step.node, search)) }
 
   for step in chain {
     edit arc = @arcs[step.arc]

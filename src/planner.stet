@@ -179,6 +179,29 @@ fn Planner.meet_targets(edit self, plots: [Plot]) {
   @share(:empty, plots, at_most)
 }
 
+// Raises the plots toward the middle of their ranges with today's spare water, so that they
+// can go some days without a turn. A later day takes this back if it needs the water or the room.
+fn Planner.top_up(edit self, plots: [Plot], first_arc: ArcId) {
+  middles =
+    plots.map(plot => Goal { node: plot.pool, level: (plot.least + plot.most).div(2, :down) })
+  search = Search { direction: :fill, first_arc }
+  @network.reroute(search, middles, [Goal { node: @ditch, level: 0 }])
+  @network.reroute(search, middles, [Goal { node: @canal, level: -unlimited }])
+}
+
+// Returns the next day's mornings.
+fn Planner.plan_day(edit self, scheme: Scheme, day: Day, mornings: [Morning]) -> List<Morning> {
+  @prepare_for_rain(scheme.fields, day, mornings)
+
+  first_arc = @network.arc_count()
+  plots = @open_day(scheme, day, mornings)
+  due_a_turn = plots.filter(plot => @millimetres_off(plot, :fill) > 0)
+  @meet_targets(plots)
+  @top_up(due_a_turn, first_arc)
+
+  plots.map(plot => @pass_night(plot))
+}
+
 fn Planner.turns(self, gates: [Gate]) -> List<Turn> {
   gates
     .map(gate => Turn { from: gate.from, to: gate.to, volume: @network.flow(gate.arc) })
@@ -192,12 +215,6 @@ pub fn schedule(scheme: Scheme) -> List<List<Turn>> {
     Morning { inlet: planner.network.add_node(field.volume(field.start)), overnight: none }
   })
 
-  for day in scheme.days {
-    planner.prepare_for_rain(scheme.fields, day, mornings)
-    plots = planner.open_day(scheme, day, mornings)
-    planner.meet_targets(plots)
-    mornings = plots.map(plot => planner.pass_night(plot))
-  }
-
+  for day in scheme.days { mornings = planner.plan_day(scheme, day, mornings) }
   planner.gates_by_day.map(gates => planner.turns(gates))
 }

@@ -45,9 +45,9 @@ test "scarce water leaves the fields equally far below their ranges" {
 }
 
 test "surplus from above is used before the canal" {
-  fields = [paddy("top", 110, [:ditch, :field(1)]), paddy("low", 10, gate: true)]
+  fields = [paddy("top", 130, [:ditch, :field(1)]), paddy("low", 10, gate: true)]
   expect schedule(scheme_of(fields, [weather(0, supply: 100)]))
-    == [[Turn { from: :field(0), to: :field(1), volume: 30 }]]
+    == [[Turn { from: :field(0), to: :field(1), volume: 50 }]]
 }
 
 test "a field gives what it can spare, but isn't taken below its range" {
@@ -101,4 +101,21 @@ test "a release is held back if the next day's rain would then overtop the field
   low = Field { ..paddy("low", 40), bund: 100 }
   scheme = scheme_of([paddy("top", 110, [:field(1)]), low], [weather(0), weather(1, rain: 40)])
   expect (outcome(scheme), spills(scheme)) == ([[90, 60], [130, 100]], [0, 0])
+}
+
+test "a turn fills a field to the middle of its range, so that it isn't needed every day" {
+  days = List.filled_by(5, day => weather(day, evaporation: 8, supply: 100))
+  expect outcome(scheme_of([paddy("a", 45, gate: true)], days)) == [[60], [52], [44], [60], [52]]
+}
+
+test "a turn is cut back if rain is coming" {
+  days = [weather(0, supply: 100), weather(1, rain: 35)]
+  expect schedule(scheme_of([paddy("a", 30, [:ditch], gate: true)], days))
+    == [[Turn { from: :canal, to: :field(0), volume: 15 }], []]
+}
+
+test "a top-up goes to another field if that one will need it more" {
+  leaky = Field { ..paddy("leaky", 50, gate: true), seepage: 10 }
+  days = [weather(0, supply: 20), weather(1)]
+  expect outcome(scheme_of([paddy("a", 30, gate: true), leaky], days)) == [[40, 50], [40, 40]]
 }
