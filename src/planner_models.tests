@@ -1,0 +1,188 @@
+// Tries the planner on random schemes, against answers that are worked out without it.
+import random
+import ./ledger { Account, Turn }
+import ./planner
+import ./samples { june, paddy, weather }
+import ./scheme { Day, Depth, Field, Outlet, Scheme, Stage, Target, Volume }
+
+fn depth_below(edit rng: random.Rng, millimetres: Int) -> Depth {
+  Depth.units(rng.below(millimetres * 100))
+}
+
+fn random_field(edit rng: random.Rng, at: Int, field_count: Int) -> Field {
+  var outlets = List<Outlet>()
+  for _ in 0..rng.below(3) {
+    below = at + 1 + rng.below(field_count - at)
+    outlets.push_unique(if below == field_count { :ditch } else { :field(below) })
+  }
+
+  Field {
+    ..paddy("f{at}", depth_below(edit rng, 100), outlets, gate: rng.below(2) == 0),
+    area: 1 + rng.below(2000),
+    bund: 100 + depth_below(edit rng, 60),
+    seepage: depth_below(edit rng, 8),
+    planted: june(rng.below(6) - 4),
+  }
+}
+
+fn random_day(edit rng: random.Rng, day: Int) -> Day {
+  rain: Depth = if rng.below(3) == 0 { depth_below(edit rng, 130) } else { 0 }
+  supply = Volume(if rng.below(3) == 0 { 0 } else { rng.below(120) })
+  weather(day, rain, depth_below(edit rng, 12), supply)
+}
+
+fn random_stage(edit rng: random.Rng) -> Stage {
+  low: Depth = if rng.below(4) == 0 { 0 } else { depth_below(edit rng, 110) }
+  width: Depth = if rng.below(5) == 0 { 0 } else { depth_below(edit rng, 60) }
+  Stage { name: "stage", days: 1 + rng.below(4), low, high: low + width }
+}
+
+fn random_scheme(edit rng: random.Rng, max_fields: Int, max_days: Int) -> Scheme {
+  field_count = 1 + rng.below(max_fields)
+  day_count = 1 + rng.below(max_days)
+  fields = List.filled_by(field_count, at => random_field(edit rng, at, field_count))
+  stages = List.filled_by(4, _ => random_stage(edit rng))
+  Scheme { fields, stages, days: List.filled_by(day_count, day => random_day(edit rng, day)) }
+}
+
+// Every turn that the connections allow, from the canal down, with no volume yet.
+fn possible_turns(fields: [Field]) -> List<Turn> {
+  var turns = List<Turn>()
+  for at, field in fields {
+    if field.has_canal_gate { turns.push(Turn { from: :canal, to: :field(at), volume: 0 }) }
+    for to in field.outlets { turns.push(Turn { from: :field(at), to, volume: 0 }) }
+  }
+
+  turns
+}
+
+// How far the field ends from its range. If it should be flooded and has run dry, the losses that
+// it had no water for count too, since its crop went without.
+fn distance(field: Field, day: Day, target: Target, account: Account) -> Volume {
+  if account.water >= target.low { return max(account.water - target.high, 0) }
+  full_losses = field.volume(day.evaporation) + field.volume(field.seepage)
+  target.low - account.water + full_losses - account.evaporated - account.seeped
+}
+
+fn distances(scheme: Scheme, day: Day, accounts: [Account]) -> List<Volume> {
+  List.filled_by(accounts.size, at => {
+    field = scheme.fields[at]
+    distance(field, day, field.target_on(day.date, scheme.stages), accounts[at])
+  })
+}
+
+test "the ledger accepts every plan" (seed: u64) {
+  var rng = random.new(seed)
+  for _ in 0..10 {
+    scheme = random_scheme(edit rng, 12, 14)
+    expect ledger.carry_out(scheme, planner.schedule(scheme)).size == scheme.days.size
+  }
+}
+
+// Each base-3 digit of `choice` makes one turn a drop smaller, the same or a drop larger.
+fn nudged(planned: [Turn], possible: [Turn], choice: Int) -> List<Turn> {
+  var turns = List<Turn>(), digits = choice
+  for turn in possible {
+    volume =
+      planned.filter(each => (each.from, each.to) == (turn.from, turn.to)).sum(each => each.volume)
+    changed = volume + Volume.units(digits % 3 - 1)
+    if changed > 0 { turns.push(Turn { ..turn, volume: changed }) }
+    digits /= 3
+  }
+
+  turns
+}
+
+test "no safe change to a day's turns brings the fields closer to their ranges" (seed: u64) {
+  var rng = random.new(seed)
+  scheme = random_scheme(edit rng, 4, 5)
+  possible = possible_turns(scheme.fields)
+  plan = ledger.carry_out(scheme, planner.schedule(scheme))
+
+  // Before the last rain, a field may have been left too deep to spare a bund.
+  last_rain = scheme.days.find_last_where(day => day.rain > 0) else 0
+  for today in last_rain..plan.size {
+    day = scheme.days[today]
+    starts = plan[today].accounts.map(account => account.start)
+    planned = distances(scheme, day, plan[today].accounts)
+    if planned.sum() == 0 { continue }
+    for choice in 0..3.pow(possible.size) {
+      turns = nudged(plan[today].turns, possible, choice)
+      accounts = ledger.settle(scheme.fields, day, starts, turns) catch _ { continue }
+      other = distances(scheme, day, accounts)
+      expect other.sum() >= planned.sum()
+    }
+  }
+}
+
+// Takes random turns, keeping those that the ledger accepts, and returns the day's accounts.
+fn random_turns(
+  edit rng: random.Rng,
+  fields: [Field],
+  day: Day,
+  starts: [Volume],
+) -> List<Account> {
+  var turns = List<Turn>()
+  for turn in possible_turns(fields) {
+    tried = turns + [Turn { ..turn, volume: Volume.units(rng.below(3_000_000)) }]
+    accounts = ledger.settle(fields, day, starts, tried) catch _ { continue }
+    if is_flooded(fields, accounts) { turns = tried }
+  }
+
+  ledger.settle(fields, day, starts, turns)
+}
+
+// Whether every field has at least a millimetre of water, and none has spilled.
+fn is_flooded(fields: [Field], accounts: [Account]) -> Bool {
+  for at, field in fields {
+    if accounts[at].spilled_out > 0 or accounts[at].water < field.volume(1) { return false }
+  }
+
+  true
+}
+
+// Runs a scheme by random turns, and then gives each field its own stages of one day each, with
+// narrow ranges around the depths that came out. So a plan that meets them all is known to exist.
+fn solvable_scheme(edit rng: random.Rng) -> Scheme {
+  var fields = random_scheme(edit rng, 6, 1).fields
+  var days = List<Day>(), history = List<List<Volume>>()
+  var starts = fields.map(field => field.volume(field.start))
+  for _ in 0..20 {
+    day = random_day(edit rng, days.size)
+    accounts = random_turns(edit rng, fields, day, starts)
+    if not is_flooded(fields, accounts) { continue }
+    starts = accounts.map(account => account.water)
+    days.push(day)
+    history.push(starts)
+  }
+
+  var stages = List<Stage>()
+  for at, edit field in fields {
+    field.planted = june(-stages.size)
+    for water in history {
+      depth = Depth.units(water[at].units / field.area)
+      low = max(depth - depth_below(edit rng, 30), 0.01)
+      stages.push(Stage {
+        name: "day",
+        days: 1,
+        low,
+        high: depth + 0.01 + depth_below(edit rng, 30),
+      })
+    }
+  }
+
+  Scheme { fields, stages, days }
+}
+
+test "if some plan keeps every field flooded, in range and under its bund, so does ours" (
+  seed: u64,
+) {
+  var rng = random.new(seed)
+  for _ in 0..5 {
+    scheme = solvable_scheme(edit rng)
+    for today, day in ledger.carry_out(scheme, planner.schedule(scheme)) {
+      expect distances(scheme, scheme.days[today], day.accounts).sum() == 0
+      expect day.accounts.all(account => account.spilled_out == 0)
+    }
+  }
+}
