@@ -43,7 +43,7 @@ pub fn spilled_away(fields: [Field], accounts: [Account]) -> Volume {
 }
 
 // The most that the field could hold at any moment, in whichever order the gates are opened.
-fn Account.peak(self) -> Volume { @start + @rain + @spilled_in + @received }
+pub fn Account.peak(self) -> Volume { @start + @rain + @spilled_in + @received }
 
 // Opens the day's accounts: the rain has fallen and spilled, and no gate has been opened.
 pub fn after_rain(fields: [Field], day: Day, starts: [Volume]) -> List<Account> {

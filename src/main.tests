@@ -19,6 +19,7 @@ test "prints a plan" with scenarios {
     result = run_command("farm")
     expect (result.exit_code, result.stderr) == (0, "")
     expect result.stdout.contains("  a      growing   40-80   60.0  10.0   -    -   6.0  64.0\n")
+    expect result.stdout.ends_with("\nEvery target is met, and no bund is overtopped.\n")
   })
 }
 

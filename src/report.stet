@@ -1,6 +1,7 @@
 // Lays out a plan for a person to read. Volumes are printed exactly, and depths are rounded.
 import unicode
 import ./ledger { Account, DayPlan, Turn }
+import ./misses { Problem }
 import ./scheme { Day, Field, Outlet, Scheme, Source, Volume }
 
 fn cubic_metres(volume: Volume) -> Text { volume.text().without_trailing_zeros() }
@@ -25,6 +26,12 @@ fn fraction_width(volumes: [Volume]) -> Int {
 // How deep this volume would lie on the field, to the nearest tenth of a millimetre.
 fn depth(volume: Volume, field: Field) -> Text {
   tenths = (volume.units + field.area * 5) / (field.area * 10)
+  "{tenths / 10}.{tenths % 10}"
+}
+
+// A miss is rounded up, so that none reads as 0.0.
+fn depth_missed(volume: Volume, field: Field) -> Text {
+  tenths = volume.units.ceil_div(field.area * 10)
   "{tenths / 10}.{tenths % 10}"
 }
 
@@ -91,7 +98,10 @@ fn depth_table(scheme: Scheme, day: Day, accounts: [Account]) -> Text {
       depth(account.water, field),
     ]
 
-    rows.push([field.name] + stage_cells(scheme, field, day) + depths)
+    target = field.target_on(day.date, scheme.stages)
+    problems = Problem.all.filter(problem => problem.amount(account, target) > 0)
+    note = problems.map(problem => problem.words).join(", ")
+    rows.push([field.name] + stage_cells(scheme, field, day) + depths + [note])
   }
 
   indented_table(rows, [:left, :left, :right, :right, :right, :right, :right, :right, :right])
@@ -101,6 +111,26 @@ fn day_section(scheme: Scheme, day: Day, plan: DayPlan) -> Text {
   used = cubic_metres(ledger.from_canal(plan.turns))
   heading = "{day.date}: {used} of the canal's {cubic_metres(day.supply)} m3 used"
   "{heading}\n{movement_table(scheme.fields, plan)}\n{depth_table(scheme, day, plan.accounts)}"
+}
+
+fn misses_section(scheme: Scheme, plan: [DayPlan]) -> Text {
+  spells = misses.spells(scheme, plan)
+  if spells.is_empty() { return "Every target is met, and no bund is overtopped.\n" }
+
+  var rows: List<List<Text>> = [["Field", "First day", "Last day", "Problem", "Worst mm", "Why"]]
+  for spell in spells {
+    field = scheme.fields[spell.field]
+    rows.push([
+      field.name,
+      "{scheme.days[spell.first_day].date}",
+      "{scheme.days[spell.last_day].date}",
+      spell.problem.words,
+      depth_missed(spell.worst, field),
+      spell.cause.words,
+    ])
+  }
+
+  "Missed targets\n{indented_table(rows, [:left, :left, :left, :left, :right])}"
 }
 
 // Each line is added up on its own. None is worked out from the others.
@@ -130,5 +160,6 @@ pub fn write(scheme: Scheme, plan: [DayPlan]) -> Text {
   var sections: List<Text> = ["Plan for {fields}, {dates}. Depths are in mm.\n"]
   for today, day in scheme.days { sections.push(day_section(scheme, day, plan[today])) }
   sections.push(balance_section(scheme.fields, plan))
+  sections.push(misses_section(scheme, plan))
   sections.join("\n")
 }

@@ -6,7 +6,9 @@ test "a depth is rounded to the nearest tenth" {
   expect volumes.map(volume => depth(volume, field)) == ["0.0", "0.0", "0.1", "33.3"]
 }
 
-test "a report shows the spills, the turns, the depths and the balance" {
+test "the smallest miss is still shown" { expect depth_missed(0.00001, paddy("a", 0)) == "0.1" }
+
+test "a report shows the spills, the turns, the depths, the balance and the misses" {
   low = Field { ..paddy("low", 20, [:ditch]), area: 250, seepage: 2, planted: june(1) }
   scheme = scheme_of(
     [paddy("top", 140, [:field(1)], gate: true), low],
@@ -31,7 +33,7 @@ test "a report shows the spills, the turns, the depths and the balance" {
       1      top   low  20      20.0   80.0
 
       Field  Stage    Wanted  Start  Rain    In   Out  Lost    End
-      top    growing   40-80  140.0  12.5     -  22.5     -  130.0
+      top    growing   40-80  140.0  12.5     -  22.5     -  130.0  too deep, overtopped
       low    no crop     any   20.0  12.5  90.0     -   2.0  120.5
 
     2027-06-02: 1 of the canal's 90 m3 used
@@ -40,14 +42,14 @@ test "a report shows the spills, the turns, the depths and the balance" {
       2     low    ditch  10.25    41.0      -
 
       Field  Stage    Wanted  Start  Rain   In   Out  Lost    End
-      top    growing   40-80  130.0     -  1.0     -   5.0  126.0
+      top    growing   40-80  130.0     -  1.0     -   5.0  126.0  too deep
       low    growing   40-80  120.5     -    -  41.0   7.0   72.5
 
     2027-06-03: 0 of the canal's 0 m3 used
       No turns.
 
       Field  Stage    Wanted  Start  Rain  In  Out  Lost    End
-      top    growing   40-80  126.0     -   -    -     -  126.0
+      top    growing   40-80  126.0     -   -    -     -  126.0  too deep
       low    growing   40-80   72.5     -   -    -   2.0   70.5
 
     Water balance, in m3
@@ -59,6 +61,11 @@ test "a report shows the spills, the turns, the depths and the balance" {
       - Drained to the ditch         10.25
       - Spilled to the ditch          0
       = In the fields at the end    143.625
+
+    Missed targets
+      Field  First day   Last day    Problem     Worst mm  Why
+      top    2027-06-01  2027-06-03  too deep        50.0  no safe room downstream
+      top    2027-06-01  2027-06-01  overtopped       2.5  rain
 
     """
 }
