@@ -91,7 +91,6 @@ fn Arc.helps_by_rising(self, node: NodeId, direction: Direction) -> Bool {
 
 // How much this arc can still do to fill or empty the node at one end of it.
 fn Network.slack(self, id: ArcId, node: NodeId, search: Search) -> Volume {
-  if id < search.first_arc { return 0 }
   arc = @arcs[id]
   if not arc.helps_by_rising(node, search.direction) { return arc.flow - arc.low }
   if arc.is_elastic and search.may_stretch { unlimited } else { arc.high - arc.flow }
@@ -101,6 +100,11 @@ fn Network.slack(self, id: ArcId, node: NodeId, search: Search) -> Volume {
 fn Node.offer(self, direction: Direction) -> Volume {
   level = @partner_level else return 0
   (@held - level) * direction.sign
+}
+
+fn Node.visit(edit self, distance: Int, search: Search) {
+  @distance = distance
+  @next_arc = @arcs.partition_point(id => id < search.first_arc)
 }
 
 // Fills or empties the nodes of `goals` as far toward their levels as it can. The water comes from
@@ -117,10 +121,7 @@ pub fn Network.reroute(edit self, search: Search, goals: [Goal], partners: [Goal
       for goal in unmet { @serve(search, goal) }
     }
 
-    for node in reached {
-      @nodes[node].distance = none
-      @nodes[node].next_arc = 0
-    }
+    for node in reached { @nodes[node].distance = none }
   }
 
   for partner in partners { @nodes[partner.node].partner_level = none }
@@ -129,7 +130,7 @@ pub fn Network.reroute(edit self, search: Search, goals: [Goal], partners: [Goal
 // Searches outward from the nodes in `reached`, adding those that it meets, as far as the nearest
 // partners that have something to offer. Returns whether there are any.
 fn Network.measure_distances(edit self, search: Search, edit reached: List<NodeId>) -> Bool {
-  for node in reached { @nodes[node].distance = 0 }
+  for node in reached { @nodes[node].visit(0, search) }
 
   var done = 0, distance = 0, found = false
   while done < reached.size and not found {
@@ -137,11 +138,11 @@ fn Network.measure_distances(edit self, search: Search, edit reached: List<NodeI
     ring_end = reached.size
     for at in done..ring_end {
       node = reached[at]
-      for slot in 0..@nodes[node].arcs.size {
+      for slot in @nodes[node].next_arc..@nodes[node].arcs.size {
         id = @nodes[node].arcs[slot]
         next = @arcs[id].other_end(node)
         if @slack(id, node, search) <= 0 or @nodes[next].distance is not none { continue }
-        @nodes[next].distance = distance
+        @nodes[next].visit(distance, search)
         reached.push(next)
         if @nodes[next].offer(search.direction) > 0 { found = true }
       }

@@ -39,7 +39,10 @@ fn plot_of(pool: NodeId, field: Field, day: Day, scheme: Scheme) -> Plot {
   Plot { pool, least, most: target.high + loss, loss, millimetre: field.volume(1) }
 }
 
-type Planner { network: Network, canal: NodeId, ditch: NodeId, gates_by_day: List<List<Gate>> = [] }
+// One day's part of the network.
+data Layer { first_arc: ArcId, gates: List<Gate> }
+
+type Planner { network: Network, canal: NodeId, ditch: NodeId, layers: List<Layer> = [] }
 
 fn Planner.new() -> Planner {
   var network = Network.new()
@@ -100,6 +103,7 @@ fn Planner.lower_to(edit self, levels: [Goal], may_stretch: Bool) {
 
 // Adds a layer for the day, with every gate shut.
 fn Planner.open_day(edit self, scheme: Scheme, day: Day, mornings: [Morning]) -> List<Plot> {
+  first_arc = @network.arc_count()
   inlets = mornings.map(morning => morning.inlet)
   var plots = List<Plot>()
   for at, account in @after_rain(scheme.fields, day, mornings) {
@@ -114,12 +118,19 @@ fn Planner.open_day(edit self, scheme: Scheme, day: Day, mornings: [Morning]) ->
     plots.push(plot_of(pool, field, day, scheme))
   }
 
-  @add_gates(scheme.fields, day, inlets, plots)
+  gates = @add_gates(scheme.fields, day, inlets, plots)
+  @layers.push(Layer { first_arc, gates })
   plots
 }
 
 // The gates are listed from the canal down, so that water reaches a field before it's passed on.
-fn Planner.add_gates(edit self, fields: [Field], day: Day, inlets: [NodeId], plots: [Plot]) {
+fn Planner.add_gates(
+  edit self,
+  fields: [Field],
+  day: Day,
+  inlets: [NodeId],
+  plots: [Plot],
+) -> List<Gate> {
   supply = @network.add_node()
   _ = @network.add_arc(Arc { from: @canal, to: supply, high: day.supply })
 
@@ -142,7 +153,7 @@ fn Planner.add_gates(edit self, fields: [Field], day: Day, inlets: [NodeId], plo
     }
   }
 
-  @gates_by_day.push(gates)
+  gates
 }
 
 fn Planner.millimetres_off(self, plot: Plot, direction: Direction) -> Int {
@@ -151,40 +162,51 @@ fn Planner.millimetres_off(self, plot: Plot, direction: Direction) -> Int {
 
 // Brings the plots toward their ranges a millimetre at a time, always helping those that are
 // furthest off. So when there isn't enough water or room for all, they end up equally far off.
-fn Planner.share(edit self, direction: Direction, plots: [Plot], partners: [Goal]) {
+fn Planner.share(edit self, search: Search, plots: [Plot], partners: [Goal]) {
+  direction = search.direction
   var waiting = plots.filter(plot => @millimetres_off(plot, direction) > 0)
   while waiting.map(plot => @millimetres_off(plot, direction)).max() is some(worst) {
     goals = waiting.map(plot => plot.goal(direction, worst - 1))
-    @network.reroute(Search { direction }, goals, partners)
+    @network.reroute(search, goals, partners)
 
     // If a plot is still that far off, nothing more can reach it.
     waiting.retain(plot => 0 < @millimetres_off(plot, direction) < worst)
   }
 }
 
+// A search that only changes the turns of the latest days, counting today.
+fn Planner.within_days(self, days: Int, direction: Direction) -> Search {
+  Search { direction, first_arc: @layers.last_items(days)[0].first_arc }
+}
+
+// How far back to look merely to save water. Such searches often find nothing, and would take
+// most of the time if they covered the whole season. One that's needed for a target has no limit.
+const days_to_save_water = 7
+
 // Each source is only used for what the ones before it can't supply, and likewise each outlet.
 // To draw on the ditch is to cancel earlier draining, and to empty into the canal is to cancel
-// earlier watering. Both save water, so they come early.
+// earlier watering.
 fn Planner.meet_targets(edit self, plots: [Plot]) {
   at_least = plots.map(plot => plot.goal(:fill))
   at_most = plots.map(plot => plot.goal(:empty))
+  less_draining = Goal { node: @ditch, level: 0 }
+  less_watering = Goal { node: @canal, level: 0 }
 
-  @share(:fill, plots, at_most)
-  @share(:fill, plots, [Goal { node: @ditch, level: 0 }])
-  @share(:fill, plots, [Goal { node: @canal, level: -unlimited }])
-  @share(:fill, plots, at_least)
+  @share(@within_days(days_to_save_water, :fill), plots, at_most + [less_draining])
+  @share(Search { direction: :fill }, plots, [Goal { node: @canal, level: -unlimited }])
+  @share(Search { direction: :fill }, plots, at_least + [less_draining])
 
-  @share(:empty, plots, [Goal { node: @canal, level: 0 }])
-  @share(:empty, plots, [Goal { node: @ditch, level: unlimited }])
-  @share(:empty, plots, at_most)
+  @share(@within_days(days_to_save_water, :empty), plots, [less_watering])
+  @share(Search { direction: :empty }, plots, [Goal { node: @ditch, level: unlimited }])
+  @share(Search { direction: :empty }, plots, at_most + [less_watering])
 }
 
 // Raises the plots toward the middle of their ranges with today's spare water, so that they
 // can go some days without a turn. A later day takes this back if it needs the water or the room.
-fn Planner.top_up(edit self, plots: [Plot], first_arc: ArcId) {
+fn Planner.top_up(edit self, plots: [Plot]) {
   middles =
     plots.map(plot => Goal { node: plot.pool, level: (plot.least + plot.most).div(2, :down) })
-  search = Search { direction: :fill, first_arc }
+  search = @within_days(1, :fill)
   @network.reroute(search, middles, [Goal { node: @ditch, level: 0 }])
   @network.reroute(search, middles, [Goal { node: @canal, level: -unlimited }])
 }
@@ -192,12 +214,10 @@ fn Planner.top_up(edit self, plots: [Plot], first_arc: ArcId) {
 // Returns the next day's mornings.
 fn Planner.plan_day(edit self, scheme: Scheme, day: Day, mornings: [Morning]) -> List<Morning> {
   @prepare_for_rain(scheme.fields, day, mornings)
-
-  first_arc = @network.arc_count()
   plots = @open_day(scheme, day, mornings)
   due_a_turn = plots.filter(plot => @millimetres_off(plot, :fill) > 0)
   @meet_targets(plots)
-  @top_up(due_a_turn, first_arc)
+  @top_up(due_a_turn)
 
   plots.map(plot => @pass_night(plot))
 }
@@ -216,5 +236,5 @@ pub fn schedule(scheme: Scheme) -> List<List<Turn>> {
   })
 
   for day in scheme.days { mornings = planner.plan_day(scheme, day, mornings) }
-  planner.gates_by_day.map(gates => planner.turns(gates))
+  planner.layers.map(layer => planner.turns(layer.gates))
 }

@@ -119,3 +119,10 @@ test "a top-up goes to another field if that one will need it more" {
   days = [weather(0, supply: 20), weather(1)]
   expect outcome(scheme_of([paddy("a", 30, gate: true), leaky], days)) == [[40, 50], [40, 40]]
 }
+
+test "a target is met by changing a turn from weeks before" {
+  days =
+    List.filled_by(30, day => weather(day, evaporation: 1, supply: if day == 0 { 99 } else { 0 }))
+  depths = outcome(scheme_of([paddy("a", 45, gate: true)], days))
+  expect (depths[0], depths[29]) == ([69], [40])
+}
