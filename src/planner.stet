@@ -96,9 +96,12 @@ fn Planner.prepare_for_rain(edit self, fields: [Field], day: Day, mornings: [Mor
 // the nodes that are below theirs.
 fn Planner.lower_to(edit self, levels: [Goal], may_stretch: Bool) {
   search = Search { direction: :empty, may_stretch }
-  @network.reroute(search, levels, [Goal { node: @canal, level: 0 }])
+  less_watering = Goal { node: @canal, level: 0 }
+
+  // Saving water isn't worth leaving a field too deep that could have drained.
+  if not may_stretch { @network.reroute(search, levels, [less_watering]) }
   @network.reroute(search, levels, [Goal { node: @ditch, level: unlimited }])
-  @network.reroute(search, levels, levels)
+  @network.reroute(search, levels, levels + [less_watering])
 }
 
 // Adds a layer for the day, with every gate shut.

@@ -186,3 +186,24 @@ test "if some plan keeps every field flooded, in range and under its bund, so do
     }
   }
 }
+
+fn expect_drained_fields_in_range(seed: u64) {
+  var rng = random.new(seed)
+  for _ in 0..10 {
+    scheme = random_scheme(edit rng, 12, 14)
+    for today, day in ledger.carry_out(scheme, planner.schedule(scheme)) {
+      for at, field in scheme.fields {
+        if not field.outlets.has(:ditch) { continue }
+        expect day.accounts[at].water <= field.target_on(june(today), scheme.stages).high
+      }
+    }
+  }
+}
+
+test "a field that can drain to the ditch is never too deep" (seed: u64) {
+  expect_drained_fields_in_range(seed)
+}
+
+test "a field isn't left too deep to save canal water ahead of a storm" {
+  expect_drained_fields_in_range(128849018882)
+}
