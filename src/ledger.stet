@@ -20,7 +20,8 @@ pub data Account {
   water: Volume,  // what's there now, which is the closing balance once the day is settled
 }
 
-pub data DayPlan { turns: List<Turn>, accounts: List<Account> }
+// A spill moves water as a turn does, but it's the rain's doing.
+pub data DayPlan { spills: List<Turn>, turns: List<Turn>, accounts: List<Account> }
 
 pub type Refusal = no_water_moved | not_connected | over_supply | overdrawn | over_bund
 
@@ -32,30 +33,22 @@ pub fn to_ditch(turns: [Turn]) -> Volume {
   turns.sum(turn => if turn.to is :ditch { turn.volume } else { 0 })
 }
 
-// What overtopped a bund and left the scheme.
-pub fn spilled_away(fields: [Field], accounts: [Account]) -> Volume {
-  var total: Volume = 0
-  for at, field in fields {
-    if field.spillway() is :ditch { total += accounts[at].spilled_out }
-  }
-
-  total
-}
-
 // The most that the field could hold at any moment, in whichever order the gates are opened.
 pub fn Account.peak(self) -> Volume { @start + @rain + @spilled_in + @received }
 
 // Opens the day's accounts: the rain has fallen and spilled, and no gate has been opened.
-pub fn after_rain(fields: [Field], day: Day, starts: [Volume]) -> List<Account> {
+pub fn after_rain(fields: [Field], day: Day, starts: [Volume]) -> DayPlan {
   var accounts = List<Account>()
   for at, field in fields {
     rain = field.volume(day.rain)
     accounts.push(Account { start: starts[at], rain, water: starts[at] + rain })
   }
 
+  var spills = List<Turn>()
   for at, field in fields {
     spill = accounts[at].water - field.capacity()
     if spill <= 0 { continue }
+    spills.push(Turn { from: :field(at), to: field.spillway(), volume: spill })
     accounts[at].spilled_out += spill
     accounts[at].water -= spill
     if field.spillway() is :field(below) {
@@ -64,7 +57,7 @@ pub fn after_rain(fields: [Field], day: Day, starts: [Volume]) -> List<Account> 
     }
   }
 
-  accounts
+  DayPlan { spills, turns: [], accounts }
 }
 
 fn is_connected(fields: [Field], turn: Turn) -> Bool {
@@ -107,11 +100,12 @@ fn after_losses(account: Account, field: Field, day: Day) -> Account {
 }
 
 // Works out one day, taking the turns in the order given.
-pub fn settle(fields: [Field], day: Day, starts: [Volume], turns: [Turn]) -> List<Account> {
-  var accounts = after_rain(fields, day, starts)
+pub fn settle(fields: [Field], day: Day, starts: [Volume], turns: [Turn]) -> DayPlan {
+  morning = after_rain(fields, day, starts)
+  var accounts = morning.accounts
   take_turns(edit accounts, fields, day.supply, turns)
   for at, field in fields { accounts[at] = after_losses(accounts[at], field, day) }
-  accounts
+  DayPlan { spills: morning.spills, turns, accounts }
 }
 
 // Works out every day of the forecast. `schedule` has the turns for each.
@@ -120,9 +114,9 @@ pub fn carry_out(scheme: Scheme, schedule: [List<Turn>]) -> List<DayPlan> {
 
   var plan = List<DayPlan>(), starts = scheme.fields.map(field => field.volume(field.start))
   for today, turns in schedule {
-    accounts = settle(scheme.fields, scheme.days[today], starts, turns)
-    starts = accounts.map(account => account.water)
-    plan.push(DayPlan { turns, accounts })
+    settled = settle(scheme.fields, scheme.days[today], starts, turns)
+    starts = settled.accounts.map(account => account.water)
+    plan.push(settled)
   }
 
   plan

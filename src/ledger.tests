@@ -6,7 +6,7 @@ fn terraces() -> List<Field> {
 }
 
 fn release(volume: Volume) -> Turn { Turn { from: :field(0), to: :field(1), volume } }
-fn water_of(accounts: [Account]) -> List<Volume> { accounts.map(account => account.water) }
+fn water_of(day: DayPlan) -> List<Volume> { day.accounts.map(account => account.water) }
 
 test "a release keeps its volume between fields of different sizes" {
   expect water_of(settle(terraces(), weather(0), [100, 10], [release(20)])) == [80, 30]
@@ -31,21 +31,23 @@ test "all that flows into a field counts against its bund" {
   from_canal = Turn { from: :canal, to: :field(2), volume: 16 }
 
   // Field a spills 10 into c, which leaves room for 30.
-  expect settle(fields, day, [150, 100, 100], [from_b])[2].water == 135
-  expect settle(fields, day, [150, 100, 100], [from_canal])[2].water == 136
+  expect settle(fields, day, [150, 100, 100], [from_b]).accounts[2].water == 135
+  expect settle(fields, day, [150, 100, 100], [from_canal]).accounts[2].water == 136
   expect settle(fields, day, [150, 100, 100], [from_b, from_canal]) fails :over_bund
 }
 
 test "rain that overtops a bund spills down the terraces" {
-  accounts = settle(terraces(), weather(0, rain: 40), [140, 10], [])
-  expect water_of(accounts) == [150, 37.5]
-  expect accounts.map(account => (account.spilled_in, account.spilled_out)) == [(0, 30), (30, 12.5)]
+  day = settle(terraces(), weather(0, rain: 40), [140, 10], [])
+  expect water_of(day) == [150, 37.5]
+  expect day.spills == [release(30), Turn { from: :field(1), to: :ditch, volume: 12.5 }]
+  expect day.accounts.map(account => (account.spilled_in, account.spilled_out))
+    == [(0, 30), (30, 12.5)]
 }
 
 test "a field loses no more than it holds" {
   fields = [Field { ..paddy("a", 0), seepage: 3 }]
   (start, expected) = each((20, (5, 3, 12)), (6, (5, 1, 0)), (2, (2, 0, 0)))
-  account = settle(fields, weather(0, evaporation: 5), [Volume(start)], [])[0]
+  account = settle(fields, weather(0, evaporation: 5), [Volume(start)], []).accounts[0]
   expect (account.evaporated, account.seeped, account.water)
     == (Volume(expected.0), Volume(expected.1), Volume(expected.2))
 }

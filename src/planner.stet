@@ -68,7 +68,7 @@ fn Planner.pass_night(edit self, plot: Plot) -> Morning {
 }
 
 fn Planner.after_rain(self, fields: [Field], day: Day, mornings: [Morning]) -> List<Account> {
-  ledger.after_rain(fields, day, mornings.map(morning => @network.held(morning.inlet)))
+  ledger.after_rain(fields, day, mornings.map(morning => @network.held(morning.inlet))).accounts
 }
 
 // Changes earlier turns so that the day's rain fits under the bunds, as far as it can.

@@ -108,7 +108,7 @@ test "no safe change to a day's turns brings the fields closer to their ranges" 
     if planned.sum() == 0 { continue }
     for choice in 0..3.pow(possible.size) {
       turns = nudged(plan[today].turns, possible, choice)
-      accounts = ledger.settle(scheme.fields, day, starts, turns) catch _ { continue }
+      accounts = (ledger.settle(scheme.fields, day, starts, turns).accounts) catch _ { continue }
       other = distances(scheme, day, accounts)
       expect other.sum() >= planned.sum()
     }
@@ -125,11 +125,11 @@ fn random_turns(
   var turns = List<Turn>()
   for turn in possible_turns(fields) {
     tried = turns + [Turn { ..turn, volume: Volume.units(rng.below(3_000_000)) }]
-    accounts = ledger.settle(fields, day, starts, tried) catch _ { continue }
+    accounts = (ledger.settle(fields, day, starts, tried).accounts) catch _ { continue }
     if is_flooded(fields, accounts) { turns = tried }
   }
 
-  ledger.settle(fields, day, starts, turns)
+  ledger.settle(fields, day, starts, turns).accounts
 }
 
 // Whether every field has at least a millimetre of water, and none has spilled.

@@ -46,12 +46,7 @@ fn indented_table(rows: [List<Text>], alignments: [unicode.Align]) -> Text {
 // Spills are listed with the turns, and come first, since they happen before any gate is opened.
 fn movement_table(fields: [Field], day: DayPlan) -> Text {
   var movements = List<(Text, Turn)>()
-  for at, account in day.accounts {
-    if account.spilled_out == 0 { continue }
-    spill = Turn { from: :field(at), to: fields[at].spillway(), volume: account.spilled_out }
-    movements.push(("spill", spill))
-  }
-
+  for spill in day.spills { movements.push(("spill", spill)) }
   for at, turn in day.turns { movements.push(("{at + 1}", turn)) }
   if movements.is_empty() { return "  No turns.\n" }
 
@@ -134,7 +129,7 @@ fn misses_section(scheme: Scheme, plan: [DayPlan]) -> Text {
 }
 
 // Each line is added up on its own. None is worked out from the others.
-fn balance_section(fields: [Field], plan: [DayPlan]) -> Text {
+fn balance_section(plan: [DayPlan]) -> Text {
   lines: List<(Text, Volume)> = [
     ("  In the fields at the start", plan[0].accounts.sum(account => account.start)),
     ("+ Rain", plan.sum(day => day.accounts.sum(account => account.rain))),
@@ -142,7 +137,7 @@ fn balance_section(fields: [Field], plan: [DayPlan]) -> Text {
     ("- Evaporated", plan.sum(day => day.accounts.sum(account => account.evaporated))),
     ("- Seeped away", plan.sum(day => day.accounts.sum(account => account.seeped))),
     ("- Drained to the ditch", plan.sum(day => ledger.to_ditch(day.turns))),
-    ("- Spilled to the ditch", plan.sum(day => ledger.spilled_away(fields, day.accounts))),
+    ("- Spilled to the ditch", plan.sum(day => ledger.to_ditch(day.spills))),
     ("= In the fields at the end", plan[plan.size - 1].accounts.sum(account => account.water)),
   ]
 
@@ -159,7 +154,7 @@ pub fn write(scheme: Scheme, plan: [DayPlan]) -> Text {
   dates = "{scheme.days[0].date} to {scheme.days[plan.size - 1].date}"
   var sections: List<Text> = ["Plan for {fields}, {dates}. Depths are in mm.\n"]
   for today, day in scheme.days { sections.push(day_section(scheme, day, plan[today])) }
-  sections.push(balance_section(scheme.fields, plan))
+  sections.push(balance_section(plan))
   sections.push(misses_section(scheme, plan))
   sections.join("\n")
 }
