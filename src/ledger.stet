@@ -3,7 +3,8 @@
 //
 // A day goes in this order: rain falls, what's over a bund spills, the turns are taken, and then
 // evaporation and seepage take their share.
-import ./scheme { Day, Field, Outlet, Scheme, Source, Volume }
+import ./rules { adds_up, held, sent_from, sent_to, volume_on, without_movements }
+import ./scheme { Day, Field, Outlet, Scheme, Source, Supply, Volume, spill_downhill }
 
 pub data Turn { from: Source, to: Outlet, volume: Volume }
 
@@ -26,26 +27,76 @@ pub data DayPlan { spills: List<Turn>, turns: List<Turn>, accounts: List<Account
 pub type Refusal = no_water_moved | not_connected | over_supply | overdrawn | over_bund
 
 pub fn from_canal(turns: [Turn]) -> Volume {
+  claim result.units == sent_from(turns, :canal)
+
   turns.sum(turn => if turn.from is :canal { turn.volume } else { 0 })
 }
 
 pub fn to_ditch(turns: [Turn]) -> Volume {
+  claim result.units == sent_to(turns, :ditch)
+
   turns.sum(turn => if turn.to is :ditch { turn.volume } else { 0 })
 }
 
 // The most that the field could hold at any moment, in whichever order the gates are opened.
 pub fn Account.peak(self) -> Volume { @start + @rain + @spilled_in + @received }
 
+spec fn is_before_turns(account: Account, start: Volume) -> Bool {
+  account.start == start
+    and account.water >= 0
+    and account.received == 0
+    and account.released == 0
+    and account.evaporated == 0
+    and account.seeped == 0
+}
+
 // Opens the day's accounts: the rain has fallen and spilled, and no gate has been opened.
 pub fn after_rain(fields: [Field], day: Day, starts: [Volume]) -> DayPlan {
+  require starts.size == fields.size, starts.all(start => start >= 0)
+  require spill_downhill(fields)
+  claim result.turns == [] and rules.accounts_for_each_field(fields, day, result)
+  claim rules.conserves_water(result)
+  claim every at, account in result.accounts { rules.spills_the_excess(fields[at], account) }
+  claim every at, account in result.accounts { is_before_turns(account, starts[at]) }
+
   var accounts = List<Account>()
   for at, field in fields {
+    invariant accounts.size == at
+    invariant every done, account in accounts {
+      is_before_turns(account, starts[done])
+        and adds_up(account)
+        and account.rain.units == volume_on(fields[done], day.rain)
+        and account.spilled_in == 0
+        and account.spilled_out == 0
+    }
+
+    invariant held(accounts) == without_movements(accounts)
+
     rain = field.volume(day.rain)
     accounts.push(Account { start: starts[at], rain, water: starts[at] + rain })
   }
 
   var spills = List<Turn>()
   for at, field in fields {
+    invariant accounts.size == fields.size
+    invariant every other, account in accounts {
+      is_before_turns(account, starts[other])
+        and adds_up(account)
+        and account.rain.units == volume_on(fields[other], day.rain)
+        and account.spilled_in.units == sent_to(spills, :field(other))
+        and account.spilled_out.units == sent_from(spills, :field(other))
+    }
+
+    invariant every other, account in accounts {
+      if other < at {
+        rules.spills_the_excess(fields[other], account)
+      } else {
+        account.spilled_out == 0
+      }
+    }
+
+    invariant held(accounts) == without_movements(accounts) - sent_to(spills, :ditch)
+
     spill = accounts[at].water - field.capacity()
     if spill <= 0 { continue }
     spills.push(Turn { from: :field(at), to: field.spillway(), volume: spill })
@@ -67,9 +118,39 @@ fn is_connected(fields: [Field], turn: Turn) -> Bool {
   }
 }
 
-fn take_turns(edit accounts: List<Account>, fields: [Field], supply: Volume, turns: [Turn]) {
-  var unused = supply
-  for turn in turns {
+// Whether `now` is what `before` becomes by these turns, with room for all that they bring.
+spec fn follows_from(now: [Account], before: [Account], fields: [Field], turns: [Turn]) -> Bool {
+  now.size == before.size == fields.size
+    and every at, account in now {
+      account.start == before[at].start
+        and account.rain == before[at].rain
+        and account.spilled_in == before[at].spilled_in
+        and account.spilled_out == before[at].spilled_out
+        and account.evaporated == 0
+        and account.seeped == 0
+        and account.received.units == sent_to(turns, :field(at))
+        and account.released.units == sent_from(turns, :field(at))
+        and adds_up(account)
+        and account.water >= 0
+        and (account.received == 0
+          or (account.start + account.rain + account.spilled_in + account.received).units
+            <= volume_on(fields[at], fields[at].bund))
+    }
+    and without_movements(now) == without_movements(before)
+    and held(now) == held(before) + sent_from(turns, :canal) - sent_to(turns, :ditch)
+    and every turn in turns { turn.volume > 0 and rules.follows_a_connection(fields, turn) }
+}
+
+fn take_turns(edit accounts: List<Account>, fields: [Field], supply: Supply, turns: [Turn]) {
+  proved require follows_from(accounts, accounts, fields, [])
+  claim if succeeds { follows_from(accounts, old accounts, fields, turns) }
+  claim if succeeds { sent_from(turns, :canal) <= supply.units }
+
+  var unused: Volume = supply
+  for done, turn in turns {
+    invariant follows_from(accounts, old accounts, fields, turns[..done])
+    invariant 0 <= unused.units == supply.units - sent_from(turns[..done], :canal)
+
     if turn.volume <= 0 { fail Refusal.no_water_moved }
     if not is_connected(fields, turn) { fail Refusal.not_connected }
     match turn.from {
@@ -101,19 +182,54 @@ fn after_losses(account: Account, field: Field, day: Day) -> Account {
 
 // Works out one day, taking the turns in the order given.
 pub fn settle(fields: [Field], day: Day, starts: [Volume], turns: [Turn]) -> DayPlan {
+  require starts.size == fields.size, starts.all(start => start >= 0)
+  claim if succeeds {
+    result.turns == turns and rules.is_sound(fields, day, result)
+  }
+
+  claim if succeeds {
+    every at, account in result.accounts { account.start == starts[at] }
+  }
+
   morning = after_rain(fields, day, starts)
   var accounts = morning.accounts
   take_turns(edit accounts, fields, day.supply, turns)
-  for at, field in fields { accounts[at] = after_losses(accounts[at], field, day) }
+  spec evening = accounts
+  for at, field in fields {
+    invariant accounts.size == fields.size
+    invariant every other, account in accounts {
+      account
+        == if other < at {
+          after_losses(evening[other], fields[other], day)
+        } else {
+          evening[other]
+        }
+    }
+
+    invariant held(accounts) - without_movements(accounts)
+      == held(evening) - without_movements(evening)
+
+    accounts[at] = after_losses(accounts[at], field, day)
+  }
+
   DayPlan { spills: morning.spills, turns, accounts }
 }
 
 // Works out every day of the forecast. `schedule` has the turns for each.
 pub fn carry_out(scheme: Scheme, schedule: [List<Turn>]) -> List<DayPlan> {
   require schedule.size == scheme.days.size
+  claim if succeeds {
+    result.size == scheme.days.size and rules.is_sound_plan(scheme, result)
+  }
 
   var plan = List<DayPlan>(), starts = scheme.fields.map(field => field.volume(field.start))
   for today, turns in schedule {
+    invariant plan.size == today and rules.is_sound_plan(scheme, plan)
+    invariant starts.size == scheme.fields.size
+    invariant every at, start in starts {
+      start >= 0 and start.units == rules.left_for(scheme, plan, today, at)
+    }
+
     settled = settle(scheme.fields, scheme.days[today], starts, turns)
     starts = settled.accounts.map(account => account.water)
     plan.push(settled)

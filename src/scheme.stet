@@ -42,6 +42,18 @@ pub fn Field.capacity(self) -> Volume { @volume(@bund) }
 // Where water that overtops the bund goes. The ditch stands for anywhere outside the scheme.
 pub fn Field.spillway(self) -> Outlet { @outlets.first() else :ditch }
 
+pub fn spill_downhill(fields: [Field]) -> Bool {
+  claim result == every at, field in fields {
+    if field.spillway() is :field(below) { at < below < fields.size }
+  }
+
+  for at, field in fields {
+    if field.spillway() is :field(below) and not (at < below < fields.size) { return false }
+  }
+
+  true
+}
+
 // The position in `stages` of the field's stage, or none before planting and after the last stage.
 pub fn Field.stage_on(self, date: time.Date, stages: [Stage]) -> Size? {
   var age = time.days_between(@planted, date)
