@@ -27,21 +27,6 @@ pub fn Problem.amount(self, account: Account, target: Target) -> Volume {
   }
 }
 
-// `field` and `day` are positions in the scheme's lists.
-pub data Miss { field: Size, day: Size, problem: Problem, amount: Volume }
-
-// The misses of one field, in order of day.
-pub fn of_field(scheme: Scheme, plan: [DayPlan], field: Size, problem: Problem) -> List<Miss> {
-  var misses = List<Miss>()
-  for day, day_plan in plan {
-    target = scheme.fields[field].target_on(scheme.days[day].date, scheme.stages)
-    amount = problem.amount(day_plan.accounts[field], target)
-    if amount > 0 { misses.push(Miss { field, day, problem, amount }) }
-  }
-
-  misses
-}
-
 // For each field, whether canal water can get to it, through other fields if need be.
 fn reached_by_canal(fields: [Field]) -> List<Bool> {
   var reached = fields.map(field => field.has_canal_gate)
@@ -60,7 +45,8 @@ table cause_of_shortage(is_reached: Bool, has_room: Bool, has_supply: Bool) -> C
   _     | _    | _     => :bunds_too_low
 }
 
-// Days in a row on which a field has the same problem for the same cause.
+// Days in a row on which a field has the same problem for the same cause. The field and the
+// days are positions in the scheme's lists.
 pub data Spell {
   field: Size,
   first_day: Size,
@@ -68,41 +54,104 @@ pub data Spell {
   problem: Problem,
   cause: Cause,
   worst: Volume,
-}
+} where first_day <= last_day
 
-fn add_to_spells(edit spells: List<Spell>, miss: Miss, cause: Cause) {
-  Miss { field, day, problem, amount } = miss
-  if edit spells.last() is some(spell)
-      and (spell.field, spell.problem, spell.cause, spell.last_day + 1)
-        == (field, problem, cause, day) {
-    spell.last_day = day
-    spell.worst = max(spell.worst, amount)
-  } else {
-    spells.push(Spell { field, first_day: day, last_day: day, problem, cause, worst: amount })
+spec fn names(spells: [Spell], field: Int, day: Int, problem: Problem) -> Bool {
+  any spell in spells {
+    spell.field == field and spell.problem == problem and spell.first_day <= day <= spell.last_day
   }
 }
 
-// All that the plan misses, by field and then by day.
+spec fn is_missed(scheme: Scheme, plan: [DayPlan], field: Int, day: Int, problem: Problem) -> Bool {
+  if not (0 <= day < min(plan.size, scheme.days.size)) { return false }
+  if not (0 <= field < min(plan[day].accounts.size, scheme.fields.size)) { return false }
+  account = plan[day].accounts[field]
+  target = scheme.fields[field].target_on(scheme.days[day].date, scheme.stages)
+  match problem {
+    :too_shallow => account.water < target.low
+    :too_deep => account.water > target.high
+    :overtopped => account.spilled_out > 0
+  }
+}
+
+// Adds a spell of one day, or lengthens the last one if this carries on from it.
+fn add_day(edit spells: List<Spell>, next: Spell) {
+  proved require next.first_day == next.last_day
+  claim every f: Int, d: Int, p: Problem {
+    names(spells, f, d, p)
+      == (names(old spells, f, d, p)
+        or (f == next.field and d == next.first_day and p == next.problem))
+  }
+
+  if edit spells.last() is some(last)
+      and (last.field, last.problem, last.cause) == (next.field, next.problem, next.cause)
+      and last.last_day + 1 == next.first_day {
+    last.last_day = next.last_day
+    last.worst = max(last.worst, next.worst)
+  } else {
+    spells.push(next)
+  }
+}
+
+// What the causes depend on: for each field whether the canal reaches it, and for each day whether
+// the canal has water left.
+data Canal { reaches: List<Bool>, has_supply: List<Bool> }
+
+fn add_spells(
+  edit spells: List<Spell>,
+  scheme: Scheme,
+  plan: [DayPlan],
+  canal: Canal,
+  at: Size,
+  problem: Problem,
+) {
+  claim every f: Int, d: Int, p: Problem {
+    names(spells, f, d, p)
+      == (names(old spells, f, d, p)
+        or (f == at and p == problem and is_missed(scheme, plan, f, d, p)))
+  }
+
+  field = scheme.fields[at]
+  for day, day_plan in plan {
+    invariant every f: Int, d: Int, p: Problem {
+      names(spells, f, d, p)
+        == (names(old spells, f, d, p)
+          or (f == at and p == problem and d < day and is_missed(scheme, plan, f, d, p)))
+    }
+
+    account = day_plan.accounts[at]
+    worst = problem.amount(account, field.target_on(scheme.days[day].date, scheme.stages))
+    if worst <= 0 { continue }
+    has_room = account.peak() < field.capacity()
+    cause: Cause = match problem {
+      :too_shallow => cause_of_shortage(canal.reaches[at], has_room, canal.has_supply[day])
+      :too_deep => if field.outlets.is_empty() { :no_outlet } else { :no_room_below }
+      :overtopped => if account.spilled_in > 0 { :spill } else { :rain }
+    }
+
+    add_day(edit spells, Spell { field: at, first_day: day, last_day: day, problem, cause, worst })
+  }
+}
+
+// All that the plan misses and nothing else, by field and then by day.
 pub fn spells(scheme: Scheme, plan: [DayPlan]) -> List<Spell> {
-  is_reached = reached_by_canal(scheme.fields)
+  claim every field: Int, day: Int, problem: Problem {
+    names(result, field, day, problem) == is_missed(scheme, plan, field, day, problem)
+  }
+
   has_supply =
     List.filled_by(plan.size, day => ledger.from_canal(plan[day].turns) < scheme.days[day].supply)
+  canal = Canal { reaches: reached_by_canal(scheme.fields), has_supply }
 
   var found = List<Spell>()
-  for at, field in scheme.fields {
-    for problem in Problem.all {
-      for miss in of_field(scheme, plan, at, problem) {
-        account = plan[miss.day].accounts[at]
-        has_room = account.peak() < field.capacity()
-        cause: Cause = match problem {
-          :too_shallow => cause_of_shortage(is_reached[at], has_room, has_supply[miss.day])
-          :too_deep => if field.outlets.is_empty() { :no_outlet } else { :no_room_below }
-          :overtopped => if account.spilled_in > 0 { :spill } else { :rain }
-        }
-
-        add_to_spells(edit found, miss, cause)
-      }
+  for at in 0..scheme.fields.size {
+    invariant every f: Int, d: Int, p: Problem {
+      names(found, f, d, p) == (f < at and is_missed(scheme, plan, f, d, p))
     }
+
+    add_spells(edit found, scheme, plan, canal, at, :too_shallow)
+    add_spells(edit found, scheme, plan, canal, at, :too_deep)
+    add_spells(edit found, scheme, plan, canal, at, :overtopped)
   }
 
   found.sorted_by(spell => (spell.field, spell.first_day))

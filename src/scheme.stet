@@ -54,11 +54,21 @@ pub fn spill_downhill(fields: [Field]) -> Bool {
   true
 }
 
+spec fn days_in(stages: [Stage]) -> Int { stages.sum(stage => stage.days) }
+
 // The position in `stages` of the field's stage, or none before planting and after the last stage.
 pub fn Field.stage_on(self, date: time.Date, stages: [Stage]) -> Size? {
+  spec days_old = time.days_between(@planted, date)
+  claim (result is none) == not (0 <= days_old < days_in(stages))
+  claim if result is some(at) {
+    at < stages.size and days_in(stages[..at]) <= days_old < days_in(stages[..at + 1])
+  }
+
   var age = time.days_between(@planted, date)
   if age < 0 { return none }
   for at, stage in stages {
+    invariant 0 <= age == days_old - days_in(stages[..at])
+
     if age < stage.days { return at }
     age -= stage.days
   }
