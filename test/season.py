@@ -1,0 +1,136 @@
+#!/usr/bin/env python3
+"""Plans whole seasons with the built program, and audits what it prints.
+
+The audit replays the printed turns against the input, in exact fractions of a cubic metre.
+"""
+import os
+import random
+import re
+import subprocess
+import time
+from collections import Counter
+from datetime import date, timedelta
+from fractions import Fraction
+from pathlib import Path
+
+START = date(2027, 6, 1)
+STAGES = [(14, 20, 40), (30, 30, 70), (35, 50, 100), (20, 20, 50), (10, 0, 0)]
+
+
+def write(name, header, rows):
+    Path(name).write_text("\n".join([header] + [",".join(map(str, row)) for row in rows]) + "\n")
+
+
+def run(fields, links, days):
+    write("fields.csv", "field,area_m2,bund_mm,start_mm,seepage_mm,planted", fields)
+    write("connections.csv", "from,to", links)
+    write("stages.csv", "stage,days,min_mm,max_mm", [("stage", *stage) for stage in STAGES])
+    write("forecast.csv", "date,rain_mm,evaporation_mm,canal_m3", days)
+    began = time.time()
+    output = subprocess.run([os.environ["PROGRAM"], "."], check=True, stdout=subprocess.PIPE)
+    print(f"{len(fields)} fields for {len(days)} days took {time.time() - began:.1f} s")
+    return output.stdout.decode()
+
+
+def wanted(age):
+    for length, low, high in STAGES:
+        if 0 <= age < length:
+            return low, high
+        age -= length
+    return None
+
+
+def named_misses(output):
+    named = set()
+    row = r"^  (\S+) +(\d+-\d+-\d+) +(\S+) +(too shallow|too deep|overtopped)"
+    for name, first, last, problem in re.findall(row, output, re.M):
+        first, last = date.fromisoformat(first), date.fromisoformat(last)
+        named |= {(name, first + timedelta(n), problem) for n in range((last - first).days + 1)}
+    return named
+
+
+def audit(fields, links, days):
+    """The fields have to be listed from the top down."""
+    output = run(fields, links, days)
+    per_mm = {name: Fraction(area, 1000) for name, area, *_ in fields}
+    water = {name: start * per_mm[name] for name, _, _, start, *_ in fields}
+    spillway = dict(reversed(links))
+    missed = set()
+
+    sections = re.split(r"^\d+-\d+-\d+: .*$", output, flags=re.M)[1:]
+    assert len(sections) == len(days)
+    for (today, rain, evaporation, supply), section in zip(days, sections):
+        sent, received, spilled_in = Counter(), Counter(), Counter()
+        for source, to, volume in re.findall(r"^  \d+ +(\S+) +(\S+) +(\S+)", section, re.M):
+            assert (source, to) in links
+            sent[source] += Fraction(volume)
+            received[to] += Fraction(volume)
+        assert sent["canal"] <= supply
+
+        ends = dict(re.findall(r"^  (f\d+) +(?:stage|no crop)(?: +\S+){6} +(\S+)", section, re.M))
+        for name, _, bund, _, seepage, planted in fields:
+            held = water[name] + Fraction(rain) * per_mm[name] + spilled_in[name]
+            spill = max(held - bund * per_mm[name], 0)
+            spilled_in[spillway.get(name)] += spill
+            assert not received[name] or held + received[name] <= bund * per_mm[name]
+            held += received[name] - spill - sent[name]
+            assert held >= 0
+            water[name] = max(held - (Fraction(evaporation) + seepage) * per_mm[name], 0)
+
+            depth = water[name] / per_mm[name]
+            assert abs(Fraction(ends[name]) - depth) <= Fraction(1, 20)
+            low, high = wanted((today - planted).days) or (0, bund)
+            problems = {"too shallow": depth < low, "too deep": depth > high, "overtopped": spill}
+            missed |= {(name, today, problem) for problem, holds in problems.items() if holds}
+
+    assert named_misses(output) == missed
+    balance = re.findall(r"^  ([-+= ]) [A-Z][a-z ]+?  +([\d.]+)$", output, re.M)
+    total = sum(Fraction(volume) * (-1 if sign == "-" else 1) for sign, volume in balance[:-1])
+    assert total == Fraction(balance[-1][1]) == sum(water.values())
+
+
+def terraces(count, rng):
+    """Runs of eight fields, a few of them joined to the next run, and a few with no way out."""
+    links = []
+    for n in range(count):
+        if n % 8 == 0 or rng.random() < 0.2:
+            links.append(("canal", f"f{n}"))
+        if n % 8 < 7:
+            links.append((f"f{n}", f"f{n + 1}"))
+        elif rng.random() < 0.8:
+            links.append((f"f{n}", "ditch"))
+        if n + 9 < count and rng.random() < 0.1:
+            links.append((f"f{n}", f"f{n + 9}"))
+    return links
+
+
+def monsoon_season(rng):
+    fields = [
+        (f"f{n}", rng.randint(500, 9000), rng.randint(130, 250), rng.randint(0, 60),
+         rng.randint(1, 6), START + timedelta(rng.randint(-10, 20)))
+        for n in range(200)
+    ]
+    days = [
+        (START + timedelta(n), rng.choice(["0"] * 14 + ["4.5", "10", "20", "40", "120"]),
+         f"{rng.uniform(3, 7):.2f}", 9000 if n % 7 < 4 else 0)
+        for n in range(120)
+    ]
+    audit(fields, terraces(len(fields), rng), days)
+
+
+def ends_of_the_ranges(rng):
+    fields = [
+        (f"f{n}", rng.choice([1, 10_000_000]), rng.choice([0, 10_000]), 0,
+         rng.choice([0, 10_000]), rng.choice([START, date(1, 1, 1), date(9999, 12, 31)]))
+        for n in range(32)
+    ]
+    days = [
+        (START + timedelta(n), rng.choice(["0", "0.01", "10000"]), rng.choice(["0", "10000"]),
+         rng.choice([0, 1_000_000_000]))
+        for n in range(60)
+    ]
+    audit(fields, terraces(len(fields), rng), days)
+
+
+monsoon_season(random.Random(1))
+ends_of_the_ranges(random.Random(2))
