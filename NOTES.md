@@ -14,4 +14,24 @@
 3. The plan can be carried out: it takes no more than the canal has that day, lets out no more than
    a field holds, and moves water only along the listed connections.
 4. Every day on which a field is too shallow, too deep or overtopped is named, with the field.
-5. No field is left outside its range when a safe turn that day would help it and harm no other.
+5. No field is left outside its range when a safe turn that day would help it and harm no other,
+   unless that's to spare a bund from later rain.
+
+## Other rules
+- An earlier day's target comes before a later one's: no field goes short today to save for tomorrow.
+- To spare a bund from forecast rain, a field may be left too deep on the days before. It's never
+  drained below its range for that, so a large enough storm is reported as overtopping it.
+- Rain is taken to fall before any gate opens, so draining that day doesn't prevent a spill.
+- A field that has run dry isn't flooded ahead of need, even just before planting. To soak it first,
+  give an earlier planting date and a first stage for soaking.
+- A field with no crop may be used to pass on or hold water, up to its bund.
+- A field that has run dry counts as shorter by the losses that it had no water for. In a deep
+  shortage, water may be spread so thin that it's gone by evening.
+- A field that runs dry loses only what it holds, to evaporation first.
+- Water is saved where the last seven days' turns allow: surplus is passed on, and a turn is cut back
+  rather than drained later.
+- A range that doesn't fit under a field's bund is accepted, and reported as a missed target. A
+  starting depth above the bund is refused.
+- Fields are printed upstream first. Volumes are exact, depths are rounded to the nearest 0.1 mm, and
+  the size of a miss is rounded up.
+- A scheme is refused if its area in square metres, times one more than its days, passes 4 trillion.
