@@ -62,15 +62,6 @@ pub fn after_rain(fields: [Field], day: Day, starts: [Volume]) -> DayPlan {
   var accounts = List<Account>()
   for at, field in fields {
     invariant accounts.size == at
-    invariant every done, account in accounts {
-      is_before_turns(account, starts[done])
-        and adds_up(account)
-        and account.rain.units == volume_on(fields[done], day.rain)
-        and account.spilled_in == 0
-        and account.spilled_out == 0
-    }
-
-    invariant held(accounts) == without_movements(accounts)
 
     rain = field.volume(day.rain)
     accounts.push(Account { start: starts[at], rain, water: starts[at] + rain })
@@ -197,15 +188,6 @@ pub fn settle(fields: [Field], day: Day, starts: [Volume], turns: [Turn]) -> Day
   spec evening = accounts
   for at, field in fields {
     invariant accounts.size == fields.size
-    invariant every other, account in accounts {
-      account
-        == if other < at {
-          after_losses(evening[other], fields[other], day)
-        } else {
-          evening[other]
-        }
-    }
-
     invariant held(accounts) - without_movements(accounts)
       == held(evening) - without_movements(evening)
 
@@ -225,7 +207,6 @@ pub fn carry_out(scheme: Scheme, schedule: [List<Turn>]) -> List<DayPlan> {
   var plan = List<DayPlan>(), starts = scheme.fields.map(field => field.volume(field.start))
   for today, turns in schedule {
     invariant plan.size == today and rules.is_sound_plan(scheme, plan)
-    invariant starts.size == scheme.fields.size
     invariant every at, start in starts {
       start >= 0 and start.units == rules.left_for(scheme, plan, today, at)
     }

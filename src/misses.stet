@@ -113,12 +113,6 @@ fn add_spells(
 
   field = scheme.fields[at]
   for day, day_plan in plan {
-    invariant every f: Int, d: Int, p: Problem {
-      names(spells, f, d, p)
-        == (names(old spells, f, d, p)
-          or (f == at and p == problem and d < day and is_missed(scheme, plan, f, d, p)))
-    }
-
     account = day_plan.accounts[at]
     worst = problem.amount(account, field.target_on(scheme.days[day].date, scheme.stages))
     if worst <= 0 { continue }

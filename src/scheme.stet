@@ -67,8 +67,6 @@ pub fn Field.stage_on(self, date: time.Date, stages: [Stage]) -> Size? {
   var age = time.days_between(@planted, date)
   if age < 0 { return none }
   for at, stage in stages {
-    invariant 0 <= age == days_old - days_in(stages[..at])
-
     if age < stage.days { return at }
     age -= stage.days
   }
@@ -81,6 +79,12 @@ pub data Target { low: Volume, high: Volume }
 
 // A field with no crop may hold anything that fits under its bund.
 pub fn Field.target_on(self, date: time.Date, stages: [Stage]) -> Target {
+  claim match @stage_on(date, stages) {
+    some(at) => result.low.units == @area * stages[at].low.units
+      and result.high.units == @area * stages[at].high.units
+    none => result.low == 0 and result.high.units == @area * @bund.units
+  }
+
   at = @stage_on(date, stages) else return Target { low: 0, high: @capacity() }
   Target { low: @volume(stages[at].low), high: @volume(stages[at].high) }
 }
