@@ -22,8 +22,8 @@
 - To spare a bund from forecast rain, a field may be left too deep on the days before. It's never
   drained below its range for that, so a large enough storm is reported as overtopping it.
 - Rain is taken to fall before any gate opens, so draining that day doesn't prevent a spill.
-- A field that has run dry isn't flooded ahead of need, even just before planting. To soak it first,
-  give an earlier planting date and a first stage for soaking.
+- A dry field is flooded up to seven days before it wants water, and only if it would otherwise be
+  short. That uses spare canal water, which goes to the fields upstream first.
 - A field with no crop may be used to pass on or hold water, up to its bund.
 - A field that has run dry counts as shorter by the losses that it had no water for. In a deep
   shortage, water may be spread so thin that it's gone by evening.

@@ -45,7 +45,10 @@ type Node {
   next_arc: Size = 0,  // the arcs before this one are known to lead nowhere
 }
 
-pub type Network { nodes: List<Node> = [], arcs: List<Arc> = [] }
+// What something was before a change that may have to be undone.
+type Undo = flow(ArcId, Volume) | held(NodeId, Volume) | added_arc
+
+pub type Network { nodes: List<Node> = [], arcs: List<Arc> = [], trial: List<Undo>? = none }
 
 pub fn Network.new() -> Network { Network {} }
 
@@ -60,7 +63,31 @@ pub fn Network.add_arc(edit self, arc: Arc) -> ArcId {
   @nodes[arc.from].arcs.push(id)
   @nodes[arc.to].arcs.push(id)
   @arcs.push(arc)
+  @remember(:added_arc)
   id
+}
+
+// The arcs that are added from now on, and all rerouting, are undone if the trial is canceled.
+pub fn Network.begin_trial(edit self) { @trial = List<Undo>() }
+pub fn Network.keep_trial(edit self) { @trial = none }
+
+pub fn Network.cancel_trial(edit self) {
+  changes = @trial.take() else panic("a trial was begun")
+  for change in reverse changes {
+    match change {
+      :flow(arc, flow) => @arcs[arc].flow = flow
+      :held(node, held) => @nodes[node].held = held
+      :added_arc => {
+        arc = @arcs.pop() else panic("the trial added an arc")
+        _ = @nodes[arc.from].arcs.pop()
+        _ = @nodes[arc.to].arcs.pop()
+      }
+    }
+  }
+}
+
+fn Network.remember(edit self, change: Undo) {
+  if edit @trial is some(changes) { changes.push(change) }
 }
 
 // The arc's flow won't change again.
@@ -194,10 +221,12 @@ fn Network.apply(edit self, search: Search, goal: Goal, chain: [Step], partner: 
   for step in chain { amount = min(amount, @slack(step.arc, step.node, search)) }
 
   for step in chain {
+    @remember(:flow(step.arc, @flow(step.arc)))
     edit arc = @arcs[step.arc]
     arc.flow += if arc.helps_by_rising(step.node, search.direction) { amount } else { -amount }
   }
 
+  for node in [goal.node, partner] { @remember(:held(node, @held(node))) }
   @nodes[goal.node].held += amount * search.direction.sign
   @nodes[partner].held -= amount * search.direction.sign
 }

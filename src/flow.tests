@@ -36,6 +36,22 @@ test "an elastic arc stretches only when the search allows it, and not once it's
   expect network.held(1) == if may_stretch and not is_frozen { 10 } else { 0 }
 }
 
+test "a canceled trial leaves no trace" {
+  var network = network_of([10, 0, 0], [Arc { from: 0, to: 1, flow: 2 }])
+  network.begin_trial()
+  _ = network.add_arc(Arc { from: 1, to: 2 })
+  network.reroute(
+    Search { direction: :fill },
+    [Goal { node: 2, level: 9 }],
+    [Goal { node: 0, level: 0 }],
+  )
+  expect network.amounts() == [1, 0, 9]
+
+  network.cancel_trial()
+  expect (network.amounts(), network.arcs) == ([10, 0, 0], [Arc { from: 0, to: 1, flow: 2 }])
+  expect network.nodes.map(node => node.arcs.size) == [1, 1, 0]
+}
+
 const node_count = 6
 type Place = Int where 0 <= it < node_count
 type Amount = Int where 0 <= it <= 6

@@ -18,7 +18,17 @@ data Gate { from: Source, to: Outlet, arc: ArcId }
 data Plot { pool: NodeId, least: Volume, most: Volume, loss: Volume, millimetre: Volume }
 
 // One field between two days. The inlet holds its water, which came along the overnight arc.
-data Morning { inlet: NodeId, overnight: ArcId? }
+data Morning {
+  inlet: NodeId,
+  overnight: ArcId?,
+  // the latest in a row on which it was allowed to be dry, and was
+  dry_nights: List<DryNight> = [],
+}
+
+// The overnight arc that a field could have, if its pool were first filled to cover its losses.
+data DryNight { arc: Arc, losses_covered: Goal }
+
+const max_soaking_days = 7
 
 // The level at which the plot is this many millimetres too shallow, or when emptying, too deep.
 fn Plot.goal(self, direction: Direction, millimetres_off: Int = 0) -> Goal {
@@ -52,19 +62,23 @@ fn Planner.new() -> Planner {
 }
 
 // Takes the day's losses from the plot, and carries the rest to a new inlet.
-fn Planner.pass_night(edit self, plot: Plot) -> Morning {
+fn Planner.pass_night(edit self, plot: Plot, previous: Morning) -> Morning {
   left = @network.held(plot.pool) - plot.loss
-
-  // More water in a field that ran dry would be lost rather than stored, so it gets no arc.
-  if left < 0 {
-    return Morning { inlet: @network.add_node(), overnight: none }
-  }
-
-  inlet = @network.add_node(left)
+  flow = max(left, 0)
+  inlet = @network.add_node(flow)
   low = max(plot.least - plot.loss, 0)
   high = plot.most - plot.loss
-  arc = Arc { from: plot.pool, to: inlet, flow: left, low, high, is_elastic: true }
-  Morning { inlet, overnight: @network.add_arc(arc) }
+  arc = Arc { from: plot.pool, to: inlet, flow, low, high, is_elastic: true }
+  if left >= 0 { return Morning { inlet, overnight: @network.add_arc(arc) } }
+
+  // More water in a field that ran dry would be lost rather than stored, so it gets no arc.
+  if plot.least > 0 { return Morning { inlet, overnight: none } }
+  night = DryNight { arc, losses_covered: Goal { node: plot.pool, level: plot.loss } }
+  Morning {
+    inlet,
+    overnight: none,
+    dry_nights: previous.dry_nights.last_items(max_soaking_days - 1) + [night],
+  }
 }
 
 fn Planner.after_rain(self, fields: [Field], day: Day, mornings: [Morning]) -> List<Account> {
@@ -204,6 +218,35 @@ fn Planner.meet_targets(edit self, plots: [Plot]) {
   @share(Search { direction: :empty }, plots, at_most + [less_watering])
 }
 
+// Floods a dry field some days early, if it would otherwise be short today. That costs those days'
+// losses, so it starts as late as it can.
+fn Planner.soak_ahead(edit self, plot: Plot, dry_nights: [DryNight]) {
+  var still_dry = dry_nights.size
+  for first in reverse 0..dry_nights.size {
+    if @millimetres_off(plot, :fill) <= 0 { return }
+    if @try_soaking(plot, dry_nights[first..still_dry]) { still_dry = first }
+  }
+}
+
+// Keeps the field wet through these nights and returns true, if that brings it more water today.
+fn Planner.try_soaking(edit self, plot: Plot, nights: [DryNight]) -> Bool {
+  search = @within_days(max_soaking_days + 1, :fill)
+  canal = [Goal { node: @canal, level: -unlimited }]
+  losses = nights.map(night => night.losses_covered)
+  before = @network.held(plot.pool)
+
+  @network.begin_trial()
+  for night in nights { _ = @network.add_arc(night.arc) }
+  @network.reroute(search, losses, canal)
+  if losses.all(goal => @network.gap(goal, :fill) == 0) {
+    @network.reroute(search, [plot.goal(:fill)], canal)
+  }
+
+  has_helped = @network.held(plot.pool) > before
+  if has_helped { @network.keep_trial() } else { @network.cancel_trial() }
+  has_helped
+}
+
 // Raises the plots toward the middle of their ranges with today's spare water, so that they
 // can go some days without a turn. A later day takes this back if it needs the water or the room.
 fn Planner.top_up(edit self, plots: [Plot]) {
@@ -220,9 +263,10 @@ fn Planner.plan_day(edit self, scheme: Scheme, day: Day, mornings: [Morning]) ->
   plots = @open_day(scheme, day, mornings)
   due_a_turn = plots.filter(plot => @millimetres_off(plot, :fill) > 0)
   @meet_targets(plots)
+  for at, plot in plots { @soak_ahead(plot, mornings[at].dry_nights) }
   @top_up(due_a_turn)
 
-  plots.map(plot => @pass_night(plot))
+  List.filled_by(plots.size, at => @pass_night(plots[at], mornings[at]))
 }
 
 fn Planner.turns(self, gates: [Gate]) -> List<Turn> {

@@ -1,4 +1,5 @@
 import ./samples { june, paddy, scheme_of, weather }
+import ./scheme { Supply }
 
 // The volume in each field at the end of each day. It's also the depth, for an ordinary `paddy`.
 fn outcome(scheme: Scheme) -> List<List<Volume>> {
@@ -125,4 +126,24 @@ test "a target is met by changing a turn from weeks before" {
     List.filled_by(30, day => weather(day, evaporation: 1, supply: if day == 0 { 99 } else { 0 }))
   depths = outcome(scheme_of([paddy("a", 45, gate: true)], days))
   expect (depths[0], depths[29]) == ([69], [40])
+}
+
+// The depths of a dry field that's planted on the last day, and loses 5 mm a day once it's wet.
+fn depths_before_planting(supplies: [Supply]) -> List<Volume> {
+  field = Field { ..paddy("a", 0, gate: true), planted: june(supplies.size - 1) }
+  days = List.filled_by(supplies.size, day => weather(day, evaporation: 5, supply: supplies[day]))
+  outcome(scheme_of([field], days)).map(day => day[0])
+}
+
+test "a dry field is flooded before planting only as early as it has to be" {
+  expect depths_before_planting([99, 99, 99, 45]) == [0, 0, 0, 40]
+  expect depths_before_planting([99, 99, 99, 0]) == [0, 0, 45, 40]
+  expect depths_before_planting([99, 99, 0, 0]) == [0, 50, 45, 40]
+  expect depths_before_planting([20, 20, 20, 20]) == [0, 10, 25, 40]
+}
+
+test "a dry field isn't given water that would be gone by planting" {
+  field = Field { ..paddy("a", 0, gate: true), planted: june(2) }
+  days = [0, 1, 2].map(day => weather(day, evaporation: 5, supply: if day == 0 { 10 } else { 0 }))
+  expect schedule(scheme_of([field], days)) == [[], [], []]
 }
