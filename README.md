@@ -65,8 +65,10 @@ that in every plan that the ledger accepts:
 So the first three are checked on every run. If the planner broke one, the program would stop with
 no plan. These are only tested:
 - The ledger accepts the planner's turns.
-- If some plan keeps every field flooded, in range and under its bund throughout, so does this one.
+- If every field wants standing water on every day, and some plan meets all the targets with no
+  spill, so does this one.
 - Where targets are missed, no safe change to that day's turns would bring the fields closer in
-  total. This leaves out days before rain, when a field may be kept too deep to spare a bund.
+  total (a dry field's unmet losses count as shortfall). This leaves out days before rain, when a
+  field may be kept too deep to spare a bund.
 - Reading the files, the sharing, where a spill goes, each miss's size and cause, and the printing.
   A script replays a printed season against its input.
