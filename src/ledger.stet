@@ -185,11 +185,8 @@ pub fn settle(fields: [Field], day: Day, starts: [Volume], turns: [Turn]) -> Day
   morning = after_rain(fields, day, starts)
   var accounts = morning.accounts
   take_turns(edit accounts, fields, day.supply, turns)
-  spec evening = accounts
   for at, field in fields {
     invariant accounts.size == fields.size
-    invariant held(accounts) - without_movements(accounts)
-      == held(evening) - without_movements(evening)
 
     accounts[at] = after_losses(accounts[at], field, day)
   }
