@@ -1,12 +1,7 @@
 # Notes
 
 ## Open questions about the spec
-- **Does water that leaves a paddy make room in it on the same day?** The spec counts "that day's
-  rain and everything else flowing in", and is silent on what flows out. We take the safe reading:
-  it doesn't. So a bund holds in whichever order the gates are opened, but a field above a full
-  paddy may wait a day to drain.
-- **Where does water go when rain alone overtops a bund?** We send it along the field's first listed
-  outlet, where it counts as flowing in. From a field with no outlet it leaves the scheme.
+None.
 
 ## Rules that must always hold
 1. No turn puts a paddy over its bund, counting that day's rain and everything else that flows in.
@@ -18,6 +13,10 @@
    unless that's to spare a bund from later rain.
 
 ## Other rules
+- Water that leaves a paddy makes no room in it that day. So a bund holds in whichever order the
+  gates are opened, but a field above a full paddy may wait a day to drain.
+- Rain over a bund spills along the field's first listed outlet, where it counts as flowing in. From
+  a field with no outlet it leaves the scheme.
 - An earlier day's target comes before a later one's: no field goes short today to save for tomorrow.
 - To spare a bund from forecast rain, a field may be left too deep on the days before. It's never
   drained below its range for that, so a large enough storm is reported as overtopping it.
