@@ -1,5 +1,5 @@
 import ./samples { june, paddy, scheme_of, weather }
-import ./scheme { Supply }
+import ./scheme { Stage, Supply }
 
 // The volume in each field at the end of each day. It's also the depth, for an ordinary `paddy`.
 fn outcome(scheme: Scheme) -> List<List<Volume>> {
@@ -146,4 +146,69 @@ test "a dry field isn't given water that would be gone by planting" {
   field = Field { ..paddy("a", 0, gate: true), planted: june(2) }
   days = [0, 1, 2].map(day => weather(day, evaporation: 5, supply: if day == 0 { 10 } else { 0 }))
   expect schedule(scheme_of([field], days)) == [[], [], []]
+}
+
+// A scheme whose seedlings want exactly 30 mm for 14 days, and whose fields lose 8 mm a day.
+fn seedlings(fields: List<Field>, supplies: [Supply]) -> Scheme {
+  days = List.filled_by(supplies.size, day => weather(day, evaporation: 8, supply: supplies[day]))
+  Scheme { fields, stages: [Stage { name: "seedling", days: 14, low: 30, high: 30 }], days }
+}
+
+// A dry field that's planted on the fourth day. A millimetre on it is two cubic metres.
+fn upper(outlets: List<Outlet> = [:field(1)]) -> Field {
+  Field { ..paddy("upper", 0, outlets, gate: true), area: 2000, bund: 200, planted: june(3) }
+}
+
+fn lower(planted: Int = -3) -> Field {
+  Field { ..paddy("lower", 30, [:ditch]), planted: june(planted) }
+}
+
+fn turn_volumes(scheme: Scheme) -> List<List<Volume>> {
+  schedule(scheme).map(turns => turns.map(turn => turn.volume))
+}
+
+test "water that's stored for a planting serves the crop below, and enough is taken for both" {
+  scheme = seedlings([upper(), lower()], [500, 0, 0, 0])
+  expect turn_volumes(scheme) == [[156, 8], [8], [8], [8]]
+  expect outcome(scheme) == [[132, 30], [108, 30], [84, 30], [60, 30]]
+}
+
+test "stored water reaches a crop through a dry field" {
+  middle = Field { ..paddy("middle", 0, [:field(2)]), area: 500, planted: june(19) }
+  scheme = seedlings([upper(), middle, lower()], [156, 0, 0, 0])
+  expect turn_volumes(scheme) == [[156, 8, 8], [8, 8], [8, 8], [8, 8]]
+  expect outcome(scheme) == [[132, 0, 30], [108, 0, 30], [84, 0, 30], [60, 0, 30]]
+}
+
+test "if the canal hasn't enough for both, the earlier days come before the planting" {
+  scheme = seedlings([upper(), lower(planted: -11)], [120, 0, 0, 0])
+  expect turn_volumes(scheme) == [[120, 8], [8], [8], []]
+  expect outcome(scheme) == [[96, 30], [72, 30], [48, 30], [32, 22]]
+}
+
+test "if the bund can't hold enough for both, the earlier days come before the planting" {
+  fields = [Field { ..upper(), bund: 65 }, Field { ..lower(planted: -11), has_canal_gate: true }]
+  scheme = seedlings(fields, [500, 0, 0, 0])
+  expect turn_volumes(scheme) == [[130, 8], [8], [8], []]
+  expect outcome(scheme) == [[114, 30], [90, 30], [66, 30], [50, 22]]
+}
+
+test "stored water serves two crops, and less is taken if rain is coming" {
+  fields = [upper([:field(1), :field(2)]), lower(), Field { ..lower(), area: 500 }]
+  var scheme = seedlings(fields, [500, 0, 0, 0])
+  scheme.days[2].rain = 8
+  expect turn_volumes(scheme) == [[144, 8, 4], [8, 4], [], [8, 4]]
+  expect outcome(scheme) == [[116, 30, 15], [88, 30, 15], [88, 30, 15], [60, 30, 15]]
+}
+
+test "stored water isn't passed to a crop that has enough" {
+  stages: List<Stage> = [
+    Stage { name: "seedling", days: 14, low: 20, high: 40 },
+    Stage { name: "tillering", days: 30, low: 30, high: 70 },
+  ]
+
+  fields = [upper(), Field { ..lower(planted: -21), start: 70 }]
+  scheme = Scheme { ..seedlings(fields, [500, 0, 0, 0]), stages }
+  expect turn_volumes(scheme) == [[104], [], [], []]
+  expect outcome(scheme) == [[88, 62], [72, 54], [56, 46], [40, 38]]
 }
