@@ -1,6 +1,6 @@
 // Tries the planner on random schemes, against answers that are worked out without it.
 import random
-import ./ledger { Account, Turn }
+import ./ledger { Account, DayPlan, Turn }
 import ./planner
 import ./samples { june, paddy, weather }
 import ./scheme { Day, Depth, Field, Outlet, Scheme, Stage, Target, Volume }
@@ -43,6 +43,22 @@ fn random_scheme(edit rng: random.Rng, max_fields: Int, max_days: Int) -> Scheme
   fields = List.filled_by(field_count, at => random_field(edit rng, at, field_count))
   stages = List.filled_by(4, _ => random_stage(edit rng))
   Scheme { fields, stages, days: List.filled_by(day_count, day => random_day(edit rng, day)) }
+}
+
+// The fields are planted on different days, most of them dry, and the canal is often closed.
+fn rota_scheme(edit rng: random.Rng, max_fields: Int, max_days: Int) -> Scheme {
+  var scheme = random_scheme(edit rng, max_fields, max_days)
+  for edit field in scheme.fields {
+    field.planted = june(rng.below(max_days + 3) - 3)
+    if rng.below(4) > 0 { field.start = 0 }
+  }
+
+  for edit day in scheme.days {
+    day.supply = Volume(if rng.below(3) == 0 { rng.below(600) } else { 0 })
+    if rng.below(4) > 0 { day.rain = 0 }
+  }
+
+  scheme
 }
 
 // Every turn that the connections allow, from the canal down, with no volume yet.
@@ -93,9 +109,7 @@ fn nudged(planned: [Turn], possible: [Turn], choice: Int) -> List<Turn> {
   turns
 }
 
-test "no safe change to a day's turns brings the fields closer to their ranges" (seed: u64) {
-  var rng = random.new(seed)
-  scheme = random_scheme(edit rng, 4, 5)
+fn expect_no_better_turns(scheme: Scheme) {
   possible = possible_turns(scheme.fields)
   plan = ledger.carry_out(scheme, planner.schedule(scheme))
 
@@ -112,6 +126,47 @@ test "no safe change to a day's turns brings the fields closer to their ranges" 
       other = distances(scheme, day, accounts)
       expect other.sum() >= planned.sum()
     }
+  }
+}
+
+test "no safe change to a day's turns brings the fields closer to their ranges" (seed: u64) {
+  var rng = random.new(seed)
+  expect_no_better_turns(random_scheme(edit rng, 4, 5))
+  expect_no_better_turns(rota_scheme(edit rng, 4, 8))
+}
+
+// The fields that the ledger would let `from` send one more drop to, after the day's other turns.
+fn safely_supplied(fields: [Field], day: Day, plan: DayPlan, from: Size) -> List<Size> {
+  starts = plan.accounts.map(account => account.start)
+  var supplied = List<Size>()
+  for to in fields[from].outlets {
+    :field(below) = to else continue
+    turns = plan.turns + [Turn { from: :field(from), to, volume: Volume.units(1) }]
+    passed_on = ledger.settle(fields, day, starts, turns) catch _ { continue }
+    supplied += [below] + safely_supplied(fields, day, passed_on, below)
+  }
+
+  supplied
+}
+
+fn expect_no_crop_short_below_spare_water(scheme: Scheme) {
+  for today, plan in ledger.carry_out(scheme, planner.schedule(scheme)) {
+    day = scheme.days[today]
+    minimums = scheme.fields.map(field => field.target_on(day.date, scheme.stages).low)
+    for from, account in plan.accounts {
+      if account.water <= minimums[from] { continue }
+      for at in safely_supplied(scheme.fields, day, plan, from) {
+        expect plan.accounts[at].water >= minimums[at]
+      }
+    }
+  }
+}
+
+test "no crop is short while a field that could supply it is above its minimum" (seed: u64) {
+  var rng = random.new(seed)
+  for _ in 0..10 {
+    expect_no_crop_short_below_spare_water(random_scheme(edit rng, 12, 14))
+    expect_no_crop_short_below_spare_water(rota_scheme(edit rng, 12, 14))
   }
 }
 

@@ -55,6 +55,7 @@ def audit(fields, links, days):
     per_mm = {name: Fraction(area, 1000) for name, area, *_ in fields}
     water = {name: start * per_mm[name] for name, _, _, start, *_ in fields}
     spillway = dict(reversed(links))
+    above = {name: [source for source, to in links if to == name] for name in water}
     missed = set()
 
     sections = re.split(r"^\d+-\d+-\d+: .*$", output, flags=re.M)[1:]
@@ -68,11 +69,13 @@ def audit(fields, links, days):
         assert sent["canal"] <= supply
 
         ends = dict(re.findall(r"^  (f\d+) +(?:stage|no crop)(?: +\S+){6} +(\S+)", section, re.M))
+        could_supply = set()
         for name, _, bund, _, seepage, planted in fields:
             held = water[name] + Fraction(rain) * per_mm[name] + spilled_in[name]
             spill = max(held - bund * per_mm[name], 0)
             spilled_in[spillway.get(name)] += spill
             assert not received[name] or held + received[name] <= bund * per_mm[name]
+            has_room = held + received[name] < bund * per_mm[name]
             held += received[name] - spill - sent[name]
             assert held >= 0
             water[name] = max(held - (Fraction(evaporation) + seepage) * per_mm[name], 0)
@@ -82,6 +85,11 @@ def audit(fields, links, days):
             low, high = wanted((today - planted).days) or (0, bund)
             problems = {"too shallow": depth < low, "too deep": depth > high, "overtopped": spill}
             missed |= {(name, today, problem) for problem, holds in problems.items() if holds}
+
+            could_get_more = has_room and not could_supply.isdisjoint(above[name])
+            assert not (could_get_more and depth < low), f"{name} is needlessly short on {today}"
+            if could_get_more or depth > low:
+                could_supply.add(name)
 
     assert named_misses(output) == missed
     balance = re.findall(r"^  ([-+= ]) [A-Z][a-z ]+?  +([\d.]+)$", output, re.M)
@@ -118,6 +126,20 @@ def monsoon_season(rng):
     audit(fields, terraces(len(fields), rng), days)
 
 
+def dry_season(rng):
+    """The fields begin dry, and are planted over two months."""
+    fields = [
+        (f"f{n}", rng.randint(500, 9000), rng.randint(130, 250), 0,
+         rng.randint(1, 6), START + timedelta(rng.randint(0, 60)))
+        for n in range(200)
+    ]
+    days = [
+        (START + timedelta(n), "0", f"{rng.uniform(3, 7):.2f}", 30000 if n % 7 < 2 else 0)
+        for n in range(120)
+    ]
+    audit(fields, terraces(len(fields), rng), days)
+
+
 def ends_of_the_ranges(rng):
     fields = [
         (f"f{n}", rng.choice([1, 10_000_000]), rng.choice([0, 10_000]), 0,
@@ -134,3 +156,4 @@ def ends_of_the_ranges(rng):
 
 monsoon_season(random.Random(1))
 ends_of_the_ranges(random.Random(2))
+dry_season(random.Random(3))
