@@ -48,7 +48,12 @@ type Node {
 // What something was before a change that may have to be undone.
 type Undo = flow(ArcId, Volume) | held(NodeId, Volume) | added_arc
 
-pub type Network { nodes: List<Node> = [], arcs: List<Arc> = [], trial: List<Undo>? = none }
+pub type Network {
+  nodes: List<Node> = [],
+  arcs: List<Arc> = [],
+  first_flows: List<Volume> = [],  // what each arc carried when it was added
+  trial: List<Undo>? = none,
+}
 
 pub fn Network.new() -> Network { Network {} }
 
@@ -63,8 +68,44 @@ pub fn Network.add_arc(edit self, arc: Arc) -> ArcId {
   @nodes[arc.from].arcs.push(id)
   @nodes[arc.to].arcs.push(id)
   @arcs.push(arc)
+  @first_flows.push(arc.flow)
   @remember(:added_arc)
   id
+}
+
+// Returns the arc as it is now, and the flow that it was added with.
+fn Network.remove_last_arc(edit self) -> (Arc, Volume) {
+  (some(arc), some(first_flow)) = (@arcs.pop(), @first_flows.pop()) else panic("there's an arc")
+  _ = @nodes[arc.from].arcs.pop()
+  _ = @nodes[arc.to].arcs.pop()
+  (arc, first_flow)
+}
+
+// How large a network was at some time.
+pub data Mark { nodes: Size, arcs: Size }
+
+pub fn Network.mark(self) -> Mark { Mark { nodes: @nodes.size, arcs: @arcs.size } }
+
+// Removes the nodes that were added since the mark, with their arcs. Whatever was rerouted along
+// such an arc goes back to the node that it left. The other arcs keep their flows, but any that
+// were added since the mark get new ids.
+pub fn Network.cut_back_to(edit self, mark: Mark) {
+  var kept = List<(Arc, Volume)>()
+  while @arcs.size > mark.arcs {
+    (arc, first_flow) = @remove_last_arc()
+    if max(arc.from, arc.to) < mark.nodes {
+      kept.push((arc, first_flow))
+    } else {
+      @nodes[arc.from].held += arc.flow - first_flow
+      @nodes[arc.to].held -= arc.flow - first_flow
+    }
+  }
+
+  @nodes.truncate(mark.nodes)
+  for (arc, first_flow) in reverse kept {
+    id = @add_arc(arc)
+    @first_flows[id] = first_flow
+  }
 }
 
 // The arcs that are added from now on, and all rerouting, are undone if the trial is canceled.
@@ -77,11 +118,7 @@ pub fn Network.cancel_trial(edit self) {
     match change {
       :flow(arc, flow) => @arcs[arc].flow = flow
       :held(node, held) => @nodes[node].held = held
-      :added_arc => {
-        arc = @arcs.pop() else panic("the trial added an arc")
-        _ = @nodes[arc.from].arcs.pop()
-        _ = @nodes[arc.to].arcs.pop()
-      }
+      :added_arc => _ = @remove_last_arc()
     }
   }
 }
@@ -152,6 +189,17 @@ pub fn Network.reroute(edit self, search: Search, goals: [Goal], partners: [Goal
   }
 
   for partner in partners { @nodes[partner.node].partner_level = none }
+}
+
+// Whether any water could be rerouted from the partners to one of these nodes. None is moved.
+pub fn Network.can_fill(edit self, nodes: [NodeId], partners: [Goal]) -> Bool {
+  for partner in partners { @nodes[partner.node].partner_level = partner.level }
+
+  var reached = copy nodes
+  found = @measure_distances(Search { direction: :fill }, edit reached)
+  for node in reached { @nodes[node].distance = none }
+  for partner in partners { @nodes[partner.node].partner_level = none }
+  found
 }
 
 // Searches outward from the nodes in `reached`, adding those that it meets, as far as the nearest

@@ -52,6 +52,38 @@ test "a canceled trial leaves no trace" {
   expect network.nodes.map(node => node.arcs.size) == [1, 1, 0]
 }
 
+test "a node can be filled only along a chain with slack, and asking moves nothing" {
+  var network = network_of([10, 0, 0], [Arc { from: 0, to: 1 }, Arc { from: 1, to: 2, high: 0 }])
+  expect network.can_fill([1, 2], [Goal { node: 0, level: 0 }])
+  expect not network.can_fill([2], [Goal { node: 0, level: 0 }])
+  expect not network.can_fill([1], [Goal { node: 0, level: 10 }])
+  expect network.amounts() == [10, 0, 0]
+}
+
+test "cutting back leaves rerouted water at the cut, and keeps a later arc between earlier nodes" {
+  var network = network_of([10, 1], [])
+  first = network.mark()
+  _ = network.add_node(0)
+  second = network.mark()
+  _ = network.add_node(5)
+  _ = network.add_arc(Arc { from: 2, to: 3, flow: 5 })
+  _ = network.add_arc(Arc { from: 1, to: 2, flow: 2 })
+  _ = network.add_arc(Arc { from: 0, to: 1 })
+  network.reroute(
+    Search { direction: :fill },
+    [Goal { node: 3, level: 9 }],
+    [Goal { node: 0, level: 0 }],
+  )
+
+  network.cut_back_to(second)
+  expect network.amounts() == [6, 1, 4]
+  expect network.arcs == [Arc { from: 1, to: 2, flow: 6 }, Arc { from: 0, to: 1, flow: 4 }]
+
+  network.cut_back_to(first)
+  expect (network.amounts(), network.arcs) == ([6, 5], [Arc { from: 0, to: 1, flow: 4 }])
+  expect network.nodes.map(node => node.arcs) == [[0], [0]]
+}
+
 const node_count = 6
 type Place = Int where 0 <= it < node_count
 type Amount = Int where 0 <= it <= 6
