@@ -11,6 +11,8 @@ None.
 4. Every day on which a field is too shallow, too deep or overtopped is named, with the field.
 5. No field is left outside its range when a safe turn that day would help it and harm no other,
    unless that's to spare a bund from later rain.
+6. No crop ends a day too shallow while a field that could safely supply it ends that day above its
+   own minimum. A field with no crop has a minimum of zero.
 
 ## Other rules
 - Water that leaves a paddy makes no room in it that day. So a bund holds in whichever order the
@@ -22,7 +24,11 @@ None.
   drained below its range for that, so a large enough storm is reported as overtopping it.
 - Rain is taken to fall before any gate opens, so draining that day doesn't prevent a spill.
 - A dry field is flooded up to seven days before it wants water, and only if it would otherwise be
-  short. That uses spare canal water, which goes to the fields upstream first.
+  short. That uses spare canal water, which goes to the fields upstream first. A wet night in between
+  doesn't prevent it, and a field isn't flooded if one above that's flooded can store enough for both.
+- Water that's stored for a planting serves any crop that's short while it stands there, through
+  other fields if need be, and enough is taken for both. If the canal or the bunds don't allow that,
+  the earlier day comes first, and the fields that are short on the planting day share what's left.
 - A field with no crop may be used to pass on or hold water, up to its bund.
 - A field that has run dry counts as shorter by the losses that it had no water for. In a deep
   shortage, water may be spread so thin that it's gone by evening.

@@ -135,7 +135,6 @@ pub fn Network.freeze(edit self, id: ArcId) {
   arc.is_elastic = false
 }
 
-pub fn Network.arc_count(self) -> Size { @arcs.size }
 pub fn Network.held(self, node: NodeId) -> Volume { @nodes[node].held }
 pub fn Network.flow(self, arc: ArcId) -> Volume { @arcs[arc].flow }
 

@@ -7,7 +7,10 @@
 // What's left is carried overnight, along an arc to the next day's inlet that keeps it in the
 // field's range. So a day's needs can be met by changing earlier turns, as by filling a field
 // before the canal closes, but never at the cost of an earlier day's target.
-import ./flow { Arc, ArcId, Direction, Goal, Network, NodeId, Search, unlimited }
+//
+// Flooding a dry field ahead of its planting adds overnight arcs to days that are already planned.
+// If they could bring water to a crop that went short, the planner goes back to that day.
+import ./flow { Arc, ArcId, Direction, Goal, Mark, Network, NodeId, Search, unlimited }
 import ./ledger { Account, Turn }
 import ./scheme { Day, Field, Outlet, Scheme, Source, Volume }
 
@@ -18,15 +21,11 @@ data Gate { from: Source, to: Outlet, arc: ArcId }
 data Plot { pool: NodeId, least: Volume, most: Volume, loss: Volume, millimetre: Volume }
 
 // One field between two days. The inlet holds its water, which came along the overnight arc.
-data Morning {
-  inlet: NodeId,
-  overnight: ArcId?,
-  // the latest in a row on which it was allowed to be dry, and was
-  dry_nights: List<DryNight> = [],
-}
+data Morning { inlet: NodeId, overnight: ArcId? }
 
-// The overnight arc that a field could have, if its pool were first filled to cover its losses.
-data DryNight { arc: Arc, losses_covered: Goal }
+// A night on which a field was allowed to be dry, and was. It could have this overnight arc, if its
+// pool were first filled to cover the day's losses.
+data DryNight { day: Size, arc: Arc, losses_covered: Goal }
 
 const max_soaking_days = 7
 
@@ -50,19 +49,33 @@ fn plot_of(pool: NodeId, field: Field, day: Day, scheme: Scheme) -> Plot {
 }
 
 // One day's part of the network.
-data Layer { first_arc: ArcId, gates: List<Gate> }
+data Layer {
+  start: Mark,
+  mornings: List<Morning>,
+  gates: List<Gate>,
+  short_pools: List<NodeId> = [],  // those that ended the day too shallow
+}
 
-type Planner { network: Network, canal: NodeId, ditch: NodeId, layers: List<Layer> = [] }
+type Planner {
+  network: Network,
+  canal: NodeId,
+  ditch: NodeId,
+  layers: List<Layer> = [],
+  dry_nights: List<List<DryNight>>,  // for each field, in order
+}
 
-fn Planner.new() -> Planner {
+fn Planner.new(field_count: Size) -> Planner {
   var network = Network.new()
   canal = network.add_node()
   ditch = network.add_node()
-  Planner { network, canal, ditch }
+  Planner { network, canal, ditch, dry_nights: List.filled(field_count, List<DryNight>()) }
 }
 
-// Takes the day's losses from the plot, and carries the rest to a new inlet.
-fn Planner.pass_night(edit self, plot: Plot, previous: Morning) -> Morning {
+// The day that was opened last.
+fn Planner.today(self) -> Size { @layers.size - 1 }
+
+// Takes the day's losses from the field's plot, and carries the rest to a new inlet.
+fn Planner.pass_night(edit self, at: Size, plot: Plot) -> Morning {
   left = @network.held(plot.pool) - plot.loss
   flow = max(left, 0)
   inlet = @network.add_node(flow)
@@ -72,13 +85,12 @@ fn Planner.pass_night(edit self, plot: Plot, previous: Morning) -> Morning {
   if left >= 0 { return Morning { inlet, overnight: @network.add_arc(arc) } }
 
   // More water in a field that ran dry would be lost rather than stored, so it gets no arc.
-  if plot.least > 0 { return Morning { inlet, overnight: none } }
-  night = DryNight { arc, losses_covered: Goal { node: plot.pool, level: plot.loss } }
-  Morning {
-    inlet,
-    overnight: none,
-    dry_nights: previous.dry_nights.last_items(max_soaking_days - 1) + [night],
+  if plot.least == 0 {
+    losses_covered = Goal { node: plot.pool, level: plot.loss }
+    @dry_nights[at].push(DryNight { day: @today(), arc, losses_covered })
   }
+
+  Morning { inlet, overnight: none }
 }
 
 fn Planner.after_rain(self, fields: [Field], day: Day, mornings: [Morning]) -> List<Account> {
@@ -120,7 +132,7 @@ fn Planner.lower_to(edit self, levels: [Goal], may_stretch: Bool) {
 
 // Adds a layer for the day, with every gate shut.
 fn Planner.open_day(edit self, scheme: Scheme, day: Day, mornings: [Morning]) -> List<Plot> {
-  first_arc = @network.arc_count()
+  start = @network.mark()
   inlets = mornings.map(morning => morning.inlet)
   var plots = List<Plot>()
   for at, account in @after_rain(scheme.fields, day, mornings) {
@@ -136,7 +148,7 @@ fn Planner.open_day(edit self, scheme: Scheme, day: Day, mornings: [Morning]) ->
   }
 
   gates = @add_gates(scheme.fields, day, inlets, plots)
-  @layers.push(Layer { first_arc, gates })
+  @layers.push(Layer { start, mornings, gates })
   plots
 }
 
@@ -177,6 +189,10 @@ fn Planner.millimetres_off(self, plot: Plot, direction: Direction) -> Int {
   @network.gap(plot.goal(direction), direction).units.ceil_div(plot.millimetre.units)
 }
 
+fn Planner.too_shallow(self, plots: [Plot]) -> List<Plot> {
+  plots.filter(plot => @millimetres_off(plot, :fill) > 0)
+}
+
 // Brings the plots toward their ranges a millimetre at a time, always helping those that are
 // furthest off. So when there isn't enough water or room for all, they end up equally far off.
 fn Planner.share(edit self, search: Search, plots: [Plot], partners: [Goal]) {
@@ -193,7 +209,7 @@ fn Planner.share(edit self, search: Search, plots: [Plot], partners: [Goal]) {
 
 // A search that only changes the turns of the latest days, counting today.
 fn Planner.within_days(self, days: Int, direction: Direction) -> Search {
-  Search { direction, first_arc: @layers.last_items(days)[0].first_arc }
+  Search { direction, first_arc: @layers.last_items(days)[0].start.arcs }
 }
 
 // How far back to look merely to save water. Such searches often find nothing, and would take
@@ -218,29 +234,43 @@ fn Planner.meet_targets(edit self, plots: [Plot]) {
   @share(Search { direction: :empty }, plots, at_most + [less_watering])
 }
 
-// Floods a dry field some days early, if it would otherwise be short today. That costs those days'
-// losses, so it starts as late as it can.
-fn Planner.soak_ahead(edit self, plot: Plot, dry_nights: [DryNight]) {
-  var still_dry = dry_nights.size
-  for first in reverse 0..dry_nights.size {
-    if @millimetres_off(plot, :fill) <= 0 { return }
-    if @try_soaking(plot, dry_nights[first..still_dry]) { still_dry = first }
+// Floods a dry field some days early and returns true, if it would otherwise be short today. That
+// costs those days' losses, so it starts as late as it can.
+fn Planner.soak_ahead(edit self, at: Size, plot: Plot) -> Bool {
+  if @millimetres_off(plot, :fill) <= 0 { return false }
+  first_day = @today() - max_soaking_days
+  nights = @dry_nights[at].last_items(max_soaking_days).filter(night => night.day >= first_day)
+  if nights.is_empty() { return false }
+
+  // A field that was flooded just now may be able to store the water for this one too.
+  @fill_ahead([plot.goal(:fill)])
+
+  var still_dry = nights.size
+  for first in reverse 0..nights.size {
+    if @millimetres_off(plot, :fill) <= 0 { break }
+    if @try_soaking(plot, nights[first..still_dry]) { still_dry = first }
   }
+
+  first_soaked = nights.get(still_dry) else return false
+  @dry_nights[at].retain(night => night.day < first_soaked.day)
+  true
+}
+
+// Fills the nodes with what the canal had to spare, on the days when a field may be soaked.
+fn Planner.fill_ahead(edit self, goals: [Goal]) {
+  search = @within_days(max_soaking_days + 1, :fill)
+  @network.reroute(search, goals, [Goal { node: @canal, level: -unlimited }])
 }
 
 // Keeps the field wet through these nights and returns true, if that brings it more water today.
 fn Planner.try_soaking(edit self, plot: Plot, nights: [DryNight]) -> Bool {
-  search = @within_days(max_soaking_days + 1, :fill)
-  canal = [Goal { node: @canal, level: -unlimited }]
   losses = nights.map(night => night.losses_covered)
   before = @network.held(plot.pool)
 
   @network.begin_trial()
   for night in nights { _ = @network.add_arc(night.arc) }
-  @network.reroute(search, losses, canal)
-  if losses.all(goal => @network.gap(goal, :fill) == 0) {
-    @network.reroute(search, [plot.goal(:fill)], canal)
-  }
+  @fill_ahead(losses)
+  if losses.all(goal => @network.gap(goal, :fill) == 0) { @fill_ahead([plot.goal(:fill)]) }
 
   has_helped = @network.held(plot.pool) > before
   if has_helped { @network.keep_trial() } else { @network.cancel_trial() }
@@ -257,16 +287,76 @@ fn Planner.top_up(edit self, plots: [Plot]) {
   @network.reroute(search, middles, [Goal { node: @canal, level: -unlimited }])
 }
 
-// Returns the next day's mornings.
+// The fields that water from the `sources` can run down to.
+fn fields_below(fields: [Field], sources: [Size]) -> List<Size> {
+  var is_below = List.filled(fields.size, false), below = List<Size>()
+  for at, field in fields {
+    if is_below[at] { below.push(at) } else if not sources.has(at) { continue }
+    for outlet in field.outlets {
+      if outlet is :field(next) { is_below[next] = true }
+    }
+  }
+
+  below
+}
+
+// The first day, from `since` to yesterday, on which a crop that went short could now get more.
+fn Planner.first_day_to_relieve(edit self, since: Size) -> Size? {
+  for day in since..@today() {
+    // To draw on the next morning is to take what a field has left over its minimum.
+    var sources =
+      @layers[day + 1].mornings.map(morning => Goal { node: morning.inlet, level: -unlimited })
+    sources += [Goal { node: @canal, level: -unlimited }, Goal { node: @ditch, level: 0 }]
+    if @network.can_fill(@layers[day].short_pools, sources) { return day }
+  }
+
+  none
+}
+
+// Floods the dry fields that need it. Returns the day to plan again from, if other crops have a
+// claim on that water.
+fn Planner.store_for_plantings(edit self, fields: [Field], plots: [Plot]) -> Size? {
+  unsoaked = plots.map(plot => Goal { node: plot.pool, level: @network.held(plot.pool) })
+  var soaked = List<Size>()
+  for at, plot in plots {
+    if @soak_ahead(at, plot) { soaked.push(at) }
+  }
+
+  if soaked.is_empty() { return none }
+  @meet_targets(plots)
+
+  must_share = fields_below(fields, soaked).any(at => @millimetres_off(plots[at], :fill) > 0)
+  earlier = @first_day_to_relieve(max(@today() - max_soaking_days, 0))
+  if earlier is none and not must_share { return none }
+
+  // The fields stay wet, but today's water goes back to the canal, to be shared out in its turn.
+  @network.reroute(Search { direction: :empty }, unsoaked, [Goal { node: @canal, level: 0 }])
+  earlier else @today()
+}
+
+// Forgets the turns from this day on, and returns its mornings. Earlier days keep their turns, and
+// so the water that they stored.
+//
+// Planning still comes to an end, since each time an earlier night has become wet.
+fn Planner.go_back_to(edit self, day: Size) -> List<Morning> {
+  layer = @layers[day]
+  @layers.truncate(day)
+  @network.cut_back_to(layer.start)
+  for edit nights in @dry_nights { nights.retain(night => night.day < day) }
+  layer.mornings
+}
+
+// Returns the mornings of the first day that's still to be planned.
 fn Planner.plan_day(edit self, scheme: Scheme, day: Day, mornings: [Morning]) -> List<Morning> {
   @prepare_for_rain(scheme.fields, day, mornings)
   plots = @open_day(scheme, day, mornings)
-  due_a_turn = plots.filter(plot => @millimetres_off(plot, :fill) > 0)
+  due_a_turn = @too_shallow(plots)
   @meet_targets(plots)
-  for at, plot in plots { @soak_ahead(plot, mornings[at].dry_nights) }
+  if @store_for_plantings(scheme.fields, plots) is some(again) { return @go_back_to(again) }
   @top_up(due_a_turn)
 
-  List.filled_by(plots.size, at => @pass_night(plots[at], mornings[at]))
+  @layers[@today()].short_pools = @too_shallow(plots).map(plot => plot.pool)
+  List.filled_by(plots.size, at => @pass_night(at, plots[at]))
 }
 
 fn Planner.turns(self, gates: [Gate]) -> List<Turn> {
@@ -277,11 +367,14 @@ fn Planner.turns(self, gates: [Gate]) -> List<Turn> {
 
 // Returns the turns for each day of the forecast.
 pub fn schedule(scheme: Scheme) -> List<List<Turn>> {
-  var planner = Planner.new()
+  var planner = Planner.new(scheme.fields.size)
   var mornings = scheme.fields.map(field => {
     Morning { inlet: planner.network.add_node(field.volume(field.start)), overnight: none }
   })
 
-  for day in scheme.days { mornings = planner.plan_day(scheme, day, mornings) }
+  while scheme.days.get(planner.layers.size) is some(day) {
+    mornings = planner.plan_day(scheme, day, mornings)
+  }
+
   planner.layers.map(layer => planner.turns(layer.gates))
 }

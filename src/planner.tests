@@ -212,3 +212,34 @@ test "stored water isn't passed to a crop that has enough" {
   expect turn_volumes(scheme) == [[104], [], [], []]
   expect outcome(scheme) == [[88, 62], [72, 54], [56, 46], [40, 38]]
 }
+
+test "a planting and a crop that are short on the same day share the stored water" {
+  expect outcome(seedlings([upper(), lower()], [141, 0, 0, 0]))
+    == [[117, 30], [93, 30], [69, 30], [50, 25]]
+
+  // This one is only short on the day of the planting.
+  expect outcome(seedlings([Field { ..upper(), planted: june(1) }, lower()], [93, 0]))
+    == [[69, 30], [50, 25]]
+}
+
+test "two crops share the last of the stored water, even if that leaves none for the planting" {
+  fields = [upper([:field(1), :field(2)]), lower(), Field { ..lower(), area: 500 }]
+  expect outcome(seedlings(fields, [62, 0, 0, 0]))
+    == [[34, 30, 15], [6, 30, 15], [0, 26, 13], [0, 18, 9]]
+}
+
+test "a field isn't flooded early if the one above can store the water for both plantings" {
+  fields = [upper(), Field { ..lower(planted: 3), start: 0 }]
+  expect outcome(seedlings(fields, [162, 0, 0, 0])) == [[146, 0], [130, 0], [114, 0], [60, 30]]
+}
+
+test "flooding starts earlier if a later turn of the canal hasn't enough for both" {
+  expect outcome(seedlings([upper(), lower()], [500, 0, 110, 0])).map(day => day[1])
+    == [30, 30, 30, 30]
+}
+
+test "a shower before planting doesn't stop a field from being flooded ahead of it" {
+  var scheme = seedlings([upper([])], [500, 0, 0, 0])
+  scheme.days[2].rain = 20
+  expect outcome(scheme) == [[68], [52], [76], [60]]
+}
