@@ -238,6 +238,12 @@ test "flooding starts earlier if a later turn of the canal hasn't enough for bot
     == [30, 30, 30, 30]
 }
 
+test "flooding starts earlier if a crop uses up the stored water before the canal returns" {
+  fields = [Field { ..upper(), planted: june(4) }, Field { ..lower(), area: 4000 }]
+  expect outcome(seedlings(fields, [500, 70, 0, 170, 0])).map(day => day[1])
+    == [120, 120, 120, 120, 120]
+}
+
 test "a shower before planting doesn't stop a field from being flooded ahead of it" {
   var scheme = seedlings([upper([])], [500, 0, 0, 0])
   scheme.days[2].rain = 20

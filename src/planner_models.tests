@@ -242,6 +242,54 @@ test "if some plan keeps every field flooded, in range and under its bund, so do
   }
 }
 
+// The first field is dry until it's planted on the last day, and can pass water to the growing
+// crops in all the others. They want an exact depth, so none is topped up with what it could store.
+fn planting_scheme(edit rng: random.Rng) -> Scheme {
+  var scheme = rota_scheme(edit rng, 4, 8)
+  depth = 1 + depth_below(edit rng, 40)
+  scheme.stages = [Stage { name: "growing", days: 100, low: depth, high: depth }]
+  for edit day in scheme.days { day.rain = 0 }
+  for at in 1..scheme.fields.size {
+    scheme.fields[rng.below(at)].outlets.push_unique(:field(at))
+    scheme.fields[at].start = depth
+    scheme.fields[at].planted = june(-10)
+  }
+
+  planted = june(scheme.days.size - 1)
+  scheme.fields[0] = Field { ..scheme.fields[0], start: 0, planted, has_canal_gate: true }
+  scheme.days[0].supply = Volume(rng.below(600))
+  scheme
+}
+
+// Whether every target can be met with the first field flooded from the first day. Then all the
+// fields want standing water, and the test above shows that the planner finds a plan if there's
+// one.
+fn has_enough_for_all(scheme: Scheme) -> Bool {
+  waiting = Stage { name: "waiting", days: scheme.days.size - 1, low: 0.01, high: 1000 }
+  var flooded = Scheme { ..scheme, stages: [waiting] + scheme.stages }
+  flooded.fields[0].planted = june(0)
+  for today, day in ledger.carry_out(flooded, planner.schedule(flooded)) {
+    if distances(flooded, flooded.days[today], day.accounts).sum() > 0 { return false }
+  }
+
+  true
+}
+
+test "if there's enough for a planting and the crops below, none is short while it's stored" (
+  seed: u64,
+) {
+  var rng = random.new(seed)
+  for _ in 0..50 {
+    scheme = planting_scheme(edit rng)
+    if not has_enough_for_all(scheme) { continue }
+    for today, day in ledger.carry_out(scheme, planner.schedule(scheme)) {
+      missed = distances(scheme, scheme.days[today], day.accounts)
+      expect missed[0] == 0
+      if day.accounts[0].start > 0 { expect missed.sum() == 0 }
+    }
+  }
+}
+
 fn expect_drained_fields_in_range(seed: u64) {
   var rng = random.new(seed)
   for _ in 0..10 {
