@@ -29,6 +29,7 @@ None.
 - Water that's stored for a planting serves any crop that's short while it stands there, through
   other fields if need be, and enough is taken for both. If the canal or the bunds don't allow that,
   the earlier day comes first, and the fields that are short on the planting day share what's left.
+- A field that has no need to be flooded for itself isn't flooded to store water for others.
 - A field with no crop may be used to pass on or hold water, up to its bund.
 - A field that has run dry counts as shorter by the losses that it had no water for. In a deep
   shortage, water may be spread so thin that it's gone by evening.

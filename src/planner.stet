@@ -27,6 +27,9 @@ data Morning { inlet: NodeId, overnight: ArcId? }
 // pool were first filled to cover the day's losses.
 data DryNight { day: Size, arc: Arc, losses_covered: Goal }
 
+// A field was flooded from the night after the first of these days, to have water on the second.
+data Store { flooded: Size, wanted: Size }
+
 const max_soaking_days = 7
 
 // The level at which the plot is this many millimetres too shallow, or when emptying, too deep.
@@ -62,6 +65,7 @@ type Planner {
   ditch: NodeId,
   layers: List<Layer> = [],
   dry_nights: List<List<DryNight>>,  // for each field, in order
+  stores: Map<Size, Store> = Map(),  // the latest of each field that has had one
 }
 
 fn Planner.new(field_count: Size) -> Planner {
@@ -234,27 +238,38 @@ fn Planner.meet_targets(edit self, plots: [Plot]) {
   @share(Search { direction: :empty }, plots, at_most + [less_watering])
 }
 
-// Floods a dry field some days early and returns true, if it would otherwise be short today. That
-// costs those days' losses, so it starts as late as it can.
-fn Planner.soak_ahead(edit self, at: Size, plot: Plot) -> Bool {
-  if @millimetres_off(plot, :fill) <= 0 { return false }
-  first_day = @today() - max_soaking_days
+// Floods a dry field some days early and returns true, if it would otherwise be short today, or if
+// it's storing water and a crop below would be. That costs those days' losses, so it starts as late
+// as it can.
+fn Planner.soak_ahead(edit self, fields: [Field], plots: [Plot], at: Size) -> Bool {
+  var store = Store { flooded: @today(), wanted: @today() }, served: List<Size> = [at]
+  if @stores.get(at) is some(earlier) and earlier.flooded < @today() <= earlier.wanted {
+    store = earlier
+    served += fields_below(fields, [at])
+  }
+
+  goals = @too_shallow(served.map(each => plots[each])).map(plot => plot.goal(:fill))
+  if goals.is_empty() { return false }
+  first_day = store.wanted - max_soaking_days
   nights = @dry_nights[at].last_items(max_soaking_days).filter(night => night.day >= first_day)
   if nights.is_empty() { return false }
 
   // A field that was flooded just now may be able to store the water for this one too.
-  @fill_ahead([plot.goal(:fill)])
+  @fill_ahead(goals)
 
   var still_dry = nights.size
   for first in reverse 0..nights.size {
-    if @millimetres_off(plot, :fill) <= 0 { break }
-    if @try_soaking(plot, nights[first..still_dry]) { still_dry = first }
+    if @shortfall(goals) == 0 { break }
+    if @try_soaking(goals, nights[first..still_dry]) { still_dry = first }
   }
 
   first_soaked = nights.get(still_dry) else return false
   @dry_nights[at].retain(night => night.day < first_soaked.day)
+  @stores[at] = Store { ..store, flooded: min(store.flooded, first_soaked.day) }
   true
 }
+
+fn Planner.shortfall(self, goals: [Goal]) -> Volume { goals.sum(goal => @network.gap(goal, :fill)) }
 
 // Fills the nodes with what the canal had to spare, on the days when a field may be soaked.
 fn Planner.fill_ahead(edit self, goals: [Goal]) {
@@ -262,17 +277,17 @@ fn Planner.fill_ahead(edit self, goals: [Goal]) {
   @network.reroute(search, goals, [Goal { node: @canal, level: -unlimited }])
 }
 
-// Keeps the field wet through these nights and returns true, if that brings it more water today.
-fn Planner.try_soaking(edit self, plot: Plot, nights: [DryNight]) -> Bool {
+// Keeps the field wet through these nights and returns true, if that brings the goals closer.
+fn Planner.try_soaking(edit self, goals: [Goal], nights: [DryNight]) -> Bool {
   losses = nights.map(night => night.losses_covered)
-  before = @network.held(plot.pool)
+  before = @shortfall(goals)
 
   @network.begin_trial()
   for night in nights { _ = @network.add_arc(night.arc) }
   @fill_ahead(losses)
-  if losses.all(goal => @network.gap(goal, :fill) == 0) { @fill_ahead([plot.goal(:fill)]) }
+  if @shortfall(losses) == 0 { @fill_ahead(goals) }
 
-  has_helped = @network.held(plot.pool) > before
+  has_helped = @shortfall(goals) < before
   if has_helped { @network.keep_trial() } else { @network.cancel_trial() }
   has_helped
 }
@@ -318,8 +333,8 @@ fn Planner.first_day_to_relieve(edit self, since: Size) -> Size? {
 fn Planner.store_for_plantings(edit self, fields: [Field], plots: [Plot]) -> Size? {
   unsoaked = plots.map(plot => Goal { node: plot.pool, level: @network.held(plot.pool) })
   var soaked = List<Size>()
-  for at, plot in plots {
-    if @soak_ahead(at, plot) { soaked.push(at) }
+  for at in 0..fields.size {
+    if @soak_ahead(fields, plots, at) { soaked.push(at) }
   }
 
   if soaked.is_empty() { return none }
