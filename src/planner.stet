@@ -23,9 +23,9 @@ data Plot { pool: NodeId, least: Volume, most: Volume, loss: Volume, millimetre:
 // One field between two days. The inlet holds its water, which came along the overnight arc.
 data Morning { inlet: NodeId, overnight: ArcId? }
 
-// A night on which a field was allowed to be dry, and was. It could have this overnight arc, if its
-// pool were first filled to cover the day's losses.
-data DryNight { day: Size, arc: Arc, losses_covered: Goal }
+// A night on which a field was dry. It could have this overnight arc, if its pool were first filled
+// to cover the day's losses.
+data DryNight { field: Size, day: Size, wanted_water: Bool, arc: Arc, losses_covered: Goal }
 
 // A field was flooded from the night after the first of these days, to have water on the second.
 data Store { flooded: Size, wanted: Size }
@@ -89,10 +89,13 @@ fn Planner.pass_night(edit self, at: Size, plot: Plot) -> Morning {
   if left >= 0 { return Morning { inlet, overnight: @network.add_arc(arc) } }
 
   // More water in a field that ran dry would be lost rather than stored, so it gets no arc.
-  if plot.least == 0 {
-    losses_covered = Goal { node: plot.pool, level: plot.loss }
-    @dry_nights[at].push(DryNight { day: @today(), arc, losses_covered })
-  }
+  @dry_nights[at].push(DryNight {
+    field: at,
+    day: @today(),
+    wanted_water: plot.least > 0,
+    arc,
+    losses_covered: Goal { node: plot.pool, level: plot.loss },
+  })
 
   Morning { inlet, overnight: none }
 }
@@ -250,23 +253,39 @@ fn Planner.soak_ahead(edit self, fields: [Field], plots: [Plot], at: Size) -> Bo
 
   goals = @too_shallow(served.map(each => plots[each])).map(plot => plot.goal(:fill))
   if goals.is_empty() { return false }
-  first_day = store.wanted - max_soaking_days
-  nights = @dry_nights[at].last_items(max_soaking_days).filter(night => night.day >= first_day)
-  if nights.is_empty() { return false }
+  starts = @dry_since(at, store.wanted - max_soaking_days).filter(night => not night.wanted_water)
+  if starts.is_empty() { return false }
 
   // A field that was flooded just now may be able to store the water for this one too.
   @fill_ahead(goals)
 
-  var still_dry = nights.size
-  for first in reverse 0..nights.size {
+  var has_soaked = false
+  for start in reverse starts {
     if @shortfall(goals) == 0 { break }
-    if @try_soaking(goals, nights[first..still_dry]) { still_dry = first }
+    if not @soak_from(start, fields, goals) { continue }
+    store.flooded = min(store.flooded, start.day)
+    @stores[at] = store
+    has_soaked = true
   }
 
-  first_soaked = nights.get(still_dry) else return false
-  @dry_nights[at].retain(night => night.day < first_soaked.day)
-  @stores[at] = Store { ..store, flooded: min(store.flooded, first_soaked.day) }
-  true
+  has_soaked
+}
+
+// The field's dry nights from this day on, which is no more than `max_soaking_days` ago.
+fn Planner.dry_since(self, at: Size, day: Int) -> List<DryNight> {
+  @dry_nights[at].last_items(max_soaking_days).filter(night => night.day >= day)
+}
+
+// Keeps a field wet from this night on and returns true, if that brings the goals closer.
+fn Planner.soak_from(edit self, start: DryNight, fields: [Field], goals: [Goal]) -> Bool {
+  nights = @dry_since(start.field, start.day).filter(night => not night.wanted_water)
+  if @try_soaking(goals, nights) { return true }
+
+  // It may only help by keeping the crops below from running dry, so that they need no refilling.
+  crops_dry = fields_below(fields, [start.field])
+    .flat_map(at => @dry_since(at, start.day + 1))
+    .filter(night => night.wanted_water)
+  not crops_dry.is_empty() and @try_soaking(goals, nights + crops_dry)
 }
 
 fn Planner.shortfall(self, goals: [Goal]) -> Volume { goals.sum(goal => @network.gap(goal, :fill)) }
@@ -277,7 +296,7 @@ fn Planner.fill_ahead(edit self, goals: [Goal]) {
   @network.reroute(search, goals, [Goal { node: @canal, level: -unlimited }])
 }
 
-// Keeps the field wet through these nights and returns true, if that brings the goals closer.
+// Makes these nights wet and returns true, if that brings the goals closer.
 fn Planner.try_soaking(edit self, goals: [Goal], nights: [DryNight]) -> Bool {
   losses = nights.map(night => night.losses_covered)
   before = @shortfall(goals)
@@ -287,9 +306,17 @@ fn Planner.try_soaking(edit self, goals: [Goal], nights: [DryNight]) -> Bool {
   @fill_ahead(losses)
   if @shortfall(losses) == 0 { @fill_ahead(goals) }
 
-  has_helped = @shortfall(goals) < before
-  if has_helped { @network.keep_trial() } else { @network.cancel_trial() }
-  has_helped
+  if @shortfall(goals) == before {
+    @network.cancel_trial()
+    return false
+  }
+
+  @network.keep_trial()
+  for night in nights {
+    @dry_nights[night.field].retain(other => other.day != night.day)
+  }
+
+  true
 }
 
 // Raises the plots toward the middle of their ranges with today's spare water, so that they

@@ -244,6 +244,14 @@ test "flooding starts earlier if a crop uses up the stored water before the cana
     == [120, 120, 120, 120, 120]
 }
 
+test "flooding starts earlier if refilling a dry crop would leave no room to store enough" {
+  fields = [Field { ..upper(), bund: 100, planted: june(7) }, lower()]
+  var scheme = seedlings(fields, [500, 0, 0, 500, 0, 0, 0, 0])
+  for day in 1..3 { scheme.days[day].evaporation = 20 }
+  expect outcome(scheme).map(day => day[1]) == List.filled(8, Volume(30))
+  expect outcome(scheme)[7] == [60, 30]
+}
+
 test "a shower before planting doesn't stop a field from being flooded ahead of it" {
   var scheme = seedlings([upper([])], [500, 0, 0, 0])
   scheme.days[2].rain = 20
