@@ -104,6 +104,18 @@ test "a release is held back if the next day's rain would then overtop the field
   expect (outcome(scheme), spills(scheme)) == ([[90, 60], [130, 100]], [0, 0])
 }
 
+test "water that's held back to spare a bund serves a crop that's short in the meantime" {
+  fields = [
+    paddy("top", 110, [:field(1), :field(2)]),
+    Field { ..paddy("fallow", 60), bund: 100, planted: june(9) },
+    Field { ..paddy("leaky", 80), seepage: 10 },
+  ]
+
+  scheme = scheme_of(fields, [weather(0), weather(1, evaporation: 40), weather(2, rain: 70)])
+  expect outcome(scheme) == [[90, 70, 80], [40, 30, 40], [110, 100, 100]]
+  expect spills(scheme) == [0, 0, 0]
+}
+
 test "a turn fills a field to the middle of its range, so that it isn't needed every day" {
   days = List.filled_by(5, day => weather(day, evaporation: 8, supply: 100))
   expect outcome(scheme_of([paddy("a", 45, gate: true)], days)) == [[60], [52], [44], [60], [52]]
