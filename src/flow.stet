@@ -110,7 +110,12 @@ pub fn Network.cut_back_to(edit self, mark: Mark) {
 
 // The arcs that are added from now on, and all rerouting, are undone if the trial is canceled.
 pub fn Network.begin_trial(edit self) { @trial = List<Undo>() }
-pub fn Network.keep_trial(edit self) { @trial = none }
+
+// Returns the first of the arcs whose flows the trial changed.
+pub fn Network.keep_trial(edit self) -> ArcId? {
+  changes = @trial.take() else panic("a trial was begun")
+  changes.filter_map(change => if change is :flow(arc, _) { arc } else { none }).min()
+}
 
 pub fn Network.cancel_trial(edit self) {
   changes = @trial.take() else panic("a trial was begun")

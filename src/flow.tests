@@ -52,6 +52,20 @@ test "a canceled trial leaves no trace" {
   expect network.nodes.map(node => node.arcs.size) == [1, 1, 0]
 }
 
+test "a trial that's kept says which arc is the first that it changed" {
+  arcs = [Arc { from: 0, to: 3 }, Arc { from: 0, to: 1 }, Arc { from: 1, to: 2 }]
+  var network = network_of([10, 0, 0, 0], arcs)
+  level: Volume = each(0, 9)
+  network.begin_trial()
+  network.reroute(
+    Search { direction: :fill },
+    [Goal { node: 2, level }],
+    [Goal { node: 0, level: 0 }],
+  )
+  expect network.keep_trial() == if level == 0 { none } else { 1 }
+  expect network.held(2) == level
+}
+
 test "a node can be filled only along a chain with slack, and asking moves nothing" {
   var network = network_of([10, 0, 0], [Arc { from: 0, to: 1 }, Arc { from: 1, to: 2, high: 0 }])
   expect network.can_fill([1, 2], [Goal { node: 0, level: 0 }])

@@ -8,8 +8,9 @@
 // field's range. So a day's needs can be met by changing earlier turns, as by filling a field
 // before the canal closes, but never at the cost of an earlier day's target.
 //
-// Flooding a dry field ahead of its planting adds overnight arcs to days that are already planned.
-// If they could bring water to a crop that went short, the planner goes back to that day.
+// Two changes can put water where an earlier day couldn't: flooding a dry field ahead of planting,
+// and leaving one too deep to spare a bund. If that water could serve a crop that went short, the
+// planner goes back to that day.
 import ./flow { Arc, ArcId, Direction, Goal, Mark, Network, NodeId, Search, unlimited }
 import ./ledger { Account, Turn }
 import ./scheme { Day, Field, Outlet, Scheme, Source, Volume }
@@ -104,8 +105,9 @@ fn Planner.after_rain(self, fields: [Field], day: Day, mornings: [Morning]) -> L
   ledger.after_rain(fields, day, mornings.map(morning => @network.held(morning.inlet))).accounts
 }
 
-// Changes earlier turns so that the day's rain fits under the bunds, as far as it can.
-fn Planner.prepare_for_rain(edit self, fields: [Field], day: Day, mornings: [Morning]) {
+// Changes earlier turns so that the day's rain fits under the bunds, as far as it can. Returns
+// the first day that its last resort changed, if any.
+fn Planner.prepare_for_rain(edit self, fields: [Field], day: Day, mornings: [Morning]) -> Size? {
   // Each field's own rain comes first, since that may stop the spills that would reach the others.
   var brims = List<Goal>()
   for at, field in fields {
@@ -113,16 +115,25 @@ fn Planner.prepare_for_rain(edit self, fields: [Field], day: Day, mornings: [Mor
   }
 
   @lower_to(brims, false)
+  @lower_to(@less_spills(brims, fields, day, mornings), false)
 
   // A bund matters more than a range, so the last resort leaves fields too deep on earlier days.
-  for may_stretch in [false, true] {
-    var lower_brims = copy brims
-    for at, account in @after_rain(fields, day, mornings) {
-      lower_brims[at].level -= account.spilled_in
-    }
+  @network.begin_trial()
+  @lower_to(@less_spills(brims, fields, day, mornings), true)
+  first_changed = try @network.keep_trial()
+  @layers.find_last_where(layer => layer.start.arcs <= first_changed)
+}
 
-    @lower_to(lower_brims, may_stretch)
-  }
+// Lowers each field's brim by what would now spill into it.
+fn Planner.less_spills(
+  self,
+  take brims: List<Goal>,
+  fields: [Field],
+  day: Day,
+  mornings: [Morning],
+) -> List<Goal> {
+  for at, account in @after_rain(fields, day, mornings) { brims[at].level -= account.spilled_in }
+  brims
 }
 
 // Empties the nodes that are above their levels, by watering less, by draining more, and then into
@@ -311,7 +322,7 @@ fn Planner.try_soaking(edit self, goals: [Goal], nights: [DryNight]) -> Bool {
     return false
   }
 
-  @network.keep_trial()
+  _ = @network.keep_trial()
   for night in nights {
     @dry_nights[night.field].retain(other => other.day != night.day)
   }
@@ -379,7 +390,8 @@ fn Planner.store_for_plantings(edit self, fields: [Field], plots: [Plot]) -> Siz
 // Forgets the turns from this day on, and returns its mornings. Earlier days keep their turns, and
 // so the water that they stored.
 //
-// Planning still comes to an end, since each time an earlier night has become wet.
+// Planning still comes to an end, since each time an earlier night has become wet, or else this
+// day's crops will be less short.
 fn Planner.go_back_to(edit self, day: Size) -> List<Morning> {
   layer = @layers[day]
   @layers.truncate(day)
@@ -390,8 +402,12 @@ fn Planner.go_back_to(edit self, day: Size) -> List<Morning> {
 
 // Returns the mornings of the first day that's still to be planned.
 fn Planner.plan_day(edit self, scheme: Scheme, day: Day, mornings: [Morning]) -> List<Morning> {
-  @prepare_for_rain(scheme.fields, day, mornings)
+  held_back_since = @prepare_for_rain(scheme.fields, day, mornings)
   plots = @open_day(scheme, day, mornings)
+  if held_back_since is some(since) and @first_day_to_relieve(since) is some(again) {
+    return @go_back_to(again)
+  }
+
   due_a_turn = @too_shallow(plots)
   @meet_targets(plots)
   if @store_for_plantings(scheme.fields, plots) is some(again) { return @go_back_to(again) }
