@@ -22,7 +22,8 @@ None.
 - An earlier day's target comes before a later one's: no field goes short today to save for tomorrow.
 - To spare a bund from forecast rain, a field may be left too deep on the days before. It's never
   drained below its range for that, so a large enough storm is reported as overtopping it. The water
-  that it holds back still serves any crop below that's short on those days.
+  that it holds back still serves any crop below that's short on those days. If more then has to
+  be held back, that's done for five rounds at most, and any spill that remains is reported.
 - Rain is taken to fall before any gate opens, so draining that day doesn't prevent a spill.
 - A dry field is flooded up to seven days before it wants water, and only if it would otherwise be
   short. That uses spare canal water, which goes to the fields upstream first. A wet night in between

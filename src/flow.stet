@@ -52,6 +52,7 @@ pub type Network {
   nodes: List<Node> = [],
   arcs: List<Arc> = [],
   first_flows: List<Volume> = [],  // what each arc carried when it was added
+  fenced: Set<NodeId> = Set(),     // the arcs into these nodes don't stretch
   trial: List<Undo>? = none,
 }
 
@@ -161,7 +162,11 @@ fn Arc.helps_by_rising(self, node: NodeId, direction: Direction) -> Bool {
 fn Network.slack(self, id: ArcId, node: NodeId, search: Search) -> Volume {
   arc = @arcs[id]
   if not arc.helps_by_rising(node, search.direction) { return arc.flow - arc.low }
-  if arc.is_elastic and search.may_stretch { unlimited } else { arc.high - arc.flow }
+  if arc.is_elastic and search.may_stretch and not @fenced.has(arc.to) {
+    unlimited
+  } else {
+    arc.high - arc.flow
+  }
 }
 
 // How much a node can give to one that's being filled, or take from one that's being emptied.
@@ -204,6 +209,15 @@ pub fn Network.can_fill(edit self, nodes: [NodeId], partners: [Goal]) -> Bool {
   for node in reached { @nodes[node].distance = none }
   for partner in partners { @nodes[partner.node].partner_level = none }
   found
+}
+
+// Stops arcs from stretching toward these nodes, or any that water could be rerouted from to fill
+// them. This takes the place of any earlier fence.
+pub fn Network.fence_off(edit self, nodes: [NodeId]) {
+  var reached = copy nodes
+  _ = @measure_distances(Search { direction: :fill }, edit reached)
+  for node in reached { @nodes[node].distance = none }
+  @fenced = Set.of(reached)
 }
 
 // Searches outward from the nodes in `reached`, adding those that it meets, as far as the nearest

@@ -36,6 +36,17 @@ test "an elastic arc stretches only when the search allows it, and not once it's
   expect network.held(1) == if may_stretch and not is_frozen { 10 } else { 0 }
 }
 
+test "no arc stretches toward a fenced node, or one that could pass it water" {
+  (fenced, moved): (List<NodeId>, Volume) = each(([], 10), ([0], 10), ([1], 0), ([2], 0))
+  elastic = Arc { from: 0, to: 1, high: 0, is_elastic: true }
+  var network = network_of([10, 0, 0], [elastic, Arc { from: 1, to: 2 }])
+  network.fence_off([1])
+  network.fence_off(fenced)
+  search = Search { direction: :fill, may_stretch: true }
+  network.reroute(search, [Goal { node: 1, level: 10 }], [Goal { node: 0, level: 0 }])
+  expect network.held(1) == moved
+}
+
 test "a canceled trial leaves no trace" {
   var network = network_of([10, 0, 0], [Arc { from: 0, to: 1, flow: 2 }])
   network.begin_trial()

@@ -67,6 +67,7 @@ type Planner {
   layers: List<Layer> = [],
   dry_nights: List<List<DryNight>>,  // for each field, in order
   stores: Map<Size, Store> = Map(),  // the latest of each field that has had one
+  returns: Map<Size, Int> = Map(),   // how often we've gone back from each day of rain
 }
 
 fn Planner.new(field_count: Size) -> Planner {
@@ -105,6 +106,10 @@ fn Planner.after_rain(self, fields: [Field], day: Day, mornings: [Morning]) -> L
   ledger.after_rain(fields, day, mornings.map(morning => @network.held(morning.inlet))).accounts
 }
 
+// A short crop takes the water that's held back above it, and then more may have to be held back.
+// That can go on a drop at a time, so after this many rounds no more is held back above such crops.
+const max_returns = 5
+
 // Changes earlier turns so that the day's rain fits under the bunds, as far as it can. Returns
 // the first day that its last resort changed, if any.
 fn Planner.prepare_for_rain(edit self, fields: [Field], day: Day, mornings: [Morning]) -> Size? {
@@ -118,6 +123,8 @@ fn Planner.prepare_for_rain(edit self, fields: [Field], day: Day, mornings: [Mor
   @lower_to(@less_spills(brims, fields, day, mornings), false)
 
   // A bund matters more than a range, so the last resort leaves fields too deep on earlier days.
+  may_go_back = (@returns.get(@layers.size) else 0) < max_returns
+  @network.fence_off(if may_go_back { [] } else { @layers.flat_map(layer => layer.short_pools) })
   @network.begin_trial()
   @lower_to(@less_spills(brims, fields, day, mornings), true)
   first_changed = try @network.keep_trial()
@@ -390,8 +397,8 @@ fn Planner.store_for_plantings(edit self, fields: [Field], plots: [Plot]) -> Siz
 // Forgets the turns from this day on, and returns its mornings. Earlier days keep their turns, and
 // so the water that they stored.
 //
-// Planning still comes to an end, since each time an earlier night has become wet, or else this
-// day's crops will be less short.
+// Planning still comes to an end, since each time an earlier night has become wet, or else a day of
+// rain has used one of its `max_returns`.
 fn Planner.go_back_to(edit self, day: Size) -> List<Morning> {
   layer = @layers[day]
   @layers.truncate(day)
@@ -405,6 +412,7 @@ fn Planner.plan_day(edit self, scheme: Scheme, day: Day, mornings: [Morning]) ->
   held_back_since = @prepare_for_rain(scheme.fields, day, mornings)
   plots = @open_day(scheme, day, mornings)
   if held_back_since is some(since) and @first_day_to_relieve(since) is some(again) {
+    @returns.increment(@today())
     return @go_back_to(again)
   }
 

@@ -116,6 +116,18 @@ test "water that's held back to spare a bund serves a crop that's short in the m
   expect spills(scheme) == [0, 0, 0]
 }
 
+test "holding back stops after a few rounds, if the crop that takes the water would spill it again" {
+  fields = [
+    paddy("top", 110, [:field(1), :field(2)]),
+    Field { ..paddy("leaky", 80, [:field(2)]), bund: 90, seepage: 10 },
+    Field { ..paddy("fallow", 60), bund: 119.99, planted: june(9) },
+  ]
+
+  scheme = scheme_of(fields, [weather(0), weather(1, evaporation: 40), weather(2, rain: 70)])
+  expect outcome(scheme)[1] == [40, 30.05, 39.95]
+  expect spills(scheme) == [0, 0, 10.06]
+}
+
 test "a turn fills a field to the middle of its range, so that it isn't needed every day" {
   days = List.filled_by(5, day => weather(day, evaporation: 8, supply: 100))
   expect outcome(scheme_of([paddy("a", 45, gate: true)], days)) == [[60], [52], [44], [60], [52]]
