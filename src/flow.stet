@@ -186,7 +186,7 @@ pub fn Network.reroute(edit self, search: Search, goals: [Goal], partners: [Goal
   for partner in partners { @nodes[partner.node].partner_level = partner.level }
 
   var found = true
-  while found and partners.any(partner => @gap(partner, search.direction) < 0) {
+  while found and partners.any(partner => @could_help(partner, search)) {
     unmet = goals.filter(goal => @gap(goal, search.direction) > 0)
     var reached = unmet.map(goal => goal.node)
     found = @measure_distances(search, edit reached)
@@ -198,6 +198,14 @@ pub fn Network.reroute(edit self, search: Search, goals: [Goal], partners: [Goal
   }
 
   for partner in partners { @nodes[partner.node].partner_level = none }
+}
+
+// Whether the partner has something to offer, and an arc to move it along. If none does, as when
+// the canal is used up, this saves searching the whole network in vain.
+fn Network.could_help(self, partner: Goal, search: Search) -> Bool {
+  @gap(partner, search.direction) < 0 and @nodes[partner.node].arcs.any(id => {
+    id >= search.first_arc and @slack(id, @arcs[id].other_end(partner.node), search) > 0
+  })
 }
 
 // Whether any water could be rerouted from the partners to one of these nodes. None is moved.
