@@ -21,13 +21,14 @@ None.
   a field with no outlet it leaves the scheme.
 - An earlier day's target comes before a later one's: no field goes short today to save for tomorrow.
 - To spare a bund from forecast rain, a field may be left too deep on the days before. It's never
-  drained below its range for that, so a large enough storm is reported as overtopping it. The water
-  that it holds back still serves any crop below that's short on those days. If more then has to
-  be held back, that's done for five rounds at most, and any spill that remains is reported.
+  drained below its range for that, so a large enough storm is reported as overtopping it.
+- Water that's held back for a storm serves any crop below that's short in the meantime. If more then
+  has to be held back, that's done for five rounds at most, and any spill that remains is reported.
 - Rain is taken to fall before any gate opens, so draining that day doesn't prevent a spill.
 - A dry field is flooded up to seven days before it wants water, and only if it would otherwise be
-  short. That uses spare canal water, which goes to the fields upstream first. A wet night in between
-  doesn't prevent it, and a field isn't flooded if one above that's flooded can store enough for both.
+  short. That uses spare canal water, which goes to the fields upstream first. Water that has topped
+  up another field isn't spare. A wet night in between doesn't prevent the flooding, and a field
+  isn't flooded if one above is, and can store enough for both.
 - Water that's stored for a planting serves any crop that's short while it stands there, through
   other fields if need be, and enough is taken for both. If the canal or the bunds don't allow that,
   the earlier day comes first, and the fields that are short on the planting day share what's left.

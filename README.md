@@ -25,7 +25,7 @@ Hollow can take only 45 mm more (20 + 85 + 45 is its 150 mm bund).
 
 It exits with 0 when it has printed a plan, even one that misses targets, with 1 for a mistake in a
 file, with 2 for a wrong command line or an unreadable file, and with 3 if output was lost. A season
-of 120 days takes about a second for 200 fields, and 15 seconds for 1,000.
+of 120 days takes about a second for 200 fields, and 15 to 30 seconds for 1,000.
 
 ## The files
 The folder holds four CSV files, as [example/](example) does. Other columns are ignored.
@@ -49,6 +49,9 @@ water can't run in a circle. The ditch carries away any amount.
   in fit under its bund together. What leaves it that day isn't counted as room.
 - **It looks ahead.** Within their ranges, it fills fields before the canal closes and lowers them
   before a storm. A field that's due a turn is filled toward the middle of its range.
+- **A dry field is flooded ahead of planting** if it would otherwise be short. While that water
+  stands there it serves any crop below that needs it, and enough is taken for both. If there isn't
+  enough, the earlier day comes first, and the newly planted field goes short.
 - **Scarce water** goes to the fields furthest below their ranges, until they're equally short, to
   within a millimetre where the gates allow. Scarce room downstream is shared in the same way.
 
@@ -67,6 +70,9 @@ no plan. These are only tested:
 - The ledger accepts the planner's turns.
 - If every field wants standing water on every day, and some plan meets all the targets with no
   spill, so does this one.
+- No crop ends a day too shallow while a field that could safely supply it ends above its minimum.
+- Enough is stored for a planting and the crops below it, if the canal and the bunds allow. Random
+  schemes test this for one planting, with no rain and exact depths. Other cases have only examples.
 - Where targets are missed, no safe change to that day's turns would bring the fields closer in
   total (a dry field's unmet losses count as shortfall). This leaves out days before rain, when a
   field may be kept too deep to spare a bund.

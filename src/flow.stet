@@ -39,7 +39,7 @@ type Node {
   held: Volume,
   arcs: List<ArcId> = [],
 
-  // The rest is only used during a call of `reroute`.
+  // The rest is only used during a search.
   partner_level: Volume? = none,
   distance: Int? = none,
   next_arc: Size = 0,  // the arcs before this one are known to lead nowhere

@@ -28,7 +28,7 @@ data Morning { inlet: NodeId, overnight: ArcId? }
 // to cover the day's losses.
 data DryNight { field: Size, day: Size, wanted_water: Bool, arc: Arc, losses_covered: Goal }
 
-// A field was flooded from the night after the first of these days, to have water on the second.
+// Water that's stored in a field, from the day that it's flooded to the day that it's wanted.
 data Store { flooded: Size, wanted: Size }
 
 const max_soaking_days = 7
@@ -314,7 +314,8 @@ fn Planner.fill_ahead(edit self, goals: [Goal]) {
   @network.reroute(search, goals, [Goal { node: @canal, level: -unlimited }])
 }
 
-// Makes these nights wet and returns true, if that brings the goals closer.
+// Makes these nights wet and returns true, if that brings the goals closer. Else it changes
+// nothing.
 fn Planner.try_soaking(edit self, goals: [Goal], nights: [DryNight]) -> Bool {
   losses = nights.map(night => night.losses_covered)
   before = @shortfall(goals)
