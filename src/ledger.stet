@@ -57,6 +57,7 @@ pub fn after_rain(fields: [Field], day: Day, starts: [Volume]) -> DayPlan {
   claim result.turns == [] and rules.accounts_for_each_field(fields, day, result)
   claim rules.conserves_water(result)
   claim every at, account in result.accounts { rules.spills_the_excess(fields[at], account) }
+  claim every spill in result.spills { rules.takes_the_first_outlet(fields, spill) }
   claim every at, account in result.accounts { is_before_turns(account, starts[at]) }
 
   var accounts = List<Account>()
@@ -87,6 +88,7 @@ pub fn after_rain(fields: [Field], day: Day, starts: [Volume]) -> DayPlan {
     }
 
     invariant held(accounts) == without_movements(accounts) - sent_to(spills, :ditch)
+    invariant every spill in spills { rules.takes_the_first_outlet(fields, spill) }
 
     spill = accounts[at].water - field.capacity()
     if spill <= 0 { continue }

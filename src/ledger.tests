@@ -44,6 +44,18 @@ test "rain that overtops a bund spills down the terraces" {
     == [(0, 30), (30, 12.5)]
 }
 
+test "a spill takes the first listed outlet, or leaves the scheme if there's none" {
+  (outlets, to, water): (List<Outlet>, Outlet, List<Volume>) = each(
+    ([:field(2), :field(1)], :field(2), [150, 10, 20]),
+    ([:ditch, :field(1)], :ditch, [150, 10, 10]),
+    ([], :ditch, [150, 10, 10]),
+  )
+
+  fields = [paddy("top", 0, outlets), paddy("b", 0), paddy("c", 0)]
+  day = settle(fields, weather(0, rain: 10), [150, 0, 0], [])
+  expect (day.spills, water_of(day)) == ([Turn { from: :field(0), to, volume: 10 }], water)
+}
+
 test "a field loses no more than it holds" {
   fields = [Field { ..paddy("a", 0), seepage: 3 }]
   (start, expected) = each((20, (5, 3, 12)), (6, (5, 1, 0)), (2, (2, 0, 0)))

@@ -88,13 +88,15 @@ pub spec fn can_be_carried_out(fields: [Field], day: Day, plan: DayPlan) -> Bool
     }
 }
 
-// A field loses the day's evaporation and seepage in full, or less only if it ends dry.
+// A field loses the day's evaporation and seepage in full, or less only if it ends dry. Then
+// evaporation comes first.
 pub spec fn takes_the_losses(fields: [Field], day: Day, plan: DayPlan) -> Bool {
   plan.accounts.size == fields.size and every at, account in plan.accounts {
     evaporation = volume_on(fields[at], day.evaporation)
     seepage = volume_on(fields[at], fields[at].seepage)
     account.evaporated.units <= evaporation
       and account.seeped.units <= seepage
+      and (account.seeped == 0 or account.evaporated.units == evaporation)
       and (account.water == 0
         or account.evaporated.units + account.seeped.units == evaporation + seepage)
   }
@@ -109,10 +111,23 @@ pub spec fn spills_the_excess(field: Field, account: Account) -> Bool {
   account.spilled_out.units == max(excess, 0)
 }
 
+// A spill runs along its field's first listed outlet, or leaves the scheme if there's none.
+pub spec fn takes_the_first_outlet(fields: [Field], spill: Turn) -> Bool {
+  :field(from) = spill.from else return false
+  from < fields.size
+    and spill.volume > 0
+    and if fields[from].outlets.is_empty() {
+      spill.to is :ditch
+    } else {
+      spill.to == fields[from].outlets[0]
+    }
+}
+
 pub spec fn is_sound(fields: [Field], day: Day, plan: DayPlan) -> Bool {
   respects_bunds(fields, day, plan)
     and accounts_for_each_field(fields, day, plan)
     and every at, account in plan.accounts { spills_the_excess(fields[at], account) }
+    and every spill in plan.spills { takes_the_first_outlet(fields, spill) }
     and conserves_water(plan)
     and takes_the_losses(fields, day, plan)
     and can_be_carried_out(fields, day, plan)
