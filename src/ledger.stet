@@ -4,7 +4,7 @@
 // A day goes in this order: rain falls, what's over a bund spills, the turns are taken, and then
 // evaporation and seepage take their share.
 import ./rules { adds_up, held, sent_from, sent_to, volume_on, without_movements }
-import ./scheme { Day, Field, Outlet, Scheme, Source, Supply, Volume, spill_downhill }
+import ./scheme { Day, Field, Outlet, Scheme, Source, Volume, spill_downhill }
 
 pub data Turn { from: Source, to: Outlet, volume: Volume }
 
@@ -134,15 +134,19 @@ spec fn follows_from(now: [Account], before: [Account], fields: [Field], turns: 
     and every turn in turns { turn.volume > 0 and rules.follows_a_connection(fields, turn) }
 }
 
-fn take_turns(edit accounts: List<Account>, fields: [Field], supply: Supply, turns: [Turn]) {
+fn take_turns(edit accounts: List<Account>, fields: [Field], day: Day, turns: [Turn]) {
   proved require follows_from(accounts, accounts, fields, [])
   claim if succeeds { follows_from(accounts, old accounts, fields, turns) }
-  claim if succeeds { sent_from(turns, :canal) <= supply.units }
+  claim if succeeds { sent_from(turns, :canal) <= day.supply.units }
+  claim succeeds == rules.are_safe_in_order(fields, day, old accounts, turns)
 
-  var unused: Volume = supply
+  var unused: Volume = day.supply
   for done, turn in turns {
     invariant follows_from(accounts, old accounts, fields, turns[..done])
-    invariant 0 <= unused.units == supply.units - sent_from(turns[..done], :canal)
+    invariant 0 <= unused.units == day.supply.units - sent_from(turns[..done], :canal)
+    invariant every at in 0..done {
+      rules.is_safe_turn(fields, day, old accounts, turns[..at], turns[at])
+    }
 
     if turn.volume <= 0 { fail Refusal.no_water_moved }
     if not is_connected(fields, turn) { fail Refusal.not_connected }
@@ -184,9 +188,13 @@ pub fn settle(fields: [Field], day: Day, starts: [Volume], turns: [Turn]) -> Day
     every at, account in result.accounts { account.start == starts[at] }
   }
 
+  // It refuses no safe turn, so the tests can ask it which turns are safe.
+  claim succeeds
+    == rules.are_safe_in_order(fields, day, after_rain(fields, day, starts).accounts, turns)
+
   morning = after_rain(fields, day, starts)
   var accounts = morning.accounts
-  take_turns(edit accounts, fields, day.supply, turns)
+  take_turns(edit accounts, fields, day, turns)
   for at, field in fields {
     invariant accounts.size == fields.size
 
@@ -201,6 +209,10 @@ pub fn carry_out(scheme: Scheme, schedule: [List<Turn>]) -> List<DayPlan> {
   require schedule.size == scheme.days.size
   claim if succeeds {
     result.size == scheme.days.size and rules.is_sound_plan(scheme, result)
+  }
+
+  claim if succeeds {
+    every today, day_plan in result { day_plan.turns == schedule[today] }
   }
 
   var plan = List<DayPlan>(), starts = scheme.fields.map(field => field.volume(field.start))

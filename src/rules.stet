@@ -88,6 +88,42 @@ pub spec fn can_be_carried_out(fields: [Field], day: Day, plan: DayPlan) -> Bool
     }
 }
 
+// Whether this turn can follow the `earlier` ones. `morning` has the accounts after the rain.
+pub spec fn is_safe_turn(
+  fields: [Field],
+  day: Day,
+  morning: [Account],
+  earlier: [Turn],
+  turn: Turn,
+) -> Bool {
+  if morning.size != fields.size or turn.volume <= 0 { return false }
+  if not follows_a_connection(fields, turn) { return false }
+  available = match turn.from {
+    :canal => day.supply.units
+    :field(from) => morning[from].water.units + sent_to(earlier, :field(from))
+  }
+
+  if sent_from(earlier, turn.from) + turn.volume.units > available { return false }
+  :field(to) = turn.to else return true
+  to < fields.size
+    and morning[to].start.units
+        + morning[to].rain.units
+        + morning[to].spilled_in.units
+        + sent_to(earlier, turn.to)
+        + turn.volume.units
+      <= volume_on(fields[to], fields[to].bund)
+}
+
+// Taken as they're numbered, the turns never wait for water that a later one brings.
+pub spec fn are_safe_in_order(
+  fields: [Field],
+  day: Day,
+  morning: [Account],
+  turns: [Turn],
+) -> Bool {
+  every at, turn in turns { is_safe_turn(fields, day, morning, turns[..at], turn) }
+}
+
 // A field loses the day's evaporation and seepage in full, or less only if it ends dry. Then
 // evaporation comes first.
 pub spec fn takes_the_losses(fields: [Field], day: Day, plan: DayPlan) -> Bool {
