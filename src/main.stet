@@ -20,6 +20,15 @@ data Options { folder: cli.File }
 
 Options is cli.Cli { folder as "FOLDER" }
 
+// All that's printed is the report, whose plan has to be sound for the scheme that was read.
+claim before io.write_stdout(printed) {
+  any input.read_scheme(_) returned scheme {
+    any report.write(reported, _) returned text { reported == scheme and printed == text.bytes }
+  }
+}
+
+claim never uses Stdout except [io.write_stdout, cli.read, cli.report]
+
 fn read_file(folder: Path, file: input.File) -> Text { io.read_text("{folder}/{file.file_name}") }
 
 fn read_files(folder: Path) -> input.Texts {

@@ -2,6 +2,7 @@
 import unicode
 import ./ledger { Account, DayPlan, Turn }
 import ./misses { Problem }
+import ./rules
 import ./scheme { Day, Field, Outlet, Scheme, Source, Volume }
 
 fn cubic_metres(volume: Volume) -> Text { volume.text().without_trailing_zeros() }
@@ -149,6 +150,7 @@ fn balance_section(plan: [DayPlan]) -> Text {
 
 pub fn write(scheme: Scheme, plan: [DayPlan]) -> Text {
   require plan.size == scheme.days.size > 0
+  proved require rules.is_sound_plan(scheme, plan)
 
   fields = scheme.fields.size.with_noun("field", "fields")
   dates = "{scheme.days[0].date} to {scheme.days[plan.size - 1].date}"
