@@ -1,0 +1,60 @@
+// Random schemes for the tests to plan.
+import random
+import ./samples { june, paddy, weather }
+import ./scheme { Day, Depth, Field, Outlet, Scheme, Stage, Volume }
+
+pub fn depth_below(edit rng: random.Rng, millimetres: Int) -> Depth {
+  Depth.units(rng.below(millimetres * 100))
+}
+
+fn random_field(edit rng: random.Rng, at: Int, field_count: Int) -> Field {
+  var outlets = List<Outlet>()
+  for _ in 0..rng.below(3) {
+    below = at + 1 + rng.below(field_count - at)
+    outlets.push_unique(if below == field_count { :ditch } else { :field(below) })
+  }
+
+  Field {
+    ..paddy("f{at}", depth_below(edit rng, 100), outlets, gate: rng.below(2) == 0),
+    area: 1 + rng.below(2000),
+    bund: 100 + depth_below(edit rng, 60),
+    seepage: depth_below(edit rng, 8),
+    planted: june(rng.below(6) - 4),
+  }
+}
+
+pub fn random_day(edit rng: random.Rng, day: Int) -> Day {
+  rain: Depth = if rng.below(3) == 0 { depth_below(edit rng, 130) } else { 0 }
+  supply = Volume(if rng.below(3) == 0 { 0 } else { rng.below(120) })
+  weather(day, rain, depth_below(edit rng, 12), supply)
+}
+
+fn random_stage(edit rng: random.Rng) -> Stage {
+  low: Depth = if rng.below(4) == 0 { 0 } else { depth_below(edit rng, 110) }
+  width: Depth = if rng.below(5) == 0 { 0 } else { depth_below(edit rng, 60) }
+  Stage { name: "stage", days: 1 + rng.below(4), low, high: low + width }
+}
+
+pub fn random_scheme(edit rng: random.Rng, max_fields: Int, max_days: Int) -> Scheme {
+  field_count = 1 + rng.below(max_fields)
+  day_count = 1 + rng.below(max_days)
+  fields = List.filled_by(field_count, at => random_field(edit rng, at, field_count))
+  stages = List.filled_by(4, _ => random_stage(edit rng))
+  Scheme { fields, stages, days: List.filled_by(day_count, day => random_day(edit rng, day)) }
+}
+
+// The fields are planted on different days, most of them dry, and the canal is often closed.
+pub fn rota_scheme(edit rng: random.Rng, max_fields: Int, max_days: Int) -> Scheme {
+  var scheme = random_scheme(edit rng, max_fields, max_days)
+  for edit field in scheme.fields {
+    field.planted = june(rng.below(max_days + 3) - 3)
+    if rng.below(4) > 0 { field.start = 0 }
+  }
+
+  for edit day in scheme.days {
+    day.supply = Volume(if rng.below(3) == 0 { rng.below(600) } else { 0 })
+    if rng.below(4) > 0 { day.rain = 0 }
+  }
+
+  scheme
+}
