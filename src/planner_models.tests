@@ -1,6 +1,7 @@
 // Tries the planner on random schemes, against answers that are worked out without it.
 import random
 import ./drawn { depth_below, random_day, random_scheme, rota_scheme }
+import ./drops { harmless_ways, standing }
 import ./ledger { Account, DayPlan, Turn }
 import ./planner
 import ./samples { june }
@@ -78,6 +79,40 @@ test "no safe change to a day's turns brings the fields closer to their ranges" 
   var rng = random.new(seed)
   expect_no_better_turns(random_scheme(edit rng, 4, 5))
   expect_no_better_turns(rota_scheme(edit rng, 4, 8))
+}
+
+// For each field, whether some nudge brings it closer to its range and takes no other further off.
+fn helped_by_a_nudge(scheme: Scheme, plan: DayPlan) -> List<Bool> {
+  day = scheme.days[0]
+  possible = possible_turns(scheme.fields)
+  starts = plan.accounts.map(account => account.start)
+  before = distances(scheme, day, plan.accounts)
+  var helped = List.filled(before.size, false)
+  for choice in 0..3.pow(possible.size) {
+    turns = nudged(plan.turns, possible, choice)
+    accounts = (ledger.settle(scheme.fields, day, starts, turns).accounts) catch _ { continue }
+    after = distances(scheme, day, accounts)
+    if List.filled_by(after.size, at => after[at] > before[at]).has(true) { continue }
+    for at, off in after {
+      if off < before[at] { helped[at] = true }
+    }
+  }
+
+  helped
+}
+
+// The planner's turns are spoiled by leaving some out, so that both answers come up.
+test "the model of drops finds just the help that trying every nudge does" (seed: u64) {
+  var rng = random.new(seed)
+  for _ in 0..5 {
+    scheme = random_scheme(edit rng, 3, 1)
+    turns = planner.schedule(scheme)[0].filter(_ => rng.below(3) > 0)
+    plan = ledger.carry_out(scheme, [turns]) catch _ { continue }
+    ways = harmless_ways(scheme, plan, 0, 0)
+    for at, is_helped in helped_by_a_nudge(scheme, plan[0]) {
+      expect ways.can_help(standing(scheme, plan, 0, at), :pool(0, at)) == is_helped
+    }
+  }
 }
 
 // The fields that the ledger would let `from` send one more drop to, after the day's other turns.

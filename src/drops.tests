@@ -1,0 +1,136 @@
+// A model of how a finished plan could be changed, which shares no code with the planner.
+//
+// It follows one drop of water, the smallest volume, from place to place. A drop goes down a gate
+// if the turn is made larger, and up one if it's made smaller. It goes into tomorrow if a field
+// keeps more overnight, and into yesterday if it keeps less.
+import ./ledger { Account, DayPlan }
+import ./scheme { Outlet, Scheme, Source, Target, Volume }
+
+// The numbers are a day and a field. Water comes in at a field's inlet and is let out of its pool.
+pub type Place = outside | canal(Size) | inlet(Size, Size) | pool(Size, Size)
+
+// The places that a drop can go to next, from each place.
+pub type Ways { next: Map<Place, List<Place>> = Map() }
+
+fn Ways.add(edit self, from: Place, to: Place) { @next.get_or_insert(from, []).push(to) }
+
+pub fn Ways.reached_from(self, start: Place) -> Set<Place> {
+  var reached = Set.of([start]), waiting: List<Place> = [start]
+  while waiting.pop() is some(place) {
+    places = @next.get(place) else continue
+    for next in places {
+      if not reached.has(next) { waiting.push(next) }
+      reached.add(next)
+    }
+  }
+
+  reached
+}
+
+pub fn Ways.leads(self, from: Place, to: Place) -> Bool { @reached_from(from).has(to) }
+
+// A field's day in a plan.
+pub data Standing {
+  account: Account,
+  target: Target,
+  room: Volume,  // under the bund, with all that came in
+  unmet_losses: Volume,
+}
+
+pub fn standing(scheme: Scheme, plan: [DayPlan], today: Size, at: Size) -> Standing {
+  field = scheme.fields[at]
+  day = scheme.days[today]
+  account = plan[today].accounts[at]
+  losses = field.volume(day.evaporation) + field.volume(field.seepage)
+  Standing {
+    account,
+    target: field.target_on(day.date, scheme.stages),
+    room: field.capacity() - account.start - account.rain - account.spilled_in - account.received,
+    unmet_losses: losses - account.evaporated - account.seeped,
+  }
+}
+
+// A crop that has run dry is also short by the losses that it had no water for.
+pub fn Standing.shortfall(self) -> Volume {
+  if @account.water < @target.low { @target.low - @account.water + @unmet_losses } else { 0 }
+}
+
+pub fn Standing.excess(self) -> Volume { max(@account.water - @target.high, 0) }
+
+fn Ways.add_gate(edit self, plan: DayPlan, today: Size, from: Source, to: Outlet) {
+  above: Place = match from {
+    :canal => :canal(today)
+    :field(at) => :pool(today, at)
+  }
+
+  below: Place = match to {
+    :ditch => :outside
+    :field(at) => :inlet(today, at)
+  }
+
+  @add(above, below)
+  if plan.turns.any(turn => turn.from == from and turn.to == to) { @add(below, above) }
+}
+
+// The safe changes to one day's turns.
+fn Ways.add_turns(edit self, scheme: Scheme, plan: [DayPlan], today: Size) {
+  @add(:canal(today), :outside)
+  if ledger.from_canal(plan[today].turns) < scheme.days[today].supply {
+    @add(:outside, :canal(today))
+  }
+
+  for at, field in scheme.fields {
+    if field.has_canal_gate { @add_gate(plan[today], today, :canal, :field(at)) }
+    for outlet in field.outlets { @add_gate(plan[today], today, :field(at), outlet) }
+    if standing(scheme, plan, today, at).room > 0 { @add(:inlet(today, at), :pool(today, at)) }
+    @add(:pool(today, at), :inlet(today, at))
+  }
+}
+
+// How a drop can stay in a field at the end of a day, or be taken from what's there.
+fn Ways.add_night(edit self, field: Standing, pool: Place, morning: Place, may_deepen: Bool) {
+  water = field.account.water
+  if field.unmet_losses > 0 {
+    @add(pool, :outside)
+  } else if water < field.target.high or may_deepen {
+    @add(pool, morning)
+  }
+
+  if water > field.target.low {
+    @add(morning, pool)
+  } else if field.target.low == 0 and field.account.evaporated + field.account.seeped > 0 {
+    // It may be dry, so it can give up what it would have lost.
+    @add(:outside, pool)
+  }
+}
+
+fn ways_between(scheme: Scheme, plan: [DayPlan], first: Size, end: Size, may_deepen: Bool) -> Ways {
+  var ways = Ways {}
+  for today in first..end {
+    ways.add_turns(scheme, plan, today)
+    for at in 0..scheme.fields.size {
+      field = standing(scheme, plan, today, at)
+      ways.add_night(field, :pool(today, at), :inlet(today + 1, at), may_deepen)
+    }
+  }
+
+  ways
+}
+
+// The safe changes to the turns from `first` to `last` that add to no spill on those days, and take
+// no field further from its range. What comes of them after that is of no concern.
+pub fn harmless_ways(scheme: Scheme, plan: [DayPlan], first: Size, last: Size) -> Ways {
+  var ways = ways_between(scheme, plan, first, last + 1, may_deepen: false)
+  for at in 0..scheme.fields.size {
+    ways.add(:inlet(last + 1, at), :outside)
+    ways.add(:outside, :inlet(last + 1, at))
+  }
+
+  ways
+}
+
+// Whether the changes could bring a field closer to its range on that day.
+pub fn Ways.can_help(self, field: Standing, pool: Place) -> Bool {
+  (field.shortfall() > 0 and @leads(:outside, pool))
+    or (field.excess() > 0 and @leads(pool, :outside))
+}
