@@ -57,6 +57,11 @@ pub fn Standing.shortfall(self) -> Volume {
 
 pub fn Standing.excess(self) -> Volume { max(@account.water - @target.high, 0) }
 
+// Whether the rain and the spills alone fill the field to its bund, or beyond.
+pub fn Standing.is_filled_by_rain(self) -> Bool {
+  @account.rain > 0 and @room + @account.received <= 0
+}
+
 fn Ways.add_gate(edit self, plan: DayPlan, today: Size, from: Source, to: Outlet) {
   above: Place = match from {
     :canal => :canal(today)

@@ -43,6 +43,17 @@ fn Plot.goal(self, direction: Direction, millimetres_off: Int = 0) -> Goal {
   Goal { node: @pool, level }
 }
 
+// How far the plot may go for another's sake: to that level, but never past its `own` amount.
+fn Plot.giving(self, direction: Direction, millimetres_off: Int, own: Volume) -> Goal {
+  fair = @goal(direction, millimetres_off).level
+  level = match direction {
+    :fill => max(fair, own)
+    :empty => min(fair, own)
+  }
+
+  Goal { node: @pool, level }
+}
+
 fn plot_of(pool: NodeId, field: Field, day: Day, scheme: Scheme) -> Plot {
   target = field.target_on(day.date, scheme.stages)
   loss = field.volume(day.evaporation) + field.volume(field.seepage)
@@ -52,13 +63,18 @@ fn plot_of(pool: NodeId, field: Field, day: Day, scheme: Scheme) -> Plot {
   Plot { pool, least, most: target.high + loss, loss, millimetre: field.volume(1) }
 }
 
+// A crop that ended a day too shallow. Its `water` is its pool's amount plus its overnight flow.
+data ShortCrop { pool: NodeId, overnight: ArcId?, water: Volume }
+
 // One day's part of the network.
 data Layer {
   start: Mark,
   mornings: List<Morning>,
   gates: List<Gate>,
-  short_pools: List<NodeId> = [],  // those that ended the day too shallow
+  short_crops: List<ShortCrop> = [],
 }
+
+fn Layer.short_pools(self) -> List<NodeId> { @short_crops.map(crop => crop.pool) }
 
 type Planner {
   network: Network,
@@ -124,7 +140,7 @@ fn Planner.prepare_for_rain(edit self, fields: [Field], day: Day, mornings: [Mor
 
   // A bund matters more than a range, so the last resort leaves fields too deep on earlier days.
   may_go_back = (@returns.get(@layers.size) else 0) < max_returns
-  @network.fence_off(if may_go_back { [] } else { @layers.flat_map(layer => layer.short_pools) })
+  @network.fence_off(if may_go_back { [] } else { @layers.flat_map(layer => layer.short_pools()) })
   @network.begin_trial()
   @lower_to(@less_spills(brims, fields, day, mornings), true)
   first_changed = try @network.keep_trial()
@@ -232,6 +248,31 @@ fn Planner.share(edit self, search: Search, plots: [Plot], partners: [Goal]) {
   }
 }
 
+// What each plot would hold if today's gates stayed shut.
+fn Planner.without_turns(self, plots: [Plot]) -> List<Volume> {
+  var amounts = plots.map(plot => @network.held(plot.pool))
+  for turn in @turns(@layers[@today()].gates) {
+    if turn.from is :field(from) { amounts[from] += turn.volume }
+    if turn.to is :field(to) { amounts[to] -= turn.volume }
+  }
+
+  amounts
+}
+
+// A plot can gain more than its share by serving another, as when a crop below takes its surplus
+// and uses up the room that others could have drained through. This passes what it gained by
+// today's turns to the plots that are further off.
+fn Planner.even_out(edit self, direction: Direction, plots: [Plot]) {
+  own = @without_turns(plots)
+  var waiting = plots.filter(plot => @millimetres_off(plot, direction) > 0)
+  while waiting.map(plot => @millimetres_off(plot, direction)).max() is some(worst) {
+    goals = waiting.map(plot => plot.goal(direction, worst - 1))
+    partners = List.filled_by(plots.size, at => plots[at].giving(direction, worst - 1, own[at]))
+    @network.reroute(@within_days(1, direction), goals, partners)
+    waiting = plots.filter(plot => 0 < @millimetres_off(plot, direction) < worst)
+  }
+}
+
 // A search that only changes the turns of the latest days, counting today.
 fn Planner.within_days(self, days: Int, direction: Direction) -> Search {
   Search { direction, first_arc: @layers.last_items(days)[0].start.arcs }
@@ -257,6 +298,9 @@ fn Planner.meet_targets(edit self, plots: [Plot]) {
   @share(@within_days(days_to_save_water, :empty), plots, [less_watering])
   @share(Search { direction: :empty }, plots, [Goal { node: @ditch, level: unlimited }])
   @share(Search { direction: :empty }, plots, at_most + [less_watering])
+
+  @even_out(:fill, plots)
+  @even_out(:empty, plots)
 }
 
 // Floods a dry field some days early and returns true, if it would otherwise be short today, or if
@@ -361,14 +405,24 @@ fn fields_below(fields: [Field], sources: [Size]) -> List<Size> {
   below
 }
 
-// The first day, from `since` to yesterday, on which a crop that went short could now get more.
+fn Planner.short_crop(self, pool: NodeId, overnight: ArcId?) -> ShortCrop {
+  carried: Volume = overnight.map(arc => @network.flow(arc)) else 0
+  ShortCrop { pool, overnight, water: @network.held(pool) + carried }
+}
+
+// The first day, from `since` to yesterday, on which a crop that went short could now get more, or
+// has had more out of turn, since water passed through it on the way to a later day.
 fn Planner.first_day_to_relieve(edit self, since: Size) -> Size? {
   for day in since..@today() {
+    if @layers[day].short_crops.any(crop => @short_crop(crop.pool, crop.overnight) != crop) {
+      return day
+    }
+
     // To draw on the next morning is to take what a field has left over its minimum.
     var sources =
       @layers[day + 1].mornings.map(morning => Goal { node: morning.inlet, level: -unlimited })
     sources += [Goal { node: @canal, level: -unlimited }, Goal { node: @ditch, level: 0 }]
-    if @network.can_fill(@layers[day].short_pools, sources) { return day }
+    if @network.can_fill(@layers[day].short_pools(), sources) { return day }
   }
 
   none
@@ -422,8 +476,15 @@ fn Planner.plan_day(edit self, scheme: Scheme, day: Day, mornings: [Morning]) ->
   if @store_for_plantings(scheme.fields, plots) is some(again) { return @go_back_to(again) }
   @top_up(due_a_turn)
 
-  @layers[@today()].short_pools = @too_shallow(plots).map(plot => plot.pool)
-  List.filled_by(plots.size, at => @pass_night(at, plots[at]))
+  List.filled_by(plots.size, at => {
+    morning = @pass_night(at, plots[at])
+    if @millimetres_off(plots[at], :fill) > 0 {
+      crop = @short_crop(plots[at].pool, morning.overnight)
+      @layers[@today()].short_crops.push(crop)
+    }
+
+    morning
+  })
 }
 
 fn Planner.turns(self, gates: [Gate]) -> List<Turn> {

@@ -34,6 +34,19 @@ test "two fields share the room in the one below" {
   expect outcome(scheme_of(fields, [weather(0)])) == [[105, 105, 80]]
 }
 
+test "the room is still shared if a crop further down takes the water" {
+  narrow = Field { ..paddy("narrow", 40, [:field(3)]), bund: 80 }
+  fields = [paddy("a", 100, [:field(2)]), paddy("b", 130, [:field(2)]), narrow, paddy("low", 0)]
+  expect outcome(scheme_of(fields, [weather(0)])) == [[95, 95, 40, 40]]
+}
+
+test "a field that passes on scarce water keeps none of it while the one below is shorter" {
+  top = Field { ..paddy("top", 30, [:field(1)], gate: true), bund: 100 }
+  low = Field { ..paddy("low", 20), area: 10_000, planted: june(1) }
+  days = [0, 1].map(day => weather(day, evaporation: 10, supply: 500))
+  expect outcome(scheme_of([top, low], days)) == [[40, 150], [30, 110]]
+}
+
 test "a second outlet is used when the first is full" {
   fields = [paddy("a", 120, [:field(1), :field(2)]), paddy("b", 75), paddy("c", 45)]
   expect outcome(scheme_of(fields, [weather(0)])) == [[80, 80, 80]]
