@@ -81,16 +81,16 @@ type Planner {
   canal: NodeId,
   ditch: NodeId,
   layers: List<Layer> = [],
-  dry_nights: List<List<DryNight>>,  // for each field, in order
-  stores: Map<Size, Store> = Map(),  // the latest of each field that has had one
-  returns: Map<Size, Int> = Map(),   // how often we've gone back from each day of rain
+  dry_nights: List<Map<Size, DryNight>> = [],  // for each day that's ended, by field
+  stores: Map<Size, Store> = Map(),            // the latest of each field that has had one
+  returns: Map<Size, Int> = Map(),             // how often we've gone back from each day of rain
 }
 
-fn Planner.new(field_count: Size) -> Planner {
+fn Planner.new() -> Planner {
   var network = Network.new()
   canal = network.add_node()
   ditch = network.add_node()
-  Planner { network, canal, ditch, dry_nights: List.filled(field_count, List<DryNight>()) }
+  Planner { network, canal, ditch }
 }
 
 // The day that was opened last.
@@ -107,13 +107,13 @@ fn Planner.pass_night(edit self, at: Size, plot: Plot) -> Morning {
   if left >= 0 { return Morning { inlet, overnight: @network.add_arc(arc) } }
 
   // More water in a field that ran dry would be lost rather than stored, so it gets no arc.
-  @dry_nights[at].push(DryNight {
+  @dry_nights[@today()][at] = DryNight {
     field: at,
     day: @today(),
     wanted_water: plot.least > 0,
     arc,
     losses_covered: Goal { node: plot.pool, level: plot.loss },
-  })
+  }
 
   Morning { inlet, overnight: none }
 }
@@ -333,9 +333,9 @@ fn Planner.soak_ahead(edit self, fields: [Field], plots: [Plot], at: Size) -> Bo
   has_soaked
 }
 
-// The field's dry nights from this day on, which is no more than `max_soaking_days` ago.
+// The field's dry nights from this day on.
 fn Planner.dry_since(self, at: Size, day: Int) -> List<DryNight> {
-  @dry_nights[at].last_items(max_soaking_days).filter(night => night.day >= day)
+  @dry_nights[max(day, 0)..].filter_map(nights => nights.get(at))
 }
 
 // Keeps a field wet from this night on and returns true, if that brings the goals closer.
@@ -375,9 +375,7 @@ fn Planner.try_soaking(edit self, goals: [Goal], nights: [DryNight]) -> Bool {
   }
 
   _ = @network.keep_trial()
-  for night in nights {
-    @dry_nights[night.field].retain(other => other.day != night.day)
-  }
+  for night in nights { _ = @dry_nights[night.day].swap_remove(night.field) }
 
   true
 }
@@ -458,8 +456,21 @@ fn Planner.go_back_to(edit self, day: Size) -> List<Morning> {
   layer = @layers[day]
   @layers.truncate(day)
   @network.cut_back_to(layer.start)
-  for edit nights in @dry_nights { nights.retain(night => night.day < day) }
+  @dry_nights.truncate(day)
   layer.mornings
+}
+
+// Records who went short or ran dry, and returns the next day's mornings.
+fn Planner.end_day(edit self, plots: [Plot]) -> List<Morning> {
+  @dry_nights.push(Map())
+  mornings = List.filled_by(plots.size, at => @pass_night(at, plots[at]))
+  for at, plot in plots {
+    if @millimetres_off(plot, :fill) <= 0 { continue }
+    crop = @short_crop(plot.pool, mornings[at].overnight)
+    @layers[@today()].short_crops.push(crop)
+  }
+
+  mornings
 }
 
 // Returns the mornings of the first day that's still to be planned.
@@ -476,15 +487,7 @@ fn Planner.plan_day(edit self, scheme: Scheme, day: Day, mornings: [Morning]) ->
   if @store_for_plantings(scheme.fields, plots) is some(again) { return @go_back_to(again) }
   @top_up(due_a_turn)
 
-  List.filled_by(plots.size, at => {
-    morning = @pass_night(at, plots[at])
-    if @millimetres_off(plots[at], :fill) > 0 {
-      crop = @short_crop(plots[at].pool, morning.overnight)
-      @layers[@today()].short_crops.push(crop)
-    }
-
-    morning
-  })
+  @end_day(plots)
 }
 
 fn Planner.turns(self, gates: [Gate]) -> List<Turn> {
@@ -495,7 +498,7 @@ fn Planner.turns(self, gates: [Gate]) -> List<Turn> {
 
 // Returns the turns for each day of the forecast.
 pub fn schedule(scheme: Scheme) -> List<List<Turn>> {
-  var planner = Planner.new(scheme.fields.size)
+  var planner = Planner.new()
   var mornings = scheme.fields.map(field => {
     Morning { inlet: planner.network.add_node(field.volume(field.start)), overnight: none }
   })
