@@ -14,6 +14,18 @@ pub type Ways { next: Map<Place, List<Place>> = Map() }
 
 fn Ways.add(edit self, from: Place, to: Place) { @next.get_or_insert(from, []).push(to) }
 
+// A drop that gets here can go no further.
+fn Ways.block(edit self, place: Place) { @next[place] = [] }
+
+fn Ways.reversed(self) -> Ways {
+  var ways = Ways {}
+  for from, places in @next {
+    for to in places { ways.add(to, from) }
+  }
+
+  ways
+}
+
 pub fn Ways.reached_from(self, start: Place) -> Set<Place> {
   var reached = Set.of([start]), waiting: List<Place> = [start]
   while waiting.pop() is some(place) {
@@ -116,6 +128,9 @@ fn ways_between(scheme: Scheme, plan: [DayPlan], first: Size, end: Size, may_dee
     for at in 0..scheme.fields.size {
       field = standing(scheme, plan, today, at)
       ways.add_night(field, :pool(today, at), :inlet(today + 1, at), may_deepen)
+
+      // Nothing may flow into a field that spills, and less overnight would only be less spill.
+      if field.account.spilled_out > 0 { ways.block(:inlet(today, at)) }
     }
   }
 
@@ -138,4 +153,22 @@ pub fn harmless_ways(scheme: Scheme, plan: [DayPlan], first: Size, last: Size) -
 pub fn Ways.can_help(self, field: Standing, pool: Place) -> Bool {
   (field.shortfall() > 0 and @leads(:outside, pool))
     or (field.excess() > 0 and @leads(pool, :outside))
+}
+
+// The safe changes before a day's rain that add to no spill, and leave no field shorter. They may
+// leave one too deep, but not with water that a short crop could get, since the crop comes first.
+pub fn ways_before_rain(scheme: Scheme, plan: [DayPlan], today: Size) -> Ways {
+  var ways = ways_between(scheme, plan, 0, today, may_deepen: true)
+  var upstream = ways_between(scheme, plan, 0, today, may_deepen: false).reversed()
+  upstream.block(:outside)
+  for at in 0..scheme.fields.size {
+    morning = standing(scheme, plan, today, at)
+    if morning.room + morning.account.received > 0 { ways.add(:inlet(today, at), :outside) }
+    for day in 0..today {
+      if standing(scheme, plan, day, at).shortfall() == 0 { continue }
+      for place in upstream.reached_from(:pool(day, at)) { ways.block(place) }
+    }
+  }
+
+  ways
 }

@@ -133,14 +133,6 @@ fn Network.remember(edit self, change: Undo) {
   if edit @trial is some(changes) { changes.push(change) }
 }
 
-// The arc's flow won't change again.
-pub fn Network.freeze(edit self, id: ArcId) {
-  edit arc = @arcs[id]
-  arc.low = arc.flow
-  arc.high = arc.flow
-  arc.is_elastic = false
-}
-
 pub fn Network.held(self, node: NodeId) -> Volume { @nodes[node].held }
 pub fn Network.flow(self, arc: ArcId) -> Volume { @arcs[arc].flow }
 
@@ -162,7 +154,7 @@ fn Arc.helps_by_rising(self, node: NodeId, direction: Direction) -> Bool {
 fn Network.slack(self, id: ArcId, node: NodeId, search: Search) -> Volume {
   arc = @arcs[id]
   if not arc.helps_by_rising(node, search.direction) { return arc.flow - arc.low }
-  if arc.is_elastic and search.may_stretch and not @fenced.has(arc.to) {
+  if arc.is_elastic and search.may_stretch and not @is_fenced(arc.to) {
     unlimited
   } else {
     arc.high - arc.flow
@@ -227,6 +219,8 @@ pub fn Network.fence_off(edit self, nodes: [NodeId]) {
   for node in reached { @nodes[node].distance = none }
   @fenced = Set.of(reached)
 }
+
+pub fn Network.is_fenced(self, node: NodeId) -> Bool { @fenced.has(node) }
 
 // Searches outward from the nodes in `reached`, adding those that it meets, as far as the nearest
 // partners that have something to offer. Returns whether there are any.

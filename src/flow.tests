@@ -27,13 +27,12 @@ test "flow is taken back, but not below the arc's least" {
   expect (network.amounts(), network.flow(0)) == ([3, 7], 7)
 }
 
-test "an elastic arc stretches only when the search allows it, and not once it's frozen" {
-  (may_stretch, is_frozen) = (each(false, true), each(false, true))
+test "an elastic arc stretches only when the search allows it" {
+  may_stretch = each(false, true)
   var network = network_of([10, 0], [Arc { from: 0, to: 1, high: 0, is_elastic: true }])
-  if is_frozen { network.freeze(0) }
   search = Search { direction: :fill, may_stretch }
   network.reroute(search, [Goal { node: 1, level: 10 }], [Goal { node: 0, level: 0 }])
-  expect network.held(1) == if may_stretch and not is_frozen { 10 } else { 0 }
+  expect network.held(1) == if may_stretch { 10 } else { 0 }
 }
 
 test "no arc stretches toward a fenced node, or one that could pass it water" {

@@ -8,9 +8,11 @@
 // field's range. So a day's needs can be met by changing earlier turns, as by filling a field
 // before the canal closes, but never at the cost of an earlier day's target.
 //
-// Two changes can put water where an earlier day couldn't: flooding a dry field ahead of planting,
-// and leaving one too deep to spare a bund. If that water could serve a crop that went short, the
-// planner goes back to that day.
+// Two changes can put water where an earlier day couldn't: flooding a dry field, ahead of planting
+// or to make room for a storm, and leaving one too deep to spare a bund. If that water could serve
+// a crop that went short, the planner goes back to that day.
+part storms
+
 import ./flow { Arc, ArcId, Direction, Goal, Mark, Network, NodeId, Search, unlimited }
 import ./ledger { Account, Turn }
 import ./scheme { Day, Field, Outlet, Scheme, Source, Volume }
@@ -72,6 +74,7 @@ data Layer {
   mornings: List<Morning>,
   gates: List<Gate>,
   short_crops: List<ShortCrop> = [],
+  idle_pools: List<NodeId> = [],  // those that ran dry and wanted no water
 }
 
 fn Layer.short_pools(self) -> List<NodeId> { @short_crops.map(crop => crop.pool) }
@@ -107,6 +110,7 @@ fn Planner.pass_night(edit self, at: Size, plot: Plot) -> Morning {
   if left >= 0 { return Morning { inlet, overnight: @network.add_arc(arc) } }
 
   // More water in a field that ran dry would be lost rather than stored, so it gets no arc.
+  if plot.least == 0 { @layers[@today()].idle_pools.push(plot.pool) }
   @dry_nights[@today()][at] = DryNight {
     field: at,
     day: @today(),
@@ -118,74 +122,34 @@ fn Planner.pass_night(edit self, at: Size, plot: Plot) -> Morning {
   Morning { inlet, overnight: none }
 }
 
+// The night's field now holds water until the morning. Its losses have to have been covered.
+fn Planner.mark_wet(edit self, night: DryNight) {
+  _ = @dry_nights[night.day].swap_remove(night.field)
+}
+
 fn Planner.after_rain(self, fields: [Field], day: Day, mornings: [Morning]) -> List<Account> {
   ledger.after_rain(fields, day, mornings.map(morning => @network.held(morning.inlet))).accounts
-}
-
-// A short crop takes the water that's held back above it, and then more may have to be held back.
-// That can go on a drop at a time, so after this many rounds no more is held back above such crops.
-const max_returns = 5
-
-// Changes earlier turns so that the day's rain fits under the bunds, as far as it can. Returns
-// the first day that its last resort changed, if any.
-fn Planner.prepare_for_rain(edit self, fields: [Field], day: Day, mornings: [Morning]) -> Size? {
-  // Each field's own rain comes first, since that may stop the spills that would reach the others.
-  var brims = List<Goal>()
-  for at, field in fields {
-    brims.push(Goal { node: mornings[at].inlet, level: field.capacity() - field.volume(day.rain) })
-  }
-
-  @lower_to(brims, false)
-  @lower_to(@less_spills(brims, fields, day, mornings), false)
-
-  // A bund matters more than a range, so the last resort leaves fields too deep on earlier days.
-  may_go_back = (@returns.get(@layers.size) else 0) < max_returns
-  @network.fence_off(if may_go_back { [] } else { @layers.flat_map(layer => layer.short_pools()) })
-  @network.begin_trial()
-  @lower_to(@less_spills(brims, fields, day, mornings), true)
-  first_changed = try @network.keep_trial()
-  @layers.find_last_where(layer => layer.start.arcs <= first_changed)
-}
-
-// Lowers each field's brim by what would now spill into it.
-fn Planner.less_spills(
-  self,
-  take brims: List<Goal>,
-  fields: [Field],
-  day: Day,
-  mornings: [Morning],
-) -> List<Goal> {
-  for at, account in @after_rain(fields, day, mornings) { brims[at].level -= account.spilled_in }
-  brims
-}
-
-// Empties the nodes that are above their levels, by watering less, by draining more, and then into
-// the nodes that are below theirs.
-fn Planner.lower_to(edit self, levels: [Goal], may_stretch: Bool) {
-  search = Search { direction: :empty, may_stretch }
-  less_watering = Goal { node: @canal, level: 0 }
-
-  // Saving water isn't worth leaving a field too deep that could have drained.
-  if not may_stretch { @network.reroute(search, levels, [less_watering]) }
-  @network.reroute(search, levels, [Goal { node: @ditch, level: unlimited }])
-  @network.reroute(search, levels, levels + [less_watering])
 }
 
 // Adds a layer for the day, with every gate shut.
 fn Planner.open_day(edit self, scheme: Scheme, day: Day, mornings: [Morning]) -> List<Plot> {
   start = @network.mark()
-  inlets = mornings.map(morning => morning.inlet)
-  var plots = List<Plot>()
+  var plots = List<Plot>(), inlets = List<NodeId>()
   for at, account in @after_rain(scheme.fields, day, mornings) {
-    // A change to what a spilling field began with would change the spill, which is no turn of
-    // ours.
-    if account.spilled_out > 0 and mornings[at].overnight is some(arc) { @network.freeze(arc) }
-
     field = scheme.fields[at]
     pool = @network.add_node(account.water)
-    through = Arc { from: inlets[at], to: pool, flow: account.water, high: field.capacity() }
-    _ = @network.add_arc(through)
     plots.push(plot_of(pool, field, day, scheme))
+
+    // A change to what a spilling field began with would change the spill, which is no turn of
+    // ours. So its morning is cut off, and its gates lead to a dead end.
+    if account.spilled_out > 0 {
+      inlets.push(@network.add_node())
+      continue
+    }
+
+    inlet = mornings[at].inlet
+    _ = @network.add_arc(Arc { from: inlet, to: pool, flow: account.water, high: field.capacity() })
+    inlets.push(inlet)
   }
 
   gates = @add_gates(scheme.fields, day, inlets, plots)
@@ -375,7 +339,7 @@ fn Planner.try_soaking(edit self, goals: [Goal], nights: [DryNight]) -> Bool {
   }
 
   _ = @network.keep_trial()
-  for night in nights { _ = @dry_nights[night.day].swap_remove(night.field) }
+  for night in nights { @mark_wet(night) }
 
   true
 }
@@ -416,9 +380,11 @@ fn Planner.first_day_to_relieve(edit self, since: Size) -> Size? {
       return day
     }
 
-    // To draw on the next morning is to take what a field has left over its minimum.
+    // To draw on the next morning is to take what a field has left over its minimum. An idle pool
+    // has only what it was going to lose.
     var sources =
       @layers[day + 1].mornings.map(morning => Goal { node: morning.inlet, level: -unlimited })
+    sources += @layers[day].idle_pools.map(pool => Goal { node: pool, level: 0 })
     sources += [Goal { node: @canal, level: -unlimited }, Goal { node: @ditch, level: 0 }]
     if @network.can_fill(@layers[day].short_pools(), sources) { return day }
   }
@@ -475,7 +441,8 @@ fn Planner.end_day(edit self, plots: [Plot]) -> List<Morning> {
 
 // Returns the mornings of the first day that's still to be planned.
 fn Planner.plan_day(edit self, scheme: Scheme, day: Day, mornings: [Morning]) -> List<Morning> {
-  held_back_since = @prepare_for_rain(scheme.fields, day, mornings)
+  may_go_back = (@returns.get(@layers.size) else 0) < max_returns
+  held_back_since = @prepare_for_rain(Storm { fields: scheme.fields, day, mornings }, may_go_back)
   plots = @open_day(scheme, day, mornings)
   if held_back_since is some(since) and @first_day_to_relieve(since) is some(again) {
     @returns.increment(@today())

@@ -111,6 +111,35 @@ test "room is made for a spill that can't be stopped" {
   expect plan[1].accounts.map(account => account.spilled_out) == [10, 0]
 }
 
+test "a field is lowered into a dry one ahead of a storm" {
+  fields = [paddy("top", 80, [:field(1)]), Field { ..paddy("dry", 0), planted: june(9) }]
+  scheme = scheme_of(fields, [weather(0, evaporation: 5), weather(1, rain: 100)])
+  expect (outcome(scheme), spills(scheme)) == ([[50, 20], [120, 150]], [0, 0])
+}
+
+test "a field is left too deep with all the water that would have spilled into it" {
+  fields = [
+    Field { ..paddy("top", 80, [:field(1)]), bund: 100 },
+    Field { ..paddy("low", 80), bund: 181 },
+  ]
+  scheme = scheme_of(fields, [weather(0), weather(1, rain: 60)])
+  expect (outcome(scheme)[0], spills(scheme)) == ([40, 120], [0, 0])
+}
+
+test "a field isn't lowered into one that would be overtopped in its place" {
+  fields = [
+    Field { ..paddy("spiller", 40, [:field(2)]), bund: 100 },
+    paddy("top", 80, [:field(3), :field(2)]),
+    paddy("low", 40),
+    Field { ..paddy("full", 40), bund: 40 },
+  ]
+
+  // The low field has just the room for its rain and the spill that can't be stopped.
+  scheme = scheme_of(fields, [weather(0), weather(1, rain: 85)])
+  plan = ledger.carry_out(scheme, schedule(scheme))
+  expect plan[1].accounts.map(account => account.spilled_out) == [25, 15, 0, 100]
+}
+
 test "a release is held back if the next day's rain would then overtop the field below" {
   low = Field { ..paddy("low", 40), bund: 100 }
   scheme = scheme_of([paddy("top", 110, [:field(1)]), low], [weather(0), weather(1, rain: 40)])

@@ -1,7 +1,7 @@
 // Checks the rules in NOTES.md on random seasons, by asking the model of drops for a better plan.
 import random
 import ./drawn { random_scheme, rota_scheme, seasons }
-import ./drops { Standing, harmless_ways, standing }
+import ./drops { Standing, harmless_ways, standing, ways_before_rain }
 import ./ledger { DayPlan }
 import ./planner
 import ./scheme { Field, Scheme, Volume }
@@ -29,6 +29,31 @@ test "no field is too shallow when a change that day would help it and harm no o
 test "a field isn't kept wet at the cost of short crops that stored water has passed through" {
   var rng = random.new(278739)
   expect_no_needless_shortage(rota_scheme(edit rng, 4, 4))
+}
+
+test "water that's held back in a field that spills anyway still serves the crop below" {
+  var rng = random.new(17476)
+  expect_no_needless_shortage(random_scheme(edit rng, 12, 14))
+}
+
+fn expect_no_needless_spill(scheme: Scheme) {
+  plan = plan_for(scheme)
+  for today, day_plan in plan {
+    if day_plan.spills.is_empty() { continue }
+    ways = ways_before_rain(scheme, plan, today)
+    for at, account in day_plan.accounts {
+      if account.spilled_out > 0 { expect not ways.leads(:inlet(today, at), :outside) }
+    }
+  }
+}
+
+test "no bund is overtopped that a change to the earlier turns would have spared" (seed: u64) {
+  for scheme in seasons(seed) { expect_no_needless_spill(scheme) }
+}
+
+test "dry fields are still used for a storm when no more can be held back above short crops" {
+  var rng = random.new(469292)
+  expect_no_needless_spill(random_scheme(edit rng, 5, 6))
 }
 
 // Whether the first amount lies no more than a millimetre deeper on its field than the second.
