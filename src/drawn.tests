@@ -59,11 +59,18 @@ pub fn rota_scheme(edit rng: random.Rng, max_fields: Int, max_days: Int) -> Sche
   scheme
 }
 
+fn dry_from(take scheme: Scheme, first: Size) -> Scheme {
+  for edit day in scheme.days[first..] { day.rain = 0 }
+  scheme
+}
+
 // Some schemes of each kind. Small ones meet ties and edge cases more often than large ones.
 pub fn seasons(seed: u64) -> List<Scheme> {
   var rng = random.new(seed), schemes = List<Scheme>()
   for (fields, days) in [(4, 4), (4, 8), (8, 6), (12, 14), (24, 20)] {
-    schemes += [random_scheme(edit rng, fields, days), rota_scheme(edit rng, fields, days)]
+    for scheme in [random_scheme(edit rng, fields, days), rota_scheme(edit rng, fields, days)] {
+      schemes += [copy scheme, dry_from(scheme, rng.below(scheme.days.size))]
+    }
   }
 
   schemes

@@ -172,3 +172,13 @@ pub fn ways_before_rain(scheme: Scheme, plan: [DayPlan], today: Size) -> Ways {
 
   ways
 }
+
+// Whether a drop from this pool could end up in a field that a later day's rain fills to its bund.
+pub fn could_overtop(scheme: Scheme, plan: [DayPlan], today: Size, at: Size) -> Bool {
+  ways = ways_between(scheme, plan, today, plan.size, may_deepen: true)
+  ways.reached_from(:pool(today, at)).any(place => {
+    place is :inlet(day, field)
+      and today < day < plan.size
+      and standing(scheme, plan, day, field).is_filled_by_rain()
+  })
+}

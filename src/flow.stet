@@ -112,11 +112,7 @@ pub fn Network.cut_back_to(edit self, mark: Mark) {
 // The arcs that are added from now on, and all rerouting, are undone if the trial is canceled.
 pub fn Network.begin_trial(edit self) { @trial = List<Undo>() }
 
-// Returns the first of the arcs whose flows the trial changed.
-pub fn Network.keep_trial(edit self) -> ArcId? {
-  changes = @trial.take() else panic("a trial was begun")
-  changes.filter_map(change => if change is :flow(arc, _) { arc } else { none }).min()
-}
+pub fn Network.keep_trial(edit self) { @trial = none }
 
 pub fn Network.cancel_trial(edit self) {
   changes = @trial.take() else panic("a trial was begun")
@@ -134,6 +130,7 @@ fn Network.remember(edit self, change: Undo) {
 }
 
 pub fn Network.held(self, node: NodeId) -> Volume { @nodes[node].held }
+pub fn Network.start_of(self, arc: ArcId) -> NodeId { @arcs[arc].from }
 pub fn Network.flow(self, arc: ArcId) -> Volume { @arcs[arc].flow }
 
 // How much has to move before the goal is reached. It's negative if the node is past it.
@@ -192,6 +189,41 @@ pub fn Network.reroute(edit self, search: Search, goals: [Goal], partners: [Goal
   for partner in partners { @nodes[partner.node].partner_level = none }
 }
 
+// The elastic arcs, from `first` on, that carry more than their `high`.
+pub fn Network.stretched(self, first: ArcId = 0) -> List<ArcId> {
+  var stretched = List<ArcId>()
+  for id in first..@arcs.size {
+    if @arcs[id].is_elastic and @arcs[id].flow > @arcs[id].high { stretched.push(id) }
+  }
+
+  stretched
+}
+
+// Sends what it can of the arc's flow above `high` by other arcs, to the same end or else to the
+// node `instead`. Returns whether it sent any.
+pub fn Network.ease(edit self, id: ArcId, instead: NodeId? = none) -> Bool {
+  arc = copy @arcs[id]
+  if arc.flow <= arc.high { return false }
+  start = Goal { node: arc.from, level: @held(arc.from) }
+  end = match instead {
+    some(node) => Goal { node, level: unlimited }
+    none => Goal { node: arc.to, level: @held(arc.to) }
+  }
+
+  @shift(id, arc.high - arc.flow)
+  @reroute(Search { direction: :empty }, [start], [end])
+  @shift(id, @gap(start, :empty))
+  @flow(id) < arc.flow
+}
+
+// Moves water along one arc, whatever its bounds.
+fn Network.shift(edit self, id: ArcId, amount: Volume) {
+  arc = copy @arcs[id]
+  @arcs[id].flow += amount
+  @nodes[arc.from].held -= amount
+  @nodes[arc.to].held += amount
+}
+
 // Whether the partner has something to offer, and an arc to move it along. If none does, as when
 // the canal is used up, this saves searching the whole network in vain.
 fn Network.could_help(self, partner: Goal, search: Search) -> Bool {
@@ -200,12 +232,17 @@ fn Network.could_help(self, partner: Goal, search: Search) -> Bool {
   })
 }
 
-// Whether any water could be rerouted from the partners to one of these nodes. None is moved.
-pub fn Network.can_fill(edit self, nodes: [NodeId], partners: [Goal]) -> Bool {
+// Whether the partners could fill or empty one of these nodes at all. No water is moved.
+pub fn Network.can_reroute(
+  edit self,
+  direction: Direction,
+  nodes: [NodeId],
+  partners: [Goal],
+) -> Bool {
   for partner in partners { @nodes[partner.node].partner_level = partner.level }
 
   var reached = copy nodes
-  found = @measure_distances(Search { direction: :fill }, edit reached)
+  found = @measure_distances(Search { direction }, edit reached)
   for node in reached { @nodes[node].distance = none }
   for partner in partners { @nodes[partner.node].partner_level = none }
   found

@@ -62,7 +62,7 @@ test "a canceled trial leaves no trace" {
   expect network.nodes.map(node => node.arcs.size) == [1, 1, 0]
 }
 
-test "a trial that's kept says which arc is the first that it changed" {
+test "a trial that's kept isn't undone with the next one" {
   arcs = [Arc { from: 0, to: 3 }, Arc { from: 0, to: 1 }, Arc { from: 1, to: 2 }]
   var network = network_of([10, 0, 0, 0], arcs)
   level: Volume = each(0, 9)
@@ -72,16 +72,35 @@ test "a trial that's kept says which arc is the first that it changed" {
     [Goal { node: 2, level }],
     [Goal { node: 0, level: 0 }],
   )
-  expect network.keep_trial() == if level == 0 { none } else { 1 }
+  network.keep_trial()
+  network.begin_trial()
+  network.cancel_trial()
   expect network.held(2) == level
 }
 
 test "a node can be filled only along a chain with slack, and asking moves nothing" {
   var network = network_of([10, 0, 0], [Arc { from: 0, to: 1 }, Arc { from: 1, to: 2, high: 0 }])
-  expect network.can_fill([1, 2], [Goal { node: 0, level: 0 }])
-  expect not network.can_fill([2], [Goal { node: 0, level: 0 }])
-  expect not network.can_fill([1], [Goal { node: 0, level: 10 }])
+  expect network.can_reroute(:fill, [1, 2], [Goal { node: 0, level: 0 }])
+  expect not network.can_reroute(:fill, [2], [Goal { node: 0, level: 0 }])
+  expect not network.can_reroute(:fill, [1], [Goal { node: 0, level: 10 }])
   expect network.amounts() == [10, 0, 0]
+}
+
+test "a stretched arc is eased as far as another way allows, and no further than its most" {
+  (room, left): (Volume, Volume) = each((0, 10), (4, 6), (9, 3))
+  stretched = Arc { from: 0, to: 1, flow: 10, high: 3, is_elastic: true }
+  var network =
+    network_of([5, 10, 0], [stretched, Arc { from: 0, to: 2 }, Arc { from: 2, to: 1, high: room }])
+  expect network.ease(0) == (room > 0)
+  expect (network.flow(0), network.flow(2), network.amounts()) == (left, 10 - left, [5, 10, 0])
+  expect network.stretched() == if left > 3 { [0] } else { [] }
+}
+
+test "an arc that's eased toward another node leaves its own end with less" {
+  stretched = Arc { from: 0, to: 1, flow: 10, high: 3, is_elastic: true }
+  var network = network_of([5, 10, 0], [stretched, Arc { from: 0, to: 2, high: 4 }])
+  expect network.ease(0, instead: 2)
+  expect (network.flow(0), network.amounts()) == (6, [5, 6, 4])
 }
 
 test "cutting back leaves rerouted water at the cut, and keeps a later arc between earlier nodes" {

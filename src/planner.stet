@@ -9,9 +9,9 @@
 // before the canal closes, but never at the cost of an earlier day's target.
 //
 // Two changes can put water where an earlier day couldn't: flooding a dry field, ahead of planting
-// or to make room for a storm, and leaving one too deep to spare a bund. If that water could serve
-// a crop that went short, the planner goes back to that day.
-part storms
+// or to make room for a storm, and leaving one too deep to spare a bund. If that could help a field
+// that missed its range, the planner goes back to that day.
+part easing, storms
 
 import ./flow { Arc, ArcId, Direction, Goal, Mark, Network, NodeId, Search, unlimited }
 import ./ledger { Account, Turn }
@@ -87,6 +87,7 @@ type Planner {
   dry_nights: List<Map<Size, DryNight>> = [],  // for each day that's ended, by field
   stores: Map<Size, Store> = Map(),            // the latest of each field that has had one
   returns: Map<Size, Int> = Map(),             // how often we've gone back from each day of rain
+  storms: Set<Size> = Set(),                   // the days whose rain has needed a last resort
 }
 
 fn Planner.new() -> Planner {
@@ -338,7 +339,7 @@ fn Planner.try_soaking(edit self, goals: [Goal], nights: [DryNight]) -> Bool {
     return false
   }
 
-  _ = @network.keep_trial()
+  @network.keep_trial()
   for night in nights { @mark_wet(night) }
 
   true
@@ -386,16 +387,19 @@ fn Planner.first_day_to_relieve(edit self, since: Size) -> Size? {
       @layers[day + 1].mornings.map(morning => Goal { node: morning.inlet, level: -unlimited })
     sources += @layers[day].idle_pools.map(pool => Goal { node: pool, level: 0 })
     sources += [Goal { node: @canal, level: -unlimited }, Goal { node: @ditch, level: 0 }]
-    if @network.can_fill(@layers[day].short_pools(), sources) { return day }
+    if @network.can_reroute(:fill, @layers[day].short_pools(), sources) { return day }
   }
 
   none
 }
 
+fn earliest(days: [Size?]) -> Size? { days.filter_map(day => day).min() }
+
 // Floods the dry fields that need it. Returns the day to plan again from, if other crops have a
-// claim on that water.
+// claim on that water, or on the room that the flooded fields now have.
 fn Planner.store_for_plantings(edit self, fields: [Field], plots: [Plot]) -> Size? {
   unsoaked = plots.map(plot => Goal { node: plot.pool, level: @network.held(plot.pool) })
+  deep_nights = @deep_nights(@within_days(max_soaking_days + 1, :empty).first_arc)
   var soaked = List<Size>()
   for at in 0..fields.size {
     if @soak_ahead(fields, plots, at) { soaked.push(at) }
@@ -405,7 +409,10 @@ fn Planner.store_for_plantings(edit self, fields: [Field], plots: [Plot]) -> Siz
   @meet_targets(plots)
 
   must_share = fields_below(fields, soaked).any(at => @millimetres_off(plots[at], :fill) > 0)
-  earlier = @first_day_to_relieve(max(@today() - max_soaking_days, 0))
+  earlier = earliest([
+    @first_day_to_relieve(max(@today() - max_soaking_days, 0)),
+    @first_day_to_drain(deep_nights, plots),
+  ])
   if earlier is none and not must_share { return none }
 
   // The fields stay wet, but today's water goes back to the canal, to be shared out in its turn.
@@ -442,9 +449,14 @@ fn Planner.end_day(edit self, plots: [Plot]) -> List<Morning> {
 // Returns the mornings of the first day that's still to be planned.
 fn Planner.plan_day(edit self, scheme: Scheme, day: Day, mornings: [Morning]) -> List<Morning> {
   may_go_back = (@returns.get(@layers.size) else 0) < max_returns
-  held_back_since = @prepare_for_rain(Storm { fields: scheme.fields, day, mornings }, may_go_back)
+  storm = Storm { fields: scheme.fields, day, mornings }
+  if @prepare_for_rain(storm, may_go_back) { @storms.add(@layers.size) }
+
+  // After going back, what was held back the first time may not be needed any more.
+  is_storm = @storms.has(@layers.size)
+  eased = if is_storm { @ease_earlier_days(storm, may_go_back) } else { none }
   plots = @open_day(scheme, day, mornings)
-  if held_back_since is some(since) and @first_day_to_relieve(since) is some(again) {
+  if is_storm and may_go_back and earliest([eased, @first_day_to_relieve(0)]) is some(again) {
     @returns.increment(@today())
     return @go_back_to(again)
   }

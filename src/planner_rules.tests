@@ -1,7 +1,7 @@
 // Checks the rules in NOTES.md on random seasons, by asking the model of drops for a better plan.
 import random
 import ./drawn { random_scheme, rota_scheme, seasons }
-import ./drops { Standing, harmless_ways, standing, ways_before_rain }
+import ./drops { Standing, could_overtop, harmless_ways, standing, ways_before_rain }
 import ./ledger { DayPlan }
 import ./planner
 import ./scheme { Field, Scheme, Volume }
@@ -36,6 +36,44 @@ test "water that's held back in a field that spills anyway still serves the crop
   expect_no_needless_shortage(random_scheme(edit rng, 12, 14))
 }
 
+fn expect_no_needless_depth(scheme: Scheme) {
+  plan = plan_for(scheme)
+  for today in 0..plan.size {
+    that_day = harmless_ways(scheme, plan, today, today)
+    for at, field in standings(scheme, plan, today) {
+      if field.excess() == 0 or not that_day.can_help(field, :pool(today, at)) { continue }
+
+      // A turn would help, so the field has been held back. That water has to be a danger to a
+      // bund, and have no way around the night that's safe for the rest of the season.
+      expect could_overtop(scheme, plan, today, at)
+      season = harmless_ways(scheme, plan, today, plan.size - 1)
+      expect not season.leads(:pool(today, at), :inlet(today + 1, at))
+    }
+  }
+}
+
+test "a field is only left too deep for want of a safe turn, or to spare a bund" (seed: u64) {
+  for scheme in seasons(seed) { expect_no_needless_depth(scheme) }
+}
+
+test "a field that's too deep isn't given water to pass on to a planting" {
+  var rng = random.new(23031)
+  expect_no_needless_depth(rota_scheme(edit rng, 24, 20))
+}
+
+test "a field isn't left too deep for a storm when the one above has room for that water" {
+  var rng = random.new(42860)
+  expect_no_needless_depth(random_scheme(edit rng, 5, 6))
+}
+
+test "a field isn't left too deep because it can use the water later" {
+  var rng = random.new(67926)
+  scheme = random_scheme(edit rng, 5, 6)
+  plan = plan_for(scheme)
+  season = harmless_ways(scheme, plan, 1, plan.size - 1)
+  expect not season.can_help(standing(scheme, plan, 1, 2), :pool(1, 2))
+}
+
 fn expect_no_needless_spill(scheme: Scheme) {
   plan = plan_for(scheme)
   for today, day_plan in plan {
@@ -66,9 +104,12 @@ fn is_within_a_millimetre(
   amount.units * other.area <= (other_amount + other.volume(1)).units * field.area
 }
 
+// Before rain, water and room go wherever they spare a bund, so shares are only compared after it.
+fn last_rain(scheme: Scheme) -> Size { scheme.days.find_last_where(day => day.rain > 0) else 0 }
+
 fn expect_water_shared(scheme: Scheme) {
   plan = plan_for(scheme)
-  for today in 0..plan.size {
+  for today in last_rain(scheme)..plan.size {
     ways = harmless_ways(scheme, plan, today, today)
     fields = standings(scheme, plan, today)
     for from, gainer in fields {
@@ -104,7 +145,7 @@ test "water that's let into a field to drain the one above is shared with a shor
 
 fn expect_room_shared(scheme: Scheme) {
   plan = plan_for(scheme)
-  for today in reverse 0..plan.size {
+  for today in last_rain(scheme)..plan.size {
     ways = harmless_ways(scheme, plan, today, today)
     fields = standings(scheme, plan, today)
     for from, field in fields {
@@ -123,9 +164,6 @@ fn expect_room_shared(scheme: Scheme) {
         )
       }
     }
-
-    // Before such a storm, the room goes to whichever field's bund is in danger.
-    if fields.any(field => field.is_filled_by_rain()) { return }
   }
 }
 

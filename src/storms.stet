@@ -33,25 +33,22 @@ fn Planner.safe_levels(self, storm: Storm, spared: Size? = none) -> List<Goal> {
   levels
 }
 
-// Prevents what spills it can. Returns the first day that its last resorts changed, if any.
-fn Planner.prepare_for_rain(edit self, storm: Storm, may_go_back: Bool) -> Size? {
+// Prevents what spills it can. Returns whether it came to the last resorts.
+fn Planner.prepare_for_rain(edit self, storm: Storm, may_go_back: Bool) -> Bool {
   // Each field's own rain comes first, since that may stop the spills that would reach the others.
   @lower_to(storm.brims(), @safe_levels(storm), may_stretch: false)
   levels = @safe_levels(storm)
   @lower_to(levels, levels, may_stretch: false)
 
-  // A bund matters more than a range, so the last resort leaves fields too deep on earlier days.
   @network.fence_off(if may_go_back { [] } else { @layers.flat_map(layer => layer.short_pools()) })
-  @network.begin_trial()
-  @stop_spills(storm, may_stretch: false)
-  @stop_spills(storm, may_stretch: true)
-  first_changed = try @network.keep_trial()
-  @layers.find_last_where(layer => layer.start.arcs <= first_changed)
+  if levels.all(level => @network.gap(level, :empty) <= 0) { return false }
+  @stop_spills(storm)
+  true
 }
 
 // Takes the fields that would spill one at a time, from the top down. So each can use the room
 // that its own spill would have filled, and none is lowered for a spill that could be stopped.
-fn Planner.stop_spills(edit self, storm: Storm, may_stretch: Bool) {
+fn Planner.stop_spills(edit self, storm: Storm) {
   for _ in 0..max_passes {
     var levels = @safe_levels(storm), has_helped = false
     for at in 0..storm.fields.size {
@@ -59,7 +56,10 @@ fn Planner.stop_spills(edit self, storm: Storm, may_stretch: Bool) {
       if spill <= 0 { continue }
       room = @safe_levels(storm, spared: at)
       @stop_spill(room[at], room, may_stretch: false)
-      if may_stretch { @stop_spill(room[at], room, may_stretch) }
+
+      // A bund matters more than a range, so the last resort leaves fields too deep on earlier
+      // days.
+      @stop_spill(room[at], room, may_stretch: true)
       if @network.gap(room[at], :empty) == spill { continue }
       levels = @safe_levels(storm)
       has_helped = true
@@ -71,7 +71,7 @@ fn Planner.stop_spills(edit self, storm: Storm, may_stretch: Bool) {
 
 // Lowers one field as far toward the goal as it can, into dry fields if there's no other way.
 fn Planner.stop_spill(edit self, goal: Goal, room: [Goal], may_stretch: Bool) {
-  loop {
+  while @network.gap(goal, :empty) > 0 {
     @lower_to([goal], room, may_stretch)
     if @network.gap(goal, :empty) <= 0 { return }
     nights = @dry_nights.flat_map(nights => nights.values())
