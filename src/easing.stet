@@ -5,13 +5,13 @@
 part of planner
 
 // A night that a field spent too deep, and how much it held.
-data DeepNight { day: Size, pool: NodeId, arc: ArcId, water: Volume }
+data DeepNight { day: Size, pool: NodeId, morning: NodeId, arc: ArcId, water: Volume }
 
 fn Planner.deep_nights(self, first_arc: ArcId = 0) -> List<DeepNight> {
   @network.stretched(first_arc).map(arc => {
-    pool = @network.start_of(arc)
+    (pool, morning) = @network.ends(arc)
     day = @layers.partition_point(layer => layer.start.nodes <= pool) - 1
-    DeepNight { day, pool, arc, water: @network.flow(arc) }
+    DeepNight { day, pool, morning, arc, water: @network.flow(arc) }
   })
 }
 
@@ -21,7 +21,7 @@ fn Planner.first_day_to_drain(edit self, nights: [DeepNight], plots: [Plot]) -> 
   outlets += [Goal { node: @canal, level: 0 }, Goal { node: @ditch, level: unlimited }]
   for night in nights.sorted_by(night => night.day) {
     if @network.flow(night.arc) != night.water
-        or @network.can_reroute(:empty, [night.pool], outlets) {
+        or @network.can_reroute(Search { direction: :empty }, [night.pool], outlets) {
       return night.day
     }
   }
@@ -36,7 +36,13 @@ fn Planner.ease_earlier_days(edit self, storm: Storm, may_go_back: Bool) -> Size
     nights = @dry_nights.flat_map(nights => nights.values())
     mark = @network.mark()
     outside = @add_outside(@safe_levels(storm), nights)
-    for arc in @network.stretched() { _ = @network.ease(arc) }
+
+    // Most nights have no way around them, and it would be slow to search from each.
+    circuits = @network.circuits()
+    for night in @deep_nights() {
+      if circuits[night.pool] == circuits[night.morning] { _ = @network.ease(night.arc) }
+    }
+
     again = if may_go_back { @ease_first_day(outside) } else { none }
     @network.cut_back_to(mark)
     if not @carry_over(nights) or again is not none { return again }
@@ -66,7 +72,8 @@ fn Planner.join(edit self, outside: NodeId, most: Goal, least: Volume) {
 // Returns the first morning that such a field now begins with less.
 fn Planner.ease_first_day(edit self, outside: NodeId) -> Size? {
   var first: Size? = none
-  for night in @deep_nights() {
+  can_drain = @network.able_to_fill([outside])
+  for night in @deep_nights().filter(night => can_drain.has(night.pool)) {
     morning = night.day + 1
     if morning <= (first else morning) and @network.ease(night.arc, instead: outside) {
       first = morning

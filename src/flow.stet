@@ -2,6 +2,7 @@
 //
 // Rerouting follows chains of changes, each of which sends more along an arc or takes back some of
 // what the arc carries. If any chain could do what's asked, one is found (Dinic's algorithm).
+import graph
 import ./scheme { Volume }
 
 // More than any scheme's water.
@@ -130,7 +131,7 @@ fn Network.remember(edit self, change: Undo) {
 }
 
 pub fn Network.held(self, node: NodeId) -> Volume { @nodes[node].held }
-pub fn Network.start_of(self, arc: ArcId) -> NodeId { @arcs[arc].from }
+pub fn Network.ends(self, arc: ArcId) -> (NodeId, NodeId) { (@arcs[arc].from, @arcs[arc].to) }
 pub fn Network.flow(self, arc: ArcId) -> Volume { @arcs[arc].flow }
 
 // How much has to move before the goal is reached. It's negative if the node is past it.
@@ -199,6 +200,19 @@ pub fn Network.stretched(self, first: ArcId = 0) -> List<ArcId> {
   stretched
 }
 
+// Labels the nodes, so that two have the same label if water can be rerouted from each to the
+// other.
+pub fn Network.circuits(self) -> List<u32> {
+  search = Search { direction: :empty }
+  ways = graph.Graph.filled_by(@nodes.size, (edit edges, node) => {
+    for id in @nodes[node].arcs {
+      if @slack(id, node, search) > 0 { edges.add(@arcs[id].other_end(node)) }
+    }
+  })
+
+  ways.strongly_connected_components().labels
+}
+
 // Sends what it can of the arc's flow above `high` by other arcs, to the same end or else to the
 // node `instead`. Returns whether it sent any.
 pub fn Network.ease(edit self, id: ArcId, instead: NodeId? = none) -> Bool {
@@ -233,29 +247,27 @@ fn Network.could_help(self, partner: Goal, search: Search) -> Bool {
 }
 
 // Whether the partners could fill or empty one of these nodes at all. No water is moved.
-pub fn Network.can_reroute(
-  edit self,
-  direction: Direction,
-  nodes: [NodeId],
-  partners: [Goal],
-) -> Bool {
+pub fn Network.can_reroute(edit self, search: Search, nodes: [NodeId], partners: [Goal]) -> Bool {
   for partner in partners { @nodes[partner.node].partner_level = partner.level }
 
   var reached = copy nodes
-  found = @measure_distances(Search { direction }, edit reached)
+  found = @measure_distances(search, edit reached)
   for node in reached { @nodes[node].distance = none }
   for partner in partners { @nodes[partner.node].partner_level = none }
   found
 }
 
-// Stops arcs from stretching toward these nodes, or any that water could be rerouted from to fill
-// them. This takes the place of any earlier fence.
-pub fn Network.fence_off(edit self, nodes: [NodeId]) {
+// These nodes, and any that water could be rerouted from to fill them.
+pub fn Network.able_to_fill(edit self, nodes: [NodeId]) -> Set<NodeId> {
   var reached = copy nodes
   _ = @measure_distances(Search { direction: :fill }, edit reached)
   for node in reached { @nodes[node].distance = none }
-  @fenced = Set.of(reached)
+  Set.of(reached)
 }
+
+// Stops arcs from stretching toward these nodes, or any that are able to fill them. This takes the
+// place of any earlier fence.
+pub fn Network.fence_off(edit self, nodes: [NodeId]) { @fenced = @able_to_fill(nodes) }
 
 pub fn Network.is_fenced(self, node: NodeId) -> Bool { @fenced.has(node) }
 

@@ -80,9 +80,9 @@ test "a trial that's kept isn't undone with the next one" {
 
 test "a node can be filled only along a chain with slack, and asking moves nothing" {
   var network = network_of([10, 0, 0], [Arc { from: 0, to: 1 }, Arc { from: 1, to: 2, high: 0 }])
-  expect network.can_reroute(:fill, [1, 2], [Goal { node: 0, level: 0 }])
-  expect not network.can_reroute(:fill, [2], [Goal { node: 0, level: 0 }])
-  expect not network.can_reroute(:fill, [1], [Goal { node: 0, level: 10 }])
+  expect network.can_reroute(Search { direction: :fill }, [1, 2], [Goal { node: 0, level: 0 }])
+  expect not network.can_reroute(Search { direction: :fill }, [2], [Goal { node: 0, level: 0 }])
+  expect not network.can_reroute(Search { direction: :fill }, [1], [Goal { node: 0, level: 10 }])
   expect network.amounts() == [10, 0, 0]
 }
 

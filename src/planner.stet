@@ -85,9 +85,9 @@ type Planner {
   ditch: NodeId,
   layers: List<Layer> = [],
   dry_nights: List<Map<Size, DryNight>> = [],  // for each day that's ended, by field
-  stores: Map<Size, Store> = Map(),            // the latest of each field that has had one
-  returns: Map<Size, Int> = Map(),             // how often we've gone back from each day of rain
-  storms: Set<Size> = Set(),                   // the days whose rain has needed a last resort
+  stores: Map<Size, Store> = Map(),  // the latest of each field that has had one
+  returns: Map<Size, Int> = Map(),  // how often we've gone back from each day of rain
+  last_storm: Size? = none,  // the latest day whose rain has come to the last resorts
 }
 
 fn Planner.new() -> Planner {
@@ -387,7 +387,9 @@ fn Planner.first_day_to_relieve(edit self, since: Size) -> Size? {
       @layers[day + 1].mornings.map(morning => Goal { node: morning.inlet, level: -unlimited })
     sources += @layers[day].idle_pools.map(pool => Goal { node: pool, level: 0 })
     sources += [Goal { node: @canal, level: -unlimited }, Goal { node: @ditch, level: 0 }]
-    if @network.can_reroute(:fill, @layers[day].short_pools(), sources) { return day }
+    if @network.can_reroute(Search { direction: :fill }, @layers[day].short_pools(), sources) {
+      return day
+    }
   }
 
   none
@@ -450,13 +452,16 @@ fn Planner.end_day(edit self, plots: [Plot]) -> List<Morning> {
 fn Planner.plan_day(edit self, scheme: Scheme, day: Day, mornings: [Morning]) -> List<Morning> {
   may_go_back = (@returns.get(@layers.size) else 0) < max_returns
   storm = Storm { fields: scheme.fields, day, mornings }
-  if @prepare_for_rain(storm, may_go_back) { @storms.add(@layers.size) }
+  is_hard = @prepare_for_rain(storm, may_go_back)
+  if is_hard { @last_storm = max(@last_storm else 0, @layers.size) }
 
-  // After going back, what was held back the first time may not be needed any more.
-  is_storm = @storms.has(@layers.size)
-  eased = if is_storm { @ease_earlier_days(storm, may_go_back) } else { none }
+  // After going back, easing waits for the last storm, or it would undo what that one calls for.
+  is_last_storm = @last_storm == @layers.size
+  eased = if is_last_storm { @ease_earlier_days(storm, may_go_back) } else { none }
   plots = @open_day(scheme, day, mornings)
-  if is_storm and may_go_back and earliest([eased, @first_day_to_relieve(0)]) is some(again) {
+  if may_go_back
+      and (is_hard or is_last_storm)
+      and earliest([eased, @first_day_to_relieve(0)]) is some(again) {
     @returns.increment(@today())
     return @go_back_to(again)
   }

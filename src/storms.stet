@@ -55,6 +55,7 @@ fn Planner.stop_spills(edit self, storm: Storm) {
       spill = @network.gap(levels[at], :empty)
       if spill <= 0 { continue }
       room = @safe_levels(storm, spared: at)
+      if not @can_lower(room[at].node, room) { continue }
       @stop_spill(room[at], room, may_stretch: false)
 
       // A bund matters more than a range, so the last resort leaves fields too deep on earlier
@@ -67,6 +68,16 @@ fn Planner.stop_spills(edit self, storm: Storm) {
 
     if not has_helped { return }
   }
+}
+
+// Most fields that would spill can't be lowered by any means, and one search shows that.
+fn Planner.can_lower(edit self, inlet: NodeId, room: [Goal]) -> Bool {
+  var partners = room + [Goal { node: @canal, level: 0 }, Goal { node: @ditch, level: unlimited }]
+  for nights in @dry_nights {
+    for _, night in nights { partners.push(night.losses_covered) }
+  }
+
+  @network.can_reroute(Search { direction: :empty, may_stretch: true }, [inlet], partners)
 }
 
 // Lowers one field as far toward the goal as it can, into dry fields if there's no other way.
