@@ -32,6 +32,8 @@ fn Planner.first_day_to_drain(edit self, nights: [DeepNight], plots: [Plot]) -> 
 // Lowers the fields that ended earlier days too deep, where that harms no other and spills nothing.
 // Returns the day to plan again from, if the days after a change have to make up for it.
 fn Planner.ease_earlier_days(edit self, storm: Storm, may_go_back: Bool) -> Size? {
+  claim @is_no_drier(old self)
+
   loop {
     nights = @dry_nights.flat_map(nights => nights.values())
     mark = @network.mark()

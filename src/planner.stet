@@ -15,6 +15,7 @@ part easing, storms
 
 import ./flow { Arc, ArcId, Direction, Goal, Mark, Network, NodeId, Search, unlimited }
 import ./ledger { Account, Turn }
+import ./progress
 import ./scheme { Day, Field, Outlet, Scheme, Source, Volume }
 
 // The flow along a gate's arc is the volume of its turn.
@@ -86,19 +87,27 @@ type Planner {
   layers: List<Layer> = [],
   dry_nights: List<Map<Size, DryNight>> = [],  // for each day that's ended, by field
   stores: Map<Size, Store> = Map(),  // the latest of each field that has had one
-  returns: Map<Size, Int> = Map(),  // how often we've gone back from each day of rain
+  returns_left: List<Size>,  // how often we may still go back from each day for its rain
   last_storm: Size? = none,  // the latest day whose rain has come to the last resorts
 }
 
-fn Planner.new() -> Planner {
+fn Planner.new(day_count: Size) -> Planner {
   var network = Network.new()
   canal = network.add_node()
   ditch = network.add_node()
-  Planner { network, canal, ditch }
+  Planner { network, canal, ditch, returns_left: List.filled(day_count, Size(max_returns)) }
 }
 
 // The day that was opened last.
 fn Planner.today(self) -> Size { @layers.size - 1 }
+
+// How many dry nights each day has, of those that have ended.
+fn Planner.dry_counts(self) -> List<Int> { @dry_nights.map(nights => nights.size) }
+
+spec fn Planner.is_no_drier(self, before: Planner) -> Bool {
+  @dry_nights.size == before.dry_nights.size
+    and every day, nights in @dry_nights { nights.size <= before.dry_nights[day].size }
+}
 
 // Takes the day's losses from the field's plot, and carries the rest to a new inlet.
 fn Planner.pass_night(edit self, at: Size, plot: Plot) -> Morning {
@@ -125,6 +134,8 @@ fn Planner.pass_night(edit self, at: Size, plot: Plot) -> Morning {
 
 // The night's field now holds water until the morning. Its losses have to have been covered.
 fn Planner.mark_wet(edit self, night: DryNight) {
+  claim @is_no_drier(old self)
+
   _ = @dry_nights[night.day].swap_remove(night.field)
 }
 
@@ -272,6 +283,8 @@ fn Planner.meet_targets(edit self, plots: [Plot]) {
 // it's storing water and a crop below would be. That costs those days' losses, so it starts as late
 // as it can.
 fn Planner.soak_ahead(edit self, fields: [Field], plots: [Plot], at: Size) -> Bool {
+  claim @is_no_drier(old self)
+
   var store = Store { flooded: @today(), wanted: @today() }, served: List<Size> = [at]
   if @stores.get(at) is some(earlier) and earlier.flooded < @today() <= earlier.wanted {
     store = earlier
@@ -305,6 +318,8 @@ fn Planner.dry_since(self, at: Size, day: Int) -> List<DryNight> {
 
 // Keeps a field wet from this night on and returns true, if that brings the goals closer.
 fn Planner.soak_from(edit self, start: DryNight, fields: [Field], goals: [Goal]) -> Bool {
+  claim @is_no_drier(old self)
+
   nights = @dry_since(start.field, start.day).filter(night => not night.wanted_water)
   if @try_soaking(goals, nights) { return true }
 
@@ -326,6 +341,8 @@ fn Planner.fill_ahead(edit self, goals: [Goal]) {
 // Makes these nights wet and returns true, if that brings the goals closer. Else it changes
 // nothing.
 fn Planner.try_soaking(edit self, goals: [Goal], nights: [DryNight]) -> Bool {
+  claim @is_no_drier(old self)
+
   losses = nights.map(night => night.losses_covered)
   before = @shortfall(goals)
 
@@ -400,6 +417,14 @@ fn earliest(days: [Size?]) -> Size? { days.filter_map(day => day).min() }
 // Floods the dry fields that need it. Returns the day to plan again from, if other crops have a
 // claim on that water, or on the room that the flooded fields now have.
 fn Planner.store_for_plantings(edit self, fields: [Field], plots: [Plot]) -> Size? {
+  claim @is_no_drier(old self)
+  claim if result is some(again) {
+    any day in 0..min(again, @dry_nights.size) {
+      @dry_nights[day].size < (old @dry_nights)[day].size
+    }
+  }
+
+  dry_before = @dry_counts()
   unsoaked = plots.map(plot => Goal { node: plot.pool, level: @network.held(plot.pool) })
   deep_nights = @deep_nights(@within_days(max_soaking_days + 1, :empty).first_arc)
   var soaked = List<Size>()
@@ -407,26 +432,27 @@ fn Planner.store_for_plantings(edit self, fields: [Field], plots: [Plot]) -> Siz
     if @soak_ahead(fields, plots, at) { soaked.push(at) }
   }
 
-  if soaked.is_empty() { return none }
+  flooded =
+    try List.filled_by(dry_before.size, day => @dry_nights[day].size < dry_before[day]).find(true)
   @meet_targets(plots)
 
   must_share = fields_below(fields, soaked).any(at => @millimetres_off(plots[at], :fill) > 0)
+
+  // Nothing changes for the days up to the first flooded night, and going back mustn't undo it.
   earlier = earliest([
-    @first_day_to_relieve(max(@today() - max_soaking_days, 0)),
-    @first_day_to_drain(deep_nights, plots),
+    @first_day_to_relieve(flooded + 1),
+    @first_day_to_drain(deep_nights.filter(night => night.day > flooded), plots),
   ])
+
   if earlier is none and not must_share { return none }
 
   // The fields stay wet, but today's water goes back to the canal, to be shared out in its turn.
   @network.reroute(Search { direction: :empty }, unsoaked, [Goal { node: @canal, level: 0 }])
-  earlier else @today()
+  max(earlier else @today(), flooded + 1)
 }
 
 // Forgets the turns from this day on, and returns its mornings. Earlier days keep their turns, and
 // so the water that they stored.
-//
-// Planning still comes to an end, since each time an earlier night has become wet, or else a day of
-// rain has used one of its `max_returns`.
 fn Planner.go_back_to(edit self, day: Size) -> List<Morning> {
   layer = @layers[day]
   @layers.truncate(day)
@@ -437,9 +463,14 @@ fn Planner.go_back_to(edit self, day: Size) -> List<Morning> {
 
 // Records who went short or ran dry, and returns the next day's mornings.
 fn Planner.end_day(edit self, plots: [Plot]) -> List<Morning> {
+  proved require @layers.size == @dry_nights.size + 1
+  claim @layers.size == @dry_nights.size == (old @layers).size
+  claim every day, nights in old @dry_nights { @dry_nights[day].size == nights.size }
+
   @dry_nights.push(Map())
-  mornings = List.filled_by(plots.size, at => @pass_night(at, plots[at]))
+  var mornings = List<Morning>()
   for at, plot in plots {
+    mornings.push(@pass_night(at, plot))
     if @millimetres_off(plot, :fill) <= 0 { continue }
     crop = @short_crop(plot.pool, mornings[at].overnight)
     @layers[@today()].short_crops.push(crop)
@@ -450,19 +481,26 @@ fn Planner.end_day(edit self, plots: [Plot]) -> List<Morning> {
 
 // Returns the mornings of the first day that's still to be planned.
 fn Planner.plan_day(edit self, scheme: Scheme, day: Day, mornings: [Morning]) -> List<Morning> {
-  may_go_back = (@returns.get(@layers.size) else 0) < max_returns
+  proved require @layers.size == @dry_nights.size
+  claim @layers.size == @dry_nights.size <= (old @layers).size + 1
+  claim @returns_left.sum() < (old @returns_left).sum()
+    or (@returns_left == old @returns_left
+      and progress.is_further(@dry_counts(), (old self).dry_counts()))
+
+  today = @layers.size
+  may_go_back = @returns_left[today] > 0
   storm = Storm { fields: scheme.fields, day, mornings }
   is_hard = @prepare_for_rain(storm, may_go_back)
-  if is_hard { @last_storm = max(@last_storm else 0, @layers.size) }
+  if is_hard { @last_storm = max(@last_storm else 0, today) }
 
   // After going back, easing waits for the last storm, or it would undo what that one calls for.
-  is_last_storm = @last_storm == @layers.size
+  is_last_storm = @last_storm == today
   eased = if is_last_storm { @ease_earlier_days(storm, may_go_back) } else { none }
   plots = @open_day(scheme, day, mornings)
   if may_go_back
       and (is_hard or is_last_storm)
       and earliest([eased, @first_day_to_relieve(0)]) is some(again) {
-    @returns.increment(@today())
+    @returns_left[today] -= 1
     return @go_back_to(again)
   }
 
@@ -482,12 +520,14 @@ fn Planner.turns(self, gates: [Gate]) -> List<Turn> {
 
 // Returns the turns for each day of the forecast.
 pub fn schedule(scheme: Scheme) -> List<List<Turn>> {
-  var planner = Planner.new()
+  var planner = Planner.new(scheme.days.size)
   var mornings = scheme.fields.map(field => {
     Morning { inlet: planner.network.add_node(field.volume(field.start)), overnight: none }
   })
 
   while scheme.days.get(planner.layers.size) is some(day) {
+    invariant planner.layers.size == planner.dry_nights.size
+
     mornings = planner.plan_day(scheme, day, mornings)
   }
 

@@ -35,6 +35,8 @@ fn Planner.safe_levels(self, storm: Storm, spared: Size? = none) -> List<Goal> {
 
 // Prevents what spills it can. Returns whether it came to the last resorts.
 fn Planner.prepare_for_rain(edit self, storm: Storm, may_go_back: Bool) -> Bool {
+  claim @is_no_drier(old self)
+
   // Each field's own rain comes first, since that may stop the spills that would reach the others.
   @lower_to(storm.brims(), @safe_levels(storm), may_stretch: false)
   levels = @safe_levels(storm)
@@ -49,6 +51,8 @@ fn Planner.prepare_for_rain(edit self, storm: Storm, may_go_back: Bool) -> Bool 
 // Takes the fields that would spill one at a time, from the top down. So each can use the room
 // that its own spill would have filled, and none is lowered for a spill that could be stopped.
 fn Planner.stop_spills(edit self, storm: Storm) {
+  claim @is_no_drier(old self)
+
   for _ in 0..max_passes {
     var levels = @safe_levels(storm), has_helped = false
     for at in 0..storm.fields.size {
@@ -82,6 +86,8 @@ fn Planner.can_lower(edit self, inlet: NodeId, room: [Goal]) -> Bool {
 
 // Lowers one field as far toward the goal as it can, into dry fields if there's no other way.
 fn Planner.stop_spill(edit self, goal: Goal, room: [Goal], may_stretch: Bool) {
+  claim @is_no_drier(old self)
+
   while @network.gap(goal, :empty) > 0 {
     @lower_to([goal], room, may_stretch)
     if @network.gap(goal, :empty) <= 0 { return }
@@ -94,6 +100,8 @@ fn Planner.stop_spill(edit self, goal: Goal, room: [Goal], may_stretch: Bool) {
 
 // Lets water stay for those of the nights whose losses are covered. Returns whether there were any.
 fn Planner.carry_over(edit self, nights: [DryNight]) -> Bool {
+  claim @is_no_drier(old self)
+
   covered = nights.filter(night => {
     @network.gap(night.losses_covered, :fill) <= 0 and not @network.is_fenced(night.arc.to)
   })
