@@ -35,6 +35,8 @@ fn Planner.ease_earlier_days(edit self, storm: Storm, may_go_back: Bool) -> Size
   claim @is_no_drier(old self)
 
   loop {
+    decreases @dry_total()
+
     nights = @dry_nights.flat_map(nights => nights.values())
     mark = @network.mark()
     outside = @add_outside(@safe_levels(storm), nights)

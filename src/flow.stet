@@ -173,21 +173,31 @@ fn Node.visit(edit self, distance: Int, search: Search) {
 // Fills or empties the nodes of `goals` as far toward their levels as it can. The water comes from
 // or goes to the `partners`, which don't go past their own levels. No other node's amount changes.
 pub fn Network.reroute(edit self, search: Search, goals: [Goal], partners: [Goal]) {
+  claim terminates
+
   for partner in partners { @nodes[partner.node].partner_level = partner.level }
 
-  var found = true
-  while found and partners.any(partner => @could_help(partner, search)) {
+  var left = @shortfall(goals, search.direction)
+  while left > 0 and partners.any(partner => @could_help(partner, search)) {
+    decreases max(left.units, 0)
+
     unmet = goals.filter(goal => @gap(goal, search.direction) > 0)
     var reached = unmet.map(goal => goal.node)
-    found = @measure_distances(search, edit reached)
-    if found {
+    if @measure_distances(search, edit reached) {
       for goal in unmet { @serve(search, goal) }
     }
 
     for node in reached { @nodes[node].distance = none }
+    still_left = @shortfall(unmet, search.direction)
+    if still_left >= left { break }
+    left = still_left
   }
 
   for partner in partners { @nodes[partner.node].partner_level = none }
+}
+
+fn Network.shortfall(self, goals: [Goal], direction: Direction) -> Volume {
+  goals.sum(goal => max(@gap(goal, direction), 0))
 }
 
 // The elastic arcs, from `first` on, that carry more than their `high`.
@@ -271,18 +281,30 @@ pub fn Network.fence_off(edit self, nodes: [NodeId]) { @fenced = @able_to_fill(n
 
 pub fn Network.is_fenced(self, node: NodeId) -> Bool { @fenced.has(node) }
 
+spec fn Network.unvisited(self) -> Int { @nodes.count(node => node.distance is none) }
+
 // Searches outward from the nodes in `reached`, adding those that it meets, as far as the nearest
 // partners that have something to offer. Returns whether there are any.
 fn Network.measure_distances(edit self, search: Search, edit reached: List<NodeId>) -> Bool {
+  claim terminates
+
   for node in reached { @nodes[node].visit(0, search) }
 
   var done = 0, distance = 0, found = false
+  spec reachable = reached.size + @unvisited()
   while done < reached.size and not found {
+    invariant reached.size + @unvisited() == reachable
+    decreases reachable - done
+
     distance += 1
     ring_end = reached.size
     for at in done..ring_end {
+      invariant reached.size + @unvisited() == reachable
+
       node = reached[at]
       for slot in @nodes[node].next_arc..@nodes[node].arcs.size {
+        invariant reached.size + @unvisited() == reachable
+
         id = @nodes[node].arcs[slot]
         next = @arcs[id].other_end(node)
         if @slack(id, node, search) <= 0 or @nodes[next].distance is not none { continue }
@@ -301,11 +323,37 @@ fn Network.measure_distances(edit self, search: Search, edit reached: List<NodeI
 // One link in a chain of changes: an arc, and the end of it that's nearer to the goal.
 data Step { node: NodeId, arc: ArcId }
 
+spec fn Network.untried_arcs(self) -> Int {
+  @nodes.sum(node => max(node.arcs.size - node.next_arc, 0))
+}
+
+// Each step is one further from the goal, along an arc that's still being tried and has slack.
+spec fn Network.is_open_chain(self, chain: [Step], search: Search) -> Bool {
+  every at, step in chain {
+    step.node < @nodes.size
+      and step.arc < @arcs.size
+      and @nodes[step.node].distance == at
+      and @nodes[step.node].next_arc < @nodes[step.node].arcs.size
+      and @slack(step.arc, step.node, search) > 0
+  }
+}
+
 // Uses up the shortest chains between the goal and the partners, until it's met or none is left.
 fn Network.serve(edit self, search: Search, goal: Goal) {
+  require @nodes[goal.node].distance == 0
+  claim terminates
+
+  spec furthest = @nodes.map(node => node.distance else 0).max() else 0
   var chain = List<Step>(), node = goal.node
   while @gap(goal, search.direction) > 0 {
-    if @nodes[node].offer(search.direction) > 0 {
+    invariant @nodes.size == (old @nodes).size and node < @nodes.size
+    invariant every at, each in @nodes { each.distance == (old @nodes)[at].distance }
+    invariant @is_open_chain(chain, search)
+      and @nodes[node].distance == chain.size
+      and chain.size <= furthest
+    decreases (max(@gap(goal, search.direction).units, 0), @untried_arcs(), furthest - chain.size)
+
+    if node != goal.node and @nodes[node].offer(search.direction) > 0 {
       @apply(search, goal, chain, node)
       chain.clear()
       node = goal.node
@@ -321,8 +369,12 @@ fn Network.serve(edit self, search: Search, goal: Goal) {
 
 // An arc that has slack, and leads one step further from the goals.
 fn Network.next_arc_from(edit self, node: NodeId, search: Search) -> ArcId? {
+  claim terminates
+
   further = @nodes[node].distance.map(distance => distance + 1)
   while @nodes[node].arcs.get(@nodes[node].next_arc) is some(id) {
+    decreases max(@nodes[node].arcs.size - @nodes[node].next_arc, 0)
+
     next = @arcs[id].other_end(node)
     if @slack(id, node, search) > 0 and @nodes[next].distance == further { return id }
 

@@ -104,6 +104,8 @@ fn Planner.today(self) -> Size { @layers.size - 1 }
 // How many dry nights each day has, of those that have ended.
 fn Planner.dry_counts(self) -> List<Int> { @dry_nights.map(nights => nights.size) }
 
+spec fn Planner.dry_total(self) -> Int { @dry_nights.sum(nights => nights.size) }
+
 spec fn Planner.is_no_drier(self, before: Planner) -> Bool {
   @dry_nights.size == before.dry_nights.size
     and every day, nights in @dry_nights { nights.size <= before.dry_nights[day].size }
@@ -135,8 +137,9 @@ fn Planner.pass_night(edit self, at: Size, plot: Plot) -> Morning {
 // The night's field now holds water until the morning. Its losses have to have been covered.
 fn Planner.mark_wet(edit self, night: DryNight) {
   claim @is_no_drier(old self)
+  claim @dry_total() < (old self).dry_total()
 
-  _ = @dry_nights[night.day].swap_remove(night.field)
+  _ = @dry_nights[night.day].swap_remove(night.field) else panic("a night only becomes wet once")
 }
 
 fn Planner.after_rain(self, fields: [Field], day: Day, mornings: [Morning]) -> List<Account> {
@@ -206,6 +209,12 @@ fn Planner.millimetres_off(self, plot: Plot, direction: Direction) -> Int {
   @network.gap(plot.goal(direction), direction).units.ceil_div(plot.millimetre.units)
 }
 
+fn Planner.furthest_off(self, plots: [Plot], direction: Direction) -> Int {
+  claim result == 0 or any plot in plots { @millimetres_off(plot, direction) == result }
+
+  plots.map(plot => @millimetres_off(plot, direction)).max() else 0
+}
+
 fn Planner.too_shallow(self, plots: [Plot]) -> List<Plot> {
   plots.filter(plot => @millimetres_off(plot, :fill) > 0)
 }
@@ -215,12 +224,16 @@ fn Planner.too_shallow(self, plots: [Plot]) -> List<Plot> {
 fn Planner.share(edit self, search: Search, plots: [Plot], partners: [Goal]) {
   direction = search.direction
   var waiting = plots.filter(plot => @millimetres_off(plot, direction) > 0)
-  while waiting.map(plot => @millimetres_off(plot, direction)).max() is some(worst) {
+  var worst = @furthest_off(waiting, direction)
+  while worst > 0 {
+    decreases worst
+
     goals = waiting.map(plot => plot.goal(direction, worst - 1))
     @network.reroute(search, goals, partners)
 
     // If a plot is still that far off, nothing more can reach it.
     waiting.retain(plot => 0 < @millimetres_off(plot, direction) < worst)
+    worst = @furthest_off(waiting, direction)
   }
 }
 
@@ -241,11 +254,15 @@ fn Planner.without_turns(self, plots: [Plot]) -> List<Volume> {
 fn Planner.even_out(edit self, direction: Direction, plots: [Plot]) {
   own = @without_turns(plots)
   var waiting = plots.filter(plot => @millimetres_off(plot, direction) > 0)
-  while waiting.map(plot => @millimetres_off(plot, direction)).max() is some(worst) {
+  var worst = @furthest_off(waiting, direction)
+  while worst > 0 {
+    decreases worst
+
     goals = waiting.map(plot => plot.goal(direction, worst - 1))
     partners = List.filled_by(plots.size, at => plots[at].giving(direction, worst - 1, own[at]))
     @network.reroute(@within_days(1, direction), goals, partners)
     waiting = plots.filter(plot => 0 < @millimetres_off(plot, direction) < worst)
+    worst = @furthest_off(waiting, direction)
   }
 }
 
@@ -520,6 +537,8 @@ fn Planner.turns(self, gates: [Gate]) -> List<Turn> {
 
 // Returns the turns for each day of the forecast.
 pub fn schedule(scheme: Scheme) -> List<List<Turn>> {
+  claim terminates
+
   var planner = Planner.new(scheme.days.size)
   var mornings = scheme.fields.map(field => {
     Morning { inlet: planner.network.add_node(field.volume(field.start)), overnight: none }
@@ -527,8 +546,16 @@ pub fn schedule(scheme: Scheme) -> List<List<Turn>> {
 
   while scheme.days.get(planner.layers.size) is some(day) {
     invariant planner.layers.size == planner.dry_nights.size
+    decreases (
+      planner.returns_left.sum(),
+      progress.work_left(planner.dry_counts(), scheme.days.size),
+    )
 
+    spec before = planner.dry_counts()
     mornings = planner.plan_day(scheme, day, mornings)
+    proof if progress.is_further(planner.dry_counts(), before) {
+      progress.work_falls(planner.dry_counts(), before, scheme.days.size)
+    }
   }
 
   planner.layers.map(layer => planner.turns(layer.gates))

@@ -89,6 +89,8 @@ fn Planner.stop_spill(edit self, goal: Goal, room: [Goal], may_stretch: Bool) {
   claim @is_no_drier(old self)
 
   while @network.gap(goal, :empty) > 0 {
+    decreases @dry_total()
+
     @lower_to([goal], room, may_stretch)
     if @network.gap(goal, :empty) <= 0 { return }
     nights = @dry_nights.flat_map(nights => nights.values())
@@ -101,6 +103,7 @@ fn Planner.stop_spill(edit self, goal: Goal, room: [Goal], may_stretch: Bool) {
 // Lets water stay for those of the nights whose losses are covered. Returns whether there were any.
 fn Planner.carry_over(edit self, nights: [DryNight]) -> Bool {
   claim @is_no_drier(old self)
+  claim if result { @dry_total() < (old self).dry_total() }
 
   covered = nights.filter(night => {
     @network.gap(night.losses_covered, :fill) <= 0 and not @network.is_fenced(night.arc.to)
