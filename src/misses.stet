@@ -74,6 +74,27 @@ spec fn is_missed(scheme: Scheme, plan: [DayPlan], field: Int, day: Int, problem
   }
 }
 
+spec fn missed_by(scheme: Scheme, plan: [DayPlan], field: Int, day: Int, problem: Problem) -> Int {
+  if not is_missed(scheme, plan, field, day, problem) { return 0 }
+  account = plan[day].accounts[field]
+  target = scheme.fields[field].target_on(scheme.days[day].date, scheme.stages)
+  match problem {
+    :too_shallow => target.low.units - account.water.units
+    :too_deep => account.water.units - target.high.units
+    :overtopped => account.spilled_out.units
+  }
+}
+
+// The spell's `worst` is the largest miss of any of its days.
+spec fn is_measured(spell: Spell, scheme: Scheme, plan: [DayPlan]) -> Bool {
+  (every day in spell.first_day..=spell.last_day {
+    missed_by(scheme, plan, spell.field, day, spell.problem) <= spell.worst.units
+  })
+    and any day in spell.first_day..=spell.last_day {
+      missed_by(scheme, plan, spell.field, day, spell.problem) == spell.worst.units
+    }
+}
+
 // Adds a spell of one day, or lengthens the last one if this carries on from it.
 fn add_day(edit spells: List<Spell>, next: Spell) {
   proved require next.first_day == next.last_day
@@ -111,8 +132,13 @@ fn add_spells(
         or (f == at and p == problem and is_missed(scheme, plan, f, d, p)))
   }
 
+  proved require every spell in spells { is_measured(spell, scheme, plan) }
+  claim every spell in spells { is_measured(spell, scheme, plan) }
+
   field = scheme.fields[at]
   for day, day_plan in plan {
+    invariant every spell in spells { is_measured(spell, scheme, plan) }
+
     account = day_plan.accounts[at]
     worst = problem.amount(account, field.target_on(scheme.days[day].date, scheme.stages))
     if worst <= 0 { continue }
@@ -133,6 +159,8 @@ pub fn spells(scheme: Scheme, plan: [DayPlan]) -> List<Spell> {
     names(result, field, day, problem) == is_missed(scheme, plan, field, day, problem)
   }
 
+  claim every spell in result { is_measured(spell, scheme, plan) }
+
   has_supply =
     List.filled_by(plan.size, day => ledger.from_canal(plan[day].turns) < scheme.days[day].supply)
   canal = Canal { reaches: reached_by_canal(scheme.fields), has_supply }
@@ -142,6 +170,8 @@ pub fn spells(scheme: Scheme, plan: [DayPlan]) -> List<Spell> {
     invariant every f: Int, d: Int, p: Problem {
       names(found, f, d, p) == (f < at and is_missed(scheme, plan, f, d, p))
     }
+
+    invariant every spell in found { is_measured(spell, scheme, plan) }
 
     add_spells(edit found, scheme, plan, canal, at, :too_shallow)
     add_spells(edit found, scheme, plan, canal, at, :too_deep)
