@@ -1,3 +1,5 @@
+import random
+import ./drawn { random_scheme }
 import ./samples { june, paddy }
 
 const field_header = "field,area_m2,bund_mm,start_mm,seepage_mm,planted\n"
@@ -27,6 +29,51 @@ test "reads a scheme, and puts its fields in downhill order" {
     fields: [paddy("top", 30, [:field(1), :ditch], gate: true), paddy("low", 20)],
     stages: [Stage { name: "growing", days: 100, low: 40, high: 80 }],
     days: [Day { date: june(0), rain: 1.5, evaporation: 4.25, supply: 300 }],
+  }
+}
+
+// Where each field's outlets lead, in the order that they're listed.
+fn outlet_names(fields: [Field], field: Field) -> List<Text> {
+  field.outlets.map(outlet => if outlet is :field(at) { fields[at].name } else { "ditch" })
+}
+
+// Lists the fields in any order, and mixes up their connections but for each one's own order.
+fn shuffled_texts(edit rng: random.Rng, scheme: Scheme) -> Texts {
+  var fields = "", connections = List<Text>(), shuffled = copy scheme.fields
+  rng.shuffle(edit shuffled)
+  for field in shuffled {
+    fields.add(
+      "{field.name},{field.area},{field.bund},{field.start},{field.seepage},{field.planted}\n"
+    )
+    var rows = outlet_names(scheme.fields, field).map(to => "{field.name},{to}\n")
+    if field.has_canal_gate { rows.push("canal,{field.name}\n") }
+    var at = 0
+    for row in rows {
+      at += rng.below(connections.size - at + 1)
+      connections.insert(at, row)
+      at += 1
+    }
+  }
+
+  stages = scheme.stages.map(stage => "{stage.name},{stage.days},{stage.low},{stage.high}\n")
+  days = scheme.days.map(day => "{day.date},{day.rain},{day.evaporation},{day.supply}\n")
+  texts_with(fields, connections.join(""), stages.join(""), days.join(""))
+}
+
+test "any scheme reads back the same, downhill, with each field's first outlet still first" (
+  seed: u64,
+) {
+  var rng = random.new(seed)
+  written = random_scheme(edit rng, 12, 4)
+  scheme = read_scheme(shuffled_texts(edit rng, written))
+  expect (scheme.fields.size, scheme.stages, scheme.days)
+    == (written.fields.size, written.stages, written.days)
+  for original in written.fields {
+    at = scheme.fields.find_where(field => field.name == original.name) else panic("it was written")
+    field = scheme.fields[at]
+    expect Field { ..field, outlets: original.outlets } == original
+    expect outlet_names(scheme.fields, field) == outlet_names(written.fields, original)
+    expect field.outlets.all(outlet => if outlet is :field(below) { below > at } else { true })
   }
 }
 
