@@ -3,6 +3,7 @@
 
 The audit replays the printed turns against the input, in exact fractions of a cubic metre.
 """
+import math
 import os
 import random
 import re
@@ -40,13 +41,16 @@ def wanted(age):
     return None
 
 
-def named_misses(output):
-    named = set()
-    row = r"^  (\S+) +(\d+-\d+-\d+) +(\S+) +(too shallow|too deep|overtopped)"
-    for name, first, last, problem in re.findall(row, output, re.M):
+def audit_misses(output, missed):
+    """`missed` has the millimetres of each miss, by field, day and problem."""
+    named = []
+    row = r"^  (\S+) +(\d+-\d+-\d+) +(\S+) +(too shallow|too deep|overtopped) +(\S+)"
+    for name, first, last, problem, worst in re.findall(row, output, re.M):
         first, last = date.fromisoformat(first), date.fromisoformat(last)
-        named |= {(name, first + timedelta(n), problem) for n in range((last - first).days + 1)}
-    return named
+        spell = [(name, first + timedelta(n), problem) for n in range((last - first).days + 1)]
+        assert Fraction(worst) * 10 == math.ceil(max(missed[miss] for miss in spell) * 10)
+        named += spell
+    assert sorted(named) == sorted(missed)
 
 
 def audit(fields, links, days):
@@ -56,7 +60,7 @@ def audit(fields, links, days):
     water = {name: start * per_mm[name] for name, _, _, start, *_ in fields}
     spillway = dict(reversed(links))
     above = {name: [source for source, to in links if to == name] for name in water}
-    missed = set()
+    missed = {}
 
     sections = re.split(r"^\d+-\d+-\d+: .*$", output, flags=re.M)[1:]
     assert len(sections) == len(days)
@@ -68,12 +72,15 @@ def audit(fields, links, days):
             received[to] += Fraction(volume)
         assert sent["canal"] <= supply
 
-        ends = dict(re.findall(r"^  (f\d+) +(?:stage|no crop)(?: +\S+){6} +(\S+)", section, re.M))
-        could_supply = set()
+        row = r"^  (f\d+) +(?:stage|no crop)(?: +\S+){6} +(\S+) *(.*)"
+        ends = {name: (depth, note) for name, depth, note in re.findall(row, section, re.M)}
+        could_supply, spills = set(), {}
         for name, _, bund, _, seepage, planted in fields:
             held = water[name] + Fraction(rain) * per_mm[name] + spilled_in[name]
             spill = max(held - bund * per_mm[name], 0)
             spilled_in[spillway.get(name)] += spill
+            if spill:
+                spills[name, spillway.get(name, "ditch")] = spill
             assert not received[name] or held + received[name] <= bund * per_mm[name]
             has_room = held + received[name] < bund * per_mm[name]
             held += received[name] - spill - sent[name]
@@ -81,17 +88,24 @@ def audit(fields, links, days):
             water[name] = max(held - (Fraction(evaporation) + seepage) * per_mm[name], 0)
 
             depth = water[name] / per_mm[name]
-            assert abs(Fraction(ends[name]) - depth) <= Fraction(1, 20)
+            printed_depth, note = ends[name]
+            assert abs(Fraction(printed_depth) - depth) <= Fraction(1, 20)
             low, high = wanted((today - planted).days) or (0, bund)
-            problems = {"too shallow": depth < low, "too deep": depth > high, "overtopped": spill}
-            missed |= {(name, today, problem) for problem, holds in problems.items() if holds}
+            amounts = {"too shallow": low - depth, "too deep": depth - high,
+                       "overtopped": spill / per_mm[name]}
+            problems = [problem for problem, amount in amounts.items() if amount > 0]
+            assert note == ", ".join(problems)
+            missed.update({(name, today, problem): amounts[problem] for problem in problems})
 
             could_get_more = has_room and not could_supply.isdisjoint(above[name])
             assert not (could_get_more and depth < low), f"{name} is needlessly short on {today}"
             if could_get_more or depth > low:
                 could_supply.add(name)
 
-    assert named_misses(output) == missed
+        printed_spills = re.findall(r"^  spill +(\S+) +(\S+) +(\S+)", section, re.M)
+        assert {(source, to): Fraction(m3) for source, to, m3 in printed_spills} == spills
+
+    audit_misses(output, missed)
     balance = re.findall(r"^  ([-+= ]) [A-Z][a-z ]+?  +([\d.]+)$", output, re.M)
     total = sum(Fraction(volume) * (-1 if sign == "-" else 1) for sign, volume in balance[:-1])
     assert total == Fraction(balance[-1][1]) == sum(water.values())
