@@ -59,6 +59,33 @@ pub fn rota_scheme(edit rng: random.Rng, max_fields: Int, max_days: Int) -> Sche
   scheme
 }
 
+fn rounded(depth: Depth) -> Depth { Depth.units(depth.units / 500 * 500) }
+
+// The same in round numbers, so that fields tie, lose nothing, or end exactly full or exactly dry.
+// Some bunds are lower than the rain, or than the crop wants.
+pub fn with_ties(take scheme: Scheme) -> Scheme {
+  for at, edit field in scheme.fields {
+    field.area = 1000 * (1 + field.area % 2)
+    field.bund = rounded(if at % 4 == 3 { field.start } else { field.bund })
+    field.start = rounded(field.start)
+    field.seepage = rounded(field.seepage)
+  }
+
+  scheme.stages = scheme.stages.map(stage => Stage {
+    ..stage,
+    low: rounded(stage.low),
+    high: rounded(stage.high),
+  })
+
+  for edit day in scheme.days {
+    day.rain = rounded(day.rain)
+    day.evaporation = rounded(day.evaporation)
+    day.supply = Volume.units(day.supply.units / 500_000 * 500_000)
+  }
+
+  scheme
+}
+
 fn dry_from(take scheme: Scheme, first: Size) -> Scheme {
   for edit day in scheme.days[first..] { day.rain = 0 }
   scheme
@@ -69,7 +96,7 @@ pub fn seasons(seed: u64) -> List<Scheme> {
   var rng = random.new(seed), schemes = List<Scheme>()
   for (fields, days) in [(4, 4), (4, 8), (8, 6), (12, 14), (24, 20)] {
     for scheme in [random_scheme(edit rng, fields, days), rota_scheme(edit rng, fields, days)] {
-      schemes += [copy scheme, dry_from(scheme, rng.below(scheme.days.size))]
+      schemes += [copy scheme, with_ties(scheme), dry_from(scheme, rng.below(scheme.days.size))]
     }
   }
 

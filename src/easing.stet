@@ -7,19 +7,24 @@ part of planner
 // A night that a field spent too deep, and how much it held.
 data DeepNight { day: Size, pool: NodeId, morning: NodeId, arc: ArcId, water: Volume }
 
+// The earliest come first.
 fn Planner.deep_nights(self, first_arc: ArcId = 0) -> List<DeepNight> {
-  @network.stretched(first_arc).map(arc => {
-    (pool, morning) = @network.ends(arc)
-    day = @layers.partition_point(layer => layer.start.nodes <= pool) - 1
-    DeepNight { day, pool, morning, arc, water: @network.flow(arc) }
-  })
+  @network.stretched(first_arc)
+    .map(arc => {
+      (pool, morning) = @network.ends(arc)
+      day = @layers.partition_point(layer => layer.start.nodes <= pool) - 1
+      DeepNight { day, pool, morning, arc, water: @network.flow(arc) }
+    })
+    .sorted_by(night => night.day)
 }
 
 // The first day on which one of these fields could now be drained further, or has been out of turn.
-fn Planner.first_day_to_drain(edit self, nights: [DeepNight], plots: [Plot]) -> Size? {
-  var outlets = plots.map(plot => plot.goal(:empty))
-  outlets += [Goal { node: @canal, level: 0 }, Goal { node: @ditch, level: unlimited }]
-  for night in nights.sorted_by(night => night.day) {
+fn Planner.first_day_to_drain(edit self, nights: [DeepNight]) -> Size? {
+  for night in nights {
+    // To empty into the next morning is to use what room a field has left in its range.
+    mornings = @layers[night.day + 1].mornings
+    var outlets = mornings.map(morning => Goal { node: morning.inlet, level: unlimited })
+    outlets += [Goal { node: @canal, level: 0 }, Goal { node: @ditch, level: unlimited }]
     if @network.flow(night.arc) != night.water
         or @network.can_reroute(Search { direction: :empty }, [night.pool], outlets) {
       return night.day
@@ -40,14 +45,7 @@ fn Planner.ease_earlier_days(edit self, storm: Storm, may_go_back: Bool) -> Size
     nights = @dry_nights.flat_map(nights => nights.values())
     mark = @network.mark()
     outside = @add_outside(@safe_levels(storm), nights)
-
-    // Most nights have no way around them, and it would be slow to search from each.
-    circuits = @network.circuits()
-    for night in @deep_nights() {
-      if circuits[night.pool] == circuits[night.morning] { _ = @network.ease(night.arc) }
-    }
-
-    again = if may_go_back { @ease_first_day(outside) } else { none }
+    again = @ease_nights(outside, may_go_back)
     @network.cut_back_to(mark)
     if not @carry_over(nights) or again is not none { return again }
   }
@@ -73,16 +71,20 @@ fn Planner.join(edit self, outside: NodeId, most: Goal, least: Volume) {
 }
 
 // An earlier day comes first, so a field isn't kept too deep because it could use the water later.
-// Returns the first morning that such a field now begins with less.
-fn Planner.ease_first_day(edit self, outside: NodeId) -> Size? {
-  var first: Size? = none
+// Returns the morning that such a field now begins with less, and leaves the later nights alone.
+fn Planner.ease_nights(edit self, outside: NodeId, may_go_back: Bool) -> Size? {
+  // Most nights can't be eased, and it would be slow to search from each.
+  circuits = @network.circuits()
   can_drain = @network.able_to_fill([outside])
-  for night in @deep_nights().filter(night => can_drain.has(night.pool)) {
-    morning = night.day + 1
-    if morning <= (first else morning) and @network.ease(night.arc, instead: outside) {
-      first = morning
+
+  var again: Size? = none
+  for night in @deep_nights() {
+    if again is some(day) and night.day >= day { break }
+    if circuits[night.pool] == circuits[night.morning] { _ = @network.ease(night.arc) }
+    if may_go_back and can_drain.has(night.pool) and @network.ease(night.arc, instead: outside) {
+      again = night.day + 1
     }
   }
 
-  first
+  again
 }

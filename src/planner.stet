@@ -458,7 +458,7 @@ fn Planner.store_for_plantings(edit self, fields: [Field], plots: [Plot]) -> Siz
   // Nothing changes for the days up to the first flooded night, and going back mustn't undo it.
   earlier = earliest([
     @first_day_to_relieve(flooded + 1),
-    @first_day_to_drain(deep_nights.filter(night => night.day > flooded), plots),
+    @first_day_to_drain(deep_nights.filter(night => night.day > flooded)),
   ])
 
   if earlier is none and not must_share { return none }

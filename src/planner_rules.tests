@@ -1,6 +1,6 @@
 // Checks the rules in NOTES.md on random seasons, by asking the model of drops for a better plan.
 import random
-import ./drawn { random_scheme, rota_scheme, seasons }
+import ./drawn { random_scheme, rota_scheme, seasons, with_ties }
 import ./drops { Standing, could_overtop, harmless_ways, standing, ways_before_rain }
 import ./ledger { DayPlan }
 import ./planner
@@ -64,6 +64,12 @@ test "a field that's too deep isn't given water to pass on to a planting" {
 test "a field isn't left too deep for a storm when the one above has room for that water" {
   var rng = random.new(42860)
   expect_no_needless_depth(random_scheme(edit rng, 5, 6))
+}
+
+test "room that's made on an earlier day goes to that day's deep field first" {
+  var flooding = random.new(322564), storm = random.new(110871)
+  expect_no_needless_depth(with_ties(random_scheme(edit flooding, 5, 6)))
+  expect_no_needless_depth(with_ties(rota_scheme(edit storm, 12, 14)))
 }
 
 test "a field isn't left too deep because it can use the water later" {
