@@ -36,6 +36,11 @@ test "water that's held back in a field that spills anyway still serves the crop
   expect_no_needless_shortage(random_scheme(edit rng, 12, 14))
 }
 
+test "water that's held back isn't left to soak into a dry field above a short crop" {
+  var rng = random.new(11682)
+  expect_no_needless_shortage(with_ties(random_scheme(edit rng, 12, 14)))
+}
+
 fn expect_no_needless_depth(scheme: Scheme) {
   plan = plan_for(scheme)
   for today in 0..plan.size {
