@@ -88,29 +88,32 @@ pub spec fn can_be_carried_out(fields: [Field], day: Day, plan: DayPlan) -> Bool
     }
 }
 
-// Whether this turn can follow the `earlier` ones. `morning` has the accounts after the rain.
+spec fn before_spilling(account: Account) -> Int {
+  account.start.units + account.rain.units + account.spilled_in.units
+}
+
+// Whether this turn can follow the `earlier` ones. Only the accounts' starts, rain and spills are
+// read.
 pub spec fn is_safe_turn(
   fields: [Field],
   day: Day,
-  morning: [Account],
+  accounts: [Account],
   earlier: [Turn],
   turn: Turn,
 ) -> Bool {
-  if morning.size != fields.size or turn.volume <= 0 { return false }
+  if accounts.size != fields.size or turn.volume <= 0 { return false }
   if not follows_a_connection(fields, turn) { return false }
   available = match turn.from {
     :canal => day.supply.units
-    :field(from) => morning[from].water.units + sent_to(earlier, :field(from))
+    :field(from) => before_spilling(accounts[from])
+      - accounts[from].spilled_out.units
+      + sent_to(earlier, :field(from))
   }
 
   if sent_from(earlier, turn.from) + turn.volume.units > available { return false }
   :field(to) = turn.to else return true
   to < fields.size
-    and morning[to].start.units
-        + morning[to].rain.units
-        + morning[to].spilled_in.units
-        + sent_to(earlier, turn.to)
-        + turn.volume.units
+    and before_spilling(accounts[to]) + sent_to(earlier, turn.to) + turn.volume.units
       <= volume_on(fields[to], fields[to].bund)
 }
 
@@ -118,10 +121,10 @@ pub spec fn is_safe_turn(
 pub spec fn are_safe_in_order(
   fields: [Field],
   day: Day,
-  morning: [Account],
+  accounts: [Account],
   turns: [Turn],
 ) -> Bool {
-  every at, turn in turns { is_safe_turn(fields, day, morning, turns[..at], turn) }
+  every at, turn in turns { is_safe_turn(fields, day, accounts, turns[..at], turn) }
 }
 
 // A field loses the day's evaporation and seepage in full, or less only if it ends dry. Then
@@ -167,6 +170,7 @@ pub spec fn is_sound(fields: [Field], day: Day, plan: DayPlan) -> Bool {
     and conserves_water(plan)
     and takes_the_losses(fields, day, plan)
     and can_be_carried_out(fields, day, plan)
+    and are_safe_in_order(fields, day, plan.accounts, plan.turns)
 }
 
 // What a field has to begin a day with: its starting depth, or what the day before left.
