@@ -1,7 +1,10 @@
 # Notes
 
 ## Open questions about the spec
-None.
+- Should rule 5 hold at any cost in run time? Going back for one storm is limited to five rounds.
+  When they run out, a field can stay too deep although its water no longer spares a bund, and only
+  serves a later day. That's reported as a miss like any other. The limit is kept for now,
+  since none of about 3 million random seasons showed that.
 
 ## Rules that must always hold
 1. No turn puts a paddy over its bund, counting that day's rain and everything else that flows in.
@@ -24,6 +27,11 @@ None.
   drained below its range for that, so a large enough storm is reported as overtopping it.
 - Water that's held back for a storm serves any crop below that's short in the meantime. If more then
   has to be held back, that's done for five rounds at most, and any spill that remains is reported.
+- Before a storm, a field may be lowered into any other, even a dry one, but not into one that would
+  then be overtopped in its place. Stopping one spill can make room to stop another, and the fields
+  are gone over five times at most for that.
+- A field gives up no water or room of its own to one that's further from its range, but what a day's
+  turns bring it is shared. So a field that passes canal water on may go short with the one below.
 - Rain is taken to fall before any gate opens, so draining that day doesn't prevent a spill.
 - A dry field is flooded up to seven days before it wants water, and only if it would otherwise be
   short. That uses spare canal water, which goes to the fields upstream first. Water that has topped

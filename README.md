@@ -25,7 +25,7 @@ Hollow can take only 45 mm more (20 + 85 + 45 is its 150 mm bund).
 
 It exits with 0 when it has printed a plan, even one that misses targets, with 1 for a mistake in a
 file, with 2 for a wrong command line or an unreadable file, and with 3 if output was lost. A season
-of 120 days takes about a second for 200 fields, and 15 to 30 seconds for 1,000.
+of 120 days takes one or two seconds for 200 fields, and 15 to 30 seconds for 1,000.
 
 ## The files
 The folder holds four CSV files, as [example/](example) does. Other columns are ignored.
@@ -56,25 +56,42 @@ water can't run in a circle. The ditch carries away any amount.
   within a millimetre where the gates allow. Scarce room downstream is shared in the same way.
 
 ## What's proved, and what's tested
-The planner proposes the turns, and a ledger replays them before anything is printed. It's proved
-that in every plan that the ledger accepts:
+The planner proposes the turns, and a ledger replays them. It's proved that in any plan whose report
+is printed:
 - No field that's sent water goes over its bund, counting that day's rain, spills and other turns.
+- A field spills just what the rain and the spills from above put over its bund. That goes along its
+  first outlet, or leaves the scheme if it has none.
 - Every field's account adds up exactly, each day starts from the one before, and the total changes
   only by rain, the canal, the losses and what goes to the ditch.
-- Turns use only the listed gates, take no more than the canal has, and leave no field below empty.
+- Turns use only the listed gates, and take no more than the canal has. Taken as numbered, none lets
+  out more than its field holds.
 - The list of missed targets has every field and day that's too shallow, too deep or overtopped, and
-  no others.
+  no others. Each entry has the amount of its worst day.
 
-So the first three are checked on every run. If the planner broke one, the program would stop with
-no plan. These are only tested:
-- The ledger accepts the planner's turns.
+So the rules about turns are checked on every run. If the planner broke one, the program would stop
+with no plan. It's also proved that the ledger refuses no day's turns that keep those rules, and that
+the planner never loops forever. That says nothing of how long it takes, and doesn't rule out a crash.
+
+The proofs begin with the scheme as it was read, and end before it's laid out as text. These are only
+tested, on random seasons of up to 24 fields and 20 days:
+- The planner doesn't crash, and the ledger accepts its turns.
+- No field is too shallow when a safe change to that day's turns would help it and harm no other. So
+  no crop is short while a field that could supply it is above its minimum.
+- If a field is too deep although such a change would help, that water could reach a field that later
+  rain fills to its bund. Nor could the change be made up for on later days without a spill or a
+  worse miss.
+- No bund is overtopped that earlier turns could have spared without making a field short or
+  overtopping another. This leaves out holding water back where a short crop could take it.
+- From the last rain on, no field gains water or room by a day's turns that could have gone to one
+  that's over a millimetre further from its range. A field that's filled to its bund is only held to
+  that for water on the last day. Sharing before rain, and between days, has only examples.
+
+These are tested on smaller random schemes, or by examples:
 - If every field wants standing water on every day, and some plan meets all the targets with no
   spill, so does this one.
-- No crop ends a day too shallow while a field that could safely supply it ends above its minimum.
 - Enough is stored for a planting and the crops below it, if the canal and the bunds allow. Random
   schemes test this for one planting, with no rain and exact depths. Other cases have only examples.
-- Where targets are missed, no safe change to that day's turns would bring the fields closer in
-  total (a dry field's unmet losses count as shortfall). This leaves out days before rain, when a
-  field may be kept too deep to spare a bund.
-- Reading the files, the sharing, where a spill goes, each miss's size and cause, and the printing.
-  A script replays a printed season against its input.
+- Where targets are missed after the last rain, no safe change to that day's turns would bring the
+  fields closer in total (a dry field's unmet losses count as shortfall).
+- Reading the files, including which outlet is listed first, each miss's cause, and the printing. A
+  script replays printed seasons of 200 fields against their input.
