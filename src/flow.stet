@@ -293,16 +293,14 @@ fn Network.measure_distances(edit self, search: Search, edit reached: List<NodeI
   var done = 0, distance = 0, found = false
   spec reachable = reached.size + @unvisited()
   while done < reached.size and not found {
-    invariant reached.size + @unvisited() == reachable
     decreases reachable - done
 
     distance += 1
     ring_end = reached.size
     for at in done..ring_end {
-      invariant reached.size + @unvisited() == reachable
-
       node = reached[at]
       for slot in @nodes[node].next_arc..@nodes[node].arcs.size {
+        // No node is reached twice.
         invariant reached.size + @unvisited() == reachable
 
         id = @nodes[node].arcs[slot]

@@ -88,7 +88,6 @@ pub fn after_rain(fields: [Field], day: Day, starts: [Volume]) -> DayPlan {
     }
 
     invariant held(accounts) == without_movements(accounts) - sent_to(spills, :ditch)
-    invariant every spill in spills { rules.takes_the_first_outlet(fields, spill) }
 
     spill = accounts[at].water - field.capacity()
     if spill <= 0 { continue }

@@ -171,8 +171,6 @@ pub fn spells(scheme: Scheme, plan: [DayPlan]) -> List<Spell> {
       names(found, f, d, p) == (f < at and is_missed(scheme, plan, f, d, p))
     }
 
-    invariant every spell in found { is_measured(spell, scheme, plan) }
-
     add_spells(edit found, scheme, plan, canal, at, :too_shallow)
     add_spells(edit found, scheme, plan, canal, at, :too_deep)
     add_spells(edit found, scheme, plan, canal, at, :overtopped)

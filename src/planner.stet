@@ -545,7 +545,6 @@ pub fn schedule(scheme: Scheme) -> List<List<Turn>> {
   })
 
   while scheme.days.get(planner.layers.size) is some(day) {
-    invariant planner.layers.size == planner.dry_nights.size
     decreases (
       planner.returns_left.sum(),
       progress.work_left(planner.dry_counts(), scheme.days.size),

@@ -50,6 +50,7 @@ pub proof fn work_falls(now: [Int], before: [Int], days: Int) {
   if before.is_empty() {
     planning_is_progress(now, days)
   } else if now[0] < before[0] {
+    // All the later days together are worth no more than one night of this one.
     if now.size > 1 { planning_is_progress(now[1..], days - 1) }
   } else {
     work_falls(now[1..], before[1..], days - 1)
