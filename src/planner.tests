@@ -1,5 +1,5 @@
 import ./samples { june, paddy, scheme_of, weather }
-import ./scheme { Stage, Supply }
+import ./scheme { Area, Stage, Supply }
 
 // The volume in each field at the end of each day. It's also the depth, for an ordinary `paddy`.
 fn outcome(scheme: Scheme) -> List<List<Volume>> {
@@ -322,4 +322,51 @@ test "a shower before planting doesn't stop a field from being flooded ahead of 
   var scheme = seedlings([upper([])], [500, 0, 0, 0])
   scheme.days[2].rain = 20
   expect outcome(scheme) == [[68], [52], [76], [60]]
+}
+
+// As `seedlings`, but they want 20 to 40 mm, and then 30 to 70.
+fn with_ranges(fields: List<Field>, supplies: [Supply]) -> Scheme {
+  stages: List<Stage> = [
+    Stage { name: "seedling", days: 14, low: 20, high: 40 },
+    Stage { name: "tillering", days: 30, low: 30, high: 70 },
+  ]
+
+  Scheme { ..seedlings(fields, supplies), stages }
+}
+
+// A field that's dry until it's planted on this day.
+fn planting(area: Area, day: Int, gate: Bool = false) -> Field {
+  Field { ..paddy("new", 0, gate: gate), area, planted: june(day) }
+}
+
+test "a crop isn't drained below its minimum for a planting" {
+  top = Field { ..paddy("top", 30, [:field(1)], gate: true), area: 500 }
+  scheme = with_ranges([top, planting(4000, 2)], [500, 0, 0])
+  expect turn_volumes(scheme) == [[9], [], [2]]
+  expect outcome(scheme) == [[20, 0], [16, 0], [10, 0]]
+}
+
+// The top field wants 50 to 70 mm. The one below can store nothing, and wants as much on the second
+// day, when the canal is closed.
+fn deepening(supply: Supply, others: List<Field> = []) -> Scheme {
+  top = Field { ..paddy("top", 50, [:field(1)], gate: true), planted: june(-21) }
+  var scheme = seedlings([top, lower(planted: -13)] + others, [supply, 0])
+  scheme.stages.push(Stage { name: "tillering", days: 30, low: 50, high: 70 })
+  scheme
+}
+
+test "only what's stored above a crop's minimum goes to a shorter crop below" {
+  expect turn_volumes(deepening(500)) == [[36, 8], [12]]
+  expect outcome(deepening(500)) == [[70, 30], [50, 34]]
+}
+
+test "a crop that's short keeps what earlier turns brought it" {
+  expect turn_volumes(deepening(20)) == [[20, 8], []]
+  expect outcome(deepening(20)) == [[54, 30], [46, 22]]
+}
+
+test "a crop shares what the day's turns bring it, and goes short with the one below" {
+  scheme = with_ranges([paddy("top", 20, [:field(1)], gate: true), paddy("low", 20)], [8])
+  expect turn_volumes(scheme) == [[8, 4]]
+  expect outcome(scheme) == [[16, 16]]
 }
