@@ -59,6 +59,44 @@ pub fn rota_scheme(edit rng: random.Rng, max_fields: Int, max_days: Int) -> Sche
   scheme
 }
 
+// Terraces of very different sizes that the canal reaches on some days, with no rain. So many of
+// the fields are dry until they're planted. The others have crops, of which some are soon
+// harvested.
+pub fn dry_season(edit rng: random.Rng, max_fields: Int, max_days: Int, plantings: Int) -> Scheme {
+  var scheme = random_scheme(edit rng, max_fields, max_days)
+  scheme.stages = [
+    Stage { name: "seedling", days: 14, low: 20, high: 40 },
+    Stage { name: "tillering", days: 10, low: 30, high: 70 },
+  ]
+
+  for at, edit field in scheme.fields {
+    field.area = 500 + rng.below(4500)
+    field.bund = 50 + depth_below(edit rng, 100)
+    field.start = 20 + depth_below(edit rng, 20)
+    field.planted = june(-rng.below(24))
+    if at == 0 { field.has_canal_gate = true }
+  }
+
+  for at in 1..scheme.fields.size {
+    if scheme.fields[at].has_canal_gate { continue }
+    scheme.fields[rng.below(at)].outlets.push_unique(:field(at))
+  }
+
+  for _ in 0..plantings {
+    edit field = scheme.fields[rng.below(scheme.fields.size)]
+    field.start = 0
+    field.planted = june(rng.below(scheme.days.size))
+  }
+
+  for today, edit day in scheme.days {
+    is_open = today == 0 or rng.below(2) == 0
+    day.rain = 0
+    day.supply = Volume(if is_open { rng.below(100 * scheme.fields.size) } else { 0 })
+  }
+
+  scheme
+}
+
 fn rounded(depth: Depth) -> Depth { Depth.units(depth.units / 500 * 500) }
 
 // The same in round numbers, so that fields tie, lose nothing, or end exactly full or exactly dry.
@@ -98,6 +136,11 @@ pub fn seasons(seed: u64) -> List<Scheme> {
     for scheme in [random_scheme(edit rng, fields, days), rota_scheme(edit rng, fields, days)] {
       schemes += [copy scheme, with_ties(scheme), dry_from(scheme, rng.below(scheme.days.size))]
     }
+  }
+
+  for (fields, days) in [(4, 5), (8, 10), (12, 14)] {
+    scheme = dry_season(edit rng, fields, days, plantings: fields / 2)
+    schemes += [copy scheme, with_ties(scheme)]
   }
 
   schemes

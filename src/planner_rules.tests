@@ -41,6 +41,19 @@ test "water that's held back isn't left to soak into a dry field above a short c
   expect_no_needless_shortage(with_ties(random_scheme(edit rng, 12, 14)))
 }
 
+fn expect_no_crop_drained(scheme: Scheme) {
+  plan = plan_for(scheme)
+  for today in 0..plan.size {
+    for field in standings(scheme, plan, today) {
+      if field.shortfall() > 0 { expect field.account.released <= field.account.received }
+    }
+  }
+}
+
+test "a crop that ends a day too shallow has let out no more than it took in" (seed: u64) {
+  for scheme in seasons(seed) { expect_no_crop_drained(scheme) }
+}
+
 fn expect_no_needless_depth(scheme: Scheme) {
   plan = plan_for(scheme)
   for today in 0..plan.size {

@@ -97,6 +97,7 @@ def audit(fields, links, days):
             assert note == ", ".join(problems)
             missed.update({(name, today, problem): amounts[problem] for problem in problems})
 
+            assert depth >= low or sent[name] <= received[name], f"{name} is drained on {today}"
             could_get_more = has_room and not could_supply.isdisjoint(above[name])
             assert not (could_get_more and depth < low), f"{name} is needlessly short on {today}"
             if could_get_more or depth > low:
