@@ -16,6 +16,7 @@
    unless that's to spare a bund from later rain.
 6. No crop ends a day too shallow while a field that could safely supply it ends that day above its
    own minimum. A field with no crop has a minimum of zero.
+7. A crop that ends a day too shallow has let out no more by that day's turns than it took in by them.
 
 ## Other rules
 - Water that leaves a paddy makes no room in it that day. So a bund holds in whichever order the
@@ -30,8 +31,11 @@
 - Before a storm, a field may be lowered into any other, even a dry one, but not into one that would
   then be overtopped in its place. Stopping one spill can make room to stop another, and the fields
   are gone over five times at most for that.
-- A field gives up no water or room of its own to one that's further from its range, but what a day's
-  turns bring it is shared. So a field that passes canal water on may go short with the one below.
+- A field's own water is what it would hold if that day's gates stayed shut, including what earlier
+  turns brought it. Only the part above its minimum, after the day's losses, may go to others, and
+  that part is stored ahead for short crops below. Nor does a field give up room that it needs itself.
+- What a day's turns bring a field is shared, so one that passes water on may go short with the one
+  below.
 - Rain is taken to fall before any gate opens, so draining that day doesn't prevent a spill.
 - A dry field is flooded up to seven days before it wants water, and only if it would otherwise be
   short. That uses spare canal water, which goes to the fields upstream first. Water that has topped
@@ -39,7 +43,7 @@
   isn't flooded if one above is, and can store enough for both.
 - Water that's stored for a planting serves any crop that's short while it stands there, through
   other fields if need be, and enough is taken for both. If the canal or the bunds don't allow that,
-  the earlier day comes first, and the fields that are short on the planting day share what's left.
+  the earlier day comes first. What's left on the planting day is the planted field's own water.
 - A field that has no need to be flooded for itself isn't flooded to store water for others.
 - A field with no crop may be used to pass on or hold water, up to its bund.
 - A field that has run dry counts as shorter by the losses that it had no water for. In a deep

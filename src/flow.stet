@@ -39,6 +39,7 @@ pub data Search {
 type Node {
   held: Volume,
   arcs: List<ArcId> = [],
+  ceiling: Volume = unlimited,  // the most that an elastic arc may bring, however it stretches
 
   // The rest is only used during a search.
   partner_level: Volume? = none,
@@ -73,6 +74,15 @@ pub fn Network.add_arc(edit self, arc: Arc) -> ArcId {
   @first_flows.push(arc.flow)
   @remember(:added_arc)
   id
+}
+
+pub fn Network.set_bounds(edit self, arc: ArcId, low: Volume, high: Volume) {
+  @arcs[arc].low = low
+  @arcs[arc].high = high
+}
+
+pub fn Network.set_ceiling(edit self, node: NodeId, ceiling: Volume) {
+  @nodes[node].ceiling = ceiling
 }
 
 // Returns the arc as it is now, and the flow that it was added with.
@@ -152,11 +162,9 @@ fn Arc.helps_by_rising(self, node: NodeId, direction: Direction) -> Bool {
 fn Network.slack(self, id: ArcId, node: NodeId, search: Search) -> Volume {
   arc = @arcs[id]
   if not arc.helps_by_rising(node, search.direction) { return arc.flow - arc.low }
-  if arc.is_elastic and search.may_stretch and not @is_fenced(arc.to) {
-    unlimited
-  } else {
-    arc.high - arc.flow
-  }
+  if not arc.is_elastic { return arc.high - arc.flow }
+  high = if search.may_stretch and not @is_fenced(arc.to) { unlimited } else { arc.high }
+  min(high, @nodes[arc.to].ceiling) - arc.flow
 }
 
 // How much a node can give to one that's being filled, or take from one that's being emptied.

@@ -46,6 +46,14 @@ test "no arc stretches toward a fenced node, or one that could pass it water" {
   expect network.held(1) == moved
 }
 
+test "an elastic arc doesn't stretch past its node's ceiling" {
+  var network = network_of([10, 0], [Arc { from: 0, to: 1, high: 2, is_elastic: true }])
+  network.set_ceiling(1, 4)
+  search = Search { direction: :fill, may_stretch: true }
+  network.reroute(search, [Goal { node: 1, level: 10 }], [Goal { node: 0, level: 0 }])
+  expect network.held(1) == 4
+}
+
 test "a canceled trial leaves no trace" {
   var network = network_of([10, 0, 0], [Arc { from: 0, to: 1, flow: 2 }])
   network.begin_trial()

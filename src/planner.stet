@@ -11,7 +11,7 @@
 // Two changes can put water where an earlier day couldn't: flooding a dry field, ahead of planting
 // or to make room for a storm, and leaving one too deep to spare a bund. If that could help a field
 // that missed its range, the planner goes back to that day.
-part easing, storms
+part easing, own_water, storms
 
 import ./flow { Arc, ArcId, Direction, Goal, Mark, Network, NodeId, Search, unlimited }
 import ./ledger { Account, Turn }
@@ -252,15 +252,20 @@ fn Planner.without_turns(self, plots: [Plot]) -> List<Volume> {
 // and uses up the room that others could have drained through. This passes what it gained by
 // today's turns to the plots that are further off.
 fn Planner.even_out(edit self, direction: Direction, plots: [Plot]) {
-  own = @without_turns(plots)
+  @level_off(@within_days(1, direction), plots, @without_turns(plots))
+}
+
+// Helps the plots that are furthest off at the cost of the others, which don't go past `kept`.
+fn Planner.level_off(edit self, search: Search, plots: [Plot], kept: [Volume]) {
+  direction = search.direction
   var waiting = plots.filter(plot => @millimetres_off(plot, direction) > 0)
   var worst = @furthest_off(waiting, direction)
   while worst > 0 {
     decreases worst
 
     goals = waiting.map(plot => plot.goal(direction, worst - 1))
-    partners = List.filled_by(plots.size, at => plots[at].giving(direction, worst - 1, own[at]))
-    @network.reroute(@within_days(1, direction), goals, partners)
+    partners = List.filled_by(plots.size, at => plots[at].giving(direction, worst - 1, kept[at]))
+    @network.reroute(search, goals, partners)
     waiting = plots.filter(plot => 0 < @millimetres_off(plot, direction) < worst)
     worst = @furthest_off(waiting, direction)
   }
@@ -402,9 +407,12 @@ fn fields_below(fields: [Field], sources: [Size]) -> List<Size> {
   below
 }
 
+fn Planner.carried(self, overnight: ArcId?) -> Volume {
+  overnight.map(arc => @network.flow(arc)) else 0
+}
+
 fn Planner.short_crop(self, pool: NodeId, overnight: ArcId?) -> ShortCrop {
-  carried: Volume = overnight.map(arc => @network.flow(arc)) else 0
-  ShortCrop { pool, overnight, water: @network.held(pool) + carried }
+  ShortCrop { pool, overnight, water: @network.held(pool) + @carried(overnight) }
 }
 
 // The first day, from `since` to yesterday, on which a crop that went short could now get more, or
@@ -475,6 +483,7 @@ fn Planner.go_back_to(edit self, day: Size) -> List<Morning> {
   @layers.truncate(day)
   @network.cut_back_to(layer.start)
   @dry_nights.truncate(day)
+  for morning in layer.mornings { @network.set_ceiling(morning.inlet, unlimited) }
   layer.mornings
 }
 
@@ -524,7 +533,9 @@ fn Planner.plan_day(edit self, scheme: Scheme, day: Day, mornings: [Morning]) ->
   due_a_turn = @too_shallow(plots)
   @meet_targets(plots)
   if @store_for_plantings(scheme.fields, plots) is some(again) { return @go_back_to(again) }
+  @return_own_water(plots)
   @top_up(due_a_turn)
+  @limit_own_water(scheme.fields, plots)
 
   @end_day(plots)
 }

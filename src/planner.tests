@@ -279,13 +279,13 @@ test "stored water isn't passed to a crop that has enough" {
   expect outcome(scheme) == [[88, 62], [72, 54], [56, 46], [40, 38]]
 }
 
-test "a planting and a crop that are short on the same day share the stored water" {
+test "a planting that's short keeps the water that it stored, though the crop below is short too" {
   expect outcome(seedlings([upper(), lower()], [141, 0, 0, 0]))
-    == [[117, 30], [93, 30], [69, 30], [50, 25]]
+    == [[117, 30], [93, 30], [69, 30], [53, 22]]
 
   // This one is only short on the day of the planting.
   expect outcome(seedlings([Field { ..upper(), planted: june(1) }, lower()], [93, 0]))
-    == [[69, 30], [50, 25]]
+    == [[69, 30], [53, 22]]
 }
 
 test "two crops share the last of the stored water, even if that leaves none for the planting" {
@@ -348,9 +348,9 @@ test "a crop isn't drained below its minimum for a planting" {
 
 // The top field wants 50 to 70 mm. The one below can store nothing, and wants as much on the second
 // day, when the canal is closed.
-fn deepening(supply: Supply, others: List<Field> = []) -> Scheme {
+fn deepening(supply: Supply) -> Scheme {
   top = Field { ..paddy("top", 50, [:field(1)], gate: true), planted: june(-21) }
-  var scheme = seedlings([top, lower(planted: -13)] + others, [supply, 0])
+  var scheme = seedlings([top, lower(planted: -13)], [supply, 0])
   scheme.stages.push(Stage { name: "tillering", days: 30, low: 50, high: 70 })
   scheme
 }
@@ -363,6 +363,24 @@ test "only what's stored above a crop's minimum goes to a shorter crop below" {
 test "a crop that's short keeps what earlier turns brought it" {
   expect turn_volumes(deepening(20)) == [[20, 8], []]
   expect outcome(deepening(20)) == [[54, 30], [46, 22]]
+}
+
+// The same with a third field like the top one. Neither is due a turn on the first day.
+fn deepening_beside_another(supply: Supply) -> Scheme {
+  var scheme = deepening(supply)
+  scheme.fields[0].start = 58
+  scheme.fields.push(Field { ..scheme.fields[0], name: "beside", outlets: [] })
+  scheme
+}
+
+test "water that can't be stored for the shortest crop is shared equally by the others" {
+  expect outcome(deepening_beside_another(14)) == [[53, 30, 53], [45, 22, 45]]
+}
+
+test "the crops that stay short share the cost of one that keeps its own water" {
+  var scheme = deepening_beside_another(42)
+  scheme.stages[1].high = 90
+  expect outcome(scheme)[1] == [50, 45, 45]
 }
 
 test "a crop shares what the day's turns bring it, and goes short with the one below" {

@@ -1,6 +1,6 @@
 // Checks the rules in NOTES.md on random seasons, by asking the model of drops for a better plan.
 import random
-import ./drawn { random_scheme, rota_scheme, seasons, with_ties }
+import ./drawn { dry_season, random_scheme, rota_scheme, seasons, with_ties }
 import ./drops { Standing, could_overtop, harmless_ways, standing, ways_before_rain }
 import ./ledger { DayPlan }
 import ./planner
@@ -52,6 +52,11 @@ fn expect_no_crop_drained(scheme: Scheme) {
 
 test "a crop that ends a day too shallow has let out no more than it took in" (seed: u64) {
   for scheme in seasons(seed) { expect_no_crop_drained(scheme) }
+}
+
+test "a short crop that's full to its bund isn't drained for a later day's sake" {
+  var rng = random.new(2718)
+  expect_no_crop_drained(dry_season(edit rng, 8, 10, plantings: 4))
 }
 
 fn expect_no_needless_depth(scheme: Scheme) {
