@@ -388,3 +388,19 @@ test "a crop shares what the day's turns bring it, and goes short with the one b
   expect turn_volumes(scheme) == [[8, 4]]
   expect outcome(scheme) == [[16, 16]]
 }
+
+test "flooding starts early enough for the planting and the crop that its water passes through" {
+  fields = [paddy("top", 20, [:field(1)], gate: true), planting(3300, 2)]
+  scheme = with_ranges(fields, [500, 500, 0])
+  expect outcome(scheme).all(day => 20 <= day[0] <= 40)
+  expect outcome(scheme)[2] == [20, 66]
+}
+
+test "flooding starts early enough for the planting and a crop that shares the canal with it" {
+  // With 35.5, the two are under a millimetre short in all.
+  supplies: List<Supply> = each([500, 40, 8], [500, 8, 35.5])
+  fields = [planting(1000, 2, gate: true), paddy("old", 20, gate: true)]
+  var scheme = with_ranges(fields, supplies)
+  scheme.stages[0].high = 20
+  expect outcome(scheme)[2] == [20, 20]
+}
