@@ -1,6 +1,6 @@
 // Tries the planner on random schemes, against answers that are worked out without it.
 import random
-import ./drawn { depth_below, random_day, random_scheme, rota_scheme }
+import ./drawn { depth_below, dry_season, random_day, random_scheme, rota_scheme }
 import ./drops { harmless_ways, standing }
 import ./ledger { Account, DayPlan, Turn }
 import ./planner
@@ -267,6 +267,57 @@ test "if there's enough for a planting and the crops below, none is short while 
       expect missed[0] == 0
       if day.accounts[0].start > 0 { expect missed.sum() == 0 }
     }
+  }
+}
+
+// A dry season that ends on the day of its one planting, and the field that's planted.
+fn season_until_planting(edit rng: random.Rng) -> (Scheme, Size) {
+  var scheme = dry_season(edit rng, 4, 10, plantings: 0)
+  at = rng.below(scheme.fields.size)
+  scheme.fields[at].start = 0
+  scheme.fields[at].planted = june(scheme.days.size - 1)
+  (scheme, at)
+}
+
+// The turns if that field wanted standing water for some days before it's planted. So the planner
+// has no flooding to decide on, and meets those days' needs as it would any crop's.
+fn turns_if_flooded(scheme: Scheme, at: Size, days_ahead: Size) -> List<List<Turn>> {
+  before = scheme.stages + [Stage { name: "no crop", days: 100, low: 0, high: 1000 }]
+  waiting = Stage { name: "waiting", days: days_ahead, low: 0.01, high: 1000 }
+  var flooded = Scheme { ..scheme, stages: before + [waiting] + scheme.stages }
+  first_day = scheme.days.size - 1 - days_ahead
+  flooded.fields[at].planted = june(first_day - before.sum(stage => stage.days))
+  planner.schedule(flooded)
+}
+
+// How far these turns leave each field from its range, by day and then by field.
+fn misses_by(scheme: Scheme, turns: [List<Turn>]) -> List<List<Volume>> {
+  plan = ledger.carry_out(scheme, turns)
+  List.filled_by(plan.size, today => distances(scheme, scheme.days[today], plan[today].accounts))
+}
+
+// The misses for each day that the flooding could start on.
+fn misses_if_flooded(scheme: Scheme, at: Size) -> List<List<List<Volume>>> {
+  var choices = List<List<List<Volume>>>()
+  for days_ahead in 1..min(scheme.days.size, 8) {
+    choices.push(misses_by(scheme, turns_if_flooded(scheme, at, days_ahead)))
+  }
+
+  choices
+}
+
+fn expect_flooded_in_time(scheme: Scheme, at: Size) {
+  last = scheme.days.size - 1
+  if misses_by(scheme, planner.schedule(scheme))[last][at] == 0 { return }
+  for other in misses_if_flooded(scheme, at) { expect other.any(day => day.sum() > 0) }
+}
+
+test "a planting isn't short if flooding it from some day would meet every target" (seed: u64) {
+  var rng = random.new(seed)
+  for _ in 0..50 {
+    (scheme, at) = season_until_planting(edit rng)
+    exact = scheme.stages.map(stage => Stage { ..stage, low: 30, high: 30 })
+    expect_flooded_in_time(Scheme { ..scheme, stages: exact }, at)
   }
 }
 
