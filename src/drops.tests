@@ -14,6 +14,10 @@ pub type Ways { next: Map<Place, List<Place>> = Map() }
 
 fn Ways.add(edit self, from: Place, to: Place) { @next.get_or_insert(from, []).push(to) }
 
+fn Ways.remove(edit self, from: Place, to: Place) {
+  @next.get_or_insert(from, []).retain(place => place != to)
+}
+
 // A drop that gets here can go no further.
 fn Ways.block(edit self, place: Place) { @next[place] = [] }
 
@@ -165,7 +169,14 @@ pub fn ways_before_rain(scheme: Scheme, plan: [DayPlan], today: Size) -> Ways {
     morning = standing(scheme, plan, today, at)
     if morning.room + morning.account.received > 0 { ways.add(:inlet(today, at), :outside) }
     for day in 0..today {
-      if standing(scheme, plan, day, at).shortfall() == 0 { continue }
+      crop = standing(scheme, plan, day, at)
+      if crop.shortfall() == 0 { continue }
+
+      // If it passes on all that it's sent, more in its morning would be its own water to keep.
+      if day > 0 and crop.account.released == crop.account.received > 0 {
+        ways.remove(:pool(day - 1, at), :inlet(day, at))
+      }
+
       for place in upstream.reached_from(:pool(day, at)) { ways.block(place) }
     }
   }

@@ -123,6 +123,13 @@ test "dry fields are still used for a storm when no more can be held back above 
   expect_no_needless_spill(random_scheme(edit rng, 5, 6))
 }
 
+test "a short crop isn't drained to spare a bund" {
+  var rng = random.new(10496)
+  scheme = rota_scheme(edit rng, 24, 20)
+  expect_no_crop_drained(scheme)
+  expect_no_needless_spill(scheme)
+}
+
 // Whether the first amount lies no more than a millimetre deeper on its field than the second.
 fn is_within_a_millimetre(
   amount: Volume,
