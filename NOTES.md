@@ -41,6 +41,8 @@
   short. That uses spare canal water, which goes to the fields upstream first. Water that has topped
   up another field isn't spare. A wet night in between doesn't prevent the flooding, and a field
   isn't flooded if one above is, and can store enough for both.
+- A planting counts as short while a crop that it shares water with that day is short. Its flooding
+  starts on the latest day that gives enough for them all.
 - Water that's stored for a planting serves any crop that's short while it stands there, through
   other fields if need be, and enough is taken for both. If the canal or the bunds don't allow that,
   the earlier day comes first. What's left on the planting day is the planted field's own water.

@@ -301,28 +301,62 @@ fn Planner.meet_targets(edit self, plots: [Plot]) {
   @even_out(:empty, plots)
 }
 
+// The field's store if it holds one today, or else one that's yet to be flooded.
+fn Planner.store_of(self, at: Size) -> Store {
+  if @stores.get(at) is some(store) and store.flooded < @today() <= store.wanted { return store }
+  Store { flooded: @today(), wanted: @today() }
+}
+
+// The nights that the field's flooding could begin on, or be brought forward to.
+fn Planner.flood_starts(self, at: Size) -> List<DryNight> {
+  @dry_since(at, @store_of(at).wanted - max_soaking_days).filter(night => not night.wanted_water)
+}
+
 // Floods a dry field some days early and returns true, if it would otherwise be short today, or if
-// it's storing water and a crop below would be. That costs those days' losses, so it starts as late
-// as it can.
+// it's storing water and a crop below would be.
 fn Planner.soak_ahead(edit self, fields: [Field], plots: [Plot], at: Size) -> Bool {
   claim @is_no_drier(old self)
 
-  var store = Store { flooded: @today(), wanted: @today() }, served: List<Size> = [at]
-  if @stores.get(at) is some(earlier) and earlier.flooded < @today() <= earlier.wanted {
-    store = earlier
-    served += fields_below(fields, [at])
-  }
-
+  var served: List<Size> = [at]
+  if @store_of(at).flooded < @today() { served += fields_below(fields, [at]) }
   goals = @too_shallow(served.map(each => plots[each])).map(plot => plot.goal(:fill))
-  if goals.is_empty() { return false }
-  starts = @dry_since(at, store.wanted - max_soaking_days).filter(night => not night.wanted_water)
-  if starts.is_empty() { return false }
+  if goals.is_empty() or @flood_starts(at).is_empty() { return false }
 
   // A field that was flooded just now may be able to store the water for this one too.
   @fill_ahead(goals)
+  @soak_for(goals, fields, at)
+}
 
+// A planting doesn't have enough while a crop that it shares its water with is short. This floods
+// such plantings earlier still, and returns whether there were any that it could.
+fn Planner.soak_for_sharers(edit self, fields: [Field], plots: [Plot]) -> Bool {
+  claim @is_no_drier(old self)
+
+  own = @without_turns(plots)
+  plantings = List.filled_by(plots.size, at => Size(at)).filter(at => {
+    store = @store_of(at)
+    needs_water = own[at] < plots[at].least or store.flooded < store.wanted == @today()
+    needs_water and not @flood_starts(at).is_empty()
+  })
+
+  if plantings.is_empty() { return false }
+  goals = @too_shallow(plots).map(plot => plot.goal(:fill))
+  sharers = @network.able_to_fill(goals.map(goal => goal.node))
   var has_soaked = false
-  for start in reverse starts {
+  for at in plantings {
+    if sharers.has(plots[at].pool) and @soak_for(goals, fields, at) { has_soaked = true }
+  }
+
+  has_soaked
+}
+
+// Floods the field and returns true, if that brings the goals closer. It costs those days' losses,
+// so it starts as late as it can.
+fn Planner.soak_for(edit self, goals: [Goal], fields: [Field], at: Size) -> Bool {
+  claim @is_no_drier(old self)
+
+  var store = @store_of(at), has_soaked = false
+  for start in reverse @flood_starts(at) {
     if @shortfall(goals) == 0 { break }
     if not @soak_from(start, fields, goals) { continue }
     store.flooded = min(store.flooded, start.day)
@@ -457,11 +491,14 @@ fn Planner.store_for_plantings(edit self, fields: [Field], plots: [Plot]) -> Siz
     if @soak_ahead(fields, plots, at) { soaked.push(at) }
   }
 
+  if not soaked.is_empty() { @meet_targets(plots) }
+  is_for_all = @soak_for_sharers(fields, plots)
+  if is_for_all { @meet_targets(plots) }
+
   flooded =
     try List.filled_by(dry_before.size, day => @dry_nights[day].size < dry_before[day]).find(true)
-  @meet_targets(plots)
-
-  must_share = fields_below(fields, soaked).any(at => @millimetres_off(plots[at], :fill) > 0)
+  served = if is_for_all { copy plots } else { fields_below(fields, soaked).map(at => plots[at]) }
+  must_share = not @too_shallow(served).is_empty()
 
   // Nothing changes for the days up to the first flooded night, and going back mustn't undo it.
   earlier = earliest([

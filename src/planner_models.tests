@@ -279,8 +279,8 @@ fn season_until_planting(edit rng: random.Rng) -> (Scheme, Size) {
   (scheme, at)
 }
 
-// The turns if that field wanted standing water for some days before it's planted. So the planner
-// has no flooding to decide on, and meets those days' needs as it would any crop's.
+// The turns if that field wanted standing water for some days before it's planted. The planner
+// meets those days' needs as it would any crop's.
 fn turns_if_flooded(scheme: Scheme, at: Size, days_ahead: Size) -> List<List<Turn>> {
   before = scheme.stages + [Stage { name: "no crop", days: 100, low: 0, high: 1000 }]
   waiting = Stage { name: "waiting", days: days_ahead, low: 0.01, high: 1000 }
@@ -300,7 +300,14 @@ fn misses_by(scheme: Scheme, turns: [List<Turn>]) -> List<List<Volume>> {
 fn misses_if_flooded(scheme: Scheme, at: Size) -> List<List<List<Volume>>> {
   var choices = List<List<List<Volume>>>()
   for days_ahead in 1..min(scheme.days.size, 8) {
-    choices.push(misses_by(scheme, turns_if_flooded(scheme, at, days_ahead)))
+    turns = turns_if_flooded(scheme, at, days_ahead)
+
+    // It's only a flooding if the field stays wet until it's planted, for seven nights at most.
+    nights = ledger.carry_out(scheme, turns)[..scheme.days.size - 1]
+    are_wet = nights.map(day => day.accounts[at].water > 0)
+    if are_wet.is_sorted() and are_wet.count(is_wet => is_wet) <= 7 {
+      choices.push(misses_by(scheme, turns))
+    }
   }
 
   choices
