@@ -404,3 +404,38 @@ test "flooding starts early enough for the planting and a crop that shares the c
   scheme.stages[0].high = 20
   expect outcome(scheme)[2] == [20, 20]
 }
+
+// A tillering crop with a canal gate, at its minimum of 30 mm.
+fn old_crop(planted: Int = -21) -> Field {
+  Field { ..paddy("old", 30, gate: true), area: 5000, planted: june(planted) }
+}
+
+test "a top-up gives way to a planting" {
+  scheme = with_ranges([old_crop(), planting(1000, 1, gate: true)], [116, 0])
+  expect turn_volumes(scheme) == [[80, 36], []]
+  expect outcome(scheme) == [[190, 28], [150, 20]]
+}
+
+test "a top-up gives up its room under a bund to a planting's water" {
+  top = Field { ..paddy("top", 28, [:field(1)], gate: true), bund: 140 }
+  var scheme = with_ranges([top, Field { ..planting(3000, 2), bund: 32 }], [28, 120, 0])
+  expect turn_volumes(scheme) == [[28, 28], [120, 92], [12]]
+
+  // The top-up and the planting's water both have to pass through the narrow field.
+  narrow = Field { ..planting(800, 9, gate: true), bund: 145, outlets: [:field(1), :field(2)] }
+  below = Field { ..old_crop(), has_canal_gate: false }
+  scheme = with_ranges([narrow, below, planting(1000, 1)], [500, 0])
+  expect turn_volumes(scheme) == [[116, 80, 36], []]
+}
+
+test "a top-up gives way even if it would have dried up after a harvest, before the planting" {
+  fields = [old_crop(planted: -43), planting(1000, 7, gate: true)]
+  scheme = with_ranges(fields, [124, 0, 0, 0, 0, 0, 0, 0])
+  expect turn_volumes(scheme)[0] == [40, 84]
+  expect outcome(scheme)[7] == [0, 20]
+}
+
+test "a planting doesn't take what an earlier day's target needs" {
+  scheme = with_ranges([old_crop(), planting(1000, 2, gate: true)], [80, 0, 0])
+  expect turn_volumes(scheme) == [[80], [], []]
+}
