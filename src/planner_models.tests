@@ -325,6 +325,34 @@ test "a planting isn't short if flooding it from some day would meet every targe
     (scheme, at) = season_until_planting(edit rng)
     exact = scheme.stages.map(stage => Stage { ..stage, low: 30, high: 30 })
     expect_flooded_in_time(Scheme { ..scheme, stages: exact }, at)
+    expect_flooded_in_time(scheme, at)
+  }
+}
+
+fn is_no_worse(misses: [List<Volume>], others: [List<Volume>]) -> Bool {
+  for today, day in misses {
+    for at, miss in day {
+      if miss > others[today][at] { return false }
+    }
+  }
+
+  true
+}
+
+fn expect_spare_water_used(scheme: Scheme, at: Size) {
+  last = scheme.days.size - 1
+  ours = misses_by(scheme, planner.schedule(scheme))
+  if ours[last][at] == 0 { return }
+  for other in misses_if_flooded(scheme, at) {
+    if is_no_worse(other, ours) { expect other[last][at] == ours[last][at] }
+  }
+}
+
+test "a planting isn't short of water or room that no target up to that day needs" (seed: u64) {
+  var rng = random.new(seed)
+  for _ in 0..50 {
+    (scheme, at) = season_until_planting(edit rng)
+    expect_spare_water_used(scheme, at)
   }
 }
 
