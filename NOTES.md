@@ -17,6 +17,7 @@
 6. No crop ends a day too shallow while a field that could safely supply it ends that day above its
    own minimum. A field with no crop has a minimum of zero.
 7. A crop that ends a day too shallow has let out no more by that day's turns than it took in by them.
+8. No planting goes short for the sake of a top-up.
 
 ## Other rules
 - Water that leaves a paddy makes no room in it that day. So a bund holds in whichever order the
@@ -38,9 +39,13 @@
   below.
 - Rain is taken to fall before any gate opens, so draining that day doesn't prevent a spill.
 - A dry field is flooded up to seven days before it wants water, and only if it would otherwise be
-  short. That uses spare canal water, which goes to the fields upstream first. Water that has topped
-  up another field isn't spare. A wet night in between doesn't prevent the flooding, and a field
-  isn't flooded if one above is, and can store enough for both.
+  short. That uses spare water, which goes to the fields upstream first. A wet night in between
+  doesn't prevent the flooding, and a field isn't flooded if one above is, and can store enough for
+  both.
+- Water is spare for a planting if no target up to the planting day needs it, and so is the room that
+  it takes under a bund. The canal's unused water is taken first, then top-ups, and then what would
+  dry up in a field with no crop. But such a field isn't emptied early to save its losses while it
+  holds water that's used later.
 - A planting counts as short while a crop that it shares water with that day is short. Its flooding
   starts on the latest day that gives enough for them all.
 - Water that's stored for a planting serves any crop that's short while it stands there, through

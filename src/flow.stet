@@ -20,6 +20,7 @@ pub data Arc {
   low: Volume = 0,
   high: Volume = unlimited,
   is_elastic: Bool = false,  // whether a search may stretch it past `high`
+  toll: Volume = 0,          // what `from` has to keep, for an elastic arc to carry any more
 }
 
 // A node, and the amount that it may be filled or emptied to.
@@ -144,6 +145,15 @@ pub fn Network.held(self, node: NodeId) -> Volume { @nodes[node].held }
 pub fn Network.ends(self, arc: ArcId) -> (NodeId, NodeId) { (@arcs[arc].from, @arcs[arc].to) }
 pub fn Network.flow(self, arc: ArcId) -> Volume { @arcs[arc].flow }
 
+// What leaves the node along elastic arcs.
+pub fn Network.carried_from(self, node: NodeId) -> Volume {
+  @nodes[node].arcs.sum(id => if @arcs[id].is_elastic and @arcs[id].from == node {
+    @flow(id)
+  } else {
+    0
+  })
+}
+
 // How much has to move before the goal is reached. It's negative if the node is past it.
 pub fn Network.gap(self, goal: Goal, direction: Direction) -> Volume {
   (goal.level - @held(goal.node)) * direction.sign
@@ -164,6 +174,7 @@ fn Network.slack(self, id: ArcId, node: NodeId, search: Search) -> Volume {
   if not arc.helps_by_rising(node, search.direction) { return arc.flow - arc.low }
   if not arc.is_elastic { return arc.high - arc.flow }
   high = if search.may_stretch and not @is_fenced(arc.to) { unlimited } else { arc.high }
+  if arc.flow >= high or @nodes[arc.from].kept() < arc.toll { return 0 }
   min(high, @nodes[arc.to].ceiling) - arc.flow
 }
 
@@ -172,6 +183,9 @@ fn Node.offer(self, direction: Direction) -> Volume {
   level = @partner_level else return 0
   (@held - level) * direction.sign
 }
+
+// The least that the node may be left with, if it's a partner in this search.
+fn Node.kept(self) -> Volume { min(@held, @partner_level else @held) }
 
 fn Node.visit(edit self, distance: Int, search: Search) {
   @distance = distance
@@ -276,9 +290,9 @@ pub fn Network.can_reroute(edit self, search: Search, nodes: [NodeId], partners:
 }
 
 // These nodes, and any that water could be rerouted from to fill them.
-pub fn Network.able_to_fill(edit self, nodes: [NodeId]) -> Set<NodeId> {
+pub fn Network.able_to_fill(edit self, nodes: [NodeId], first_arc: ArcId = 0) -> Set<NodeId> {
   var reached = copy nodes
-  _ = @measure_distances(Search { direction: :fill }, edit reached)
+  _ = @measure_distances(Search { direction: :fill, first_arc }, edit reached)
   for node in reached { @nodes[node].distance = none }
   Set.of(reached)
 }

@@ -54,6 +54,23 @@ test "an elastic arc doesn't stretch past its node's ceiling" {
   expect network.held(1) == 4
 }
 
+test "an elastic arc carries no more once its node has given up the toll" {
+  (level, moved): (Volume, Volume) = each((3, 10), (2, 0))
+  elastic = Arc { from: 1, to: 2, is_elastic: true, toll: 3 }
+  var network = network_of([10, level, 0], [Arc { from: 0, to: 1 }, elastic])
+  network.reroute(
+    Search { direction: :fill },
+    [Goal { node: 2, level: 10 }],
+    [Goal { node: 0, level: 0 }],
+  )
+  expect network.held(2) == moved
+}
+
+test "a node can't give its toll along the arc that it's kept for" {
+  var network = network_of([3, 0], [Arc { from: 0, to: 1, is_elastic: true, toll: 3 }])
+  expect not network.can_reroute(Search { direction: :fill }, [1], [Goal { node: 0, level: 0 }])
+}
+
 test "a canceled trial leaves no trace" {
   var network = network_of([10, 0, 0], [Arc { from: 0, to: 1, flow: 2 }])
   network.begin_trial()

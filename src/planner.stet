@@ -11,7 +11,7 @@
 // Two changes can put water where an earlier day couldn't: flooding a dry field, ahead of planting
 // or to make room for a storm, and leaving one too deep to spare a bund. If that could help a field
 // that missed its range, the planner goes back to that day.
-part easing, own_water, storms
+part easing, own_water, spare, storms
 
 import ./flow { Arc, ArcId, Direction, Goal, Mark, Network, NodeId, Search, unlimited }
 import ./ledger { Account, Turn }
@@ -75,7 +75,8 @@ data Layer {
   mornings: List<Morning>,
   gates: List<Gate>,
   short_crops: List<ShortCrop> = [],
-  idle_pools: List<NodeId> = [],  // those that ran dry and wanted no water
+  idle_pools: List<NodeId> = [],           // those that ran dry and wanted no water
+  fallow_losses: Map<Size, Goal> = Map(),  // by field, for all that wanted no water
 }
 
 fn Layer.short_pools(self) -> List<NodeId> { @short_crops.map(crop => crop.pool) }
@@ -118,7 +119,23 @@ fn Planner.pass_night(edit self, at: Size, plot: Plot) -> Morning {
   inlet = @network.add_node(flow)
   low = max(plot.least - plot.loss, 0)
   high = plot.most - plot.loss
-  arc = Arc { from: plot.pool, to: inlet, flow, low, high, is_elastic: true }
+
+  // The pool's amount still counts the flow. If it gives up its losses, it can keep nothing
+  // overnight.
+  arc = Arc {
+    from: plot.pool,
+    to: inlet,
+    flow,
+    low,
+    high,
+    is_elastic: true,
+    toll: flow + plot.loss,
+  }
+
+  if plot.least == 0 {
+    @layers[@today()].fallow_losses[at] = Goal { node: plot.pool, level: flow }
+  }
+
   if left >= 0 { return Morning { inlet, overnight: @network.add_arc(arc) } }
 
   // More water in a field that ran dry would be lost rather than stored, so it gets no arc.
@@ -312,24 +329,26 @@ fn Planner.flood_starts(self, at: Size) -> List<DryNight> {
   @dry_since(at, @store_of(at).wanted - max_soaking_days).filter(night => not night.wanted_water)
 }
 
-// Floods a dry field some days early and returns true, if it would otherwise be short today, or if
-// it's storing water and a crop below would be.
-fn Planner.soak_ahead(edit self, fields: [Field], plots: [Plot], at: Size) -> Bool {
+// Finds spare water for a planting that would otherwise be short today, or that's storing water
+// when a crop below would be. It's flooded some days early if need be. Returns whether any was
+// found.
+fn Planner.soak_ahead(edit self, fields: [Field], plots: [Plot], at: Size, spare: Spare) -> Bool {
   claim @is_no_drier(old self)
 
   var served: List<Size> = [at]
   if @store_of(at).flooded < @today() { served += fields_below(fields, [at]) }
   goals = @too_shallow(served.map(each => plots[each])).map(plot => plot.goal(:fill))
-  if goals.is_empty() or @flood_starts(at).is_empty() { return false }
+  if goals.is_empty() { return false }
 
   // A field that was flooded just now may be able to store the water for this one too.
-  @fill_ahead(goals)
-  @soak_for(goals, fields, at)
+  before = @shortfall(goals)
+  @fill_ahead(goals, spare)
+  @soak_for(goals, fields, at, spare) or @shortfall(goals) < before
 }
 
 // A planting doesn't have enough while a crop that it shares its water with is short. This floods
 // such plantings earlier still, and returns whether there were any that it could.
-fn Planner.soak_for_sharers(edit self, fields: [Field], plots: [Plot]) -> Bool {
+fn Planner.soak_for_sharers(edit self, fields: [Field], plots: [Plot], spare: Spare) -> Bool {
   claim @is_no_drier(old self)
 
   own = @without_turns(plots)
@@ -344,7 +363,7 @@ fn Planner.soak_for_sharers(edit self, fields: [Field], plots: [Plot]) -> Bool {
   sharers = @network.able_to_fill(goals.map(goal => goal.node))
   var has_soaked = false
   for at in plantings {
-    if sharers.has(plots[at].pool) and @soak_for(goals, fields, at) { has_soaked = true }
+    if sharers.has(plots[at].pool) and @soak_for(goals, fields, at, spare) { has_soaked = true }
   }
 
   has_soaked
@@ -352,13 +371,13 @@ fn Planner.soak_for_sharers(edit self, fields: [Field], plots: [Plot]) -> Bool {
 
 // Floods the field and returns true, if that brings the goals closer. It costs those days' losses,
 // so it starts as late as it can.
-fn Planner.soak_for(edit self, goals: [Goal], fields: [Field], at: Size) -> Bool {
+fn Planner.soak_for(edit self, goals: [Goal], fields: [Field], at: Size, spare: Spare) -> Bool {
   claim @is_no_drier(old self)
 
   var store = @store_of(at), has_soaked = false
   for start in reverse @flood_starts(at) {
     if @shortfall(goals) == 0 { break }
-    if not @soak_from(start, fields, goals) { continue }
+    if not @soak_from(start, fields, goals, spare) { continue }
     store.flooded = min(store.flooded, start.day)
     @stores[at] = store
     has_soaked = true
@@ -373,30 +392,30 @@ fn Planner.dry_since(self, at: Size, day: Int) -> List<DryNight> {
 }
 
 // Keeps a field wet from this night on and returns true, if that brings the goals closer.
-fn Planner.soak_from(edit self, start: DryNight, fields: [Field], goals: [Goal]) -> Bool {
+fn Planner.soak_from(
+  edit self,
+  start: DryNight,
+  fields: [Field],
+  goals: [Goal],
+  spare: Spare,
+) -> Bool {
   claim @is_no_drier(old self)
 
   nights = @dry_since(start.field, start.day).filter(night => not night.wanted_water)
-  if @try_soaking(goals, nights) { return true }
+  if @try_soaking(goals, nights, spare) { return true }
 
   // It may only help by keeping the crops below from running dry, so that they need no refilling.
   crops_dry = fields_below(fields, [start.field])
     .flat_map(at => @dry_since(at, start.day + 1))
     .filter(night => night.wanted_water)
-  not crops_dry.is_empty() and @try_soaking(goals, nights + crops_dry)
+  not crops_dry.is_empty() and @try_soaking(goals, nights + crops_dry, spare)
 }
 
 fn Planner.shortfall(self, goals: [Goal]) -> Volume { goals.sum(goal => @network.gap(goal, :fill)) }
 
-// Fills the nodes with what the canal had to spare, on the days when a field may be soaked.
-fn Planner.fill_ahead(edit self, goals: [Goal]) {
-  search = @within_days(max_soaking_days + 1, :fill)
-  @network.reroute(search, goals, [Goal { node: @canal, level: -unlimited }])
-}
-
 // Makes these nights wet and returns true, if that brings the goals closer. Else it changes
 // nothing.
-fn Planner.try_soaking(edit self, goals: [Goal], nights: [DryNight]) -> Bool {
+fn Planner.try_soaking(edit self, goals: [Goal], nights: [DryNight], spare: Spare) -> Bool {
   claim @is_no_drier(old self)
 
   losses = nights.map(night => night.losses_covered)
@@ -404,8 +423,8 @@ fn Planner.try_soaking(edit self, goals: [Goal], nights: [DryNight]) -> Bool {
 
   @network.begin_trial()
   for night in nights { _ = @network.add_arc(night.arc) }
-  @fill_ahead(losses)
-  if @shortfall(losses) == 0 { @fill_ahead(goals) }
+  @fill_ahead(losses, spare)
+  if @shortfall(losses) == 0 { @fill_ahead(goals, spare) }
 
   if @shortfall(goals) == before {
     @network.cancel_trial()
@@ -483,16 +502,19 @@ fn Planner.store_for_plantings(edit self, fields: [Field], plots: [Plot]) -> Siz
     }
   }
 
+  plantings = List.filled_by(plots.size, at => Size(at)).filter(at => @is_planting(at, plots[at]))
+  if plantings.is_empty() or @too_shallow(plots).is_empty() { return none }
+  spare = @spare(plots, plantings)
   dry_before = @dry_counts()
   unsoaked = plots.map(plot => Goal { node: plot.pool, level: @network.held(plot.pool) })
   deep_nights = @deep_nights(@within_days(max_soaking_days + 1, :empty).first_arc)
   var soaked = List<Size>()
-  for at in 0..fields.size {
-    if @soak_ahead(fields, plots, at) { soaked.push(at) }
+  for at in plantings {
+    if @soak_ahead(fields, plots, at, spare) { soaked.push(at) }
   }
 
   if not soaked.is_empty() { @meet_targets(plots) }
-  is_for_all = @soak_for_sharers(fields, plots)
+  is_for_all = @soak_for_sharers(fields, plots, spare)
   if is_for_all { @meet_targets(plots) }
 
   flooded =
@@ -508,8 +530,9 @@ fn Planner.store_for_plantings(edit self, fields: [Field], plots: [Plot]) -> Siz
 
   if earlier is none and not must_share { return none }
 
-  // The fields stay wet, but today's water goes back to the canal, to be shared out in its turn.
+  // The fields stay wet, but today's water goes back where it came from, to be shared in its turn.
   @network.reroute(Search { direction: :empty }, unsoaked, [Goal { node: @canal, level: 0 }])
+  @network.reroute(Search { direction: :empty }, unsoaked, unsoaked)
   max(earlier else @today(), flooded + 1)
 }
 

@@ -296,16 +296,34 @@ fn misses_by(scheme: Scheme, turns: [List<Turn>]) -> List<List<Volume>> {
   List.filled_by(plan.size, today => distances(scheme, scheme.days[today], plan[today].accounts))
 }
 
+// Whether the field stays wet from its flooding until it's planted, for seven nights at most.
+fn is_one_flooding(plan: [DayPlan], at: Size) -> Bool {
+  are_wet = plan[..plan.size - 1].map(day => day.accounts[at].water > 0)
+  are_wet.is_sorted() and are_wet.count(is_wet => is_wet) <= 7
+}
+
+// Whether the other plan empties a field, to save its losses, while ours keeps water there that it
+// lets out later. The planner doesn't look for that saving.
+fn empties_a_store(other: [DayPlan], ours: [DayPlan]) -> Bool {
+  for today, day in ours {
+    for at, account in day.accounts {
+      is_store =
+        account.water > 0 and ours[today + 1..].any(later => later.accounts[at].released > 0)
+      if is_store and other[today].accounts[at].water == 0 { return true }
+    }
+  }
+
+  false
+}
+
 // The misses for each day that the flooding could start on.
 fn misses_if_flooded(scheme: Scheme, at: Size) -> List<List<List<Volume>>> {
+  ours = ledger.carry_out(scheme, planner.schedule(scheme))
   var choices = List<List<List<Volume>>>()
   for days_ahead in 1..min(scheme.days.size, 8) {
     turns = turns_if_flooded(scheme, at, days_ahead)
-
-    // It's only a flooding if the field stays wet until it's planted, for seven nights at most.
-    nights = ledger.carry_out(scheme, turns)[..scheme.days.size - 1]
-    are_wet = nights.map(day => day.accounts[at].water > 0)
-    if are_wet.is_sorted() and are_wet.count(is_wet => is_wet) <= 7 {
+    plan = ledger.carry_out(scheme, turns)
+    if is_one_flooding(plan, at) and not empties_a_store(plan, ours) {
       choices.push(misses_by(scheme, turns))
     }
   }
