@@ -44,8 +44,8 @@
   both.
 - Water is spare for a planting if no target up to the planting day needs it, and so is the room that
   it takes under a bund. The canal's unused water is taken first, then top-ups, and then what would
-  dry up in a field with no crop. But such a field isn't emptied early to save its losses while it
-  holds water that's used later.
+  dry up in a harvested field on the last seven days, unless a crop that went short earlier could have
+  had that. Which nights such a field stays wet on isn't always the best choice.
 - A planting counts as short while a crop that it shares water with that day is short. Its flooding
   starts on the latest day that gives enough for them all.
 - Water that's stored for a planting serves any crop that's short while it stands there, through

@@ -44,7 +44,7 @@ type Node {
 
   // The rest is only used during a search.
   partner_level: Volume? = none,
-  distance: Int? = none,
+  distance: Size? = none,
   next_arc: Size = 0,  // the arcs before this one are known to lead nowhere
 }
 
@@ -145,15 +145,6 @@ pub fn Network.held(self, node: NodeId) -> Volume { @nodes[node].held }
 pub fn Network.ends(self, arc: ArcId) -> (NodeId, NodeId) { (@arcs[arc].from, @arcs[arc].to) }
 pub fn Network.flow(self, arc: ArcId) -> Volume { @arcs[arc].flow }
 
-// What leaves the node along elastic arcs.
-pub fn Network.carried_from(self, node: NodeId) -> Volume {
-  @nodes[node].arcs.sum(id => if @arcs[id].is_elastic and @arcs[id].from == node {
-    @flow(id)
-  } else {
-    0
-  })
-}
-
 // How much has to move before the goal is reached. It's negative if the node is past it.
 pub fn Network.gap(self, goal: Goal, direction: Direction) -> Volume {
   (goal.level - @held(goal.node)) * direction.sign
@@ -174,7 +165,7 @@ fn Network.slack(self, id: ArcId, node: NodeId, search: Search) -> Volume {
   if not arc.helps_by_rising(node, search.direction) { return arc.flow - arc.low }
   if not arc.is_elastic { return arc.high - arc.flow }
   high = if search.may_stretch and not @is_fenced(arc.to) { unlimited } else { arc.high }
-  if arc.flow >= high or @nodes[arc.from].kept() < arc.toll { return 0 }
+  if arc.flow >= high or (arc.toll > 0 and @nodes[arc.from].kept() < arc.toll) { return 0 }
   min(high, @nodes[arc.to].ceiling) - arc.flow
 }
 
@@ -262,9 +253,24 @@ pub fn Network.ease(edit self, id: ArcId, instead: NodeId? = none) -> Bool {
   @flow(id) < arc.flow
 }
 
+// Sends what it can of the flow that leaves the node along elastic arcs by other ways. Returns
+// whether none is left.
+pub fn Network.bypass(edit self, node: NodeId) -> Bool {
+  ids = @nodes[node].arcs.filter(id => @arcs[id].is_elastic and @arcs[id].from == node)
+  for id in ids {
+    high = replace(edit @arcs[id].high, 0)
+    _ = @ease(id)
+    @arcs[id].high = high
+  }
+
+  ids.all(id => @flow(id) == 0)
+}
+
 // Moves water along one arc, whatever its bounds.
 fn Network.shift(edit self, id: ArcId, amount: Volume) {
   arc = copy @arcs[id]
+  @remember(:flow(id, arc.flow))
+  for node in [arc.from, arc.to] { @remember(:held(node, @held(node))) }
   @arcs[id].flow += amount
   @nodes[arc.from].held -= amount
   @nodes[arc.to].held += amount
@@ -290,9 +296,14 @@ pub fn Network.can_reroute(edit self, search: Search, nodes: [NodeId], partners:
 }
 
 // These nodes, and any that water could be rerouted from to fill them.
-pub fn Network.able_to_fill(edit self, nodes: [NodeId], first_arc: ArcId = 0) -> Set<NodeId> {
+pub fn Network.able_to_fill(edit self, nodes: [NodeId]) -> Set<NodeId> {
+  @in_reach(Search { direction: :fill }, nodes)
+}
+
+// These nodes, and any that could be their partners in the search.
+pub fn Network.in_reach(edit self, search: Search, nodes: [NodeId]) -> Set<NodeId> {
   var reached = copy nodes
-  _ = @measure_distances(Search { direction: :fill, first_arc }, edit reached)
+  _ = @measure_distances(search, edit reached)
   for node in reached { @nodes[node].distance = none }
   Set.of(reached)
 }

@@ -121,6 +121,17 @@ test "a stretched arc is eased as far as another way allows, and no further than
   expect network.stretched() == if left > 3 { [0] } else { [] }
 }
 
+test "an elastic arc is bypassed as far as another way allows, and a trial can undo that" {
+  room: Volume = each(4, 10)
+  elastic = Arc { from: 0, to: 1, flow: 10, is_elastic: true }
+  var network = network_of([5, 10], [elastic, Arc { from: 0, to: 1, high: room }])
+  network.begin_trial()
+  expect network.bypass(0) == (room == 10)
+  expect (network.flow(1), network.amounts()) == (room, [5, 10])
+  network.cancel_trial()
+  expect (network.arcs[0], network.flow(1), network.amounts()) == (elastic, 0, [5, 10])
+}
+
 test "an arc that's eased toward another node leaves its own end with less" {
   stretched = Arc { from: 0, to: 1, flow: 10, high: 3, is_elastic: true }
   var network = network_of([5, 10, 0], [stretched, Arc { from: 0, to: 2, high: 4 }])

@@ -22,7 +22,14 @@ import ./scheme { Day, Field, Outlet, Scheme, Source, Volume }
 data Gate { from: Source, to: Outlet, arc: ArcId }
 
 // One field on one day. Its pool has to hold from `least` to `most` for it to end the day in range.
-data Plot { pool: NodeId, least: Volume, most: Volume, loss: Volume, millimetre: Volume }
+data Plot {
+  pool: NodeId,
+  least: Volume,
+  most: Volume,
+  loss: Volume,
+  millimetre: Volume,
+  was_planted: Bool,
+}
 
 // One field between two days. The inlet holds its water, which came along the overnight arc.
 data Morning { inlet: NodeId, overnight: ArcId? }
@@ -63,11 +70,22 @@ fn plot_of(pool: NodeId, field: Field, day: Day, scheme: Scheme) -> Plot {
 
   // A field that may be dry isn't watered just to cover its losses.
   least: Volume = if target.low == 0 { 0 } else { target.low + loss }
-  Plot { pool, least, most: target.high + loss, loss, millimetre: field.volume(1) }
+  Plot {
+    pool,
+    least,
+    most: target.high + loss,
+    loss,
+    millimetre: field.volume(1),
+    was_planted: field.planted <= day.date,
+  }
 }
 
 // A crop that ended a day too shallow. Its `water` is its pool's amount plus its overnight flow.
 data ShortCrop { pool: NodeId, overnight: ArcId?, water: Volume }
+
+// A harvested field that lost water on some day. Its pool's amount is `wet` as the day ended, and
+// would be `dry` if it had given those losses up.
+data Stubble { field: Size, pool: NodeId, wet: Volume, dry: Volume }
 
 // One day's part of the network.
 data Layer {
@@ -75,8 +93,9 @@ data Layer {
   mornings: List<Morning>,
   gates: List<Gate>,
   short_crops: List<ShortCrop> = [],
-  idle_pools: List<NodeId> = [],           // those that ran dry and wanted no water
-  fallow_losses: Map<Size, Goal> = Map(),  // by field, for all that wanted no water
+  idle_pools: List<NodeId> = [],  // those that ran dry and wanted no water
+  fallow: Set<Size> = Set(),      // the fields that wanted no water
+  stubble: List<Stubble> = [],
 }
 
 fn Layer.short_pools(self) -> List<NodeId> { @short_crops.map(crop => crop.pool) }
@@ -120,20 +139,13 @@ fn Planner.pass_night(edit self, at: Size, plot: Plot) -> Morning {
   low = max(plot.least - plot.loss, 0)
   high = plot.most - plot.loss
 
-  // The pool's amount still counts the flow. If it gives up its losses, it can keep nothing
-  // overnight.
-  arc = Arc {
-    from: plot.pool,
-    to: inlet,
-    flow,
-    low,
-    high,
-    is_elastic: true,
-    toll: flow + plot.loss,
-  }
-
-  if plot.least == 0 {
-    @layers[@today()].fallow_losses[at] = Goal { node: plot.pool, level: flow }
+  var arc = Arc { from: plot.pool, to: inlet, flow, low, high, is_elastic: true }
+  if plot.least == 0 { @layers[@today()].fallow.add(at) }
+  if plot.least == 0 and plot.was_planted and @network.held(plot.pool) > flow {
+    // The pool's amount still counts the flow. If it gives up its losses, it can keep nothing.
+    stubble = Stubble { field: at, pool: plot.pool, wet: @network.held(plot.pool), dry: flow }
+    @layers[@today()].stubble.push(stubble)
+    arc.toll = flow + plot.loss
   }
 
   if left >= 0 { return Morning { inlet, overnight: @network.add_arc(arc) } }
@@ -347,7 +359,7 @@ fn Planner.soak_ahead(edit self, fields: [Field], plots: [Plot], at: Size, spare
 }
 
 // A planting doesn't have enough while a crop that it shares its water with is short. This floods
-// such plantings earlier still, and returns whether there were any that it could.
+// such plantings earlier still, and returns whether that found more water.
 fn Planner.soak_for_sharers(edit self, fields: [Field], plots: [Plot], spare: Spare) -> Bool {
   claim @is_no_drier(old self)
 
@@ -355,18 +367,20 @@ fn Planner.soak_for_sharers(edit self, fields: [Field], plots: [Plot], spare: Sp
   plantings = List.filled_by(plots.size, at => Size(at)).filter(at => {
     store = @store_of(at)
     needs_water = own[at] < plots[at].least or store.flooded < store.wanted == @today()
-    needs_water and not @flood_starts(at).is_empty()
+    needs_water and @is_planting(at, plots[at])
   })
 
   if plantings.is_empty() { return false }
   goals = @too_shallow(plots).map(plot => plot.goal(:fill))
   sharers = @network.able_to_fill(goals.map(goal => goal.node))
-  var has_soaked = false
-  for at in plantings {
-    if sharers.has(plots[at].pool) and @soak_for(goals, fields, at, spare) { has_soaked = true }
-  }
+  sharing = plantings.filter(at => sharers.has(plots[at].pool))
+  before = @shortfall(goals)
 
-  has_soaked
+  // The other kinds of spare water have been shared out already.
+  if not sharing.is_empty() and not spare.stubble_losses.is_empty() { @fill_ahead(goals, spare) }
+  for at in sharing { _ = @soak_for(goals, fields, at, spare) }
+
+  @shortfall(goals) < before
 }
 
 // Floods the field and returns true, if that brings the goals closer. It costs those days' losses,
@@ -492,6 +506,30 @@ fn Planner.first_day_to_relieve(edit self, since: Size) -> Size? {
 
 fn earliest(days: [Size?]) -> Size? { days.filter_map(day => day).min() }
 
+// Gives the plantings what they need of the spare water. Returns the plots that have a share in it.
+fn Planner.soak_plantings(
+  edit self,
+  fields: [Field],
+  plots: [Plot],
+  plantings: [Size],
+  spare: Spare,
+) -> List<Plot> {
+  claim @is_no_drier(old self)
+
+  var soaked = List<Size>()
+  for at in plantings {
+    if @soak_ahead(fields, plots, at, spare) { soaked.push(at) }
+  }
+
+  if not soaked.is_empty() { @meet_targets(plots) }
+  if not @soak_for_sharers(fields, plots, spare) {
+    return fields_below(fields, soaked).map(at => plots[at])
+  }
+
+  @meet_targets(plots)
+  plots
+}
+
 // Floods the dry fields that need it. Returns the day to plan again from, if other crops have a
 // claim on that water, or on the room that the flooded fields now have.
 fn Planner.store_for_plantings(edit self, fields: [Field], plots: [Plot]) -> Size? {
@@ -504,23 +542,21 @@ fn Planner.store_for_plantings(edit self, fields: [Field], plots: [Plot]) -> Siz
 
   plantings = List.filled_by(plots.size, at => Size(at)).filter(at => @is_planting(at, plots[at]))
   if plantings.is_empty() or @too_shallow(plots).is_empty() { return none }
-  spare = @spare(plots, plantings)
   dry_before = @dry_counts()
   unsoaked = plots.map(plot => Goal { node: plot.pool, level: @network.held(plot.pool) })
   deep_nights = @deep_nights(@within_days(max_soaking_days + 1, :empty).first_arc)
-  var soaked = List<Size>()
-  for at in plantings {
-    if @soak_ahead(fields, plots, at, spare) { soaked.push(at) }
-  }
+  var spare = @spare(plots, plantings)
+  var sharers = @soak_plantings(fields, plots, plantings, spare)
 
-  if not soaked.is_empty() { @meet_targets(plots) }
-  is_for_all = @soak_for_sharers(fields, plots, spare)
-  if is_for_all { @meet_targets(plots) }
+  // A field that gives up its losses can store no more, so that's the last resort.
+  spare.stubble_losses = @stubble_losses(plantings)
+  if not spare.stubble_losses.is_empty() {
+    sharers += @soak_plantings(fields, plots, plantings, spare)
+  }
 
   flooded =
     try List.filled_by(dry_before.size, day => @dry_nights[day].size < dry_before[day]).find(true)
-  served = if is_for_all { copy plots } else { fields_below(fields, soaked).map(at => plots[at]) }
-  must_share = not @too_shallow(served).is_empty()
+  must_share = not @too_shallow(sharers).is_empty()
 
   // Nothing changes for the days up to the first flooded night, and going back mustn't undo it.
   earlier = earliest([

@@ -435,6 +435,11 @@ test "a top-up gives way even if it would have dried up after a harvest, before 
   expect outcome(scheme)[7] == [0, 20]
 }
 
+test "a harvested field's water is moved early to a planting below that loses less" {
+  top = Field { ..old_crop(planted: -43), outlets: [:field(1)] }
+  expect outcome(with_ranges([top, planting(2500, 5)], [100, 0, 0, 0, 0, 0]))[5] == [0, 50]
+}
+
 test "a planting doesn't take what an earlier day's target needs" {
   scheme = with_ranges([old_crop(), planting(1000, 2, gate: true)], [80, 0, 0])
   expect turn_volumes(scheme) == [[80], [], []]

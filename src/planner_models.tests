@@ -302,33 +302,40 @@ fn is_one_flooding(plan: [DayPlan], at: Size) -> Bool {
   are_wet.is_sorted() and are_wet.count(is_wet => is_wet) <= 7
 }
 
-// Whether the other plan empties a field, to save its losses, while ours keeps water there that it
-// lets out later. The planner doesn't look for that saving.
-fn empties_a_store(other: [DayPlan], ours: [DayPlan]) -> Bool {
-  for today, day in ours {
-    for at, account in day.accounts {
-      is_store =
-        account.water > 0 and ours[today + 1..].any(later => later.accounts[at].released > 0)
-      if is_store and other[today].accounts[at].water == 0 { return true }
+// Whether both plans keep each harvested field wet on the same nights. The planner doesn't look for
+// the best choice of those.
+fn has_same_wet_stubble(scheme: Scheme, plan: [DayPlan], other: [DayPlan]) -> Bool {
+  for today, day in scheme.days[..plan.size - 1] {
+    for at, field in scheme.fields {
+      if day.date < field.planted or field.stage_on(day.date, scheme.stages) is not none {
+        continue
+      }
+
+      if (plan[today].accounts[at].water > 0) != (other[today].accounts[at].water > 0) {
+        return false
+      }
     }
   }
 
-  false
+  true
 }
 
-// The misses for each day that the flooding could start on.
+// The misses for each day that the flooding could start on. A plan that also helps an earlier day's
+// crop isn't counted, since no field has to be flooded or emptied for that.
 fn misses_if_flooded(scheme: Scheme, at: Size) -> List<List<List<Volume>>> {
   ours = ledger.carry_out(scheme, planner.schedule(scheme))
   var choices = List<List<List<Volume>>>()
   for days_ahead in 1..min(scheme.days.size, 8) {
     turns = turns_if_flooded(scheme, at, days_ahead)
     plan = ledger.carry_out(scheme, turns)
-    if is_one_flooding(plan, at) and not empties_a_store(plan, ours) {
+    if is_one_flooding(plan, at) and has_same_wet_stubble(scheme, plan, ours) {
       choices.push(misses_by(scheme, turns))
     }
   }
 
-  choices
+  last = scheme.days.size - 1
+  earlier = misses_by(scheme, ours.map(day => day.turns))[..last]
+  choices.filter(misses => misses[..last] == earlier)
 }
 
 fn expect_flooded_in_time(scheme: Scheme, at: Size) {

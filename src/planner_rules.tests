@@ -54,6 +54,13 @@ test "a crop that ends a day too shallow has let out no more than it took in" (s
   for scheme in seasons(seed) { expect_no_crop_drained(scheme) }
 }
 
+test "a harvested field's water doesn't go to a planting past a crop that was short before" {
+  var rng = random.new(9124)
+  scheme = dry_season(edit rng, 24, 20, plantings: 12)
+  expect_no_crop_drained(scheme)
+  expect_no_needless_shortage(scheme)
+}
+
 test "a short crop that's full to its bund isn't drained for a later day's sake" {
   var rng = random.new(2718)
   expect_no_crop_drained(dry_season(edit rng, 8, 10, plantings: 4))
@@ -121,6 +128,11 @@ test "no bund is overtopped that a change to the earlier turns would have spared
 test "dry fields are still used for a storm when no more can be held back above short crops" {
   var rng = random.new(469292)
   expect_no_needless_spill(random_scheme(edit rng, 5, 6))
+}
+
+test "a harvested field that was emptied for a planting can still hold water for a storm" {
+  var rng = random.new(4387)
+  expect_no_needless_spill(with_ties(rota_scheme(edit rng, 8, 10)))
 }
 
 test "a short crop isn't drained to spare a bund" {

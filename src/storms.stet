@@ -77,6 +77,7 @@ fn Planner.stop_spills(edit self, storm: Storm) {
 // Most fields that would spill can't be lowered by any means, and one search shows that.
 fn Planner.can_lower(edit self, inlet: NodeId, room: [Goal]) -> Bool {
   var partners = room + [Goal { node: @canal, level: 0 }, Goal { node: @ditch, level: unlimited }]
+  partners += @stubble_to_refill()
   for nights in @dry_nights {
     for _, night in nights { partners.push(night.losses_covered) }
   }
@@ -92,6 +93,11 @@ fn Planner.stop_spill(edit self, goal: Goal, room: [Goal], may_stretch: Bool) {
     decreases @dry_total()
 
     @lower_to([goal], room, may_stretch)
+    for stubble in @stubble_to_refill() {
+      @network.reroute(Search { direction: :empty, may_stretch }, [goal], [stubble])
+      if @network.gap(stubble, :fill) <= 0 { @lower_to([goal], room, may_stretch) }
+    }
+
     if @network.gap(goal, :empty) <= 0 { return }
     nights = @dry_nights.flat_map(nights => nights.values())
     losses = nights.map(night => night.losses_covered)
