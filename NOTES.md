@@ -1,10 +1,7 @@
 # Notes
 
 ## Open questions about the spec
-- Should rule 5 hold at any cost in run time? Going back for one storm is limited to five rounds.
-  When they run out, a field can stay too deep although its water no longer spares a bund, and only
-  serves a later day. That's reported as a miss like any other. The limit is kept for now,
-  since none of about 3 million random seasons showed that.
+None.
 
 ## Rules that must always hold
 1. No turn puts a paddy over its bund, counting that day's rain and everything else that flows in.
@@ -27,8 +24,7 @@
 - An earlier day's target comes before a later one's: no field goes short today to save for tomorrow.
 - To spare a bund from forecast rain, a field may be left too deep on the days before. It's never
   drained below its range for that, so a large enough storm is reported as overtopping it.
-- Water that's held back for a storm serves any crop below that's short in the meantime. If more then
-  has to be held back, that's done for five rounds at most, and any spill that remains is reported.
+- Water that's held back for a storm serves any crop below that's short in the meantime.
 - Before a storm, a field may be lowered into any other, even a dry one, but not into one that would
   then be overtopped in its place. Stopping one spill can make room to stop another, and the fields
   are gone over five times at most for that.

@@ -52,6 +52,13 @@ water can't run in a circle. The ditch carries away any amount.
 - **A dry field is flooded ahead of planting** if it would otherwise be short. While that water
   stands there it serves any crop below that needs it, and enough is taken for both. If there isn't
   enough, the earlier day comes first, and the newly planted field goes short.
+- **A top-up gives way to a planting.** Water that no target up to the planting day needs is spare
+  for flooding, and so is the room that it takes under a bund.
+- **A crop keeps its own water,** which is what it would hold if the day's gates stayed shut. Only the
+  part above its minimum goes to others. What the day's turns bring it is shared.
+- **A storm gets five rounds at most.** Water that's held back for it serves any crop that's short in
+  the meantime, and then more is held back. After five rounds, a spill may remain or a field may stay
+  too deep, and that's reported like any other miss.
 - **Scarce water** goes to the fields furthest below their ranges, until they're equally short, to
   within a millimetre where the gates allow. Scarce room downstream is shared in the same way.
 
@@ -77,6 +84,7 @@ tested, on random seasons of up to 24 fields and 20 days:
 - The planner doesn't crash, and the ledger accepts its turns.
 - No field is too shallow when a safe change to that day's turns would help it and harm no other. So
   no crop is short while a field that could supply it is above its minimum.
+- A crop that ends a day too shallow has let out no more by that day's turns than it took in.
 - If a field is too deep although such a change would help, that water could reach a field that later
   rain fills to its bund. Nor could the change be made up for on later days without a spill or a
   worse miss.
@@ -91,7 +99,11 @@ These are tested on smaller random schemes, or by examples:
   spill, so does this one.
 - Enough is stored for a planting and the crops below it, if the canal and the bunds allow. Random
   schemes test this for one planting, with no rain and exact depths. Other cases have only examples.
-- Where targets are missed after the last rain, no safe change to that day's turns would bring the
+- A planting isn't short if flooding it from another day, or taking back a top-up, would bring it
+  closer and harm no other. Random schemes test this for one planting with no rain, against plans that
+  have the same misses on earlier days, and keep harvested fields wet on the same nights. Several
+  plantings are flooded one at a time, upstream first, which isn't always best for them all.
+ after the last rain, no safe change to that day's turns would bring the
   fields closer in total (a dry field's unmet losses count as shortfall).
 - Reading the files, including which outlet is listed first, each miss's cause, and the printing. A
   script replays printed seasons of 200 fields against their input.
