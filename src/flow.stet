@@ -44,7 +44,7 @@ type Node {
 
   // The rest is only used during a search.
   partner_level: Volume? = none,
-  distance: Size? = none,
+  distance: Int? = none,
   next_arc: Size = 0,  // the arcs before this one are known to lead nowhere
 }
 
