@@ -552,6 +552,10 @@ fn Planner.store_for_plantings(edit self, fields: [Field], plots: [Plot]) -> Siz
   spare.stubble_losses = @stubble_losses(plantings)
   if not spare.stubble_losses.is_empty() {
     sharers += @soak_plantings(fields, plots, plantings, spare)
+
+    // Trying to empty a field can change today's turns, even if it gains nothing.
+    @even_out(:fill, plots)
+    @even_out(:empty, plots)
   }
 
   flooded =

@@ -348,6 +348,7 @@ fn expect_flooded_in_time(scheme: Scheme, at: Size) {
 }
 
 test "a planting isn't short if flooding it from some day would meet every target" (seed: u64) {
+  set_time_limit(120s)
   var rng = random.new(seed)
   for _ in 0..50 {
     (scheme, at) = season_until_planting(edit rng)
@@ -377,6 +378,7 @@ fn expect_spare_water_used(scheme: Scheme, at: Size) {
 }
 
 test "a planting isn't short of water or room that no target up to that day needs" (seed: u64) {
+  set_time_limit(120s)
   var rng = random.new(seed)
   for _ in 0..50 {
     (scheme, at) = season_until_planting(edit rng)

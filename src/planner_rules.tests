@@ -191,6 +191,11 @@ test "water that's let into a field to drain the one above is shared with a shor
   expect_water_shared(random_scheme(edit rng, 5, 6))
 }
 
+test "water is still shared equally after a harvested field couldn't be emptied for a planting" {
+  var rng = random.new(16646)
+  expect_water_shared(rota_scheme(edit rng, 12, 14))
+}
+
 fn expect_room_shared(scheme: Scheme) {
   plan = plan_for(scheme)
   for today in last_rain(scheme)..plan.size {
