@@ -25,7 +25,7 @@ Hollow can take only 45 mm more (20 + 85 + 45 is its 150 mm bund).
 
 It exits with 0 when it has printed a plan, even one that misses targets, with 1 for a mistake in a
 file, with 2 for a wrong command line or an unreadable file, and with 3 if output was lost. A season
-of 120 days takes one or two seconds for 200 fields, and 20 to 40 seconds for 1,000.
+of 120 days takes about two seconds for 200 fields, and 20 to 40 seconds for 1,000.
 
 ## The files
 The folder holds four CSV files, as [example/](example) does. Other columns are ignored.
@@ -104,7 +104,7 @@ These are tested on smaller random schemes, or by examples:
   have the same misses on earlier days, and keep harvested fields wet on the same nights (and after
   a miss, with the same losses). Several plantings are flooded one at a time, upstream first,
   which isn't always best for them all.
- after the last rain, no safe change to that day's turns would bring the
+- Where targets are missed after the last rain, no safe change to that day's turns would bring the
   fields closer in total (a dry field's unmet losses count as shortfall).
 - Reading the files, including which outlet is listed first, each miss's cause, and the printing. A
   script replays printed seasons of 200 fields against their input.
