@@ -1,3 +1,4 @@
+import ./misses
 import ./samples { june, paddy, scheme_of, weather }
 import ./scheme { Area, Stage, Supply }
 
@@ -443,4 +444,14 @@ test "a harvested field's water is moved early to a planting below that loses le
 test "a planting doesn't take what an earlier day's target needs" {
   scheme = with_ranges([old_crop(), planting(1000, 2, gate: true)], [80, 0, 0])
   expect turn_volumes(scheme) == [[80], [], []]
+}
+
+fn meets_every_target(scheme: Scheme) -> Bool {
+  misses.spells(scheme, ledger.carry_out(scheme, schedule(scheme))).is_empty()
+}
+
+test "flooding starts early enough for a crop that's only short the day after the planting" {
+  top = Field { ..planting(2000, 1, gate: true), outlets: [:field(1)] }
+  below = Field { ..paddy("below", 30), seepage: 3, planted: june(-12) }
+  expect meets_every_target(with_ranges([top, below], [380, 80, 0]))
 }
