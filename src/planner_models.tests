@@ -1,5 +1,6 @@
 // Tries the planner on random schemes, against answers that are worked out without it.
 import random
+import time
 import ./drawn { depth_below, dry_season, random_day, random_scheme, rota_scheme }
 import ./drops { harmless_ways, standing }
 import ./ledger { Account, DayPlan, Turn }
@@ -285,7 +286,7 @@ fn turns_if_flooded(scheme: Scheme, at: Size, days_ahead: Size) -> List<List<Tur
   before = scheme.stages + [Stage { name: "no crop", days: 100, low: 0, high: 1000 }]
   waiting = Stage { name: "waiting", days: days_ahead, low: 0.01, high: 1000 }
   var flooded = Scheme { ..scheme, stages: before + [waiting] + scheme.stages }
-  first_day = scheme.days.size - 1 - days_ahead
+  first_day = time.days_between(june(0), scheme.fields[at].planted) - days_ahead
   flooded.fields[at].planted = june(first_day - before.sum(stage => stage.days))
   planner.schedule(flooded)
 }
@@ -356,6 +357,49 @@ test "a planting isn't short if flooding it from some day would meet every targe
     expect_flooded_in_time(Scheme { ..scheme, stages: exact }, at)
     expect_flooded_in_time(scheme, at)
   }
+}
+
+fn meets_every_target(scheme: Scheme, turns: [List<Turn>]) -> Bool {
+  misses_by(scheme, turns).all(day => day.sum() == 0)
+}
+
+// A dry season that's no longer than flooding looks back, in which every field has a crop.
+fn growing_week(edit rng: random.Rng) -> Scheme {
+  var scheme = dry_season(edit rng, 4, 8, plantings: 0)
+  for edit field in scheme.fields { field.planted = june(-rng.below(16)) }
+  scheme
+}
+
+fn expect_flooded_for_the_days_after(seed: u64) {
+  var rng = random.new(seed)
+  for _ in 0..50 {
+    var scheme = growing_week(edit rng)
+    (at, planted) = (rng.below(scheme.fields.size), rng.below(scheme.days.size))
+    scheme.fields[at].start = 0
+    scheme.fields[at].planted = june(planted)
+
+    // A field isn't flooded for a crop that's short before the planting.
+    ours = misses_by(scheme, planner.schedule(scheme))
+    first_miss = ours.find_where(day => day.sum() > 0) else continue
+    if first_miss < planted { continue }
+    for days_ahead in 1..=planted {
+      turns = turns_if_flooded(scheme, at, days_ahead)
+      if is_one_flooding(ledger.carry_out(scheme, turns)[..planted + 1], at) {
+        expect not meets_every_target(scheme, turns)
+      }
+    }
+  }
+}
+
+test "no crop is short in the days after a planting if flooding it would meet every target" (
+  seed: u64,
+) {
+  set_time_limit(120s)
+  expect_flooded_for_the_days_after(seed)
+}
+
+test "a planting is flooded for a crop that it only shared the canal with on the planting day" {
+  expect_flooded_for_the_days_after(7821700327282563101)
 }
 
 fn is_no_worse(misses: [List<Volume>], others: [List<Volume>]) -> Bool {
