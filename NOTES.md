@@ -42,8 +42,9 @@ None.
   it takes under a bund. The canal's unused water is taken first, then top-ups, and then what would
   dry up in a harvested field on the last seven days, unless a crop that went short earlier could have
   had that. Which nights such a field stays wet on isn't always the best choice.
-- A planting counts as short while a crop that it shares water with that day is short. Its flooding
-  starts on the latest day that gives enough for them all.
+- A planting counts as short while a crop that it shares water with is short, that day or in the six
+  days after. Its flooding starts on the latest day that gives enough for them all, but no more than
+  seven days before the shortage.
 - Water that's stored for a planting serves any crop that's short while it stands there, through
   other fields if need be, and enough is taken for both. If the canal or the bunds don't allow that,
   the earlier day comes first. What's left on the planting day is the planted field's own water.

@@ -99,6 +99,8 @@ These are tested on smaller random schemes, or by examples:
   spill, so does this one.
 - Enough is stored for a planting and the crops below it, if the canal and the bunds allow. Random
   schemes test this for one planting, with no rain and exact depths. Other cases have only examples.
+- No crop is short in the days after a planting, if flooding that field from some day would meet every
+  target. Random schemes test this for one planting in eight dry days, with no miss before it.
 - A planting isn't short if flooding it from another day, or taking back a top-up, would bring it
   closer and harm no other. Random schemes test this for one planting with no rain, against plans that
   have the same misses on earlier days, and keep harvested fields wet on the same nights (and after

@@ -358,22 +358,21 @@ fn Planner.soak_ahead(edit self, fields: [Field], plots: [Plot], at: Size, spare
   @soak_for(goals, fields, at, spare) or @shortfall(goals) < before
 }
 
-// A planting doesn't have enough while a crop that it shares its water with is short. This floods
-// such plantings earlier still, and returns whether that found more water.
+// A planting doesn't have enough while a crop that it shares its water with is short, that day or
+// in the days after. This floods such plantings earlier, and returns whether that found more water.
 fn Planner.soak_for_sharers(edit self, fields: [Field], plots: [Plot], spare: Spare) -> Bool {
   claim @is_no_drier(old self)
 
-  own = @without_turns(plots)
-  plantings = List.filled_by(plots.size, at => Size(at)).filter(at => {
-    store = @store_of(at)
-    needs_water = own[at] < plots[at].least or store.flooded < store.wanted == @today()
-    needs_water and @is_planting(at, plots[at])
-  })
-
+  plantings = List
+    .filled_by(plots.size, at => Size(at))
+    .filter(at => plots[at].least > 0 and @is_planting(at, plots[at]))
   if plantings.is_empty() { return false }
   goals = @too_shallow(plots).map(plot => plot.goal(:fill))
   sharers = @network.able_to_fill(goals.map(goal => goal.node))
-  sharing = plantings.filter(at => sharers.has(plots[at].pool))
+  sharing = plantings.filter(at => {
+    sharers.has(plots[at].pool) or @flood_starts(at).any(night => sharers.has(night.arc.to))
+  })
+
   before = @shortfall(goals)
 
   // The other kinds of spare water have been shared out already.
