@@ -455,3 +455,30 @@ test "flooding starts early enough for a crop that's only short the day after th
   below = Field { ..paddy("below", 30), seepage: 3, planted: june(-12) }
   expect meets_every_target(with_ranges([top, below], [380, 80, 0]))
 }
+
+// The first field is harvested on the second day, and is dry a week later. The one beside it loses
+// a millimetre a day, and is down to its minimum on day 16. The canal only runs on the first day.
+fn long_after_a_harvest(supply: Supply, below: List<Field>) -> Scheme {
+  beside = Field { ..old_crop(), area: 2000, start: 47, outlets: [:field(2)] }
+  fields: List<Field> = [Field { ..old_crop(planted: -43), seepage: 7 }, beside]
+  var scheme = with_ranges(fields + below, [supply] + List.filled(16, Supply(0)))
+  for edit day in scheme.days { day.evaporation = 1 }
+  scheme
+}
+
+test "a top-up gives way to a planting even if it dried up over a week before" {
+  expect meets_every_target(long_after_a_harvest(61, [planting(1000, 16)]))
+}
+
+test "such a top-up is also spare for flooding, if the way there is too narrow for one day" {
+  narrow = Field { ..planting(100, 30), outlets: [:field(3)] }
+  expect meets_every_target(long_after_a_harvest(62, [narrow, planting(1000, 16)]))
+}
+
+test "a top-up that would dry up after a harvest gives way to a growing crop" {
+  fields = [
+    Field { ..old_crop(planted: -43), seepage: 12 },
+    Field { ..old_crop(), area: 1000, start: 62 },
+  ]
+  expect meets_every_target(with_ranges(fields, [116, 0, 0, 0, 0, 0]))
+}
