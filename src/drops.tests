@@ -193,3 +193,19 @@ pub fn could_overtop(scheme: Scheme, plan: [DayPlan], today: Size, at: Size) -> 
       and standing(scheme, plan, day, field).is_filled_by_rain()
   })
 }
+
+// Where a drop could have gone by `today`, harming no field, that dried up in a harvested one.
+pub fn reached_from_stubble(scheme: Scheme, plan: [DayPlan], today: Size) -> Set<Place> {
+  var ways = harmless_ways(scheme, plan, 0, today)
+  ways.block(:outside)
+  for day in 0..today {
+    for at, field in scheme.fields {
+      then = standing(scheme, plan, day, at)
+      is_harvested = field.planted <= scheme.days[day].date and then.target.low == 0
+      has_dried_up = then.account.water == 0 and then.account.evaporated + then.account.seeped > 0
+      if is_harvested and has_dried_up { ways.add(:outside, :pool(day, at)) }
+    }
+  }
+
+  ways.reached_from(:outside)
+}

@@ -1,7 +1,9 @@
 // Checks the rules in NOTES.md on random seasons, by asking the model of drops for a better plan.
 import random
 import ./drawn { dry_season, random_scheme, rota_scheme, seasons, with_ties }
-import ./drops { Standing, could_overtop, harmless_ways, standing, ways_before_rain }
+import ./drops {
+  Standing, could_overtop, harmless_ways, reached_from_stubble, standing, ways_before_rain,
+}
 import ./ledger { DayPlan }
 import ./planner
 import ./scheme { Field, Scheme, Volume }
@@ -39,6 +41,29 @@ test "water that's held back in a field that spills anyway still serves the crop
 test "water that's held back isn't left to soak into a dry field above a short crop" {
   var rng = random.new(11682)
   expect_no_needless_shortage(with_ties(random_scheme(edit rng, 12, 14)))
+}
+
+fn expect_no_water_left_to_dry(scheme: Scheme) {
+  plan = plan_for(scheme)
+  for today in 0..plan.size {
+    supplied = reached_from_stubble(scheme, plan, today)
+    for at, field in standings(scheme, plan, today) {
+      if field.shortfall() > 0 { expect not supplied.has(:pool(today, at)) }
+    }
+  }
+}
+
+test "no crop is short of water that dried up in a harvested field, however long before" (
+  seed: u64,
+) {
+  var rng = random.new(seed)
+  for plantings in 0..3 {
+    for fields in [3, 4, 8] {
+      scheme = dry_season(edit rng, fields, 20, plantings)
+      expect_no_water_left_to_dry(scheme)
+      expect_no_water_left_to_dry(with_ties(scheme))
+    }
+  }
 }
 
 fn expect_no_crop_drained(scheme: Scheme) {
