@@ -198,14 +198,20 @@ pub fn could_overtop(scheme: Scheme, plan: [DayPlan], today: Size, at: Size) -> 
 pub fn reached_from_stubble(scheme: Scheme, plan: [DayPlan], today: Size) -> Set<Place> {
   var ways = harmless_ways(scheme, plan, 0, today)
   ways.block(:outside)
+  var reached = Set<Place>()
   for day in 0..today {
     for at, field in scheme.fields {
       then = standing(scheme, plan, day, at)
       is_harvested = field.planted <= scheme.days[day].date and then.target.low == 0
       has_dried_up = then.account.water == 0 and then.account.evaporated + then.account.seeped > 0
-      if is_harvested and has_dried_up { ways.add(:outside, :pool(day, at)) }
+      if not is_harvested or not has_dried_up { continue }
+
+      // A field that keeps a drop overnight has had all of its losses.
+      var dry = copy ways
+      dry.remove(:pool(day, at), :inlet(day + 1, at))
+      reached.add_all(dry.reached_from(:pool(day, at)))
     }
   }
 
-  ways.reached_from(:outside)
+  reached
 }
