@@ -40,8 +40,10 @@ None.
   both.
 - Water is spare for a planting if no target up to the planting day needs it, and so is the room that
   it takes under a bund. The canal's unused water is taken first, then top-ups, and then what would
-  dry up in a harvested field on the last seven days, unless a crop that went short earlier could have
-  had that. Which nights such a field stays wet on isn't always the best choice.
+  dry up in a harvested field.
+- What would dry up in a harvested field, or in one whose stage wants no water, goes to a short crop or
+  a planting however long after, the earliest first. Which nights such a field stays wet on isn't
+  always the best choice.
 - A planting counts as short while a crop that it shares water with is short, that day or in the six
   days after. Its flooding starts on the latest day that gives enough for them all, but no more than
   seven days before the shortage.

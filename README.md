@@ -25,7 +25,8 @@ Hollow can take only 45 mm more (20 + 85 + 45 is its 150 mm bund).
 
 It exits with 0 when it has printed a plan, even one that misses targets, with 1 for a mistake in a
 file, with 2 for a wrong command line or an unreadable file, and with 3 if output was lost. A season
-of 120 days takes about two seconds for 200 fields, and 20 to 40 seconds for 1,000.
+of 120 days takes two to six seconds for 200 fields, and about a minute for 1,000. It's slowest where
+water is short and some fields are harvested while others are planted.
 
 ## The files
 The folder holds four CSV files, as [example/](example) does. Other columns are ignored.
@@ -54,6 +55,7 @@ water can't run in a circle. The ditch carries away any amount.
   enough, the earlier day comes first, and the newly planted field goes short.
 - **A top-up gives way to a planting.** Water that no target up to the planting day needs is spare
   for flooding, and so is the room that it takes under a bund.
+- **Water isn't left to dry up after a harvest** if a crop that's short later could have had it.
 - **A crop keeps its own water,** which is what it would hold if the day's gates stayed shut. Only the
   part above its minimum goes to others. What the day's turns bring it is shared.
 - **A storm gets five rounds at most.** Water that's held back for it serves any crop that's short in
@@ -97,6 +99,8 @@ tested, on random seasons of up to 24 fields and 20 days:
 These are tested on smaller random schemes, or by examples:
 - If every field wants standing water on every day, and some plan meets all the targets with no
   spill, so does this one.
+- No crop is short of water that dried up in a harvested field, on the day that the field ran dry.
+  Random schemes test this for up to 8 fields and 20 days, with no rain.
 - Enough is stored for a planting and the crops below it, if the canal and the bunds allow. Random
   schemes test this for one planting, with no rain and exact depths. Other cases have only examples.
 - No crop is short in the days after a planting, if flooding that field from some day would meet every

@@ -436,8 +436,10 @@ fn Planner.try_soaking(edit self, goals: [Goal], nights: [DryNight], spare: Spar
 
   @network.begin_trial()
   for night in nights { _ = @network.add_arc(night.arc) }
-  @fill_ahead(losses, spare)
-  if @shortfall(losses) == 0 { @fill_ahead(goals, spare) }
+  if @is_worth_soaking(goals, spare) {
+    @fill_ahead(losses, spare)
+    if @shortfall(losses) == 0 { @fill_ahead(goals, spare) }
+  }
 
   if @shortfall(goals) == before {
     @network.cancel_trial()
@@ -548,9 +550,10 @@ fn Planner.store_for_plantings(edit self, fields: [Field], plots: [Plot]) -> Siz
   var sharers = @soak_plantings(fields, plots, plantings, spare)
 
   // A field that gives up its losses can store no more, so that's the last resort.
-  spare.stubble_losses = @stubble_losses(plantings)
-  if not spare.stubble_losses.is_empty() {
-    sharers += @soak_plantings(fields, plots, plantings, spare)
+  spare.stubble_losses = @stubble_losses(spared: plantings)
+  supplied = @supplied_by(spare.stubble_losses.map(loss => loss.node), plantings, plots)
+  if not supplied.is_empty() {
+    sharers += @soak_plantings(fields, plots, supplied, spare)
 
     // Trying to empty a field can change today's turns, even if it gains nothing.
     @even_out(:fill, plots)
@@ -632,6 +635,7 @@ fn Planner.plan_day(edit self, scheme: Scheme, day: Day, mornings: [Morning]) ->
   due_a_turn = @too_shallow(plots)
   @meet_targets(plots)
   if @store_for_plantings(scheme.fields, plots) is some(again) { return @go_back_to(again) }
+  @share_stubble_losses(plots)
   @return_own_water(plots)
   @top_up(due_a_turn)
   @limit_own_water(scheme.fields, plots)

@@ -53,9 +53,7 @@ fn expect_no_water_left_to_dry(scheme: Scheme) {
   }
 }
 
-test "no crop is short of water that dried up in a harvested field, however long before" (
-  seed: u64,
-) {
+fn expect_stubble_used(seed: u64) {
   var rng = random.new(seed)
   for plantings in 0..3 {
     for fields in [3, 4, 8] {
@@ -64,6 +62,16 @@ test "no crop is short of water that dried up in a harvested field, however long
       expect_no_water_left_to_dry(with_ties(scheme))
     }
   }
+}
+
+test "no crop is short of water that dried up in a harvested field, however long before" (
+  seed: u64,
+) {
+  expect_stubble_used(seed)
+}
+
+test "losses aren't kept for an earlier crop that the field would have to stay wet to supply" {
+  expect_stubble_used(2054326181641536982)
 }
 
 fn expect_no_crop_drained(scheme: Scheme) {
@@ -89,6 +97,10 @@ test "a harvested field's water doesn't go to a planting past a crop that was sh
 test "a short crop that's full to its bund isn't drained for a later day's sake" {
   var rng = random.new(2718)
   expect_no_crop_drained(dry_season(edit rng, 8, 10, plantings: 4))
+}
+
+test "a harvested field isn't emptied through a crop that was short before" {
+  for scheme in seasons(15078558061095104801) { expect_no_crop_drained(scheme) }
 }
 
 fn expect_no_needless_depth(scheme: Scheme) {
@@ -219,6 +231,10 @@ test "water that's let into a field to drain the one above is shared with a shor
 test "water is still shared equally after a harvested field couldn't be emptied for a planting" {
   var rng = random.new(16646)
   expect_water_shared(rota_scheme(edit rng, 12, 14))
+}
+
+test "a harvested field doesn't give up its losses once another's water has been stored in it" {
+  for scheme in seasons(7001) { expect_water_shared(scheme) }
 }
 
 fn expect_room_shared(scheme: Scheme) {

@@ -1,11 +1,11 @@
-// Finds water for a planting that no target up to today needs.
+// Finds water that no target up to today needs, for a planting or a short crop.
 part of planner
 
 // What's spare besides the canal's water.
 data Spare {
-  surplus: List<Goal>,  // what today's fields hold over their minimums, or have drained
+  surplus: List<Goal>,     // what today's fields hold over their minimums, or have drained
   far_goals: Set<NodeId>,  // the nodes that it's worth searching the whole season for
-  stubble_losses: List<List<Goal>> = [],  // for each of the last few days
+  stubble_losses: List<Goal> = [],
 }
 
 // Whether the field has only lately come to want water, or is storing some for when it will.
@@ -25,32 +25,74 @@ fn Planner.spare(edit self, plots: [Plot], plantings: [Size]) -> Spare {
   // so they're only made for the fields that some water can reach.
   planted_today =
     plantings.filter(at => plots[at].least > 0 and @layers[@today() - 1].fallow.has(at))
-  var far_goals = Set<NodeId>()
-  if planted_today.is_empty() { return Spare { surplus, far_goals } }
-  supplied =
-    @network.in_reach(Search { direction: :empty }, surplus.map(goal => goal.node) + [@canal])
-  for at in planted_today {
-    pools = @flood_starts(at).map(night => night.arc.from) + [plots[at].pool]
-    if pools.any(pool => supplied.has(pool)) { far_goals.extend(pools) }
-  }
-
-  Spare { surplus, far_goals }
+  supplied = @supplied_by(surplus.map(goal => goal.node) + [@canal], planted_today, plots)
+  Spare { surplus, far_goals: Set.of(supplied.flat_map(at => @pools_to_soak(at, plots))) }
 }
 
-// What harvested fields lost on each of the last few days, which may have come from a top-up.
-fn Planner.stubble_losses(edit self, plantings: [Size]) -> List<List<Goal>> {
-  first_day = max(@today() - max_soaking_days, 0)
-  if @layers[first_day..].all(layer => layer.stubble.is_empty()) { return [] }
+// What harvested fields have lost, but for the `spared` ones. It may have come from a top-up.
+// A field can give up a day's losses once it keeps nothing overnight, so the latest come first.
+fn Planner.stubble_losses(self, spared: [Size] = []) -> List<Goal> {
+  @layers
+    .flat_map(layer => layer.stubble)
+    .filter(each => not spared.has(each.field))
+    .map(each => Goal { node: each.pool, level: each.dry })
+    .filter(loss => @network.gap(loss, :fill) < 0)
+    .reversed()
+}
 
-  // A planting doesn't come before a crop that went short on an earlier day.
-  needed = @network.able_to_fill(@layers.flat_map(layer => layer.short_pools()))
-  @layers[first_day..]
-    .map(layer => {
-      layer.stubble
-        .filter(each => not plantings.has(each.field) and not needed.has(each.pool))
-        .map(each => Goal { node: each.pool, level: each.dry })
-    })
-    .filter(losses => not losses.is_empty())
+// Empties the harvested field for that night, and returns whether it can now give up the loss.
+// Today doesn't come before a crop that went short on an earlier day.
+fn Planner.free_loss(edit self, loss: Goal) -> Bool {
+  short_before = @layers.flat_map(layer => layer.short_pools())
+  not @network.can_reroute(Search { direction: :fill }, short_before, [loss])
+    and @network.bypass(loss.node)
+}
+
+// The field's pool today, and on each day that its flooding could begin.
+fn Planner.pools_to_soak(self, at: Size, plots: [Plot]) -> List<NodeId> {
+  @flood_starts(at).map(night => night.arc.from) + [plots[at].pool]
+}
+
+// The plantings that water from the sources could get to.
+fn Planner.supplied_by(
+  edit self,
+  sources: [NodeId],
+  plantings: [Size],
+  plots: [Plot],
+) -> List<Size> {
+  if plantings.is_empty() { return [] }
+  supplied = @network.in_reach(Search { direction: :empty }, sources)
+  plantings.filter(at => @pools_to_soak(at, plots).any(pool => supplied.has(pool)))
+}
+
+// The nodes that could fill one of the goals that aren't met.
+fn Planner.able_to_meet(edit self, goals: [Goal]) -> Set<NodeId> {
+  @network.able_to_fill(goals.filter(goal => @network.gap(goal, :fill) > 0).map(goal => goal.node))
+}
+
+// Drawing on harvested fields is slow, and in vain if no spare water could then reach the goals.
+fn Planner.is_worth_soaking(edit self, goals: [Goal], spare: Spare) -> Bool {
+  if spare.stubble_losses.is_empty() { return true }
+  in_reach = @able_to_meet(goals)
+  in_reach.has(@canal)
+    or (spare.surplus + spare.stubble_losses).any(source => in_reach.has(source.node))
+}
+
+// Shares what harvested fields would have lost among the crops that are still short.
+fn Planner.share_stubble_losses(edit self, plots: [Plot]) {
+  goals = @too_shallow(plots).map(plot => plot.goal(:fill))
+  if goals.is_empty() { return }
+  losses = @stubble_losses()
+  if losses.is_empty() { return }
+  var in_reach = @able_to_meet(goals)
+  for loss in losses {
+    if not in_reach.has(loss.node) or not @free_loss(loss) { continue }
+    @share(Search { direction: :fill }, plots, [loss])
+    if @network.gap(loss, :fill) < 0 { in_reach = @able_to_meet(goals) }
+  }
+
+  @even_out(:fill, plots)
+  @even_out(:empty, plots)
 }
 
 // What would let each harvested field that has given up its losses keep water overnight again.
@@ -71,15 +113,11 @@ fn Planner.fill_ahead(edit self, goals: [Goal], spare: Spare) {
     @network.reroute(search, goals, spare.surplus)
   }
 
-  // A field can give up a day's losses once it keeps nothing overnight, so the latest day goes
-  // first.
-  for losses in reverse spare.stubble_losses {
-    unmet = goals.filter(goal => @network.gap(goal, :fill) > 0).map(goal => goal.node)
-    in_reach = @network.in_reach(search, unmet)
-    for loss in losses {
-      if in_reach.has(loss.node) and @shortfall(goals) > 0 and @network.bypass(loss.node) {
-        @network.reroute(search, goals, [loss])
-      }
-    }
+  if spare.stubble_losses.is_empty() { return }
+  var in_reach = @able_to_meet(goals)
+  for loss in spare.stubble_losses {
+    if not in_reach.has(loss.node) or not @free_loss(loss) { continue }
+    @network.reroute(Search { direction: :fill }, goals, [loss])
+    if @network.gap(loss, :fill) < 0 { in_reach = @able_to_meet(goals) }
   }
 }
