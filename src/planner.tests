@@ -482,3 +482,10 @@ test "a top-up that would dry up after a harvest gives way to a growing crop" {
   ]
   expect meets_every_target(with_ranges(fields, [116, 0, 0, 0, 0, 0]))
 }
+
+test "flooding starts early enough if the crop above needs water from over a week before" {
+  top = Field { ..paddy("top", 30, [:field(1)], gate: true), area: 3000, planted: june(-7) }
+  var scheme = with_ranges([top, planting(3000, 8)], [500, 0, 50, 100, 0, 0, 0, 0, 0])
+  for edit day in scheme.days { day.evaporation = 2 }
+  expect meets_every_target(scheme)
+}
