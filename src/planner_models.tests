@@ -5,7 +5,7 @@ import ./drawn { depth_below, dry_season, random_day, random_scheme, rota_scheme
 import ./drops { harmless_ways, standing }
 import ./ledger { Account, DayPlan, Turn }
 import ./planner
-import ./samples { june }
+import ./samples { june, paddy, weather }
 import ./scheme { Day, Depth, Field, Scheme, Stage, Target, Volume }
 
 // Every turn that the connections allow, from the canal down, with no volume yet.
@@ -357,6 +357,31 @@ test "a planting isn't short if flooding it from some day would meet every targe
     expect_flooded_in_time(Scheme { ..scheme, stages: exact }, at)
     expect_flooded_in_time(scheme, at)
   }
+}
+
+// A crop and a planting. The canal's only full day is over a week before the planting, and the
+// losses are low enough for that water to last.
+fn dwindling_season(edit rng: random.Rng) -> Scheme {
+  var scheme = dry_season(edit rng, 1, 1, plantings: 0)
+  scheme.days = List.filled_by(9 + rng.below(2), day => {
+    supply = if day == 0 { 500 } else if rng.below(3) == 0 { rng.below(100) } else { 0 }
+    weather(day, evaporation: depth_below(edit rng, 4), supply: Volume(supply))
+  })
+
+  scheme.fields = [
+    Field { ..scheme.fields[0], seepage: 0, planted: june(-rng.below(14)), outlets: [:field(1)] },
+    Field { ..paddy("new", 0), area: 500 + rng.below(4500), planted: june(scheme.days.size - 1) },
+  ]
+
+  scheme
+}
+
+test "a planting isn't short if flooding it with water from over a week before would do" (
+  seed: u64,
+) {
+  set_time_limit(120s)
+  var rng = random.new(seed)
+  for _ in 0..50 { expect_spare_water_used(dwindling_season(edit rng), 1) }
 }
 
 fn meets_every_target(scheme: Scheme, turns: [List<Turn>]) -> Bool {
