@@ -354,7 +354,7 @@ fn Planner.soak_ahead(edit self, fields: [Field], plots: [Plot], at: Size, spare
 
   // A field that was flooded just now may be able to store the water for this one too.
   before = @shortfall(goals)
-  @fill_ahead(goals, spare)
+  @fill_ahead(goals, at, spare)
   @soak_for(goals, fields, at, spare) or @shortfall(goals) < before
 }
 
@@ -376,7 +376,7 @@ fn Planner.soak_for_sharers(edit self, fields: [Field], plots: [Plot], spare: Sp
   before = @shortfall(goals)
 
   // The other kinds of spare water have been shared out already.
-  if not sharing.is_empty() and not spare.stubble_losses.is_empty() { @fill_ahead(goals, spare) }
+  if not sharing.is_empty() { @fill_from_stubble(goals, spare.stubble_losses) }
   for at in sharing { _ = @soak_for(goals, fields, at, spare) }
 
   @shortfall(goals) < before
@@ -415,20 +415,26 @@ fn Planner.soak_from(
   claim @is_no_drier(old self)
 
   nights = @dry_since(start.field, start.day).filter(night => not night.wanted_water)
-  if @try_soaking(goals, nights, spare) { return true }
+  if @try_soaking(start.field, goals, nights, spare) { return true }
 
   // It may only help by keeping the crops below from running dry, so that they need no refilling.
   crops_dry = fields_below(fields, [start.field])
     .flat_map(at => @dry_since(at, start.day + 1))
     .filter(night => night.wanted_water)
-  not crops_dry.is_empty() and @try_soaking(goals, nights + crops_dry, spare)
+  not crops_dry.is_empty() and @try_soaking(start.field, goals, nights + crops_dry, spare)
 }
 
 fn Planner.shortfall(self, goals: [Goal]) -> Volume { goals.sum(goal => @network.gap(goal, :fill)) }
 
-// Makes these nights wet and returns true, if that brings the goals closer. Else it changes
-// nothing.
-fn Planner.try_soaking(edit self, goals: [Goal], nights: [DryNight], spare: Spare) -> Bool {
+// Makes these nights wet for a planting and returns true, if that brings the goals closer. Else it
+// changes nothing.
+fn Planner.try_soaking(
+  edit self,
+  at: Size,
+  goals: [Goal],
+  nights: [DryNight],
+  spare: Spare,
+) -> Bool {
   claim @is_no_drier(old self)
 
   losses = nights.map(night => night.losses_covered)
@@ -437,8 +443,8 @@ fn Planner.try_soaking(edit self, goals: [Goal], nights: [DryNight], spare: Spar
   @network.begin_trial()
   for night in nights { _ = @network.add_arc(night.arc) }
   if @is_worth_soaking(goals, spare) {
-    @fill_ahead(losses, spare)
-    if @shortfall(losses) == 0 { @fill_ahead(goals, spare) }
+    @fill_ahead(losses, at, spare)
+    if @shortfall(losses) == 0 { @fill_ahead(goals, at, spare) }
   }
 
   if @shortfall(goals) == before {

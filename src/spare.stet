@@ -3,8 +3,8 @@ part of planner
 
 // What's spare besides the canal's water.
 data Spare {
-  surplus: List<Goal>,     // what today's fields hold over their minimums, or have drained
-  far_goals: Set<NodeId>,  // the nodes that it's worth searching the whole season for
+  surplus: List<Goal>,        // what today's fields hold over their minimums, or have drained
+  far_plantings: List<Size>,  // those that it's worth searching the whole season for
   stubble_losses: List<Goal> = [],
 }
 
@@ -25,8 +25,8 @@ fn Planner.spare(edit self, plots: [Plot], plantings: [Size]) -> Spare {
   // so they're only made for the fields that some water can reach.
   planted_today =
     plantings.filter(at => plots[at].least > 0 and @layers[@today() - 1].fallow.has(at))
-  supplied = @supplied_by(surplus.map(goal => goal.node) + [@canal], planted_today, plots)
-  Spare { surplus, far_goals: Set.of(supplied.flat_map(at => @pools_to_soak(at, plots))) }
+  far_plantings = @supplied_by(surplus.map(goal => goal.node) + [@canal], planted_today, plots)
+  Spare { surplus, far_plantings }
 }
 
 // What harvested fields have lost, but for the `spared` ones. It may have come from a top-up.
@@ -48,12 +48,7 @@ fn Planner.free_loss(edit self, loss: Goal) -> Bool {
     and @network.bypass(loss.node)
 }
 
-// The field's pool today, and on each day that its flooding could begin.
-fn Planner.pools_to_soak(self, at: Size, plots: [Plot]) -> List<NodeId> {
-  @flood_starts(at).map(night => night.arc.from) + [plots[at].pool]
-}
-
-// The plantings that water from the sources could get to.
+// The plantings that water from the sources could get to, today or when they could be flooded.
 fn Planner.supplied_by(
   edit self,
   sources: [NodeId],
@@ -62,7 +57,9 @@ fn Planner.supplied_by(
 ) -> List<Size> {
   if plantings.is_empty() { return [] }
   supplied = @network.in_reach(Search { direction: :empty }, sources)
-  plantings.filter(at => @pools_to_soak(at, plots).any(pool => supplied.has(pool)))
+  plantings.filter(at => {
+    supplied.has(plots[at].pool) or @flood_starts(at).any(night => supplied.has(night.arc.from))
+  })
 }
 
 // The nodes that could fill one of the goals that aren't met.
@@ -102,20 +99,25 @@ fn Planner.stubble_to_refill(self) -> List<Goal> {
     .filter(goal => @network.gap(goal, :fill) > 0)
 }
 
-// Fills the nodes with spare water. Top-ups are only taken back for what the canal can't supply.
-fn Planner.fill_ahead(edit self, goals: [Goal], spare: Spare) {
+// Fills the nodes with spare water, for this planting's sake. Top-ups are only taken back for what
+// the canal can't supply.
+fn Planner.fill_ahead(edit self, goals: [Goal], planting: Size, spare: Spare) {
   search = @soaking_search()
   canal = Goal { node: @canal, level: -unlimited }
   @network.reroute(search, goals, [canal])
-  if goals.any(goal => spare.far_goals.has(goal.node)) {
+  if spare.far_plantings.has(planting) {
     @network.reroute(Search { direction: :fill }, goals, spare.surplus + [canal])
   } else {
     @network.reroute(search, goals, spare.surplus)
   }
 
-  if spare.stubble_losses.is_empty() { return }
+  @fill_from_stubble(goals, spare.stubble_losses)
+}
+
+fn Planner.fill_from_stubble(edit self, goals: [Goal], losses: [Goal]) {
+  if losses.is_empty() { return }
   var in_reach = @able_to_meet(goals)
-  for loss in spare.stubble_losses {
+  for loss in losses {
     if not in_reach.has(loss.node) or not @free_loss(loss) { continue }
     @network.reroute(Search { direction: :fill }, goals, [loss])
     if @network.gap(loss, :fill) < 0 { in_reach = @able_to_meet(goals) }
