@@ -107,9 +107,8 @@ These are tested on smaller random schemes, or by examples:
   target. Random schemes test this for one planting in eight dry days, with no miss before it.
 - A planting isn't short if flooding it from another day, or taking back a top-up, would bring it
   closer and harm no other. Random schemes test this for one planting with no rain, against plans that
-  have the same misses on earlier days, and keep harvested fields wet on the same nights (and after
-  a miss, with the same losses). Several plantings are flooded one at a time, upstream first,
-  which isn't always best for them all.
+  have the same misses on earlier days, and keep harvested fields wet on the same nights. Several
+  plantings are flooded one at a time, upstream first, which isn't always best for them all.
 - Where targets are missed after the last rain, no safe change to that day's turns would bring the
   fields closer in total (a dry field's unmet losses count as shortfall).
 - Reading the files, including which outlet is listed first, each miss's cause, and the printing. A

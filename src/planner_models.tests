@@ -304,8 +304,8 @@ fn is_one_flooding(plan: [DayPlan], at: Size) -> Bool {
 }
 
 // Whether both plans keep each harvested field wet on the same nights. The planner doesn't look for
-// the best choice of those. Nor are such a field's losses spare if an earlier crop went short.
-fn has_same_stubble(scheme: Scheme, plan: [DayPlan], other: [DayPlan], was_short: Bool) -> Bool {
+// the best choice of those.
+fn has_same_stubble(scheme: Scheme, plan: [DayPlan], other: [DayPlan]) -> Bool {
   for today, day in scheme.days[..plan.size - 1] {
     for at, field in scheme.fields {
       if day.date < field.planted or field.stage_on(day.date, scheme.stages) is not none {
@@ -314,9 +314,6 @@ fn has_same_stubble(scheme: Scheme, plan: [DayPlan], other: [DayPlan], was_short
 
       (one, another) = (plan[today].accounts[at], other[today].accounts[at])
       if (one.water > 0) != (another.water > 0) { return false }
-      if was_short and one.evaporated + one.seeped != another.evaporated + another.seeped {
-        return false
-      }
     }
   }
 
@@ -329,12 +326,11 @@ fn misses_if_flooded(scheme: Scheme, at: Size) -> List<List<List<Volume>>> {
   ours = ledger.carry_out(scheme, planner.schedule(scheme))
   last = scheme.days.size - 1
   earlier = misses_by(scheme, ours.map(day => day.turns))[..last]
-  was_short = earlier.any(day => day.sum() > 0)
   var choices = List<List<List<Volume>>>()
   for days_ahead in 1..min(scheme.days.size, 8) {
     turns = turns_if_flooded(scheme, at, days_ahead)
     plan = ledger.carry_out(scheme, turns)
-    if is_one_flooding(plan, at) and has_same_stubble(scheme, plan, ours, was_short) {
+    if is_one_flooding(plan, at) and has_same_stubble(scheme, plan, ours) {
       choices.push(misses_by(scheme, turns))
     }
   }
