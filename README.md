@@ -29,7 +29,8 @@ of 120 days takes two to six seconds for 200 fields, and about a minute for 1,00
 water is short and some fields are harvested while others are planted.
 
 ## The files
-The folder holds four CSV files, as [example/](example) does. Other columns are ignored.
+The folder holds four CSV files, as [example/](example) does. Other columns are ignored, but no
+two may have the same name.
 
 | File | Columns | Each row is |
 |-|-|-|

@@ -111,6 +111,8 @@ test "a cell that doesn't fit its column is named" {
     == "forecast.csv: a row has a different number of cells than the header, on line 2"
   expect complaint(Texts { ..texts_with(), connections: "from,into\ncanal,top" })
     == "connections.csv: the first line has no column named to"
+  expect complaint(Texts { ..texts_with(), connections: "from,to,note,Note\ncanal,top,," })
+    == "connections.csv: two columns have the same name, on line 1"
 }
 
 test "mistakes in the connections" {
