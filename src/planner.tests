@@ -489,3 +489,8 @@ test "flooding starts early enough if the crop above needs water from over a wee
   for edit day in scheme.days { day.evaporation = 2 }
   expect meets_every_target(scheme)
 }
+
+test "water isn't left to dry up in a field that's weeks from planting, above a crop that needs it" {
+  fields = [Field { ..paddy("empty", 10, [:field(1)]), planted: june(30) }, paddy("low", 36)]
+  expect meets_every_target(with_ranges(fields, [0, 0, 0]))
+}
