@@ -3,6 +3,7 @@
 // It follows one drop of water, the smallest volume, from place to place. A drop goes down a gate
 // if the turn is made larger, and up one if it's made smaller. It goes into tomorrow if a field
 // keeps more overnight, and into yesterday if it keeps less.
+import time
 import ./ledger { Account, DayPlan }
 import ./scheme { Outlet, Scheme, Source, Target, Volume }
 
@@ -194,7 +195,8 @@ pub fn could_overtop(scheme: Scheme, plan: [DayPlan], today: Size, at: Size) -> 
   })
 }
 
-// Where a drop could have gone by `today`, harming no field, that dried up in a harvested one.
+// Where a drop could have gone by `today`, harming no field, that dried up in one that wanted none.
+// The week before a planting is left out, since that field may have to be flooded then.
 pub fn reached_from_stubble(scheme: Scheme, plan: [DayPlan], today: Size) -> Set<Place> {
   var ways = harmless_ways(scheme, plan, 0, today)
   ways.block(:outside)
@@ -202,9 +204,10 @@ pub fn reached_from_stubble(scheme: Scheme, plan: [DayPlan], today: Size) -> Set
   for day in 0..today {
     for at, field in scheme.fields {
       then = standing(scheme, plan, day, at)
-      is_harvested = field.planted <= scheme.days[day].date and then.target.low == 0
+      days_to_go = time.days_between(scheme.days[day].date, field.planted)
+      is_idle = then.target.low == 0 and days_to_go is not 1..=7
       has_dried_up = then.account.water == 0 and then.account.evaporated + then.account.seeped > 0
-      if not is_harvested or not has_dried_up { continue }
+      if not is_idle or not has_dried_up { continue }
 
       // A field that keeps a drop overnight has had all of its losses.
       var dry = copy ways

@@ -6,6 +6,7 @@ import ./drops {
 }
 import ./ledger { DayPlan }
 import ./planner
+import ./samples { june }
 import ./scheme { Field, Scheme, Volume }
 
 fn plan_for(scheme: Scheme) -> List<DayPlan> { ledger.carry_out(scheme, planner.schedule(scheme)) }
@@ -68,6 +69,21 @@ test "no crop is short of water that dried up in a harvested field, however long
   seed: u64,
 ) {
   expect_stubble_used(seed)
+}
+
+test "no crop is short of water that dried up in a field over a week before it's planted" (
+  seed: u64,
+) {
+  var rng = random.new(seed)
+  for fields in [2, 3, 4, 8] {
+    var scheme = dry_season(edit rng, fields, 20, plantings: 0)
+    for edit field in scheme.fields {
+      if rng.below(3) == 0 { field.planted = june(8 + rng.below(16)) }
+    }
+
+    expect_no_water_left_to_dry(scheme)
+    expect_no_water_left_to_dry(with_ties(scheme))
+  }
 }
 
 test "losses aren't kept for an earlier crop that the field would have to stay wet to supply" {
