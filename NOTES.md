@@ -41,9 +41,9 @@ None.
 - Water is spare for a planting if no target up to the planting day needs it, and so is the room that
   it takes under a bund. The canal's unused water is taken first, then top-ups, and then what would
   dry up in a harvested field.
-- What would dry up in a harvested field, or in one whose stage wants no water, goes to a short crop or
-  a planting however long after, the earliest first. Which nights such a field stays wet on isn't
-  always the best choice.
+- What would dry up in a harvested field goes to a short crop or a planting however long after, the
+  earliest first. The same goes for a field whose stage wants no water, or that's over a week from
+  planting. Which nights such a field stays wet on isn't always the best choice.
 - A planting counts as short while a crop that it shares water with is short, that day or in the six
   days after. Its flooding starts on the latest day that gives enough for them all, but no more than
   seven days before the shortage.

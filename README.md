@@ -56,7 +56,8 @@ water can't run in a circle. The ditch carries away any amount.
   enough, the earlier day comes first, and the newly planted field goes short.
 - **A top-up gives way to a planting.** Water that no target up to the planting day needs is spare
   for flooding, and so is the room that it takes under a bund.
-- **Water isn't left to dry up after a harvest** if a crop that's short later could have had it.
+- **Water isn't left to dry up in an empty field** if a crop that's short later could have had it,
+  except in the week before that field is planted.
 - **A crop keeps its own water,** which is what it would hold if the day's gates stayed shut. Only the
   part above its minimum goes to others. What the day's turns bring it is shared.
 - **A storm gets five rounds at most.** Water that's held back for it serves any crop that's short in
@@ -100,8 +101,9 @@ tested, on random seasons of up to 24 fields and 20 days:
 These are tested on smaller random schemes, or by examples:
 - If every field wants standing water on every day, and some plan meets all the targets with no
   spill, so does this one.
-- No crop is short of water that dried up in a harvested field, on the day that the field ran dry.
-  Random schemes test this for up to 8 fields and 20 days, with no rain.
+- No crop is short of water that dried up in an empty field, outside the week before its planting.
+  Random schemes test this for up to 8 fields and 20 days with no rain, and only for what the field
+  lost on a day that it ended dry.
 - Enough is stored for a planting and the crops below it, if the canal and the bunds allow. Random
   schemes test this for one planting, with no rain and exact depths. Other cases have only examples.
 - No crop is short in the days after a planting, if flooding that field from some day would meet every

@@ -13,6 +13,7 @@
 // that missed its range, the planner goes back to that day.
 part easing, own_water, spare, storms
 
+import time
 import ./flow { Arc, ArcId, Direction, Goal, Mark, Network, NodeId, Search, unlimited }
 import ./ledger { Account, Turn }
 import ./progress
@@ -28,7 +29,7 @@ data Plot {
   most: Volume,
   loss: Volume,
   millimetre: Volume,
-  was_planted: Bool,
+  is_planted_soon: Bool,  // so it may have to be flooded today
 }
 
 // One field between two days. The inlet holds its water, which came along the overnight arc.
@@ -76,15 +77,15 @@ fn plot_of(pool: NodeId, field: Field, day: Day, scheme: Scheme) -> Plot {
     most: target.high + loss,
     loss,
     millimetre: field.volume(1),
-    was_planted: field.planted <= day.date,
+    is_planted_soon: 1 <= time.days_between(day.date, field.planted) <= max_soaking_days,
   }
 }
 
 // A crop that ended a day too shallow. Its `water` is its pool's amount plus its overnight flow.
 data ShortCrop { pool: NodeId, overnight: ArcId?, water: Volume }
 
-// A harvested field that lost water on some day. Its pool's amount is `wet` as the day ended, and
-// would be `dry` if it had given those losses up.
+// A harvested field that lost water on some day. One that's over a week from planting counts as
+// harvested. Its pool's amount is `wet` as the day ended, and would be `dry` without those losses.
 data Stubble { field: Size, pool: NodeId, wet: Volume, dry: Volume }
 
 // One day's part of the network.
@@ -141,7 +142,7 @@ fn Planner.pass_night(edit self, at: Size, plot: Plot) -> Morning {
 
   var arc = Arc { from: plot.pool, to: inlet, flow, low, high, is_elastic: true }
   if plot.least == 0 { @layers[@today()].fallow.add(at) }
-  if plot.least == 0 and plot.was_planted and @network.held(plot.pool) > flow {
+  if plot.least == 0 and not plot.is_planted_soon and @network.held(plot.pool) > flow {
     // The pool's amount still counts the flow. If it gives up its losses, it can keep nothing.
     stubble = Stubble { field: at, pool: plot.pool, wet: @network.held(plot.pool), dry: flow }
     @layers[@today()].stubble.push(stubble)
