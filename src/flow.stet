@@ -253,17 +253,39 @@ pub fn Network.ease(edit self, id: ArcId, instead: NodeId? = none) -> Bool {
   @flow(id) < arc.flow
 }
 
+fn Network.elastic_flows_from(self, node: NodeId) -> List<ArcId> {
+  @nodes[node].arcs.filter(id => @arcs[id].is_elastic and @arcs[id].from == node and @flow(id) > 0)
+}
+
 // Sends what it can of the flow that leaves the node along elastic arcs by other ways. Returns
-// whether none is left.
+// whether none is left. It searches back from the far end, since little can reach a place where
+// water is short.
 pub fn Network.bypass(edit self, node: NodeId) -> Bool {
-  ids = @nodes[node].arcs.filter(id => @arcs[id].is_elastic and @arcs[id].from == node)
-  for id in ids {
-    high = replace(edit @arcs[id].high, 0)
-    _ = @ease(id)
-    @arcs[id].high = high
+  for id in @elastic_flows_from(node) {
+    arc = copy @arcs[id]
+    start = Goal { node, level: @held(node) }
+    end = Goal { node: arc.to, level: @held(arc.to) }
+    @arcs[id].high = 0
+    @shift(id, -arc.flow)
+    @reroute(Search { direction: :fill }, [end], [start])
+    @shift(id, @gap(end, :fill))
+    @arcs[id].high = arc.high
   }
 
-  ids.all(id => @flow(id) == 0)
+  @elastic_flows_from(node).is_empty()
+}
+
+// Whether each of those flows has some other way, however narrow. No water is moved.
+pub fn Network.may_bypass(edit self, node: NodeId) -> Bool {
+  start = Goal { node, level: -unlimited }
+  for id in @elastic_flows_from(node) {
+    high = replace(edit @arcs[id].high, 0)
+    has_way = @can_reroute(Search { direction: :fill }, [@arcs[id].to], [start])
+    @arcs[id].high = high
+    if not has_way { return false }
+  }
+
+  true
 }
 
 // Moves water along one arc, whatever its bounds.

@@ -132,6 +132,14 @@ test "an elastic arc is bypassed as far as another way allows, and a trial can u
   expect (network.arcs[0], network.flow(1), network.amounts()) == (elastic, 0, [5, 10])
 }
 
+test "an elastic arc may be bypassed if it's empty or has any other way, and asking moves nothing" {
+  (flow, room): (Volume, Volume) = each((10, 0), (10, 4), (0, 0))
+  elastic = Arc { from: 0, to: 1, flow, is_elastic: true }
+  var network = network_of([5, 10], [elastic, Arc { from: 0, to: 1, high: room }])
+  expect network.may_bypass(0) == (flow == 0 or room > 0)
+  expect (network.arcs[0], network.flow(1), network.amounts()) == (elastic, 0, [5, 10])
+}
+
 test "an arc that's eased toward another node leaves its own end with less" {
   stretched = Arc { from: 0, to: 1, flow: 10, high: 3, is_elastic: true }
   var network = network_of([5, 10, 0], [stretched, Arc { from: 0, to: 2, high: 4 }])

@@ -43,6 +43,8 @@ fn Planner.stubble_losses(self, spared: [Size] = []) -> List<Goal> {
 // Empties the harvested field for that night, and returns whether it can now give up the loss.
 // Today doesn't come before a crop that went short on an earlier day.
 fn Planner.free_loss(edit self, loss: Goal) -> Bool {
+  // Most fields can't be emptied, and that's much the quicker search.
+  if not @network.may_bypass(loss.node) { return false }
   short_before = @layers.flat_map(layer => layer.short_pools())
   not @network.can_reroute(Search { direction: :fill }, short_before, [loss])
     and @network.bypass(loss.node)
