@@ -1,6 +1,6 @@
 import ./misses
 import ./samples { june, paddy, scheme_of, weather }
-import ./scheme { Area, Stage, Supply }
+import ./scheme { Area, Depth, Stage, Supply }
 
 // The volume in each field at the end of each day. It's also the depth, for an ordinary `paddy`.
 fn outcome(scheme: Scheme) -> List<List<Volume>> {
@@ -493,4 +493,23 @@ test "flooding starts early enough if the crop above needs water from over a wee
 test "water isn't left to dry up in a field that's weeks from planting, above a crop that needs it" {
   fields = [Field { ..paddy("empty", 10, [:field(1)]), planted: june(30) }, paddy("low", 36)]
   expect meets_every_target(with_ranges(fields, [0, 0, 0]))
+}
+
+// The low field has no outlet. Water is let into it while it's dry, before the first storm, and
+// held back from it for the second. That leaves it room for 5 mm on the fourth day.
+test "room that's left under a bund goes to the earliest field that's too deep" {
+  fields = [
+    Field { ..paddy("top", 15, [:field(1)]), bund: 120, planted: june(2) },
+    Field { ..paddy("low", 0), bund: 135, seepage: 5, planted: june(6) },
+  ]
+
+  stages: List<Stage> = [
+    Stage { name: "seedling", days: 3, low: 20, high: 35 },
+    Stage { name: "tillering", days: 9, low: 90, high: 90 },
+  ]
+
+  rains: List<Depth> = [0, 0, 95, 0, 0, 0, 0, 20]
+  scheme = Scheme { fields, stages, days: List.filled_by(8, day => weather(day, rains[day])) }
+  expect spills(scheme) == [0, 0, 0, 0, 0, 0, 0, 0]
+  expect outcome(scheme)[3] == [55, 130]
 }
