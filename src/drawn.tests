@@ -97,6 +97,26 @@ pub fn dry_season(edit rng: random.Rng, max_fields: Int, max_days: Int, planting
   scheme
 }
 
+// A run of terraces with no way out. They're nearly dry until a storm on the third day, and a
+// smaller one comes on the last.
+pub fn two_storms(edit rng: random.Rng, field_count: Int) -> Scheme {
+  fields = List.filled_by(field_count, at => {
+    is_last = at == field_count - 1
+    Field {
+      ..paddy("f{at}", depth_below(edit rng, if is_last { 5 } else { 30 })),
+      bund: 120 + depth_below(edit rng, 30),
+      seepage: depth_below(edit rng, if is_last { 10 } else { 3 }),
+      planted: june(if is_last { 3 + rng.below(5) } else { rng.below(4) }),
+      outlets: if is_last { [] } else { [:field(at + 1)] },
+    }
+  })
+
+  var days = List.filled_by(6 + rng.below(4), day => weather(day))
+  days[2].rain = 80 + depth_below(edit rng, 20)
+  days[days.size - 1].rain = depth_below(edit rng, 40)
+  Scheme { fields, stages: List.filled_by(4, _ => random_stage(edit rng)), days }
+}
+
 fn rounded(depth: Depth) -> Depth { Depth.units(depth.units / 500 * 500) }
 
 // The same in round numbers, so that fields tie, lose nothing, or end exactly full or exactly dry.

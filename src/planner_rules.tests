@@ -1,6 +1,6 @@
 // Checks the rules in NOTES.md on random seasons, by asking the model of drops for a better plan.
 import random
-import ./drawn { dry_season, random_scheme, rota_scheme, seasons, with_ties }
+import ./drawn { dry_season, random_scheme, rota_scheme, seasons, two_storms, with_ties }
 import ./drops {
   Standing, could_overtop, harmless_ways, reached_from_stubble, standing, ways_before_rain,
 }
@@ -137,6 +137,17 @@ fn expect_no_needless_depth(scheme: Scheme) {
 
 test "a field is only left too deep for want of a safe turn, or to spare a bund" (seed: u64) {
   for scheme in seasons(seed) { expect_no_needless_depth(scheme) }
+}
+
+test "between two storms, no more is held back than a bund needs" (seed: u64) {
+  var rng = random.new(seed)
+  for _ in 0..10 {
+    for fields in [2, 3, 4] {
+      scheme = two_storms(edit rng, fields)
+      expect_no_needless_depth(scheme)
+      expect_no_needless_depth(with_ties(scheme))
+    }
+  }
 }
 
 test "a field that's too deep isn't given water to pass on to a planting" {
