@@ -34,6 +34,31 @@ fn Planner.first_day_to_drain(edit self, nights: [DeepNight]) -> Size? {
   none
 }
 
+// The mornings of the fields that are full to their bunds on this day, with nothing sent to them.
+fn Planner.brimming(self, layer: Layer) -> List<NodeId> {
+  fed = Set.of(@turns(layer.gates).map(turn => turn.to))
+  var inlets = List<NodeId>()
+  for at, morning in layer.mornings {
+    if not fed.has(:field(at)) and @network.is_choked(morning.inlet) { inlets.push(morning.inlet) }
+  }
+
+  inlets
+}
+
+// The first day on which a field could be drained further, and its water could get to no field that
+// later rain fills. That happens when other changes take away the reason for holding it back.
+fn Planner.first_day_held_in_vain(edit self, days: [Day]) -> Size? {
+  var nights = @deep_nights()
+  for day in 0..@layers.size {
+    if days[day].rain == 0 { continue }
+    search = Search { direction: :fill, may_stretch: true }
+    dangers = @network.in_reach(search, @brimming(@layers[day]))
+    nights.retain(night => night.day >= day or not dangers.has(night.pool))
+  }
+
+  @first_day_to_drain(nights)
+}
+
 // Lowers the fields that ended earlier days too deep, where that harms no other and spills nothing.
 // Returns the day to plan again from, if the days after a change have to make up for it.
 fn Planner.ease_earlier_days(edit self, storm: Storm, may_go_back: Bool) -> Size? {

@@ -145,6 +145,11 @@ pub fn Network.held(self, node: NodeId) -> Volume { @nodes[node].held }
 pub fn Network.ends(self, arc: ArcId) -> (NodeId, NodeId) { (@arcs[arc].from, @arcs[arc].to) }
 pub fn Network.flow(self, arc: ArcId) -> Volume { @arcs[arc].flow }
 
+// Whether no arc can carry any more out of the node.
+pub fn Network.is_choked(self, node: NodeId) -> Bool {
+  @nodes[node].arcs.all(id => @arcs[id].from != node or @arcs[id].flow >= @arcs[id].high)
+}
+
 // How much has to move before the goal is reached. It's negative if the node is past it.
 pub fn Network.gap(self, goal: Goal, direction: Direction) -> Volume {
   (goal.level - @held(goal.node)) * direction.sign

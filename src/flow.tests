@@ -231,3 +231,9 @@ test "moves all that can be moved, within the bounds, and loses none" (
 
   expect after.amounts() == expected
 }
+
+test "a node is choked if no arc can carry more out of it, whatever can come in" {
+  network =
+    network_of([0, 0, 0], [Arc { from: 0, to: 1 }, Arc { from: 1, to: 2, flow: 5, high: 5 }])
+  expect (network.is_choked(0), network.is_choked(1), network.is_choked(2)) == (false, true, true)
+}

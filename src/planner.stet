@@ -647,6 +647,15 @@ fn Planner.plan_day(edit self, scheme: Scheme, day: Day, mornings: [Morning]) ->
   @top_up(due_a_turn)
   @limit_own_water(scheme.fields, plots)
 
+  // Any later day may make room under a bund, so this waits for the last.
+  if today == scheme.days.size - 1
+      and @last_storm is some(last)
+      and @returns_left[last] > 0
+      and @first_day_held_in_vain(scheme.days) is some(again) {
+    @returns_left[last] -= 1
+    return @go_back_to(again)
+  }
+
   @end_day(plots)
 }
 

@@ -139,7 +139,7 @@ test "a field is only left too deep for want of a safe turn, or to spare a bund"
   for scheme in seasons(seed) { expect_no_needless_depth(scheme) }
 }
 
-test "between two storms, no more is held back than a bund needs" (seed: u64) {
+fn expect_little_held_back(seed: u64) {
   var rng = random.new(seed)
   for _ in 0..10 {
     for fields in [2, 3, 4] {
@@ -148,6 +148,15 @@ test "between two storms, no more is held back than a bund needs" (seed: u64) {
       expect_no_needless_depth(with_ties(scheme))
     }
   }
+}
+
+test "between two storms, no more is held back than a bund needs" (seed: u64) {
+  expect_little_held_back(seed)
+}
+
+test "water isn't still held back once easing or a later turn has made room under the bund" {
+  seed: u64 = each(100, 983040007, 13714230122065446827, 14336114257981372535)
+  expect_little_held_back(seed)
 }
 
 test "a field that's too deep isn't given water to pass on to a planting" {
