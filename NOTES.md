@@ -1,7 +1,20 @@
 # Notes
 
 ## Open questions about the spec
-None.
+1. Should an empty field be flooded only to store water for a crop below? Today it isn't. Take a gated,
+   empty field above seedlings at 30 mm, both of 1,000 m2 and losing 8 mm a day, with 500 m3 in the
+   canal on the first day only. The crop is 4 mm short on the fourth day. Storing water above would meet
+   that target, at the cost of flooding a field that may be wanted dry, and of its losses.
+2. When several plantings compete, should they be flooded together? Today they're flooded one at a time,
+   upstream first. In about 1 of 130 small schemes with two plantings, that misses a target that some
+   plan meets, and at worst a planting stays dry while canal water went unused. The alternative is to try
+   their starting days in combination, which would be much slower.
+3. Should a dry field soak away surplus ahead of time, just to keep a crop from being too deep? Today
+   that's only done around a storm that threatens a bund. The alternative meets a few more targets, and
+   wets more empty fields.
+4. Should water that stands in a field in the week before its planting go early to a crop below that
+   will be short later? Today it may dry up there. Moving it would help the crop, but the field might
+   then have to be flooded again.
 
 ## Rules that must always hold
 1. No turn puts a paddy over its bund, counting that day's rain and everything else that flows in.

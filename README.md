@@ -25,8 +25,8 @@ Hollow can take only 45 mm more (20 + 85 + 45 is its 150 mm bund).
 
 It exits with 0 when it has printed a plan, even one that misses targets, with 1 for a mistake in a
 file, with 2 for a wrong command line or an unreadable file, and with 3 if output was lost. A season
-of 120 days takes two to six seconds for 200 fields, and about a minute for 1,000. It's slowest where
-water is short and some fields are harvested while others are planted.
+of 120 days usually takes a few seconds for 200 fields, and about a minute for 1,000. It can take
+five times as long where water is short and many fields stand empty while others are planted.
 
 ## The files
 The folder holds four CSV files, as [example/](example) does. Other columns are ignored, but no
@@ -91,7 +91,7 @@ tested, on random seasons of up to 24 fields and 20 days:
 - A crop that ends a day too shallow has let out no more by that day's turns than it took in.
 - If a field is too deep although such a change would help, that water could reach a field that later
   rain fills to its bund. Nor could the change be made up for on later days without a spill or a
-  worse miss.
+  worse miss. A storm that uses up its five rounds can break this.
 - No bund is overtopped that earlier turns could have spared without making a field short or
   overtopping another. This leaves out holding water back where a short crop could take it.
 - From the last rain on, no field gains water or room by a day's turns that could have gone to one
