@@ -513,3 +513,50 @@ test "room that's left under a bund goes to the earliest field that's too deep" 
   expect spills(scheme) == [0, 0, 0, 0, 0, 0, 0, 0]
   expect outcome(scheme)[3] == [55, 130]
 }
+
+// The canal feeds a field that's planted on the third day, which feeds one that's planted on the
+// second.
+fn neighbours(upper_area: Area, lower_area: Area, supplies: [Supply]) -> Scheme {
+  top = Field { ..planting(upper_area, 2, gate: true), outlets: [:field(1)] }
+  with_ranges([top, planting(lower_area, 1)], supplies)
+}
+
+// The same scheme, with seedlings that want exactly 20 mm.
+fn exactly(take scheme: Scheme) -> Scheme {
+  scheme.stages[0].high = 20
+  scheme
+}
+
+test "a planting is flooded earlier, to leave room in the field above for that one's own water" {
+  expect meets_every_target(neighbours(500, 2000, [150, 250, 0]))
+  expect turn_volumes(exactly(neighbours(500, 2000, [31, 250, 0]))) == [[31, 31], [75, 41], [16]]
+}
+
+test "a planting isn't flooded ahead if the water only lasts for both in the field above" {
+  expect meets_every_target(neighbours(500, 1000, [60, 0, 0]))
+  expect turn_volumes(exactly(neighbours(500, 1000, [58, 0, 0]))) == [[58], [28], [8]]
+}
+
+test "two plantings are flooded together though another crop is short anyway" {
+  var scheme = exactly(neighbours(500, 1000, [58, 0, 0]))
+  scheme.fields[1].has_canal_gate = true
+  scheme.fields.push(Field { ..paddy("hill", 28), planted: june(-2) })
+  expect turn_volumes(scheme) == [[58], [28], [8]]
+  expect outcome(scheme) == [[54, 0, 20], [22, 20, 12], [10, 20, 4]]
+}
+
+test "a field that needs no flooding for itself stores water for a planting below" {
+  expect turn_volumes(exactly(neighbours(1000, 4000, [138, 0, 50]))) == [[138], [112], [50, 32]]
+}
+
+test "two plantings are flooded together with a crop between them" {
+  var scheme = exactly(neighbours(500, 1000, [74, 0, 0]))
+  scheme.fields.insert(1, Field { ..paddy("middle", 28, [:field(2)]), planted: june(-2) })
+  expect turn_volumes(scheme) == [[74], [36, 28], [16, 8]]
+}
+
+test "a field that's weeks from planting isn't flooded to store water for a crop below" {
+  top = Field { ..planting(1000, 24, gate: true), outlets: [:field(1)] }
+  scheme = exactly(with_ranges([top, Field { ..paddy("low", 20), planted: june(-11) }], [500, 0]))
+  expect turn_volumes(scheme) == [[8, 8], []]
+}
