@@ -97,6 +97,26 @@ pub fn dry_season(edit rng: random.Rng, max_fields: Int, max_days: Int, planting
   scheme
 }
 
+// A dry season in which so many fields are planted within a few days of each other.
+pub fn close_plantings(
+  edit rng: random.Rng,
+  max_fields: Int,
+  max_days: Int,
+  plantings: Int,
+) -> Scheme {
+  var scheme = dry_season(edit rng, max_fields, max_days, plantings: 0)
+  var order = List.filled_by(scheme.fields.size, at => Size(at))
+  rng.shuffle(edit order)
+  first = rng.below(scheme.days.size)
+  for at in order.first_items(plantings) {
+    scheme.fields[at].start = 0
+    scheme.fields[at].planted = june(first + rng.below(4))
+  }
+
+  for edit day in scheme.days { day.supply *= 2 }
+  scheme
+}
+
 // A run of terraces with no way out. They're nearly dry until a storm on the third day, and a
 // smaller one comes on the last.
 pub fn two_storms(edit rng: random.Rng, field_count: Int) -> Scheme {

@@ -20,7 +20,7 @@ fn Ways.remove(edit self, from: Place, to: Place) {
 }
 
 // A drop that gets here can go no further.
-fn Ways.block(edit self, place: Place) { @next[place] = [] }
+pub fn Ways.block(edit self, place: Place) { @next[place] = [] }
 
 fn Ways.reversed(self) -> Ways {
   var ways = Ways {}

@@ -1,9 +1,12 @@
 // Checks the rules in NOTES.md on random seasons, by asking the model of drops for a better plan.
 import random
-import ./drawn { dry_season, random_scheme, rota_scheme, seasons, two_storms, with_ties }
+import ./drawn {
+  close_plantings, dry_season, random_scheme, rota_scheme, seasons, two_storms, with_ties,
+}
 import ./drops {
   Standing, could_overtop, harmless_ways, reached_from_stubble, standing, ways_before_rain,
 }
+import ./floodings { Flooding, could_end_shortage, floodings_of, planting_day }
 import ./ledger { DayPlan }
 import ./planner
 import ./samples { june }
@@ -88,6 +91,55 @@ test "no crop is short of water that dried up in a field over a week before it's
 
 test "losses aren't kept for an earlier crop that the field would have to stay wet to supply" {
   expect_stubble_used(2054326181641536982)
+}
+
+// Whether a field that was planted today, or in the six days before, is this one or could have
+// given its water to it.
+fn shares_with_a_planting(scheme: Scheme, plan: [DayPlan], today: Size, at: Size) -> Bool {
+  var ways = harmless_ways(scheme, plan, 0, today)
+  ways.block(:outside)
+  for planting in 0..scheme.fields.size {
+    if today - planting_day(scheme, planting) is not 0..=6 { continue }
+    if ways.leads(:pool(today, planting), :pool(today, at)) { return true }
+  }
+
+  false
+}
+
+// Every choice of flooding days for one field or two.
+fn flooding_choices(scheme: Scheme, today: Size) -> List<List<Flooding>> {
+  var floodings = List<Flooding>(), choices = List<List<Flooding>>()
+  for at in 0..scheme.fields.size { floodings += floodings_of(scheme, at, today) }
+  for one in floodings {
+    choices.push([one])
+    for other in floodings {
+      if other.field > one.field { choices.push([one, other]) }
+    }
+  }
+
+  choices
+}
+
+fn expect_no_better_pair(scheme: Scheme) {
+  plan = plan_for(scheme)
+  for today in 0..plan.size {
+    for at, field in standings(scheme, plan, today) {
+      if field.shortfall() == 0 or not shares_with_a_planting(scheme, plan, today, at) { continue }
+      better = flooding_choices(scheme, today)
+        .filter(floodings => could_end_shortage(scheme, plan, floodings, today, at))
+      expect (today, at, better) == (today, at, [])
+    }
+  }
+}
+
+test "no planting is short if other flooding days for two fields would end that and harm no other" (
+  seed: u64,
+) {
+  set_time_limit(120s)
+  var rng = random.new(seed)
+  for _ in 0..5 {
+    expect_no_better_pair(close_plantings(edit rng, 4, 6, plantings: 2))
+  }
 }
 
 fn expect_no_crop_drained(scheme: Scheme) {
