@@ -49,7 +49,7 @@ type Node {
 }
 
 // What something was before a change that may have to be undone.
-type Undo = flow(ArcId, Volume) | held(NodeId, Volume) | added_arc
+type Undo = flow(ArcId, Volume) | held(NodeId, Volume) | added_arc | closed(ArcId, high: Volume)
 
 pub type Network {
   nodes: List<Node> = [],
@@ -133,6 +133,7 @@ pub fn Network.cancel_trial(edit self) {
       :flow(arc, flow) => @arcs[arc].flow = flow
       :held(node, held) => @nodes[node].held = held
       :added_arc => _ = @remove_last_arc()
+      :closed(arc, high) => @arcs[arc] = Arc { ..@arcs[arc], high, is_elastic: true }
     }
   }
 }
@@ -256,6 +257,20 @@ pub fn Network.ease(edit self, id: ArcId, instead: NodeId? = none) -> Bool {
   @reroute(Search { direction: :empty }, [start], [end])
   @shift(id, @gap(start, :empty))
   @flow(id) < arc.flow
+}
+
+// The first elastic arc that leaves the node, if it has one.
+pub fn Network.elastic_arc_from(self, node: NodeId) -> ArcId? {
+  @nodes[node].arcs.first_where(id => @arcs[id].is_elastic and @arcs[id].from == node)
+}
+
+// Sends an elastic arc's flow back to the node that it left, and lets it carry no more.
+pub fn Network.close(edit self, id: ArcId) {
+  require @arcs[id].is_elastic and @arcs[id].low == 0
+
+  @shift(id, -@flow(id))
+  @remember(:closed(id, @arcs[id].high))
+  @arcs[id] = Arc { ..@arcs[id], high: 0, is_elastic: false }
 }
 
 fn Network.elastic_flows_from(self, node: NodeId) -> List<ArcId> {

@@ -87,6 +87,20 @@ test "a canceled trial leaves no trace" {
   expect network.nodes.map(node => node.arcs.size) == [1, 1, 0]
 }
 
+test "a closed arc gives back its flow and doesn't stretch, and a trial can undo that" {
+  elastic = Arc { from: 0, to: 1, flow: 4, high: 6, is_elastic: true }
+  var network = network_of([5, 4], [Arc { from: 1, to: 0 }, elastic])
+  expect (network.elastic_arc_from(0), network.elastic_arc_from(1)) == (1, none)
+  network.begin_trial()
+  network.close(1)
+  search = Search { direction: :fill, may_stretch: true }
+  network.reroute(search, [Goal { node: 1, level: 4 }], [Goal { node: 0, level: 0 }])
+  expect (network.amounts(), network.elastic_arc_from(0)) == ([9, 0], none)
+
+  network.cancel_trial()
+  expect (network.amounts(), network.arcs[1]) == ([5, 4], elastic)
+}
+
 test "a trial that's kept isn't undone with the next one" {
   arcs = [Arc { from: 0, to: 3 }, Arc { from: 0, to: 1 }, Arc { from: 1, to: 2 }]
   var network = network_of([10, 0, 0, 0], arcs)
