@@ -53,7 +53,10 @@ fn gate_pipes(scheme: Scheme, plan: [DayPlan], day: Size, at: Size) -> List<Pipe
   ]
 
   has_spill = plan[day].accounts.map(each => each.spilled_out > 0)
-  if field.has_canal_gate and not has_spill[at] { pipes.push(Pipe { from: :canal(day), to: inlet }) }
+  if field.has_canal_gate and not has_spill[at] {
+    pipes.push(Pipe { from: :canal(day), to: inlet })
+  }
+
   for outlet in field.outlets {
     match outlet {
       :ditch => pipes.push(Pipe { from: pool, to: :outside })
@@ -84,18 +87,27 @@ pub fn could_end_shortage(
       lost = now.account.evaporated + now.account.seeped
       is_goal = (day, at) == (today, short)
       var is_wet = now.account.water > 0 or is_goal
-      if floodings.first_where(flooding => flooding.field == at) is some(flooding)
-          and day < today
-          and planting_day(scheme, at) - day is 1..=7 {
+      is_soon = day < today and planting_day(scheme, at) - day is 1..=7
+      if is_soon and floodings.first_where(flooding => flooding.field == at) is some(flooding) {
         is_wet = day >= flooding.start
       }
 
       pool: Place = :pool(day, at)
       loss = lost + now.unmet_losses
       if not is_wet {
-        least: Volume = if now.target.low > 0 { lost } else { 0 }
+        // What dries up in the week before a planting needn't have gone to another field.
+        is_kept = now.target.low > 0 or (is_soon and now.account.water == 0)
+        least: Volume = if is_kept { lost } else { 0 }
         pipes.push(Pipe { from: pool, to: :outside, least, most: loss })
         continue
+      }
+
+      // A short crop that's full to its bund could only begin with more by letting out its own.
+      var most = max(now.target.high, now.account.water)
+      if day < today and (day + 1, at) != (today, short) {
+        next = standing(scheme, plan, day + 1, at)
+        gain = next.account.received - next.account.released
+        if next.shortfall() > 0 and next.room <= 0 { most = min(most, now.account.water + gain) }
       }
 
       pipes.push(exact_pipe(pool, :outside, loss))
@@ -103,7 +115,7 @@ pub fn could_end_shortage(
         from: pool,
         to: if day == today { :outside } else { :inlet(day + 1, at) },
         least: if is_goal { now.target.low } else { min(now.target.low, now.account.water) },
-        most: max(now.target.high, now.account.water),
+        most,
       })
     }
   }

@@ -34,7 +34,8 @@ pub table Direction | sign: Int {
 pub data Search {
   direction: Direction,
   may_stretch: Bool = false,
-  first_arc: ArcId = 0,  // the arcs that were added before this one are left alone
+  first_arc: ArcId = 0,     // the arcs that were added before this one are left alone
+  max_nodes: Size? = none,  // it goes no further once it has reached more than this
 }
 
 type Node {
@@ -370,6 +371,7 @@ fn Network.measure_distances(edit self, search: Search, edit reached: List<NodeI
   while done < reached.size and not found {
     decreases reachable - done
 
+    if search.max_nodes is some(most) and reached.size > most { break }
     distance += 1
     ring_end = reached.size
     for at in done..ring_end {

@@ -125,6 +125,12 @@ test "a node can be filled only along a chain with slack, and asking moves nothi
   expect network.amounts() == [10, 0, 0]
 }
 
+test "a search goes no further once it's past its most nodes" {
+  (max_nodes, reached): (Size?, Int) = each((none, 4), (4, 4), (2, 3), (1, 2))
+  var network = network_of([0, 0, 0, 0], [0, 1, 2].map(from => Arc { from, to: from + 1 }))
+  expect network.in_reach(Search { direction: :empty, max_nodes }, [0]).size == reached
+}
+
 test "a stretched arc is eased as far as another way allows, and no further than its most" {
   (room, left): (Volume, Volume) = each((0, 10), (4, 6), (9, 3))
   stretched = Arc { from: 0, to: 1, flow: 10, high: 3, is_elastic: true }

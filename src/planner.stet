@@ -8,10 +8,11 @@
 // field's range. So a day's needs can be met by changing earlier turns, as by filling a field
 // before the canal closes, but never at the cost of an earlier day's target.
 //
-// Two changes can put water where an earlier day couldn't: flooding a dry field, ahead of planting
-// or to make room for a storm, and leaving one too deep to spare a bund. If that could help a field
-// that missed its range, the planner goes back to that day.
-part easing, own_water, spare, storms
+// Three changes can put water where an earlier day couldn't: flooding a dry field, ahead of
+// planting or to make room for a storm, taking a flooding back, and leaving a field too deep to
+// spare a bund. If that could help a field that missed its range, the planner goes back to that
+// day.
+part easing, own_water, pairs, spare, storms
 
 import time
 import ./flow { Arc, ArcId, Direction, Goal, Mark, Network, NodeId, Search, unlimited }
@@ -29,7 +30,8 @@ data Plot {
   most: Volume,
   loss: Volume,
   millimetre: Volume,
-  is_planted_soon: Bool,  // so it may have to be flooded today
+  is_planted_soon: Bool,   // so it may have to be flooded today
+  is_newly_planted: Bool,  // today, or in the six days before
 }
 
 // One field between two days. The inlet holds its water, which came along the overnight arc.
@@ -78,6 +80,7 @@ fn plot_of(pool: NodeId, field: Field, day: Day, scheme: Scheme) -> Plot {
     loss,
     millimetre: field.volume(1),
     is_planted_soon: 1 <= time.days_between(day.date, field.planted) <= max_soaking_days,
+    is_newly_planted: 0 <= time.days_between(field.planted, day.date) < max_soaking_days,
   }
 }
 
@@ -94,9 +97,10 @@ data Layer {
   mornings: List<Morning>,
   gates: List<Gate>,
   short_crops: List<ShortCrop> = [],
-  idle_pools: List<NodeId> = [],  // those that ran dry and wanted no water
-  fallow: Set<Size> = Set(),      // the fields that wanted no water
+  idle_pools: List<Goal> = [],  // those that ran dry and wanted no water
+  fallow: Set<Size> = Set(),    // the fields that wanted no water
   stubble: List<Stubble> = [],
+  eves: List<Eve> = [],
 }
 
 fn Layer.short_pools(self) -> List<NodeId> { @short_crops.map(crop => crop.pool) }
@@ -109,6 +113,7 @@ type Planner {
   dry_nights: List<Map<Size, DryNight>> = [],  // for each day that's ended, by field
   stores: Map<Size, Store> = Map(),  // the latest of each field that has had one
   returns_left: List<Size>,  // how often we may still go back from each day for its rain
+  refloods_left: List<Size>,  // how often each day may still change the flooding of pairs
   last_storm: Size? = none,  // the latest day whose rain has come to the last resorts
 }
 
@@ -116,7 +121,13 @@ fn Planner.new(day_count: Size) -> Planner {
   var network = Network.new()
   canal = network.add_node()
   ditch = network.add_node()
-  Planner { network, canal, ditch, returns_left: List.filled(day_count, Size(max_returns)) }
+  Planner {
+    network,
+    canal,
+    ditch,
+    returns_left: List.filled(day_count, Size(max_returns)),
+    refloods_left: List.filled(day_count, Size(max_refloods)),
+  }
 }
 
 // The day that was opened last.
@@ -149,18 +160,21 @@ fn Planner.pass_night(edit self, at: Size, plot: Plot) -> Morning {
     arc.toll = flow + plot.loss
   }
 
-  if left >= 0 { return Morning { inlet, overnight: @network.add_arc(arc) } }
-
-  // More water in a field that ran dry would be lost rather than stored, so it gets no arc.
-  if plot.least == 0 { @layers[@today()].idle_pools.push(plot.pool) }
-  @dry_nights[@today()][at] = DryNight {
+  emptied = Goal { node: plot.pool, level: flow }
+  night = DryNight {
     field: at,
     day: @today(),
     wanted_water: plot.least > 0,
-    arc,
-    losses_covered: Goal { node: plot.pool, level: plot.loss },
+    arc: Arc { ..arc, flow: 0 },
+    losses_covered: Goal { node: plot.pool, level: flow + plot.loss },
   }
 
+  if plot.is_planted_soon { @layers[@today()].eves.push(Eve { night, emptied }) }
+  if left >= 0 { return Morning { inlet, overnight: @network.add_arc(arc) } }
+
+  // More water in a field that ran dry would be lost rather than stored, so it gets no arc.
+  if plot.least == 0 { @layers[@today()].idle_pools.push(emptied) }
+  @dry_nights[@today()][at] = night
   Morning { inlet, overnight: none }
 }
 
@@ -502,7 +516,7 @@ fn Planner.first_day_to_relieve(edit self, since: Size) -> Size? {
     // has only what it was going to lose.
     var sources =
       @layers[day + 1].mornings.map(morning => Goal { node: morning.inlet, level: -unlimited })
-    sources += @layers[day].idle_pools.map(pool => Goal { node: pool, level: 0 })
+    sources += @layers[day].idle_pools
     sources += [Goal { node: @canal, level: -unlimited }, Goal { node: @ditch, level: 0 }]
     if @network.can_reroute(Search { direction: :fill }, @layers[day].short_pools(), sources) {
       return day
@@ -569,8 +583,18 @@ fn Planner.store_for_plantings(edit self, fields: [Field], plots: [Plot]) -> Siz
 
   flooded =
     try List.filled_by(dry_before.size, day => @dry_nights[day].size < dry_before[day]).find(true)
-  must_share = not @too_shallow(sharers).is_empty()
+  @day_to_share_from(flooded, unsoaked, deep_nights, not @too_shallow(sharers).is_empty())
+}
 
+// The day to plan again from, now that the nights from `flooded` on have been changed. The
+// `unsoaked` levels of today's plots and the deep nights are from before that.
+fn Planner.day_to_share_from(
+  edit self,
+  flooded: Size,
+  unsoaked: [Goal],
+  deep_nights: [DeepNight],
+  must_share: Bool,
+) -> Size? {
   // Nothing changes for the days up to the first flooded night, and going back mustn't undo it.
   earlier = earliest([
     @first_day_to_relieve(flooded + 1),
@@ -618,9 +642,11 @@ fn Planner.end_day(edit self, plots: [Plot]) -> List<Morning> {
 fn Planner.plan_day(edit self, scheme: Scheme, day: Day, mornings: [Morning]) -> List<Morning> {
   proved require @layers.size == @dry_nights.size
   claim @layers.size == @dry_nights.size <= (old @layers).size + 1
-  claim @returns_left.sum() < (old @returns_left).sum()
-    or (@returns_left == old @returns_left
-      and progress.is_further(@dry_counts(), (old self).dry_counts()))
+  claim @refloods_left.sum() < (old @refloods_left).sum()
+    or (@refloods_left == old @refloods_left
+      and (@returns_left.sum() < (old @returns_left).sum()
+        or (@returns_left == old @returns_left
+          and progress.is_further(@dry_counts(), (old self).dry_counts()))))
 
   today = @layers.size
   may_go_back = @returns_left[today] > 0
@@ -644,6 +670,7 @@ fn Planner.plan_day(edit self, scheme: Scheme, day: Day, mornings: [Morning]) ->
   if @store_for_plantings(scheme.fields, plots) is some(again) { return @go_back_to(again) }
   @share_stubble_losses(plots)
   @return_own_water(plots)
+  if @reflood_pairs(plots) is some(again) { return @go_back_to(again) }
   @top_up(due_a_turn)
   @limit_own_water(scheme.fields, plots)
 
@@ -676,6 +703,7 @@ pub fn schedule(scheme: Scheme) -> List<List<Turn>> {
 
   while scheme.days.get(planner.layers.size) is some(day) {
     decreases (
+      planner.refloods_left.sum(),
       planner.returns_left.sum(),
       progress.work_left(planner.dry_counts(), scheme.days.size),
     )

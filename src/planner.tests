@@ -560,3 +560,47 @@ test "a field that's weeks from planting isn't flooded to store water for a crop
   scheme = exactly(with_ranges([top, Field { ..paddy("low", 20), planted: june(-11) }], [500, 0]))
   expect turn_volumes(scheme) == [[8, 8], []]
 }
+
+test "if there isn't enough for two plantings, the earlier day comes first" {
+  expect outcome(exactly(neighbours(500, 1000, [40, 0, 0]))) == [[0, 28], [0, 20], [0, 12]]
+  expect outcome(exactly(neighbours(1000, 4000, [138, 0, 0])))[1] == [10, 80]
+}
+
+// An empty field above a crop that's short on the second day, unless water is stored for it. The
+// crop has been in the ground for so many days by then.
+fn empty_above_a_crop(days_to_planting: Int, crop_age: Int) -> Scheme {
+  top = Field { ..planting(1000, days_to_planting, gate: true), outlets: [:field(1)] }
+  crop = Field { ..paddy("crop", 20), planted: june(1 - crop_age) }
+  exactly(with_ranges([top, crop], [500, 0]))
+}
+
+test "a field stores water for a planting only in its own last week, and the planting's first" {
+  expect turn_volumes(empty_above_a_crop(7, crop_age: 6)) == [[24, 8], [8]]
+  expect turn_volumes(empty_above_a_crop(8, crop_age: 6)) == [[8, 8], []]
+  expect turn_volumes(empty_above_a_crop(7, crop_age: 7)) == [[8, 8], []]
+}
+
+// The planting loses nothing but evaporation, so it has enough without the empty field's help.
+test "a field stores water for an older crop only if that shares its water with a planting" {
+  (outlets, stored): (List<Outlet>, Volume) = each(([], 0), ([:field(2)], 8))
+  top = Field { ..planting(1000, 7, gate: true), outlets: [:field(2)] }
+  new = Field { ..paddy("new", 36, outlets, gate: true), bund: 36 }
+  crop = Field { ..paddy("crop", 20), seepage: 20, planted: june(-9) }
+  expect outcome(with_ranges([top, new, crop], [500, 0]))[0][0] == stored
+}
+
+test "two plantings are flooded together among 198 crops that use up the canal" {
+  var scheme = exactly(neighbours(500, 1000, [58, 0, 0].map(own => Supply(own + 198 * 8))))
+  scheme.fields += List.filled(198, Field { ..paddy("crop", 20, gate: true), planted: june(-8) })
+  expect meets_every_target(scheme)
+}
+
+test "each of a hundred pairs is flooded together, if they don't compete" {
+  var scheme = exactly(neighbours(500, 2000, [15_000, 25_000, 0]))
+  pair = copy scheme.fields
+  for top in 2..200 by 2 {
+    scheme.fields += [Field { ..pair[0], outlets: [:field(top + 1)] }, copy pair[1]]
+  }
+
+  expect meets_every_target(scheme)
+}

@@ -140,6 +140,36 @@ test "no planting is short if other flooding days for two fields would end that 
   for _ in 0..5 {
     expect_no_better_pair(close_plantings(edit rng, 4, 6, plantings: 2))
   }
+
+  scheme = close_plantings(edit rng, 4, 14, plantings: 2)
+  expect_no_better_pair(scheme)
+  expect_no_better_pair(with_ties(scheme))
+}
+
+test "a field is flooded for a planting that could only be flooded from it" {
+  var rng = random.new(1676)
+  expect_no_better_pair(with_ties(close_plantings(edit rng, 4, 6, plantings: 2)))
+}
+
+test "a planting's shortage is ended on one day though it couldn't be the day before" {
+  var rng = random.new(8383)
+  expect_no_better_pair(close_plantings(edit rng, 4, 6, plantings: 2))
+}
+
+test "a flooding starts later so that the field beside can be flooded, below a harvested field" {
+  var rng = random.new(5850)
+  expect_no_better_pair(close_plantings(edit rng, 4, 14, plantings: 2))
+}
+
+test "flooding two fields together keeps the other rules" (seed: u64) {
+  var rng = random.new(seed)
+  for _ in 0..10 {
+    scheme = close_plantings(edit rng, 6, 12, plantings: 4)
+    expect_no_needless_shortage(scheme)
+    expect_no_crop_drained(scheme)
+    expect_no_needless_depth(scheme)
+    expect_water_shared(scheme)
+  }
 }
 
 fn expect_no_crop_drained(scheme: Scheme) {
