@@ -1,20 +1,9 @@
 # Notes
 
 ## Open questions about the spec
-1. Should an empty field be flooded only to store water for a crop below? Today it isn't. Take a gated,
-   empty field above seedlings at 30 mm, both of 1,000 m2 and losing 8 mm a day, with 500 m3 in the
-   canal on the first day only. The crop is 4 mm short on the fourth day. Storing water above would meet
-   that target, at the cost of flooding a field that may be wanted dry, and of its losses.
-2. When several plantings compete, should they be flooded together? Today they're flooded one at a time,
-   upstream first. In about 1 of 130 small schemes with two plantings, that misses a target that some
-   plan meets, and at worst a planting stays dry while canal water went unused. The alternative is to try
-   their starting days in combination, which would be much slower.
-3. Should a dry field soak away surplus ahead of time, just to keep a crop from being too deep? Today
-   that's only done around a storm that threatens a bund. The alternative meets a few more targets, and
-   wets more empty fields.
-4. Should water that stands in a field in the week before its planting go early to a crop below that
-   will be short later? Today it may dry up there. Moving it would help the crop, but the field might
-   then have to be flooded again.
+1. If the first stage wants no standing water, should the day that a field first wants some count as
+   its planting, for flooding two fields together? Today only the planting date does, so in such a
+   scheme fields are flooded one at a time for that later day.
 
 ## Rules that must always hold
 1. No turn puts a paddy over its bund, counting that day's rain and everything else that flows in.
@@ -28,6 +17,8 @@
    own minimum. A field with no crop has a minimum of zero.
 7. A crop that ends a day too shallow has let out no more by that day's turns than it took in by them.
 8. No planting goes short for the sake of a top-up.
+9. No planting goes short when other flooding days for two fields would give it enough and harm no
+   other target. Rules 6 and 7 and an earlier day's target come first. README.md gives the limits.
 
 ## Other rules
 - Water that leaves a paddy makes no room in it that day. So a bund holds in whichever order the
@@ -47,23 +38,34 @@
 - What a day's turns bring a field is shared, so one that passes water on may go short with the one
   below.
 - Rain is taken to fall before any gate opens, so draining that day doesn't prevent a spill.
-- A dry field is flooded up to seven days before it wants water, and only if it would otherwise be
-  short. That uses spare water, which goes to the fields upstream first. A wet night in between
-  doesn't prevent the flooding, and a field isn't flooded if one above is, and can store enough for
-  both.
+- A dry field soaks away surplus ahead of time only to spare a bund.
+- A dry field is flooded up to seven days before it wants water, if it would otherwise be short. That
+  uses spare water, which goes to the fields upstream first. A wet night in between doesn't prevent
+  the flooding, and a field isn't flooded if one above is, and can store enough for both.
 - Water is spare for a planting if no target up to the planting day needs it, and so is the room that
   it takes under a bund. The canal's unused water is taken first, then top-ups, and then what would
   dry up in a harvested field.
 - What would dry up in a harvested field goes to a short crop or a planting however long after, the
   earliest first. The same goes for a field whose stage wants no water, or that's over a week from
   planting. Which nights such a field stays wet on isn't always the best choice.
+- Water that stands in a field in the week before its planting needn't go early to a crop below.
 - A planting counts as short while a crop that it shares water with is short, that day or in the six
   days after. Its flooding starts on the latest day that gives enough for them all, but no more than
   seven days before the shortage.
+- If a planting still counts as short, two fields may each be flooded from any of the seven days
+  before their own plantings, or not ahead at all. That's done if it ends one crop's shortage that
+  day, and leaves no target up to that day further off. Coming closer isn't enough. Either field may
+  store water for the other, even if it needs no flooding for itself.
+- What such a change brings is shared like any other water, with an earlier day's short crop first.
+  So a shortage may end up smaller, along with others, rather than ended.
+- For that change, a crop shares water with a planting if water or room that the planting has, or
+  could have had in the week before, is what the crop lacks. A canal with enough for both isn't shared.
+- A day's flooding is changed in pairs 50 times at most, however often that day is planned again.
 - Water that's stored for a planting serves any crop that's short while it stands there, through
   other fields if need be, and enough is taken for both. If the canal or the bunds don't allow that,
   the earlier day comes first. What's left on the planting day is the planted field's own water.
-- A field that has no need to be flooded for itself isn't flooded to store water for others.
+- Apart from such a pair, an empty field isn't flooded only to store water for others. It may be
+  wanted dry.
 - A field with no crop may be used to pass on or hold water, up to its bund.
 - A field that has run dry counts as shorter by the losses that it had no water for. In a deep
   shortage, water may be spread so thin that it's gone by evening.

@@ -54,6 +54,13 @@ water can't run in a circle. The ditch carries away any amount.
 - **A dry field is flooded ahead of planting** if it would otherwise be short. While that water
   stands there it serves any crop below that needs it, and enough is taken for both. If there isn't
   enough, the earlier day comes first, and the newly planted field goes short.
+- **Two plantings are flooded together** if one at a time leaves a crop short on a planting day, or in
+  the six after. Each may be flooded from any of the seven days before its planting, or not ahead at
+  all, and either may store water for the other. The plan takes such a choice if it ends the shortage
+  and leaves no target up to that day further off.
+- **Where three or more plantings compete,** the best combination may not be found. Only two are
+  changed at a time, among the eight nearest the short crop, and each day's search has a fixed amount
+  of effort. In a large scheme that can also run out when many older crops are short at once.
 - **A top-up gives way to a planting.** Water that no target up to the planting day needs is spare
   for flooding, and so is the room that it takes under a bund.
 - **Water isn't left to dry up in an empty field** if a crop that's short later could have had it,
@@ -110,8 +117,12 @@ These are tested on smaller random schemes, or by examples:
   target. Random schemes test this for one planting in eight dry days, with no miss before it.
 - A planting isn't short if flooding it from another day, or taking back a top-up, would bring it
   closer and harm no other. Random schemes test this for one planting with no rain, against plans that
-  have the same misses on earlier days, and keep harvested fields wet on the same nights. Several
-  plantings are flooded one at a time, upstream first, which isn't always best for them all.
+  have the same misses on earlier days, and keep harvested fields wet on the same nights.
+- No planting, or crop that it could give water to, is short if other flooding days for two fields
+  would end that and harm no other. Random schemes test this for two plantings among up to 4 fields,
+  in up to 14 days with no rain, against plans that keep the other fields wet on the same nights.
+  About 1 in 200,000 fails, as when a harvested field's water is kept for an earlier short crop. Pairs
+  in a scheme of 200 fields have only examples.
 - Where targets are missed after the last rain, no safe change to that day's turns would bring the
   fields closer in total (a dry field's unmet losses count as shortfall).
 - Reading the files, including which outlet is listed first, each miss's cause, and the printing. A

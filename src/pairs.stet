@@ -14,7 +14,7 @@ const daily_effort = 10_000
 const least_effort = 600
 
 // Drying a night undoes the progress that src/progress.stet counts, so a day may only end shortages
-// this many times, however often it's planned again. Random seasons need no more than five.
+// this many times, however often it's planned again. Random seasons need fewer than ten.
 const max_refloods = 50
 
 // A night in the week before a field's planting, which it may spend wet or dry. Its pool is at

@@ -3,6 +3,7 @@
 // A season's progress is the number of dry nights on each day that's been planned. Each step either
 // plans another day, or goes back to just after a night that it has flooded. Read as the digits of
 // one number, with the first day highest, those counts then fall, whatever the later days do.
+// The steps that don't do so, for a storm or to reflood a pair of fields, each use up a count.
 
 // No earlier day has more dry nights than it had.
 pub spec fn is_no_drier(now: [Int], before: [Int]) -> Bool {
