@@ -161,6 +161,12 @@ test "a flooding starts later so that the field beside can be flooded, below a h
   expect_no_better_pair(close_plantings(edit rng, 4, 14, plantings: 2))
 }
 
+test "a harvested field's water isn't kept from a pair for an earlier crop that never gets it" {
+  seed: u64 = each(15697, 18283, 18383)
+  var rng = random.new(seed)
+  expect_no_better_pair(dry_season(edit rng, 4, 20, plantings: 2))
+}
+
 test "flooding two fields together keeps the other rules" (seed: u64) {
   var rng = random.new(seed)
   for _ in 0..10 {
