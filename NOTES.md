@@ -18,7 +18,7 @@
 7. A crop that ends a day too shallow has let out no more by that day's turns than it took in by them.
 8. No planting goes short for the sake of a top-up.
 9. No planting goes short when other flooding days for two fields would give it enough and harm no
-   other target. Rules 6 and 7 and an earlier day's target come first. README.md gives the limits.
+   other target. Rules 6 and 7 come before this, and README.md gives its limits.
 
 ## Other rules
 - Water that leaves a paddy makes no room in it that day. So a bund holds in whichever order the
@@ -59,7 +59,8 @@
 - What such a change brings is shared like any other water, with an earlier day's short crop first.
   So a shortage may end up smaller, along with others, rather than ended.
 - For that change, a crop shares water with a planting if water or room that the planting has, or
-  could have had in the week before, is what the crop lacks. A canal with enough for both isn't shared.
+  could have had in the week before, is what the crop lacks. Having gates on a canal with enough for
+  both isn't sharing.
 - A day's flooding is changed in pairs 50 times at most, however often that day is planned again.
 - Water that's stored for a planting serves any crop that's short while it stands there, through
   other fields if need be, and enough is taken for both. If the canal or the bunds don't allow that,

@@ -121,8 +121,7 @@ These are tested on smaller random schemes, or by examples:
 - No planting, or crop that it could give water to, is short if other flooding days for two fields
   would end that and harm no other. Random schemes test this for two plantings among up to 4 fields,
   in up to 14 days with no rain, against plans that keep the other fields wet on the same nights.
-  About 1 in 200,000 fails, as when a harvested field's water is kept for an earlier short crop. Pairs
-  in a scheme of 200 fields have only examples.
+  Pairs in a scheme of 200 fields have only examples.
 - Where targets are missed after the last rain, no safe change to that day's turns would bring the
   fields closer in total (a dry field's unmet losses count as shortfall).
 - Reading the files, including which outlet is listed first, each miss's cause, and the printing. A

@@ -137,12 +137,12 @@ fn Planner.add_choices(self, edit shortage: Shortage, week: [Eve]) {
 
 // Fills the goals with what the dried nights no longer lose, and with spare water. Returns those
 // that aren't met.
-fn Planner.make_up(edit self, goals: [Goal], dried: [Eve], spare: Spare) -> List<Goal> {
+fn Planner.make_up(edit self, goals: [Goal], change: Reflooding, spare: Spare) -> List<Goal> {
   search = Search { direction: :fill }
   canal = Goal { node: @canal, level: -unlimited }
-  @network.reroute(search, goals, dried.map(eve => eve.emptied) + [canal])
+  @network.reroute(search, goals, change.dried.map(eve => eve.emptied) + [canal])
   @network.reroute(search, goals, spare.surplus)
-  @fill_from_stubble(goals, spare.stubble_losses)
+  @fill_from_stubble(goals, spare.stubble_losses, open_from: change.first_day() + 1)
   goals.filter(goal => @network.gap(goal, :fill) > 0)
 }
 
@@ -157,8 +157,8 @@ fn Planner.reflood(edit self, change: Reflooding, goal: Goal, spare: Spare) -> L
   }
 
   // Failing before the goal is tried makes a smaller bottleneck, which rules out more.
-  unmet = @make_up(costs, change.dried, spare)
-  if unmet.is_empty() { @make_up([goal], change.dried, spare) } else { unmet }
+  unmet = @make_up(costs, change, spare)
+  if unmet.is_empty() { @make_up([goal], change, spare) } else { unmet }
 }
 
 // Saves what it can of the water that's left on the dried nights, and finds a place for any that

@@ -41,11 +41,12 @@ fn Planner.stubble_losses(self, spared: [Size] = []) -> List<Goal> {
 }
 
 // Empties the harvested field for that night, and returns whether it can now give up the loss.
-// Today doesn't come before a crop that went short on an earlier day.
-fn Planner.free_loss(edit self, loss: Goal) -> Bool {
+// Today doesn't come before a crop that went short on an earlier day. From the day `open_from` on,
+// it's for the caller to go back for such crops.
+fn Planner.free_loss(edit self, loss: Goal, open_from: Size? = none) -> Bool {
   // Most fields can't be emptied, and that's much the quicker search.
   if not @network.may_bypass(loss.node) { return false }
-  short_before = @layers.flat_map(layer => layer.short_pools())
+  short_before = @layers[..open_from else @layers.size].flat_map(layer => layer.short_pools())
   not @network.can_reroute(Search { direction: :fill }, short_before, [loss])
     and @network.bypass(loss.node)
 }
@@ -116,11 +117,11 @@ fn Planner.fill_ahead(edit self, goals: [Goal], planting: Size, spare: Spare) {
   @fill_from_stubble(goals, spare.stubble_losses)
 }
 
-fn Planner.fill_from_stubble(edit self, goals: [Goal], losses: [Goal]) {
+fn Planner.fill_from_stubble(edit self, goals: [Goal], losses: [Goal], open_from: Size? = none) {
   if losses.is_empty() { return }
   var in_reach = @able_to_meet(goals)
   for loss in losses {
-    if not in_reach.has(loss.node) or not @free_loss(loss) { continue }
+    if not in_reach.has(loss.node) or not @free_loss(loss, open_from) { continue }
     @network.reroute(Search { direction: :fill }, goals, [loss])
     if @network.gap(loss, :fill) < 0 { in_reach = @able_to_meet(goals) }
   }
