@@ -1,15 +1,17 @@
 # Notes
 
 ## Open questions about the spec
-1. If the first stage wants no standing water, should the day that a field first wants some count as
-   its planting, for flooding two fields together? Today only the planting date does, so in such a
-   scheme fields are flooded one at a time for that later day.
+1. Does a spill from a field with no outlet use up the ditch's room? Today it does, since the plan
+   lists it as a spill to the ditch.
+2. May a field be lowered ahead of time into a dry one, if a small gate or a full ditch would
+   otherwise leave it too deep? Today that's only done to spare a bund, as it was without limits.
 
 ## Rules that must always hold
 1. No turn puts a paddy over its bund, counting that day's rain and everything else that flows in.
 2. No water appears or vanishes. What leaves one field arrives in the next, whatever their sizes.
 3. The plan can be carried out: it takes no more than the canal has that day, lets out no more than
-   a field holds, and moves water only along the listed connections.
+   a field holds, and moves water only along the listed connections. No day's turns ask a gate or
+   the ditch for more than it can carry, and a turn is only safe within those limits.
 4. Every day on which a field is too shallow, too deep or overtopped is named, with the field.
 5. No field is left outside its range when a safe turn that day would help it and harm no other,
    unless that's to spare a bund from later rain.
@@ -19,12 +21,18 @@
 8. No planting goes short for the sake of a top-up.
 9. No planting goes short when other flooding days for two fields would give it enough and harm no
    other target. Rules 6 and 7 come before this, and README.md gives its limits.
+10. If every field always wants standing water, and some plan within the limits meets every target
+    with no spill, so does this one.
 
 ## Other rules
 - Water that leaves a paddy makes no room in it that day. So a bund holds in whichever order the
   gates are opened, but a field above a full paddy may wait a day to drain.
 - Rain over a bund spills along the field's first listed outlet, where it counts as flowing in. From
-  a field with no outlet it leaves the scheme.
+  a field with no outlet it leaves the scheme, and counts against the ditch's limit.
+- Spills alone may pass the ditch's limit. Then no turn drains to it, and the day's heading shows
+  more than the limit.
+- The ditch's room may go to a field that has to be lowered for a storm, while another stays too deep.
+- A flooding starts seven days ahead at most, however small the gate.
 - An earlier day's target comes before a later one's: no field goes short today to save for tomorrow.
 - To spare a bund from forecast rain, a field may be left too deep on the days before. It's never
   drained below its range for that, so a large enough storm is reported as overtopping it.
