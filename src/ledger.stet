@@ -3,8 +3,8 @@
 //
 // A day goes in this order: rain falls, what's over a bund spills, the turns are taken, and then
 // evaporation and seepage take their share.
-import ./rules { adds_up, held, sent_from, sent_to, volume_on, without_movements }
-import ./scheme { Day, Field, Outlet, Scheme, Source, Volume, spill_downhill }
+import ./rules { adds_up, held, sent_from, sent_through, sent_to, volume_on, without_movements }
+import ./scheme { Day, Field, Outlet, Scheme, Source, Volume, gate_rate, spill_downhill }
 
 pub data Turn { from: Source, to: Outlet, volume: Volume }
 
@@ -24,7 +24,14 @@ pub data Account {
 // A spill moves water as a turn does, but it's the rain's doing.
 pub data DayPlan { spills: List<Turn>, turns: List<Turn>, accounts: List<Account> }
 
-pub type Refusal = no_water_moved | not_connected | over_supply | overdrawn | over_bund
+pub type Refusal =
+  | no_water_moved
+  | not_connected
+  | over_supply
+  | overdrawn
+  | over_bund
+  | over_gate
+  | over_ditch
 
 pub fn from_canal(turns: [Turn]) -> Volume {
   claim result.units == sent_from(turns, :canal)
@@ -36,6 +43,11 @@ pub fn to_ditch(turns: [Turn]) -> Volume {
   claim result.units == sent_to(turns, :ditch)
 
   turns.sum(turn => if turn.to is :ditch { turn.volume } else { 0 })
+}
+
+// What the day's spills leave for turns in the ditch, or none if it takes any amount.
+pub fn ditch_room(day: Day, spills: [Turn]) -> Volume? {
+  day.ditch_limit.map(limit => max(limit - to_ditch(spills), 0))
 }
 
 // The most that the field could hold at any moment, in whichever order the gates are opened.
@@ -133,22 +145,43 @@ spec fn follows_from(now: [Account], before: [Account], fields: [Field], turns: 
     and every turn in turns { turn.volume > 0 and rules.follows_a_connection(fields, turn) }
 }
 
-fn take_turns(edit accounts: List<Account>, fields: [Field], day: Day, turns: [Turn]) {
+fn take_turns(
+  edit accounts: List<Account>,
+  fields: [Field],
+  day: Day,
+  spills: [Turn],
+  turns: [Turn],
+) {
   proved require follows_from(accounts, accounts, fields, [])
   claim if succeeds { follows_from(accounts, old accounts, fields, turns) }
   claim if succeeds { sent_from(turns, :canal) <= day.supply.units }
-  claim succeeds == rules.are_safe_in_order(fields, day, old accounts, turns)
+  claim if succeeds { rules.respects_limits(fields, day, spills, turns) }
+  claim succeeds == rules.are_safe_in_order(fields, day, old accounts, spills, turns)
 
-  var unused: Volume = day.supply
+  room_in_ditch = ditch_room(day, spills)
+  var unused: Volume = day.supply, drained: Volume = 0
+  var passed = Map<(Source, Outlet), Volume>()
   for done, turn in turns {
     invariant follows_from(accounts, old accounts, fields, turns[..done])
     invariant 0 <= unused.units == day.supply.units - sent_from(turns[..done], :canal)
+    invariant 0 <= drained.units == sent_to(turns[..done], :ditch)
+    invariant every from: Source, to: Outlet {
+      (passed.get((from, to)) else 0).units == sent_through(turns[..done], from, to)
+    }
+
+    invariant rules.respects_limits(fields, day, spills, turns[..done])
     invariant every at in 0..done {
-      rules.is_safe_turn(fields, day, old accounts, turns[..at], turns[at])
+      rules.is_safe_turn(fields, day, old accounts, spills, turns[..at], turns[at])
     }
 
     if turn.volume <= 0 { fail Refusal.no_water_moved }
     if not is_connected(fields, turn) { fail Refusal.not_connected }
+    through_gate = (passed.get((turn.from, turn.to)) else 0) + turn.volume
+    if day.gate_limit(gate_rate(fields, turn.from, turn.to)) is some(most) and through_gate > most {
+      fail Refusal.over_gate
+    }
+
+    passed[(turn.from, turn.to)] = through_gate
     match turn.from {
       :canal => {
         if turn.volume > unused { fail Refusal.over_supply }
@@ -165,6 +198,9 @@ fn take_turns(edit accounts: List<Account>, fields: [Field], day: Day, turns: [T
       if accounts[to].peak() + turn.volume > fields[to].capacity() { fail Refusal.over_bund }
       accounts[to].received += turn.volume
       accounts[to].water += turn.volume
+    } else {
+      drained += turn.volume
+      if room_in_ditch is some(most) and drained > most { fail Refusal.over_ditch }
     }
   }
 }
@@ -188,12 +224,12 @@ pub fn settle(fields: [Field], day: Day, starts: [Volume], turns: [Turn]) -> Day
   }
 
   // It refuses no safe turn, so the tests can ask it which turns are safe.
-  claim succeeds
-    == rules.are_safe_in_order(fields, day, after_rain(fields, day, starts).accounts, turns)
+  spec opened = after_rain(fields, day, starts)
+  claim succeeds == rules.are_safe_in_order(fields, day, opened.accounts, opened.spills, turns)
 
   morning = after_rain(fields, day, starts)
   var accounts = morning.accounts
-  take_turns(edit accounts, fields, day, turns)
+  take_turns(edit accounts, fields, day, morning.spills, turns)
   for at, field in fields {
     invariant accounts.size == fields.size
 

@@ -1,4 +1,4 @@
-import ./samples { paddy, scheme_of, weather }
+import ./samples { drained_at, fed_at, paddy, scheme_of, weather }
 
 // A large field above one a quarter of its size, whose bund holds 37.5 cubic metres.
 fn terraces() -> List<Field> {
@@ -73,6 +73,38 @@ test "turns that can't be carried out are refused" {
   expect settle(terraces(), day, [9, 9], [release(-1)]) fails :no_water_moved
   expect settle(terraces(), day, [9, 9], [Turn { ..fill, to: :field(1) }]) fails :not_connected
   expect settle(terraces(), day, [9, 9], [Turn { ..release(1), to: :ditch }]) fails :not_connected
+}
+
+test "a gate passes its rate times the day's hours, however many turns share that" {
+  fields = [fed_at(2.5, drained_at(1.01, terraces()[0])), terraces()[1]]
+  day = Day { ..weather(0, supply: 100), gate_hours: 4 }
+  fill = Turn { from: :canal, to: :field(0), volume: 5 }
+  expect water_of(settle(fields, day, [50, 0], [fill, release(4.04), fill])) == [55.96, 4.04]
+  expect settle(fields, day, [50, 0], [release(4.04001)]) fails :over_gate
+  expect settle(fields, day, [50, 0], [fill, release(1), fill, fill]) fails :over_gate
+}
+
+test "a gate with no rate passes any amount in an hour, and nothing in none" {
+  hours = [1, 0].map(gate_hours => Day { ..weather(0), gate_hours })
+  expect water_of(settle(terraces(), hours[0], [50, 0], [release(37.5)])) == [12.5, 37.5]
+  expect settle(terraces(), hours[1], [50, 0], [release(0.00001)]) fails :over_gate
+}
+
+test "turns share what the spills leave of the ditch" {
+  // The second field has no outlet, and its spill counts too.
+  fields = [paddy("a", 0, [:ditch]), paddy("b", 0), paddy("c", 0, [:ditch])]
+  day = Day { ..weather(0, rain: 10), ditch_limit: 30 }
+  first = Turn { from: :field(0), to: :ditch, volume: 9 }
+  second = Turn { from: :field(2), to: :ditch, volume: 6 }
+  expect water_of(settle(fields, day, [150, 145, 0], [first, second])) == [141, 150, 4]
+  expect settle(fields, day, [150, 145.00001, 0], [first, second]) fails :over_ditch
+}
+
+test "no limit holds back a spill" {
+  fields = terraces().map(field => drained_at(0.01, field))
+  day = Day { ..weather(0, rain: 40), gate_hours: 0, ditch_limit: 1 }
+  expect settle(fields, day, [140, 10], []).spills
+    == [release(30), Turn { from: :field(1), to: :ditch, volume: 12.5 }]
 }
 
 test "each day starts with what the day before left" {

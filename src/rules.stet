@@ -13,6 +13,10 @@ pub spec fn sent_from(turns: [Turn], from: Source) -> Int {
   turns.sum(turn => if turn.from == from { turn.volume.units } else { 0 })
 }
 
+pub spec fn sent_through(turns: [Turn], from: Source, to: Outlet) -> Int {
+  turns.sum(turn => if turn.from == from and turn.to == to { turn.volume.units } else { 0 })
+}
+
 pub spec fn held(accounts: [Account]) -> Int { accounts.sum(account => account.water.units) }
 
 // If a turn sends water into a field, there's room under its bund for what it began with, the rain
@@ -88,6 +92,31 @@ pub spec fn can_be_carried_out(fields: [Field], day: Day, plan: DayPlan) -> Bool
     }
 }
 
+// Whether the turn's gate can pass this much in the day's hours. A rate is in hundredths of a cubic
+// metre, each of which is a thousand units.
+pub spec fn gate_can_pass(fields: [Field], day: Day, turn: Turn, amount: Int) -> Bool {
+  if day.gate_hours == 0 or not follows_a_connection(fields, turn) { return false }
+  rate = match turn.from {
+    :canal => if turn.to is :field(to) { fields[to].canal_rate } else { none }
+    :field(from) => fields[from].outlet_rates.get(turn.to)
+  }
+
+  if rate is some(hourly) { amount <= hourly.units * 1000 * day.gate_hours } else { true }
+}
+
+// Whether the ditch can take this much from turns, after all the spills.
+pub spec fn ditch_can_take(day: Day, spills: [Turn], amount: Int) -> Bool {
+  limit = day.ditch_limit else return true
+  amount == 0 or sent_to(spills, :ditch) + amount <= limit.units
+}
+
+// The day's turns together ask no gate for more than it can carry, nor the ditch.
+pub spec fn respects_limits(fields: [Field], day: Day, spills: [Turn], turns: [Turn]) -> Bool {
+  ditch_can_take(day, spills, sent_to(turns, :ditch)) and every turn in turns {
+    gate_can_pass(fields, day, turn, sent_through(turns, turn.from, turn.to))
+  }
+}
+
 spec fn before_spilling(account: Account) -> Int {
   account.start.units + account.rain.units + account.spilled_in.units
 }
@@ -98,11 +127,14 @@ pub spec fn is_safe_turn(
   fields: [Field],
   day: Day,
   accounts: [Account],
+  spills: [Turn],
   earlier: [Turn],
   turn: Turn,
 ) -> Bool {
   if accounts.size != fields.size or turn.volume <= 0 { return false }
   if not follows_a_connection(fields, turn) { return false }
+  passed = sent_through(earlier, turn.from, turn.to) + turn.volume.units
+  if not gate_can_pass(fields, day, turn, passed) { return false }
   available = match turn.from {
     :canal => day.supply.units
     :field(from) => before_spilling(accounts[from])
@@ -111,7 +143,8 @@ pub spec fn is_safe_turn(
   }
 
   if sent_from(earlier, turn.from) + turn.volume.units > available { return false }
-  :field(to) = turn.to else return true
+  :field(to) =
+    turn.to else return ditch_can_take(day, spills, sent_to(earlier, :ditch) + turn.volume.units)
   to < fields.size
     and before_spilling(accounts[to]) + sent_to(earlier, turn.to) + turn.volume.units
       <= volume_on(fields[to], fields[to].bund)
@@ -122,9 +155,12 @@ pub spec fn are_safe_in_order(
   fields: [Field],
   day: Day,
   accounts: [Account],
+  spills: [Turn],
   turns: [Turn],
 ) -> Bool {
-  every at, turn in turns { is_safe_turn(fields, day, accounts, turns[..at], turn) }
+  every at, turn in turns {
+    is_safe_turn(fields, day, accounts, spills, turns[..at], turn)
+  }
 }
 
 // A field loses the day's evaporation and seepage in full, or less only if it ends dry. Then
@@ -170,7 +206,8 @@ pub spec fn is_sound(fields: [Field], day: Day, plan: DayPlan) -> Bool {
     and conserves_water(plan)
     and takes_the_losses(fields, day, plan)
     and can_be_carried_out(fields, day, plan)
-    and are_safe_in_order(fields, day, plan.accounts, plan.turns)
+    and respects_limits(fields, day, plan.spills, plan.turns)
+    and are_safe_in_order(fields, day, plan.accounts, plan.spills, plan.turns)
 }
 
 // What a field has to begin a day with: its starting depth, or what the day before left.

@@ -1,6 +1,6 @@
 // Small schemes for the tests to start from.
 import time
-import ./scheme { Day, Depth, Field, Outlet, Scheme, Stage, Supply }
+import ./scheme { Day, Depth, Field, Outlet, Rate, Scheme, Stage, Supply }
 
 // Day 0 is the first of June.
 pub fn june(day: Int) -> time.Date {
@@ -23,6 +23,16 @@ pub fn paddy(name: Str, start: Depth, outlets: List<Outlet> = [], gate: Bool = f
 
 pub fn weather(day: Int, rain: Depth = 0, evaporation: Depth = 0, supply: Supply = 0) -> Day {
   Day { date: june(day), rain, evaporation, supply }
+}
+
+// The same field, with a canal gate that passes so many cubic metres an hour.
+pub fn fed_at(rate: Rate, field: Field) -> Field {
+  Field { ..field, has_canal_gate: true, canal_rate: rate }
+}
+
+// The same field, with this rate for each of its outlets.
+pub fn drained_at(rate: Rate, field: Field) -> Field {
+  Field { ..field, outlet_rates: Map.of(field.outlets, outlet => (outlet, rate)) }
 }
 
 // The crop wants 40 to 80 mm throughout.

@@ -12,6 +12,12 @@ pub type Depth = Millimetres where 0 <= it <= 10_000
 pub type Area = Int where 1 <= it <= 10_000_000  // square metres
 pub type Supply = Volume where 0 <= it <= 1_000_000_000
 
+pub type CubicMetresPerHour = Decimal(2)
+
+// What a gate passes when it's fully open.
+pub type Rate = CubicMetresPerHour where 0 < it <= 1_000_000
+pub type Hours = Int where 0 <= it <= 24
+
 // A field is identified by its position in `Scheme.fields`.
 pub type Source = canal | field(Size)
 pub type Outlet = ditch | field(Size)
@@ -25,11 +31,20 @@ pub data Field {
   planted: time.Date,
   has_canal_gate: Bool,
   outlets: List<Outlet>,
+  canal_rate: Rate? = none,
+  outlet_rates: Map<Outlet, Rate> = Map(),  // for those that have one
 }
 
 pub data Stage { name: Text, days: Size, low: Depth, high: Depth } where low <= high
 
-pub data Day { date: time.Date, rain: Depth, evaporation: Depth, supply: Supply }
+pub data Day {
+  date: time.Date,
+  rain: Depth,
+  evaporation: Depth,
+  supply: Supply,
+  gate_hours: Hours = 24,
+  ditch_limit: Supply? = none,  // the most that the ditch takes, counting spills
+}
 
 // The fields are in downhill order, so an outlet always leads to a later field.
 pub data Scheme { fields: List<Field>, stages: List<Stage>, days: List<Day> }
@@ -41,6 +56,20 @@ pub fn Field.capacity(self) -> Volume { @volume(@bund) }
 
 // Where water that overtops the bund goes. The ditch stands for anywhere outside the scheme.
 pub fn Field.spillway(self) -> Outlet { @outlets.first() else :ditch }
+
+pub fn gate_rate(fields: [Field], from: Source, to: Outlet) -> Rate? {
+  match (from, to) {
+    (:field(at), _) => fields[at].outlet_rates.get(to)
+    (:canal, :field(at)) => fields[at].canal_rate
+    (:canal, :ditch) => none
+  }
+}
+
+// The most that a gate of this rate passes that day, or none if it passes any amount.
+pub fn Day.gate_limit(self, rate: Rate?) -> Volume? {
+  if @gate_hours == 0 { return 0 }
+  rate.map(hourly => Volume.units(hourly.units * 1000 * @gate_hours))
+}
 
 pub fn spill_downhill(fields: [Field]) -> Bool {
   claim result == every at, field in fields {
