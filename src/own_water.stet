@@ -33,13 +33,13 @@ fn Planner.even_out_stores(edit self, plots: [Plot]) {
   for gate in gates {
     flow = @network.flow(gate.arc)
     low: Volume = if gate.to is :field(to) and may_give[to] { flow } else { 0 }
-    high = if gate.from is :field(from) and may_give[from] { flow } else { unlimited }
+    high = if gate.from is :field(from) and may_give[from] { flow } else { gate.limit }
     @network.set_bounds(gate.arc, low, high)
   }
 
   kept = List.filled_by(plots.size, at => if may_give[at] { Volume(0) } else { plots[at].least })
   @level_off(Search { direction: :fill }, plots, kept)
-  for gate in gates { @network.set_bounds(gate.arc, 0, unlimited) }
+  for gate in gates { @network.set_bounds(gate.arc, 0, gate.limit) }
 }
 
 // Later days may swap what a field is sent today for water that it stores overnight. A short crop

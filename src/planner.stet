@@ -2,7 +2,8 @@
 //
 // Each day becomes a layer of a flow network, with two nodes for each field. All that comes in
 // arrives at its inlet, and passes to its pool along an arc that carries no more than the bund
-// holds. The field's outlets lead from the pool, and what stays there faces the day's losses.
+// holds. The field's outlets lead from the pool, and what stays there faces the day's losses. A
+// gate's arc carries no more than the gate passes that day.
 //
 // What's left is carried overnight, along an arc to the next day's inlet that keeps it in the
 // field's range. So a day's needs can be met by changing earlier turns, as by filling a field
@@ -16,12 +17,12 @@ part easing, own_water, pairs, spare, storms
 
 import time
 import ./flow { Arc, ArcId, Direction, Goal, Mark, Network, NodeId, Search, unlimited }
-import ./ledger { Account, Turn }
+import ./ledger { DayPlan, Turn }
 import ./progress
 import ./scheme { Day, Field, Outlet, Scheme, Source, Volume }
 
 // The flow along a gate's arc is the volume of its turn.
-data Gate { from: Source, to: Outlet, arc: ArcId }
+data Gate { from: Source, to: Outlet, arc: ArcId, limit: Volume }
 
 // One field on one day. Its pool has to hold from `least` to `most` for it to end the day in range.
 data Plot {
@@ -186,15 +187,16 @@ fn Planner.mark_wet(edit self, night: DryNight) {
   _ = @dry_nights[night.day].swap_remove(night.field) else panic("a night only becomes wet once")
 }
 
-fn Planner.after_rain(self, fields: [Field], day: Day, mornings: [Morning]) -> List<Account> {
-  ledger.after_rain(fields, day, mornings.map(morning => @network.held(morning.inlet))).accounts
+fn Planner.after_rain(self, fields: [Field], day: Day, mornings: [Morning]) -> DayPlan {
+  ledger.after_rain(fields, day, mornings.map(morning => @network.held(morning.inlet)))
 }
 
 // Adds a layer for the day, with every gate shut.
 fn Planner.open_day(edit self, scheme: Scheme, day: Day, mornings: [Morning]) -> List<Plot> {
   start = @network.mark()
+  rained = @after_rain(scheme.fields, day, mornings)
   var plots = List<Plot>(), inlets = List<NodeId>()
-  for at, account in @after_rain(scheme.fields, day, mornings) {
+  for at, account in rained.accounts {
     field = scheme.fields[at]
     pool = @network.add_node(account.water)
     plots.push(plot_of(pool, field, day, scheme))
@@ -211,9 +213,17 @@ fn Planner.open_day(edit self, scheme: Scheme, day: Day, mornings: [Morning]) ->
     inlets.push(inlet)
   }
 
-  gates = @add_gates(scheme.fields, day, inlets, plots)
+  gates = @add_gates(scheme.fields, day, rained.spills, inlets, plots)
   @layers.push(Layer { start, mornings, gates })
   plots
+}
+
+// Where the day's turns to the ditch lead. If it has a limit, they share one arc from there.
+fn Planner.add_drain(edit self, day: Day, spills: [Turn]) -> NodeId {
+  room = ledger.ditch_room(day, spills) else return @ditch
+  drain = @network.add_node()
+  _ = @network.add_arc(Arc { from: drain, to: @ditch, high: room })
+  drain
 }
 
 // The gates are listed from the canal down, so that water reaches a field before it's passed on.
@@ -221,28 +231,32 @@ fn Planner.add_gates(
   edit self,
   fields: [Field],
   day: Day,
+  spills: [Turn],
   inlets: [NodeId],
   plots: [Plot],
 ) -> List<Gate> {
   supply = @network.add_node()
   _ = @network.add_arc(Arc { from: @canal, to: supply, high: day.supply })
+  drain = @add_drain(day, spills)
 
   var gates = List<Gate>()
   for at, field in fields {
     if not field.has_canal_gate { continue }
-    arc = @network.add_arc(Arc { from: supply, to: inlets[at] })
-    gates.push(Gate { from: :canal, to: :field(at), arc })
+    limit = day.gate_limit(field.canal_rate) else unlimited
+    arc = @network.add_arc(Arc { from: supply, to: inlets[at], high: limit })
+    gates.push(Gate { from: :canal, to: :field(at), arc, limit })
   }
 
   for at, field in fields {
     for outlet in field.outlets {
       to = match outlet {
-        :ditch => @ditch
+        :ditch => drain
         :field(below) => inlets[below]
       }
 
-      arc = @network.add_arc(Arc { from: plots[at].pool, to })
-      gates.push(Gate { from: :field(at), to: outlet, arc })
+      limit = day.gate_limit(field.outlet_rates.get(outlet)) else unlimited
+      arc = @network.add_arc(Arc { from: plots[at].pool, to, high: limit })
+      gates.push(Gate { from: :field(at), to: outlet, arc, limit })
     }
   }
 

@@ -1,6 +1,6 @@
 import ./misses
-import ./samples { june, paddy, scheme_of, weather }
-import ./scheme { Area, Depth, Stage, Supply }
+import ./samples { drained_at, fed_at, june, paddy, scheme_of, weather }
+import ./scheme { Area, Depth, Hours, Stage, Supply }
 
 // The volume in each field at the end of each day. It's also the depth, for an ordinary `paddy`.
 fn outcome(scheme: Scheme) -> List<List<Volume>> {
@@ -603,4 +603,72 @@ test "each of a hundred pairs is flooded together, if they don't compete" {
   }
 
   expect meets_every_target(scheme)
+}
+
+fn with_hours(take scheme: Scheme, hours: [Hours]) -> Scheme {
+  for today, edit day in scheme.days { day.gate_hours = hours[today] }
+  scheme
+}
+
+fn with_ditch(take scheme: Scheme, limits: [Supply?]) -> Scheme {
+  for today, edit day in scheme.days { day.ditch_limit = limits[today] }
+  scheme
+}
+
+test "a field goes short if its gate is too small, and a second gate makes that up" {
+  low = fed_at(0.5, paddy("low", 10))
+  expect outcome(scheme_of([low], [weather(0, supply: 99), weather(1)])) == [[22], [22]]
+
+  top = drained_at(1, paddy("top", 40, [:field(1)], gate: true))
+  expect outcome(scheme_of([top, low], [weather(0, supply: 30)])) == [[40, 40]]
+}
+
+test "a field is filled before a day with few hours" {
+  days = [0, 1, 2].map(day => weather(day, evaporation: 10, supply: 99))
+  scheme = scheme_of([fed_at(2, paddy("a", 50))], days)
+  expect turn_volumes(with_hours(scheme, [24, 1, 0])) == [[18], [2], []]
+}
+
+test "a flooding starts earlier through a small gate, but no more than seven days ahead" {
+  supplies = List.filled(10, Supply(500))
+  enough = seedlings([fed_at(0.75, planting(1000, 9))], supplies)
+  expect outcome(enough).map(day => day[0]) == [0, 0, 0, 0, 0, 0, 0, 10, 20, 30]
+
+  too_small = seedlings([fed_at(0.38, planting(1000, 9))], supplies)
+  expect outcome(too_small).map(day => day[0])[..3] == [0, 0, 1.12]
+  expect outcome(too_small)[9] == [8.96]
+}
+
+test "a flooding starts before the days on which no gate opens" {
+  scheme = seedlings([planting(1000, 3, gate: true)], [500, 500, 500, 500])
+  expect outcome(with_hours(scheme, [24, 24, 0, 0])) == [[0], [46], [38], [30]]
+}
+
+test "lowering for a storm starts earlier through a small gate" {
+  days = [weather(0), weather(1), weather(2), weather(3, rain: 100)]
+  scheme = scheme_of([drained_at(0.5, paddy("a", 80, [:ditch]))], days)
+  expect (outcome(scheme)[2], spills(scheme)) == ([44], [0, 0, 0, 0])
+}
+
+test "a field is lowered before a day on which the ditch is full" {
+  scheme = scheme_of([paddy("a", 70, [:ditch])], [weather(0), weather(1, rain: 40)])
+  expect turn_volumes(with_ditch(scheme, [none, 5])) == [[25], [5]]
+}
+
+test "scarce room in the ditch leaves the fields equally far above their ranges" {
+  large = Field { ..paddy("large", 100, [:ditch]), area: 3000 }
+  fields = [paddy("a", 110, [:ditch]), large, paddy("c", 82, [:ditch])]
+  expect outcome(with_ditch(scheme_of(fields, [weather(0)]), [50])) == [[90, 270, 82]]
+}
+
+test "a spill comes first in the ditch, and may leave no room for a turn" {
+  (limit, turns): (Supply, List<Volume>) = each((25, [5]), (20, []), (19, []))
+  scheme = scheme_of([paddy("a", 140, [:ditch])], [weather(0, rain: 30)])
+  expect turn_volumes(with_ditch(scheme, [limit])) == [turns]
+}
+
+test "the ditch's room goes to a field that would be overtopped, before one that's too deep" {
+  fields = [Field { ..paddy("low bund", 80, [:ditch]), bund: 100 }, paddy("deep", 100, [:ditch])]
+  scheme = with_ditch(scheme_of(fields, [weather(0), weather(1, rain: 40)]), [25, 0])
+  expect (outcome(scheme)[0], spills(scheme)) == ([60, 95], [0, 0])
 }
