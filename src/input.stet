@@ -2,7 +2,7 @@
 import csv
 import graph
 import time
-import ./scheme { Area, Day, Depth, Field, Scheme, Stage, Supply }
+import ./scheme { Area, Day, Depth, Field, Hours, Outlet, Rate, Scheme, Stage, Supply }
 
 pub table File | file_name: Str {
   fields       | "fields.csv"
@@ -31,9 +31,23 @@ data FieldRow {
   planted: time.Date,
 }
 
-data ConnectionRow { from: Name, to: Name }
+data ConnectionRow { from: Name, to: Name, m3_per_hour: Rate? }
 data StageRow { stage: Name, days: StageLength, min_mm: Depth, max_mm: Depth }
-data DayRow { date: time.Date, rain_mm: Depth, evaporation_mm: Depth, canal_m3: Supply }
+
+data DayRow {
+  date: time.Date,
+  rain_mm: Depth,
+  evaporation_mm: Depth,
+  canal_m3: Supply,
+  gate_hours: Hours?,
+  ditch_m3: Supply?,
+}
+
+// A file that lacks one of these is read as if its cells were blank.
+const optional_columns: [Str] = ["m3_per_hour", "gate_hours", "ditch_m3"]
+
+// The rate of each gate, by the names at its two ends, in the order that they're listed.
+type Connections = Map<(Text, Text), Rate?>
 
 FieldRow is csv.Csv
 ConnectionRow is csv.Csv
@@ -46,13 +60,13 @@ fn read_rows<Row: csv.Csv + Owned>(file: File, text: Str) -> List<(Int, Row)> {
   {
     var reader = csv.named_reader(text, ',')
     reader.rename_columns(name => name.trim().lower_ascii())
-    if csv.column_names<Row>().first_where(name => not reader.names.has(name)) is some(missing) {
+    required = csv.column_names<Row>().filter(name => not optional_columns.has(name))
+    if required.first_where(name => not reader.names.has(name)) is some(missing) {
       fail Mistake { file, message: "the first line has no column named {missing}" }
     }
 
-    while reader.next() {
-      rows.push((reader.line, reader.decode<Row>(csv.RecordOptions { trim_cells: true })))
-    }
+    options = csv.RecordOptions { allow_missing: optional_columns, trim_cells: true }
+    while reader.next() { rows.push((reader.line, reader.decode<Row>(options))) }
   } catch e {
     fail match e {
       Mistake(mistake) => mistake
@@ -91,9 +105,11 @@ fn read_fields(text: Str) -> Map<Text, Field> {
   fields
 }
 
-fn read_connections(text: Str, fields: Map<Text, Field>) -> Set<(Text, Text)> {
-  var connections = Set<(Text, Text)>()
-  for (line, ConnectionRow { from, to }) in read_rows<ConnectionRow>(:connections, text) {
+fn read_connections(text: Str, fields: Map<Text, Field>) -> Connections {
+  var connections: Connections = Map()
+  for (line, ConnectionRow { from, to, m3_per_hour }) in read_rows<ConnectionRow>(
+    :connections, text,
+  ) {
     if from != "canal" and not fields.has(from) {
       fail mistake_at(:connections, line, "water comes from a field or the canal, not {from}")
     }
@@ -110,7 +126,7 @@ fn read_connections(text: Str, fields: Map<Text, Field>) -> Set<(Text, Text)> {
       fail mistake_at(:connections, line, "{from} to {to} is listed twice")
     }
 
-    connections.add((from, to))
+    connections[(from, to)] = m3_per_hour
   }
 
   connections
@@ -123,10 +139,10 @@ fn positions_of(names: [Text]) -> Map<Text, Size> {
 }
 
 // Puts each name after those of the fields that drain into it.
-fn downhill_order(names: [Text], connections: Set<(Text, Text)>) -> List<Text> {
+fn downhill_order(names: [Text], connections: Connections) -> List<Text> {
   positions = positions_of(names)
   var uphill = List.filled(names.size, List<Int>())
-  for (from, to) in connections {
+  for (from, to), _ in connections {
     if positions.get(from) is some(above) and positions.get(to) is some(below) {
       uphill[below].push(above)
     }
@@ -141,17 +157,18 @@ fn downhill_order(names: [Text], connections: Set<(Text, Text)>) -> List<Text> {
   order.map(at => names[at])
 }
 
-fn connect(by_name: Map<Text, Field>, connections: Set<(Text, Text)>) -> List<Field> {
+fn connect(by_name: Map<Text, Field>, connections: Connections) -> List<Field> {
   names = downhill_order(by_name.keys(), connections)
   positions = positions_of(names)
   var fields = names.map(name => by_name[name])
-  for (from, to) in connections {
+  for (from, to), rate in connections {
     if from == "canal" {
       fields[positions[to]].has_canal_gate = true
+      fields[positions[to]].canal_rate = rate
     } else {
-      fields[positions[from]].outlets.push(
-        if to == "ditch" { :ditch } else { :field(positions[to]) }
-      )
+      outlet: Outlet = if to == "ditch" { :ditch } else { :field(positions[to]) }
+      fields[positions[from]].outlets.push(outlet)
+      if rate is some(hourly) { fields[positions[from]].outlet_rates[outlet] = hourly }
     }
   }
 
@@ -177,6 +194,8 @@ fn read_forecast(text: Str) -> List<Day> {
       rain: row.rain_mm,
       evaporation: row.evaporation_mm,
       supply: row.canal_m3,
+      gate_hours: row.gate_hours else 24,
+      ditch_limit: row.ditch_m3,
     })
   }
 

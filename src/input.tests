@@ -1,6 +1,6 @@
 import random
 import ./drawn { random_scheme }
-import ./samples { june, paddy }
+import ./samples { fed_at, june, paddy, weather }
 
 const field_header = "field,area_m2,bund_mm,start_mm,seepage_mm,planted\n"
 const two_fields = "low,1000,150,20,0,2027-06-01\ntop,1000,150,30,0,2027-06-01\n"
@@ -84,6 +84,44 @@ test "fields that aren't connected keep their order" {
 test "accepts a spreadsheet's marks, spaces and extra columns" {
   connections = "\u{feff}to, from, note\r\ntop, canal,\r\n\r\nlow, top,old gate\r\nditch, top,\r\n"
   expect read_scheme(Texts { ..texts_with(), connections }) == read_scheme(texts_with())
+}
+
+fn with_limits(rate: Str = "", hours: Str = "", ditch: Str = "") -> Texts {
+  Texts {
+    ..texts_with(),
+    connections: "from,to,m3_per_hour\ncanal,top,{rate}\ntop,low,\ntop,ditch,{rate}\n",
+    forecast: "date,rain_mm,evaporation_mm,canal_m3,gate_hours,ditch_m3\n"
+      + "2027-06-01,1.5,4.25,300,{hours},{ditch}\n",
+  }
+}
+
+test "reads the limits, up to the ends of their ranges" {
+  (rate, hours, ditch): (Rate, Hours, Supply) =
+    each((0.01, 0, 0), (3.5, 8, 0.00001), (1_000_000, 24, 1_000_000_000))
+  scheme = read_scheme(with_limits("{rate}", "{hours}", "{ditch}"))
+  top = fed_at(rate, paddy("top", 30, [:field(1), :ditch]))
+  expect scheme.fields
+    == [Field { ..top, outlet_rates: Map.of_pairs([(Outlet.ditch, rate)]) }, paddy("low", 20)]
+  expect scheme.days
+    == [Day { ..weather(0, 1.5, 4.25, 300), gate_hours: hours, ditch_limit: ditch }]
+}
+
+test "a blank limit is the same as a missing column" {
+  blank = each("", " ")
+  expect read_scheme(with_limits(blank, blank, blank)) == read_scheme(texts_with())
+}
+
+test "a mistake in a limit is named" {
+  expect complaint(with_limits(rate: each("0", "-1", "1000000.01")))
+    == "connections.csv: m3_per_hour: must be more than 0 and at most 1000000, on line 2"
+  expect complaint(with_limits(rate: each("0.001", "fast")))
+    == "connections.csv: m3_per_hour: must be a number with at most 2 decimal places, on line 2"
+  expect complaint(with_limits(hours: each("-1", "25")))
+    == "forecast.csv: gate_hours: must be 0 to 24, on line 2"
+  expect complaint(with_limits(hours: each("7.5", "all")))
+    == "forecast.csv: gate_hours: must be a whole number, on line 2"
+  expect complaint(with_limits(ditch: each("-1", "1000000001")))
+    == "forecast.csv: ditch_m3: must be 0 to 1000000000, on line 2"
 }
 
 test "mistakes in the fields" {

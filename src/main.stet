@@ -16,6 +16,10 @@ import ./report
 //   connections.csv  from,to (fields, or from canal, or to ditch)
 //   stages.csv       stage,days,min_mm,max_mm
 //   forecast.csv     date,rain_mm,evaporation_mm,canal_m3
+//
+// These columns are optional, and a blank cell sets no limit:
+//   connections.csv  m3_per_hour (what the gate passes when fully open)
+//   forecast.csv     gate_hours (0 to 24), ditch_m3 (the most that the ditch takes)
 data Options { folder: cli.File }
 
 Options is cli.Cli { folder as "FOLDER" }
