@@ -3,7 +3,7 @@ import unicode
 import ./ledger { Account, DayPlan, Turn }
 import ./misses { Problem }
 import ./rules
-import ./scheme { Day, Field, Outlet, Scheme, Source, Volume }
+import ./scheme { Day, Field, Outlet, Rate, Scheme, Source, Volume, gate_rate }
 
 fn cubic_metres(volume: Volume) -> Text { volume.text().without_trailing_zeros() }
 
@@ -40,20 +40,32 @@ fn depth_or_dash(volume: Volume, field: Field) -> Text {
   if volume == 0 { "-" } else { depth(volume, field) }
 }
 
+// How long the volume takes at this rate, rounded down to the minute.
+fn time_cell(volume: Volume, rate: Rate?) -> Text {
+  hourly = rate else return "-"
+  minutes = volume.units * 60 / (hourly.units * 1000)
+  "{minutes / 60}:{(minutes % 60).zero_pad(2)}"
+}
+
 fn indented_table(rows: [List<Text>], alignments: [unicode.Align]) -> Text {
   unicode.format_table(rows, alignments).lines().map(line => "  {line.trim_end()}\n").join("")
 }
 
 // Spills are listed with the turns, and come first, since they happen before any gate is opened.
 fn movement_table(fields: [Field], day: DayPlan) -> Text {
-  var movements = List<(Text, Turn)>()
-  for spill in day.spills { movements.push(("spill", spill)) }
-  for at, turn in day.turns { movements.push(("{at + 1}", turn)) }
+  var movements = List<(Text, Turn, Rate?)>()
+  for spill in day.spills { movements.push(("spill", spill, none)) }
+  for at, turn in day.turns {
+    movements.push(("{at + 1}", turn, gate_rate(fields, turn.from, turn.to)))
+  }
+
   if movements.is_empty() { return "  No turns.\n" }
 
-  places = fraction_width(movements.map(((_, turn)) => turn.volume))
+  places = fraction_width(movements.map(((_, turn, _)) => turn.volume))
   var rows: List<List<Text>> = [["Turn", "From", "To", "m3", "mm out", "mm in"]]
-  for (label, turn) in movements {
+  has_rates = fields.any(field => field.canal_rate is not none or not field.outlet_rates.is_empty())
+  if has_rates { rows[0].push("Time") }
+  for (label, turn, rate) in movements {
     (from, out): (Text, Text) = match turn.from {
       :canal => ("canal", "-")
       :field(at) => (fields[at].name, depth(turn.volume, fields[at]))
@@ -64,10 +76,12 @@ fn movement_table(fields: [Field], day: DayPlan) -> Text {
       :field(at) => (fields[at].name, depth(turn.volume, fields[at]))
     }
 
-    rows.push([label, from, to, volume_cell(turn.volume, places), out, into])
+    var row: List<Text> = [label, from, to, volume_cell(turn.volume, places), out, into]
+    if has_rates { row.push(time_cell(turn.volume, rate)) }
+    rows.push(row)
   }
 
-  indented_table(rows, [:left, :left, :left, :right, :right, :right])
+  indented_table(rows, [:left, :left, :left, :right, :right, :right, :right])
 }
 
 fn stage_cells(scheme: Scheme, field: Field, day: Day) -> List<Text> {
@@ -105,7 +119,12 @@ fn depth_table(scheme: Scheme, day: Day, accounts: [Account]) -> Text {
 
 fn day_section(scheme: Scheme, day: Day, plan: DayPlan) -> Text {
   used = cubic_metres(ledger.from_canal(plan.turns))
-  heading = "{day.date}: {used} of the canal's {cubic_metres(day.supply)} m3 used"
+  var heading = "{day.date}: {used} of the canal's {cubic_metres(day.supply)} m3 used"
+  if day.ditch_limit is some(limit) {
+    taken = cubic_metres(ledger.to_ditch(plan.spills) + ledger.to_ditch(plan.turns))
+    heading += ", {taken} of the ditch's {cubic_metres(limit)}"
+  }
+
   "{heading}\n{movement_table(scheme.fields, plan)}\n{depth_table(scheme, day, plan.accounts)}"
 }
 

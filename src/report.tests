@@ -1,4 +1,4 @@
-import ./samples { june, paddy, scheme_of, weather }
+import ./samples { drained_at, june, paddy, scheme_of, weather }
 
 test "a depth is rounded to the nearest tenth" {
   field = Field { ..paddy("a", 0), area: 3000 }
@@ -7,6 +7,47 @@ test "a depth is rounded to the nearest tenth" {
 }
 
 test "the smallest miss is still shown" { expect depth_missed(0.00001, paddy("a", 0)) == "0.1" }
+
+test time_cell {
+  60, 3.5               => "17:08"
+  0.75, 1               => "0:45"
+  0.99999, 1            => "0:59"
+  0.00001, 1_000_000    => "0:00"
+  24_000_000, 1_000_000 => "24:00"
+  60, none              => "-"
+}
+
+test "one rate gives every table of turns a time, and a ditch's limit is in its day's heading" {
+  fields = [drained_at(4, paddy("a", 150, [:ditch])), paddy("b", 0, gate: true)]
+  days = [
+    Day { ..weather(0, rain: 5), ditch_limit: 20.5 },
+    weather(1, supply: 9),
+    Day { ..weather(2, rain: 12), ditch_limit: 0 },
+  ]
+
+  schedule: List<List<Turn>> = [
+    [Turn { from: :field(0), to: :ditch, volume: 10 }],
+    [Turn { from: :canal, to: :field(1), volume: 9 }],
+    [],
+  ]
+
+  scheme = scheme_of(fields, days)
+  report = write(scheme, ledger.carry_out(scheme, schedule))
+  expect report.contains("""
+    2027-06-01: 0 of the canal's 0 m3 used, 15 of the ditch's 20.5
+      Turn   From  To     m3  mm out  mm in  Time
+      spill  a     ditch   5     5.0      -     -
+      1      a     ditch  10    10.0      -  2:30
+
+    """)
+  expect report.contains("""
+    2027-06-02: 9 of the canal's 9 m3 used
+      Turn  From   To  m3  mm out  mm in  Time
+      1     canal  b    9       -    9.0     -
+
+    """)
+  expect report.contains("2027-06-03: 0 of the canal's 0 m3 used, 2 of the ditch's 0\n")
+}
 
 test "a report shows the spills, the turns, the depths, the balance and the misses" {
   low = Field { ..paddy("low", 20, [:ditch]), area: 250, seepage: 2, planted: june(1) }
