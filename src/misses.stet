@@ -1,6 +1,7 @@
 // Finds the fields and days on which a plan misses its targets, and why.
 import ./ledger { Account, DayPlan }
 import ./scheme { Field, Scheme, Target, Volume }
+import ./ways { BestWays, Way }
 
 pub table Problem | words: Str {
   too_shallow     | "too shallow"
@@ -14,6 +15,8 @@ pub table Cause | words: Str {
   bunds_too_low | "no more fits under the bunds"
   no_outlet     | "it has no outlet"
   no_room_below | "no safe room downstream"
+  gates_used_up | "the gates pass no more"
+  ditch_full    | "the ditch takes no more"
   rain          | "rain"
   spill         | "rain and a spill from above"
 }
@@ -39,10 +42,18 @@ fn reached_by_canal(fields: [Field]) -> List<Bool> {
   reached
 }
 
-table cause_of_shortage(is_reached: Bool, has_room: Bool, has_supply: Bool) -> Cause {
-  false | _    | _     => :no_route
-  true  | true | false => :canal_used_up
-  _     | _    | _     => :bunds_too_low
+table cause_of_shortage(way: Way, is_reached: Bool, has_room: Bool, has_supply: Bool) -> Cause {
+  :blocked_by_gates | _     | _    | _     => :gates_used_up
+  _                 | false | _    | _     => :no_route
+  _                 | true  | true | false => :canal_used_up
+  _                 | _     | _    | _     => :bunds_too_low
+}
+
+table cause_of_depth(way: Way, has_outlet: Bool) -> Cause {
+  :blocked_by_gates | _     => :gates_used_up
+  :blocked_by_ditch | _     => :ditch_full
+  _                 | false => :no_outlet
+  _                 | true  => :no_room_below
 }
 
 // Days in a row on which a field has the same problem for the same cause. The field and the
@@ -115,14 +126,31 @@ fn add_day(edit spells: List<Spell>, next: Spell) {
 }
 
 // What the causes depend on: for each field whether the canal reaches it, and for each day whether
-// the canal has water left.
-data Canal { reaches: List<Bool>, has_supply: List<Bool> }
+// the canal has water left, and the fields' ways.
+data Conditions { is_reached: List<Bool>, has_supply: List<Bool>, ways: List<BestWays> }
+
+fn Conditions.cause(
+  self,
+  problem: Problem,
+  day: Size,
+  at: Size,
+  field: Field,
+  account: Account,
+) -> Cause {
+  has_room = account.peak() < field.capacity()
+  match problem {
+    :too_shallow =>
+      cause_of_shortage(@ways[day].to_fill[at], @is_reached[at], has_room, @has_supply[day])
+    :too_deep => cause_of_depth(@ways[day].to_drain[at], not field.outlets.is_empty())
+    :overtopped => if account.spilled_in > 0 { :spill } else { :rain }
+  }
+}
 
 fn add_spells(
   edit spells: List<Spell>,
   scheme: Scheme,
   plan: [DayPlan],
-  canal: Canal,
+  conditions: Conditions,
   at: Size,
   problem: Problem,
 ) {
@@ -142,13 +170,7 @@ fn add_spells(
     account = day_plan.accounts[at]
     worst = problem.amount(account, field.target_on(scheme.days[day].date, scheme.stages))
     if worst <= 0 { continue }
-    has_room = account.peak() < field.capacity()
-    cause: Cause = match problem {
-      :too_shallow => cause_of_shortage(canal.reaches[at], has_room, canal.has_supply[day])
-      :too_deep => if field.outlets.is_empty() { :no_outlet } else { :no_room_below }
-      :overtopped => if account.spilled_in > 0 { :spill } else { :rain }
-    }
-
+    cause = conditions.cause(problem, day, at, field, account)
     add_day(edit spells, Spell { field: at, first_day: day, last_day: day, problem, cause, worst })
   }
 }
@@ -163,7 +185,11 @@ pub fn spells(scheme: Scheme, plan: [DayPlan]) -> List<Spell> {
 
   has_supply =
     List.filled_by(plan.size, day => ledger.from_canal(plan[day].turns) < scheme.days[day].supply)
-  canal = Canal { reaches: reached_by_canal(scheme.fields), has_supply }
+  conditions = Conditions {
+    is_reached: reached_by_canal(scheme.fields),
+    has_supply,
+    ways: List.filled_by(plan.size, day => ways.best_on(scheme, scheme.days[day], plan[day])),
+  }
 
   var found = List<Spell>()
   for at in 0..scheme.fields.size {
@@ -171,9 +197,9 @@ pub fn spells(scheme: Scheme, plan: [DayPlan]) -> List<Spell> {
       names(found, f, d, p) == (f < at and is_missed(scheme, plan, f, d, p))
     }
 
-    add_spells(edit found, scheme, plan, canal, at, :too_shallow)
-    add_spells(edit found, scheme, plan, canal, at, :too_deep)
-    add_spells(edit found, scheme, plan, canal, at, :overtopped)
+    add_spells(edit found, scheme, plan, conditions, at, :too_shallow)
+    add_spells(edit found, scheme, plan, conditions, at, :too_deep)
+    add_spells(edit found, scheme, plan, conditions, at, :overtopped)
   }
 
   found.sorted_by(spell => (spell.field, spell.first_day))

@@ -1,6 +1,6 @@
 import ./planner
-import ./samples { june, paddy, scheme_of, weather }
-import ./scheme { Depth }
+import ./samples { drained_at, fed_at, june, paddy, scheme_of, weather }
+import ./scheme { Day, Depth, Outlet, Rate, Supply }
 
 fn missed(scheme: Scheme) -> List<Text> {
   plan = ledger.carry_out(scheme, planner.schedule(scheme))
@@ -47,4 +47,53 @@ test "a storm's spills and held water are all named" {
     "top 0-0 overtopped 15 rain",
     "low 0-0 overtopped 10 spill",
   ]
+}
+
+test "a small gate is blamed for a shortage only if there's water behind it" {
+  (supply, cause): (Supply, Str) = each((13, "gates_used_up"), (12, "canal_used_up"))
+  expect missed(scheme_of([fed_at(0.5, paddy("a", 10))], [weather(0, supply: supply)]))
+    == ["a 0-0 too_shallow 18 {cause}"]
+}
+
+test "a way may start at a field above its minimum, and be blocked anywhere along it" {
+  (start, cause): (Depth, Str) = each((53, "gates_used_up"), (52, "no_route"))
+  top = drained_at(0.5, paddy("top", start, [:field(1)]))
+  fields = [top, paddy("middle", 40, [:field(2)]), paddy("low", 10)]
+  expect missed(scheme_of(fields, [weather(0)])) == ["low 0-0 too_shallow 18 {cause}"]
+}
+
+test "there's no way through a field that's full to its bund, even if no gate opens" {
+  (bund, cause): (Depth, Str) = each((41, "gates_used_up"), (40, "bunds_too_low"))
+  fields = [Field { ..paddy("top", 40, [:field(1)], gate: true), bund }, paddy("low", 10)]
+  expect missed(scheme_of(fields, [Day { ..weather(0, supply: 99), gate_hours: 0 }]))
+    == ["low 0-0 too_shallow 30 {cause}"]
+}
+
+test "the ditch is blamed only if it alone blocks a way" {
+  (rate, cause): (Rate, Str) = each((0.51, "ditch_full"), (0.5, "gates_used_up"))
+  fields = [drained_at(rate, paddy("top", 120, [:field(1)])), paddy("low", 80, [:ditch])]
+  expect missed(scheme_of(fields, [Day { ..weather(0), ditch_limit: 12 }]))
+    == ["top 0-0 too_deep 28 {cause}"]
+}
+
+test "the ditch is blamed though a used-up gate blocks another way" {
+  top = paddy("top", 120, [:field(1), :ditch])
+  fields = [
+    Field { ..top, outlet_rates: Map.of_pairs([(Outlet.field(1), Rate(0.5))]) },
+    paddy("low", 40),
+  ]
+  expect missed(scheme_of(fields, [Day { ..weather(0), ditch_limit: 8 }]))
+    == ["top 0-0 too_deep 20 ditch_full"]
+}
+
+test "a small gate is blamed for a deep field only if there's room behind it" {
+  (start, cause): (Depth, Str) = each((67, "gates_used_up"), (68, "no_room_below"))
+  fields = [drained_at(0.5, paddy("top", 100, [:field(1)])), paddy("low", start)]
+  expect missed(scheme_of(fields, [weather(0)])) == ["top 0-0 too_deep 8 {cause}"]
+}
+
+test "no limit is blamed while a way is open, and water is held back for a storm" {
+  fields = [paddy("top", 110, [:ditch, :field(1)]), Field { ..paddy("low", 40), bund: 100 }]
+  days = [Day { ..weather(0), ditch_limit: 0 }, weather(1, rain: 40)]
+  expect missed(scheme_of(fields, days)).first() == "top 0-0 too_deep 10 no_room_below"
 }
