@@ -44,3 +44,415 @@ test "a missing file or a wrong command line exits with 2" with scenarios {
     expect run_command("--help").stdout.contains("date,rain_mm,evaporation_mm,canal_m3")
   })
 }
+
+// Runs the command on a farm with these files. The first and third are given without their headers.
+fn run_on(fields: Str, connections: Str, stages: Str, forecast: Str) -> CommandResult {
+  write_file("farm/fields.csv", "field,area_m2,bund_mm,start_mm,seepage_mm,planted\n{fields}")
+  write_file("farm/connections.csv", connections)
+  write_file("farm/stages.csv", "stage,days,min_mm,max_mm\n{stages}")
+  write_file("farm/forecast.csv", forecast)
+  run_command("farm")
+}
+
+test "a small gate leaves a field short, and each turn has its time" with scenarios {
+  with_farm(() => {
+    result = run_on(
+      "Flat,4000,150,0,3,2027-06-01",
+      "from,to,m3_per_hour\ncanal,Flat,3.5",
+      "growing,30,20,20",
+      "date,rain_mm,evaporation_mm,canal_m3\n2027-06-01,0,5,500\n2027-06-02,0,5,500",
+    )
+
+    expect (result.exit_code, result.stderr) == (0, "")
+    expect result.stdout == """
+      Plan for 1 field, 2027-06-01 to 2027-06-02. Depths are in mm.
+
+      2027-06-01: 84 of the canal's 500 m3 used
+        Turn  From   To    m3  mm out  mm in   Time
+        1     canal  Flat  84       -   21.0  24:00
+
+        Field  Stage    Wanted  Start  Rain    In  Out  Lost   End
+        Flat   growing   20-20    0.0     -  21.0    -   8.0  13.0  too shallow
+
+      2027-06-02: 60 of the canal's 500 m3 used
+        Turn  From   To    m3  mm out  mm in   Time
+        1     canal  Flat  60       -   15.0  17:08
+
+        Field  Stage    Wanted  Start  Rain    In  Out  Lost   End
+        Flat   growing   20-20   13.0     -  15.0    -   8.0  20.0
+
+      Water balance, in m3
+          In the fields at the start    0
+        + Rain                          0
+        + From the canal              144
+        - Evaporated                   40
+        - Seeped away                  24
+        - Drained to the ditch          0
+        - Spilled to the ditch          0
+        = In the fields at the end     80
+
+      Missed targets
+        Field  First day   Last day    Problem      Worst mm  Why
+        Flat   2027-06-01  2027-06-01  too shallow       7.0  the gates pass no more
+
+      """
+  })
+}
+
+test "a field is filled before the days on which no gate opens" with scenarios {
+  with_farm(() => {
+    result = run_on(
+      "Flat,1000,150,20,3,2027-05-26",
+      "from,to\ncanal,Flat",
+      "growing,30,20,36",
+      """
+        date,rain_mm,evaporation_mm,canal_m3,gate_hours
+        2027-06-01,0,5,500,
+        2027-06-02,0,5,500,0
+        2027-06-03,0,5,500,0
+        2027-06-04,0,5,500,0
+        """,
+    )
+
+    expect (result.exit_code, result.stderr) == (0, "")
+    expect result.stdout == """
+      Plan for 1 field, 2027-06-01 to 2027-06-04. Depths are in mm.
+
+      2027-06-01: 24 of the canal's 500 m3 used
+        Turn  From   To    m3  mm out  mm in
+        1     canal  Flat  24       -   24.0
+
+        Field  Stage    Wanted  Start  Rain    In  Out  Lost   End
+        Flat   growing   20-36   20.0     -  24.0    -   8.0  36.0
+
+      2027-06-02: 0 of the canal's 500 m3 used
+        No turns.
+
+        Field  Stage    Wanted  Start  Rain  In  Out  Lost   End
+        Flat   growing   20-36   36.0     -   -    -   8.0  28.0
+
+      2027-06-03: 0 of the canal's 500 m3 used
+        No turns.
+
+        Field  Stage    Wanted  Start  Rain  In  Out  Lost   End
+        Flat   growing   20-36   28.0     -   -    -   8.0  20.0
+
+      2027-06-04: 0 of the canal's 500 m3 used
+        No turns.
+
+        Field  Stage    Wanted  Start  Rain  In  Out  Lost   End
+        Flat   growing   20-36   20.0     -   -    -   8.0  12.0  too shallow
+
+      Water balance, in m3
+          In the fields at the start  20
+        + Rain                         0
+        + From the canal              24
+        - Evaporated                  20
+        - Seeped away                 12
+        - Drained to the ditch         0
+        - Spilled to the ditch         0
+        = In the fields at the end    12
+
+      Missed targets
+        Field  First day   Last day    Problem      Worst mm  Why
+        Flat   2027-06-04  2027-06-04  too shallow       8.0  the gates pass no more
+
+      """
+  })
+}
+
+test "a flooding starts earlier through a small gate" with scenarios {
+  with_farm(() => {
+    result = run_on(
+      "Flat,2000,150,0,3,2027-06-03",
+      "from,to,m3_per_hour\ncanal,Flat,4",
+      "growing,30,20,20",
+      """
+        date,rain_mm,evaporation_mm,canal_m3,gate_hours
+        2027-06-01,0,5,500,6
+        2027-06-02,0,5,500,8
+        2027-06-03,0,5,500,8
+        """,
+    )
+
+    expect (result.exit_code, result.stderr) == (0, "")
+    expect result.stdout == """
+      Plan for 1 field, 2027-06-01 to 2027-06-03. Depths are in mm.
+
+      2027-06-01: 24 of the canal's 500 m3 used
+        Turn  From   To    m3  mm out  mm in  Time
+        1     canal  Flat  24       -   12.0  6:00
+
+        Field  Stage    Wanted  Start  Rain    In  Out  Lost  End
+        Flat   no crop     any    0.0     -  12.0    -   8.0  4.0
+
+      2027-06-02: 32 of the canal's 500 m3 used
+        Turn  From   To    m3  mm out  mm in  Time
+        1     canal  Flat  32       -   16.0  8:00
+
+        Field  Stage    Wanted  Start  Rain    In  Out  Lost   End
+        Flat   no crop     any    4.0     -  16.0    -   8.0  12.0
+
+      2027-06-03: 32 of the canal's 500 m3 used
+        Turn  From   To    m3  mm out  mm in  Time
+        1     canal  Flat  32       -   16.0  8:00
+
+        Field  Stage    Wanted  Start  Rain    In  Out  Lost   End
+        Flat   growing   20-20   12.0     -  16.0    -   8.0  20.0
+
+      Water balance, in m3
+          In the fields at the start   0
+        + Rain                         0
+        + From the canal              88
+        - Evaporated                  30
+        - Seeped away                 18
+        - Drained to the ditch         0
+        - Spilled to the ditch         0
+        = In the fields at the end    40
+
+      Every target is met, and no bund is overtopped.
+
+      """
+  })
+}
+
+test "lowering starts earlier before a storm" with scenarios {
+  with_farm(() => {
+    result = run_on(
+      "Flat,1000,100,80,3,2027-05-26",
+      "from,to,m3_per_hour\ncanal,Flat,\nFlat,ditch,0.5",
+      "growing,30,20,80",
+      """
+        date,rain_mm,evaporation_mm,canal_m3
+        2027-06-01,0,5,0
+        2027-06-02,0,5,0
+        2027-06-03,60,5,0
+        """,
+    )
+
+    expect (result.exit_code, result.stderr) == (0, "")
+    expect result.stdout == """
+      Plan for 1 field, 2027-06-01 to 2027-06-03. Depths are in mm.
+
+      2027-06-01: 0 of the canal's 0 m3 used
+        Turn  From  To     m3  mm out  mm in   Time
+        1     Flat  ditch  12    12.0      -  24:00
+
+        Field  Stage    Wanted  Start  Rain  In   Out  Lost   End
+        Flat   growing   20-80   80.0     -   -  12.0   8.0  60.0
+
+      2027-06-02: 0 of the canal's 0 m3 used
+        Turn  From  To     m3  mm out  mm in   Time
+        1     Flat  ditch  12    12.0      -  24:00
+
+        Field  Stage    Wanted  Start  Rain  In   Out  Lost   End
+        Flat   growing   20-80   60.0     -   -  12.0   8.0  40.0
+
+      2027-06-03: 0 of the canal's 0 m3 used
+        Turn  From  To     m3  mm out  mm in   Time
+        1     Flat  ditch  12    12.0      -  24:00
+
+        Field  Stage    Wanted  Start  Rain  In   Out  Lost   End
+        Flat   growing   20-80   40.0  60.0   -  12.0   8.0  80.0
+
+      Water balance, in m3
+          In the fields at the start  80
+        + Rain                        60
+        + From the canal               0
+        - Evaporated                  15
+        - Seeped away                  9
+        - Drained to the ditch        36
+        - Spilled to the ditch         0
+        = In the fields at the end    80
+
+      Every target is met, and no bund is overtopped.
+
+      """
+  })
+}
+
+test "two fields share the room in the ditch" with scenarios {
+  with_farm(() => {
+    result = run_on(
+      "East,1000,150,68,3,2027-05-26\nWest,2000,150,68,3,2027-05-26",
+      "from,to\nEast,ditch\nWest,ditch",
+      "growing,30,40,40",
+      "date,rain_mm,evaporation_mm,canal_m3,ditch_m3\n2027-06-01,0,5,0,30\n2027-06-02,0,5,0,",
+    )
+
+    expect (result.exit_code, result.stderr) == (0, "")
+    expect result.stdout == """
+      Plan for 2 fields, 2027-06-01 to 2027-06-02. Depths are in mm.
+
+      2027-06-01: 0 of the canal's 0 m3 used, 30 of the ditch's 30
+        Turn  From  To     m3  mm out  mm in
+        1     East  ditch  10    10.0      -
+        2     West  ditch  20    10.0      -
+
+        Field  Stage    Wanted  Start  Rain  In   Out  Lost   End
+        East   growing   40-40   68.0     -   -  10.0   8.0  50.0  too deep
+        West   growing   40-40   68.0     -   -  10.0   8.0  50.0  too deep
+
+      2027-06-02: 0 of the canal's 0 m3 used
+        Turn  From  To     m3  mm out  mm in
+        1     East  ditch   2     2.0      -
+        2     West  ditch   4     2.0      -
+
+        Field  Stage    Wanted  Start  Rain  In  Out  Lost   End
+        East   growing   40-40   50.0     -   -  2.0   8.0  40.0
+        West   growing   40-40   50.0     -   -  2.0   8.0  40.0
+
+      Water balance, in m3
+          In the fields at the start  204
+        + Rain                          0
+        + From the canal                0
+        - Evaporated                   30
+        - Seeped away                  18
+        - Drained to the ditch         36
+        - Spilled to the ditch          0
+        = In the fields at the end    120
+
+      Missed targets
+        Field  First day   Last day    Problem   Worst mm  Why
+        East   2027-06-01  2027-06-01  too deep      10.0  the ditch takes no more
+        West   2027-06-01  2027-06-01  too deep      10.0  the ditch takes no more
+
+      """
+  })
+}
+
+test "a spill counts first in the ditch" with scenarios {
+  with_farm(() => {
+    result = run_on(
+      "Flat,1000,100,60,3,2027-05-26",
+      "from,to,m3_per_hour\nFlat,ditch,1",
+      "growing,30,40,40",
+      """
+        date,rain_mm,evaporation_mm,canal_m3,ditch_m3
+        2027-06-01,80,5,0,50
+        2027-06-02,0,5,0,100
+        2027-06-03,0,5,0,
+        """,
+    )
+
+    expect (result.exit_code, result.stderr) == (0, "")
+    expect result.stdout == """
+      Plan for 1 field, 2027-06-01 to 2027-06-03. Depths are in mm.
+
+      2027-06-01: 0 of the canal's 0 m3 used, 50 of the ditch's 50
+        Turn   From  To     m3  mm out  mm in   Time
+        spill  Flat  ditch  40    40.0      -      -
+        1      Flat  ditch  10    10.0      -  10:00
+
+        Field  Stage    Wanted  Start  Rain  In   Out  Lost   End
+        Flat   growing   40-40   60.0  80.0   -  50.0   8.0  82.0  too deep, overtopped
+
+      2027-06-02: 0 of the canal's 0 m3 used, 24 of the ditch's 100
+        Turn  From  To     m3  mm out  mm in   Time
+        1     Flat  ditch  24    24.0      -  24:00
+
+        Field  Stage    Wanted  Start  Rain  In   Out  Lost   End
+        Flat   growing   40-40   82.0     -   -  24.0   8.0  50.0  too deep
+
+      2027-06-03: 0 of the canal's 0 m3 used
+        Turn  From  To     m3  mm out  mm in  Time
+        1     Flat  ditch   2     2.0      -  2:00
+
+        Field  Stage    Wanted  Start  Rain  In  Out  Lost   End
+        Flat   growing   40-40   50.0     -   -  2.0   8.0  40.0
+
+      Water balance, in m3
+          In the fields at the start  60
+        + Rain                        80
+        + From the canal               0
+        - Evaporated                  15
+        - Seeped away                  9
+        - Drained to the ditch        36
+        - Spilled to the ditch        40
+        = In the fields at the end    40
+
+      Missed targets
+        Field  First day   Last day    Problem     Worst mm  Why
+        Flat   2027-06-01  2027-06-01  too deep        42.0  the ditch takes no more
+        Flat   2027-06-01  2027-06-01  overtopped      40.0  rain
+        Flat   2027-06-02  2027-06-02  too deep        10.0  the gates pass no more
+
+      """
+  })
+}
+
+test "a small gate between two fields limits what the lower one gets" with scenarios {
+  with_farm(() => {
+    result = run_on(
+      "Upper,2000,150,60,3,2027-05-26\nLower,1000,150,10,3,2027-05-26",
+      "from,to,m3_per_hour\ncanal,Upper,\nUpper,Lower,0.5",
+      "growing,30,20,60",
+      """
+        date,rain_mm,evaporation_mm,canal_m3
+        2027-06-01,0,5,0
+        2027-06-02,0,5,0
+        2027-06-03,0,5,2
+        """,
+    )
+
+    expect (result.exit_code, result.stderr) == (0, "")
+    expect result.stdout == """
+      Plan for 2 fields, 2027-06-01 to 2027-06-03. Depths are in mm.
+
+      2027-06-01: 0 of the canal's 0 m3 used
+        Turn  From   To     m3  mm out  mm in   Time
+        1     Upper  Lower  12     6.0   12.0  24:00
+
+        Field  Stage    Wanted  Start  Rain    In  Out  Lost   End
+        Upper  growing   20-60   60.0     -     -  6.0   8.0  46.0
+        Lower  growing   20-60   10.0     -  12.0    -   8.0  14.0  too shallow
+
+      2027-06-02: 0 of the canal's 0 m3 used
+        Turn  From   To     m3  mm out  mm in   Time
+        1     Upper  Lower  12     6.0   12.0  24:00
+
+        Field  Stage    Wanted  Start  Rain    In  Out  Lost   End
+        Upper  growing   20-60   46.0     -     -  6.0   8.0  32.0
+        Lower  growing   20-60   14.0     -  12.0    -   8.0  18.0  too shallow
+
+      2027-06-03: 2 of the canal's 2 m3 used
+        Turn  From   To     m3  mm out  mm in   Time
+        1     canal  Upper   2       -    1.0      -
+        2     Upper  Lower  10     5.0   10.0  20:00
+
+        Field  Stage    Wanted  Start  Rain    In  Out  Lost   End
+        Upper  growing   20-60   32.0     -   1.0  5.0   8.0  20.0
+        Lower  growing   20-60   18.0     -  10.0    -   8.0  20.0
+
+      Water balance, in m3
+          In the fields at the start  130
+        + Rain                          0
+        + From the canal                2
+        - Evaporated                   45
+        - Seeped away                  27
+        - Drained to the ditch          0
+        - Spilled to the ditch          0
+        = In the fields at the end     60
+
+      Missed targets
+        Field  First day   Last day    Problem      Worst mm  Why
+        Lower  2027-06-01  2027-06-02  too shallow       6.0  the gates pass no more
+
+      """
+  })
+}
+
+test "a rate of zero is a mistake" with scenarios {
+  with_farm(() => {
+    result = run_on(
+      "Flat,1000,150,20,3,2027-05-26",
+      "from,to,m3_per_hour\ncanal,Flat,0",
+      "growing,30,20,40",
+      "date,rain_mm,evaporation_mm,canal_m3\n2027-06-01,0,5,500",
+    )
+
+    expect (result.exit_code, result.stdout) == (1, "")
+    expect result.stderr
+      == "paddy: connections.csv: m3_per_hour: must be more than 0 and at most 1000000, on line 2\n"
+  })
+}
