@@ -1,7 +1,7 @@
 // Random schemes for the tests to plan.
 import random
 import ./samples { june, paddy, weather }
-import ./scheme { Day, Depth, Field, Outlet, Scheme, Stage, Volume }
+import ./scheme { Day, Depth, Field, Outlet, Rate, Scheme, Stage, Supply, Volume }
 
 pub fn depth_below(edit rng: random.Rng, millimetres: Int) -> Depth {
   Depth.units(rng.below(millimetres * 100))
@@ -164,6 +164,43 @@ pub fn with_ties(take scheme: Scheme) -> Scheme {
   scheme
 }
 
+// With a day of 0, 10 or 20 hours, a round rate passes a multiple of 5 m3, as `with_ties` moves.
+fn random_rate(edit rng: random.Rng, is_round: Bool) -> Rate {
+  Rate.units(if is_round { 50 * (1 + rng.below(6)) } else { 1 + rng.below(400) })
+}
+
+// The same with small gates, short days and a slow ditch. It has from none to all of each kind.
+pub fn with_limits(edit rng: random.Rng, take scheme: Scheme) -> Scheme {
+  is_round = rng.below(2) == 0
+  (rates, short_days, slow_days) = (rng.below(4), rng.below(3), rng.below(4))
+  for edit field in scheme.fields {
+    if field.has_canal_gate and rng.below(3) < rates {
+      field.canal_rate = random_rate(edit rng, is_round)
+    }
+
+    for outlet in field.outlets {
+      if rng.below(3) < rates { field.outlet_rates[outlet] = random_rate(edit rng, is_round) }
+    }
+  }
+
+  for edit day in scheme.days {
+    if is_round { day.gate_hours = 20 }
+    if rng.below(3) < short_days {
+      day.gate_hours = if is_round { 10 * rng.below(2) } else { rng.below(13) }
+    }
+
+    if rng.below(3) < slow_days {
+      day.ditch_limit = if is_round {
+        Supply(5 * rng.below(12))
+      } else {
+        Supply.units(rng.below(9_000_000))
+      }
+    }
+  }
+
+  scheme
+}
+
 fn dry_from(take scheme: Scheme, first: Size) -> Scheme {
   for edit day in scheme.days[first..] { day.rain = 0 }
   scheme
@@ -184,4 +221,9 @@ pub fn seasons(seed: u64) -> List<Scheme> {
   }
 
   schemes
+}
+
+pub fn limited_seasons(seed: u64) -> List<Scheme> {
+  var rng = random.new(~seed)
+  seasons(seed).map(scheme => with_limits(edit rng, scheme))
 }

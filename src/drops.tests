@@ -5,10 +5,10 @@
 // keeps more overnight, and into yesterday if it keeps less.
 import time
 import ./ledger { Account, DayPlan }
-import ./scheme { Outlet, Scheme, Source, Target, Volume }
+import ./scheme { Day, Field, Outlet, Scheme, Source, Target, Volume }
 
 // The numbers are a day and a field. Water comes in at a field's inlet and is let out of its pool.
-pub type Place = outside | canal(Size) | inlet(Size, Size) | pool(Size, Size)
+pub type Place = outside | canal(Size) | ditch(Size) | inlet(Size, Size) | pool(Size, Size)
 
 // The places that a drop can go to next, from each place.
 pub type Ways { next: Map<Place, List<Place>> = Map() }
@@ -79,19 +79,37 @@ pub fn Standing.is_filled_by_rain(self) -> Bool {
   @account.rain > 0 and @room + @account.received <= 0
 }
 
-fn Ways.add_gate(edit self, plan: DayPlan, today: Size, from: Source, to: Outlet) {
+// The most that a gate passes on that day, if there's a limit.
+pub fn most_through(fields: [Field], day: Day, from: Source, to: Outlet) -> Volume? {
+  if day.gate_hours == 0 { return 0 }
+  rate = match from {
+    :canal => if to is :field(at) { try fields[at].canal_rate } else { return none }
+    :field(at) => try fields[at].outlet_rates.get(to)
+  }
+
+  Volume.from_decimal(rate, :down).map(hourly => hourly * day.gate_hours)
+}
+
+// What the day's turns may send to the ditch, if there's a limit.
+pub fn most_drained(day: Day, plan: DayPlan) -> Volume? {
+  limit = try day.ditch_limit
+  max(limit - ledger.to_ditch(plan.spills), 0)
+}
+
+fn Ways.add_gate(edit self, scheme: Scheme, plan: DayPlan, today: Size, from: Source, to: Outlet) {
   above: Place = match from {
     :canal => :canal(today)
     :field(at) => :pool(today, at)
   }
 
   below: Place = match to {
-    :ditch => :outside
+    :ditch => :ditch(today)
     :field(at) => :inlet(today, at)
   }
 
-  @add(above, below)
-  if plan.turns.any(turn => turn.from == from and turn.to == to) { @add(below, above) }
+  passed = plan.turns.filter(turn => turn.from == from and turn.to == to).sum(turn => turn.volume)
+  if most_through(scheme.fields, scheme.days[today], from, to) != passed { @add(above, below) }
+  if passed > 0 { @add(below, above) }
 }
 
 // The safe changes to one day's turns.
@@ -101,9 +119,13 @@ fn Ways.add_turns(edit self, scheme: Scheme, plan: [DayPlan], today: Size) {
     @add(:outside, :canal(today))
   }
 
+  drained = ledger.to_ditch(plan[today].turns)
+  if drained > 0 { @add(:outside, :ditch(today)) }
+  if most_drained(scheme.days[today], plan[today]) != drained { @add(:ditch(today), :outside) }
+
   for at, field in scheme.fields {
-    if field.has_canal_gate { @add_gate(plan[today], today, :canal, :field(at)) }
-    for outlet in field.outlets { @add_gate(plan[today], today, :field(at), outlet) }
+    if field.has_canal_gate { @add_gate(scheme, plan[today], today, :canal, :field(at)) }
+    for outlet in field.outlets { @add_gate(scheme, plan[today], today, :field(at), outlet) }
     if standing(scheme, plan, today, at).room > 0 { @add(:inlet(today, at), :pool(today, at)) }
     @add(:pool(today, at), :inlet(today, at))
   }

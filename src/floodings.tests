@@ -4,14 +4,16 @@
 // whether water can circulate within bounds. The model asks that afresh for every choice of days.
 import graph
 import time
-import ./drops { Place, standing }
+import ./drops { Place, most_drained, most_through, standing }
 import ./ledger { DayPlan }
-import ./scheme { Scheme, Volume }
+import ./scheme { Outlet, Scheme, Source, Volume }
 
 // The field is wet from the night of `start` until it's planted, and dry earlier in that week.
 pub data Flooding { field: Size, start: Int }
 
-data Pipe { from: Place, to: Place, least: Volume = 0, most: Volume = 10_000 }
+const any_amount: Volume = 10_000
+
+data Pipe { from: Place, to: Place, least: Volume = 0, most: Volume = any_amount }
 
 fn exact_pipe(from: Place, to: Place, flow: Volume) -> Pipe {
   Pipe { from, to, least: flow, most: flow }
@@ -36,6 +38,10 @@ pub fn planting_day(scheme: Scheme, at: Size) -> Int {
   time.days_between(scheme.days[0].date, scheme.fields[at].planted)
 }
 
+fn gate_size(scheme: Scheme, day: Size, from: Source, to: Outlet) -> Volume {
+  most_through(scheme.fields, scheme.days[day], from, to) else any_amount
+}
+
 // The ways into and out of a field on one day. It spills just what it does in the plan.
 fn gate_pipes(scheme: Scheme, plan: [DayPlan], day: Size, at: Size) -> List<Pipe> {
   (field, account) = (scheme.fields[at], plan[day].accounts[at])
@@ -54,14 +60,19 @@ fn gate_pipes(scheme: Scheme, plan: [DayPlan], day: Size, at: Size) -> List<Pipe
 
   has_spill = plan[day].accounts.map(each => each.spilled_out > 0)
   if field.has_canal_gate and not has_spill[at] {
-    pipes.push(Pipe { from: :canal(day), to: inlet })
+    pipes.push(Pipe {
+      from: :canal(day),
+      to: inlet,
+      most: gate_size(scheme, day, :canal, :field(at)),
+    })
   }
 
   for outlet in field.outlets {
+    most = gate_size(scheme, day, :field(at), outlet)
     match outlet {
-      :ditch => pipes.push(Pipe { from: pool, to: :outside })
+      :ditch => pipes.push(Pipe { from: pool, to: :ditch(day), most })
       :field(below) => if not has_spill[below] {
-        pipes.push(Pipe { from: pool, to: :inlet(day, below) })
+        pipes.push(Pipe { from: pool, to: :inlet(day, below), most })
       }
     }
   }
@@ -81,6 +92,8 @@ pub fn could_end_shortage(
   var pipes = List<Pipe>()
   for day in 0..=today {
     pipes.push(Pipe { from: :outside, to: :canal(day), most: scheme.days[day].supply })
+    drained = most_drained(scheme.days[day], plan[day]) else any_amount
+    pipes.push(Pipe { from: :ditch(day), to: :outside, most: drained })
     for at in 0..scheme.fields.size {
       pipes += gate_pipes(scheme, plan, day, at)
       now = standing(scheme, plan, day, at)

@@ -1,8 +1,8 @@
 // Tries the planner on random schemes, against answers that are worked out without it.
 import random
 import time
-import ./drawn { depth_below, dry_season, random_day, random_scheme, rota_scheme }
-import ./drops { harmless_ways, standing }
+import ./drawn { depth_below, dry_season, random_day, random_scheme, rota_scheme, with_limits }
+import ./drops { harmless_ways, most_through, standing }
 import ./ledger { Account, DayPlan, Turn }
 import ./planner
 import ./samples { june, paddy, weather }
@@ -80,6 +80,8 @@ test "no safe change to a day's turns brings the fields closer to their ranges" 
   var rng = random.new(seed)
   expect_no_better_turns(random_scheme(edit rng, 4, 5))
   expect_no_better_turns(rota_scheme(edit rng, 4, 8))
+  scheme = random_scheme(edit rng, 4, 5)
+  expect_no_better_turns(with_limits(edit rng, scheme))
 }
 
 // For each field, whether some nudge brings it closer to its range and takes no other further off.
@@ -103,16 +105,22 @@ fn helped_by_a_nudge(scheme: Scheme, plan: DayPlan) -> List<Bool> {
 }
 
 // The planner's turns are spoiled by leaving some out, so that both answers come up.
+fn expect_drops_match_nudges(edit rng: random.Rng, scheme: Scheme) {
+  turns = planner.schedule(scheme)[0].filter(_ => rng.below(3) > 0)
+  plan = ledger.carry_out(scheme, [turns]) catch _ { return }
+  ways = harmless_ways(scheme, plan, 0, 0)
+  for at, is_helped in helped_by_a_nudge(scheme, plan[0]) {
+    expect ways.can_help(standing(scheme, plan, 0, at), :pool(0, at)) == is_helped
+  }
+}
+
 test "the model of drops finds just the help that trying every nudge does" (seed: u64) {
   var rng = random.new(seed)
   for _ in 0..5 {
     scheme = random_scheme(edit rng, 3, 1)
-    turns = planner.schedule(scheme)[0].filter(_ => rng.below(3) > 0)
-    plan = ledger.carry_out(scheme, [turns]) catch _ { continue }
-    ways = harmless_ways(scheme, plan, 0, 0)
-    for at, is_helped in helped_by_a_nudge(scheme, plan[0]) {
-      expect ways.can_help(standing(scheme, plan, 0, at), :pool(0, at)) == is_helped
-    }
+    expect_drops_match_nudges(edit rng, scheme)
+    limited = with_limits(edit rng, scheme)
+    expect_drops_match_nudges(edit rng, limited)
   }
 }
 
@@ -160,7 +168,9 @@ fn random_turns(
 ) -> List<Account> {
   var turns = List<Turn>()
   for turn in possible_turns(fields) {
-    tried = turns + [Turn { ..turn, volume: Volume.units(rng.below(3_000_000)) }]
+    wanted = Volume.units(rng.below(3_000_000))
+    volume = min(wanted, most_through(fields, day, turn.from, turn.to) else wanted)
+    tried = turns + [Turn { ..turn, volume }]
     accounts = (ledger.settle(fields, day, starts, tried).accounts) catch _ { continue }
     if is_flooded(fields, accounts) { turns = tried }
   }
@@ -179,12 +189,15 @@ fn is_flooded(fields: [Field], accounts: [Account]) -> Bool {
 
 // Runs a scheme by random turns, and then gives each field its own stages of one day each, with
 // narrow ranges around the depths that came out. So a plan that meets them all is known to exist.
-fn solvable_scheme(edit rng: random.Rng) -> Scheme {
-  var fields = random_scheme(edit rng, 6, 1).fields
+fn solvable_scheme(edit rng: random.Rng, has_limits: Bool) -> Scheme {
+  var drawn = Scheme { ..random_scheme(edit rng, 6, 1), days: [] }
+  for _ in 0..20 { drawn.days.push(random_day(edit rng, 0)) }
+  if has_limits { drawn = with_limits(edit rng, drawn) }
+  var fields = copy drawn.fields
   var days = List<Day>(), history = List<List<Volume>>()
   var starts = fields.map(field => field.volume(field.start))
-  for _ in 0..20 {
-    day = random_day(edit rng, days.size)
+  for offered in drawn.days {
+    day = Day { ..offered, date: june(days.size) }
     accounts = random_turns(edit rng, fields, day, starts)
     if not is_flooded(fields, accounts) { continue }
     starts = accounts.map(account => account.water)
@@ -210,16 +223,19 @@ fn solvable_scheme(edit rng: random.Rng) -> Scheme {
   Scheme { fields, stages, days }
 }
 
+fn expect_no_miss(scheme: Scheme) {
+  for today, day in ledger.carry_out(scheme, planner.schedule(scheme)) {
+    expect distances(scheme, scheme.days[today], day.accounts).sum() == 0
+    expect day.accounts.all(account => account.spilled_out == 0)
+  }
+}
+
 test "if some plan keeps every field flooded, in range and under its bund, so does ours" (
   seed: u64,
 ) {
   var rng = random.new(seed)
   for _ in 0..5 {
-    scheme = solvable_scheme(edit rng)
-    for today, day in ledger.carry_out(scheme, planner.schedule(scheme)) {
-      expect distances(scheme, scheme.days[today], day.accounts).sum() == 0
-      expect day.accounts.all(account => account.spilled_out == 0)
-    }
+    for has_limits in [false, true] { expect_no_miss(solvable_scheme(edit rng, has_limits)) }
   }
 }
 
@@ -256,19 +272,20 @@ fn has_enough_for_all(scheme: Scheme) -> Bool {
   true
 }
 
+fn expect_enough_stored(scheme: Scheme) {
+  if not has_enough_for_all(scheme) { return }
+  for today, day in ledger.carry_out(scheme, planner.schedule(scheme)) {
+    missed = distances(scheme, scheme.days[today], day.accounts)
+    expect missed[0] == 0
+    if day.accounts[0].start > 0 { expect missed.sum() == 0 }
+  }
+}
+
 test "if there's enough for a planting and the crops below, none is short while it's stored" (
   seed: u64,
 ) {
   var rng = random.new(seed)
-  for _ in 0..50 {
-    scheme = planting_scheme(edit rng)
-    if not has_enough_for_all(scheme) { continue }
-    for today, day in ledger.carry_out(scheme, planner.schedule(scheme)) {
-      missed = distances(scheme, scheme.days[today], day.accounts)
-      expect missed[0] == 0
-      if day.accounts[0].start > 0 { expect missed.sum() == 0 }
-    }
-  }
+  for _ in 0..50 { expect_enough_stored(planting_scheme(edit rng)) }
 }
 
 // A dry season that ends on the day of its one planting, and the field that's planted.
@@ -391,10 +408,11 @@ fn growing_week(edit rng: random.Rng) -> Scheme {
   scheme
 }
 
-fn expect_flooded_for_the_days_after(seed: u64) {
+fn expect_flooded_for_the_days_after(seed: u64, has_limits: Bool = false) {
   var rng = random.new(seed)
   for _ in 0..50 {
     var scheme = growing_week(edit rng)
+    if has_limits { scheme = with_limits(edit rng, scheme) }
     (at, planted) = (rng.below(scheme.fields.size), rng.below(scheme.days.size))
     scheme.fields[at].start = 0
     scheme.fields[at].planted = june(planted)
@@ -449,6 +467,30 @@ test "a planting isn't short of water or room that no target up to that day need
     (scheme, at) = season_until_planting(edit rng)
     expect_spare_water_used(scheme, at)
   }
+}
+
+fn expect_flooded_within_limits(seed: u64) {
+  var rng = random.new(seed)
+  for _ in 0..25 {
+    (scheme, at) = season_until_planting(edit rng)
+    limited = with_limits(edit rng, scheme)
+    expect_flooded_in_time(limited, at)
+    expect_spare_water_used(limited, at)
+    storing = planting_scheme(edit rng)
+    expect_enough_stored(with_limits(edit rng, storing))
+  }
+}
+
+test "a planting isn't short if flooding it from another day would do, within the limits" (
+  seed: u64,
+) {
+  set_time_limit(120s)
+  expect_flooded_within_limits(seed)
+}
+
+test "nor is a crop short in the days after, if a flooding within the limits would do" (seed: u64) {
+  set_time_limit(120s)
+  expect_flooded_for_the_days_after(seed, has_limits: true)
 }
 
 fn expect_drained_fields_in_range(seed: u64) {

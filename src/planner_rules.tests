@@ -1,7 +1,8 @@
 // Checks the rules in NOTES.md on random seasons, by asking the model of drops for a better plan.
 import random
 import ./drawn {
-  close_plantings, dry_season, random_scheme, rota_scheme, seasons, two_storms, with_ties,
+  close_plantings, dry_season, limited_seasons, random_scheme, rota_scheme, seasons, two_storms,
+  with_limits, with_ties,
 }
 import ./drops {
   Standing, could_overtop, harmless_ways, reached_from_stubble, standing, ways_before_rain,
@@ -387,4 +388,44 @@ fn expect_room_shared(scheme: Scheme) {
 
 test "no field gains room that could have gone to one that's over a millimetre deeper" (seed: u64) {
   for scheme in seasons(seed) { expect_room_shared(scheme) }
+}
+
+test "within the limits of gates and ditch, no crop is needlessly short or drained" (seed: u64) {
+  for scheme in limited_seasons(seed) {
+    expect_no_needless_shortage(scheme)
+    expect_no_crop_drained(scheme)
+  }
+}
+
+test "within the limits, no field is needlessly too deep or overtopped" (seed: u64) {
+  for scheme in limited_seasons(seed) {
+    expect_no_needless_depth(scheme)
+    expect_no_needless_spill(scheme)
+  }
+}
+
+test "within the limits, water and room are shared, and so is the ditch" (seed: u64) {
+  for scheme in limited_seasons(seed) {
+    expect_water_shared(scheme)
+    expect_room_shared(scheme)
+  }
+}
+
+test "within the limits, no crop is short of water that dried up in a harvested field" (seed: u64) {
+  var rng = random.new(seed)
+  for plantings in 0..3 {
+    for fields in [3, 4, 8] {
+      scheme = dry_season(edit rng, fields, 20, plantings)
+      expect_no_water_left_to_dry(with_limits(edit rng, scheme))
+    }
+  }
+}
+
+test "within the limits, no other flooding days for two fields would end a shortage" (seed: u64) {
+  set_time_limit(120s)
+  var rng = random.new(seed)
+  for days in [6, 6, 6, 14] {
+    scheme = close_plantings(edit rng, 4, days, plantings: 2)
+    expect_no_better_pair(with_limits(edit rng, scheme))
+  }
 }
