@@ -110,6 +110,7 @@ type Planner {
   network: Network,
   canal: NodeId,
   ditch: NodeId,
+  has_limits: Bool,
   layers: List<Layer> = [],
   dry_nights: List<Map<Size, DryNight>> = [],  // for each day that's ended, by field
   stores: Map<Size, Store> = Map(),  // the latest of each field that has had one
@@ -118,7 +119,7 @@ type Planner {
   last_storm: Size? = none,  // the latest day whose rain has come to the last resorts
 }
 
-fn Planner.new(day_count: Size) -> Planner {
+fn Planner.new(day_count: Size, has_limits: Bool) -> Planner {
   var network = Network.new()
   canal = network.add_node()
   ditch = network.add_node()
@@ -126,6 +127,7 @@ fn Planner.new(day_count: Size) -> Planner {
     network,
     canal,
     ditch,
+    has_limits,
     returns_left: List.filled(day_count, Size(max_returns)),
     refloods_left: List.filled(day_count, Size(max_refloods)),
   }
@@ -710,7 +712,7 @@ fn Planner.turns(self, gates: [Gate]) -> List<Turn> {
 pub fn schedule(scheme: Scheme) -> List<List<Turn>> {
   claim terminates
 
-  var planner = Planner.new(scheme.days.size)
+  var planner = Planner.new(scheme.days.size, scheme.has_limits())
   var mornings = scheme.fields.map(field => {
     Morning { inlet: planner.network.add_node(field.volume(field.start)), overnight: none }
   })

@@ -644,6 +644,17 @@ test "a flooding starts before the days on which no gate opens" {
   expect outcome(with_hours(scheme, [24, 24, 0, 0])) == [[0], [46], [38], [30]]
 }
 
+// The gate passes just enough for the planting day, and is shut the day after.
+test "a flooding through a small gate takes water that the canal had over a week before" {
+  top = drained_at(1.03, paddy("top", 60, [:field(1)], gate: true))
+  days =
+    List.filled_by(12, day => weather(day, evaporation: 1, supply: if day == 0 { 99 } else { 0 }))
+  var scheme = scheme_of([top, planting(500, 10)], days)
+  scheme.days[10].gate_hours = 20
+  scheme.days[11].gate_hours = 0
+  expect meets_every_target(scheme)
+}
+
 test "lowering for a storm starts earlier through a small gate" {
   days = [weather(0), weather(1), weather(2), weather(3, rain: 100)]
   scheme = scheme_of([drained_at(0.5, paddy("a", 80, [:ditch]))], days)

@@ -3,7 +3,7 @@ import unicode
 import ./ledger { Account, DayPlan, Turn }
 import ./misses { Problem }
 import ./rules
-import ./scheme { Day, Field, Outlet, Rate, Scheme, Source, Volume, gate_rate }
+import ./scheme { Day, Field, Outlet, Rate, Scheme, Source, Volume, gate_rate, has_rates }
 
 fn cubic_metres(volume: Volume) -> Text { volume.text().without_trailing_zeros() }
 
@@ -63,8 +63,8 @@ fn movement_table(fields: [Field], day: DayPlan) -> Text {
 
   places = fraction_width(movements.map(((_, turn, _)) => turn.volume))
   var rows: List<List<Text>> = [["Turn", "From", "To", "m3", "mm out", "mm in"]]
-  has_rates = fields.any(field => field.canal_rate is not none or not field.outlet_rates.is_empty())
-  if has_rates { rows[0].push("Time") }
+  is_timed = has_rates(fields)
+  if is_timed { rows[0].push("Time") }
   for (label, turn, rate) in movements {
     (from, out): (Text, Text) = match turn.from {
       :canal => ("canal", "-")
@@ -77,7 +77,7 @@ fn movement_table(fields: [Field], day: DayPlan) -> Text {
     }
 
     var row: List<Text> = [label, from, to, volume_cell(turn.volume, places), out, into]
-    if has_rates { row.push(time_cell(turn.volume, rate)) }
+    if is_timed { row.push(time_cell(turn.volume, rate)) }
     rows.push(row)
   }
 

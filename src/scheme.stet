@@ -65,6 +65,15 @@ pub fn gate_rate(fields: [Field], from: Source, to: Outlet) -> Rate? {
   }
 }
 
+pub fn has_rates(fields: [Field]) -> Bool {
+  fields.any(field => field.canal_rate is not none or not field.outlet_rates.is_empty())
+}
+
+// Whether any gate or the ditch is limited on any day. Fewer hours alone limit no gate.
+pub fn Scheme.has_limits(self) -> Bool {
+  has_rates(@fields) or @days.any(day => day.gate_hours == 0 or day.ditch_limit is not none)
+}
+
 // The most that a gate of this rate passes that day, or none if it passes any amount.
 pub fn Day.gate_limit(self, rate: Rate?) -> Volume? {
   if @gate_hours == 0 { return 0 }

@@ -14,8 +14,11 @@ fn Planner.is_planting(self, at: Size, plot: Plot) -> Bool {
   @store_of(at).flooded < @today() or (plot.least > 0 and recent.any(layer => layer.fallow.has(at)))
 }
 
-// A search of the days on which a field may be soaked.
-fn Planner.soaking_search(self) -> Search { @within_days(max_soaking_days + 1, :fill) }
+// A search of the days on which a field may be soaked. Limits often leave the canal's spare water
+// further back. If that weren't taken, every harvested field would be tried by way of the canal.
+fn Planner.soaking_search(self) -> Search {
+  if @has_limits { Search { direction: :fill } } else { @within_days(max_soaking_days + 1, :fill) }
+}
 
 fn Planner.spare(edit self, plots: [Plot], plantings: [Size]) -> Spare {
   sources = plots.map(plot => plot.goal(:fill)) + [Goal { node: @ditch, level: 0 }]
