@@ -418,8 +418,14 @@ fn Planner.soak_for_sharers(edit self, fields: [Field], plots: [Plot], spare: Sp
 fn Planner.soak_for(edit self, goals: [Goal], fields: [Field], at: Size, spare: Spare) -> Bool {
   claim @is_no_drier(old self)
 
+  starts = @flood_starts(at)
+  first = starts.first() else return false
+  if @shortfall(goals) == 0 or not @may_supply(starts, @crops_dry_after(first, fields), spare) {
+    return false
+  }
+
   var store = @store_of(at), has_soaked = false
-  for start in reverse @flood_starts(at) {
+  for start in reverse starts {
     if @shortfall(goals) == 0 { break }
     if not @soak_from(start, fields, goals, spare) { continue }
     store.flooded = min(store.flooded, start.day)
@@ -433,6 +439,13 @@ fn Planner.soak_for(edit self, goals: [Goal], fields: [Field], at: Size, spare: 
 // The field's dry nights from this day on.
 fn Planner.dry_since(self, at: Size, day: Int) -> List<DryNight> {
   @dry_nights[max(day, 0)..].filter_map(nights => nights.get(at))
+}
+
+// The later nights on which the crops below the night's field were dry.
+fn Planner.crops_dry_after(self, start: DryNight, fields: [Field]) -> List<DryNight> {
+  fields_below(fields, [start.field])
+    .flat_map(at => @dry_since(at, start.day + 1))
+    .filter(night => night.wanted_water)
 }
 
 // Keeps a field wet from this night on and returns true, if that brings the goals closer.
@@ -449,9 +462,7 @@ fn Planner.soak_from(
   if @try_soaking(start.field, goals, nights, spare) { return true }
 
   // It may only help by keeping the crops below from running dry, so that they need no refilling.
-  crops_dry = fields_below(fields, [start.field])
-    .flat_map(at => @dry_since(at, start.day + 1))
-    .filter(night => night.wanted_water)
+  crops_dry = @crops_dry_after(start, fields)
   not crops_dry.is_empty() and @try_soaking(start.field, goals, nights + crops_dry, spare)
 }
 

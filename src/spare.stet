@@ -73,6 +73,27 @@ fn Planner.able_to_meet(edit self, goals: [Goal]) -> Set<NodeId> {
   @network.able_to_fill(goals.filter(goal => @network.gap(goal, :fill) > 0).map(goal => goal.node))
 }
 
+// Whether spare water could get to any of these nights, if they and the `others` were all wet. If
+// not, no flooding can begin, and this one search saves a trial for each night.
+fn Planner.may_supply(edit self, nights: [DryNight], others: [DryNight], spare: Spare) -> Bool {
+  losses = nights.map(night => night.losses_covered)
+  if losses.any(loss => @network.gap(loss, :fill) <= 0) { return true }
+  pools = losses.map(loss => loss.node)
+  sources = spare.surplus + [Goal { node: @canal, level: -unlimited }]
+
+  @network.begin_trial()
+  for night in nights + others { _ = @network.add_arc(night.arc) }
+  var found = @network.can_reroute(Search { direction: :fill }, pools, sources)
+  if not found and not spare.stubble_losses.is_empty() {
+    in_reach = @network.able_to_fill(pools)
+    found =
+      spare.stubble_losses.any(loss => in_reach.has(loss.node) and @network.may_bypass(loss.node))
+  }
+
+  @network.cancel_trial()
+  found
+}
+
 // Drawing on harvested fields is slow, and in vain if no spare water could then reach the goals.
 fn Planner.is_worth_soaking(edit self, goals: [Goal], spare: Spare) -> Bool {
   if spare.stubble_losses.is_empty() { return true }
