@@ -301,12 +301,22 @@ pub fn Network.may_bypass(edit self, node: NodeId) -> Bool {
   start = Goal { node, level: -unlimited }
   for id in @elastic_flows_from(node) {
     high = replace(edit @arcs[id].high, 0)
-    has_way = @can_reroute(Search { direction: :fill }, [@arcs[id].to], [start])
+    has_way = not @is_shut_in(node, @arcs[id].to)
+      and @can_reroute(Search { direction: :fill }, [@arcs[id].to], [start])
     @arcs[id].high = high
     if not has_way { return false }
   }
 
   true
+}
+
+const nearby_nodes = 100
+
+// Whether a short search shows that the node's water can't get to `end`. That's common behind
+// used-up gates, where searching back from the end could cover the whole network.
+fn Network.is_shut_in(edit self, node: NodeId, end: NodeId) -> Bool {
+  reached = @in_reach(Search { direction: :empty, max_nodes: nearby_nodes }, [node])
+  reached.size <= nearby_nodes and not reached.has(end)
 }
 
 // Moves water along one arc, whatever its bounds.

@@ -257,3 +257,12 @@ test "a node is choked if no arc can carry more out of it, whatever can come in"
     network_of([0, 0, 0], [Arc { from: 0, to: 1 }, Arc { from: 1, to: 2, flow: 5, high: 5 }])
   expect (network.is_choked(0), network.is_choked(1), network.is_choked(2)) == (false, true, true)
 }
+
+test "a flow's other way is found however long it is, unless it's used up" {
+  (length, high) = (each(1, nearby_nodes - 1, nearby_nodes, 2 * nearby_nodes), Volume(each(0, 1)))
+  var arcs = List.filled_by(length, at => Arc { from: at, to: at + 1 })
+  arcs.push(Arc { from: length, to: length + 1, high })
+  arcs.push(Arc { from: 0, to: length + 1, flow: 5, is_elastic: true })
+  var network = network_of(List.filled(length + 2, Volume(0)), arcs)
+  expect network.may_bypass(0) == (high > 0)
+}
