@@ -16,17 +16,19 @@ from pathlib import Path
 
 START = date(2027, 6, 1)
 STAGES = [(14, 20, 40), (30, 30, 70), (35, 50, 100), (20, 20, 50), (10, 0, 0)]
+GATES, DITCH = "the gates pass no more", "the ditch takes no more"
 
 
 def write(name, header, rows):
     Path(name).write_text("\n".join([header] + [",".join(map(str, row)) for row in rows]) + "\n")
 
 
-def run(fields, links, days):
+def run(fields, links, days, rates):
     write("fields.csv", "field,area_m2,bund_mm,start_mm,seepage_mm,planted", fields)
-    write("connections.csv", "from,to", links)
+    gates = [(*link, rates.get(link, "")) for link in links]
+    write("connections.csv", "from,to,m3_per_hour", gates)
     write("stages.csv", "stage,days,min_mm,max_mm", [("stage", *stage) for stage in STAGES])
-    write("forecast.csv", "date,rain_mm,evaporation_mm,canal_m3", days)
+    write("forecast.csv", "date,rain_mm,evaporation_mm,canal_m3,gate_hours,ditch_m3", days)
     began = time.time()
     output = subprocess.run([os.environ["PROGRAM"], "."], check=True, stdout=subprocess.PIPE)
     print(f"{len(fields)} fields for {len(days)} days took {time.time() - began:.1f} s")
@@ -41,30 +43,73 @@ def wanted(age):
     return None
 
 
-def audit_misses(output, missed):
+def audit_limits(section, rates, hours, ditch):
+    """Returns a test for a used-up gate, and whether the ditch is full."""
+    passed, to_ditch = Counter(), 0
+    row = r"^  (\d+|spill) +(\S+) +(\S+) +(\S+) +\S+ +\S+ *(\S*)$"
+    for label, source, to, volume, printed_time in re.findall(row, section, re.M):
+        rate = rates.get((source, to)) if label != "spill" else None
+        minutes = rate and math.floor(Fraction(volume) / Fraction(rate) * 60)
+        expected = f"{minutes // 60}:{minutes % 60:02}" if rate else "-" if rates else ""
+        assert printed_time == expected
+        to_ditch += Fraction(volume) * (to == "ditch")
+        if label != "spill":
+            passed[source, to] += Fraction(volume)
+            assert hours > 0 and (not rate or passed[source, to] <= Fraction(rate) * hours)
+            assert to != "ditch" or ditch == "" or to_ditch <= ditch
+
+    heading = re.match(r".* m3 used(?:, (\S+) of the ditch's (\S+))?\n", section).groups()
+    assert [Fraction(m3) for m3 in heading if m3] == ([] if ditch == "" else [to_ditch, ditch])
+    used_up = {link for link, m3 in passed.items() if m3 == Fraction(rates.get(link, 0)) * hours}
+    return (lambda link: hours == 0 or link in used_up), ditch != "" and to_ditch >= ditch
+
+
+def limit_to_blame(name, steps, ends, is_used_up, is_ditch_full):
+    """`steps` gives the gates that a way may take from each place, and where each leads."""
+    def ends_reached(may_pass):
+        reached, waiting = set(), [name]
+        while waiting:
+            for link, place in steps(waiting.pop()):
+                if place not in reached and may_pass(link):
+                    reached.add(place)
+                    waiting.append(place)
+        return reached & ends
+
+    by_open_gates = ends_reached(lambda link: not is_used_up(link))
+    if by_open_gates:
+        return DITCH if by_open_gates == {"ditch"} and is_ditch_full else None
+    return GATES if ends_reached(lambda link: True) else None
+
+
+def audit_misses(output, missed, blamed):
     """`missed` has the millimetres of each miss, by field, day and problem."""
     named = []
-    row = r"^  (\S+) +(\d+-\d+-\d+) +(\S+) +(too shallow|too deep|overtopped) +(\S+)"
-    for name, first, last, problem, worst in re.findall(row, output, re.M):
+    row = r"^  (\S+) +(\d+-\d+-\d+) +(\S+) +(too shallow|too deep|overtopped) +(\S+) +(.*)"
+    for name, first, last, problem, worst, why in re.findall(row, output, re.M):
         first, last = date.fromisoformat(first), date.fromisoformat(last)
         spell = [(name, first + timedelta(n), problem) for n in range((last - first).days + 1)]
         assert Fraction(worst) * 10 == math.ceil(max(missed[miss] for miss in spell) * 10)
+        assert {blamed.get(miss) for miss in spell} == {why if why in (GATES, DITCH) else None}
         named += spell
     assert sorted(named) == sorted(missed)
 
 
-def audit(fields, links, days):
-    """The fields have to be listed from the top down."""
-    output = run(fields, links, days)
+def audit(fields, links, days, rates={}):
+    """The fields have to be listed from the top down. A day's last two cells may be left out."""
+    days = [(*day, "", "")[:6] for day in days]
+    output = run(fields, links, days, rates)
     per_mm = {name: Fraction(area, 1000) for name, area, *_ in fields}
     water = {name: start * per_mm[name] for name, _, _, start, *_ in fields}
     spillway = dict(reversed(links))
     above = {name: [source for source, to in links if to == name] for name in water}
-    missed = {}
+    below = {name: [to for source, to in links if source == name] for name in water}
+    missed, blamed = {}, {}
 
-    sections = re.split(r"^\d+-\d+-\d+: .*$", output, flags=re.M)[1:]
+    sections = re.split(r"^\d+-\d+-\d+: ", output, flags=re.M)[1:]
     assert len(sections) == len(days)
-    for (today, rain, evaporation, supply), section in zip(days, sections):
+    for (today, rain, evaporation, supply, hours, ditch), section in zip(days, sections):
+        hours = 24 if hours == "" else hours
+        is_used_up, is_ditch_full = audit_limits(section, rates, hours, ditch)
         sent, received, spilled_in = Counter(), Counter(), Counter()
         for source, to, volume in re.findall(r"^  \d+ +(\S+) +(\S+) +(\S+)", section, re.M):
             assert (source, to) in links
@@ -74,7 +119,9 @@ def audit(fields, links, days):
 
         row = r"^  (f\d+) +(?:stage|no crop)(?: +\S+){6} +(\S+) *(.*)"
         ends = {name: (depth, note) for name, depth, note in re.findall(row, section, re.M)}
-        could_supply, spills = set(), {}
+        could_supply, spills, off_range = set(), {}, []
+        with_room, below_max = {"ditch"}, {"ditch"}
+        with_spare = {"canal"} if sent["canal"] < supply else set()
         for name, _, bund, _, seepage, planted in fields:
             held = water[name] + Fraction(rain) * per_mm[name] + spilled_in[name]
             spill = max(held - bund * per_mm[name], 0)
@@ -98,15 +145,34 @@ def audit(fields, links, days):
             missed.update({(name, today, problem): amounts[problem] for problem in problems})
 
             assert depth >= low or sent[name] <= received[name], f"{name} is drained on {today}"
-            could_get_more = has_room and not could_supply.isdisjoint(above[name])
+            could_get_more = has_room and any(
+                source in could_supply and not is_used_up((source, name)) for source in above[name])
             assert not (could_get_more and depth < low), f"{name} is needlessly short on {today}"
             if could_get_more or depth > low:
                 could_supply.add(name)
 
+            if has_room:
+                with_room.add(name)
+            if depth > low:
+                with_spare.add(name)
+            if depth < high:
+                below_max.add(name)
+            off_range += [(name, problem) for problem in problems if problem != "overtopped"]
+
+        def upstream(to):
+            return [((source, to), source) for source in above.get(to, []) if to in with_room]
+
+        def downstream(source):
+            return [((source, to), to) for to in below.get(source, []) if to in with_room]
+
+        for name, problem in off_range:
+            ways = (downstream, below_max) if problem == "too deep" else (upstream, with_spare)
+            blamed[name, today, problem] = limit_to_blame(name, *ways, is_used_up, is_ditch_full)
+
         printed_spills = re.findall(r"^  spill +(\S+) +(\S+) +(\S+)", section, re.M)
         assert {(source, to): Fraction(m3) for source, to, m3 in printed_spills} == spills
 
-    audit_misses(output, missed)
+    audit_misses(output, missed, blamed)
     balance = re.findall(r"^  ([-+= ]) [A-Z][a-z ]+?  +([\d.]+)$", output, re.M)
     total = sum(Fraction(volume) * (-1 if sign == "-" else 1) for sign, volume in balance[:-1])
     assert total == Fraction(balance[-1][1]) == sum(water.values())
@@ -127,6 +193,23 @@ def terraces(count, rng):
     return links
 
 
+def with_limits(rng, fields, links, days):
+    """Most gates are small, the crew has a day off each week, and rain backs the ditch up."""
+    rates = {link: f"{rng.uniform(10, 60):.2f}" for link in links if rng.random() < 0.9}
+    days = [
+        (*day, 0 if n % 7 == 3 else rng.choice([8, 12, ""]),
+         1500 if float(day[1]) > 15 else rng.choice([5000, ""]))
+        for n, day in enumerate(days)
+    ]
+    return fields, links, days, rates
+
+
+def with_extreme_limits(rng, fields, links, days):
+    rates = {link: rng.choice(["0.01", "1000000"]) for link in links if rng.random() < 0.7}
+    days = [(*day, rng.choice([0, 1, 24]), rng.choice([0, 1, 1_000_000_000, ""])) for day in days]
+    return fields, links, days, rates
+
+
 def monsoon_season(rng):
     fields = [
         (f"f{n}", rng.randint(500, 9000), rng.randint(130, 250), rng.randint(0, 60),
@@ -138,7 +221,7 @@ def monsoon_season(rng):
          f"{rng.uniform(3, 7):.2f}", 9000 if n % 7 < 4 else 0)
         for n in range(120)
     ]
-    audit(fields, terraces(len(fields), rng), days)
+    return fields, terraces(len(fields), rng), days
 
 
 def dry_season(rng):
@@ -152,7 +235,7 @@ def dry_season(rng):
         (START + timedelta(n), "0", f"{rng.uniform(3, 7):.2f}", 30000 if n % 7 < 2 else 0)
         for n in range(120)
     ]
-    audit(fields, terraces(len(fields), rng), days)
+    return fields, terraces(len(fields), rng), days
 
 
 def ends_of_the_ranges(rng):
@@ -166,9 +249,15 @@ def ends_of_the_ranges(rng):
          rng.choice([0, 1_000_000_000]))
         for n in range(60)
     ]
-    audit(fields, terraces(len(fields), rng), days)
+    return fields, terraces(len(fields), rng), days
 
 
-monsoon_season(random.Random(1))
-ends_of_the_ranges(random.Random(2))
-dry_season(random.Random(3))
+for seed, draw, limit in [
+    (1, monsoon_season, with_limits),
+    (2, ends_of_the_ranges, with_extreme_limits),
+    (3, dry_season, with_limits),
+]:
+    rng = random.Random(seed)
+    season = draw(rng)
+    audit(*season)
+    audit(*limit(rng, *season))
