@@ -58,3 +58,16 @@ fn Planner.limit_own_water(edit self, fields: [Field], plots: [Plot]) {
     @network.set_ceiling(morning.inlet, @carried(morning.overnight) + gain)
   }
 }
+
+// Whether a crop that was short on that day now lets out more than it takes in. A flooding for a
+// later day can cause that, by storing water in the crop on the way.
+fn Planner.drains_a_short_crop(self, layer: Layer) -> Bool {
+  if layer.short_crops.is_empty() { return false }
+  var gains = List.filled(layer.mornings.size, Volume(0))
+  for turn in @turns(layer.gates) {
+    if turn.from is :field(from) { gains[from] -= turn.volume }
+    if turn.to is :field(to) { gains[to] += turn.volume }
+  }
+
+  layer.short_crops.any(crop => gains[crop.field] < 0)
+}

@@ -86,7 +86,7 @@ fn plot_of(pool: NodeId, field: Field, day: Day, scheme: Scheme) -> Plot {
 }
 
 // A crop that ended a day too shallow. Its `water` is its pool's amount plus its overnight flow.
-data ShortCrop { pool: NodeId, overnight: ArcId?, water: Volume }
+data ShortCrop { field: Size, pool: NodeId, overnight: ArcId?, water: Volume }
 
 // A harvested field that lost water on some day. One that's over a week from planting counts as
 // harvested. Its pool's amount is `wet` as the day ended, and would be `dry` without those losses.
@@ -527,17 +527,21 @@ fn Planner.carried(self, overnight: ArcId?) -> Volume {
   overnight.map(arc => @network.flow(arc)) else 0
 }
 
-fn Planner.short_crop(self, pool: NodeId, overnight: ArcId?) -> ShortCrop {
-  ShortCrop { pool, overnight, water: @network.held(pool) + @carried(overnight) }
+fn Planner.short_crop(self, field: Size, pool: NodeId, overnight: ArcId?) -> ShortCrop {
+  ShortCrop { field, pool, overnight, water: @network.held(pool) + @carried(overnight) }
 }
 
 // The first day, from `since` to yesterday, on which a crop that went short could now get more, or
 // has had more out of turn, since water passed through it on the way to a later day.
 fn Planner.first_day_to_relieve(edit self, since: Size) -> Size? {
   for day in since..@today() {
-    if @layers[day].short_crops.any(crop => @short_crop(crop.pool, crop.overnight) != crop) {
+    if @layers[day].short_crops.any(
+      crop => @short_crop(crop.field, crop.pool, crop.overnight) != crop
+    ) {
       return day
     }
+
+    if @drains_a_short_crop(@layers[day]) { return day }
 
     // To draw on the next morning is to take what a field has left over its minimum. An idle pool
     // has only what it was going to lose.
@@ -658,7 +662,7 @@ fn Planner.end_day(edit self, plots: [Plot]) -> List<Morning> {
   for at, plot in plots {
     mornings.push(@pass_night(at, plot))
     if @millimetres_off(plot, :fill) <= 0 { continue }
-    crop = @short_crop(plot.pool, mornings[at].overnight)
+    crop = @short_crop(at, plot.pool, mornings[at].overnight)
     @layers[@today()].short_crops.push(crop)
   }
 

@@ -204,6 +204,13 @@ test "a short crop that's full to its bund isn't drained for a later day's sake"
   expect_no_crop_drained(dry_season(edit rng, 8, 10, plantings: 4))
 }
 
+test "a later day's flooding doesn't pass stored water through a crop that was short" {
+  var rng = random.new(110931)
+  scheme = with_ties(dry_season(edit rng, 12, 14, plantings: 6))
+  expect_no_crop_drained(scheme)
+  expect_no_crop_drained(with_limits(edit rng, scheme))
+}
+
 test "a harvested field isn't emptied through a crop that was short before" {
   for scheme in seasons(15078558061095104801) { expect_no_crop_drained(scheme) }
 }
