@@ -29,6 +29,8 @@
   gates are opened, but a field above a full paddy may wait a day to drain.
 - Rain over a bund spills along the field's first listed outlet, where it counts as flowing in. From
   a field with no outlet it leaves the scheme, and counts against the ditch's limit.
+- For a miss's reason, every gate is used up on a day of 0 hours, and a field with no crop has its
+  bund as its maximum.
 - Spills alone may pass the ditch's limit. Then no turn drains to it, and the day's heading shows
   more than the limit.
 - The ditch's room may go to a field that has to be lowered for a storm, while another stays too deep.
@@ -71,8 +73,9 @@
   both isn't sharing.
 - A day's flooding is changed in pairs 50 times at most, however often that day is planned again.
 - Water that's stored for a planting serves any crop that's short while it stands there, through
-  other fields if need be, and enough is taken for both. If the canal or the bunds don't allow that,
-  the earlier day comes first. What's left on the planting day is the planted field's own water.
+  other fields if need be, and enough is taken for both. If the canal, the bunds or the gates don't
+  allow that, the earlier day comes first. What's left on the planting day is the planted field's own
+  water. A crop that was short before the flooding catches up no faster than its gates allow.
 - Apart from such a pair, an empty field isn't flooded only to store water for others. It may be
   wanted dry.
 - A field with no crop may be used to pass on or hold water, up to its bund.

@@ -272,13 +272,29 @@ fn has_enough_for_all(scheme: Scheme) -> Bool {
   true
 }
 
+fn uses_up_a_gate(scheme: Scheme, day: Day, turns: [Turn]) -> Bool {
+  turns.any(turn => most_through(scheme.fields, day, turn.from, turn.to) == turn.volume)
+    or day.gate_hours == 0
+}
+
 fn expect_enough_stored(scheme: Scheme) {
   if not has_enough_for_all(scheme) { return }
+  var was_short = false
   for today, day in ledger.carry_out(scheme, planner.schedule(scheme)) {
     missed = distances(scheme, scheme.days[today], day.accounts)
     expect missed[0] == 0
-    if day.accounts[0].start > 0 { expect missed.sum() == 0 }
+
+    // A crop that went short before the flooding catches up no faster than its gates allow.
+    is_catching_up = was_short and uses_up_a_gate(scheme, scheme.days[today], day.turns)
+    if day.accounts[0].start > 0 and not is_catching_up { expect missed.sum() == 0 }
+    was_short = missed.sum() > 0
   }
+}
+
+test "a crop that was short before a flooding may stay short, if its gate passes no more" {
+  var rng = random.new(78351)
+  scheme = planting_scheme(edit rng)
+  expect_enough_stored(with_limits(edit rng, scheme))
 }
 
 test "if there's enough for a planting and the crops below, none is short while it's stored" (
