@@ -26,7 +26,9 @@ Hollow can take only 45 mm more (20 + 85 + 45 is its 150 mm bund).
 It exits with 0 when it has printed a plan, even one that misses targets, with 1 for a mistake in a
 file, with 2 for a wrong command line or an unreadable file, and with 3 if output was lost. A season
 of 120 days usually takes a few seconds for 200 fields, and about a minute for 1,000. It can take
-five times as long where water is short and many fields stand empty while others are planted.
+five times as long where water is short and many fields stand empty while others are planted. If a
+later stage lets the fields dry, and the canal or the gates can't refill them, 200 fields can take
+minutes.
 
 ## The files
 The folder holds four CSV files, as [example/](example) does. Other columns are ignored, but no
@@ -41,7 +43,33 @@ two may have the same name.
 
 Dates look like 2027-06-01. Areas are whole square metres, up to 10,000,000. Depths run from 0 to
 10,000 mm, with up to two decimal places. A field may have several inlets and outlets, or none, but
-water can't run in a circle. The ditch carries away any amount.
+water can't run in a circle.
+
+Three optional columns say what the gates and the ditch can carry. A missing one counts as blank.
+
+| File | Column | It holds | Blank means |
+|-|-|-|-|
+| connections.csv | `m3_per_hour` | what the gate passes fully open: above 0, up to 1,000,000, with up to two decimal places | no rate |
+| forecast.csv | `gate_hours` | the whole hours that gates can be open, from 0 to 24 | 24 |
+| forecast.csv | `ditch_m3` | the most that the ditch takes, written like `canal_m3` | any amount |
+
+Each gate passes at most its rate times the day's hours. One with no rate passes any amount, except
+that at 0 hours no gate opens. Spills don't pass through gates. Those to the ditch count first and are
+never refused, and turns share what's left.
+
+If any gate has a rate, each turn shows its `Time` with the gate fully open, rounded down to the
+minute, or `-` for a spill or a gate with no rate. A day's heading shows any limit on the ditch.
+
+    2027-06-01: 0 of the canal's 0 m3 used, 50 of the ditch's 50
+      Turn   From  To     m3  mm out  mm in   Time
+      spill  Flat  ditch  40    40.0      -      -
+      1      Flat  ditch  10    10.0      -  10:00
+
+A miss is put down to these limits if the field has ways to be helped, and a used-up limit blocks
+every one. A way is a chain of gates, and each field that it enters has room under its bund. For a
+shallow field it starts at the canal, if that has water left, or at a field above its minimum. For a
+deep one it ends at the ditch, or at a field below its maximum. The reason is `the ditch takes no
+more` if only the ditch blocks one of them, and otherwise `the gates pass no more`.
 
 ## How it plans
 - **A day** goes in this order: rain falls, anything over a bund spills along the field's first
@@ -51,13 +79,17 @@ water can't run in a circle. The ditch carries away any amount.
   in fit under its bund together. What leaves it that day isn't counted as room.
 - **It looks ahead.** Within their ranges, it fills fields before the canal closes and lowers them
   before a storm. A field that's due a turn is filled toward the middle of its range.
+- **It looks ahead for the limits too.** It fills a field before a day with few hours, floods earlier
+  through a small gate, up to seven days ahead, and lowers earlier before a storm or a full ditch. A
+  dry field is only used to hold that water ahead of time if that spares a bund.
 - **A dry field is flooded ahead of planting** if it would otherwise be short. While that water
   stands there it serves any crop below that needs it, and enough is taken for both. If there isn't
   enough, the earlier day comes first, and the newly planted field goes short.
 - **Two plantings are flooded together** if one at a time leaves a crop short on a planting day, or in
   the six after. Each may be flooded from any of the seven days before its planting, or not ahead at
   all, and either may store water for the other. The plan takes such a choice if it ends the shortage
-  and leaves no target up to that day further off.
+  and leaves no target up to that day further off. Only the planting date counts for this. If the
+  first stage wants no standing water, fields are flooded one at a time for the day that they want it.
 - **Where three or more plantings compete,** the best combination may not be found. Only two are
   changed at a time, among the eight nearest the short crop, and each day's search has a fixed amount
   of effort. In a large scheme that can also run out when many older crops are short at once.
@@ -71,7 +103,8 @@ water can't run in a circle. The ditch carries away any amount.
   the meantime, and then more is held back. After five rounds, a spill may remain or a field may stay
   too deep, and that's reported like any other miss.
 - **Scarce water** goes to the fields furthest below their ranges, until they're equally short, to
-  within a millimetre where the gates allow. Scarce room downstream is shared in the same way.
+  within a millimetre where the gates allow. Scarce room downstream, or in the ditch, is shared in
+  the same way.
 
 ## What's proved, and what's tested
 The planner proposes the turns, and a ledger replays them. It's proved that in any plan whose report
@@ -83,6 +116,8 @@ is printed:
   only by rain, the canal, the losses and what goes to the ditch.
 - Turns use only the listed gates, and take no more than the canal has. Taken as numbered, none lets
   out more than its field holds.
+- A day's turns ask no gate for more than its rate times the day's hours, and there are none on a day
+  of 0 hours. They send the ditch no more than the day's spills leave of its limit.
 - The list of missed targets has every field and day that's too shallow, too deep or overtopped, and
   no others. Each entry has the amount of its worst day.
 
@@ -91,7 +126,8 @@ with no plan. It's also proved that the ledger refuses no day's turns that keep 
 the planner never loops forever. That says nothing of how long it takes, and doesn't rule out a crash.
 
 The proofs begin with the scheme as it was read, and end before it's laid out as text. These are only
-tested, on random seasons of up to 24 fields and 20 days:
+tested, on random seasons of up to 24 fields and 20 days, with and without limits. A safe change is
+one within the limits:
 - The planner doesn't crash, and the ledger accepts its turns.
 - No field is too shallow when a safe change to that day's turns would help it and harm no other. So
   no crop is short while a field that could supply it is above its minimum.
@@ -105,14 +141,15 @@ tested, on random seasons of up to 24 fields and 20 days:
   that's over a millimetre further from its range. A field that's filled to its bund is only held to
   that for water on the last day. Sharing before rain, and between days, has only examples.
 
-These are tested on smaller random schemes, or by examples:
-- If every field wants standing water on every day, and some plan meets all the targets with no
-  spill, so does this one.
+These are tested on smaller random schemes, also with and without limits, or by examples:
+- If every field wants standing water on every day, and some plan within the limits meets all the
+  targets with no spill, so does this one.
 - No crop is short of water that dried up in an empty field, outside the week before its planting.
   Random schemes test this for up to 8 fields and 20 days with no rain, and only for what the field
   lost on a day that it ended dry.
-- Enough is stored for a planting and the crops below it, if the canal and the bunds allow. Random
-  schemes test this for one planting, with no rain and exact depths. Other cases have only examples.
+- Enough is stored for a planting and the crops below it, if the canal, the bunds and the gates allow.
+  Random schemes test this for one planting, with no rain and exact depths, leaving out a crop that was
+  already short and is catching up through a used-up gate. Other cases have only examples.
 - No crop is short in the days after a planting, if flooding that field from some day would meet every
   target. Random schemes test this for one planting in eight dry days, with no miss before it.
 - A planting isn't short if flooding it from another day, or taking back a top-up, would bring it
@@ -124,5 +161,5 @@ These are tested on smaller random schemes, or by examples:
   Pairs in a scheme of 200 fields have only examples.
 - Where targets are missed after the last rain, no safe change to that day's turns would bring the
   fields closer in total (a dry field's unmet losses count as shortfall).
-- Reading the files, including which outlet is listed first, each miss's cause, and the printing. A
-  script replays printed seasons of 200 fields against their input.
+- Reading the files, including which outlet is listed first, each miss's cause, each turn's time, and
+  the printing. A script replays printed seasons of 200 fields against their input.
