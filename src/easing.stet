@@ -45,9 +45,30 @@ fn Planner.brimming(self, layer: Layer) -> List<NodeId> {
   inlets
 }
 
+// The storm may hold the same water back again, so the stricter test below leaves it these rounds.
+const spared_returns = 3
+
+// The deep nights whose water could get to no field that later rain fills, by turns from that day
+// on. Easing can free a gate that was used up, so a way through earlier days is no reason to keep
+// one.
+fn Planner.nights_that_spare_no_bund(edit self, days: [Day]) -> List<DeepNight> {
+  var nights = @deep_nights(), filled_later = List<NodeId>()
+  for day in reverse 0..@layers.size {
+    if nights.any(night => night.day == day) {
+      search = Search { direction: :fill, may_stretch: true, first_arc: @layers[day].start.arcs }
+      dangers = @network.in_reach(search, filled_later)
+      nights.retain(night => night.day != day or not dangers.has(night.pool))
+    }
+
+    if days[day].rain > 0 { filled_later += @brimming(@layers[day]) }
+  }
+
+  nights
+}
+
 // The first day on which a field could be drained further, and its water could get to no field that
 // later rain fills. That happens when other changes take away the reason for holding it back.
-fn Planner.first_day_held_in_vain(edit self, days: [Day]) -> Size? {
+fn Planner.first_day_held_in_vain(edit self, days: [Day], storm_day: Size) -> Size? {
   var nights = @deep_nights()
   for day in 0..@layers.size {
     if days[day].rain == 0 { continue }
@@ -56,7 +77,9 @@ fn Planner.first_day_held_in_vain(edit self, days: [Day]) -> Size? {
     nights.retain(night => night.day >= day or not dangers.has(night.pool))
   }
 
-  @first_day_to_drain(nights)
+  if @first_day_to_drain(nights) is some(day) { return day }
+  if not @has_limits or @returns_left[storm_day] <= spared_returns { return none }
+  @first_day_to_drain(@nights_that_spare_no_bund(days))
 }
 
 // Lowers the fields that ended earlier days too deep, where that harms no other and spills nothing.

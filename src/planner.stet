@@ -709,7 +709,7 @@ fn Planner.plan_day(edit self, scheme: Scheme, day: Day, mornings: [Morning]) ->
   if today == scheme.days.size - 1
       and @last_storm is some(last)
       and @returns_left[last] > 0
-      and @first_day_held_in_vain(scheme.days) is some(again) {
+      and @first_day_held_in_vain(scheme.days, last) is some(again) {
     @returns_left[last] -= 1
     return @go_back_to(again)
   }

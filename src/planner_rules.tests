@@ -436,3 +436,24 @@ test "within the limits, no other flooding days for two fields would end a short
     expect_no_better_pair(with_limits(edit rng, scheme))
   }
 }
+
+test "within the limits, no more is held back between two storms than a bund needs" (seed: u64) {
+  var rng = random.new(seed)
+  for _ in 0..10 {
+    scheme = two_storms(edit rng, 4)
+    expect_no_needless_depth(with_limits(edit rng, scheme))
+  }
+}
+
+test "a field isn't left too deep behind a gate that a storm's changes have freed" {
+  (seed, fields): (u64, Int) = each((239366, 4), (242249, 4), (268261, 3), (302711, 4))
+  var rng = random.new(seed)
+  scheme = two_storms(edit rng, fields)
+  expect_no_needless_depth(with_limits(edit rng, scheme))
+}
+
+test "going back for a freed gate doesn't use up the storm's rounds" {
+  var rng = random.new(each(283607, 431519))
+  scheme = two_storms(edit rng, 4)
+  expect_no_needless_depth(with_limits(edit rng, scheme))
+}
