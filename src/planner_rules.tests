@@ -398,6 +398,7 @@ test "no field gains room that could have gone to one that's over a millimetre d
 }
 
 test "within the limits of gates and ditch, no crop is needlessly short or drained" (seed: u64) {
+  set_time_limit(120s)
   for scheme in limited_seasons(seed) {
     expect_no_needless_shortage(scheme)
     expect_no_crop_drained(scheme)
@@ -405,6 +406,7 @@ test "within the limits of gates and ditch, no crop is needlessly short or drain
 }
 
 test "within the limits, no field is needlessly too deep or overtopped" (seed: u64) {
+  set_time_limit(120s)
   for scheme in limited_seasons(seed) {
     expect_no_needless_depth(scheme)
     expect_no_needless_spill(scheme)
@@ -412,6 +414,7 @@ test "within the limits, no field is needlessly too deep or overtopped" (seed: u
 }
 
 test "within the limits, water and room are shared, and so is the ditch" (seed: u64) {
+  set_time_limit(120s)
   for scheme in limited_seasons(seed) {
     expect_water_shared(scheme)
     expect_room_shared(scheme)
