@@ -26,9 +26,10 @@ Hollow can take only 45 mm more (20 + 85 + 45 is its 150 mm bund).
 It exits with 0 when it has printed a plan, even one that misses targets, with 1 for a mistake in a
 file, with 2 for a wrong command line or an unreadable file, and with 3 if output was lost. A season
 of 120 days usually takes a few seconds for 200 fields, and about a minute for 1,000. It can take
-five times as long where water is short and many fields stand empty while others are planted. If a
-later stage lets the fields dry, and the canal or the gates can't refill them, 200 fields can take
-minutes.
+five times as long where water is short and many fields stand empty while others are planted, or where
+storms meet a small ditch. With heavy storms, 1,000 fields can take over eight minutes, limits or not.
+If a later stage lets the fields dry, and the canal or the gates can't refill them, even 200 fields can
+take minutes.
 
 ## The files
 The folder holds four CSV files, as [example/](example) does. Other columns are ignored, but no
