@@ -1,10 +1,10 @@
 # Notes
 
 ## Open questions about the spec
-1. Does a spill from a field with no outlet use up the ditch's room? Today it does, since the plan
-   lists it as a spill to the ditch.
-2. May a field be lowered ahead of time into a dry one, if a small gate or a full ditch would
-   otherwise leave it too deep? Today that's only done to spare a bund, as it was without limits.
+1. Should an emptying give way if its water would overtop a bund in a later day's rain? Today it does,
+   since bunds come first. Just enough is held back, and the field is named as too deep.
+2. If two fields are emptied on one day and there isn't room for both, should one be emptied in full?
+   Today they share the room like any two deep fields, so both may be left wet.
 
 ## Rules that must always hold
 1. No turn puts a paddy over its bund, counting that day's rain and everything else that flows in.
@@ -23,6 +23,8 @@
    other target. Rules 6 and 7 come before this, and README.md gives its limits.
 10. If every field always wants standing water, and some plan within the limits meets every target
     with no spill, so does this one.
+11. An emptying changes no wanted range but that field's on that day.
+12. Every target that's missed for the sake of an emptying is named.
 
 ## Other rules
 - Water that leaves a paddy makes no room in it that day. So a bund holds in whichever order the
@@ -48,7 +50,8 @@
 - What a day's turns bring a field is shared, so one that passes water on may go short with the one
   below.
 - Rain is taken to fall before any gate opens, so draining that day doesn't prevent a spill.
-- A dry field soaks away surplus ahead of time only to spare a bund.
+- A dry field soaks away surplus ahead of time only to spare a bund, and not to keep another field in
+  range or to empty it.
 - A dry field is flooded up to seven days before it wants water, if it would otherwise be short. That
   uses spare water, which goes to the fields upstream first. A wet night in between doesn't prevent
   the flooding, and a field isn't flooded if one above is, and can store enough for both.
@@ -86,6 +89,18 @@
   rather than drained later.
 - A range that doesn't fit under a field's bund is accepted, and reported as a missed target. A
   starting depth above the bund is refused.
+- On its `empty_on` date a field wants 0 mm, crop or no crop. That comes before every other field's
+  maximum that day, but after the bunds and every earlier day's target.
+- An emptied field's water goes first to short crops, and then wherever it leaves no field too deep.
+  The fields at its outlets share the rest, until they're equally too deep. They pass on what they
+  can, but make no other field too deep by it.
+- An emptied field keeps what that day's losses take, unless a crop is short of it, that day or later.
+  The canal's water is used first.
+- Water for a storm is only held in an emptied field if leaving other fields too deep, from that day
+  on, wouldn't spare the bund.
+- Refilling an emptied field isn't a planting, and no flooding keeps a field wet on its emptying day.
+- For the reason that an emptying is missed, a way may end at any field that isn't being emptied,
+  however deep.
 - Fields are printed upstream first. Volumes are exact, depths are rounded to the nearest 0.1 mm, and
   the size of a miss is rounded up.
 - A scheme is refused if its area in square metres, times one more than its days, passes 4 trillion.
