@@ -29,6 +29,7 @@ data FieldRow {
   start_mm: Depth,
   seepage_mm: Depth,
   planted: time.Date,
+  empty_on: time.Date?,
 }
 
 data ConnectionRow { from: Name, to: Name, m3_per_hour: Rate? }
@@ -44,7 +45,7 @@ data DayRow {
 }
 
 // A file that lacks one of these is read as if its cells were blank.
-const optional_columns: [Str] = ["m3_per_hour", "gate_hours", "ditch_m3"]
+const optional_columns: [Str] = ["empty_on", "m3_per_hour", "gate_hours", "ditch_m3"]
 
 // The rate of each gate, by the names at its two ends, in the order that they're listed.
 type Connections = Map<(Text, Text), Rate?>
@@ -99,6 +100,7 @@ fn read_fields(text: Str) -> Map<Text, Field> {
       planted: row.planted,
       has_canal_gate: false,
       outlets: [],
+      empty_on: row.empty_on,
     }
   }
 

@@ -124,6 +124,27 @@ test "a mistake in a limit is named" {
     == "forecast.csv: ditch_m3: must be 0 to 1000000000, on line 2"
 }
 
+fn with_empty_on(cell: Str) -> Texts {
+  header = "{field_header.trim()},empty_on"
+  fields = "{header}\nlow,1000,150,20,0,2027-06-01,\ntop,1000,150,30,0,2027-06-01,{cell}\n"
+  Texts { ..texts_with(), fields }
+}
+
+test "reads the day that a field is emptied on, even outside the forecast" {
+  day = each(0, -400, 400)
+  expect read_scheme(with_empty_on("{june(day)}")).fields.map(field => field.empty_on)
+    == [june(day), none]
+}
+
+test "a blank empty_on is the same as a missing column" {
+  expect read_scheme(with_empty_on(each("", " "))) == read_scheme(texts_with())
+}
+
+test "any other empty_on is a mistake" {
+  expect complaint(with_empty_on(each("2027-06-31", "2027-6-1", "2027-06-01 2027-06-02", "0", "-")))
+    == "fields.csv: empty_on: must be a date, such as 2026-01-02, on line 3"
+}
+
 test "mistakes in the fields" {
   expect complaint(texts_with(fields: "")) == "fields.csv: it has no rows"
   expect complaint(texts_with(fields: "ditch,1,9,0,0,2027-06-01"))

@@ -17,7 +17,8 @@ import ./report
 //   stages.csv       stage,days,min_mm,max_mm
 //   forecast.csv     date,rain_mm,evaporation_mm,canal_m3
 //
-// These columns are optional, and a blank cell sets no limit:
+// These columns are optional, and their cells may be blank:
+//   fields.csv       empty_on (a date on which the field is emptied)
 //   connections.csv  m3_per_hour (what the gate passes when fully open)
 //   forecast.csv     gate_hours (0 to 24), ditch_m3 (the most that the ditch takes)
 data Options { folder: cli.File }

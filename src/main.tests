@@ -46,8 +46,15 @@ test "a missing file or a wrong command line exits with 2" with scenarios {
 }
 
 // Runs the command on a farm with these files. The first and third are given without their headers.
-fn run_on(fields: Str, connections: Str, stages: Str, forecast: Str) -> CommandResult {
-  write_file("farm/fields.csv", "field,area_m2,bund_mm,start_mm,seepage_mm,planted\n{fields}")
+fn run_on(
+  fields: Str,
+  connections: Str,
+  stages: Str,
+  forecast: Str,
+  more_columns: Str = "",
+) -> CommandResult {
+  header = "field,area_m2,bund_mm,start_mm,seepage_mm,planted{more_columns}"
+  write_file("farm/fields.csv", "{header}\n{fields}")
   write_file("farm/connections.csv", connections)
   write_file("farm/stages.csv", "stage,days,min_mm,max_mm\n{stages}")
   write_file("farm/forecast.csv", forecast)
@@ -454,5 +461,158 @@ test "a rate of zero is a mistake" with scenarios {
     expect (result.exit_code, result.stdout) == (1, "")
     expect result.stderr
       == "paddy: connections.csv: m3_per_hour: must be more than 0 and at most 1000000, on line 2\n"
+  })
+}
+
+test "a field is emptied for a day, and refilled the next" with scenarios {
+  with_farm(() => {
+    result = run_on(
+      "Flat,1000,150,40,3,2027-05-26,2027-06-02",
+      "from,to\ncanal,Flat\nFlat,ditch",
+      "growing,30,40,40",
+      "date,rain_mm,evaporation_mm,canal_m3\n2027-06-01,0,5,100\n2027-06-02,10,5,100\n2027-06-03,0,5,100",
+      more_columns: ",empty_on",
+    )
+
+    expect (result.exit_code, result.stderr) == (0, "")
+    expect result.stdout == """
+      Plan for 1 field, 2027-06-01 to 2027-06-03. Depths are in mm.
+
+      2027-06-01: 8 of the canal's 100 m3 used
+        Turn  From   To    m3  mm out  mm in
+        1     canal  Flat   8       -    8.0
+
+        Field  Stage    Wanted  Start  Rain   In  Out  Lost   End
+        Flat   growing   40-40   40.0     -  8.0    -   8.0  40.0
+
+      2027-06-02: 0 of the canal's 100 m3 used
+        Turn  From  To     m3  mm out  mm in
+        1     Flat  ditch  42    42.0      -
+
+        Field  Stage     Wanted  Start  Rain  In   Out  Lost  End
+        Flat   emptying     0-0   40.0  10.0   -  42.0   8.0  0.0
+
+      2027-06-03: 48 of the canal's 100 m3 used
+        Turn  From   To    m3  mm out  mm in
+        1     canal  Flat  48       -   48.0
+
+        Field  Stage    Wanted  Start  Rain    In  Out  Lost   End
+        Flat   growing   40-40    0.0     -  48.0    -   8.0  40.0
+
+      Water balance, in m3
+          In the fields at the start  40
+        + Rain                        10
+        + From the canal              56
+        - Evaporated                  15
+        - Seeped away                  9
+        - Drained to the ditch        42
+        - Spilled to the ditch         0
+        = In the fields at the end    40
+
+      Every target is met, and no bund is overtopped.
+
+      """
+  })
+}
+
+test "a crop below gets what an emptied field would have lost" with scenarios {
+  with_farm(() => {
+    result = run_on(
+      "Upper,1000,150,40,3,2027-05-26,2027-06-01\nLower,4500,150,40,3,2027-05-26,",
+      "from,to\ncanal,Upper\nUpper,Lower",
+      "growing,30,40,40",
+      "date,rain_mm,evaporation_mm,canal_m3\n2027-06-01,0,5,0",
+      more_columns: ",empty_on",
+    )
+
+    expect (result.exit_code, result.stderr) == (0, "")
+    expect result.stdout == """
+      Plan for 2 fields, 2027-06-01 to 2027-06-01. Depths are in mm.
+
+      2027-06-01: 0 of the canal's 0 m3 used
+        Turn  From   To     m3  mm out  mm in
+        1     Upper  Lower  36    36.0    8.0
+
+        Field  Stage     Wanted  Start  Rain   In   Out  Lost   End
+        Upper  emptying     0-0   40.0     -    -  36.0   4.0   0.0
+        Lower  growing    40-40   40.0     -  8.0     -   8.0  40.0
+
+      Water balance, in m3
+          In the fields at the start  220
+        + Rain                          0
+        + From the canal                0
+        - Evaporated                   26.5
+        - Seeped away                  13.5
+        - Drained to the ditch          0
+        - Spilled to the ditch          0
+        = In the fields at the end    180
+
+      Every target is met, and no bund is overtopped.
+
+      """
+  })
+}
+
+test "a field with no crop is emptied too, and a date outside the forecast does nothing"
+    with scenarios {
+  with_farm(() => {
+    result = run_on(
+      "East,1000,150,30,3,2027-04-01,2027-06-01\nWest,2000,150,40,3,2027-05-26,2027-06-20",
+      "from,to\ncanal,West\nEast,ditch\nWest,ditch",
+      "growing,30,40,40",
+      "date,rain_mm,evaporation_mm,canal_m3\n2027-06-01,0,5,100\n2027-06-02,0,5,100",
+      more_columns: ",empty_on",
+    )
+
+    expect (result.exit_code, result.stderr) == (0, "")
+    expect result.stdout == """
+      Plan for 2 fields, 2027-06-01 to 2027-06-02. Depths are in mm.
+
+      2027-06-01: 16 of the canal's 100 m3 used
+        Turn  From   To     m3  mm out  mm in
+        1     canal  West   16       -    8.0
+        2     East   ditch  22    22.0      -
+
+        Field  Stage     Wanted  Start  Rain   In   Out  Lost   End
+        East   emptying     0-0   30.0     -    -  22.0   8.0   0.0
+        West   growing    40-40   40.0     -  8.0     -   8.0  40.0
+
+      2027-06-02: 16 of the canal's 100 m3 used
+        Turn  From   To    m3  mm out  mm in
+        1     canal  West  16       -    8.0
+
+        Field  Stage    Wanted  Start  Rain   In  Out  Lost   End
+        East   no crop     any    0.0     -    -    -     -   0.0
+        West   growing   40-40   40.0     -  8.0    -   8.0  40.0
+
+      Water balance, in m3
+          In the fields at the start  110
+        + Rain                          0
+        + From the canal               32
+        - Evaporated                   25
+        - Seeped away                  15
+        - Drained to the ditch         22
+        - Spilled to the ditch          0
+        = In the fields at the end     80
+
+      Every target is met, and no bund is overtopped.
+
+      """
+  })
+}
+
+test "an empty_on that isn't a date is a mistake" with scenarios {
+  with_farm(() => {
+    result = run_on(
+      "Flat,1000,150,40,3,2027-05-26,2027-06-31",
+      "from,to\ncanal,Flat\nFlat,ditch",
+      "growing,30,40,40",
+      "date,rain_mm,evaporation_mm,canal_m3\n2027-06-01,0,5,100",
+      more_columns: ",empty_on",
+    )
+
+    expect (result.exit_code, result.stdout) == (1, "")
+    expect result.stderr
+      == "paddy: fields.csv: empty_on: must be a date, such as 2026-01-02, on line 2\n"
   })
 }

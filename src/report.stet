@@ -85,6 +85,7 @@ fn movement_table(fields: [Field], day: DayPlan) -> Text {
 }
 
 fn stage_cells(scheme: Scheme, field: Field, day: Day) -> List<Text> {
+  if field.is_emptied_on(day.date) { return ["emptying", "0-0"] }
   at = field.stage_on(day.date, scheme.stages) else return ["no crop", "any"]
   stage = scheme.stages[at]
   low = stage.low.text().without_trailing_zeros()

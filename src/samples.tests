@@ -35,6 +35,8 @@ pub fn drained_at(rate: Rate, field: Field) -> Field {
   Field { ..field, outlet_rates: Map.of(field.outlets, outlet => (outlet, rate)) }
 }
 
+pub fn emptied_on(day: Int, field: Field) -> Field { Field { ..field, empty_on: june(day) } }
+
 // The crop wants 40 to 80 mm throughout.
 pub fn scheme_of(fields: List<Field>, days: List<Day>) -> Scheme {
   Scheme { fields, stages: [Stage { name: "growing", days: 100, low: 40, high: 80 }], days }

@@ -33,6 +33,7 @@ pub data Field {
   outlets: List<Outlet>,
   canal_rate: Rate? = none,
   outlet_rates: Map<Outlet, Rate> = Map(),  // for those that have one
+  empty_on: time.Date? = none,
 }
 
 pub data Stage { name: Text, days: Size, low: Depth, high: Depth } where low <= high
@@ -116,7 +117,7 @@ pub fn Field.stage_on(self, date: time.Date, stages: [Stage]) -> Size? {
 pub data Target { low: Volume, high: Volume }
 
 // A field with no crop may hold anything that fits under its bund.
-pub fn Field.target_on(self, date: time.Date, stages: [Stage]) -> Target {
+pub fn Field.stage_target_on(self, date: time.Date, stages: [Stage]) -> Target {
   claim match @stage_on(date, stages) {
     some(at) => result.low.units == @area * stages[at].low.units
       and result.high.units == @area * stages[at].high.units
@@ -125,4 +126,16 @@ pub fn Field.target_on(self, date: time.Date, stages: [Stage]) -> Target {
 
   at = @stage_on(date, stages) else return Target { low: 0, high: @capacity() }
   Target { low: @volume(stages[at].low), high: @volume(stages[at].high) }
+}
+
+pub fn Field.is_emptied_on(self, date: time.Date) -> Bool { @empty_on == date }
+
+// An emptying takes the place of the stage's range, for that day alone.
+pub fn Field.target_on(self, date: time.Date, stages: [Stage]) -> Target {
+  claim if @empty_on == date { result.low == 0 and result.high == 0 }
+  claim if @empty_on != date {
+    result == Field { ..self, empty_on: none }.stage_target_on(date, stages)
+  }
+
+  if @is_emptied_on(date) { Target { low: 0, high: 0 } } else { @stage_target_on(date, stages) }
 }

@@ -1,4 +1,4 @@
-import ./samples { june, paddy }
+import ./samples { emptied_on, june, paddy }
 
 fn two_stages() -> List<Stage> {
   [
@@ -23,4 +23,11 @@ test "the target is the stage's range, or anything under the bund with no crop" 
   expect field.target_on(june(2), two_stages()) == Target { low: 30, high: 50 }
   expect field.target_on(june(-1), two_stages()) == Target { low: 0, high: 150 }
   expect field.target_on(june(0), []) == Target { low: 0, high: 150 }
+}
+
+test "an emptying changes that day's target alone, and puts no stage back" {
+  (emptied, day) = (each(-1..7), each(-1..7))
+  usual = paddy("a", 0).target_on(june(day), two_stages())
+  expect emptied_on(emptied, paddy("a", 0)).target_on(june(day), two_stages())
+    == if day == emptied { Target { low: 0, high: 0 } } else { usual }
 }
