@@ -616,3 +616,101 @@ test "an empty_on that isn't a date is a mistake" with scenarios {
       == "paddy: fields.csv: empty_on: must be a date, such as 2026-01-02, on line 2\n"
   })
 }
+
+test "the field below takes an emptying's water, though it's left too deep" with scenarios {
+  with_farm(() => {
+    result = run_on(
+      "Upper,1000,150,40,3,2027-05-26,2027-06-01\nLower,2000,150,40,3,2027-05-26,",
+      "from,to\ncanal,Upper\nUpper,Lower",
+      "growing,30,40,40",
+      "date,rain_mm,evaporation_mm,canal_m3\n2027-06-01,0,5,100\n2027-06-02,0,5,100",
+      more_columns: ",empty_on",
+    )
+
+    expect (result.exit_code, result.stderr) == (0, "")
+    expect result.stdout == """
+      Plan for 2 fields, 2027-06-01 to 2027-06-02. Depths are in mm.
+
+      2027-06-01: 0 of the canal's 100 m3 used
+        Turn  From   To     m3  mm out  mm in
+        1     Upper  Lower  32    32.0   16.0
+
+        Field  Stage     Wanted  Start  Rain    In   Out  Lost   End
+        Upper  emptying     0-0   40.0     -     -  32.0   8.0   0.0
+        Lower  growing    40-40   40.0     -  16.0     -   8.0  48.0  too deep
+
+      2027-06-02: 48 of the canal's 100 m3 used
+        Turn  From   To     m3  mm out  mm in
+        1     canal  Upper  48       -   48.0
+
+        Field  Stage    Wanted  Start  Rain    In  Out  Lost   End
+        Upper  growing   40-40    0.0     -  48.0    -   8.0  40.0
+        Lower  growing   40-40   48.0     -     -    -   8.0  40.0
+
+      Water balance, in m3
+          In the fields at the start  120
+        + Rain                          0
+        + From the canal               48
+        - Evaporated                   30
+        - Seeped away                  18
+        - Drained to the ditch          0
+        - Spilled to the ditch          0
+        = In the fields at the end    120
+
+      Missed targets
+        Field  First day   Last day    Problem   Worst mm  Why
+        Lower  2027-06-01  2027-06-01  too deep       8.0  it has no outlet
+
+      """
+  })
+}
+
+test "the field below an emptying passes on what it can" with scenarios {
+  with_farm(() => {
+    result = run_on(
+      "Upper,1000,150,40,3,2027-05-26,2027-06-01\nLower,1000,150,40,3,2027-05-26,",
+      "from,to,m3_per_hour\ncanal,Upper,\nUpper,Lower,\nLower,ditch,0.5",
+      "growing,30,40,40",
+      "date,rain_mm,evaporation_mm,canal_m3\n2027-06-01,0,5,100\n2027-06-02,0,5,100",
+      more_columns: ",empty_on",
+    )
+
+    expect (result.exit_code, result.stderr) == (0, "")
+    expect result.stdout == """
+      Plan for 2 fields, 2027-06-01 to 2027-06-02. Depths are in mm.
+
+      2027-06-01: 0 of the canal's 100 m3 used
+        Turn  From   To     m3  mm out  mm in   Time
+        1     Upper  Lower  32    32.0   32.0      -
+        2     Lower  ditch  12    12.0      -  24:00
+
+        Field  Stage     Wanted  Start  Rain    In   Out  Lost   End
+        Upper  emptying     0-0   40.0     -     -  32.0   8.0   0.0
+        Lower  growing    40-40   40.0     -  32.0  12.0   8.0  52.0  too deep
+
+      2027-06-02: 48 of the canal's 100 m3 used
+        Turn  From   To     m3  mm out  mm in  Time
+        1     canal  Upper  48       -   48.0     -
+        2     Lower  ditch   4     4.0      -  8:00
+
+        Field  Stage    Wanted  Start  Rain    In  Out  Lost   End
+        Upper  growing   40-40    0.0     -  48.0    -   8.0  40.0
+        Lower  growing   40-40   52.0     -     -  4.0   8.0  40.0
+
+      Water balance, in m3
+          In the fields at the start  80
+        + Rain                         0
+        + From the canal              48
+        - Evaporated                  20
+        - Seeped away                 12
+        - Drained to the ditch        16
+        - Spilled to the ditch         0
+        = In the fields at the end    80
+
+      Missed targets
+        Field  First day   Last day    Problem   Worst mm  Why
+        Lower  2027-06-01  2027-06-01  too deep      12.0  the gates pass no more
+
+      """
+  })
+}

@@ -13,7 +13,7 @@
 // planting or to make room for a storm, taking a flooding back, and leaving a field too deep to
 // spare a bund. If that could help a field that missed its range, the planner goes back to that
 // day.
-part easing, own_water, pairs, spare, storms
+part easing, emptying, own_water, pairs, spare, storms
 
 import time
 import ./flow { Arc, ArcId, Direction, Goal, Mark, Network, NodeId, Search, unlimited }
@@ -33,6 +33,7 @@ data Plot {
   millimetre: Volume,
   is_planted_soon: Bool,   // so it may have to be flooded today
   is_newly_planted: Bool,  // today, or in the six days before
+  is_emptied: Bool,
 }
 
 // One field between two days. The inlet holds its water, which came along the overnight arc.
@@ -82,6 +83,7 @@ fn plot_of(pool: NodeId, field: Field, day: Day, scheme: Scheme) -> Plot {
     millimetre: field.volume(1),
     is_planted_soon: 1 <= time.days_between(day.date, field.planted) <= max_soaking_days,
     is_newly_planted: 0 <= time.days_between(field.planted, day.date) < max_soaking_days,
+    is_emptied: field.is_emptied_on(day.date),
   }
 }
 
@@ -279,6 +281,10 @@ fn Planner.too_shallow(self, plots: [Plot]) -> List<Plot> {
   plots.filter(plot => @millimetres_off(plot, :fill) > 0)
 }
 
+fn Planner.too_deep(self, plots: [Plot]) -> List<Plot> {
+  plots.filter(plot => @millimetres_off(plot, :empty) > 0)
+}
+
 // Brings the plots toward their ranges a millimetre at a time, always helping those that are
 // furthest off. So when there isn't enough water or room for all, they end up equally far off.
 fn Planner.share(edit self, search: Search, plots: [Plot], partners: [Goal]) {
@@ -310,9 +316,15 @@ fn Planner.without_turns(self, plots: [Plot]) -> List<Volume> {
 
 // A plot can gain more than its share by serving another, as when a crop below takes its surplus
 // and uses up the room that others could have drained through. This passes what it gained by
-// today's turns to the plots that are further off.
+// today's turns to the plots that are further off. An emptied field only shares room with another.
 fn Planner.even_out(edit self, direction: Direction, plots: [Plot]) {
-  @level_off(@within_days(1, direction), plots, @without_turns(plots))
+  own = @without_turns(plots)
+  groups = List
+    .filled_by(plots.size, at => Size(at))
+    .group_by(at => direction is :empty and plots[at].is_emptied)
+  for _, peers in groups {
+    @level_off(@within_days(1, direction), peers.map(at => plots[at]), peers.map(at => own[at]))
+  }
 }
 
 // Helps the plots that are furthest off at the cost of the others, which don't go past `kept`.
@@ -340,25 +352,36 @@ fn Planner.within_days(self, days: Int, direction: Direction) -> Search {
 // most of the time if they covered the whole season. One that's needed for a target has no limit.
 const days_to_save_water = 7
 
-// Each source is only used for what the ones before it can't supply, and likewise each outlet.
-// To draw on the ditch is to cancel earlier draining, and to empty into the canal is to cancel
-// earlier watering.
+// Each source is only used for what the ones before it can't supply. To draw on the ditch is to
+// cancel earlier draining.
 fn Planner.meet_targets(edit self, plots: [Plot]) {
   at_least = plots.map(plot => plot.goal(:fill))
   at_most = plots.map(plot => plot.goal(:empty))
   less_draining = Goal { node: @ditch, level: 0 }
-  less_watering = Goal { node: @canal, level: 0 }
+  to_be_emptied = plots.filter(plot => plot.is_emptied).map(plot => plot.goal(:empty))
 
+  @share(@within_days(days_to_save_water, :fill), plots, to_be_emptied)
   @share(@within_days(days_to_save_water, :fill), plots, at_most + [less_draining])
   @share(Search { direction: :fill }, plots, [Goal { node: @canal, level: -unlimited }])
   @share(Search { direction: :fill }, plots, at_least + [less_draining])
 
-  @share(@within_days(days_to_save_water, :empty), plots, [less_watering])
-  @share(Search { direction: :empty }, plots, [Goal { node: @ditch, level: unlimited }])
-  @share(Search { direction: :empty }, plots, at_most + [less_watering])
+  @empty_fields(plots)
+  @drain(plots, plots)
 
   @even_out(:fill, plots)
   @even_out(:empty, plots)
+}
+
+// Lowers the `drained` plots toward their ranges, and takes none of the `plots` past its maximum.
+// Each outlet is only used for what the ones before it can't take. To empty into the canal is to
+// cancel earlier watering.
+fn Planner.drain(edit self, drained: [Plot], plots: [Plot]) {
+  at_most = plots.map(plot => plot.goal(:empty))
+  less_watering = Goal { node: @canal, level: 0 }
+
+  @share(@within_days(days_to_save_water, :empty), drained, [less_watering])
+  @share(Search { direction: :empty }, drained, [Goal { node: @ditch, level: unlimited }])
+  @share(Search { direction: :empty }, drained, at_most + [less_watering])
 }
 
 // The field's store if it holds one today, or else one that's yet to be flooded.

@@ -1,5 +1,5 @@
 import ./misses
-import ./samples { drained_at, fed_at, june, paddy, scheme_of, weather }
+import ./samples { drained_at, emptied_on, fed_at, june, paddy, scheme_of, weather }
 import ./scheme { Area, Depth, Hours, Stage, Supply }
 
 // The volume in each field at the end of each day. It's also the depth, for an ordinary `paddy`.
@@ -682,4 +682,92 @@ test "the ditch's room goes to a field that would be overtopped, before one that
   fields = [Field { ..paddy("low bund", 80, [:ditch]), bund: 100 }, paddy("deep", 100, [:ditch])]
   scheme = with_ditch(scheme_of(fields, [weather(0), weather(1, rain: 40)]), [25, 0])
   expect (outcome(scheme)[0], spills(scheme)) == ([60, 95], [0, 0])
+}
+
+test "an emptying takes the room under a bund before a field that's deeper" {
+  fields = [
+    paddy("deep", 150, [:field(2)]),
+    emptied_on(0, paddy("emptied", 40, [:field(2)])),
+    paddy("low", 100, [:ditch]),
+  ]
+  expect outcome(scheme_of(fields, [weather(0)])) == [[140, 0, 80]]
+}
+
+test "an emptying takes the ditch's room before a field that's deeper" {
+  fields = [paddy("deep", 150, [:ditch]), emptied_on(0, paddy("emptied", 40, [:ditch]))]
+  expect outcome(scheme_of(fields, [Day { ..weather(0), ditch_limit: 50 }])) == [[140, 0]]
+}
+
+test "a deep field doesn't use up the range that an emptying needs in the one below" {
+  fields = [
+    paddy("deep", 150, [:field(2)]),
+    emptied_on(0, paddy("emptied", 50, [:field(2)])),
+    paddy("low", 10),
+  ]
+  expect outcome(scheme_of(fields, [weather(0)])) == [[130, 0, 80]]
+}
+
+test "an emptying stops at the bund below" {
+  fields = [emptied_on(0, paddy("top", 80, [:field(1)])), paddy("low", 80)]
+  expect outcome(scheme_of(fields, [weather(0, rain: 10)])) == [[30, 150]]
+}
+
+test "the fields at an emptied one's outlets end up equally too deep" {
+  top = emptied_on(0, paddy("top", 60, [:field(1), :field(2)]))
+  expect outcome(scheme_of([top, paddy("a", 90), paddy("b", 70)], [weather(0)])) == [[0, 110, 110]]
+}
+
+test "a field passes on an emptying's water only as far as the next one's maximum" {
+  fields = [
+    emptied_on(0, paddy("top", 60, [:field(1)])),
+    paddy("middle", 80, [:field(2)]),
+    paddy("low", 70),
+  ]
+  expect outcome(scheme_of(fields, [weather(0)])) == [[0, 130, 80]]
+}
+
+test "water passes through an emptied field" {
+  fields = [emptied_on(0, paddy("top", 10, [:field(1)], gate: true)), paddy("low", 0)]
+  expect outcome(scheme_of(fields, [weather(0, supply: 30)])) == [[0, 40]]
+}
+
+test "an emptied field keeps what it will lose, if the canal has enough for the crop below" {
+  fields = [emptied_on(0, paddy("top", 20, [:field(1)])), paddy("low", 10, gate: true)]
+  expect schedule(scheme_of(fields, [weather(0, evaporation: 5, supply: 20)])) == [
+    [
+      Turn { from: :canal, to: :field(1), volume: 20 },
+      Turn { from: :field(0), to: :field(1), volume: 15 },
+    ],
+  ]
+}
+
+test "a field is lowered ahead of its emptying through a small gate, but not below its range" {
+  fields = [emptied_on(2, drained_at(1, paddy("a", 80, [:ditch])))]
+  expect outcome(scheme_of(fields, [weather(0), weather(1), weather(2)])) == [[64], [40], [16]]
+}
+
+test "a field below takes an emptying's water early, but is only too deep from that day" {
+  fields = [emptied_on(1, drained_at(2, paddy("top", 80, [:field(1)]))), paddy("low", 60)]
+  expect outcome(scheme_of(fields, [weather(0), weather(1)])) == [[60, 80], [12, 128]]
+}
+
+test "a field isn't lowered early into a dry one for an emptying" {
+  low = Field { ..paddy("low", 0), seepage: 5, planted: june(30) }
+  fields = [emptied_on(1, drained_at(2, paddy("top", 80, [:field(1)]))), low]
+  expect outcome(scheme_of(fields, [weather(0), weather(1)])) == [[80, 0], [32, 43]]
+}
+
+test "two emptyings share the room that there is" {
+  fields = [
+    emptied_on(0, paddy("a", 60, [:field(2)])),
+    emptied_on(0, paddy("b", 40, [:field(2)])),
+    paddy("low", 80),
+  ]
+  expect outcome(scheme_of(fields, [weather(0)])) == [[15, 15, 150]]
+}
+
+test "one emptied field drains through another, but isn't emptied at its cost" {
+  (outlets, ends): (List<Outlet>, List<Volume>) = each(([:ditch], [0, 0]), ([], [60, 40]))
+  fields = [emptied_on(0, paddy("top", 60, [:field(1)])), emptied_on(0, paddy("low", 40, outlets))]
+  expect outcome(scheme_of(fields, [weather(0)])) == [ends]
 }
