@@ -31,6 +31,7 @@ data Plot {
   most: Volume,
   loss: Volume,
   millimetre: Volume,
+  is_fallow: Bool,         // it would want no water, even if it weren't emptied
   is_planted_soon: Bool,   // so it may have to be flooded today
   is_newly_planted: Bool,  // today, or in the six days before
   is_emptied: Bool,
@@ -41,7 +42,17 @@ data Morning { inlet: NodeId, overnight: ArcId? }
 
 // A night on which a field was dry. It could have this overnight arc, if its pool were first filled
 // to cover the day's losses.
-data DryNight { field: Size, day: Size, wanted_water: Bool, arc: Arc, losses_covered: Goal }
+data DryNight {
+  field: Size,
+  day: Size,
+  wanted_water: Bool,
+  was_emptied: Bool,
+  arc: Arc,
+  losses_covered: Goal,
+}
+
+// Whether the field may spend this night flooded ahead of its planting.
+fn DryNight.may_be_flooded(self) -> Bool { not @wanted_water and not @was_emptied }
 
 // Water that's stored in a field, from the day that it's flooded to the day that it's wanted.
 data Store { flooded: Size, wanted: Size }
@@ -71,6 +82,7 @@ fn Plot.giving(self, direction: Direction, millimetres_off: Int, own: Volume) ->
 
 fn plot_of(pool: NodeId, field: Field, day: Day, scheme: Scheme) -> Plot {
   target = field.target_on(day.date, scheme.stages)
+  is_emptied = field.is_emptied_on(day.date)
   loss = field.volume(day.evaporation) + field.volume(field.seepage)
 
   // A field that may be dry isn't watered just to cover its losses.
@@ -81,9 +93,11 @@ fn plot_of(pool: NodeId, field: Field, day: Day, scheme: Scheme) -> Plot {
     most: target.high + loss,
     loss,
     millimetre: field.volume(1),
-    is_planted_soon: 1 <= time.days_between(day.date, field.planted) <= max_soaking_days,
+    is_fallow: field.stage_target_on(day.date, scheme.stages).low == 0,
+    is_planted_soon: not is_emptied
+      and 1 <= time.days_between(day.date, field.planted) <= max_soaking_days,
     is_newly_planted: 0 <= time.days_between(field.planted, day.date) < max_soaking_days,
-    is_emptied: field.is_emptied_on(day.date),
+    is_emptied,
   }
 }
 
@@ -91,7 +105,8 @@ fn plot_of(pool: NodeId, field: Field, day: Day, scheme: Scheme) -> Plot {
 data ShortCrop { field: Size, pool: NodeId, overnight: ArcId?, water: Volume }
 
 // A harvested field that lost water on some day. One that's over a week from planting counts as
-// harvested. Its pool's amount is `wet` as the day ended, and would be `dry` without those losses.
+// harvested, and so does one that's being emptied. Its pool's amount is `wet` as the day ended, and
+// would be `dry` without those losses.
 data Stubble { field: Size, pool: NodeId, wet: Volume, dry: Volume }
 
 // One day's part of the network.
@@ -101,7 +116,7 @@ data Layer {
   gates: List<Gate>,
   short_crops: List<ShortCrop> = [],
   idle_pools: List<Goal> = [],  // those that ran dry and wanted no water
-  fallow: Set<Size> = Set(),    // the fields that wanted no water
+  fallow: Set<Size> = Set(),    // the fields whose stages wanted no water
   stubble: List<Stubble> = [],
   eves: List<Eve> = [],
 }
@@ -157,7 +172,7 @@ fn Planner.pass_night(edit self, at: Size, plot: Plot) -> Morning {
   high = plot.most - plot.loss
 
   var arc = Arc { from: plot.pool, to: inlet, flow, low, high, is_elastic: true }
-  if plot.least == 0 { @layers[@today()].fallow.add(at) }
+  if plot.is_fallow { @layers[@today()].fallow.add(at) }
   if plot.least == 0 and not plot.is_planted_soon and @network.held(plot.pool) > flow {
     // The pool's amount still counts the flow. If it gives up its losses, it can keep nothing.
     stubble = Stubble { field: at, pool: plot.pool, wet: @network.held(plot.pool), dry: flow }
@@ -170,6 +185,7 @@ fn Planner.pass_night(edit self, at: Size, plot: Plot) -> Morning {
     field: at,
     day: @today(),
     wanted_water: plot.least > 0,
+    was_emptied: plot.is_emptied,
     arc: Arc { ..arc, flow: 0 },
     losses_covered: Goal { node: plot.pool, level: flow + plot.loss },
   }
@@ -392,7 +408,7 @@ fn Planner.store_of(self, at: Size) -> Store {
 
 // The nights that the field's flooding could begin on, or be brought forward to.
 fn Planner.flood_starts(self, at: Size) -> List<DryNight> {
-  @dry_since(at, @store_of(at).wanted - max_soaking_days).filter(night => not night.wanted_water)
+  @dry_since(at, @store_of(at).wanted - max_soaking_days).filter(night => night.may_be_flooded())
 }
 
 // Finds spare water for a planting that would otherwise be short today, or that's storing water
@@ -481,7 +497,7 @@ fn Planner.soak_from(
 ) -> Bool {
   claim @is_no_drier(old self)
 
-  nights = @dry_since(start.field, start.day).filter(night => not night.wanted_water)
+  nights = @dry_since(start.field, start.day).filter(night => night.may_be_flooded())
   if @try_soaking(start.field, goals, nights, spare) { return true }
 
   // It may only help by keeping the crops below from running dry, so that they need no refilling.

@@ -771,3 +771,34 @@ test "one emptied field drains through another, but isn't emptied at its cost" {
   fields = [emptied_on(0, paddy("top", 60, [:field(1)])), emptied_on(0, paddy("low", 40, outlets))]
   expect outcome(scheme_of(fields, [weather(0)])) == [ends]
 }
+
+// A dry field that's planted on the last of five days, and loses 5 mm on each.
+fn planting_emptied_on(day: Int, supplies: [Supply]) -> Scheme {
+  field = Field { ..emptied_on(day, paddy("a", 0, [:ditch], gate: true)), planted: june(4) }
+  scheme_of([field], List.filled_by(5, at => weather(at, evaporation: 5, supply: supplies[at])))
+}
+
+test "a field is flooded for its planting only after it's been emptied" {
+  expect outcome(planting_emptied_on(1, [99, 99, 99, 0, 0])) == [[0], [0], [50], [45], [40]]
+}
+
+test "a field isn't flooded if that water would only be let out again" {
+  expect schedule(planting_emptied_on(2, [99, 99, 99, 0, 0])).all(turns => turns.is_empty())
+}
+
+test "what would dry up on an emptying day goes to a crop that's short later" {
+  top = Field { ..emptied_on(0, paddy("top", 5, [:field(1)])), planted: june(each(-200, 5)) }
+  days = [0, 1].map(day => weather(day, evaporation: 5))
+  expect outcome(scheme_of([top, paddy("low", 45)], days)) == [[0, 45], [0, 40]]
+}
+
+test "an emptied crop shares the next day's water like any other, and isn't a planting" {
+  harvested = Field { ..paddy("top", 10, [:field(1)]), seepage: 10, planted: june(-200) }
+  fields = [
+    harvested,
+    paddy("middle", 40, [:field(2), :field(3)]),
+    emptied_on(0, paddy("emptied", 0)),
+    Field { ..paddy("leaky", 80), seepage: 40 },
+  ]
+  expect outcome(scheme_of(fields, [weather(0), weather(1)])) == [[0, 45, 0, 45], [0, 40, 5, 5]]
+}
