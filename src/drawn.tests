@@ -227,3 +227,24 @@ pub fn limited_seasons(seed: u64) -> List<Scheme> {
   var rng = random.new(~seed)
   seasons(seed).map(scheme => with_limits(edit rng, scheme))
 }
+
+// The same with from a third to all of its fields emptied, in some schemes all on one day.
+pub fn with_emptyings(edit rng: random.Rng, take scheme: Scheme) -> Scheme {
+  (share, is_one_day) = (1 + rng.below(3), rng.below(4) == 0)
+  var day = rng.below(scheme.days.size)
+  for edit field in scheme.fields {
+    if not is_one_day { day = rng.below(scheme.days.size) }
+    if rng.below(3) < share { field.empty_on = june(day) }
+  }
+
+  scheme
+}
+
+// Half of them have limits.
+pub fn emptied_seasons(seed: u64) -> List<Scheme> {
+  var rng = random.new(~seed)
+  seasons(seed).map(scheme => {
+    emptied = with_emptyings(edit rng, scheme)
+    if rng.below(2) == 0 { emptied } else { with_limits(edit rng, emptied) }
+  })
+}

@@ -52,6 +52,7 @@ pub data Standing {
   target: Target,
   room: Volume,  // under the bund, with all that came in
   unmet_losses: Volume,
+  is_emptied: Bool,
 }
 
 pub fn standing(scheme: Scheme, plan: [DayPlan], today: Size, at: Size) -> Standing {
@@ -64,6 +65,7 @@ pub fn standing(scheme: Scheme, plan: [DayPlan], today: Size, at: Size) -> Stand
     target: field.target_on(day.date, scheme.stages),
     room: field.capacity() - account.start - account.rain - account.spilled_in - account.received,
     unmet_losses: losses - account.evaporated - account.seeped,
+    is_emptied: field.empty_on == day.date,
   }
 }
 
@@ -176,6 +178,27 @@ pub fn harmless_ways(scheme: Scheme, plan: [DayPlan], first: Size, last: Size) -
   ways
 }
 
+// The safe changes that an emptying on this day comes before. They may leave any field too deep
+// from then to the `last` day, but for one that's being emptied. None is lowered early into a dry
+// field.
+pub fn ways_to_empty(scheme: Scheme, plan: [DayPlan], today: Size, last: Size) -> Ways {
+  var ways = ways_between(scheme, plan, 0, last + 1, may_deepen: false)
+  for at in 0..scheme.fields.size {
+    ways.add(:inlet(last + 1, at), :outside)
+    ways.add(:outside, :inlet(last + 1, at))
+    for day in 0..=last {
+      field = standing(scheme, plan, day, at)
+      if day < today {
+        ways.remove(:pool(day, at), :outside)
+      } else if field.unmet_losses == 0 and not field.is_emptied {
+        ways.add(:pool(day, at), :inlet(day + 1, at))
+      }
+    }
+  }
+
+  ways
+}
+
 // Whether the changes could bring a field closer to its range on that day.
 pub fn Ways.can_help(self, field: Standing, pool: Place) -> Bool {
   (field.shortfall() > 0 and @leads(:outside, pool))
@@ -227,7 +250,7 @@ pub fn reached_from_stubble(scheme: Scheme, plan: [DayPlan], today: Size) -> Set
     for at, field in scheme.fields {
       then = standing(scheme, plan, day, at)
       days_to_go = time.days_between(scheme.days[day].date, field.planted)
-      is_idle = then.target.low == 0 and days_to_go is not 1..=7
+      is_idle = then.is_emptied or (then.target.low == 0 and days_to_go is not 1..=7)
       has_dried_up = then.account.water == 0 and then.account.evaporated + then.account.seeped > 0
       if not is_idle or not has_dried_up { continue }
 

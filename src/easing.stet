@@ -21,12 +21,15 @@ fn Planner.deep_nights(self, first_arc: ArcId = 0) -> List<DeepNight> {
 // The first day on which one of these fields could now be drained further, or has been out of turn.
 fn Planner.first_day_to_drain(edit self, nights: [DeepNight]) -> Size? {
   for night in nights {
-    // To empty into the next morning is to use what room a field has left in its range.
+    // To empty into the next morning is to use what room a field has left in its range, or for an
+    // emptying, under its bund.
     mornings = @layers[night.day + 1].mornings
     var outlets = mornings.map(morning => Goal { node: morning.inlet, level: unlimited })
     outlets += [Goal { node: @canal, level: 0 }, Goal { node: @ditch, level: unlimited }]
+    is_emptied = @layers[night.day].emptied_pools.has(night.pool)
+    search = @network.easing(night.arc, may_stretch: is_emptied)
     if @network.flow(night.arc) != night.water
-        or @network.can_reroute(Search { direction: :empty }, [night.pool], outlets) {
+        or @network.can_reroute(search, [night.pool], outlets) {
       return night.day
     }
   }
@@ -93,7 +96,7 @@ fn Planner.ease_earlier_days(edit self, storm: Storm, may_go_back: Bool) -> Size
     nights = @dry_nights.flat_map(nights => nights.values())
     mark = @network.mark()
     outside = @add_outside(@safe_levels(storm), nights)
-    again = @ease_nights(outside, may_go_back)
+    again = @ease_nights(outside, may_go_back) else @ease_emptyings(outside, may_go_back)
     @network.cut_back_to(mark)
     if not @carry_over(nights) or again is not none { return again }
   }
@@ -135,4 +138,23 @@ fn Planner.ease_nights(edit self, outside: NodeId, may_go_back: Bool) -> Size? {
   }
 
   again
+}
+
+// Has other fields hold the water that's been held back in emptied ones, even if that leaves them
+// too deep from that day on. Returns the morning to plan again from, as `ease_nights` does.
+fn Planner.ease_emptyings(edit self, outside: NodeId, may_go_back: Bool) -> Size? {
+  var has_eased = false
+  for day in 0..@layers.size {
+    var has_less = false
+    for pool in copy @layers[day].emptied_pools {
+      arc = @network.elastic_arc_from(pool) else continue
+      if @network.ease(arc, may_stretch: true) { has_eased = true }
+      if may_go_back and @network.ease(arc, instead: outside, may_stretch: true) { has_less = true }
+    }
+
+    if has_less { return day + 1 }
+  }
+
+  // That took the shortest way, which may have left more fields too deep than it had to.
+  if has_eased { @ease_nights(outside, may_go_back) } else { none }
 }

@@ -8,7 +8,8 @@ import ./drops { Place, most_drained, most_through, standing }
 import ./ledger { DayPlan }
 import ./scheme { Outlet, Scheme, Source, Volume }
 
-// The field is wet from the night of `start` until it's planted, and dry earlier in that week.
+// The field is wet from the night of `start` until it's planted, and dry earlier in that week. A
+// night after an emptying is no part of that.
 pub data Flooding { field: Size, start: Int }
 
 const any_amount: Volume = 10_000
@@ -100,7 +101,7 @@ pub fn could_end_shortage(
       lost = now.account.evaporated + now.account.seeped
       is_goal = (day, at) == (today, short)
       var is_wet = now.account.water > 0 or is_goal
-      is_soon = day < today and planting_day(scheme, at) - day is 1..=7
+      is_soon = day < today and planting_day(scheme, at) - day is 1..=7 and not now.is_emptied
       if is_soon and floodings.first_where(flooding => flooding.field == at) is some(flooding) {
         is_wet = day >= flooding.start
       }

@@ -20,6 +20,7 @@ pub data Arc {
   low: Volume = 0,
   high: Volume = unlimited,
   is_elastic: Bool = false,  // whether a search may stretch it past `high`
+  rank: Size = 0,            // a search may leave those of lower rank unstretched
   toll: Volume = 0,          // what `from` has to keep, for an elastic arc to carry any more
 }
 
@@ -34,6 +35,7 @@ pub table Direction | sign: Int {
 pub data Search {
   direction: Direction,
   may_stretch: Bool = false,
+  least_rank: Size = 0,     // of the arcs that it may stretch
   first_arc: ArcId = 0,     // the arcs that were added before this one are left alone
   max_nodes: Size? = none,  // it goes no further once it has reached more than this
 }
@@ -171,7 +173,8 @@ fn Network.slack(self, id: ArcId, node: NodeId, search: Search) -> Volume {
   arc = @arcs[id]
   if not arc.helps_by_rising(node, search.direction) { return arc.flow - arc.low }
   if not arc.is_elastic { return arc.high - arc.flow }
-  high = if search.may_stretch and not @is_fenced(arc.to) { unlimited } else { arc.high }
+  may_stretch = search.may_stretch and arc.rank >= search.least_rank and not @is_fenced(arc.to)
+  high = if may_stretch { unlimited } else { arc.high }
   if arc.flow >= high or (arc.toll > 0 and @nodes[arc.from].kept() < arc.toll) { return 0 }
   min(high, @nodes[arc.to].ceiling) - arc.flow
 }
@@ -243,9 +246,20 @@ pub fn Network.circuits(self) -> List<u32> {
   ways.strongly_connected_components().labels
 }
 
+// A search for somewhere else to send the arc's flow. If it may stretch, that's only arcs of higher
+// rank.
+pub fn Network.easing(self, id: ArcId, may_stretch: Bool) -> Search {
+  Search { direction: :empty, may_stretch, least_rank: @arcs[id].rank + 1 }
+}
+
 // Sends what it can of the arc's flow above `high` by other arcs, to the same end or else to the
 // node `instead`. Returns whether it sent any.
-pub fn Network.ease(edit self, id: ArcId, instead: NodeId? = none) -> Bool {
+pub fn Network.ease(
+  edit self,
+  id: ArcId,
+  instead: NodeId? = none,
+  may_stretch: Bool = false,
+) -> Bool {
   arc = copy @arcs[id]
   if arc.flow <= arc.high { return false }
   start = Goal { node: arc.from, level: @held(arc.from) }
@@ -255,7 +269,7 @@ pub fn Network.ease(edit self, id: ArcId, instead: NodeId? = none) -> Bool {
   }
 
   @shift(id, arc.high - arc.flow)
-  @reroute(Search { direction: :empty }, [start], [end])
+  @reroute(@easing(id, may_stretch), [start], [end])
   @shift(id, @gap(start, :empty))
   @flow(id) < arc.flow
 }

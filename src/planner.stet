@@ -117,6 +117,7 @@ data Layer {
   short_crops: List<ShortCrop> = [],
   idle_pools: List<Goal> = [],  // those that ran dry and wanted no water
   fallow: Set<Size> = Set(),    // the fields whose stages wanted no water
+  emptied_pools: List<NodeId> = [],
   stubble: List<Stubble> = [],
   eves: List<Eve> = [],
 }
@@ -171,7 +172,10 @@ fn Planner.pass_night(edit self, at: Size, plot: Plot) -> Morning {
   low = max(plot.least - plot.loss, 0)
   high = plot.most - plot.loss
 
-  var arc = Arc { from: plot.pool, to: inlet, flow, low, high, is_elastic: true }
+  // An earlier day's maximums come first, and on each day an emptying does.
+  rank = 2 * @today() + (if plot.is_emptied { 0 } else { 1 })
+  var arc = Arc { from: plot.pool, to: inlet, flow, low, high, is_elastic: true, rank }
+  if plot.is_emptied { @layers[@today()].emptied_pools.push(plot.pool) }
   if plot.is_fallow { @layers[@today()].fallow.add(at) }
   if plot.least == 0 and not plot.is_planted_soon and @network.held(plot.pool) > flow {
     // The pool's amount still counts the flow. If it gives up its losses, it can keep nothing.

@@ -802,3 +802,26 @@ test "an emptied crop shares the next day's water like any other, and isn't a pl
   ]
   expect outcome(scheme_of(fields, [weather(0), weather(1)])) == [[0, 45, 0, 45], [0, 40, 5, 5]]
 }
+
+test "an emptying gives way to a bund that later rain would overtop, but no further" {
+  fields = [emptied_on(0, paddy("top", 60, [:field(1)])), paddy("low", 60)]
+  expect outcome(scheme_of(fields, [weather(0), weather(1, rain: 50)])) == [[20, 100], [70, 150]]
+}
+
+test "a storm's water is held in any other field before an emptied one" {
+  fields = [
+    emptied_on(0, paddy("top", 60, [:field(1)])),
+    Field { ..paddy("middle", 80, [:field(2)]), bund: 200 },
+    Field { ..paddy("low", 40), bund: 100 },
+  ]
+  expect outcome(scheme_of(fields, [weather(0), weather(1, rain: 50)]))[0] == [0, 130, 50]
+}
+
+test "a field that drains beside an emptied one holds a storm's water back in its place" {
+  fields = [
+    emptied_on(0, paddy("emptied", 30, [:field(2)])),
+    paddy("other", 100, [:field(2)]),
+    Field { ..paddy("low", 30), bund: 100 },
+  ]
+  expect outcome(scheme_of(fields, [weather(0), weather(1, rain: 40)]))[0] == [0, 100, 60]
+}

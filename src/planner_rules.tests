@@ -1,11 +1,12 @@
 // Checks the rules in NOTES.md on random seasons, by asking the model of drops for a better plan.
 import random
 import ./drawn {
-  close_plantings, dry_season, limited_seasons, random_scheme, rota_scheme, seasons, two_storms,
-  with_limits, with_ties,
+  close_plantings, dry_season, emptied_seasons, limited_seasons, random_scheme, rota_scheme,
+  seasons, two_storms, with_emptyings, with_limits, with_ties,
 }
 import ./drops {
   Standing, could_overtop, harmless_ways, reached_from_stubble, standing, ways_before_rain,
+  ways_to_empty,
 }
 import ./floodings { Flooding, could_end_shortage, floodings_of, planting_day }
 import ./ledger { DayPlan }
@@ -382,6 +383,8 @@ fn expect_room_shared(scheme: Scheme) {
           continue
         }
 
+        // An emptying keeps its room, however deep another field is.
+        if gainer.is_emptied and not field.is_emptied { continue }
         expect is_within_a_millimetre(
           field.excess(),
           scheme.fields[from],
@@ -459,4 +462,69 @@ test "going back for a freed gate doesn't use up the storm's rounds" {
   var rng = random.new(each(283607, 431519))
   scheme = two_storms(edit rng, 4)
   expect_no_needless_depth(with_limits(edit rng, scheme))
+}
+
+fn expect_emptied_first(scheme: Scheme) {
+  plan = plan_for(scheme)
+  for today in 0..plan.size {
+    for at, field in standings(scheme, plan, today) {
+      if not field.is_emptied or field.account.water == 0 { continue }
+      if not ways_to_empty(scheme, plan, today, today).leads(:pool(today, at), :outside) {
+        continue
+      }
+
+      // It's been held back, so no other field can hold that water in its place.
+      expect scheme.days[today + 1..].any(day => day.rain > 0)
+      season = ways_to_empty(scheme, plan, today, plan.size - 1)
+      expect not season.leads(:pool(today, at), :inlet(today + 1, at))
+    }
+  }
+}
+
+test "an emptied field only keeps water that no other could take, however deep" (seed: u64) {
+  set_time_limit(120s)
+  for scheme in emptied_seasons(seed) { expect_emptied_first(scheme) }
+}
+
+test "with emptyings, no crop is needlessly short or drained" (seed: u64) {
+  set_time_limit(120s)
+  for scheme in emptied_seasons(seed) {
+    expect_no_needless_shortage(scheme)
+    expect_no_crop_drained(scheme)
+  }
+}
+
+test "with emptyings, no field is needlessly too deep or overtopped" (seed: u64) {
+  set_time_limit(120s)
+  for scheme in emptied_seasons(seed) {
+    expect_no_needless_depth(scheme)
+    expect_no_needless_spill(scheme)
+  }
+}
+
+test "with emptyings, water and room are still shared" (seed: u64) {
+  set_time_limit(120s)
+  for scheme in emptied_seasons(seed) {
+    expect_water_shared(scheme)
+    expect_room_shared(scheme)
+  }
+}
+
+test "no crop is short of water that dried up in an emptied field" (seed: u64) {
+  var rng = random.new(seed)
+  for plantings in 0..3 {
+    for fields in [3, 4, 8] {
+      scheme = dry_season(edit rng, fields, 20, plantings)
+      expect_no_water_left_to_dry(with_emptyings(edit rng, scheme))
+    }
+  }
+}
+
+test "with emptyings, no other flooding days for two fields would end a shortage" (seed: u64) {
+  set_time_limit(120s)
+  var rng = random.new(seed)
+  for days in [6, 6, 6, 14] {
+    scheme = close_plantings(edit rng, 4, days, plantings: 2)
+    expect_no_better_pair(with_emptyings(edit rng, scheme))
+  }
 }
