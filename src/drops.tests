@@ -245,6 +245,20 @@ pub fn could_overtop(scheme: Scheme, plan: [DayPlan], today: Size, at: Size) -> 
 pub fn reached_from_stubble(scheme: Scheme, plan: [DayPlan], today: Size) -> Set<Place> {
   var ways = harmless_ways(scheme, plan, 0, today)
   ways.block(:outside)
+
+  // A short crop that's full to its bund, and passes on all that it's sent, could only begin with
+  // more by letting out its own.
+  for day in 1..=today {
+    for at in 0..scheme.fields.size {
+      crop = standing(scheme, plan, day, at)
+      if crop.shortfall() > 0
+          and crop.room <= 0
+          and crop.account.released == crop.account.received {
+        ways.remove(:pool(day - 1, at), :inlet(day, at))
+      }
+    }
+  }
+
   var reached = Set<Place>()
   for day in 0..today {
     for at, field in scheme.fields {

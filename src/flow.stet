@@ -279,6 +279,10 @@ pub fn Network.elastic_arc_from(self, node: NodeId) -> ArcId? {
   @nodes[node].arcs.first_where(id => @arcs[id].is_elastic and @arcs[id].from == node)
 }
 
+pub fn Network.elastic_arc_to(self, node: NodeId) -> ArcId? {
+  @nodes[node].arcs.first_where(id => @arcs[id].is_elastic and @arcs[id].to == node)
+}
+
 // Sends an elastic arc's flow back to the node that it left, and lets it carry no more.
 pub fn Network.close(edit self, id: ArcId) {
   require @arcs[id].is_elastic and @arcs[id].low == 0

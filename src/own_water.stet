@@ -51,11 +51,20 @@ fn Planner.limit_own_water(edit self, fields: [Field], plots: [Plot]) {
     if turn.to is :field(to) { peaks[to] += turn.volume }
   }
 
+  // A morning doesn't record the arc that a flooding gave it, which makes this ceiling too low. A
+  // refill runs into that, but plans with no emptying have to stay as they were.
+  counts_floodings = @layers.any(layer => not layer.emptied_pools.is_empty())
   for at, plot in plots {
     if @millimetres_off(plot, :fill) <= 0 or peaks[at] < fields[at].capacity() { continue }
     morning = @layers[@today()].mornings[at]
     gain = @network.held(plot.pool) - own[at]
-    @network.set_ceiling(morning.inlet, @carried(morning.overnight) + gain)
+    overnight = if counts_floodings {
+      @network.elastic_arc_to(morning.inlet)
+    } else {
+      morning.overnight
+    }
+
+    @network.set_ceiling(morning.inlet, @carried(overnight) + gain)
   }
 }
 

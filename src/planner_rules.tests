@@ -510,7 +510,7 @@ test "with emptyings, water and room are still shared" (seed: u64) {
   }
 }
 
-test "no crop is short of water that dried up in an emptied field" (seed: u64) {
+fn expect_emptied_losses_used(seed: u64) {
   var rng = random.new(seed)
   for plantings in 0..3 {
     for fields in [3, 4, 8] {
@@ -520,6 +520,14 @@ test "no crop is short of water that dried up in an emptied field" (seed: u64) {
   }
 }
 
+test "no crop is short of water that dried up in an emptied field" (seed: u64) {
+  expect_emptied_losses_used(seed)
+}
+
+test "such water isn't stored in a short crop that would have to let it out again" {
+  expect_emptied_losses_used(7075023951156303478)
+}
+
 test "with emptyings, no other flooding days for two fields would end a shortage" (seed: u64) {
   set_time_limit(120s)
   var rng = random.new(seed)
@@ -527,4 +535,11 @@ test "with emptyings, no other flooding days for two fields would end a shortage
     scheme = close_plantings(edit rng, 4, days, plantings: 2)
     expect_no_better_pair(with_emptyings(edit rng, scheme))
   }
+}
+
+test "a flooded field that's filled to its bund for a refill can still store more" {
+  var rng = random.new(356814)
+  scheme = close_plantings(edit rng, 4, 6, plantings: 2)
+  _ = [rng.below(3), rng.below(2)]  // The search that found it drew these.
+  expect_no_better_pair(with_emptyings(edit rng, scheme))
 }
