@@ -1,5 +1,5 @@
 import ./planner
-import ./samples { drained_at, fed_at, june, paddy, scheme_of, weather }
+import ./samples { drained_at, emptied_on, fed_at, june, paddy, scheme_of, weather }
 import ./scheme { Day, Depth, Outlet, Rate, Supply }
 
 fn missed(scheme: Scheme) -> List<Text> {
@@ -96,4 +96,32 @@ test "no limit is blamed while a way is open, and water is held back for a storm
   fields = [paddy("top", 110, [:ditch, :field(1)]), Field { ..paddy("low", 40), bund: 100 }]
   days = [Day { ..weather(0), ditch_limit: 0 }, weather(1, rain: 40)]
   expect missed(scheme_of(fields, days)).first() == "top 0-0 too_deep 10 no_room_below"
+}
+
+test "an emptying's cost is named: the deep field below, and a refill that falls short" {
+  fields = [emptied_on(0, paddy("top", 50, [:field(1)], gate: true)), paddy("low", 80)]
+  expect missed(scheme_of(fields, [weather(0), weather(1, supply: 25)]))
+    == ["top 1-1 too_shallow 15 canal_used_up", "low 0-1 too_deep 50 no_outlet"]
+}
+
+test "an emptying that can't be done is named" {
+  expect missed(scheme_of([emptied_on(0, paddy("a", 50))], [weather(0)]))
+    == ["a 0-0 too_deep 50 no_outlet"]
+  expect missed(
+    scheme_of([emptied_on(0, paddy("a", 50, [:ditch]))], [Day { ..weather(0), ditch_limit: 8 }])
+  ) == ["a 0-0 too_deep 42 ditch_full"]
+}
+
+test "a small gate is blamed for an emptying if the field behind it has room under its bund" {
+  (bund, cause): (Depth, Str) = each((93, "gates_used_up"), (92, "no_room_below"))
+  top = emptied_on(0, drained_at(0.5, paddy("top", 50, [:field(1)])))
+  expect missed(scheme_of([top, Field { ..paddy("low", 80), bund }], [weather(0)]))
+    == ["top 0-0 too_deep 38 {cause}", "low 0-0 too_deep 12 no_outlet"]
+}
+
+test "a deep field's way through an emptied one still has to end below a maximum" {
+  middle = emptied_on(0, drained_at(0.5, paddy("middle", 12, [:field(2)])))
+  fields = [paddy("top", 100, [:field(1)]), middle, paddy("low", 80)]
+  expect missed(scheme_of(fields, [weather(0)]))
+    == ["top 0-0 too_deep 20 no_room_below", "low 0-0 too_deep 12 no_outlet"]
 }

@@ -62,18 +62,22 @@ fn Evening.ways_to_fill(self) -> List<Way> {
   ways
 }
 
-// These end at the ditch, or at a field that's below its maximum.
-fn Evening.ways_to_drain(self) -> List<Way> {
+// Whether a way may end at this field. An emptying comes before any maximum but another emptying's.
+fn Evening.takes_water(self, at: Size, from_emptying: Bool) -> Bool {
+  field = @scheme.fields[at]
+  (from_emptying and not field.is_emptied_on(@day.date))
+    or @plan.accounts[at].water < field.target_on(@day.date, @scheme.stages).high
+}
+
+// These end at the ditch, or at a field that takes the water.
+fn Evening.ways_to_drain(self, from_emptying: Bool) -> List<Way> {
   is_ditch_full = ledger.ditch_room(@day, @plan.spills) == ledger.to_ditch(@plan.turns)
   var ways = List.filled(@scheme.fields.size, Way.missing)
   for at, field in reverse @scheme.fields {
     for outlet in field.outlets {
       onward: Way = match outlet {
         :ditch => if is_ditch_full { :blocked_by_ditch } else { :open }
-        :field(below) => {
-          high = @scheme.fields[below].target_on(@day.date, @scheme.stages).high
-          if @plan.accounts[below].water < high { :open } else { ways[below] }
-        }
+        :field(below) => if @takes_water(below, from_emptying) { :open } else { ways[below] }
       }
 
       ways[at] = better(ways[at], worse(@link(:field(at), outlet), onward))
@@ -87,5 +91,12 @@ pub fn best_on(scheme: Scheme, day: Day, plan: DayPlan) -> BestWays {
   var passed = Map<(Source, Outlet), Volume>()
   for turn in plan.turns { passed.get_or_insert((turn.from, turn.to), 0) += turn.volume }
   evening = Evening { scheme, day, plan, passed }
-  BestWays { to_fill: evening.ways_to_fill(), to_drain: evening.ways_to_drain() }
+  var to_drain = evening.ways_to_drain(from_emptying: false)
+  if scheme.fields.any(field => field.is_emptied_on(day.date)) {
+    for at, way in evening.ways_to_drain(from_emptying: true) {
+      if scheme.fields[at].is_emptied_on(day.date) { to_drain[at] = way }
+    }
+  }
+
+  BestWays { to_fill: evening.ways_to_fill(), to_drain }
 }
