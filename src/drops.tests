@@ -199,6 +199,26 @@ pub fn ways_to_empty(scheme: Scheme, plan: [DayPlan], today: Size, last: Size) -
   ways
 }
 
+// The same, for holding a storm's water elsewhere. As before rain, that isn't done with water that
+// a short crop could get.
+pub fn ways_to_hold_instead(scheme: Scheme, plan: [DayPlan], today: Size) -> Ways {
+  var ways = ways_to_empty(scheme, plan, today, plan.size - 1)
+  var upstream = ways_between(scheme, plan, 0, plan.size, may_deepen: false).reversed()
+  upstream.block(:outside)
+  for day in 0..plan.size {
+    for at in 0..scheme.fields.size {
+      if standing(scheme, plan, day, at).shortfall() == 0 { continue }
+      for place in upstream.reached_from(:pool(day, at)) {
+        if place is :inlet(morning, field) and morning > today {
+          ways.remove(:pool(morning - 1, field), place)
+        }
+      }
+    }
+  }
+
+  ways
+}
+
 // Whether the changes could bring a field closer to its range on that day.
 pub fn Ways.can_help(self, field: Standing, pool: Place) -> Bool {
   (field.shortfall() > 0 and @leads(:outside, pool))

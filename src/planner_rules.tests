@@ -6,7 +6,7 @@ import ./drawn {
 }
 import ./drops {
   Standing, could_overtop, harmless_ways, reached_from_stubble, standing, ways_before_rain,
-  ways_to_empty,
+  ways_to_empty, ways_to_hold_instead,
 }
 import ./floodings { Flooding, could_end_shortage, floodings_of, planting_day }
 import ./ledger { DayPlan }
@@ -475,7 +475,7 @@ fn expect_emptied_first(scheme: Scheme) {
 
       // It's been held back, so no other field can hold that water in its place.
       expect scheme.days[today + 1..].any(day => day.rain > 0)
-      season = ways_to_empty(scheme, plan, today, plan.size - 1)
+      season = ways_to_hold_instead(scheme, plan, today)
       expect not season.leads(:pool(today, at), :inlet(today + 1, at))
     }
   }
@@ -484,6 +484,70 @@ fn expect_emptied_first(scheme: Scheme) {
 test "an emptied field only keeps water that no other could take, however deep" (seed: u64) {
   set_time_limit(120s)
   for scheme in emptied_seasons(seed) { expect_emptied_first(scheme) }
+}
+
+test "between two storms, an emptied field holds no water that another could" (seed: u64) {
+  var rng = random.new(seed)
+  for _ in 0..10 {
+    for fields in [3, 5] {
+      scheme = two_storms(edit rng, fields)
+      expect_emptied_first(with_emptyings(edit rng, scheme))
+    }
+  }
+}
+
+// Every crop wants water on every day and there's no rain, so no later day has a field flooded or
+// held back.
+fn growing_season(edit rng: random.Rng) -> Scheme {
+  var scheme = dry_season(edit rng, 8, 10, plantings: 0)
+  for edit field in scheme.fields { field.planted = june(-rng.below(14)) }
+  if rng.below(2) == 0 { scheme } else { with_limits(edit rng, scheme) }
+}
+
+fn misses_on(scheme: Scheme, plan: [DayPlan], today: Size) -> List<(Volume, Volume)> {
+  standings(scheme, plan, today).map(field => (field.shortfall(), field.excess()))
+}
+
+test "an emptying costs no target of the days before it" (seed: u64) {
+  var rng = random.new(seed)
+  for _ in 0..20 {
+    usual = growing_season(edit rng)
+    scheme = with_emptyings(edit rng, usual)
+    (usual_plan, plan) = (plan_for(usual), plan_for(scheme))
+    for today, day in scheme.days {
+      if scheme.fields.any(field => field.empty_on == day.date) { break }
+      expect misses_on(scheme, plan, today) == misses_on(usual, usual_plan, today)
+    }
+  }
+}
+
+test "turns only leave a field deeper past its maximum on a day with an emptying" (seed: u64) {
+  var rng = random.new(seed)
+  for _ in 0..20 {
+    usual = growing_season(edit rng)
+    scheme = with_emptyings(edit rng, usual)
+    plan = plan_for(scheme)
+    for today in 0..plan.size {
+      fields = standings(scheme, plan, today)
+      if fields.any(field => field.is_emptied) { continue }
+      expect fields.all(
+        field => field.excess() == 0 or field.account.received <= field.account.released
+      )
+    }
+  }
+}
+
+test "an emptying outside the forecast changes no turn" (seed: u64) {
+  set_time_limit(120s)
+  var rng = random.new(seed)
+  for usual in seasons(seed) {
+    var scheme = copy usual
+    for edit field in scheme.fields {
+      field.empty_on = june(if rng.below(2) == 0 { -1 } else { usual.days.size })
+    }
+
+    expect planner.schedule(scheme) == planner.schedule(usual)
+  }
 }
 
 test "with emptyings, no crop is needlessly short or drained" (seed: u64) {
