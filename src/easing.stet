@@ -26,7 +26,7 @@ fn Planner.first_day_to_drain(edit self, nights: [DeepNight]) -> Size? {
     mornings = @layers[night.day + 1].mornings
     var outlets = mornings.map(morning => Goal { node: morning.inlet, level: unlimited })
     outlets += [Goal { node: @canal, level: 0 }, Goal { node: @ditch, level: unlimited }]
-    is_emptied = @layers[night.day].emptied_pools.has(night.pool)
+    is_emptied = @layers[night.day].emptied.any((_, losses) => losses.node == night.pool)
     search = @network.easing(night.arc, may_stretch: is_emptied)
     if @network.flow(night.arc) != night.water
         or @network.can_reroute(search, [night.pool], outlets) {
@@ -146,8 +146,8 @@ fn Planner.ease_emptyings(edit self, outside: NodeId, may_go_back: Bool) -> Size
   var has_eased = false
   for day in 0..@layers.size {
     var has_less = false
-    for pool in copy @layers[day].emptied_pools {
-      arc = @network.elastic_arc_from(pool) else continue
+    for losses in @layers[day].emptied.values() {
+      arc = @network.elastic_arc_from(losses.node) else continue
       if @network.ease(arc, may_stretch: true) { has_eased = true }
       if may_go_back and @network.ease(arc, instead: outside, may_stretch: true) { has_less = true }
     }

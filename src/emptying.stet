@@ -42,3 +42,18 @@ fn Planner.overfill(edit self, emptied: [Plot], takers: [Plot]) {
     @network.reroute(search, goals, takers.map(plot => plot.goal(:empty, millimetres)))
   }
 }
+
+// An emptied field may give up its losses to a crop, and other water may then turn out to be spare.
+// This gives the field back what's drained to the ditch, or what the canal can make up for. Any
+// later day may cause that, so it waits for the last.
+fn Planner.leave_emptied_their_losses(edit self) {
+  for layer in @layers {
+    search = Search { direction: :fill, first_arc: layer.start.arcs }
+    for at, losses in layer.emptied {
+      own = @network.held(losses.node) - @gains(layer)[at]
+      kept = Goal { ..losses, level: min(losses.level, own) }
+      @network.reroute(search, [kept], [Goal { node: @ditch, level: 0 }])
+      @network.reroute(search, [kept], [Goal { node: @canal, level: -unlimited }])
+    }
+  }
+}

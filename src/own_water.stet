@@ -53,7 +53,7 @@ fn Planner.limit_own_water(edit self, fields: [Field], plots: [Plot]) {
 
   // A morning doesn't record the arc that a flooding gave it, which makes this ceiling too low. A
   // refill runs into that, but plans with no emptying have to stay as they were.
-  counts_floodings = @layers.any(layer => not layer.emptied_pools.is_empty())
+  counts_floodings = @layers.any(layer => not layer.emptied.is_empty())
   for at, plot in plots {
     if @millimetres_off(plot, :fill) <= 0 or peaks[at] < fields[at].capacity() { continue }
     morning = @layers[@today()].mornings[at]
@@ -72,11 +72,17 @@ fn Planner.limit_own_water(edit self, fields: [Field], plots: [Plot]) {
 // later day can cause that, by storing water in the crop on the way.
 fn Planner.drains_a_short_crop(self, layer: Layer) -> Bool {
   if layer.short_crops.is_empty() { return false }
+  gains = @gains(layer)
+  layer.short_crops.any(crop => gains[crop.field] < 0)
+}
+
+// What each field takes in by that day's turns, less what it lets out.
+fn Planner.gains(self, layer: Layer) -> List<Volume> {
   var gains = List.filled(layer.mornings.size, Volume(0))
   for turn in @turns(layer.gates) {
     if turn.from is :field(from) { gains[from] -= turn.volume }
     if turn.to is :field(to) { gains[to] += turn.volume }
   }
 
-  layer.short_crops.any(crop => gains[crop.field] < 0)
+  gains
 }

@@ -115,9 +115,9 @@ data Layer {
   mornings: List<Morning>,
   gates: List<Gate>,
   short_crops: List<ShortCrop> = [],
-  idle_pools: List<Goal> = [],  // those that ran dry and wanted no water
-  fallow: Set<Size> = Set(),    // the fields whose stages wanted no water
-  emptied_pools: List<NodeId> = [],
+  idle_pools: List<Goal> = [],       // those that ran dry and wanted no water
+  fallow: Set<Size> = Set(),         // the fields whose stages wanted no water
+  emptied: Map<Size, Goal> = Map(),  // by field, the pool with its losses covered
   stubble: List<Stubble> = [],
   eves: List<Eve> = [],
 }
@@ -175,7 +175,6 @@ fn Planner.pass_night(edit self, at: Size, plot: Plot) -> Morning {
   // An earlier day's maximums come first, and on each day an emptying does.
   rank = 2 * @today() + (if plot.is_emptied { 0 } else { 1 })
   var arc = Arc { from: plot.pool, to: inlet, flow, low, high, is_elastic: true, rank }
-  if plot.is_emptied { @layers[@today()].emptied_pools.push(plot.pool) }
   if plot.is_fallow { @layers[@today()].fallow.add(at) }
   if plot.least == 0 and not plot.is_planted_soon and @network.held(plot.pool) > flow {
     // The pool's amount still counts the flow. If it gives up its losses, it can keep nothing.
@@ -194,6 +193,7 @@ fn Planner.pass_night(edit self, at: Size, plot: Plot) -> Morning {
     losses_covered: Goal { node: plot.pool, level: flow + plot.loss },
   }
 
+  if plot.is_emptied { @layers[@today()].emptied[at] = night.losses_covered }
   if plot.is_planted_soon { @layers[@today()].eves.push(Eve { night, emptied }) }
   if left >= 0 { return Morning { inlet, overnight: @network.add_arc(arc) } }
 
@@ -789,5 +789,6 @@ pub fn schedule(scheme: Scheme) -> List<List<Turn>> {
     }
   }
 
+  planner.leave_emptied_their_losses()
   planner.layers.map(layer => planner.turns(layer.gates))
 }

@@ -537,6 +537,60 @@ test "turns only leave a field deeper past its maximum on a day with an emptying
   }
 }
 
+fn expect_losses_left(seed: u64) {
+  var rng = random.new(seed)
+  for _ in 0..20 {
+    var scheme = dry_season(edit rng, 8, 10, plantings: 2)
+    for edit field in scheme.fields { field = Field { ..field, has_canal_gate: true, bund: 200 } }
+    for edit day in scheme.days { day.supply = 1_000_000 }
+    scheme = with_emptyings(edit rng, scheme)
+    plan = plan_for(scheme)
+    for today in 0..plan.size {
+      for field in standings(scheme, plan, today) {
+        if field.is_emptied and field.unmet_losses > 0 {
+          expect field.account.released <= field.account.received
+        }
+      }
+    }
+  }
+}
+
+test "an emptied field's losses are left to it if the canal has enough for every crop" (seed: u64) {
+  expect_losses_left(seed)
+}
+
+test "they're left to it even if its water was only stored there for a crop below" {
+  expect_losses_left(1110097620656377553)
+}
+
+// If an emptied field lets out some of what it would have lost, none of that day's turns drains it.
+fn expect_losses_not_drained(scheme: Scheme) {
+  plan = plan_for(scheme)
+  for today in 0..plan.size {
+    var ways = harmless_ways(scheme, plan, today, today)
+    ways.block(:outside)
+    for at, field in standings(scheme, plan, today) {
+      if not field.is_emptied or field.unmet_losses == 0 { continue }
+      if field.account.released <= field.account.received { continue }
+      expect not ways.leads(:ditch(today), :pool(today, at))
+    }
+  }
+}
+
+test "an emptied field's losses don't go to the ditch" (seed: u64) {
+  set_time_limit(120s)
+  for scheme in emptied_seasons(seed) { expect_losses_not_drained(scheme) }
+}
+
+test "nor do they if a crop takes them, and another emptied field then has enough for it" {
+  var rng = random.new(51347)
+  plantings = rng.below(4)
+  scheme = dry_season(edit rng, 4, 14, plantings)
+  _ = [rng.below(3), rng.below(2)]  // The search that found it drew these.
+  limited = with_limits(edit rng, scheme)
+  expect_losses_not_drained(with_emptyings(edit rng, limited))
+}
+
 test "an emptying outside the forecast changes no turn" (seed: u64) {
   set_time_limit(120s)
   var rng = random.new(seed)
