@@ -24,7 +24,7 @@ def write(name, header, rows):
 
 
 def run(fields, links, days, rates):
-    write("fields.csv", "field,area_m2,bund_mm,start_mm,seepage_mm,planted", fields)
+    write("fields.csv", "field,area_m2,bund_mm,start_mm,seepage_mm,planted,empty_on", fields)
     gates = [(*link, rates.get(link, "")) for link in links]
     write("connections.csv", "from,to,m3_per_hour", gates)
     write("stages.csv", "stage,days,min_mm,max_mm", [("stage", *stage) for stage in STAGES])
@@ -95,7 +95,9 @@ def audit_misses(output, missed, blamed):
 
 
 def audit(fields, links, days, rates={}):
-    """The fields have to be listed from the top down. A day's last two cells may be left out."""
+    """The fields have to be listed from the top down. A field's last cell may be left out, and a
+    day's last two."""
+    fields = [(*field, "")[:7] for field in fields]
     days = [(*day, "", "")[:6] for day in days]
     output = run(fields, links, days, rates)
     per_mm = {name: Fraction(area, 1000) for name, area, *_ in fields}
@@ -117,12 +119,13 @@ def audit(fields, links, days, rates={}):
             received[to] += Fraction(volume)
         assert sent["canal"] <= supply
 
-        row = r"^  (f\d+) +(?:stage|no crop)(?: +\S+){6} +(\S+) *(.*)"
-        ends = {name: (depth, note) for name, depth, note in re.findall(row, section, re.M)}
+        row = r"^  (f\d+) +(stage|no crop|emptying) +(\S+)(?: +\S+){5} +(\S+) *(.*)"
+        ends = {name: cells for name, *cells in re.findall(row, section, re.M)}
+        emptied = {name for name, *_, empty_on in fields if empty_on == today}
         could_supply, spills, off_range = set(), {}, []
         with_room, below_max = {"ditch"}, {"ditch"}
         with_spare = {"canal"} if sent["canal"] < supply else set()
-        for name, _, bund, _, seepage, planted in fields:
+        for name, _, bund, _, seepage, planted, _ in fields:
             held = water[name] + Fraction(rain) * per_mm[name] + spilled_in[name]
             spill = max(held - bund * per_mm[name], 0)
             spilled_in[spillway.get(name)] += spill
@@ -135,9 +138,12 @@ def audit(fields, links, days, rates={}):
             water[name] = max(held - (Fraction(evaporation) + seepage) * per_mm[name], 0)
 
             depth = water[name] / per_mm[name]
-            printed_depth, note = ends[name]
+            stage, printed_range, printed_depth, note = ends[name]
             assert abs(Fraction(printed_depth) - depth) <= Fraction(1, 20)
-            low, high = wanted((today - planted).days) or (0, bund)
+            target = (0, 0) if name in emptied else wanted((today - planted).days)
+            assert stage == ("emptying" if name in emptied else "stage" if target else "no crop")
+            assert printed_range == ("%d-%d" % target if target else "any")
+            low, high = target or (0, bund)
             amounts = {"too shallow": low - depth, "too deep": depth - high,
                        "overtopped": spill / per_mm[name]}
             problems = [problem for problem, amount in amounts.items() if amount > 0]
@@ -166,8 +172,17 @@ def audit(fields, links, days, rates={}):
             return [((source, to), to) for to in below.get(source, []) if to in with_room]
 
         for name, problem in off_range:
-            ways = (downstream, below_max) if problem == "too deep" else (upstream, with_spare)
+            takers = {"ditch", *water} - emptied if name in emptied else below_max
+            ways = (downstream, takers) if problem == "too deep" else (upstream, with_spare)
             blamed[name, today, problem] = limit_to_blame(name, *ways, is_used_up, is_ditch_full)
+
+        # Only a later storm keeps an emptied field from using an open gate, however deep that
+        # leaves the field behind it.
+        if all(float(later) == 0 for day, later, *_ in days if day > today):
+            for name in emptied:
+                exits = [to for link, to in downstream(name) if not is_used_up(link)]
+                exits = set(exits) - emptied - ({"ditch"} if is_ditch_full else set())
+                assert not (water[name] and exits), f"{name} isn't emptied on {today}"
 
         printed_spills = re.findall(r"^  spill +(\S+) +(\S+) +(\S+)", section, re.M)
         assert {(source, to): Fraction(m3) for source, to, m3 in printed_spills} == spills
@@ -208,6 +223,12 @@ def with_extreme_limits(rng, fields, links, days):
     rates = {link: rng.choice(["0.01", "1000000"]) for link in links if rng.random() < 0.7}
     days = [(*day, rng.choice([0, 1, 24]), rng.choice([0, 1, 1_000_000_000, ""])) for day in days]
     return fields, links, days, rates
+
+
+def with_emptyings(rng, fields, links, days, rates={}):
+    """Most fields are emptied. A few of the dates are blank, or outside the forecast."""
+    dates = [START + timedelta(n) for n in range(-3, len(days) + 3)] + [""] * 10
+    return [(*field, rng.choice(dates)) for field in fields], links, days, rates
 
 
 def monsoon_season(rng):
@@ -260,4 +281,6 @@ for seed, draw, limit in [
     rng = random.Random(seed)
     season = draw(rng)
     audit(*season)
-    audit(*limit(rng, *season))
+    limited = limit(rng, *season)
+    audit(*limited)
+    audit(*with_emptyings(rng, *limited))
