@@ -43,17 +43,23 @@ fn Planner.overfill(edit self, emptied: [Plot], takers: [Plot]) {
   }
 }
 
-// An emptied field may give up its losses to a crop, and other water may then turn out to be spare.
-// This gives the field back what's drained to the ditch, or what the canal can make up for. Any
-// later day may cause that, so it waits for the last.
+// What would give each of that day's emptied fields back the losses that it let out for a crop.
+fn Planner.losses_let_out(self, layer: Layer) -> List<Goal> {
+  layer.emptied.filter_map((at, losses) => {
+    if @network.gap(losses, :fill) <= 0 { return none }
+    let_out = -@gains(layer)[at]
+    if let_out <= 0 { return none }
+    Goal { ..losses, level: min(losses.level, @network.held(losses.node) + let_out) }
+  })
+}
+
+// Gives those losses back if the crop can have water that's drained to the ditch instead, or the
+// canal's. Any later day may make that spare, so this waits for the last.
 fn Planner.leave_emptied_their_losses(edit self) {
   for layer in @layers {
     search = Search { direction: :fill, first_arc: layer.start.arcs }
-    for at, losses in layer.emptied {
-      own = @network.held(losses.node) - @gains(layer)[at]
-      kept = Goal { ..losses, level: min(losses.level, own) }
-      @network.reroute(search, [kept], [Goal { node: @ditch, level: 0 }])
-      @network.reroute(search, [kept], [Goal { node: @canal, level: -unlimited }])
-    }
+    goals = @losses_let_out(layer)
+    @network.reroute(search, goals, [Goal { node: @ditch, level: 0 }])
+    @network.reroute(search, goals, [Goal { node: @canal, level: -unlimited }])
   }
 }

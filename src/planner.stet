@@ -401,7 +401,8 @@ fn Planner.drain(edit self, drained: [Plot], plots: [Plot]) {
 
   @share(@within_days(days_to_save_water, :empty), drained, [less_watering])
   @share(Search { direction: :empty }, drained, [Goal { node: @ditch, level: unlimited }])
-  @share(Search { direction: :empty }, drained, at_most + [less_watering])
+  given_up = @layers.flat_map(layer => @losses_let_out(layer))
+  @share(Search { direction: :empty }, drained, at_most + [less_watering] + given_up)
 }
 
 // The field's store if it holds one today, or else one that's yet to be flooded.

@@ -825,3 +825,12 @@ test "a field that drains beside an emptied one holds a storm's water back in it
   ]
   expect outcome(scheme_of(fields, [weather(0), weather(1, rain: 40)]))[0] == [0, 100, 60]
 }
+
+test "a crop takes water that's soon to be let out anyway, rather than an emptied field's losses" {
+  fields = [
+    Field { ..emptied_on(0, paddy("emptied", 10, [:field(2)])), seepage: 10 },
+    emptied_on(1, paddy("next", 80, [:field(2)])),
+    Field { ..paddy("low", 30), bund: 40 },
+  ]
+  expect outcome(scheme_of(fields, [weather(0), weather(1)])) == [[0, 70, 40], [0, 70, 40]]
+}
