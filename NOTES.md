@@ -98,6 +98,8 @@
   The canal's water is used first.
 - Water for a storm is only held in an emptied field if leaving other fields too deep, from that day
   on, wouldn't spare the bund.
+- Fields that are emptied on one day share room like any deep fields. Neither is made deeper for the
+  other's sake.
 - Refilling an emptied field isn't a planting, and no flooding keeps a field wet on its emptying day.
 - For the reason that an emptying is missed, a way may end at any field that isn't being emptied,
   however deep.

@@ -29,7 +29,7 @@ of 120 days usually takes a few seconds for 200 fields, and about a minute for 1
 five times as long where water is short and many fields stand empty while others are planted, or where
 storms meet a small ditch. With heavy storms, 1,000 fields can take over eight minutes, limits or not.
 If a later stage lets the fields dry, and the canal or the gates can't refill them, even 200 fields can
-take minutes.
+take minutes. A season in which most fields are emptied at some time takes up to three times as long.
 
 ## The files
 The folder holds four CSV files, as [example/](example) does. Other columns are ignored, but no
@@ -69,8 +69,32 @@ minute, or `-` for a spill or a gate with no rate. A day's heading shows any lim
 A miss is put down to these limits if the field has ways to be helped, and a used-up limit blocks
 every one. A way is a chain of gates, and each field that it enters has room under its bund. For a
 shallow field it starts at the canal, if that has water left, or at a field above its minimum. For a
-deep one it ends at the ditch, or at a field below its maximum. The reason is `the ditch takes no
-more` if only the ditch blocks one of them, and otherwise `the gates pass no more`.
+deep one it ends at the ditch, or at a field below its maximum. For an emptied one it may end at any
+field that isn't being emptied too. The reason is `the ditch takes no more` if only the ditch blocks
+one of them, and otherwise `the gates pass no more`.
+
+## Emptying a field for a day
+fields.csv may have a column `empty_on`, which holds a date or is blank. On that date the field is
+emptied, whether or not it has a crop. A date outside the forecast does nothing.
+
+    2027-06-01: 0 of the canal's 100 m3 used
+      Turn  From   To     m3  mm out  mm in
+      1     Upper  Lower  32    32.0   16.0
+
+      Field  Stage     Wanted  Start  Rain    In   Out  Lost   End
+      Upper  emptying     0-0   40.0     -     -  32.0   8.0   0.0
+      Lower  growing    40-40   40.0     -  16.0     -   8.0  48.0  too deep
+
+- **It ends the day at 0 mm.** What the day's losses would take is left to them, unless a crop below
+  needs it and the canal can't supply it. Other water may still pass through.
+- **It comes before every other field's maximum that day.** The fields at its outlets take what can go
+  nowhere else, until they're equally too deep. They pass on what they can without leaving another
+  field too deep.
+- **Bunds, limits and earlier days still come first.** The field is lowered ahead of time only within
+  its range, and water may be held in it to spare a bund from later rain. If it's left wet, it's named
+  as too deep. Fields that are emptied on the same day share scarce room equally.
+- **The other days keep their ranges.** The field is refilled the next day like any other that's
+  short, and its stages aren't put back.
 
 ## How it plans
 - **A day** goes in this order: rain falls, anything over a bund spills along the field's first
@@ -120,34 +144,48 @@ is printed:
 - A day's turns ask no gate for more than its rate times the day's hours, and there are none on a day
   of 0 hours. They send the ditch no more than the day's spills leave of its limit.
 - The list of missed targets has every field and day that's too shallow, too deep or overtopped, and
-  no others. Each entry has the amount of its worst day.
+  no others. Each entry has the amount of its worst day. That includes an emptying that's missed, and
+  any miss that an emptying causes.
+- A field's target is 0 mm on its `empty_on` date, and on every other day it's what its stage wants.
+  No other field's emptying enters into it.
 
 So the rules about turns are checked on every run. If the planner broke one, the program would stop
 with no plan. It's also proved that the ledger refuses no day's turns that keep those rules, and that
 the planner never loops forever. That says nothing of how long it takes, and doesn't rule out a crash.
 
 The proofs begin with the scheme as it was read, and end before it's laid out as text. These are only
-tested, on random seasons of up to 24 fields and 20 days, with and without limits. A safe change is
-one within the limits:
+tested, on random seasons of up to 24 fields and 20 days, with and without limits and emptyings. A safe
+change is one within the limits:
 - The planner doesn't crash, and the ledger accepts its turns.
 - No field is too shallow when a safe change to that day's turns would help it and harm no other. So
   no crop is short while a field that could supply it is above its minimum.
 - A crop that ends a day too shallow has let out no more by that day's turns than it took in.
 - If a field is too deep although such a change would help, that water could reach a field that later
   rain fills to its bund. Nor could the change be made up for on later days without a spill or a
-  worse miss. A storm that uses up its five rounds can break this.
+  worse miss. A storm that takes two or more of its five rounds can break this.
 - No bund is overtopped that earlier turns could have spared without making a field short or
   overtopping another. This leaves out holding water back where a short crop could take it.
 - From the last rain on, no field gains water or room by a day's turns that could have gone to one
   that's over a millimetre further from its range. A field that's filled to its bund is only held to
-  that for water on the last day. Sharing before rain, and between days, has only examples.
+  that for water on the last day. Sharing before rain, and between days, has only examples. An
+  emptied field shares room only with another.
+- An emptied field keeps no water that a safe change could let out, however deep that leaves other
+  fields from that day on. Before rain, this leaves out holding water back where a short crop could
+  take it, and a storm that takes several rounds can break it.
+- An emptied field's losses aren't let out while the same water goes to the ditch that day.
 
 These are tested on smaller random schemes, also with and without limits, or by examples:
+- An emptying costs no target of the days before it, and on a day with none, no turn leaves a field
+  further past its maximum. Random schemes test this for growing crops with no rain. That the fields
+  at its outlets end up equally deep has only an example.
+- An emptied field keeps its losses if the canal has enough for every crop. Random schemes test this
+  with no rain or limits.
 - If every field wants standing water on every day, and some plan within the limits meets all the
   targets with no spill, so does this one.
 - No crop is short of water that dried up in an empty field, outside the week before its planting.
   Random schemes test this for up to 8 fields and 20 days with no rain, and only for what the field
-  lost on a day that it ended dry.
+  lost on a day that it ended dry. It leaves out water that a short crop, full to its bund, would have
+  to store and let out again.
 - Enough is stored for a planting and the crops below it, if the canal, the bunds and the gates allow.
   Random schemes test this for one planting, with no rain and exact depths, leaving out a crop that was
   already short and is catching up through a used-up gate. Other cases have only examples.
@@ -163,4 +201,5 @@ These are tested on smaller random schemes, also with and without limits, or by 
 - Where targets are missed after the last rain, no safe change to that day's turns would bring the
   fields closer in total (a dry field's unmet losses count as shortfall).
 - Reading the files, including which outlet is listed first, each miss's cause, each turn's time, and
-  the printing. A script replays printed seasons of 200 fields against their input.
+  the printing, including an emptied field's row. A script replays printed seasons of 200 fields
+  against their input.

@@ -13,6 +13,8 @@
 // planting or to make room for a storm, taking a flooding back, and leaving a field too deep to
 // spare a bund. If that could help a field that missed its range, the planner goes back to that
 // day.
+//
+// An emptying is the one target that may leave other fields too deep on its own day.
 part easing, emptying, own_water, pairs, spare, storms
 
 import time
