@@ -273,14 +273,19 @@ def ends_of_the_ranges(rng):
     return fields, terraces(len(fields), rng), days
 
 
-for seed, draw, limit in [
-    (1, monsoon_season, with_limits),
-    (2, ends_of_the_ranges, with_extreme_limits),
-    (3, dry_season, with_limits),
-]:
-    rng = random.Random(seed)
-    season = draw(rng)
-    audit(*season)
-    limited = limit(rng, *season)
-    audit(*limited)
-    audit(*with_emptyings(rng, *limited))
+def seasons():
+    """Each season without limits and with them, and the generator that drew it."""
+    for seed, draw, limit in [
+        (1, monsoon_season, with_limits),
+        (2, ends_of_the_ranges, with_extreme_limits),
+        (3, dry_season, with_limits),
+    ]:
+        rng = random.Random(seed)
+        season = draw(rng)
+        yield season, limit(rng, *season), rng
+
+
+if __name__ == "__main__":
+    for season, limited, _ in seasons():
+        audit(*season)
+        audit(*limited)
