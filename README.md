@@ -134,7 +134,8 @@ emptied, whether or not it has a crop. A date outside the forecast does nothing.
 ## What's proved, and what's tested
 The planner proposes the turns, and a ledger replays them. It's proved that in any plan whose report
 is printed:
-- No field that's sent water goes over its bund, counting that day's rain, spills and other turns.
+- No field goes over its bund on a day when a turn sends it water, counting that day's rain, spills and
+  other turns.
 - A field spills just what the rain and the spills from above put over its bund. That goes along its
   first outlet, or leaves the scheme if it has none.
 - Every field's account adds up exactly, each day starts from the one before, and the total changes
@@ -146,16 +147,20 @@ is printed:
 - The list of missed targets has every field and day that's too shallow, too deep or overtopped, and
   no others. Each entry has the amount of its worst day. That includes an emptying that's missed, and
   any miss that an emptying causes.
-- A field's target is 0 mm on its `empty_on` date, and on every other day it's what its stage wants.
-  No other field's emptying enters into it.
+- A field's target is 0 mm on its `empty_on` date. On every other day it's what its stage wants,
+  whichever other fields are emptied.
 
-So the rules about turns are checked on every run. If the planner broke one, the program would stop
-with no plan. It's also proved that the ledger refuses no day's turns that keep those rules, and that
-the planner never loops forever. That says nothing of how long it takes, and doesn't rule out a crash.
+The rules about turns hold because the ledger checks them on every run. If the planner broke one, the
+program would stop with no plan. It's also proved that the ledger accepts any day's turns that keep
+those rules, and that the planner never loops forever. It may still be slow, or crash.
 
-The proofs begin with the scheme as it was read, and end before it's laid out as text. These are only
-tested, on random seasons of up to 24 fields and 20 days, with and without limits and emptyings. A safe
-change is one within the limits:
+It isn't proved that the plan is a good one: that it meets a target, empties a field, or leaves room
+under a bund for a later day's rain. Emptyings are known to cause some needless spills in later storms,
+which are listed as missed targets. [REVIEWS.md](REVIEWS.md) has examples of that and of other faults.
+Nor do the proofs cover reading the files, or laying the plan out as text.
+
+These are only tested, on random seasons of up to 24 fields and 20 days, with and without limits and
+emptyings. A safe change is one that keeps the proved rules about turns:
 - The planner doesn't crash, and the ledger accepts its turns.
 - No field is too shallow when a safe change to that day's turns would help it and harm no other. So
   no crop is short while a field that could supply it is above its minimum.
@@ -164,7 +169,8 @@ change is one within the limits:
   rain fills to its bund. Nor could the change be made up for on later days without a spill or a
   worse miss. A storm that takes two or more of its five rounds can break this.
 - No bund is overtopped that earlier turns could have spared without making a field short or
-  overtopping another. This leaves out holding water back where a short crop could take it.
+  overtopping another. This leaves out holding water back where a short crop could take it, as in a
+  field that's emptied and can't be refilled.
 - From the last rain on, no field gains water or room by a day's turns that could have gone to one
   that's over a millimetre further from its range. A field that's filled to its bund is only held to
   that for water on the last day. Sharing before rain, and between days, has only examples. An
