@@ -714,3 +714,42 @@ test "the field below an emptying passes on what it can" with scenarios {
       """
   })
 }
+
+// One field that's emptied on the second day, in files whose optional columns have these names.
+fn run_with_headers(empty_on: Str, rate: Str, hours: Str) -> CommandResult {
+  run_on(
+    "Flat,1000,150,40,3,2027-05-30,2027-06-02,contractor",
+    "from,to,{rate}\ncanal,Flat,2\nFlat,ditch,",
+    "growing,30,40,40",
+    "date,rain_mm,evaporation_mm,canal_m3,{hours}\n2027-06-01,0,5,100,12\n2027-06-02,0,5,100,",
+    more_columns: ",{empty_on},emptied by",
+  )
+}
+
+test "a misspelt optional column is a mistake, and its right spelling is given" with scenarios {
+  with_farm(() => {
+    expect run_with_headers("empty on", "m3_per_hour", "gate_hours") == CommandResult {
+      exit_code: 1,
+      stderr: "paddy: fields.csv: the column empty on should be spelt empty_on\n",
+    }
+
+    expect run_with_headers("empty_on", "M3-per-hour", "gate_hours") == CommandResult {
+      exit_code: 1,
+      stderr: "paddy: connections.csv: the column M3-per-hour should be spelt m3_per_hour\n",
+    }
+
+    expect run_with_headers("empty_on", "m3_per_hour", "GateHours") == CommandResult {
+      exit_code: 1,
+      stderr: "paddy: forecast.csv: the column GateHours should be spelt gate_hours\n",
+    }
+  })
+}
+
+test "capitals alone are accepted, and another column is ignored" with scenarios {
+  with_farm(() => {
+    result = run_with_headers("Empty_On", "m3_per_hour", "gate_hours")
+    expect result == run_with_headers("empty_on", "m3_per_hour", "gate_hours")
+    expect result.stdout.contains("  Flat   emptying     0-0   40.0     -   -  32.0   8.0  0.0\n")
+    expect result.stdout.ends_with("\nEvery target is met, and no bund is overtopped.\n")
+  })
+}
