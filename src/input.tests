@@ -209,3 +209,71 @@ test "a scheme whose water couldn't be added up is refused" {
   expect complaint(texts_with(fields: fields, connections: "", forecast: forecast))
     == "forecast.csv: too many days to count the water of so much land"
 }
+
+// The name with its words joined in any way, its letters in either case, and marks around it.
+fn respelt(edit rng: random.Rng, name: Str) -> Text {
+  marks: [Str] = ["", "", "", " ", "_", "-", ".", "__", "(", "?", "\u{a0}", "\u{2013}"]
+  var header = ""
+  for letter in name.chars {
+    if letter == '_' and rng.below(2) == 0 { continue }
+    if rng.below(8) == 0 { header.add(marks[rng.below(marks.size)]) }
+    header.add(if rng.below(3) == 0 { "{letter}".upper_ascii() } else { "{letter}" })
+  }
+
+  header + marks[rng.below(marks.size)]
+}
+
+// The usual texts, with one more column in this file.
+fn with_column(file: File, header: Str, cell: Str) -> Texts {
+  var texts = texts_with()
+  edit text = match file {
+    :fields => texts.fields
+    :connections => texts.connections
+    :stages => texts.stages
+    :forecast => texts.forecast
+  }
+
+  lines = text.lines()
+  text = "{lines[0]},{header}\n" + lines[1..].map(line => "{line},{cell}\n").join("")
+  texts
+}
+
+// Each with its file, and a cell that makes a difference.
+const optional_samples: [(File, Str, Str)] = [
+  (:fields, "empty_on", "2027-06-01"),
+  (:connections, "m3_per_hour", "2"),
+  (:forecast, "gate_hours", "2"),
+  (:forecast, "ditch_m3", "2"),
+]
+
+test "however an optional column is marked up, it's read or refused, and never ignored" (
+  seed: u64,
+) {
+  var rng = random.new(seed)
+  for (file, name, cell) in optional_samples {
+    header = respelt(edit rng, name)
+    texts = with_column(file, header, cell)
+    if header.trim().lower_ascii() == name {
+      expect read_scheme(texts) == read_scheme(with_column(file, name, cell))
+      expect read_scheme(texts) != read_scheme(texts_with())
+    } else {
+      expect complaint(texts)
+        == "{file.file_name}: the column {header.trim()} should be spelt {name}"
+    }
+  }
+}
+
+test "a column is ignored if it has other letters or digits, or belongs in another file" (
+  seed: u64,
+) {
+  var rng = random.new(seed)
+  for (file, name, cell) in optional_samples {
+    header = respelt(edit rng, name)
+    for other in File.all {
+      for more in ["", "s", "2", "\u{e9}"] {
+        if other == file and more == "" { continue }
+        expect read_scheme(with_column(other, header + more, cell)) == read_scheme(texts_with())
+      }
+    }
+  }
+}
