@@ -33,7 +33,9 @@ take minutes. A season in which most fields are emptied at some time takes up to
 
 ## The files
 The folder holds four CSV files, as [example/](example) does. Other columns are ignored, but no
-two may have the same name.
+two may have the same name. Capitals make no difference to a name. One that has just the letters and
+digits of an optional column of that file, such as `empty on` or `GateHours`, is refused with the right
+spelling. Other misspellings, such as `emty_on`, are ignored like any other column.
 
 | File | Columns | Each row is |
 |-|-|-|

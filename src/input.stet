@@ -2,6 +2,7 @@
 import csv
 import graph
 import time
+import unicode
 import ./scheme { Area, Day, Depth, Field, Hours, Outlet, Rate, Scheme, Stage, Supply }
 
 pub table File | file_name: Str {
@@ -55,13 +56,32 @@ ConnectionRow is csv.Csv
 StageRow is csv.Csv
 DayRow is csv.Csv
 
+fn column_name(header: Str) -> Text { header.trim().lower_ascii() }
+
+fn letters_and_digits(name: Str) -> List<Char> {
+  name.char_list().filter(char => unicode.is_letter(char) or unicode.is_digit(char))
+}
+
+// Other columns are ignored, so a misspelt optional one would be read as blank without a word.
+fn check_spelling(file: File, header: Str, optional: [Str]) {
+  name = column_name(header)
+  for column in optional {
+    if name != column and letters_and_digits(name) == letters_and_digits(column) {
+      fail Mistake { file, message: "the column {header.trim()} should be spelt {column}" }
+    }
+  }
+}
+
 // Returns each row with the number of its line.
 fn read_rows<Row: csv.Csv + Owned>(file: File, text: Str) -> List<(Int, Row)> {
   var rows = List<(Int, Row)>()
   {
     var reader = csv.named_reader(text, ',')
-    reader.rename_columns(name => name.trim().lower_ascii())
-    required = csv.column_names<Row>().filter(name => not optional_columns.has(name))
+    columns = csv.column_names<Row>()
+    optional = optional_columns.filter(name => columns.has(name))
+    for header in reader.names { check_spelling(file, header, optional) }
+    reader.rename_columns(header => column_name(header))
+    required = columns.filter(name => not optional.has(name))
     if required.first_where(name => not reader.names.has(name)) is some(missing) {
       fail Mistake { file, message: "the first line has no column named {missing}" }
     }
