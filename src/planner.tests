@@ -834,3 +834,31 @@ test "a crop takes water that's soon to be let out anyway, rather than an emptie
   ]
   expect outcome(scheme_of(fields, [weather(0), weather(1)])) == [[0, 70, 40], [0, 70, 40]]
 }
+
+// A field of 1,000 m2 that seeps 3 mm a day, and was planted two days before the forecast.
+fn growing(name: Str, start: Depth, outlets: List<Outlet> = [], bund: Depth = 150) -> Field {
+  Field { ..paddy(name, start, outlets), bund, seepage: 3, planted: june(-2) }
+}
+
+// A scheme with one stage, this rain on each day, 5 mm of evaporation, and a closed canal.
+fn rained_on(fields: List<Field>, low: Depth, high: Depth, rains: [Depth]) -> Scheme {
+  days = List.filled_by(rains.size, day => weather(day, rains[day], evaporation: 5))
+  Scheme { fields, stages: [Stage { name: "growing", days: 30, low, high }], days }
+}
+
+test "a field isn't given canal water that the next turn drains" {
+  fields = [
+    growing("a", 70, [:field(1)]),
+    Field { ..growing("b", 30, [:ditch]), seepage: 6, planted: june(3) },
+    Field { ..growing("c", 0, [:ditch]), has_canal_gate: true },
+  ]
+
+  var scheme = rained_on(fields, 20, 28, [0, 0, 0, 0])
+  scheme.days[2].supply = 420
+  expect schedule(scheme) == [
+    [Turn { from: :field(0), to: :field(1), volume: 34 }],
+    [],
+    [Turn { from: :canal, to: :field(2), volume: 36 }],
+    [],
+  ]
+}
