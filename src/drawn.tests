@@ -137,6 +137,51 @@ pub fn two_storms(edit rng: random.Rng, field_count: Int) -> Scheme {
   Scheme { fields, stages: List.filled_by(4, _ => random_stage(edit rng)), days }
 }
 
+// Fields in round numbers that all have an outlet, though the last may not. Most have a crop. The
+// weather is dry but for a few showers and storms, and there's a storm on the last day.
+pub fn terraces(edit rng: random.Rng, max_fields: Int, max_days: Int) -> Scheme {
+  field_count = 2 + rng.below(max_fields - 1)
+  day_count = 2 + rng.below(max_days - 1)
+  gates = rng.below(3)
+  fields = List.filled_by(field_count, at => {
+    var outlets = List<Outlet>()
+    for _ in 0..1 + rng.below(4) / 3 {
+      below = at + 1 + rng.below(min(field_count - at, 3))
+      if below < field_count { outlets.push_unique(:field(below)) }
+    }
+
+    if rng.below(if outlets.is_empty() { 2 } else { 6 }) == 0 { outlets.push(:ditch) }
+    Field {
+      ..paddy("f{at}", Depth(10 * rng.below(8)), outlets, gate: rng.below(4) < gates),
+      area: 1000 << rng.below(3),
+      bund: Depth(90 + 10 * rng.below(8)),
+      seepage: Depth(1 + rng.below(5)),
+      planted: june([-2, -2, -2, -100, rng.below(day_count + 2)][rng.below(5)]),
+    }
+  })
+
+  var days = List.filled_by(day_count, day => {
+    rain = if day == day_count - 1 or rng.below(8) == 0 {
+      50 + 10 * rng.below(6)
+    } else {
+      10 * max(rng.below(8) - 5, 0)
+    }
+
+    weather(day, Depth(rain), 5, Volume(rng.below(2) * 60 * rng.below(8)))
+  })
+
+  low = Depth(20 + 10 * rng.below(3))
+  high = low + Depth(10 * rng.below(5))
+  Scheme { fields, stages: [Stage { name: "growing", days: 30, low, high }], days }
+}
+
+// The same as it is, with emptyings, and with limits too.
+pub fn terraced_seasons(edit rng: random.Rng, max_fields: Int, max_days: Int) -> List<Scheme> {
+  scheme = terraces(edit rng, max_fields, max_days)
+  emptied = with_emptyings(edit rng, scheme)
+  [scheme, copy emptied, with_limits(edit rng, emptied)]
+}
+
 fn rounded(depth: Depth) -> Depth { Depth.units(depth.units / 500 * 500) }
 
 // The same in round numbers, so that fields tie, lose nothing, or end exactly full or exactly dry.

@@ -2,17 +2,17 @@
 import random
 import ./drawn {
   close_plantings, dry_season, emptied_seasons, limited_seasons, random_scheme, rota_scheme,
-  seasons, two_storms, with_emptyings, with_limits, with_ties,
+  seasons, terraced_seasons, two_storms, with_emptyings, with_limits, with_ties,
 }
 import ./drops {
   Standing, could_overtop, harmless_ways, reached_from_stubble, standing, ways_before_rain,
   ways_to_empty, ways_to_hold_instead,
 }
 import ./floodings { Flooding, could_end_shortage, floodings_of, planting_day }
-import ./ledger { DayPlan }
+import ./ledger { DayPlan, Turn }
 import ./planner
 import ./samples { june }
-import ./scheme { Field, Scheme, Volume }
+import ./scheme { Field, Scheme, Source, Volume }
 
 fn plan_for(scheme: Scheme) -> List<DayPlan> { ledger.carry_out(scheme, planner.schedule(scheme)) }
 
@@ -660,4 +660,21 @@ test "a flooded field that's filled to its bund for a refill can still store mor
   scheme = close_plantings(edit rng, 4, 6, plantings: 2)
   _ = [rng.below(3), rng.below(2)]  // The search that found it drew these.
   expect_no_better_pair(with_emptyings(edit rng, scheme))
+}
+
+// Whether a chain of these turns leads from the source to the ditch.
+fn reaches_the_ditch(turns: [Turn], from: Source) -> Bool {
+  turns.filter(turn => turn.from == from).any(turn => match turn.to {
+    :ditch => true
+    :field(at) => reaches_the_ditch(turns, :field(at))
+  })
+}
+
+test "no day's turns carry water from the canal through to the ditch" (seed: u64) {
+  set_time_limit(120s)
+  var rng = random.new(seed), schemes = emptied_seasons(seed)
+  for _ in 0..20 { schemes += terraced_seasons(edit rng, 10, 12) }
+  for scheme in schemes {
+    for turns in planner.schedule(scheme) { expect not reaches_the_ditch(turns, :canal) }
+  }
 }
