@@ -25,6 +25,7 @@
     with no spill, so does this one.
 11. An emptying changes no wanted range but that field's on that day.
 12. Every target that's missed for the sake of an emptying is named.
+13. No day's turns carry water from the canal through to the ditch.
 
 ## Other rules
 - Water that leaves a paddy makes no room in it that day. So a bund holds in whichever order the

@@ -22,6 +22,7 @@ import ./flow { Arc, ArcId, Direction, Goal, Mark, Network, NodeId, Search, unli
 import ./ledger { DayPlan, Turn }
 import ./progress
 import ./scheme { Day, Field, Outlet, Scheme, Source, Volume }
+import ./waste
 
 // The flow along a gate's arc is the volume of its turn.
 data Gate { from: Source, to: Outlet, arc: ArcId, limit: Volume }
@@ -793,5 +794,5 @@ pub fn schedule(scheme: Scheme) -> List<List<Turn>> {
   }
 
   planner.leave_emptied_their_losses()
-  planner.layers.map(layer => planner.turns(layer.gates))
+  planner.layers.map(layer => waste.cut_out(planner.turns(layer.gates), scheme.fields.size))
 }
