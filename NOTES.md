@@ -1,10 +1,7 @@
 # Notes
 
 ## Open questions about the spec
-1. Should an emptying give way if its water would overtop a bund in a later day's rain? Today it does,
-   since bunds come first. Just enough is held back, and the field is named as too deep.
-2. If two fields are emptied on one day and there isn't room for both, should one be emptied in full?
-   Today they share the room like any two deep fields, so both may be left wet.
+None.
 
 ## Rules that must always hold
 1. No turn puts a paddy over its bund, counting that day's rain and everything else that flows in.
@@ -62,7 +59,8 @@
 - What would dry up in a harvested field goes to a short crop or a planting however long after, the
   earliest first. The same goes for a field whose stage wants no water, or that's over a week from
   planting. Which nights such a field stays wet on isn't always the best choice.
-- Water that stands in a field in the week before its planting needn't go early to a crop below.
+- Water that stands in a field in the week before its planting, or before its crop first wants any,
+  needn't go early to a crop below, and may dry up there.
 - A planting counts as short while a crop that it shares water with is short, that day or in the six
   days after. Its flooding starts on the latest day that gives enough for them all, but no more than
   seven days before the shortage.
@@ -97,8 +95,9 @@
   can, but make no other field too deep by it.
 - An emptied field keeps what that day's losses take, unless a crop is short of it, that day or later.
   The canal's water is used first.
-- Water for a storm is only held in an emptied field if leaving other fields too deep, from that day
-  on, wouldn't spare the bund.
+- An emptying gives way to a bund in later rain. Just enough is held back, and the field is named as
+  too deep. Water for a storm is only held in an emptied field if leaving other fields too deep, from
+  that day on, wouldn't spare the bund.
 - Fields that are emptied on one day share room like any deep fields. Neither is made deeper for the
   other's sake.
 - Refilling an emptied field isn't a planting, and no flooding keeps a field wet on its emptying day.

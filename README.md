@@ -123,7 +123,7 @@ emptied, whether or not it has a crop. A date outside the forecast does nothing.
 - **A top-up gives way to a planting.** Water that no target up to the planting day needs is spare
   for flooding, and so is the room that it takes under a bund.
 - **Water isn't left to dry up in an empty field** if a crop that's short later could have had it,
-  except in the week before that field is planted.
+  except in the week before that field is planted, or before its crop first wants any.
 - **A crop keeps its own water,** which is what it would hold if the day's gates stayed shut. Only the
   part above its minimum goes to others. What the day's turns bring it is shared.
 - **A storm gets five rounds at most.** Water that's held back for it serves any crop that's short in

@@ -51,20 +51,11 @@ fn Planner.limit_own_water(edit self, fields: [Field], plots: [Plot]) {
     if turn.to is :field(to) { peaks[to] += turn.volume }
   }
 
-  // A morning doesn't record the arc that a flooding gave it, which makes this ceiling too low. A
-  // refill runs into that, but plans with no emptying have to stay as they were.
-  counts_floodings = @layers.any(layer => not layer.emptied.is_empty())
   for at, plot in plots {
     if @millimetres_off(plot, :fill) <= 0 or peaks[at] < fields[at].capacity() { continue }
-    morning = @layers[@today()].mornings[at]
+    inlet = @layers[@today()].mornings[at].inlet
     gain = @network.held(plot.pool) - own[at]
-    overnight = if counts_floodings {
-      @network.elastic_arc_to(morning.inlet)
-    } else {
-      morning.overnight
-    }
-
-    @network.set_ceiling(morning.inlet, @carried(overnight) + gain)
+    @network.set_ceiling(inlet, @carried(@network.elastic_arc_to(inlet)) + gain)
   }
 }
 

@@ -862,3 +862,22 @@ test "a field isn't given canal water that the next turn drains" {
     [],
   ]
 }
+
+test "a flooded field that's full to its bund stores as much without an emptying as with one" {
+  fields = [
+    Field { ..growing("a", 0, [:field(1)], bund: 100), planted: june(5), has_canal_gate: true },
+    Field { ..growing("b", 0, [:field(2)]), area: 4000, planted: june(3) },
+    Field { ..growing("c", 0, [:field(3)], bund: 80), area: 2000, planted: june(2) },
+    growing("d", 50, [:field(4)], bund: 100),
+    Field { ..growing("e", 0), area: 8000, planted: june(1) },
+    Field { ..growing("apart", 0), planted: june(-100) },
+  ]
+
+  var scheme = rained_on(fields, 50, 80, [0, 0, 0, 0, 0])
+  for edit day in scheme.days[..4] { day.supply = 140 }
+  scheme.days[2].evaporation = 3
+  usual = outcome(scheme)
+  expect usual[3][1] == 38
+  scheme.fields[5].empty_on = june(0)
+  expect outcome(scheme) == usual
+}
