@@ -881,3 +881,33 @@ test "a flooded field that's full to its bund stores as much without an emptying
   scheme.fields[5].empty_on = june(0)
   expect outcome(scheme) == usual
 }
+
+fn spills_by_field(scheme: Scheme) -> List<List<Volume>> {
+  plan = ledger.carry_out(scheme, schedule(scheme))
+  plan.map(day => day.accounts.map(account => account.spilled_out))
+}
+
+test "water that would spill goes ahead, as far as the field below keeps room for its own rain" {
+  (bund, sent, spilled): (Depth, Volume, List<Volume>) =
+    each((125, 10, [20, 0, 15]), (115, 5, [20, 5, 25]))
+  fields = [
+    growing("a", 38, [:field(2)], bund: 90),
+    growing("b", 58, [:field(2)], bund: 120),
+    growing("c", 38, bund: bund),
+  ]
+
+  scheme = rained_on(fields, 30, 70, [0, 80])
+  expect schedule(scheme) == [[Turn { from: :field(1), to: :field(2), volume: sent }], []]
+  expect spills_by_field(scheme) == [[0, 0, 0], spilled]
+}
+
+test "water goes ahead on the first day of a storm, to spare a bund on the second" {
+  fields = [
+    growing("a", 40, [:field(2)]),
+    growing("b", 30, [:field(2)]),
+    growing("c", 30, [:field(3)]),
+    Field { ..growing("d", 30, bund: 200), area: 4000 },
+  ]
+
+  expect spills_by_field(rained_on(fields, 30, 70, [80, 80])) == [[0, 0, 0, 0], [34, 0, 34, 34]]
+}
