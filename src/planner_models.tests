@@ -4,20 +4,10 @@ import time
 import ./drawn { depth_below, dry_season, random_day, random_scheme, rota_scheme, with_limits }
 import ./drops { harmless_ways, most_through, standing }
 import ./ledger { Account, DayPlan, Turn }
+import ./one_turn { possible_turns }
 import ./planner
 import ./samples { june, paddy, weather }
 import ./scheme { Day, Depth, Field, Scheme, Stage, Target, Volume }
-
-// Every turn that the connections allow, from the canal down, with no volume yet.
-fn possible_turns(fields: [Field]) -> List<Turn> {
-  var turns = List<Turn>()
-  for at, field in fields {
-    if field.has_canal_gate { turns.push(Turn { from: :canal, to: :field(at), volume: 0 }) }
-    for to in field.outlets { turns.push(Turn { from: :field(at), to, volume: 0 }) }
-  }
-
-  turns
-}
 
 // How far the field ends from its range. If it should be flooded and has run dry, the losses that
 // it had no water for count too, since its crop went without.

@@ -2,7 +2,7 @@
 import random
 import ./drawn {
   close_plantings, dry_season, emptied_seasons, limited_seasons, random_scheme, rota_scheme,
-  seasons, terraced_seasons, two_storms, with_emptyings, with_limits, with_ties,
+  seasons, terraced_seasons, terraces, two_storms, with_emptyings, with_limits, with_ties,
 }
 import ./drops {
   Standing, could_overtop, harmless_ways, reached_from_stubble, standing, ways_before_rain,
@@ -10,6 +10,7 @@ import ./drops {
 }
 import ./floodings { Flooding, could_end_shortage, floodings_of, planting_day }
 import ./ledger { DayPlan, Turn }
+import ./one_turn { sparings }
 import ./planner
 import ./samples { june }
 import ./scheme { Field, Scheme, Source, Volume }
@@ -676,5 +677,20 @@ test "no day's turns carry water from the canal through to the ditch" (seed: u64
   for _ in 0..20 { schemes += terraced_seasons(edit rng, 10, 12) }
   for scheme in schemes {
     for turns in planner.schedule(scheme) { expect not reaches_the_ditch(turns, :canal) }
+  }
+}
+
+// The rules for short crops come first, so a change that breaks one of those doesn't count.
+fn expect_no_turn_to_spare_a_bund(scheme: Scheme) {
+  expect sparings(scheme, plan_for(scheme)).filter(each => not each.wrongs_a_crop) == []
+}
+
+test "no bund is overtopped that a harmless change to one turn would spare" (seed: u64) {
+  set_time_limit(120s)
+  var rng = random.new(seed)
+  for _ in 0..50 {
+    scheme = terraces(edit rng, 6, 6)
+    expect_no_turn_to_spare_a_bund(scheme)
+    expect_no_turn_to_spare_a_bund(with_limits(edit rng, scheme))
   }
 }
