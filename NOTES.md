@@ -23,6 +23,8 @@ None.
 11. An emptying changes no wanted range but that field's on that day.
 12. Every target that's missed for the sake of an emptying is named.
 13. No day's turns carry water from the canal through to the ditch.
+14. No bund is overtopped that changing one turn would spare, if that leaves no crop shorter, no other
+    spill larger, and no field further over its bund from its own rain. Rules 6 and 7 come before this.
 
 ## Other rules
 - Water that leaves a paddy makes no room in it that day. So a bund holds in whichever order the
@@ -42,6 +44,10 @@ None.
 - Before a storm, a field may be lowered into any other, even a dry one, but not into one that would
   then be overtopped in its place. Stopping one spill can make room to stop another, and the fields
   are gone over five times at most for that.
+- Water that would still spill goes ahead into the fields that the spill would run through, nearest
+  first, even if that leaves them too deep. Each keeps room for its own rain, and spills no more than
+  it would have. Beyond that the spill stays, since a forecast can be too high. If that room is
+  scarce, the smallest spill has it first.
 - A field's own water is what it would hold if that day's gates stayed shut, including what earlier
   turns brought it. Only the part above its minimum, after the day's losses, may go to others, and
   that part is stored ahead for short crops below. Nor does a field give up room that it needs itself.

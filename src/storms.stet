@@ -45,6 +45,7 @@ fn Planner.prepare_for_rain(edit self, storm: Storm, may_go_back: Bool) -> Bool 
   @network.fence_off(if may_go_back { [] } else { @layers.flat_map(layer => layer.short_pools()) })
   if levels.all(level => @network.gap(level, :empty) <= 0) { return false }
   @stop_spills(storm)
+  for at in @spilling(storm) { @send_ahead(storm, at) }
   true
 }
 
@@ -71,6 +72,48 @@ fn Planner.stop_spills(edit self, storm: Storm) {
     }
 
     if not has_helped { return }
+  }
+}
+
+// The fields that would spill. The smallest spills come first, since they're the soonest stopped.
+fn Planner.spilling(self, storm: Storm) -> List<Size> {
+  spills = @safe_levels(storm).map(level => @network.gap(level, :empty))
+  List
+    .filled_by(spills.size, at => Size(at))
+    .filter(at => spills[at] > 0)
+    .sorted_by(at => spills[at])
+}
+
+// The fields that this one's spill would run into, from the top down. Each can take that water
+// ahead of time and spill no more than it would have, as far as it keeps room for its own rain.
+fn Planner.in_path_of_spill(self, storm: Storm, at: Size) -> List<Goal> {
+  levels = @safe_levels(storm)
+  var takers = List<Goal>(), from = at, passing = unlimited
+  while storm.fields[from].spillway() is :field(below) and below > from {
+    decreases storm.fields.size - from
+
+    passing = min(passing, @network.gap(levels[from], :empty))
+    if passing <= 0 { break }
+    brim = storm.brim(below)
+    takers.push(Goal { ..brim, level: min(brim.level, @network.held(brim.node) + passing) })
+    from = below
+  }
+
+  takers
+}
+
+// Lowers a field that would still spill into those that its spill would reach anyway. They're taken
+// one at a time, since what one takes no longer passes to the next.
+fn Planner.send_ahead(edit self, storm: Storm, at: Size) {
+  takers = @in_path_of_spill(storm, at)
+  if takers.is_empty() { return }
+  anyhow = Search { direction: :empty, may_stretch: true }
+  if not @network.can_reroute(anyhow, [storm.mornings[at].inlet], takers) { return }
+  for search in [Search { direction: :empty }, anyhow] {
+    for step in 0..takers.size {
+      taker = @in_path_of_spill(storm, at).get(step) else break
+      @network.reroute(search, [@safe_levels(storm)[at]], [taker])
+    }
   }
 }
 
