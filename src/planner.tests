@@ -911,3 +911,26 @@ test "water goes ahead on the first day of a storm, to spare a bund on the secon
 
   expect spills_by_field(rained_on(fields, 30, 70, [80, 80])) == [[0, 0, 0, 0], [34, 0, 34, 34]]
 }
+
+test "the later of two emptyings gives way to a bund, though neither field can be refilled" {
+  fields = [
+    emptied_on(0, growing("a", 50, [:field(2)])),
+    emptied_on(1, growing("b", 50, [:field(2)])),
+    growing("c", 50),
+  ]
+
+  scheme = rained_on(fields, 30, 70, [0, 0, 0, 60])
+  expect turn_volumes(scheme) == [[42], [22], [], []]
+  expect outcome(scheme) == [[0, 42, 84], [0, 12, 98], [0, 4, 90], [52, 56, 142]]
+  expect spills(scheme) == [0, 0, 0, 0]
+}
+
+test "one emptying gives way to a bund, along with the deep field beside it" {
+  fields = [
+    Field { ..emptied_on(0, growing("a", 70, [:field(2)])), area: 4000 },
+    Field { ..drained_at(1, growing("b", 70, [:field(2)])), area: 4000 },
+    Field { ..growing("c", 40, bund: 120), area: 2000, planted: june(-100) },
+  ]
+
+  expect spills(rained_on(fields, 20, 40, [0, 0, 10, 0, 0, 0, 80])).sum() == 0
+}
