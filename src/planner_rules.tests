@@ -694,3 +694,19 @@ test "no bund is overtopped that a harmless change to one turn would spare" (see
     expect_no_turn_to_spare_a_bund(with_limits(edit rng, scheme))
   }
 }
+
+test "nor is one with emptyings, even where the emptied fields can't be refilled" (seed: u64) {
+  set_time_limit(120s)
+  var rng = random.new(seed)
+  for _ in 0..100 {
+    var scheme = terraces(edit rng, 5, 8)
+    if rng.below(4) > 0 {
+      for edit field in scheme.fields { field.has_canal_gate = false }
+      for edit day in scheme.days[..scheme.days.size - 1] { day.rain = 0 }
+    }
+
+    scheme = with_emptyings(edit rng, scheme)
+    if rng.below(3) == 0 { scheme = with_limits(edit rng, scheme) }
+    expect_no_turn_to_spare_a_bund(scheme)
+  }
+}
