@@ -103,7 +103,8 @@ None.
   The canal's water is used first.
 - An emptying gives way to a bund in later rain. Just enough is held back, and the field is named as
   too deep. Water for a storm is only held in an emptied field if leaving other fields too deep, from
-  that day on, wouldn't spare the bund.
+  that day on, wouldn't spare the bund. The earlier of two emptyings comes first, whether or not the
+  fields can be refilled.
 - Fields that are emptied on one day share room like any deep fields. Neither is made deeper for the
   other's sake.
 - Refilling an emptied field isn't a planting, and no flooding keeps a field wet on its emptying day.

@@ -167,6 +167,12 @@ spec fn Planner.is_no_drier(self, before: Planner) -> Bool {
     and every day, nights in @dry_nights { nights.size <= before.dry_nights[day].size }
 }
 
+// The rank of an overnight arc. An earlier day's maximums come first, and on each day an emptying
+// does.
+fn rank_of(day: Size, is_emptied: Bool) -> Size {
+  2 * day + (if is_emptied { 0 } else { 1 })
+}
+
 // Takes the day's losses from the field's plot, and carries the rest to a new inlet.
 fn Planner.pass_night(edit self, at: Size, plot: Plot) -> Morning {
   left = @network.held(plot.pool) - plot.loss
@@ -174,9 +180,7 @@ fn Planner.pass_night(edit self, at: Size, plot: Plot) -> Morning {
   inlet = @network.add_node(flow)
   low = max(plot.least - plot.loss, 0)
   high = plot.most - plot.loss
-
-  // An earlier day's maximums come first, and on each day an emptying does.
-  rank = 2 * @today() + (if plot.is_emptied { 0 } else { 1 })
+  rank = rank_of(@today(), plot.is_emptied)
   var arc = Arc { from: plot.pool, to: inlet, flow, low, high, is_elastic: true, rank }
   if plot.is_fallow { @layers[@today()].fallow.add(at) }
   if plot.least == 0 and not plot.is_planted_soon and @network.held(plot.pool) > flow {

@@ -38,9 +38,9 @@ fn Planner.prepare_for_rain(edit self, storm: Storm, may_go_back: Bool) -> Bool 
   claim @is_no_drier(old self)
 
   // Each field's own rain comes first, since that may stop the spills that would reach the others.
-  @lower_to(storm.brims(), @safe_levels(storm), may_stretch: false)
+  @lower_to(Search { direction: :empty }, storm.brims(), @safe_levels(storm))
   levels = @safe_levels(storm)
-  @lower_to(levels, levels, may_stretch: false)
+  @lower_to(Search { direction: :empty }, levels, levels)
 
   @network.fence_off(if may_go_back { [] } else { @layers.flat_map(layer => layer.short_pools()) })
   if levels.all(level => @network.gap(level, :empty) <= 0) { return false }
@@ -60,12 +60,7 @@ fn Planner.stop_spills(edit self, storm: Storm) {
       spill = @network.gap(levels[at], :empty)
       if spill <= 0 { continue }
       room = @safe_levels(storm, spared: at)
-      if not @can_lower(room[at].node, room) { continue }
-      @stop_spill(room[at], room, may_stretch: false)
-
-      // A bund matters more than a range, so the last resort leaves fields too deep on earlier
-      // days.
-      @stop_spill(room[at], room, may_stretch: true)
+      @spare_bund(room[at], room)
       if @network.gap(room[at], :empty) == spill { continue }
       levels = @safe_levels(storm)
       has_helped = true
@@ -105,46 +100,80 @@ fn Planner.in_path_of_spill(self, storm: Storm, at: Size) -> List<Goal> {
 // Lowers a field that would still spill into those that its spill would reach anyway. They're taken
 // one at a time, since what one takes no longer passes to the next.
 fn Planner.send_ahead(edit self, storm: Storm, at: Size) {
+  claim @is_no_drier(old self)
+
   takers = @in_path_of_spill(storm, at)
   if takers.is_empty() { return }
   anyhow = Search { direction: :empty, may_stretch: true }
   if not @network.can_reroute(anyhow, [storm.mornings[at].inlet], takers) { return }
-  for search in [Search { direction: :empty }, anyhow] {
-    for step in 0..takers.size {
-      taker = @in_path_of_spill(storm, at).get(step) else break
-      @network.reroute(search, [@safe_levels(storm)[at]], [taker])
+  for step in 0..takers.size {
+    taker = @in_path_of_spill(storm, at).get(step) else break
+    @spare_bund(@safe_levels(storm)[at], [taker])
+  }
+}
+
+// The searches that may spare a bund, from the least harmful. A bund matters more than a range, so
+// all but the first leave fields too deep on earlier days.
+fn Planner.ways_to_spare(self) -> List<Search> {
+  anyhow = Search { direction: :empty, may_stretch: true }
+  var searches: List<Search> = [Search { direction: :empty }]
+
+  // The shortest way may hold water in an early emptying. Easing that goes back, and forgets where
+  // the water went instead. So from then on, the emptyings give way in turn, the latest first.
+  has_gone_back = @returns_left[@layers.size] < max_returns
+  for day, layer in reverse @layers {
+    if has_gone_back and not layer.emptied.is_empty() {
+      searches.push(Search { ..anyhow, least_rank: rank_of(day, is_emptied: false) })
     }
+  }
+
+  searches + [anyhow]
+}
+
+// Lowers one field as far toward the goal as it can, by each of those searches in turn.
+fn Planner.spare_bund(edit self, goal: Goal, room: [Goal]) {
+  claim @is_no_drier(old self)
+
+  searches = @ways_to_spare()
+  var next = 0
+  while next < searches.size and @network.gap(goal, :empty) > 0 {
+    decreases searches.size - next
+
+    next += searches[next..].partition_point(search => not @can_lower(search, goal.node, room))
+    search = searches.get(next) else return
+    @stop_spill(search, goal, room)
+    next += 1
   }
 }
 
 // Most fields that would spill can't be lowered by any means, and one search shows that.
-fn Planner.can_lower(edit self, inlet: NodeId, room: [Goal]) -> Bool {
+fn Planner.can_lower(edit self, search: Search, inlet: NodeId, room: [Goal]) -> Bool {
   var partners = room + [Goal { node: @canal, level: 0 }, Goal { node: @ditch, level: unlimited }]
   partners += @stubble_to_refill()
   for nights in @dry_nights {
     for _, night in nights { partners.push(night.losses_covered) }
   }
 
-  @network.can_reroute(Search { direction: :empty, may_stretch: true }, [inlet], partners)
+  @network.can_reroute(search, [inlet], partners)
 }
 
 // Lowers one field as far toward the goal as it can, into dry fields if there's no other way.
-fn Planner.stop_spill(edit self, goal: Goal, room: [Goal], may_stretch: Bool) {
+fn Planner.stop_spill(edit self, search: Search, goal: Goal, room: [Goal]) {
   claim @is_no_drier(old self)
 
   while @network.gap(goal, :empty) > 0 {
     decreases @dry_total()
 
-    @lower_to([goal], room, may_stretch)
+    @lower_to(search, [goal], room)
     for stubble in @stubble_to_refill() {
-      @network.reroute(Search { direction: :empty, may_stretch }, [goal], [stubble])
-      if @network.gap(stubble, :fill) <= 0 { @lower_to([goal], room, may_stretch) }
+      @network.reroute(search, [goal], [stubble])
+      if @network.gap(stubble, :fill) <= 0 { @lower_to(search, [goal], room) }
     }
 
     if @network.gap(goal, :empty) <= 0 { return }
     nights = @dry_nights.flat_map(nights => nights.values())
     losses = nights.map(night => night.losses_covered)
-    @network.reroute(Search { direction: :empty, may_stretch }, [goal], losses)
+    @network.reroute(search, [goal], losses)
     if not @carry_over(nights) { return }
   }
 }
@@ -168,12 +197,11 @@ fn Planner.carry_over(edit self, nights: [DryNight]) -> Bool {
 
 // Empties the nodes that are above their levels, by watering less, by draining more, and then into
 // the nodes that have `room`.
-fn Planner.lower_to(edit self, levels: [Goal], room: [Goal], may_stretch: Bool) {
-  search = Search { direction: :empty, may_stretch }
+fn Planner.lower_to(edit self, search: Search, levels: [Goal], room: [Goal]) {
   less_watering = Goal { node: @canal, level: 0 }
 
   // Saving water isn't worth leaving a field too deep that could have drained.
-  if not may_stretch { @network.reroute(search, levels, [less_watering]) }
+  if not search.may_stretch { @network.reroute(search, levels, [less_watering]) }
   @network.reroute(search, levels, [Goal { node: @ditch, level: unlimited }])
   @network.reroute(search, levels, room + [less_watering])
 }
