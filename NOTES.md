@@ -40,7 +40,8 @@ None.
 - An earlier day's target comes before a later one's: no field goes short today to save for tomorrow.
 - To spare a bund from forecast rain, a field may be left too deep on the days before. It's never
   drained below its range for that, so a large enough storm is reported as overtopping it.
-- Water that's held back for a storm serves any crop below that's short in the meantime.
+- Water that's held back for a storm serves any crop below that's short in the meantime. After five
+  rounds of that, more is only held back near such a crop if that crop can keep it until the storm.
 - Before a storm, a field may be lowered into any other, even a dry one, but not into one that would
   then be overtopped in its place. Stopping one spill can make room to stop another, and the fields
   are gone over five times at most for that.

@@ -93,7 +93,7 @@ fn Planner.ease_earlier_days(edit self, storm: Storm, may_go_back: Bool) -> Size
   loop {
     decreases @dry_total()
 
-    nights = @dry_nights.flat_map(nights => nights.values())
+    nights = @all_dry_nights()
     mark = @network.mark()
     outside = @add_outside(@safe_levels(storm), nights)
     again = @ease_nights(outside, may_go_back) else @ease_emptyings(outside, may_go_back)

@@ -2,6 +2,8 @@
 //
 // Rerouting follows chains of changes, each of which sends more along an arc or takes back some of
 // what the arc carries. If any chain could do what's asked, one is found (Dinic's algorithm).
+part fence
+
 import graph
 import ./scheme { Volume }
 
@@ -44,6 +46,7 @@ type Node {
   held: Volume,
   arcs: List<ArcId> = [],
   ceiling: Volume = unlimited,  // the most that an elastic arc may bring, however it stretches
+  footing: Footing = Footing {},
 
   // The rest is only used during a search.
   partner_level: Volume? = none,
@@ -58,7 +61,7 @@ pub type Network {
   nodes: List<Node> = [],
   arcs: List<Arc> = [],
   first_flows: List<Volume> = [],  // what each arc carried when it was added
-  fenced: Set<NodeId> = Set(),     // the arcs into these nodes don't stretch
+  fenced: List<NodeId> = [],       // those that are in some zone
   trial: List<Undo>? = none,
 }
 
@@ -171,10 +174,12 @@ fn Arc.helps_by_rising(self, node: NodeId, direction: Direction) -> Bool {
 // How much this arc can still do to fill or empty the node at one end of it.
 fn Network.slack(self, id: ArcId, node: NodeId, search: Search) -> Volume {
   arc = @arcs[id]
-  if not arc.helps_by_rising(node, search.direction) { return arc.flow - arc.low }
-  if not arc.is_elastic { return arc.high - arc.flow }
-  may_stretch = search.may_stretch and arc.rank >= search.least_rank and not @is_fenced(arc.to)
-  high = if may_stretch { unlimited } else { arc.high }
+  if not arc.helps_by_rising(node, search.direction) {
+    return if search.may_stretch and @is_one_way(arc) { 0 } else { arc.flow - arc.low }
+  }
+
+  high = if search.may_stretch { @stretched_high(arc, search) } else { arc.high }
+  if not arc.is_elastic { return high - arc.flow }
   if arc.flow >= high or (arc.toll > 0 and @nodes[arc.from].kept() < arc.toll) { return 0 }
   min(high, @nodes[arc.to].ceiling) - arc.flow
 }
@@ -193,12 +198,21 @@ fn Node.visit(edit self, distance: Int, search: Search) {
   @next_arc = @arcs.partition_point(id => id < search.first_arc)
 }
 
+fn Network.set_partners(edit self, search: Search, partners: [Goal]) {
+  for partner in partners {
+    edit node = @nodes[partner.node]
+    if not search.may_stretch or node.footing.may_keep_water() {
+      node.partner_level = partner.level
+    }
+  }
+}
+
 // Fills or empties the nodes of `goals` as far toward their levels as it can. The water comes from
 // or goes to the `partners`, which don't go past their own levels. No other node's amount changes.
 pub fn Network.reroute(edit self, search: Search, goals: [Goal], partners: [Goal]) {
   claim terminates
 
-  for partner in partners { @nodes[partner.node].partner_level = partner.level }
+  @set_partners(search, partners)
 
   var left = @shortfall(goals, search.direction)
   while left > 0 and partners.any(partner => @could_help(partner, search)) {
@@ -357,7 +371,7 @@ fn Network.could_help(self, partner: Goal, search: Search) -> Bool {
 
 // Whether the partners could fill or empty one of these nodes at all. No water is moved.
 pub fn Network.can_reroute(edit self, search: Search, nodes: [NodeId], partners: [Goal]) -> Bool {
-  for partner in partners { @nodes[partner.node].partner_level = partner.level }
+  @set_partners(search, partners)
 
   var reached = copy nodes
   found = @measure_distances(search, edit reached)
@@ -378,12 +392,6 @@ pub fn Network.in_reach(edit self, search: Search, nodes: [NodeId]) -> Set<NodeI
   for node in reached { @nodes[node].distance = none }
   Set.of(reached)
 }
-
-// Stops arcs from stretching toward these nodes, or any that are able to fill them. This takes the
-// place of any earlier fence.
-pub fn Network.fence_off(edit self, nodes: [NodeId]) { @fenced = @able_to_fill(nodes) }
-
-pub fn Network.is_fenced(self, node: NodeId) -> Bool { @fenced.has(node) }
 
 spec fn Network.unvisited(self) -> Int { @nodes.count(node => node.distance is none) }
 

@@ -35,15 +35,52 @@ test "an elastic arc stretches only when the search allows it" {
   expect network.held(1) == if may_stretch { 10 } else { 0 }
 }
 
-test "no arc stretches toward a fenced node, or one that could pass it water" {
-  (fenced, moved): (List<NodeId>, Volume) = each(([], 10), ([0], 10), ([1], 0), ([2], 0))
+fn Network.stretch_from_first(edit self, to: NodeId) {
+  search = Search { direction: :empty, may_stretch: true }
+  @reroute(search, [Goal { node: 0, level: 0 }], [Goal { node: to, level: unlimited }])
+}
+
+// Node 0 can stretch an arc to node 1, which can fill nodes 2 and 4. Each of those has a night.
+fn forked() -> Network {
+  network_of(
+    [10, 0, 0, 0, 0, 0],
+    [
+      Arc { from: 0, to: 1, high: 0, is_elastic: true },
+      Arc { from: 1, to: 2 },
+      Arc { from: 2, to: 3, low: 4, high: 6, is_elastic: true },
+      Arc { from: 1, to: 4 },
+      Arc { from: 4, to: 5, low: 3, high: 6, is_elastic: true },
+    ],
+  )
+}
+
+test "water that's stretched into a fence only goes to a needy node, and on from there to its low" {
+  (to, moved): (NodeId, Volume) = each((1, 0), (2, 10), (3, 4), (4, 0), (5, 0))
+  var network = forked()
+  network.fence_off([[2]])
+  network.stretch_from_first(to)
+  expect network.held(to) == moved
+}
+
+test "it goes to the earliest group that it could fill, and a new fence takes the old one's place" {
+  (groups, moved): (List<List<NodeId>>, Volume) =
+    each(([], 10), ([[2], [4]], 0), ([[4], [2]], 3), ([[2, 4]], 3))
+  var network = forked()
+  network.fence_off([[2]])
+  network.fence_off(groups)
+  network.stretch_from_first(5)
+  expect network.held(5) == moved
+}
+
+test "a needy node doesn't pass such water on to another, or take less because of it" {
+  (needy, moved): (List<NodeId>, Volume) = each(([4], 10), ([2, 4], 0))
+  other_way = each(Arc { from: 2, to: 4 }, Arc { from: 3, to: 1, flow: 10 })
   elastic = Arc { from: 0, to: 1, high: 0, is_elastic: true }
-  var network = network_of([10, 0, 0], [elastic, Arc { from: 1, to: 2 }])
-  network.fence_off([1])
-  network.fence_off(fenced)
-  search = Search { direction: :fill, may_stretch: true }
-  network.reroute(search, [Goal { node: 1, level: 10 }], [Goal { node: 0, level: 0 }])
-  expect network.held(1) == moved
+  arcs = [elastic, Arc { from: 1, to: 2 }, Arc { from: 3, to: 4 }, other_way]
+  var network = network_of([10, 0, 0, 0, 0], arcs)
+  network.fence_off([needy])
+  network.stretch_from_first(4)
+  expect network.held(4) == moved
 }
 
 test "an elastic arc doesn't stretch past its node's ceiling" {

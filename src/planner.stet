@@ -104,8 +104,9 @@ fn plot_of(pool: NodeId, field: Field, day: Day, scheme: Scheme) -> Plot {
   }
 }
 
-// A crop that ended a day too shallow. Its `water` is its pool's amount plus its overnight flow.
-data ShortCrop { field: Size, pool: NodeId, overnight: ArcId?, water: Volume }
+// A crop that ended a day too shallow. Its `water` is its pool's amount plus its overnight flow,
+// and would have been `enough` at its minimum.
+data ShortCrop { field: Size, pool: NodeId, overnight: ArcId?, water: Volume, enough: Volume }
 
 // A harvested field that lost water on some day. One that's over a week from planting counts as
 // harvested, and so does one that's being emptied. Its pool's amount is `wet` as the day ended, and
@@ -578,17 +579,15 @@ fn Planner.carried(self, overnight: ArcId?) -> Volume {
   overnight.map(arc => @network.flow(arc)) else 0
 }
 
-fn Planner.short_crop(self, field: Size, pool: NodeId, overnight: ArcId?) -> ShortCrop {
-  ShortCrop { field, pool, overnight, water: @network.held(pool) + @carried(overnight) }
+fn Planner.water_of(self, pool: NodeId, overnight: ArcId?) -> Volume {
+  @network.held(pool) + @carried(overnight)
 }
 
 // The first day, from `since` to yesterday, on which a crop that went short could now get more, or
 // has had more out of turn, since water passed through it on the way to a later day.
 fn Planner.first_day_to_relieve(edit self, since: Size) -> Size? {
   for day in since..@today() {
-    if @layers[day].short_crops.any(
-      crop => @short_crop(crop.field, crop.pool, crop.overnight) != crop
-    ) {
+    if @layers[day].short_crops.any(crop => @water_of(crop.pool, crop.overnight) != crop.water) {
       return day
     }
 
@@ -713,7 +712,10 @@ fn Planner.end_day(edit self, plots: [Plot]) -> List<Morning> {
   for at, plot in plots {
     mornings.push(@pass_night(at, plot))
     if @millimetres_off(plot, :fill) <= 0 { continue }
-    crop = @short_crop(at, plot.pool, mornings[at].overnight)
+    overnight = mornings[at].overnight
+    water = @water_of(plot.pool, overnight)
+    enough = water + @network.gap(plot.goal(:fill), :fill)
+    crop = ShortCrop { field: at, pool: plot.pool, overnight, water, enough }
     @layers[@today()].short_crops.push(crop)
   }
 
@@ -739,6 +741,7 @@ fn Planner.plan_day(edit self, scheme: Scheme, day: Day, mornings: [Morning]) ->
   // After going back, easing waits for the last storm, or it would undo what that one calls for.
   is_last_storm = @last_storm == today
   eased = if is_last_storm { @ease_earlier_days(storm, may_go_back) } else { none }
+  @network.fence_off([])
   plots = @open_day(scheme, day, mornings)
   if may_go_back
       and (is_hard or is_last_storm)

@@ -710,3 +710,20 @@ test "nor is one with emptyings, even where the emptied fields can't be refilled
     expect_no_turn_to_spare_a_bund(scheme)
   }
 }
+
+fn drawn_terraces(seed: u64, max_fields: Int, max_days: Int) -> List<Scheme> {
+  var rng = random.new(seed)
+  terraced_seasons(edit rng, max_fields, max_days)
+}
+
+test "a crop that's short later still holds water back when the storm's rounds are used up" {
+  for scheme in drawn_terraces(3903, 10, 16) { expect_no_turn_to_spare_a_bund(scheme) }
+}
+
+test "such water isn't kept from a crop that's short sooner, or let out of a short one" {
+  (seed, fields, days): (u64, Int, Int) = each((875, 16, 30), (1015888, 10, 16), (1028331, 10, 16))
+  for scheme in drawn_terraces(seed, fields, days) {
+    expect_no_needless_shortage(scheme)
+    expect_no_crop_drained(scheme)
+  }
+}

@@ -2,7 +2,7 @@
 part of planner
 
 // A short crop takes the water that's held back above it, and then more may have to be held back.
-// That can go on a drop at a time, so after this many rounds no more is held back above such crops.
+// That can go on a drop at a time, so after this many rounds such crops are fenced off instead.
 const max_returns = 5
 
 // Stopping a spill makes room where it would have landed, which may let another be stopped. That
@@ -42,11 +42,23 @@ fn Planner.prepare_for_rain(edit self, storm: Storm, may_go_back: Bool) -> Bool 
   levels = @safe_levels(storm)
   @lower_to(Search { direction: :empty }, levels, levels)
 
-  @network.fence_off(if may_go_back { [] } else { @layers.flat_map(layer => layer.short_pools()) })
+  if not may_go_back { @fence_off_short_crops() }
   if levels.all(level => @network.gap(level, :empty) <= 0) { return false }
   @stop_spills(storm)
   for at in @spilling(storm) { @send_ahead(storm, at) }
   true
+}
+
+fn Planner.is_still_short(self, crop: ShortCrop) -> Bool {
+  @water_of(crop.pool, @network.elastic_arc_from(crop.pool)) < crop.enough
+}
+
+// From now on, water is only held back within reach of a short crop if it goes to that crop, the
+// earliest first.
+fn Planner.fence_off_short_crops(edit self) {
+  @network.fence_off(@layers.map(layer => {
+    layer.short_crops.filter(crop => @is_still_short(crop)).map(crop => crop.pool)
+  }))
 }
 
 // Takes the fields that would spill one at a time, from the top down. So each can use the room
@@ -162,20 +174,31 @@ fn Planner.stop_spill(edit self, search: Search, goal: Goal, room: [Goal]) {
   claim @is_no_drier(old self)
 
   while @network.gap(goal, :empty) > 0 {
-    decreases @dry_total()
+    decreases (@dry_total(), max(@network.gap(goal, :empty).units, 0))
 
+    spill = @network.gap(goal, :empty)
     @lower_to(search, [goal], room)
     for stubble in @stubble_to_refill() {
       @network.reroute(search, [goal], [stubble])
       if @network.gap(stubble, :fill) <= 0 { @lower_to(search, [goal], room) }
     }
 
-    if @network.gap(goal, :empty) <= 0 { return }
-    nights = @dry_nights.flat_map(nights => nights.values())
-    losses = nights.map(night => night.losses_covered)
-    @network.reroute(search, [goal], losses)
-    if not @carry_over(nights) { return }
+    var has_wetted = false
+    if @network.gap(goal, :empty) > 0 {
+      nights = @all_dry_nights()
+      @network.reroute(search, [goal], nights.map(night => night.losses_covered))
+      has_wetted = @carry_over(nights)
+    }
+
+    // A crop that has had some of this water may leave less to fence off.
+    is_refenced = @network.has_fence() and @network.gap(goal, :empty) < spill
+    if is_refenced { @fence_off_short_crops() }
+    if not has_wetted and not is_refenced { return }
   }
+}
+
+fn Planner.all_dry_nights(self) -> List<DryNight> {
+  @dry_nights.flat_map(nights => nights.values())
 }
 
 // Lets water stay for those of the nights whose losses are covered. Returns whether there were any.
@@ -184,7 +207,7 @@ fn Planner.carry_over(edit self, nights: [DryNight]) -> Bool {
   claim if result { @dry_total() < (old self).dry_total() }
 
   covered = nights.filter(night => {
-    @network.gap(night.losses_covered, :fill) <= 0 and not @network.is_fenced(night.arc.to)
+    @network.gap(night.losses_covered, :fill) <= 0 and not @network.enters_a_zone(night.arc)
   })
 
   for night in covered {

@@ -1,0 +1,68 @@
+// Keeps a search that may stretch arcs from leaving water where a needy node could have had it.
+//
+// The needy nodes come in groups, the most urgent first. Each group has a zone, of the nodes that
+// could fill it but no earlier group. Only a stretched arc can bring more water into a zone, and
+// that water has to serve the group. So it leaves the zone only by bringing an elastic arc up to
+// its `low`. Nor may a needy node pass it on, or take less from elsewhere because of it.
+part of flow
+
+const no_zone = Int.max_value()
+
+// Where a node stands in the fence.
+data Footing {
+  zone: Int = no_zone,
+  is_needy: Bool = false,
+  feeds_needy: Bool = false,  // whether it has an arc to a needy node
+}
+
+fn Footing.may_keep_water(self) -> Bool { @zone == no_zone or @is_needy }
+
+// This takes the place of any earlier fence.
+pub fn Network.fence_off(edit self, groups: [List<NodeId>]) {
+  for node in @fenced { @nodes[node].footing = Footing {} }
+  @fenced.clear()
+  for zone, needy in groups {
+    // The earlier zones are still marked as visited, so the search stops at them.
+    var reached = copy needy
+    _ = @measure_distances(Search { direction: :fill }, edit reached)
+    for node in reached {
+      @nodes[node].footing.zone = min(@nodes[node].footing.zone, zone)
+    }
+
+    for node in needy { @mark_needy(node) }
+    @fenced += reached
+  }
+
+  for node in @fenced { @nodes[node].distance = none }
+}
+
+fn Network.mark_needy(edit self, node: NodeId) {
+  @nodes[node].footing.is_needy = true
+  for id in @nodes[node].arcs.filter(id => @arcs[id].to == node) {
+    edit feeder = @nodes[@arcs[id].from].footing
+    if feeder.zone != no_zone { feeder.feeds_needy = true }
+  }
+}
+
+pub fn Network.has_fence(self) -> Bool { not @fenced.is_empty() }
+
+// Whether the arc leads into a zone, from outside the fence or from a later zone.
+pub fn Network.enters_a_zone(self, arc: Arc) -> Bool {
+  @nodes[arc.to].footing.zone < @nodes[arc.from].footing.zone
+}
+
+// Whether a search that may stretch has to leave the arc all that it carries.
+fn Network.is_one_way(self, arc: Arc) -> Bool {
+  @enters_a_zone(arc) or (@nodes[arc.to].footing.feeds_needy and not arc.is_elastic)
+}
+
+// The most that the arc may carry in a search that may stretch.
+fn Network.stretched_high(self, arc: Arc, search: Search) -> Volume {
+  from = @nodes[arc.from].footing
+  leaves_a_zone = from.zone < @nodes[arc.to].footing.zone
+  if not arc.is_elastic {
+    return if leaves_a_zone or from.is_needy { 0 } else { arc.high }
+  }
+
+  if leaves_a_zone { arc.low } else if arc.rank >= search.least_rank { unlimited } else { arc.high }
+}
