@@ -934,3 +934,21 @@ test "one emptying gives way to a bund, along with the deep field beside it" {
 
   expect spills(rained_on(fields, 20, 40, [0, 0, 10, 0, 0, 0, 80])).sum() == 0
 }
+
+// On the second day, the top field gives the crop some of its losses. It gets them back on the
+// third.
+test "an emptied field that has its losses back can still hold water for a storm" {
+  fields = [
+    Field {
+      ..emptied_on(1, paddy("top", 20, [:field(1)])),
+      area: 4000,
+      bund: 140,
+      seepage: 5,
+      planted: june(3),
+    },
+    Field { ..emptied_on(0, growing("crop", 40, [:field(2)], bund: 120)), area: 2000, seepage: 1 },
+    Field { ..paddy("low", 50), bund: 140, seepage: 2, planted: june(3) },
+  ]
+
+  expect spills_by_field(rained_on(fields, 20, 60, [10, 0, 70, 70]))[3] == [0, 80, 143]
+}

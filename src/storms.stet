@@ -44,6 +44,9 @@ fn Planner.prepare_for_rain(edit self, storm: Storm, may_go_back: Bool) -> Bool 
 
   if not may_go_back { @fence_off_short_crops() }
   if levels.all(level => @network.gap(level, :empty) <= 0) { return false }
+
+  // Other changes may have covered a dry night's losses, and the searches would stop at that night.
+  _ = @carry_over(@all_dry_nights())
   @stop_spills(storm)
   for at in @spilling(storm) { @send_ahead(storm, at) }
   true
