@@ -45,7 +45,7 @@ None.
 - Before a storm, a field may be lowered into any other, even a dry one, but not into one that would
   then be overtopped in its place. Stopping one spill can make room to stop another, and the fields
   are gone over five times at most for that.
-- Water that would still spill goes ahead into the fields that the spill would run through, nearest
+- Water that would still spill goes ahead into the fields that the spill would run through, furthest
   first, even if that leaves them too deep. Each keeps room for its own rain, and spills no more than
   it would have. Beyond that the spill stays, since a forecast can be too high. If that room is
   scarce, the smallest spill has it first.

@@ -727,3 +727,8 @@ test "such water isn't kept from a crop that's short sooner, or let out of a sho
     expect_no_crop_drained(scheme)
   }
 }
+
+test "a field that takes water ahead sends on what would spill from it in turn" {
+  seed: u64 = each(1030494, 1035266)
+  for scheme in drawn_terraces(seed, 10, 16) { expect_no_turn_to_spare_a_bund(scheme) }
+}

@@ -48,7 +48,7 @@ fn Planner.prepare_for_rain(edit self, storm: Storm, may_go_back: Bool) -> Bool 
   // Other changes may have covered a dry night's losses, and the searches would stop at that night.
   _ = @carry_over(@all_dry_nights())
   @stop_spills(storm)
-  for at in @spilling(storm) { @send_ahead(storm, at) }
+  @send_spills_ahead(storm)
   true
 }
 
@@ -85,9 +85,25 @@ fn Planner.stop_spills(edit self, storm: Storm) {
   }
 }
 
+// A field that takes water ahead may then have some to send on itself, so this takes passes too.
+fn Planner.send_spills_ahead(edit self, storm: Storm) {
+  claim @is_no_drier(old self)
+
+  for _ in 0..max_passes {
+    before = @spills(storm)
+    for at in @spilling(storm) { @send_ahead(storm, at) }
+    if @spills(storm) == before { return }
+  }
+}
+
+// What each field would spill. It's negative for one that has room left.
+fn Planner.spills(self, storm: Storm) -> List<Volume> {
+  @safe_levels(storm).map(level => @network.gap(level, :empty))
+}
+
 // The fields that would spill. The smallest spills come first, since they're the soonest stopped.
 fn Planner.spilling(self, storm: Storm) -> List<Size> {
-  spills = @safe_levels(storm).map(level => @network.gap(level, :empty))
+  spills = @spills(storm)
   List
     .filled_by(spills.size, at => Size(at))
     .filter(at => spills[at] > 0)
@@ -113,7 +129,8 @@ fn Planner.in_path_of_spill(self, storm: Storm, at: Size) -> List<Goal> {
 }
 
 // Lowers a field that would still spill into those that its spill would reach anyway. They're taken
-// one at a time, since what one takes no longer passes to the next.
+// one at a time, since what one takes no longer passes to the next. The furthest comes first, as
+// that also spares the fields in between.
 fn Planner.send_ahead(edit self, storm: Storm, at: Size) {
   claim @is_no_drier(old self)
 
@@ -121,8 +138,8 @@ fn Planner.send_ahead(edit self, storm: Storm, at: Size) {
   if takers.is_empty() { return }
   anyhow = Search { direction: :empty, may_stretch: true }
   if not @network.can_reroute(anyhow, [storm.mornings[at].inlet], takers) { return }
-  for step in 0..takers.size {
-    taker = @in_path_of_spill(storm, at).get(step) else break
+  for step in reverse 0..takers.size {
+    taker = @in_path_of_spill(storm, at).get(step) else continue
     @spare_bund(@safe_levels(storm)[at], [taker])
   }
 }
