@@ -23,11 +23,11 @@ def write(name, header, rows):
     Path(name).write_text("\n".join([header] + [",".join(map(str, row)) for row in rows]) + "\n")
 
 
-def run(fields, links, days, rates):
+def run(fields, links, days, rates, stages):
     write("fields.csv", "field,area_m2,bund_mm,start_mm,seepage_mm,planted,empty_on", fields)
     gates = [(*link, rates.get(link, "")) for link in links]
     write("connections.csv", "from,to,m3_per_hour", gates)
-    write("stages.csv", "stage,days,min_mm,max_mm", [("stage", *stage) for stage in STAGES])
+    write("stages.csv", "stage,days,min_mm,max_mm", [("stage", *stage) for stage in stages])
     write("forecast.csv", "date,rain_mm,evaporation_mm,canal_m3,gate_hours,ditch_m3", days)
     began = time.time()
     output = subprocess.run([os.environ["PROGRAM"], "."], check=True, stdout=subprocess.PIPE)
@@ -35,8 +35,8 @@ def run(fields, links, days, rates):
     return output.stdout.decode()
 
 
-def wanted(age):
-    for length, low, high in STAGES:
+def wanted(age, stages):
+    for length, low, high in stages:
         if 0 <= age < length:
             return low, high
         age -= length
@@ -94,12 +94,12 @@ def audit_misses(output, missed, blamed):
     assert sorted(named) == sorted(missed)
 
 
-def audit(fields, links, days, rates={}):
+def audit(fields, links, days, rates={}, stages=STAGES):
     """The fields have to be listed from the top down. A field's last cell may be left out, and a
     day's last two."""
     fields = [(*field, "")[:7] for field in fields]
     days = [(*day, "", "")[:6] for day in days]
-    output = run(fields, links, days, rates)
+    output = run(fields, links, days, rates, stages)
     per_mm = {name: Fraction(area, 1000) for name, area, *_ in fields}
     water = {name: start * per_mm[name] for name, _, _, start, *_ in fields}
     spillway = dict(reversed(links))
@@ -140,7 +140,7 @@ def audit(fields, links, days, rates={}):
             depth = water[name] / per_mm[name]
             stage, printed_range, printed_depth, note = ends[name]
             assert abs(Fraction(printed_depth) - depth) <= Fraction(1, 20)
-            target = (0, 0) if name in emptied else wanted((today - planted).days)
+            target = (0, 0) if name in emptied else wanted((today - planted).days, stages)
             assert stage == ("emptying" if name in emptied else "stage" if target else "no crop")
             assert printed_range == ("%d-%d" % target if target else "any")
             low, high = target or (0, bund)
