@@ -1,3 +1,5 @@
+import random
+
 fn network_of(held: [Volume], arcs: [Arc]) -> Network {
   var network = Network.new()
   for amount in held { _ = network.add_node(amount) }
@@ -302,4 +304,128 @@ test "a flow's other way is found however long it is, unless it's used up" {
   arcs.push(Arc { from: 0, to: length + 1, flow: 5, is_elastic: true })
   var network = network_of(List.filled(length + 2, Volume(0)), arcs)
   expect network.may_bypass(0) == (high > 0)
+}
+
+// An arc of a chain, and the end of it that's nearer to the goal.
+data Link { node: NodeId, arc: ArcId }
+
+// The first of the shortest chains from the goal to a partner, and that partner.
+fn Network.first_chain(self, search: Search, goal: NodeId) -> (List<Link>, NodeId)? {
+  var chains = Map.of_pairs([(goal, List<Link>())]), waiting: List<NodeId> = [goal]
+  while not waiting.is_empty() {
+    node = waiting.remove(0)
+    for arc in @nodes[node].arcs {
+      next = @arcs[arc].other_end(node)
+      if arc < search.first_arc or chains.has(next) or @slack(arc, node, search) <= 0 { continue }
+      chain = chains[node] + [Link { node, arc }]
+      if @nodes[next].offer(search.direction) > 0 { return (chain, next) }
+      chains[next] = chain
+      waiting.push(next)
+    }
+  }
+
+  none
+}
+
+// Uses up one shortest chain at a time, and remembers nothing from one to the next.
+fn Network.reroute_plainly(edit self, search: Search, goals: [Goal], partners: [Goal]) {
+  direction = search.direction
+  @set_partners(search, partners)
+  loop {
+    ways = goals
+      .filter(goal => @gap(goal, direction) > 0)
+      .filter_map(goal => @first_chain(search, goal.node).map(way => (goal, way.0, way.1)))
+    (goal, chain, partner) = copy (ways.min_by(way => way.1.size) else return)
+    var amount = min(@gap(goal, direction), @nodes[partner].offer(direction))
+    for link in chain { amount = min(amount, @slack(link.arc, link.node, search)) }
+    for link in chain {
+      edit arc = @arcs[link.arc]
+      arc.flow += if arc.helps_by_rising(link.node, direction) { amount } else { -amount }
+    }
+
+    @nodes[goal.node].held += amount * direction.sign
+    @nodes[partner].held -= amount * direction.sign
+  }
+}
+
+const drawn_nodes = 14
+
+fn drawn_amount(edit rng: random.Rng) -> Volume { Volume(rng.below(7)) }
+
+// Most arcs are short, so that chains are long.
+fn drawn_arc(edit rng: random.Rng) -> Arc {
+  from = rng.below(drawn_nodes)
+  is_elastic = rng.below(3) == 0
+  Arc {
+    from,
+    to: (from + 1 + rng.below(3)) % drawn_nodes,
+    flow: drawn_amount(edit rng) * rng.below(2),
+    high: drawn_amount(edit rng),
+    is_elastic,
+    rank: rng.below(3),
+    toll: if is_elastic { drawn_amount(edit rng) * rng.below(2) } else { 0 },
+  }
+}
+
+// Changes the network in one of the ways that could leave a search's memory out of date.
+fn Network.disturb(edit self, edit rng: random.Rng) {
+  (arc, node) = (rng.below(@arcs.size), rng.below(drawn_nodes))
+  match rng.below(9) {
+    0 => _ = @add_arc(drawn_arc(edit rng))
+    1 => @set_bounds(arc, 0, drawn_amount(edit rng))
+    2 => @set_ceiling(node, drawn_amount(edit rng) * 3)
+    3 => @fence_off(List.filled(rng.below(2), [node]))
+    4 => _ = @ease(arc, may_stretch: rng.below(2) == 0)
+    5 => _ = @bypass(node)
+    6 => if @arcs[arc].is_elastic { @close(arc) }
+    7 => if @trial is none { @begin_trial() } else { @cancel_trial() }
+    else => if @trial is none {
+      mark = @mark()
+      added = @add_node()
+      _ = @add_arc(Arc { from: node, to: added })
+      @reroute(
+        Search { direction: :empty },
+        [Goal { node: 0, level: 0 }],
+        [Goal { node: added, level: 3 }],
+      )
+      @cut_back_to(mark)
+    }
+  }
+}
+
+test "whatever went before, rerouting takes the shortest chains, in the order of goals and arcs" (
+  seed: u64,
+) {
+  var rng = random.new(seed)
+  amounts = List.filled_by(drawn_nodes, _ => drawn_amount(edit rng))
+  var network = network_of(amounts, List.filled_by(22, _ => drawn_arc(edit rng)))
+  var search = Search { direction: :empty }, partners = List<Goal>()
+  for _ in 0..300 {
+    if rng.below(4) == 0 { network.disturb(edit rng) }
+
+    // The same search and partners are often used for several calls, as when water is shared.
+    if rng.below(3) == 0 {
+      search = Search {
+        direction: if rng.below(3) == 0 { :fill } else { :empty },
+        may_stretch: rng.below(3) == 0,
+        least_rank: rng.below(5) / 4,
+        first_arc: 3 * (rng.below(5) / 4),
+      }
+
+      partners = List.filled_by(2, _ => {
+        Goal { node: rng.below(drawn_nodes), level: drawn_amount(edit rng) }
+      })
+    }
+
+    goals = List
+      .filled_by(3, _ => Size(rng.below(drawn_nodes)))
+      .filter(node => not partners.any(partner => partner.node == node))
+      .map(node => Goal { node, level: network.held(node) + Volume(search.direction.sign) })
+    var plain = copy network
+    plain.reroute_plainly(search, goals, partners)
+    expect network.can_reroute(search, goals.map(goal => goal.node), partners)
+      == (plain.arcs != network.arcs)
+    network.reroute(search, goals, partners)
+    expect (network.arcs, network.amounts()) == (plain.arcs, plain.amounts())
+  }
 }
