@@ -20,7 +20,7 @@ fn Footing.may_keep_water(self) -> Bool { @zone == no_zone or @is_needy }
 // This takes the place of any earlier fence.
 pub fn Network.fence_off(edit self, groups: [List<NodeId>]) {
   for node in @fenced { @nodes[node].footing = Footing {} }
-  @fenced.clear()
+  unfenced = replace(edit @fenced, [])
   for zone, needy in groups {
     // The earlier zones are still marked as visited, so the search stops at them.
     var reached = copy needy
@@ -34,6 +34,13 @@ pub fn Network.fence_off(edit self, groups: [List<NodeId>]) {
   }
 
   for node in @fenced { @nodes[node].distance = none }
+  for node in unfenced { @breach_around(node) }
+}
+
+// Call this when the searches that stretch are over for a while. Their basins are slow to keep up.
+pub fn Network.stop_stretching(edit self) {
+  @basins.retain(each => not each.search.may_stretch)
+  @fence_off([])
 }
 
 fn Network.mark_needy(edit self, node: NodeId) {
@@ -53,7 +60,8 @@ pub fn Network.enters_a_zone(self, arc: Arc) -> Bool {
 
 // Whether a search that may stretch has to leave the arc all that it carries.
 fn Network.is_one_way(self, arc: Arc) -> Bool {
-  @enters_a_zone(arc) or (@nodes[arc.to].footing.feeds_needy and not arc.is_elastic)
+  @has_fence()
+    and (@enters_a_zone(arc) or (@nodes[arc.to].footing.feeds_needy and not arc.is_elastic))
 }
 
 // The most that the arc may carry in a search that may stretch.

@@ -2,7 +2,7 @@
 //
 // Rerouting follows chains of changes, each of which sends more along an arc or takes back some of
 // what the arc carries. If any chain could do what's asked, one is found (Dinic's algorithm).
-part fence
+part basins, fence
 
 import graph
 import ./scheme { Volume }
@@ -47,8 +47,9 @@ type Node {
   arcs: List<ArcId> = [],
   ceiling: Volume = unlimited,  // the most that an elastic arc may bring, however it stretches
   footing: Footing = Footing {},
+  has_toll: Bool = false,  // whether an arc with a toll has ever left it
 
-  // The rest is only used during a search.
+  // The rest is only used by searches.
   partner_level: Volume? = none,
   distance: Int? = none,
   next_arc: Size = 0,  // the arcs before this one are known to lead nowhere
@@ -63,6 +64,7 @@ pub type Network {
   first_flows: List<Volume> = [],  // what each arc carried when it was added
   fenced: List<NodeId> = [],       // those that are in some zone
   trial: List<Undo>? = none,
+  basins: List<Basins> = [],
 }
 
 pub fn Network.new() -> Network { Network {} }
@@ -72,24 +74,36 @@ pub fn Network.add_node(edit self, held: Volume = 0) -> NodeId {
   @nodes.size - 1
 }
 
+// Searches remember what they've learned. So apart from rerouting, any change that may give an arc
+// slack has to be followed by one of these.
+fn Network.loosen(edit self, id: ArcId) { @breach(id) }
+
+fn Network.loosen_around(edit self, node: NodeId) { @breach_around(node) }
+
+fn Network.forget(edit self) { @basins.clear() }
+
 // The arc's flow has already happened, so adding it doesn't change what its nodes hold.
 pub fn Network.add_arc(edit self, arc: Arc) -> ArcId {
   id = @arcs.size
   @nodes[arc.from].arcs.push(id)
   @nodes[arc.to].arcs.push(id)
+  if arc.toll > 0 { @nodes[arc.from].has_toll = true }
   @arcs.push(arc)
   @first_flows.push(arc.flow)
   @remember(:added_arc)
+  @loosen(id)
   id
 }
 
 pub fn Network.set_bounds(edit self, arc: ArcId, low: Volume, high: Volume) {
   @arcs[arc].low = low
   @arcs[arc].high = high
+  @loosen(arc)
 }
 
 pub fn Network.set_ceiling(edit self, node: NodeId, ceiling: Volume) {
   @nodes[node].ceiling = ceiling
+  @loosen_around(node)
 }
 
 // Returns the arc as it is now, and the flow that it was added with.
@@ -109,6 +123,7 @@ pub fn Network.mark(self) -> Mark { Mark { nodes: @nodes.size, arcs: @arcs.size 
 // such an arc goes back to the node that it left. The other arcs keep their flows, but any that
 // were added since the mark get new ids.
 pub fn Network.cut_back_to(edit self, mark: Mark) {
+  @forget()
   var kept = List<(Arc, Volume)>()
   while @arcs.size > mark.arcs {
     (arc, first_flow) = @remove_last_arc()
@@ -134,6 +149,7 @@ pub fn Network.keep_trial(edit self) { @trial = none }
 
 pub fn Network.cancel_trial(edit self) {
   changes = @trial.take() else panic("a trial was begun")
+  @forget()
   for change in reverse changes {
     match change {
       :flow(arc, flow) => @arcs[arc].flow = flow
@@ -180,7 +196,7 @@ fn Network.slack(self, id: ArcId, node: NodeId, search: Search) -> Volume {
 
   high = if search.may_stretch { @stretched_high(arc, search) } else { arc.high }
   if not arc.is_elastic { return high - arc.flow }
-  if arc.flow >= high or (arc.toll > 0 and @nodes[arc.from].kept() < arc.toll) { return 0 }
+  if arc.flow >= high or (arc.toll > 0 and @nodes[arc.from].kept(search) < arc.toll) { return 0 }
   min(high, @nodes[arc.to].ceiling) - arc.flow
 }
 
@@ -191,11 +207,18 @@ fn Node.offer(self, direction: Direction) -> Volume {
 }
 
 // The least that the node may be left with, if it's a partner in this search.
-fn Node.kept(self) -> Volume { min(@held, @partner_level else @held) }
+fn Node.kept(self, search: Search) -> Volume {
+  if search.direction is :fill { min(@held, @partner_level else @held) } else { @held }
+}
+
+// Where the arcs that the search may change begin, in the node's list.
+fn Node.first_slot(self, search: Search) -> Size {
+  if search.first_arc == 0 { 0 } else { @arcs.partition_point(id => id < search.first_arc) }
+}
 
 fn Node.visit(edit self, distance: Int, search: Search) {
   @distance = distance
-  @next_arc = @arcs.partition_point(id => id < search.first_arc)
+  @next_arc = @first_slot(search)
 }
 
 fn Network.set_partners(edit self, search: Search, partners: [Goal]) {
@@ -205,6 +228,10 @@ fn Network.set_partners(edit self, search: Search, partners: [Goal]) {
       node.partner_level = partner.level
     }
   }
+}
+
+fn Network.clear_partners(edit self, partners: [Goal]) {
+  for partner in partners { @nodes[partner.node].partner_level = none }
 }
 
 // Fills or empties the nodes of `goals` as far toward their levels as it can. The water comes from
@@ -220,8 +247,10 @@ pub fn Network.reroute(edit self, search: Search, goals: [Goal], partners: [Goal
 
     unmet = goals.filter(goal => @gap(goal, search.direction) > 0)
     var reached = unmet.map(goal => goal.node)
-    if @measure_distances(search, edit reached) {
-      for goal in unmet { @serve(search, goal) }
+    if @look_for_partners(search, @floor(search, partners), edit reached) {
+      for goal in unmet {
+        if @nodes[goal.node].distance == 0 { @serve(search, goal) }
+      }
     }
 
     for node in reached { @nodes[node].distance = none }
@@ -230,7 +259,7 @@ pub fn Network.reroute(edit self, search: Search, goals: [Goal], partners: [Goal
     left = still_left
   }
 
-  for partner in partners { @nodes[partner.node].partner_level = none }
+  @clear_partners(partners)
 }
 
 fn Network.shortfall(self, goals: [Goal], direction: Direction) -> Volume {
@@ -263,7 +292,11 @@ pub fn Network.circuits(self) -> List<u32> {
 // A search for somewhere else to send the arc's flow. If it may stretch, that's only arcs of higher
 // rank.
 pub fn Network.easing(self, id: ArcId, may_stretch: Bool) -> Search {
-  Search { direction: :empty, may_stretch, least_rank: @arcs[id].rank + 1 }
+  Search {
+    direction: :empty,
+    may_stretch,
+    least_rank: if may_stretch { @arcs[id].rank + 1 } else { 0 },
+  }
 }
 
 // Sends what it can of the arc's flow above `high` by other arcs, to the same end or else to the
@@ -323,6 +356,7 @@ pub fn Network.bypass(edit self, node: NodeId) -> Bool {
     @reroute(Search { direction: :fill }, [end], [start])
     @shift(id, @gap(end, :fill))
     @arcs[id].high = arc.high
+    @loosen(id)
   }
 
   @elastic_flows_from(node).is_empty()
@@ -359,6 +393,10 @@ fn Network.shift(edit self, id: ArcId, amount: Volume) {
   @arcs[id].flow += amount
   @nodes[arc.from].held -= amount
   @nodes[arc.to].held += amount
+  @loosen(id)
+  for node in [arc.from, arc.to] {
+    if @nodes[node].has_toll { @loosen_around(node) }
+  }
 }
 
 // Whether the partner has something to offer, and an arc to move it along. If none does, as when
@@ -374,9 +412,9 @@ pub fn Network.can_reroute(edit self, search: Search, nodes: [NodeId], partners:
   @set_partners(search, partners)
 
   var reached = copy nodes
-  found = @measure_distances(search, edit reached)
+  found = @look_for_partners(search, @floor(search, partners), edit reached)
   for node in reached { @nodes[node].distance = none }
-  for partner in partners { @nodes[partner.node].partner_level = none }
+  @clear_partners(partners)
   found
 }
 
@@ -396,8 +434,14 @@ pub fn Network.in_reach(edit self, search: Search, nodes: [NodeId]) -> Set<NodeI
 spec fn Network.unvisited(self) -> Int { @nodes.count(node => node.distance is none) }
 
 // Searches outward from the nodes in `reached`, adding those that it meets, as far as the nearest
-// partners that have something to offer. Returns whether there are any.
-fn Network.measure_distances(edit self, search: Search, edit reached: List<NodeId>) -> Bool {
+// partners that have something to offer. It skips the basins below the `floor`. Returns whether
+// there are any such partners.
+fn Network.measure_distances(
+  edit self,
+  search: Search,
+  edit reached: List<NodeId>,
+  floor: Int = 0,
+) -> Bool {
   claim terminates
 
   for node in reached { @nodes[node].visit(0, search) }
@@ -412,13 +456,13 @@ fn Network.measure_distances(edit self, search: Search, edit reached: List<NodeI
     ring_end = reached.size
     for at in done..ring_end {
       node = reached[at]
-      for slot in @nodes[node].next_arc..@nodes[node].arcs.size {
+      for slot in @nodes[node].first_slot(search)..@nodes[node].arcs.size {
         // No node is reached twice.
         invariant reached.size + @unvisited() == reachable
 
         id = @nodes[node].arcs[slot]
         next = @arcs[id].other_end(node)
-        if @slack(id, node, search) <= 0 or @nodes[next].distance is not none { continue }
+        if @nodes[next].distance is not none or not @leads_on(id, node, search, floor) { continue }
         @nodes[next].visit(distance, search)
         reached.push(next)
         if @nodes[next].offer(search.direction) > 0 { found = true }
@@ -429,6 +473,10 @@ fn Network.measure_distances(edit self, search: Search, edit reached: List<NodeI
   }
 
   found
+}
+
+inline fn Network.leads_on(self, id: ArcId, node: NodeId, search: Search, floor: Int) -> Bool {
+  @slack(id, node, search) > 0 and not @is_below(floor, @arcs[id].other_end(node))
 }
 
 // One link in a chain of changes: an arc, and the end of it that's nearer to the goal.
@@ -504,9 +552,15 @@ fn Network.apply(edit self, search: Search, goal: Goal, chain: [Step], partner: 
     @remember(:flow(step.arc, @flow(step.arc)))
     edit arc = @arcs[step.arc]
     arc.flow += if arc.helps_by_rising(step.node, search.direction) { amount } else { -amount }
+    @breach(step.arc)
   }
 
   for node in [goal.node, partner] { @remember(:held(node, @held(node))) }
   @nodes[goal.node].held += amount * search.direction.sign
   @nodes[partner].held -= amount * search.direction.sign
+
+  // The node that gains may now have its toll. If that's a goal, its arc may be another's short
+  // cut.
+  if search.direction is :fill and @nodes[goal.node].has_toll { @loosen_around(goal.node) }
+  if search.direction is :empty and @nodes[partner].has_toll { @breach_around(partner) }
 }

@@ -741,7 +741,7 @@ fn Planner.plan_day(edit self, scheme: Scheme, day: Day, mornings: [Morning]) ->
   // After going back, easing waits for the last storm, or it would undo what that one calls for.
   is_last_storm = @last_storm == today
   eased = if is_last_storm { @ease_earlier_days(storm, may_go_back) } else { none }
-  @network.fence_off([])
+  @network.stop_stretching()
   plots = @open_day(scheme, day, mornings)
   if may_go_back
       and (is_hard or is_last_storm)
