@@ -34,6 +34,7 @@ pub fn Network.fence_off(edit self, groups: [List<NodeId>]) {
   }
 
   for node in @fenced { @nodes[node].distance = none }
+  @bearings.are_lost = true
   for node in unfenced { @breach_around(node) }
 }
 

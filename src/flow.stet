@@ -2,7 +2,7 @@
 //
 // Rerouting follows chains of changes, each of which sends more along an arc or takes back some of
 // what the arc carries. If any chain could do what's asked, one is found (Dinic's algorithm).
-part basins, fence
+part basins, bearings, fence
 
 import graph
 import ./scheme { Volume }
@@ -34,6 +34,10 @@ pub table Direction | sign: Int {
   empty             | -1
 }
 
+fn Direction.opposite(self) -> Direction {
+  if self == :fill { :empty } else { :fill }
+}
+
 pub data Search {
   direction: Direction,
   may_stretch: Bool = false,
@@ -52,7 +56,8 @@ type Node {
   // The rest is only used by searches.
   partner_level: Volume? = none,
   distance: Int? = none,
-  next_arc: Size = 0,  // the arcs before this one are known to lead nowhere
+  least_steps: Int = 0,  // no chain from here to a partner is shorter
+  next_arc: Size = 0,    // the arcs before this one are known to lead no nearer
 }
 
 // What something was before a change that may have to be undone.
@@ -64,6 +69,7 @@ pub type Network {
   first_flows: List<Volume> = [],  // what each arc carried when it was added
   fenced: List<NodeId> = [],       // those that are in some zone
   trial: List<Undo>? = none,
+  bearings: Bearings = Bearings { search: Search { direction: :fill } },
   basins: List<Basins> = [],
 }
 
@@ -76,11 +82,20 @@ pub fn Network.add_node(edit self, held: Volume = 0) -> NodeId {
 
 // Searches remember what they've learned. So apart from rerouting, any change that may give an arc
 // slack has to be followed by one of these.
-fn Network.loosen(edit self, id: ArcId) { @breach(id) }
+fn Network.loosen(edit self, id: ArcId) {
+  @bearings.are_lost = true
+  @breach(id)
+}
 
-fn Network.loosen_around(edit self, node: NodeId) { @breach_around(node) }
+fn Network.loosen_around(edit self, node: NodeId) {
+  @bearings.are_lost = true
+  @breach_around(node)
+}
 
-fn Network.forget(edit self) { @basins.clear() }
+fn Network.forget(edit self) {
+  @clear_bearings()
+  @basins.clear()
+}
 
 // The arc's flow has already happened, so adding it doesn't change what its nodes hold.
 pub fn Network.add_arc(edit self, arc: Arc) -> ArcId {
@@ -216,11 +231,6 @@ fn Node.first_slot(self, search: Search) -> Size {
   if search.first_arc == 0 { 0 } else { @arcs.partition_point(id => id < search.first_arc) }
 }
 
-fn Node.visit(edit self, distance: Int, search: Search) {
-  @distance = distance
-  @next_arc = @first_slot(search)
-}
-
 fn Network.set_partners(edit self, search: Search, partners: [Goal]) {
   for partner in partners {
     edit node = @nodes[partner.node]
@@ -246,14 +256,8 @@ pub fn Network.reroute(edit self, search: Search, goals: [Goal], partners: [Goal
     decreases max(left.units, 0)
 
     unmet = goals.filter(goal => @gap(goal, search.direction) > 0)
-    var reached = unmet.map(goal => goal.node)
-    if @look_for_partners(search, @floor(search, partners), edit reached) {
-      for goal in unmet {
-        if @nodes[goal.node].distance == 0 { @serve(search, goal) }
-      }
-    }
-
-    for node in reached { @nodes[node].distance = none }
+    @take_bearings(search, partners)
+    @serve_nearest(search, unmet, partners)
     still_left = @shortfall(unmet, search.direction)
     if still_left >= left { break }
     left = still_left
@@ -444,7 +448,7 @@ fn Network.measure_distances(
 ) -> Bool {
   claim terminates
 
-  for node in reached { @nodes[node].visit(0, search) }
+  for node in reached { @nodes[node].distance = 0 }
 
   var done = 0, distance = 0, found = false
   spec reachable = reached.size + @unvisited()
@@ -463,7 +467,7 @@ fn Network.measure_distances(
         id = @nodes[node].arcs[slot]
         next = @arcs[id].other_end(node)
         if @nodes[next].distance is not none or not @leads_on(id, node, search, floor) { continue }
-        @nodes[next].visit(distance, search)
+        @nodes[next].distance = distance
         reached.push(next)
         if @nodes[next].offer(search.direction) > 0 { found = true }
       }
@@ -473,74 +477,6 @@ fn Network.measure_distances(
   }
 
   found
-}
-
-inline fn Network.leads_on(self, id: ArcId, node: NodeId, search: Search, floor: Int) -> Bool {
-  @slack(id, node, search) > 0 and not @is_below(floor, @arcs[id].other_end(node))
-}
-
-// One link in a chain of changes: an arc, and the end of it that's nearer to the goal.
-data Step { node: NodeId, arc: ArcId }
-
-spec fn Network.untried_arcs(self) -> Int {
-  @nodes.sum(node => max(node.arcs.size - node.next_arc, 0))
-}
-
-// Each step is one further from the goal, along an arc that's still being tried and has slack.
-spec fn Network.is_open_chain(self, chain: [Step], search: Search) -> Bool {
-  every at, step in chain {
-    step.node < @nodes.size
-      and step.arc < @arcs.size
-      and @nodes[step.node].distance == at
-      and @nodes[step.node].next_arc < @nodes[step.node].arcs.size
-      and @slack(step.arc, step.node, search) > 0
-  }
-}
-
-// Uses up the shortest chains between the goal and the partners, until it's met or none is left.
-fn Network.serve(edit self, search: Search, goal: Goal) {
-  require @nodes[goal.node].distance == 0
-  claim terminates
-
-  spec furthest = @nodes.map(node => node.distance else 0).max() else 0
-  var chain = List<Step>(), node = goal.node
-  while @gap(goal, search.direction) > 0 {
-    invariant @nodes.size == (old @nodes).size and node < @nodes.size
-    invariant every at, each in @nodes { each.distance == (old @nodes)[at].distance }
-    invariant @is_open_chain(chain, search)
-      and @nodes[node].distance == chain.size
-      and chain.size <= furthest
-    decreases (max(@gap(goal, search.direction).units, 0), @untried_arcs(), furthest - chain.size)
-
-    if node != goal.node and @nodes[node].offer(search.direction) > 0 {
-      @apply(search, goal, chain, node)
-      chain.clear()
-      node = goal.node
-    } else if @next_arc_from(node, search) is some(arc) {
-      chain.push(Step { node, arc })
-      node = @arcs[arc].other_end(node)
-    } else {
-      node = (chain.pop() else return).node
-      @nodes[node].next_arc += 1
-    }
-  }
-}
-
-// An arc that has slack, and leads one step further from the goals.
-fn Network.next_arc_from(edit self, node: NodeId, search: Search) -> ArcId? {
-  claim terminates
-
-  further = @nodes[node].distance.map(distance => distance + 1)
-  while @nodes[node].arcs.get(@nodes[node].next_arc) is some(id) {
-    decreases max(@nodes[node].arcs.size - @nodes[node].next_arc, 0)
-
-    next = @arcs[id].other_end(node)
-    if @slack(id, node, search) > 0 and @nodes[next].distance == further { return id }
-
-    @nodes[node].next_arc += 1
-  }
-
-  none
 }
 
 // Moves as much as the goal, the partner and every step between them allow.
