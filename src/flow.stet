@@ -437,6 +437,13 @@ pub fn Network.in_reach(edit self, search: Search, nodes: [NodeId]) -> Set<NodeI
 
 spec fn Network.unvisited(self) -> Int { @nodes.count(node => node.distance is none) }
 
+// A long search mostly waits for memory, unless it asks for each node's arcs a little ahead.
+const nodes_ahead = 4
+
+fn Network.prefetch_arcs(self, node: NodeId) {
+  for id in @nodes[node].arcs.first_items(4) { @arcs.prefetch(id) }
+}
+
 // Searches outward from the nodes in `reached`, adding those that it meets, as far as the nearest
 // partners that have something to offer. It skips the basins below the `floor`. Returns whether
 // there are any such partners.
@@ -460,6 +467,7 @@ fn Network.measure_distances(
     ring_end = reached.size
     for at in done..ring_end {
       node = reached[at]
+      if reached.get(at + nodes_ahead) is some(soon) { @prefetch_arcs(soon) }
       for slot in @nodes[node].first_slot(search)..@nodes[node].arcs.size {
         // No node is reached twice.
         invariant reached.size + @unvisited() == reachable
@@ -469,6 +477,7 @@ fn Network.measure_distances(
         if @nodes[next].distance is not none or not @leads_on(id, node, search, floor) { continue }
         @nodes[next].distance = distance
         reached.push(next)
+        @nodes[next].arcs.prefetch(0)
         if @nodes[next].offer(search.direction) > 0 { found = true }
       }
     }
