@@ -1,7 +1,7 @@
 // A network in which water is already flowing, and can be rerouted. It knows nothing of paddies.
 //
 // Rerouting follows chains of changes, each of which sends more along an arc or takes back some of
-// what the arc carries. If any chain could do what's asked, one is found (Dinic's algorithm).
+// what the arc carries. If any chain could do what's asked, one is found, the shortest first.
 part basins, bearings, fence
 
 import graph

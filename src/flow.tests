@@ -257,17 +257,8 @@ fn narrowest_cut(arcs: [Arc], amounts: [Volume]) -> Volume {
   narrowest
 }
 
-test "moves all that can be moved, within the bounds, and loses none" (
-  drawn: List<DrawnArc>,
-  drawn_amounts: [Amount; 4],
-  direction: Direction,
-) {
-  amounts = drawn_amounts.map(amount => Volume(amount))
-  arcs = drawn.map(arc => {
-    low = Volume(min(arc.low, arc.high))
-    Arc { from: arc.from, to: arc.to, flow: Volume(arc.flow), low, high: Volume(arc.high) }
-  })
-
+// Reroutes from the givers to the takers, checks that no more could go, and returns how much did.
+fn checked_move(arcs: [Arc], amounts: [Volume], direction: Direction) -> Volume {
   before = network_of([amounts[0], amounts[1], 0, 0, 0, 0], arcs)
   givers = [Goal { node: 0, level: 0 }, Goal { node: 1, level: 0 }]
   takers = [Goal { node: 2, level: amounts[2] }, Goal { node: 3, level: amounts[3] }]
@@ -277,7 +268,8 @@ test "moves all that can be moved, within the bounds, and loses none" (
     :empty => after.reroute(Search { direction: :empty }, givers, takers)
   }
 
-  expect after.held(2) + after.held(3) == narrowest_cut(arcs, amounts)
+  left = [after.held(0), after.held(1), amounts[2] - after.held(2), amounts[3] - after.held(3)]
+  expect narrowest_cut(after.arcs, left) == 0
   for node, amount in amounts { expect 0 <= after.held(node) <= amount }
   expect (after.held(4), after.held(5)) == (0, 0)
 
@@ -289,6 +281,36 @@ test "moves all that can be moved, within the bounds, and loses none" (
   }
 
   expect after.amounts() == expected
+  after.held(2) + after.held(3)
+}
+
+test "moves all that can be moved, within the bounds, and loses none" (
+  drawn: List<DrawnArc>,
+  drawn_amounts: [Amount; 4],
+  direction: Direction,
+) {
+  amounts = drawn_amounts.map(amount => Volume(amount))
+  arcs = drawn.map(arc => {
+    low = Volume(min(arc.low, arc.high))
+    Arc { from: arc.from, to: arc.to, flow: Volume(arc.flow), low, high: Volume(arc.high) }
+  })
+
+  // Only flows that start within their bounds are sure to fill the narrowest cut.
+  widened =
+    arcs.map(arc => Arc { ..arc, low: min(arc.low, arc.flow), high: max(arc.high, arc.flow) })
+  expect checked_move(widened, amounts, direction) == narrowest_cut(arcs, amounts)
+  expect checked_move(arcs, amounts, direction) <= narrowest_cut(arcs, amounts)
+}
+
+test "a flow that has come within its bounds isn't taken out of them again, even to move more" {
+  (low, moved): (Volume, Volume) = each((0, 2), (1, 1))
+  arcs = [
+    Arc { from: 3, to: 0, flow: 1, high: 0 },
+    Arc { from: 0, to: 2, low, high: 1 },
+    Arc { from: 1, to: 2, high: 1 },
+  ]
+
+  expect checked_move(arcs, [1, 1, 1, 1], :fill) == moved
 }
 
 test "a node is choked if no arc can carry more out of it, whatever can come in" {
