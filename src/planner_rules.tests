@@ -732,3 +732,19 @@ test "a field that takes water ahead sends on what would spill from it in turn" 
   seed: u64 = each(1030494, 1035266)
   for scheme in drawn_terraces(seed, 10, 16) { expect_no_turn_to_spare_a_bund(scheme) }
 }
+
+fn expect_no_crop_drained_between_storms(seed: u64) {
+  var rng = random.new(seed)
+  for _ in 0..10 {
+    scheme = two_storms(edit rng, 4)
+    expect_no_crop_drained(with_limits(edit rng, scheme))
+  }
+}
+
+test "between two storms, no short crop lets out its own water" (seed: u64) {
+  expect_no_crop_drained_between_storms(seed)
+}
+
+test "nor does one to ease a deep field, when the storm's rounds are used up" {
+  expect_no_crop_drained_between_storms(5028876)
+}
