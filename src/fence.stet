@@ -3,7 +3,7 @@
 // The needy nodes come in groups, the most urgent first. Each group has a zone, of the nodes that
 // could fill it but no earlier group. Only a stretched arc can bring more water into a zone, and
 // that water has to serve the group. So it leaves the zone only by bringing an elastic arc up to
-// its `low`. Nor may a needy node pass it on, or take less from elsewhere because of it.
+// its `low`. And no search at all may have a needy node pass on more, or take less from elsewhere.
 part of flow
 
 const no_zone = Int.max_value()
@@ -59,18 +59,22 @@ pub fn Network.enters_a_zone(self, arc: Arc) -> Bool {
   @nodes[arc.to].footing.zone < @nodes[arc.from].footing.zone
 }
 
-// Whether a search that may stretch has to leave the arc all that it carries.
-fn Network.is_one_way(self, arc: Arc) -> Bool {
-  @has_fence()
-    and (@enters_a_zone(arc) or (@nodes[arc.to].footing.feeds_needy and not arc.is_elastic))
+// Whether the search has to leave the arc all that it carries.
+fn Network.is_one_way(self, arc: Arc, search: Search) -> Bool {
+  if not @has_fence() { return false }
+  (search.may_stretch and @enters_a_zone(arc))
+    or (@nodes[arc.to].footing.feeds_needy and not arc.is_elastic)
+}
+
+fn Network.drains_needy(self, arc: Arc) -> Bool {
+  @has_fence() and @nodes[arc.from].footing.is_needy
 }
 
 // The most that the arc may carry in a search that may stretch.
 fn Network.stretched_high(self, arc: Arc, search: Search) -> Volume {
-  from = @nodes[arc.from].footing
-  leaves_a_zone = from.zone < @nodes[arc.to].footing.zone
+  leaves_a_zone = @nodes[arc.from].footing.zone < @nodes[arc.to].footing.zone
   if not arc.is_elastic {
-    return if leaves_a_zone or from.is_needy { 0 } else { arc.high }
+    return if leaves_a_zone { 0 } else { arc.high }
   }
 
   if leaves_a_zone { arc.low } else if arc.rank >= search.least_rank { unlimited } else { arc.high }

@@ -206,11 +206,14 @@ fn Arc.helps_by_rising(self, node: NodeId, direction: Direction) -> Bool {
 fn Network.slack(self, id: ArcId, node: NodeId, search: Search) -> Volume {
   arc = @arcs[id]
   if not arc.helps_by_rising(node, search.direction) {
-    return if search.may_stretch and @is_one_way(arc) { 0 } else { arc.flow - arc.low }
+    return if @is_one_way(arc, search) { 0 } else { arc.flow - arc.low }
   }
 
   high = if search.may_stretch { @stretched_high(arc, search) } else { arc.high }
-  if not arc.is_elastic { return high - arc.flow }
+  if not arc.is_elastic {
+    return if @drains_needy(arc) { 0 } else { high - arc.flow }
+  }
+
   if arc.flow >= high or (arc.toll > 0 and @nodes[arc.from].kept(search) < arc.toll) { return 0 }
   min(high, @nodes[arc.to].ceiling) - arc.flow
 }

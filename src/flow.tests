@@ -85,6 +85,15 @@ test "a needy node doesn't pass such water on to another, or take less because o
   expect network.held(4) == moved
 }
 
+test "nor does it pass water on in a search that doesn't stretch, until the fence is gone" {
+  var network = network_of([10, 0, 0], [Arc { from: 0, to: 1 }, Arc { from: 1, to: 2 }])
+  (search, partners) = (Search { direction: :empty }, [Goal { node: 2, level: 10 }])
+  network.fence_off([[1]])
+  expect not network.can_reroute(search, [0], partners)
+  network.stop_stretching()
+  expect network.can_reroute(search, [0], partners)
+}
+
 test "an elastic arc doesn't stretch past its node's ceiling" {
   var network = network_of([10, 0], [Arc { from: 0, to: 1, high: 2, is_elastic: true }])
   network.set_ceiling(1, 4)
