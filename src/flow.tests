@@ -460,3 +460,26 @@ test "whatever went before, rerouting takes the shortest chains, in the order of
     expect (network.arcs, network.amounts()) == (plain.arcs, plain.amounts())
   }
 }
+
+test "whatever went before, a fence stands where it would if it were the first" (seed: u64) {
+  var rng = random.new(seed)
+  amounts = List.filled_by(drawn_nodes, _ => drawn_amount(edit rng))
+  var network = network_of(amounts, List.filled_by(14, _ => drawn_arc(edit rng)))
+  groups = List.filled_by(2, _ => List.filled(1, Size(rng.below(drawn_nodes))))
+  for _ in 0..100 {
+    if rng.below(3) == 0 { network.disturb(edit rng) }
+    direction: Direction = if rng.below(2) == 0 { :fill } else { :empty }
+    ends = drawn_arc(edit rng)
+    network.reroute(
+      Search { direction, may_stretch: rng.below(2) == 0 },
+      [Goal { node: ends.from, level: drawn_amount(edit rng) }],
+      [Goal { node: ends.to, level: drawn_amount(edit rng) }],
+    )
+
+    var fresh = copy network
+    fresh.fence_off([])
+    fresh.fence_off(groups)
+    network.fence_off(groups)
+    expect network.nodes.map(node => node.footing) == fresh.nodes.map(node => node.footing)
+  }
+}

@@ -50,3 +50,6 @@ def drawn_season(rng, run_length):
 for seed, run_length in enumerate([200, 100, 50], 1):
     audit_in_time(*regular_season(run_length))
     audit_in_time(*drawn_season(random.Random(seed), run_length))
+
+# Its storms use up their rounds, so short crops are fenced off again and again.
+audit_in_time(*drawn_season(random.Random(15), 100))
