@@ -75,8 +75,9 @@ fn Network.look_for_partners(
   found
 }
 
-// Keeps the basins in order, now that the arc may have gained slack.
+// Keeps the basins in order, now that the arc may have gained slack. It may have moved a zone too.
 fn Network.breach(edit self, id: ArcId) {
+  if @touches_a_zone(id) { @fenced_for = none }
   (from, to) = @ends(id)
   for kind in 0..@basins.size {
     for (near, far) in [(from, to), (to, from)] {

@@ -17,8 +17,9 @@ data Footing {
 
 fn Footing.may_keep_water(self) -> Bool { @zone == no_zone or @is_needy }
 
-// This takes the place of any earlier fence.
+// This takes the place of any earlier fence. Most changes are nowhere near that, and it can stay.
 pub fn Network.fence_off(edit self, groups: [List<NodeId>]) {
+  if @fenced_for is some(same) and same == groups { return }
   for node in @fenced { @nodes[node].footing = Footing {} }
   unfenced = replace(edit @fenced, [])
   for zone, needy in groups {
@@ -36,6 +37,12 @@ pub fn Network.fence_off(edit self, groups: [List<NodeId>]) {
   for node in @fenced { @nodes[node].distance = none }
   @bearings.are_lost = true
   for node in unfenced { @breach_around(node) }
+  @fenced_for = copy groups
+}
+
+fn Network.touches_a_zone(self, id: ArcId) -> Bool {
+  (from, to) = @ends(id)
+  @has_fence() and min(@nodes[from].footing.zone, @nodes[to].footing.zone) != no_zone
 }
 
 // Call this when the searches that stretch are over for a while. Their basins are slow to keep up.

@@ -66,8 +66,9 @@ type Undo = flow(ArcId, Volume) | held(NodeId, Volume) | added_arc | closed(ArcI
 pub type Network {
   nodes: List<Node> = [],
   arcs: List<Arc> = [],
-  first_flows: List<Volume> = [],  // what each arc carried when it was added
-  fenced: List<NodeId> = [],       // those that are in some zone
+  first_flows: List<Volume> = [],          // what each arc carried when it was added
+  fenced: List<NodeId> = [],               // those that are in some zone
+  fenced_for: List<List<NodeId>>? = none,  // the needy groups, until their zones may have changed
   trial: List<Undo>? = none,
   bearings: Bearings = Bearings { search: Search { direction: :fill } },
   basins: List<Basins> = [],
@@ -95,6 +96,7 @@ fn Network.loosen_around(edit self, node: NodeId) {
 fn Network.forget(edit self) {
   @clear_bearings()
   @basins.clear()
+  @fenced_for = none
 }
 
 // The arc's flow has already happened, so adding it doesn't change what its nodes hold.
