@@ -43,15 +43,32 @@ fn Planner.stubble_losses(self, spared: [Size] = []) -> List<Goal> {
     .reversed()
 }
 
+// The crops that went short on earlier days, and the nodes that are known to be able to fill them.
+data EarlierNeeds { pools: List<NodeId>, suppliers: Set<NodeId> = Set() }
+
+fn Planner.needs_before(self, day: Size) -> EarlierNeeds {
+  EarlierNeeds { pools: @layers[..day].flat_map(layer => layer.short_pools()) }
+}
+
 // Empties the harvested field for that night, and returns whether it can now give up the loss.
-// Today doesn't come before a crop that went short on an earlier day. From the day `open_from` on,
-// it's for the caller to go back for such crops.
-fn Planner.free_loss(edit self, loss: Goal, open_from: Size? = none) -> Bool {
+// Today doesn't come before the `earlier` needs.
+fn Planner.free_loss(edit self, loss: Goal, edit earlier: EarlierNeeds) -> Bool {
+  // An unused overnight arc may be a supplier's only way, and the loss couldn't take that.
+  is_supplier = earlier.suppliers.has(loss.node)
+  if is_supplier and @network.elastic_arc_from(loss.node).map(arc => @network.flow(arc)) != 0 {
+    return false
+  }
+
   // Most fields can't be emptied, and that's much the quicker search.
   if not @network.may_bypass(loss.node) { return false }
-  short_before = @layers[..open_from else @layers.size].flat_map(layer => layer.short_pools())
-  not @network.can_reroute(Search { direction: :fill }, short_before, [loss])
-    and @network.bypass(loss.node)
+  if @network.can_reroute(Search { direction: :fill }, earlier.pools, [loss]) {
+    if not is_supplier { earlier.suppliers = @network.able_to_fill(earlier.pools) }
+    return false
+  }
+
+  // No other node's water can pass through a supplier, so only this can close their ways.
+  if is_supplier { earlier.suppliers.clear() }
+  @network.bypass(loss.node)
 }
 
 // The plantings that water from the sources could get to, today or when they could be flooded.
@@ -108,9 +125,9 @@ fn Planner.share_stubble_losses(edit self, plots: [Plot]) {
   if goals.is_empty() { return }
   losses = @stubble_losses()
   if losses.is_empty() { return }
-  var in_reach = @able_to_meet(goals)
+  var in_reach = @able_to_meet(goals), earlier = @needs_before(@today())
   for loss in losses {
-    if not in_reach.has(loss.node) or not @free_loss(loss) { continue }
+    if not in_reach.has(loss.node) or not @free_loss(loss, edit earlier) { continue }
     @share(Search { direction: :fill }, plots, [loss])
     if @network.gap(loss, :fill) < 0 { in_reach = @able_to_meet(goals) }
   }
@@ -141,11 +158,12 @@ fn Planner.fill_ahead(edit self, goals: [Goal], planting: Size, spare: Spare) {
   @fill_from_stubble(goals, spare.stubble_losses)
 }
 
+// From the day `open_from` on, it's for the caller to go back for the crops that went short.
 fn Planner.fill_from_stubble(edit self, goals: [Goal], losses: [Goal], open_from: Size? = none) {
   if losses.is_empty() { return }
-  var in_reach = @able_to_meet(goals)
+  var in_reach = @able_to_meet(goals), earlier = @needs_before(open_from else @today())
   for loss in losses {
-    if not in_reach.has(loss.node) or not @free_loss(loss, open_from) { continue }
+    if not in_reach.has(loss.node) or not @free_loss(loss, edit earlier) { continue }
     @network.reroute(Search { direction: :fill }, goals, [loss])
     if @network.gap(loss, :fill) < 0 { in_reach = @able_to_meet(goals) }
   }
