@@ -1,7 +1,12 @@
 # Notes
 
 ## Open questions about the spec
-None.
+1. Should a bund come before a crop that's short while the water is held back? Rarely, a change to one
+   turn would spare a bund and leave no crop shorter, but keep spare water from a short crop. Today
+   rules 6 and 7 come first, and the spill stays.
+2. Should a storm have more rounds than five, or fewer? Going back for them is the main reason that
+   about one wet season in twenty still takes over ten seconds. But running out of them leaves a spill
+   larger than rule 14 allows in about one drawn scheme in a million. Today it has five, as before.
 
 ## Rules that must always hold
 1. No turn puts a paddy over its bund, counting that day's rain and everything else that flows in.

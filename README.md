@@ -24,12 +24,10 @@ Hollow can take only 45 mm more (20 + 85 + 45 is its 150 mm bund).
       Hollow  seedling    20-40   20.0  85.0  45.0  127.0   3.0   20.0
 
 It exits with 0 when it has printed a plan, even one that misses targets, with 1 for a mistake in a
-file, with 2 for a wrong command line or an unreadable file, and with 3 if output was lost. A season
-of 120 days usually takes a few seconds for 200 fields, and about a minute for 1,000. It can take
-five times as long where water is short and many fields stand empty while others are planted, or where
-storms meet a small ditch. With heavy storms, 1,000 fields can take over eight minutes, limits or not.
-If a later stage lets the fields dry, and the canal or the gates can't refill them, even 200 fields can
-take minutes. A season in which most fields are emptied at some time takes up to three times as long.
+file, with 2 for a wrong command line or an unreadable file, and with 3 if output was lost.
+
+A season of 120 days usually takes a few seconds for 200 fields, wet or dry. Some take much longer, as
+the [limits](#limits) say.
 
 ## The files
 The folder holds four CSV files, as [example/](example) does. Other columns are ignored, but no
@@ -94,7 +92,8 @@ emptied, whether or not it has a crop. A date outside the forecast does nothing.
   field too deep.
 - **Bunds, limits and earlier days still come first.** The field is lowered ahead of time only within
   its range, and water may be held in it to spare a bund from later rain. If it's left wet, it's named
-  as too deep. Fields that are emptied on the same day share scarce room equally.
+  as too deep. Fields that are emptied on the same day share scarce room equally. Otherwise the earlier
+  emptying comes first, even if the field can't be refilled.
 - **The other days keep their ranges.** The field is refilled the next day like any other that's
   short, and its stages aren't put back.
 
@@ -104,6 +103,9 @@ emptied, whether or not it has a crop. A date outside the forecast does nothing.
   range applies to what's left. A field with no crop has no range.
 - **Bunds come first.** A field only takes water if its starting depth, the rain and all that flows
   in fit under its bund together. What leaves it that day isn't counted as room.
+- **Water that would spill is sent ahead** into a field that the spill would reach anyway, as far as
+  that field keeps room for its own rain. A forecast can be too high, so beyond that the spill stays.
+- **Canal water isn't let straight out.** No day's turns carry it through the fields to the ditch.
 - **It looks ahead.** Within their ranges, it fills fields before the canal closes and lowers them
   before a storm. A field that's due a turn is filled toward the middle of its range.
 - **It looks ahead for the limits too.** It fills a field before a day with few hours, floods earlier
@@ -133,6 +135,30 @@ emptied, whether or not it has a crop. A date outside the forecast does nothing.
   within a millimetre where the gates allow. Scarce room downstream, or in the ditch, is shared in
   the same way.
 
+## Limits
+[REVIEWS.md](REVIEWS.md) has examples of these:
+- Before a storm, a harvested field may be let into a crop, which is then too deep for nothing.
+- A little water may be drained to the ditch some days before a crop is short of it.
+- A field isn't emptied ahead into a dry one, even if no gate can open on its emptying day.
+- Water may dry up in the week before a field's planting, or before its crop first wants any, while a
+  crop below goes short.
+- An emptying can cost an earlier day's target, by taking away the reason for a flooding that would
+  have served that day too.
+- More canal water can give a worse plan, since an empty field only stores for others as one of a pair.
+- Harvested fields can dry up while a crop below goes short.
+- If a later stage lets the fields dry, and the canal or the gates can't refill them, even 200 fields
+  can take minutes.
+
+There are others:
+- A misspelt column is ignored, unless it has just the letters and digits of an optional one.
+- When a storm has used up its five rounds, a spill may remain that a change to one turn would make
+  smaller. That happened in about four of a million drawn schemes, and in three of the four the change
+  would have kept water from a short crop.
+- About one wet season in twenty takes over ten seconds for 200 fields, and the slowest took half a
+  minute. Most of those are planned again from their first weeks for storm after storm.
+- 1,000 fields take from seconds to minutes. Heavy storms, a small ditch, many emptyings, or many
+  plantings with too little water can each make a season take several times as long.
+
 ## What's proved, and what's tested
 The planner proposes the turns, and a ledger replays them. It's proved that in any plan whose report
 is printed:
@@ -157,9 +183,8 @@ program would stop with no plan. It's also proved that the ledger accepts any da
 those rules, and that the planner never loops forever. It may still be slow, or crash.
 
 It isn't proved that the plan is a good one: that it meets a target, empties a field, or leaves room
-under a bund for a later day's rain. Emptyings are known to cause some needless spills in later storms,
-which are listed as missed targets. [REVIEWS.md](REVIEWS.md) has examples of that and of other faults.
-Nor do the proofs cover reading the files, or laying the plan out as text.
+under a bund for a later day's rain. Nor do the proofs cover reading the files, or laying the plan out
+as text.
 
 These are only tested, on random seasons of up to 24 fields and 20 days, with and without limits and
 emptyings. A safe change is one that keeps the proved rules about turns:
@@ -181,8 +206,13 @@ emptyings. A safe change is one that keeps the proved rules about turns:
   fields from that day on. Before rain, this leaves out holding water back where a short crop could
   take it, and a storm that takes several rounds can break it.
 - An emptied field's losses aren't let out while the same water goes to the ditch that day.
+- No day's turns carry water from the canal through to the ditch.
 
 These are tested on smaller random schemes, also with and without limits, or by examples:
+- No change to one turn would make a spill smaller, and leave no crop shorter, no other spill larger,
+  and no field further over its bund from its own rain. Random schemes test this for up to 6 fields and
+  8 days, with emptyings too. It leaves out a change after which a short crop could have had more that
+  day, or lets out its own water.
 - An emptying costs no target of the days before it, and on a day with none, no turn leaves a field
   further past its maximum. Random schemes test this for growing crops with no rain. That the fields
   at its outlets end up equally deep has only an example.
@@ -211,3 +241,5 @@ These are tested on smaller random schemes, also with and without limits, or by 
 - Reading the files, including which outlet is listed first, each miss's cause, each turn's time, and
   the printing, including an emptied field's row. A script replays printed seasons of 200 fields
   against their input.
+- Six wet seasons of 200 fields are each planned in ten seconds, and slow/many_wet_seasons.py times 48
+  more. On small random networks, the quick searches move water just as a plain search would.
