@@ -165,6 +165,7 @@ fn add_spells(
 
   field = scheme.fields[at]
   for day, day_plan in plan {
+    // Each spell so far has the amount of its worst day.
     invariant every spell in spells { is_measured(spell, scheme, plan) }
 
     account = day_plan.accounts[at]
