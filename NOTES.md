@@ -5,7 +5,7 @@
    turn would spare a bund and leave no crop shorter, but keep spare water from a short crop. Today
    rules 6 and 7 come first, and the spill stays.
 2. Should a storm have more rounds than five, or fewer? Going back for them is the main reason that
-   about one wet season in twenty still takes over ten seconds. But running out of them leaves a spill
+   about one wet season in fifteen still takes over ten seconds. But running out of them leaves a spill
    larger than rule 14 allows in about one drawn scheme in a million. Today it has five, as before.
 
 ## Rules that must always hold

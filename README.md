@@ -154,7 +154,7 @@ There are others:
 - When a storm has used up its five rounds, a spill may remain that a change to one turn would make
   smaller. That happened in about four of a million drawn schemes, and in three of the four the change
   would have kept water from a short crop.
-- About one wet season in twenty takes over ten seconds for 200 fields, and the slowest took half a
+- About one wet season in fifteen takes over ten seconds for 200 fields, and the slowest took half a
   minute. Most of those are planned again from their first weeks for storm after storm.
 - 1,000 fields take from seconds to minutes. Heavy storms, a small ditch, many emptyings, or many
   plantings with too little water can each make a season take several times as long.
