@@ -753,3 +753,299 @@ test "capitals alone are accepted, and another column is ignored" with scenarios
     expect result.stdout.ends_with("\nEvery target is met, and no bund is overtopped.\n")
   })
 }
+
+test "a field stays too deep rather than overtop the smaller one below" with scenarios {
+  with_farm(() => {
+    result = run_on(
+      "Upper,2000,150,100,3,2027-05-30\nLower,500,150,100,3,2027-05-30",
+      "from,to\nUpper,Lower\nLower,ditch",
+      "growing,30,40,40",
+      "date,rain_mm,evaporation_mm,canal_m3\n2027-06-01,30,5,0\n2027-06-02,0,5,0",
+    )
+
+    expect (result.exit_code, result.stderr) == (0, "")
+    expect result.stdout == """
+      Plan for 2 fields, 2027-06-01 to 2027-06-02. Depths are in mm.
+
+      2027-06-01: 0 of the canal's 0 m3 used
+        Turn  From   To     m3  mm out  mm in
+        1     Upper  Lower  10     5.0   20.0
+        2     Lower  ditch  51   102.0      -
+
+        Field  Stage    Wanted  Start  Rain    In    Out  Lost    End
+        Upper  growing   40-40  100.0  30.0     -    5.0   8.0  117.0  too deep
+        Lower  growing   40-40  100.0  30.0  20.0  102.0   8.0   40.0
+
+      2027-06-02: 0 of the canal's 0 m3 used
+        Turn  From   To     m3  mm out  mm in
+        1     Upper  Lower  55    27.5  110.0
+        2     Lower  ditch  51   102.0      -
+
+        Field  Stage    Wanted  Start  Rain     In    Out  Lost   End
+        Upper  growing   40-40  117.0     -      -   27.5   8.0  81.5  too deep
+        Lower  growing   40-40   40.0     -  110.0  102.0   8.0  40.0
+
+      Water balance, in m3
+          In the fields at the start  250
+        + Rain                         75
+        + From the canal                0
+        - Evaporated                   25
+        - Seeped away                  15
+        - Drained to the ditch        102
+        - Spilled to the ditch          0
+        = In the fields at the end    183
+
+      Missed targets
+        Field  First day   Last day    Problem   Worst mm  Why
+        Upper  2027-06-01  2027-06-02  too deep      77.0  no safe room downstream
+
+      """
+  })
+}
+
+test "a field passes on no more in a day than fits under its bund" with scenarios {
+  with_farm(() => {
+    result = run_on(
+      "Narrow,100,150,48,3,2027-05-30\nWide,1000,150,18,3,2027-05-30",
+      "from,to\ncanal,Narrow\nNarrow,Wide",
+      "growing,30,40,40",
+      "date,rain_mm,evaporation_mm,canal_m3\n2027-06-01,0,5,100",
+    )
+
+    expect (result.exit_code, result.stderr) == (0, "")
+    expect result.stdout == """
+      Plan for 2 fields, 2027-06-01 to 2027-06-01. Depths are in mm.
+
+      2027-06-01: 10.2 of the canal's 100 m3 used
+        Turn  From    To        m3  mm out  mm in
+        1     canal   Narrow  10.2       -  102.0
+        2     Narrow  Wide    10.2   102.0   10.2
+
+        Field   Stage    Wanted  Start  Rain     In    Out  Lost   End
+        Narrow  growing   40-40   48.0     -  102.0  102.0   8.0  40.0
+        Wide    growing   40-40   18.0     -   10.2      -   8.0  20.2  too shallow
+
+      Water balance, in m3
+          In the fields at the start  22.8
+        + Rain                         0
+        + From the canal              10.2
+        - Evaporated                   5.5
+        - Seeped away                  3.3
+        - Drained to the ditch         0
+        - Spilled to the ditch         0
+        = In the fields at the end    24.2
+
+      Missed targets
+        Field  First day   Last day    Problem      Worst mm  Why
+        Wide   2027-06-01  2027-06-01  too shallow      19.8  no more fits under the bunds
+
+      """
+  })
+}
+
+test "rain over a bund spills along the first listed outlet" with scenarios {
+  with_farm(() => {
+    result = run_on(
+      "Lower,2000,150,8,3,2027-05-30\nUpper,1000,100,60,3,2027-05-30",
+      "from,to\nUpper,Lower\nUpper,ditch",
+      "growing,30,70,70",
+      "date,rain_mm,evaporation_mm,canal_m3\n2027-06-01,60,5,0",
+    )
+
+    expect (result.exit_code, result.stderr) == (0, "")
+    expect result.stdout == """
+      Plan for 2 fields, 2027-06-01 to 2027-06-01. Depths are in mm.
+
+      2027-06-01: 0 of the canal's 0 m3 used
+        Turn   From   To     m3  mm out  mm in
+        spill  Upper  Lower  20    20.0   10.0
+        1      Upper  ditch  22    22.0      -
+
+        Field  Stage    Wanted  Start  Rain    In   Out  Lost   End
+        Upper  growing   70-70   60.0  60.0     -  42.0   8.0  70.0  overtopped
+        Lower  growing   70-70    8.0  60.0  10.0     -   8.0  70.0
+
+      Water balance, in m3
+          In the fields at the start   76
+        + Rain                        180
+        + From the canal                0
+        - Evaporated                   15
+        - Seeped away                   9
+        - Drained to the ditch         22
+        - Spilled to the ditch          0
+        = In the fields at the end    210
+
+      Missed targets
+        Field  First day   Last day    Problem     Worst mm  Why
+        Upper  2027-06-01  2027-06-01  overtopped      20.0  rain
+
+      """
+  })
+}
+
+test "a field is topped up, and then goes some days without a turn" with scenarios {
+  with_farm(() => {
+    result = run_on(
+      "Flat,1000,150,45,3,2027-05-30",
+      "from,to\ncanal,Flat",
+      "growing,30,40,80",
+      "date,rain_mm,evaporation_mm,canal_m3\n"
+        + "2027-06-01,0,5,100\n2027-06-02,0,5,100\n2027-06-03,0,5,100\n2027-06-04,0,5,100",
+    )
+
+    expect (result.exit_code, result.stderr) == (0, "")
+    expect result.stdout == """
+      Plan for 1 field, 2027-06-01 to 2027-06-04. Depths are in mm.
+
+      2027-06-01: 23 of the canal's 100 m3 used
+        Turn  From   To    m3  mm out  mm in
+        1     canal  Flat  23       -   23.0
+
+        Field  Stage    Wanted  Start  Rain    In  Out  Lost   End
+        Flat   growing   40-80   45.0     -  23.0    -   8.0  60.0
+
+      2027-06-02: 0 of the canal's 100 m3 used
+        No turns.
+
+        Field  Stage    Wanted  Start  Rain  In  Out  Lost   End
+        Flat   growing   40-80   60.0     -   -    -   8.0  52.0
+
+      2027-06-03: 0 of the canal's 100 m3 used
+        No turns.
+
+        Field  Stage    Wanted  Start  Rain  In  Out  Lost   End
+        Flat   growing   40-80   52.0     -   -    -   8.0  44.0
+
+      2027-06-04: 24 of the canal's 100 m3 used
+        Turn  From   To    m3  mm out  mm in
+        1     canal  Flat  24       -   24.0
+
+        Field  Stage    Wanted  Start  Rain    In  Out  Lost   End
+        Flat   growing   40-80   44.0     -  24.0    -   8.0  60.0
+
+      Water balance, in m3
+          In the fields at the start  45
+        + Rain                         0
+        + From the canal              47
+        - Evaporated                  20
+        - Seeped away                 12
+        - Drained to the ditch         0
+        - Spilled to the ditch         0
+        = In the fields at the end    60
+
+      Every target is met, and no bund is overtopped.
+
+      """
+  })
+}
+
+test "a field is drained for its last stage, and has no range after it" with scenarios {
+  with_farm(() => {
+    result = run_on(
+      "Flat,1000,150,30,3,2027-05-30",
+      "from,to\nFlat,ditch",
+      "drying,3,0,0",
+      "date,rain_mm,evaporation_mm,canal_m3\n2027-06-01,0,5,0\n2027-06-02,6,5,0",
+    )
+
+    expect (result.exit_code, result.stderr) == (0, "")
+    expect result.stdout == """
+      Plan for 1 field, 2027-06-01 to 2027-06-02. Depths are in mm.
+
+      2027-06-01: 0 of the canal's 0 m3 used
+        Turn  From  To     m3  mm out  mm in
+        1     Flat  ditch  22    22.0      -
+
+        Field  Stage   Wanted  Start  Rain  In   Out  Lost  End
+        Flat   drying     0-0   30.0     -   -  22.0   8.0  0.0
+
+      2027-06-02: 0 of the canal's 0 m3 used
+        No turns.
+
+        Field  Stage    Wanted  Start  Rain  In  Out  Lost  End
+        Flat   no crop     any    0.0   6.0   -    -   6.0  0.0
+
+      Water balance, in m3
+          In the fields at the start  30
+        + Rain                         6
+        + From the canal               0
+        - Evaporated                  10
+        - Seeped away                  4
+        - Drained to the ditch        22
+        - Spilled to the ditch         0
+        = In the fields at the end     0
+
+      Every target is met, and no bund is overtopped.
+
+      """
+  })
+}
+
+test "the least miss is named, and its size is rounded up" with scenarios {
+  with_farm(() => {
+    result = run_on(
+      "Flat,1000,150,47.99,3,2027-05-30",
+      "from,to",
+      "growing,30,40,80",
+      "date,rain_mm,evaporation_mm,canal_m3\n2027-06-01,0,5,0",
+    )
+
+    expect (result.exit_code, result.stderr) == (0, "")
+    expect result.stdout == """
+      Plan for 1 field, 2027-06-01 to 2027-06-01. Depths are in mm.
+
+      2027-06-01: 0 of the canal's 0 m3 used
+        No turns.
+
+        Field  Stage    Wanted  Start  Rain  In  Out  Lost   End
+        Flat   growing   40-80   48.0     -   -    -   8.0  40.0  too shallow
+
+      Water balance, in m3
+          In the fields at the start  47.99
+        + Rain                         0
+        + From the canal               0
+        - Evaporated                   5
+        - Seeped away                  3
+        - Drained to the ditch         0
+        - Spilled to the ditch         0
+        = In the fields at the end    39.99
+
+      Missed targets
+        Field  First day   Last day    Problem      Worst mm  Why
+        Flat   2027-06-01  2027-06-01  too shallow       0.1  the canal doesn't reach it
+
+      """
+  })
+}
+
+test "water that would run in a circle is a mistake" with scenarios {
+  with_farm(() => {
+    result = run_on(
+      "Upper,2000,150,100,3,2027-05-30\nLower,500,150,100,3,2027-05-30",
+      "from,to\nUpper,Lower\nLower,Upper",
+      "growing,30,40,40",
+      "date,rain_mm,evaporation_mm,canal_m3\n2027-06-01,30,5,0\n2027-06-02,0,5,0",
+    )
+
+    expect result == CommandResult {
+      exit_code: 1,
+      stderr: "paddy: connections.csv: water can't run in a circle: Lower -> Upper -> Lower\n",
+    }
+  })
+}
+
+test "a gap in the forecast is a mistake" with scenarios {
+  with_farm(() => {
+    result = run_on(
+      "Upper,2000,150,100,3,2027-05-30\nLower,500,150,100,3,2027-05-30",
+      "from,to\nUpper,Lower",
+      "growing,30,40,40",
+      "date,rain_mm,evaporation_mm,canal_m3\n2027-06-01,30,5,0\n2027-06-03,0,5,0",
+    )
+
+    expect result == CommandResult {
+      exit_code: 1,
+      stderr: "paddy: forecast.csv: 2027-06-03 isn't the day after 2027-06-01, on line 3\n",
+    }
+  })
+}
