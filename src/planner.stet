@@ -1,13 +1,7 @@
 // Chooses the turns. The ledger checks them afterward, so a slip here can't overtop a bund.
 //
-// Each day becomes a layer of a flow network, with two nodes for each field. All that comes in
-// arrives at its inlet, and passes to its pool along an arc that carries no more than the bund
-// holds. The field's outlets lead from the pool, and what stays there faces the day's losses. A
-// gate's arc carries no more than the gate passes that day.
-//
-// What's left is carried overnight, along an arc to the next day's inlet that keeps it in the
-// field's range. So a day's needs can be met by changing earlier turns, as by filling a field
-// before the canal closes, but never at the cost of an earlier day's target.
+// The season is one flow network, with a layer for each day. The days are planned in order, and
+// each may change the turns of those before it.
 //
 // Three changes can put water where an earlier day couldn't: flooding a dry field, ahead of
 // planting or to make room for a storm, taking a flooding back, and leaving a field too deep to
@@ -15,7 +9,7 @@
 // day.
 //
 // An emptying is the one target that may leave other fields too deep on its own day.
-part easing, emptying, own_water, pairs, spare, storms
+part easing, emptying, layers, nights, own_water, pairs, spare, storms
 
 import time
 import ./flow { Arc, ArcId, Direction, Goal, Mark, Network, NodeId, Search, unlimited }
@@ -24,53 +18,10 @@ import ./progress
 import ./scheme { Day, Field, Outlet, Scheme, Source, Volume }
 import ./waste
 
-// The flow along a gate's arc is the volume of its turn.
-data Gate { from: Source, to: Outlet, arc: ArcId, limit: Volume }
-
-// One field on one day. Its pool has to hold from `least` to `most` for it to end the day in range.
-data Plot {
-  pool: NodeId,
-  least: Volume,
-  most: Volume,
-  loss: Volume,
-  millimetre: Volume,
-  is_fallow: Bool,         // it would want no water, even if it weren't emptied
-  is_planted_soon: Bool,   // so it may have to be flooded today
-  is_newly_planted: Bool,  // today, or in the six days before
-  is_emptied: Bool,
-}
-
-// One field between two days. The inlet holds its water, which came along the overnight arc.
-data Morning { inlet: NodeId, overnight: ArcId? }
-
-// A night on which a field was dry. It could have this overnight arc, if its pool were first filled
-// to cover the day's losses.
-data DryNight {
-  field: Size,
-  day: Size,
-  wanted_water: Bool,
-  was_emptied: Bool,
-  arc: Arc,
-  losses_covered: Goal,
-}
-
-// Whether the field may spend this night flooded ahead of its planting.
-fn DryNight.may_be_flooded(self) -> Bool { not @wanted_water and not @was_emptied }
-
 // Water that's stored in a field, from the day that it's flooded to the day that it's wanted.
 data Store { flooded: Size, wanted: Size }
 
 const max_soaking_days = 7
-
-// The level at which the plot is this many millimetres too shallow, or when emptying, too deep.
-fn Plot.goal(self, direction: Direction, millimetres_off: Int = 0) -> Goal {
-  level = match direction {
-    :fill => @least - @millimetre * millimetres_off
-    :empty => @most + @millimetre * millimetres_off
-  }
-
-  Goal { node: @pool, level }
-}
 
 // How far the plot may go for another's sake: to that level, but never past its `own` amount.
 fn Plot.giving(self, direction: Direction, millimetres_off: Int, own: Volume) -> Goal {
@@ -83,48 +34,9 @@ fn Plot.giving(self, direction: Direction, millimetres_off: Int, own: Volume) ->
   Goal { node: @pool, level }
 }
 
-fn plot_of(pool: NodeId, field: Field, day: Day, scheme: Scheme) -> Plot {
-  target = field.target_on(day.date, scheme.stages)
-  is_emptied = field.is_emptied_on(day.date)
-  loss = field.volume(day.evaporation) + field.volume(field.seepage)
-
-  // A field that may be dry isn't watered just to cover its losses.
-  least: Volume = if target.low == 0 { 0 } else { target.low + loss }
-  Plot {
-    pool,
-    least,
-    most: target.high + loss,
-    loss,
-    millimetre: field.volume(1),
-    is_fallow: field.stage_target_on(day.date, scheme.stages).low == 0,
-    is_planted_soon: not is_emptied
-      and 1 <= time.days_between(day.date, field.planted) <= max_soaking_days,
-    is_newly_planted: 0 <= time.days_between(field.planted, day.date) < max_soaking_days,
-    is_emptied,
-  }
-}
-
 // A crop that ended a day too shallow. Its `water` is its pool's amount plus its overnight flow,
 // and would have been `enough` at its minimum.
 data ShortCrop { field: Size, pool: NodeId, overnight: ArcId?, water: Volume, enough: Volume }
-
-// A harvested field that lost water on some day. One that's over a week from planting counts as
-// harvested, and so does one that's being emptied. Its pool's amount is `wet` as the day ended, and
-// would be `dry` without those losses.
-data Stubble { field: Size, pool: NodeId, wet: Volume, dry: Volume }
-
-// One day's part of the network.
-data Layer {
-  start: Mark,
-  mornings: List<Morning>,
-  gates: List<Gate>,
-  short_crops: List<ShortCrop> = [],
-  idle_pools: List<Goal> = [],       // those that ran dry and wanted no water
-  fallow: Set<Size> = Set(),         // the fields whose stages wanted no water
-  emptied: Map<Size, Goal> = Map(),  // by field, the pool with its losses covered
-  stubble: List<Stubble> = [],
-  eves: List<Eve> = [],
-}
 
 fn Layer.short_pools(self) -> List<NodeId> { @short_crops.map(crop => crop.pool) }
 
@@ -153,146 +65,6 @@ fn Planner.new(day_count: Size, has_limits: Bool) -> Planner {
     returns_left: List.filled(day_count, Size(max_returns)),
     refloods_left: List.filled(day_count, Size(max_refloods)),
   }
-}
-
-// The day that was opened last.
-fn Planner.today(self) -> Size { @layers.size - 1 }
-
-// How many dry nights each day has, of those that have ended.
-fn Planner.dry_counts(self) -> List<Int> { @dry_nights.map(nights => nights.size) }
-
-spec fn Planner.dry_total(self) -> Int { @dry_nights.sum(nights => nights.size) }
-
-spec fn Planner.is_no_drier(self, before: Planner) -> Bool {
-  @dry_nights.size == before.dry_nights.size
-    and every day, nights in @dry_nights { nights.size <= before.dry_nights[day].size }
-}
-
-// The rank of an overnight arc. An earlier day's maximums come first, and on each day an emptying
-// does.
-fn rank_of(day: Size, is_emptied: Bool) -> Size {
-  2 * day + (if is_emptied { 0 } else { 1 })
-}
-
-// Takes the day's losses from the field's plot, and carries the rest to a new inlet.
-fn Planner.pass_night(edit self, at: Size, plot: Plot) -> Morning {
-  left = @network.held(plot.pool) - plot.loss
-  flow = max(left, 0)
-  inlet = @network.add_node(flow)
-  low = max(plot.least - plot.loss, 0)
-  high = plot.most - plot.loss
-  rank = rank_of(@today(), plot.is_emptied)
-  var arc = Arc { from: plot.pool, to: inlet, flow, low, high, is_elastic: true, rank }
-  if plot.is_fallow { @layers[@today()].fallow.add(at) }
-  if plot.least == 0 and not plot.is_planted_soon and @network.held(plot.pool) > flow {
-    // The pool's amount still counts the flow. If it gives up its losses, it can keep nothing.
-    stubble = Stubble { field: at, pool: plot.pool, wet: @network.held(plot.pool), dry: flow }
-    @layers[@today()].stubble.push(stubble)
-    arc.toll = flow + plot.loss
-  }
-
-  emptied = Goal { node: plot.pool, level: flow }
-  night = DryNight {
-    field: at,
-    day: @today(),
-    wanted_water: plot.least > 0,
-    was_emptied: plot.is_emptied,
-    arc: Arc { ..arc, flow: 0 },
-    losses_covered: Goal { node: plot.pool, level: flow + plot.loss },
-  }
-
-  if plot.is_emptied { @layers[@today()].emptied[at] = night.losses_covered }
-  if plot.is_planted_soon { @layers[@today()].eves.push(Eve { night, emptied }) }
-  if left >= 0 { return Morning { inlet, overnight: @network.add_arc(arc) } }
-
-  // More water in a field that ran dry would be lost rather than stored, so it gets no arc.
-  if plot.least == 0 { @layers[@today()].idle_pools.push(emptied) }
-  @dry_nights[@today()][at] = night
-  Morning { inlet, overnight: none }
-}
-
-// The night's field now holds water until the morning. Its losses have to have been covered.
-fn Planner.mark_wet(edit self, night: DryNight) {
-  claim @is_no_drier(old self)
-  claim @dry_total() < (old self).dry_total()
-
-  _ = @dry_nights[night.day].swap_remove(night.field) else panic("a night only becomes wet once")
-}
-
-fn Planner.after_rain(self, fields: [Field], day: Day, mornings: [Morning]) -> DayPlan {
-  ledger.after_rain(fields, day, mornings.map(morning => @network.held(morning.inlet)))
-}
-
-// Adds a layer for the day, with every gate shut.
-fn Planner.open_day(edit self, scheme: Scheme, day: Day, mornings: [Morning]) -> List<Plot> {
-  start = @network.mark()
-  rained = @after_rain(scheme.fields, day, mornings)
-  var plots = List<Plot>(), inlets = List<NodeId>()
-  for at, account in rained.accounts {
-    field = scheme.fields[at]
-    pool = @network.add_node(account.water)
-    plots.push(plot_of(pool, field, day, scheme))
-
-    // A change to what a spilling field began with would change the spill, which is no turn of
-    // ours. So its morning is cut off, and its gates lead to a dead end.
-    if account.spilled_out > 0 {
-      inlets.push(@network.add_node())
-      continue
-    }
-
-    inlet = mornings[at].inlet
-    _ = @network.add_arc(Arc { from: inlet, to: pool, flow: account.water, high: field.capacity() })
-    inlets.push(inlet)
-  }
-
-  gates = @add_gates(scheme.fields, day, rained.spills, inlets, plots)
-  @layers.push(Layer { start, mornings, gates })
-  plots
-}
-
-// Where the day's turns to the ditch lead. If it has a limit, they share one arc from there.
-fn Planner.add_drain(edit self, day: Day, spills: [Turn]) -> NodeId {
-  room = ledger.ditch_room(day, spills) else return @ditch
-  drain = @network.add_node()
-  _ = @network.add_arc(Arc { from: drain, to: @ditch, high: room })
-  drain
-}
-
-// The gates are listed from the canal down, so that water reaches a field before it's passed on.
-fn Planner.add_gates(
-  edit self,
-  fields: [Field],
-  day: Day,
-  spills: [Turn],
-  inlets: [NodeId],
-  plots: [Plot],
-) -> List<Gate> {
-  supply = @network.add_node()
-  _ = @network.add_arc(Arc { from: @canal, to: supply, high: day.supply })
-  drain = @add_drain(day, spills)
-
-  var gates = List<Gate>()
-  for at, field in fields {
-    if not field.has_canal_gate { continue }
-    limit = day.gate_limit(field.canal_rate) else unlimited
-    arc = @network.add_arc(Arc { from: supply, to: inlets[at], high: limit })
-    gates.push(Gate { from: :canal, to: :field(at), arc, limit })
-  }
-
-  for at, field in fields {
-    for outlet in field.outlets {
-      to = match outlet {
-        :ditch => drain
-        :field(below) => inlets[below]
-      }
-
-      limit = day.gate_limit(field.outlet_rates.get(outlet)) else unlimited
-      arc = @network.add_arc(Arc { from: plots[at].pool, to, high: limit })
-      gates.push(Gate { from: :field(at), to: outlet, arc, limit })
-    }
-  }
-
-  gates
 }
 
 fn Planner.millimetres_off(self, plot: Plot, direction: Direction) -> Int {
@@ -369,11 +141,6 @@ fn Planner.level_off(edit self, search: Search, plots: [Plot], kept: [Volume]) {
     waiting = plots.filter(plot => 0 < @millimetres_off(plot, direction) < worst)
     worst = @furthest_off(waiting, direction)
   }
-}
-
-// A search that only changes the turns of the latest days, counting today.
-fn Planner.within_days(self, days: Int, direction: Direction) -> Search {
-  Search { direction, first_arc: @layers.last_items(days)[0].start.arcs }
 }
 
 // How far back to look merely to save water. Such searches often find nothing, and would take
@@ -488,11 +255,6 @@ fn Planner.soak_for(edit self, goals: [Goal], fields: [Field], at: Size, spare: 
   has_soaked
 }
 
-// The field's dry nights from this day on.
-fn Planner.dry_since(self, at: Size, day: Int) -> List<DryNight> {
-  @dry_nights[max(day, 0)..].filter_map(nights => nights.get(at))
-}
-
 // The later nights on which the crops below the night's field were dry.
 fn Planner.crops_dry_after(self, start: DryNight, fields: [Field]) -> List<DryNight> {
   fields_below(fields, [start.field])
@@ -573,14 +335,6 @@ fn fields_below(fields: [Field], sources: [Size]) -> List<Size> {
   }
 
   below
-}
-
-fn Planner.carried(self, overnight: ArcId?) -> Volume {
-  overnight.map(arc => @network.flow(arc)) else 0
-}
-
-fn Planner.water_of(self, pool: NodeId, overnight: ArcId?) -> Volume {
-  @network.held(pool) + @carried(overnight)
 }
 
 // The first day, from `since` to yesterday, on which a crop that went short could now get more, or
@@ -701,27 +455,6 @@ fn Planner.go_back_to(edit self, day: Size) -> List<Morning> {
   layer.mornings
 }
 
-// Records who went short or ran dry, and returns the next day's mornings.
-fn Planner.end_day(edit self, plots: [Plot]) -> List<Morning> {
-  proved require @layers.size == @dry_nights.size + 1
-  claim @layers.size == @dry_nights.size == (old @layers).size
-  claim every day, nights in old @dry_nights { @dry_nights[day].size == nights.size }
-
-  @dry_nights.push(Map())
-  var mornings = List<Morning>()
-  for at, plot in plots {
-    mornings.push(@pass_night(at, plot))
-    if @millimetres_off(plot, :fill) <= 0 { continue }
-    overnight = mornings[at].overnight
-    water = @water_of(plot.pool, overnight)
-    enough = water + @network.gap(plot.goal(:fill), :fill)
-    crop = ShortCrop { field: at, pool: plot.pool, overnight, water, enough }
-    @layers[@today()].short_crops.push(crop)
-  }
-
-  mornings
-}
-
 // Returns the mornings of the first day that's still to be planned.
 fn Planner.plan_day(edit self, scheme: Scheme, day: Day, mornings: [Morning]) -> List<Morning> {
   proved require @layers.size == @dry_nights.size
@@ -769,12 +502,6 @@ fn Planner.plan_day(edit self, scheme: Scheme, day: Day, mornings: [Morning]) ->
   }
 
   @end_day(plots)
-}
-
-fn Planner.turns(self, gates: [Gate]) -> List<Turn> {
-  gates
-    .map(gate => Turn { from: gate.from, to: gate.to, volume: @network.flow(gate.arc) })
-    .filter(turn => turn.volume > 0)
 }
 
 // Returns the turns for each day of the forecast.

@@ -217,10 +217,6 @@ fn Planner.stop_spill(edit self, search: Search, goal: Goal, room: [Goal]) {
   }
 }
 
-fn Planner.all_dry_nights(self) -> List<DryNight> {
-  @dry_nights.flat_map(nights => nights.values())
-}
-
 // Lets water stay for those of the nights whose losses are covered. Returns whether there were any.
 fn Planner.carry_over(edit self, nights: [DryNight]) -> Bool {
   claim @is_no_drier(old self)
