@@ -158,3 +158,25 @@ fn Planner.turns(self, gates: [Gate]) -> List<Turn> {
     .map(gate => Turn { from: gate.from, to: gate.to, volume: @network.flow(gate.arc) })
     .filter(turn => turn.volume > 0)
 }
+
+// What each field takes in by that day's turns, less what it lets out.
+fn Planner.gains(self, layer: Layer) -> List<Volume> {
+  var gains = List.filled(layer.mornings.size, Volume(0))
+  for turn in @turns(layer.gates) {
+    if turn.from is :field(from) { gains[from] -= turn.volume }
+    if turn.to is :field(to) { gains[to] += turn.volume }
+  }
+
+  gains
+}
+
+// What each plot would hold if today's gates stayed shut.
+fn Planner.without_turns(self, plots: [Plot]) -> List<Volume> {
+  var amounts = plots.map(plot => @network.held(plot.pool))
+  for turn in @turns(@layers[@today()].gates) {
+    if turn.from is :field(from) { amounts[from] += turn.volume }
+    if turn.to is :field(to) { amounts[to] -= turn.volume }
+  }
+
+  amounts
+}

@@ -66,14 +66,3 @@ fn Planner.drains_a_short_crop(self, layer: Layer) -> Bool {
   gains = @gains(layer)
   layer.short_crops.any(crop => gains[crop.field] < 0)
 }
-
-// What each field takes in by that day's turns, less what it lets out.
-fn Planner.gains(self, layer: Layer) -> List<Volume> {
-  var gains = List.filled(layer.mornings.size, Volume(0))
-  for turn in @turns(layer.gates) {
-    if turn.from is :field(from) { gains[from] -= turn.volume }
-    if turn.to is :field(to) { gains[to] += turn.volume }
-  }
-
-  gains
-}

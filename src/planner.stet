@@ -9,7 +9,7 @@
 // day.
 //
 // An emptying is the one target that may leave other fields too deep on its own day.
-part easing, emptying, layers, nights, own_water, pairs, spare, storms
+part easing, emptying, layers, nights, own_water, pairs, sharing, spare, storms
 
 import time
 import ./flow { Arc, ArcId, Direction, Goal, Mark, Network, NodeId, Search, unlimited }
@@ -22,17 +22,6 @@ import ./waste
 data Store { flooded: Size, wanted: Size }
 
 const max_soaking_days = 7
-
-// How far the plot may go for another's sake: to that level, but never past its `own` amount.
-fn Plot.giving(self, direction: Direction, millimetres_off: Int, own: Volume) -> Goal {
-  fair = @goal(direction, millimetres_off).level
-  level = match direction {
-    :fill => max(fair, own)
-    :empty => min(fair, own)
-  }
-
-  Goal { node: @pool, level }
-}
 
 // A crop that ended a day too shallow. Its `water` is its pool's amount plus its overnight flow,
 // and would have been `enough` at its minimum.
@@ -65,119 +54,6 @@ fn Planner.new(day_count: Size, has_limits: Bool) -> Planner {
     returns_left: List.filled(day_count, Size(max_returns)),
     refloods_left: List.filled(day_count, Size(max_refloods)),
   }
-}
-
-fn Planner.millimetres_off(self, plot: Plot, direction: Direction) -> Int {
-  @network.gap(plot.goal(direction), direction).units.ceil_div(plot.millimetre.units)
-}
-
-fn Planner.furthest_off(self, plots: [Plot], direction: Direction) -> Int {
-  claim result == 0 or any plot in plots { @millimetres_off(plot, direction) == result }
-
-  plots.map(plot => @millimetres_off(plot, direction)).max() else 0
-}
-
-fn Planner.too_shallow(self, plots: [Plot]) -> List<Plot> {
-  plots.filter(plot => @millimetres_off(plot, :fill) > 0)
-}
-
-fn Planner.too_deep(self, plots: [Plot]) -> List<Plot> {
-  plots.filter(plot => @millimetres_off(plot, :empty) > 0)
-}
-
-// Brings the plots toward their ranges a millimetre at a time, always helping those that are
-// furthest off. So when there isn't enough water or room for all, they end up equally far off.
-fn Planner.share(edit self, search: Search, plots: [Plot], partners: [Goal]) {
-  direction = search.direction
-  var waiting = plots.filter(plot => @millimetres_off(plot, direction) > 0)
-  var worst = @furthest_off(waiting, direction)
-  while worst > 0 {
-    decreases worst
-
-    goals = waiting.map(plot => plot.goal(direction, worst - 1))
-    @network.reroute(search, goals, partners)
-
-    // If a plot is still that far off, nothing more can reach it.
-    waiting.retain(plot => 0 < @millimetres_off(plot, direction) < worst)
-    worst = @furthest_off(waiting, direction)
-  }
-}
-
-// What each plot would hold if today's gates stayed shut.
-fn Planner.without_turns(self, plots: [Plot]) -> List<Volume> {
-  var amounts = plots.map(plot => @network.held(plot.pool))
-  for turn in @turns(@layers[@today()].gates) {
-    if turn.from is :field(from) { amounts[from] += turn.volume }
-    if turn.to is :field(to) { amounts[to] -= turn.volume }
-  }
-
-  amounts
-}
-
-// A plot can gain more than its share by serving another, as when a crop below takes its surplus
-// and uses up the room that others could have drained through. This passes what it gained by
-// today's turns to the plots that are further off. An emptied field only shares room with another.
-fn Planner.even_out(edit self, direction: Direction, plots: [Plot]) {
-  own = @without_turns(plots)
-  groups = List
-    .filled_by(plots.size, at => Size(at))
-    .group_by(at => direction is :empty and plots[at].is_emptied)
-  for _, peers in groups {
-    @level_off(@within_days(1, direction), peers.map(at => plots[at]), peers.map(at => own[at]))
-  }
-}
-
-// Helps the plots that are furthest off at the cost of the others, which don't go past `kept`.
-fn Planner.level_off(edit self, search: Search, plots: [Plot], kept: [Volume]) {
-  direction = search.direction
-  var waiting = plots.filter(plot => @millimetres_off(plot, direction) > 0)
-  var worst = @furthest_off(waiting, direction)
-  while worst > 0 {
-    decreases worst
-
-    goals = waiting.map(plot => plot.goal(direction, worst - 1))
-    partners = List.filled_by(plots.size, at => plots[at].giving(direction, worst - 1, kept[at]))
-    @network.reroute(search, goals, partners)
-    waiting = plots.filter(plot => 0 < @millimetres_off(plot, direction) < worst)
-    worst = @furthest_off(waiting, direction)
-  }
-}
-
-// How far back to look merely to save water. Such searches often find nothing, and would take
-// most of the time if they covered the whole season. One that's needed for a target has no limit.
-const days_to_save_water = 7
-
-// Each source is only used for what the ones before it can't supply. To draw on the ditch is to
-// cancel earlier draining.
-fn Planner.meet_targets(edit self, plots: [Plot]) {
-  at_least = plots.map(plot => plot.goal(:fill))
-  at_most = plots.map(plot => plot.goal(:empty))
-  less_draining = Goal { node: @ditch, level: 0 }
-  to_be_emptied = plots.filter(plot => plot.is_emptied).map(plot => plot.goal(:empty))
-
-  @share(@within_days(days_to_save_water, :fill), plots, to_be_emptied)
-  @share(@within_days(days_to_save_water, :fill), plots, at_most + [less_draining])
-  @share(Search { direction: :fill }, plots, [Goal { node: @canal, level: -unlimited }])
-  @share(Search { direction: :fill }, plots, at_least + [less_draining])
-
-  @empty_fields(plots)
-  @drain(plots, plots)
-
-  @even_out(:fill, plots)
-  @even_out(:empty, plots)
-}
-
-// Lowers the `drained` plots toward their ranges, and takes none of the `plots` past its maximum.
-// Each outlet is only used for what the ones before it can't take. To empty into the canal is to
-// cancel earlier watering.
-fn Planner.drain(edit self, drained: [Plot], plots: [Plot]) {
-  at_most = plots.map(plot => plot.goal(:empty))
-  less_watering = Goal { node: @canal, level: 0 }
-
-  @share(@within_days(days_to_save_water, :empty), drained, [less_watering])
-  @share(Search { direction: :empty }, drained, [Goal { node: @ditch, level: unlimited }])
-  given_up = @layers.flat_map(layer => @losses_let_out(layer))
-  @share(Search { direction: :empty }, drained, at_most + [less_watering] + given_up)
 }
 
 // The field's store if it holds one today, or else one that's yet to be flooded.
@@ -312,16 +188,6 @@ fn Planner.try_soaking(
   for night in nights { @mark_wet(night) }
 
   true
-}
-
-// Raises the plots toward the middle of their ranges with today's spare water, so that they
-// can go some days without a turn. A later day takes this back if it needs the water or the room.
-fn Planner.top_up(edit self, plots: [Plot]) {
-  middles =
-    plots.map(plot => Goal { node: plot.pool, level: (plot.least + plot.most).div(2, :down) })
-  search = @within_days(1, :fill)
-  @network.reroute(search, middles, [Goal { node: @ditch, level: 0 }])
-  @network.reroute(search, middles, [Goal { node: @canal, level: -unlimited }])
 }
 
 // The fields that water from the `sources` can run down to.
