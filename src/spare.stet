@@ -8,12 +8,6 @@ data Spare {
   stubble_losses: List<Goal> = [],
 }
 
-// Whether the field has only lately come to want water, or is storing some for when it will.
-fn Planner.is_planting(self, at: Size, plot: Plot) -> Bool {
-  recent = @layers.last_items(max_soaking_days + 1)
-  @store_of(at).flooded < @today() or (plot.least > 0 and recent.any(layer => layer.fallow.has(at)))
-}
-
 // A search of the days on which a field may be soaked. Limits often leave the canal's spare water
 // further back. If that weren't taken, every harvested field would be tried by way of the canal.
 fn Planner.soaking_search(self) -> Search {
