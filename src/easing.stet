@@ -49,7 +49,7 @@ fn Planner.brimming(self, layer: Layer) -> List<NodeId> {
 }
 
 // The storm may hold the same water back again, so the stricter test below leaves it these rounds.
-const spared_returns = 3
+const spared_rounds = 3
 
 // The deep nights whose water could get to no field that later rain fills, by turns from that day
 // on. Easing can free a gate that was used up, so a way through earlier days is no reason to keep
@@ -81,7 +81,7 @@ fn Planner.first_day_held_in_vain(edit self, days: [Day], storm_day: Size) -> Si
   }
 
   if @first_day_to_drain(nights) is some(day) { return day }
-  if not @has_limits or @returns_left[storm_day] <= spared_returns { return none }
+  if not @has_limits or @rounds_left[storm_day] <= spared_rounds { return none }
   @first_day_to_drain(@nights_that_spare_no_bund(days))
 }
 

@@ -39,11 +39,11 @@ fn Planner.first_day_to_relieve(edit self, since: Size) -> Size? {
 fn earliest(days: [Size?]) -> Size? { days.filter_map(day => day).min() }
 
 // The day to plan again from, now that the nights from `flooded` on have been changed. The
-// `unsoaked` levels of today's plots and the deep nights are from before that.
+// `unflooded` levels of today's plots and the deep nights are from before that.
 fn Planner.day_to_share_from(
   edit self,
   flooded: Size,
-  unsoaked: [Goal],
+  unflooded: [Goal],
   deep_nights: [DeepNight],
   must_share: Bool,
 ) -> Size? {
@@ -56,8 +56,8 @@ fn Planner.day_to_share_from(
   if earlier is none and not must_share { return none }
 
   // The fields stay wet, but today's water goes back where it came from, to be shared in its turn.
-  @network.reroute(Search { direction: :empty }, unsoaked, [Goal { node: @canal, level: 0 }])
-  @network.reroute(Search { direction: :empty }, unsoaked, unsoaked)
+  @network.reroute(Search { direction: :empty }, unflooded, [Goal { node: @canal, level: 0 }])
+  @network.reroute(Search { direction: :empty }, unflooded, unflooded)
   max(earlier else @today(), flooded + 1)
 }
 

@@ -47,8 +47,8 @@ fn plot_of(pool: NodeId, field: Field, day: Day, scheme: Scheme) -> Plot {
     millimetre: field.volume(1),
     is_fallow: field.stage_target_on(day.date, scheme.stages).low == 0,
     is_planted_soon: not is_emptied
-      and 1 <= time.days_between(day.date, field.planted) <= max_soaking_days,
-    is_newly_planted: 0 <= time.days_between(field.planted, day.date) < max_soaking_days,
+      and 1 <= time.days_between(day.date, field.planted) <= max_flooding_days,
+    is_newly_planted: 0 <= time.days_between(field.planted, day.date) < max_flooding_days,
     is_emptied,
   }
 }

@@ -297,10 +297,10 @@ fn Planner.reflood_pairs(edit self, plots: [Plot]) -> Size? {
   if not plots.any(plot => plot.is_newly_planted) or @too_shallow(plots).is_empty() { return none }
   if @refloods_left[@today()] == 0 { return none }
 
-  unsoaked = plots.map(plot => Goal { node: plot.pool, level: @network.held(plot.pool) })
+  unflooded = plots.map(plot => Goal { node: plot.pool, level: @network.held(plot.pool) })
   deep_nights = @deep_nights()
   changed = try @end_shortages(plots)
   @refloods_left[@today()] -= 1
   @meet_targets(plots)
-  @day_to_share_from(changed, unsoaked, deep_nights, not @too_shallow(plots).is_empty())
+  @day_to_share_from(changed, unflooded, deep_nights, not @too_shallow(plots).is_empty())
 }

@@ -31,7 +31,7 @@ type Planner {
   layers: List<Layer> = [],
   dry_nights: List<Map<Size, DryNight>> = [],  // for each day that's ended, by field
   stores: Map<Size, Store> = Map(),  // the latest of each field that has had one
-  returns_left: List<Size>,  // how often we may still go back from each day for its rain
+  rounds_left: List<Size>,  // how often we may still go back from each day for its rain
   refloods_left: List<Size>,  // how often each day may still change the flooding of pairs
   last_storm: Size? = none,  // the latest day whose rain has come to the last resorts
 }
@@ -45,7 +45,7 @@ fn Planner.new(day_count: Size, has_limits: Bool) -> Planner {
     canal,
     ditch,
     has_limits,
-    returns_left: List.filled(day_count, Size(max_returns)),
+    rounds_left: List.filled(day_count, Size(max_rounds)),
     refloods_left: List.filled(day_count, Size(max_refloods)),
   }
 }
@@ -56,12 +56,12 @@ fn Planner.plan_day(edit self, scheme: Scheme, day: Day, mornings: [Morning]) ->
   claim @layers.size == @dry_nights.size <= (old @layers).size + 1
   claim @refloods_left.sum() < (old @refloods_left).sum()
     or (@refloods_left == old @refloods_left
-      and (@returns_left.sum() < (old @returns_left).sum()
-        or (@returns_left == old @returns_left
+      and (@rounds_left.sum() < (old @rounds_left).sum()
+        or (@rounds_left == old @rounds_left
           and progress.is_further(@dry_counts(), (old self).dry_counts()))))
 
   today = @layers.size
-  may_go_back = @returns_left[today] > 0
+  may_go_back = @rounds_left[today] > 0
   storm = Storm { fields: scheme.fields, day, mornings }
   is_hard = @prepare_for_rain(storm, may_go_back)
   if is_hard { @last_storm = max(@last_storm else 0, today) }
@@ -74,13 +74,13 @@ fn Planner.plan_day(edit self, scheme: Scheme, day: Day, mornings: [Morning]) ->
   if may_go_back
       and (is_hard or is_last_storm)
       and earliest([eased, @first_day_to_relieve(0)]) is some(again) {
-    @returns_left[today] -= 1
+    @rounds_left[today] -= 1
     return @go_back_to(again)
   }
 
   due_a_turn = @too_shallow(plots)
   @meet_targets(plots)
-  if @store_for_plantings(scheme.fields, plots) is some(again) { return @go_back_to(again) }
+  if @flood_plantings(scheme.fields, plots) is some(again) { return @go_back_to(again) }
   @share_stubble_losses(plots)
   @return_own_water(plots)
   if @reflood_pairs(plots) is some(again) { return @go_back_to(again) }
@@ -90,9 +90,9 @@ fn Planner.plan_day(edit self, scheme: Scheme, day: Day, mornings: [Morning]) ->
   // Any later day may make room under a bund, so this waits for the last.
   if today == scheme.days.size - 1
       and @last_storm is some(last)
-      and @returns_left[last] > 0
+      and @rounds_left[last] > 0
       and @first_day_held_in_vain(scheme.days, last) is some(again) {
-    @returns_left[last] -= 1
+    @rounds_left[last] -= 1
     return @go_back_to(again)
   }
 
@@ -111,7 +111,7 @@ pub fn schedule(scheme: Scheme) -> List<List<Turn>> {
   while scheme.days.get(planner.layers.size) is some(day) {
     decreases (
       planner.refloods_left.sum(),
-      planner.returns_left.sum(),
+      planner.rounds_left.sum(),
       progress.work_left(planner.dry_counts(), scheme.days.size),
     )
 

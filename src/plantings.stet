@@ -1,7 +1,7 @@
 // Floods a dry field ahead of its planting, if it would otherwise be short.
 part of planner
 
-const max_soaking_days = 7
+const max_flooding_days = 7
 
 // Water that's stored in a field, from the day that it's flooded to the day that it's wanted.
 data Store { flooded: Size, wanted: Size }
@@ -14,13 +14,13 @@ fn Planner.store_of(self, at: Size) -> Store {
 
 // Whether the field has only lately come to want water, or is storing some for when it will.
 fn Planner.is_planting(self, at: Size, plot: Plot) -> Bool {
-  recent = @layers.last_items(max_soaking_days + 1)
+  recent = @layers.last_items(max_flooding_days + 1)
   @store_of(at).flooded < @today() or (plot.least > 0 and recent.any(layer => layer.fallow.has(at)))
 }
 
 // Floods the dry fields that need it. Returns the day to plan again from, if other crops have a
 // claim on that water, or on the room that the flooded fields now have.
-fn Planner.store_for_plantings(edit self, fields: [Field], plots: [Plot]) -> Size? {
+fn Planner.flood_plantings(edit self, fields: [Field], plots: [Plot]) -> Size? {
   claim @is_no_drier(old self)
   claim if result is some(again) {
     any day in 0..min(again, @dry_nights.size) {
@@ -31,16 +31,16 @@ fn Planner.store_for_plantings(edit self, fields: [Field], plots: [Plot]) -> Siz
   plantings = List.filled_by(plots.size, at => Size(at)).filter(at => @is_planting(at, plots[at]))
   if plantings.is_empty() or @too_shallow(plots).is_empty() { return none }
   dry_before = @dry_counts()
-  unsoaked = plots.map(plot => Goal { node: plot.pool, level: @network.held(plot.pool) })
-  deep_nights = @deep_nights(@within_days(max_soaking_days + 1, :empty).first_arc)
+  unflooded = plots.map(plot => Goal { node: plot.pool, level: @network.held(plot.pool) })
+  deep_nights = @deep_nights(@within_days(max_flooding_days + 1, :empty).first_arc)
   var spare = @spare(plots, plantings)
-  var sharers = @soak_plantings(fields, plots, plantings, spare)
+  var sharers = @hand_out_spare(fields, plots, plantings, spare)
 
   // A field that gives up its losses can store no more, so that's the last resort.
   spare.stubble_losses = @stubble_losses(spared: plantings)
   supplied = @supplied_by(spare.stubble_losses.map(loss => loss.node), plantings, plots)
   if not supplied.is_empty() {
-    sharers += @soak_plantings(fields, plots, supplied, spare)
+    sharers += @hand_out_spare(fields, plots, supplied, spare)
 
     // Trying to empty a field can change today's turns, even if it gains nothing.
     @even_out(:fill, plots)
@@ -49,11 +49,11 @@ fn Planner.store_for_plantings(edit self, fields: [Field], plots: [Plot]) -> Siz
 
   flooded =
     try List.filled_by(dry_before.size, day => @dry_nights[day].size < dry_before[day]).find(true)
-  @day_to_share_from(flooded, unsoaked, deep_nights, not @too_shallow(sharers).is_empty())
+  @day_to_share_from(flooded, unflooded, deep_nights, not @too_shallow(sharers).is_empty())
 }
 
 // Gives the plantings what they need of the spare water. Returns the plots that have a share in it.
-fn Planner.soak_plantings(
+fn Planner.hand_out_spare(
   edit self,
   fields: [Field],
   plots: [Plot],
@@ -62,14 +62,14 @@ fn Planner.soak_plantings(
 ) -> List<Plot> {
   claim @is_no_drier(old self)
 
-  var soaked = List<Size>()
+  var helped = List<Size>()
   for at in plantings {
-    if @soak_ahead(fields, plots, at, spare) { soaked.push(at) }
+    if @supply_planting(fields, plots, at, spare) { helped.push(at) }
   }
 
-  if not soaked.is_empty() { @meet_targets(plots) }
-  if not @soak_for_sharers(fields, plots, spare) {
-    return fields_below(fields, soaked).map(at => plots[at])
+  if not helped.is_empty() { @meet_targets(plots) }
+  if not @supply_sharers(fields, plots, spare) {
+    return fields_below(fields, helped).map(at => plots[at])
   }
 
   @meet_targets(plots)
@@ -79,7 +79,13 @@ fn Planner.soak_plantings(
 // Finds spare water for a planting that would otherwise be short today, or that's storing water
 // when a crop below would be. It's flooded some days early if need be. Returns whether any was
 // found.
-fn Planner.soak_ahead(edit self, fields: [Field], plots: [Plot], at: Size, spare: Spare) -> Bool {
+fn Planner.supply_planting(
+  edit self,
+  fields: [Field],
+  plots: [Plot],
+  at: Size,
+  spare: Spare,
+) -> Bool {
   claim @is_no_drier(old self)
 
   var served: List<Size> = [at]
@@ -90,12 +96,12 @@ fn Planner.soak_ahead(edit self, fields: [Field], plots: [Plot], at: Size, spare
   // A field that was flooded just now may be able to store the water for this one too.
   before = @shortfall(goals)
   @fill_ahead(goals, at, spare)
-  @soak_for(goals, fields, at, spare) or @shortfall(goals) < before
+  @flood_as_late_as_possible(goals, fields, at, spare) or @shortfall(goals) < before
 }
 
 // A planting doesn't have enough while a crop that it shares its water with is short, that day or
 // in the days after. This floods such plantings earlier, and returns whether that found more water.
-fn Planner.soak_for_sharers(edit self, fields: [Field], plots: [Plot], spare: Spare) -> Bool {
+fn Planner.supply_sharers(edit self, fields: [Field], plots: [Plot], spare: Spare) -> Bool {
   claim @is_no_drier(old self)
 
   plantings = List
@@ -112,19 +118,25 @@ fn Planner.soak_for_sharers(edit self, fields: [Field], plots: [Plot], spare: Sp
 
   // The other kinds of spare water have been shared out already.
   if not sharing.is_empty() { @fill_from_stubble(goals, spare.stubble_losses) }
-  for at in sharing { _ = @soak_for(goals, fields, at, spare) }
+  for at in sharing { _ = @flood_as_late_as_possible(goals, fields, at, spare) }
 
   @shortfall(goals) < before
 }
 
 // The nights that the field's flooding could begin on, or be brought forward to.
 fn Planner.flood_starts(self, at: Size) -> List<DryNight> {
-  @dry_since(at, @store_of(at).wanted - max_soaking_days).filter(night => night.may_be_flooded())
+  @dry_since(at, @store_of(at).wanted - max_flooding_days).filter(night => night.may_be_flooded())
 }
 
 // Floods the field and returns true, if that brings the goals closer. It costs those days' losses,
 // so it starts as late as it can.
-fn Planner.soak_for(edit self, goals: [Goal], fields: [Field], at: Size, spare: Spare) -> Bool {
+fn Planner.flood_as_late_as_possible(
+  edit self,
+  goals: [Goal],
+  fields: [Field],
+  at: Size,
+  spare: Spare,
+) -> Bool {
   claim @is_no_drier(old self)
 
   starts = @flood_starts(at)
@@ -133,20 +145,20 @@ fn Planner.soak_for(edit self, goals: [Goal], fields: [Field], at: Size, spare: 
     return false
   }
 
-  var store = @store_of(at), has_soaked = false
+  var store = @store_of(at), has_flooded = false
   for start in reverse starts {
     if @shortfall(goals) == 0 { break }
-    if not @soak_from(start, fields, goals, spare) { continue }
+    if not @flood_from_night(start, fields, goals, spare) { continue }
     store.flooded = min(store.flooded, start.day)
     @stores[at] = store
-    has_soaked = true
+    has_flooded = true
   }
 
-  has_soaked
+  has_flooded
 }
 
 // Keeps a field wet from this night on and returns true, if that brings the goals closer.
-fn Planner.soak_from(
+fn Planner.flood_from_night(
   edit self,
   start: DryNight,
   fields: [Field],
@@ -156,16 +168,16 @@ fn Planner.soak_from(
   claim @is_no_drier(old self)
 
   nights = @dry_since(start.field, start.day).filter(night => night.may_be_flooded())
-  if @try_soaking(start.field, goals, nights, spare) { return true }
+  if @try_wetting_nights(start.field, goals, nights, spare) { return true }
 
   // It may only help by keeping the crops below from running dry, so that they need no refilling.
   crops_dry = @crops_dry_after(start, fields)
-  not crops_dry.is_empty() and @try_soaking(start.field, goals, nights + crops_dry, spare)
+  not crops_dry.is_empty() and @try_wetting_nights(start.field, goals, nights + crops_dry, spare)
 }
 
 // Makes these nights wet for a planting and returns true, if that brings the goals closer. Else it
 // changes nothing.
-fn Planner.try_soaking(
+fn Planner.try_wetting_nights(
   edit self,
   at: Size,
   goals: [Goal],
@@ -179,7 +191,7 @@ fn Planner.try_soaking(
 
   @network.begin_trial()
   for night in nights { _ = @network.add_arc(night.arc) }
-  if @is_worth_soaking(goals, spare) {
+  if @is_worth_flooding(goals, spare) {
     @fill_ahead(losses, at, spare)
     if @shortfall(losses) == 0 { @fill_ahead(goals, at, spare) }
   }

@@ -8,10 +8,10 @@ data Spare {
   stubble_losses: List<Goal> = [],
 }
 
-// A search of the days on which a field may be soaked. Limits often leave the canal's spare water
+// A search of the days on which a field may be flooded. Limits often leave the canal's spare water
 // further back. If that weren't taken, every harvested field would be tried by way of the canal.
-fn Planner.soaking_search(self) -> Search {
-  if @has_limits { Search { direction: :fill } } else { @within_days(max_soaking_days + 1, :fill) }
+fn Planner.flooding_search(self) -> Search {
+  if @has_limits { Search { direction: :fill } } else { @within_days(max_flooding_days + 1, :fill) }
 }
 
 fn Planner.spare(edit self, plots: [Plot], plantings: [Size]) -> Spare {
@@ -106,7 +106,7 @@ fn Planner.may_supply(edit self, nights: [DryNight], others: [DryNight], spare: 
 }
 
 // Drawing on harvested fields is slow, and in vain if no spare water could then reach the goals.
-fn Planner.is_worth_soaking(edit self, goals: [Goal], spare: Spare) -> Bool {
+fn Planner.is_worth_flooding(edit self, goals: [Goal], spare: Spare) -> Bool {
   if spare.stubble_losses.is_empty() { return true }
   in_reach = @able_to_meet(goals)
   in_reach.has(@canal)
@@ -140,7 +140,7 @@ fn Planner.stubble_to_refill(self) -> List<Goal> {
 // Fills the nodes with spare water, for this planting's sake. Top-ups are only taken back for what
 // the canal can't supply.
 fn Planner.fill_ahead(edit self, goals: [Goal], planting: Size, spare: Spare) {
-  search = @soaking_search()
+  search = @flooding_search()
   canal = Goal { node: @canal, level: -unlimited }
   @network.reroute(search, goals, [canal])
   if spare.far_plantings.has(planting) {

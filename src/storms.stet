@@ -3,7 +3,7 @@ part of planner
 
 // A short crop takes the water that's held back above it, and then more may have to be held back.
 // That can go on a drop at a time, so after this many rounds such crops are fenced off instead.
-const max_returns = 5
+const max_rounds = 5
 
 // Stopping a spill makes room where it would have landed, which may let another be stopped. That
 // too can go on a drop at a time, so the fields are gone over this many times at most.
@@ -152,7 +152,7 @@ fn Planner.ways_to_spare(self) -> List<Search> {
 
   // The shortest way may hold water in an early emptying. Easing that goes back, and forgets where
   // the water went instead. So from then on, the emptyings give way in turn, the latest first.
-  has_gone_back = @returns_left[@layers.size] < max_returns
+  has_gone_back = @rounds_left[@layers.size] < max_rounds
   for day, layer in reverse @layers {
     if has_gone_back and not layer.emptied.is_empty() {
       searches.push(Search { ..anyhow, least_rank: rank_of(day, is_emptied: false) })
