@@ -12,6 +12,7 @@ part nights
 part own_water
 part pairs
 part plantings
+part rounds
 part sharing
 part spare
 part storms
@@ -60,23 +61,9 @@ fn Planner.plan_day(edit self, scheme: Scheme, day: Day, mornings: [Morning]) ->
         or (@rounds_left == old @rounds_left
           and progress.is_further(@dry_counts(), (old self).dry_counts()))))
 
-  today = @layers.size
-  may_go_back = @rounds_left[today] > 0
-  storm = Storm { fields: scheme.fields, day, mornings }
-  is_hard = @prepare_for_rain(storm, may_go_back)
-  if is_hard { @last_storm = max(@last_storm else 0, today) }
-
-  // After going back, easing waits for the last storm, or it would undo what that one calls for.
-  is_last_storm = @last_storm == today
-  eased = if is_last_storm { @ease_earlier_days(storm, may_go_back) } else { none }
-  @network.stop_stretching()
+  earlier_days = @prepare_for_rain(Storm { fields: scheme.fields, day, mornings })
   plots = @open_day(scheme, day, mornings)
-  if may_go_back
-      and (is_hard or is_last_storm)
-      and earliest([eased, @first_day_to_relieve(0)]) is some(again) {
-    @rounds_left[today] -= 1
-    return @go_back_to(again)
-  }
+  if @round_for_rain(earlier_days) is some(round) { return @take_round(round) }
 
   due_a_turn = @too_shallow(plots)
   @meet_targets(plots)
@@ -86,15 +73,7 @@ fn Planner.plan_day(edit self, scheme: Scheme, day: Day, mornings: [Morning]) ->
   if @reflood_pairs(plots) is some(again) { return @go_back_to(again) }
   @top_up(due_a_turn)
   @limit_own_water(scheme.fields, plots)
-
-  // Any later day may make room under a bund, so this waits for the last.
-  if today == scheme.days.size - 1
-      and @last_storm is some(last)
-      and @rounds_left[last] > 0
-      and @first_day_held_in_vain(scheme.days, last) is some(again) {
-    @rounds_left[last] -= 1
-    return @go_back_to(again)
-  }
+  if @closing_round(scheme.days) is some(round) { return @take_round(round) }
 
   @end_day(plots)
 }

@@ -1,10 +1,6 @@
 // Changes the turns of earlier days, so that a day's rain fits under the bunds.
 part of planner
 
-// A short crop takes the water that's held back above it, and then more may have to be held back.
-// That can go on a drop at a time, so after this many rounds such crops are fenced off instead.
-const max_rounds = 5
-
 // Stopping a spill makes room where it would have landed, which may let another be stopped. That
 // too can go on a drop at a time, so the fields are gone over this many times at most.
 const max_passes = 5
@@ -34,7 +30,7 @@ fn Planner.safe_levels(self, storm: Storm, spared: Size? = none) -> List<Goal> {
 }
 
 // Prevents what spills it can. Returns whether it came to the last resorts.
-fn Planner.prepare_for_rain(edit self, storm: Storm, may_go_back: Bool) -> Bool {
+fn Planner.prevent_spills(edit self, storm: Storm, may_go_back: Bool) -> Bool {
   claim @is_no_drier(old self)
 
   // Each field's own rain comes first, since that may stop the spills that would reach the others.
