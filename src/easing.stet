@@ -25,7 +25,7 @@ fn Planner.first_day_to_drain(edit self, nights: [DeepNight]) -> Size? {
     // emptying, under its bund.
     mornings = @layers[night.day + 1].mornings
     var outlets = mornings.map(morning => Goal { node: morning.inlet, level: unlimited })
-    outlets += [Goal { node: @canal, level: 0 }, Goal { node: @ditch, level: unlimited }]
+    outlets += [@less_watering(), @more_draining()]
     is_emptied = @layers[night.day].emptied.any((_, losses) => losses.node == night.pool)
     search = @network.easing(night.arc, may_stretch: is_emptied)
     if @network.flow(night.arc) != night.water
@@ -105,8 +105,8 @@ fn Planner.ease_earlier_days(edit self, storm: Storm, may_go_back: Bool) -> Size
 // Adds a node by which water can go from any place that can spare it to any that can take it.
 fn Planner.add_outside(edit self, levels: [Goal], nights: [DryNight]) -> NodeId {
   outside = @network.add_node()
-  @join(outside, Goal { node: @canal, level: 0 }, least: -unlimited)
-  @join(outside, Goal { node: @ditch, level: unlimited }, least: 0)
+  @join(outside, @less_watering(), least: @more_watering().level)
+  @join(outside, @more_draining(), least: @less_draining().level)
   for level in levels { @join(outside, level, least: 0) }
   for night in nights {
     @join(outside, night.losses_covered, night.losses_covered.level)

@@ -59,7 +59,7 @@ fn Planner.leave_emptied_their_losses(edit self) {
   for layer in @layers {
     search = Search { direction: :fill, first_arc: layer.start.arcs }
     goals = @losses_let_out(layer)
-    @network.reroute(search, goals, [Goal { node: @ditch, level: 0 }])
-    @network.reroute(search, goals, [Goal { node: @canal, level: -unlimited }])
+    @network.reroute(search, goals, [@less_draining()])
+    @network.reroute(search, goals, [@more_watering()])
   }
 }

@@ -27,7 +27,7 @@ fn Planner.first_day_to_relieve(edit self, since: Size) -> Size? {
     var sources =
       @layers[day + 1].mornings.map(morning => Goal { node: morning.inlet, level: -unlimited })
     sources += @layers[day].idle_pools
-    sources += [Goal { node: @canal, level: -unlimited }, Goal { node: @ditch, level: 0 }]
+    sources += [@more_watering(), @less_draining()]
     if @network.can_reroute(Search { direction: :fill }, @layers[day].short_pools(), sources) {
       return day
     }
@@ -56,7 +56,7 @@ fn Planner.day_to_share_from(
   if earlier is none and not must_share { return none }
 
   // The fields stay wet, but today's water goes back where it came from, to be shared in its turn.
-  @network.reroute(Search { direction: :empty }, unflooded, [Goal { node: @canal, level: 0 }])
+  @network.reroute(Search { direction: :empty }, unflooded, [@less_watering()])
   @network.reroute(Search { direction: :empty }, unflooded, unflooded)
   max(earlier else @today(), flooded + 1)
 }

@@ -139,8 +139,7 @@ fn Planner.add_choices(self, edit shortage: Shortage, week: [Eve]) {
 // that aren't met.
 fn Planner.make_up(edit self, goals: [Goal], change: Reflooding, spare: Spare) -> List<Goal> {
   search = Search { direction: :fill }
-  canal = Goal { node: @canal, level: -unlimited }
-  @network.reroute(search, goals, change.dried.map(eve => eve.emptied) + [canal])
+  @network.reroute(search, goals, change.dried.map(eve => eve.emptied) + [@more_watering()])
   @network.reroute(search, goals, spare.surplus)
   @fill_from_stubble(goals, spare.stubble_losses, open_from: change.first_day() + 1)
   goals.filter(goal => @network.gap(goal, :fill) > 0)
@@ -167,11 +166,11 @@ fn Planner.dry_out(edit self, dried: [Eve], plots: [Plot]) -> Bool {
   search = Search { direction: :empty }
   emptied = dried.map(eve => eve.emptied)
   crops = plots.filter(plot => plot.least > 0)
-  @network.reroute(search, emptied, [Goal { node: @canal, level: 0 }])
+  @network.reroute(search, emptied, [@less_watering()])
   @network.reroute(search, emptied, crops.map(crop => crop.goal(:empty)))
 
   all_lost = dried.map(eve => eve.night.losses_covered)
-  @network.reroute(search, all_lost, [Goal { node: @ditch, level: unlimited }])
+  @network.reroute(search, all_lost, [@more_draining()])
   @network.reroute(search, all_lost, plots.map(plot => plot.goal(:empty)))
   all_lost.all(goal => @network.gap(goal, :empty) <= 0)
 }

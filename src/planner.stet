@@ -51,6 +51,13 @@ fn Planner.new(day_count: Size, has_limits: Bool) -> Planner {
   }
 }
 
+// The four ways for a change of turns to begin or end outside the fields. The canal and the ditch
+// both start at 0, so to bring either back to that is to cancel turns that were planned before.
+fn Planner.more_watering(self) -> Goal { Goal { node: @canal, level: -unlimited } }
+fn Planner.less_watering(self) -> Goal { Goal { node: @canal, level: 0 } }
+fn Planner.more_draining(self) -> Goal { Goal { node: @ditch, level: unlimited } }
+fn Planner.less_draining(self) -> Goal { Goal { node: @ditch, level: 0 } }
+
 // Returns the mornings of the first day that's still to be planned.
 fn Planner.plan_day(edit self, scheme: Scheme, day: Day, mornings: [Morning]) -> List<Morning> {
   proved require @layers.size == @dry_nights.size

@@ -81,18 +81,16 @@ fn Planner.even_out(edit self, direction: Direction, plots: [Plot]) {
 // most of the time if they covered the whole season. One that's needed for a target has no limit.
 const days_to_save_water = 7
 
-// Each source is only used for what the ones before it can't supply. To draw on the ditch is to
-// cancel earlier draining.
+// Each source is only used for what the ones before it can't supply.
 fn Planner.meet_targets(edit self, plots: [Plot]) {
   at_least = plots.map(plot => plot.goal(:fill))
   at_most = plots.map(plot => plot.goal(:empty))
-  less_draining = Goal { node: @ditch, level: 0 }
   to_be_emptied = plots.filter(plot => plot.is_emptied).map(plot => plot.goal(:empty))
 
   @share(@within_days(days_to_save_water, :fill), plots, to_be_emptied)
-  @share(@within_days(days_to_save_water, :fill), plots, at_most + [less_draining])
-  @share(Search { direction: :fill }, plots, [Goal { node: @canal, level: -unlimited }])
-  @share(Search { direction: :fill }, plots, at_least + [less_draining])
+  @share(@within_days(days_to_save_water, :fill), plots, at_most + [@less_draining()])
+  @share(Search { direction: :fill }, plots, [@more_watering()])
+  @share(Search { direction: :fill }, plots, at_least + [@less_draining()])
 
   @empty_fields(plots)
   @drain(plots, plots)
@@ -102,16 +100,14 @@ fn Planner.meet_targets(edit self, plots: [Plot]) {
 }
 
 // Lowers the `drained` plots toward their ranges, and takes none of the `plots` past its maximum.
-// Each outlet is only used for what the ones before it can't take. To empty into the canal is to
-// cancel earlier watering.
+// Each outlet is only used for what the ones before it can't take.
 fn Planner.drain(edit self, drained: [Plot], plots: [Plot]) {
   at_most = plots.map(plot => plot.goal(:empty))
-  less_watering = Goal { node: @canal, level: 0 }
 
-  @share(@within_days(days_to_save_water, :empty), drained, [less_watering])
-  @share(Search { direction: :empty }, drained, [Goal { node: @ditch, level: unlimited }])
+  @share(@within_days(days_to_save_water, :empty), drained, [@less_watering()])
+  @share(Search { direction: :empty }, drained, [@more_draining()])
   given_up = @layers.flat_map(layer => @losses_let_out(layer))
-  @share(Search { direction: :empty }, drained, at_most + [less_watering] + given_up)
+  @share(Search { direction: :empty }, drained, at_most + [@less_watering()] + given_up)
 }
 
 // Raises the plots toward the middle of their ranges with today's spare water, so that they
@@ -120,6 +116,6 @@ fn Planner.top_up(edit self, plots: [Plot]) {
   middles =
     plots.map(plot => Goal { node: plot.pool, level: (plot.least + plot.most).div(2, :down) })
   search = @within_days(1, :fill)
-  @network.reroute(search, middles, [Goal { node: @ditch, level: 0 }])
-  @network.reroute(search, middles, [Goal { node: @canal, level: -unlimited }])
+  @network.reroute(search, middles, [@less_draining()])
+  @network.reroute(search, middles, [@more_watering()])
 }

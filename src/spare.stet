@@ -15,7 +15,7 @@ fn Planner.flooding_search(self) -> Search {
 }
 
 fn Planner.spare(edit self, plots: [Plot], plantings: [Size]) -> Spare {
-  sources = plots.map(plot => plot.goal(:fill)) + [Goal { node: @ditch, level: 0 }]
+  sources = plots.map(plot => plot.goal(:fill)) + [@less_draining()]
   surplus = sources.filter(source => @network.gap(source, :fill) < 0)
 
   // On the planting day itself, even a top-up from weeks before gives way. Such searches are slow,
@@ -90,7 +90,7 @@ fn Planner.may_supply(edit self, nights: [DryNight], others: [DryNight], spare: 
   losses = nights.map(night => night.losses_covered)
   if losses.any(loss => @network.gap(loss, :fill) <= 0) { return true }
   pools = losses.map(loss => loss.node)
-  sources = spare.surplus + [Goal { node: @canal, level: -unlimited }]
+  sources = spare.surplus + [@more_watering()]
 
   @network.begin_trial()
   for night in nights + others { _ = @network.add_arc(night.arc) }
@@ -141,10 +141,9 @@ fn Planner.stubble_to_refill(self) -> List<Goal> {
 // the canal can't supply.
 fn Planner.fill_ahead(edit self, goals: [Goal], planting: Size, spare: Spare) {
   search = @flooding_search()
-  canal = Goal { node: @canal, level: -unlimited }
-  @network.reroute(search, goals, [canal])
+  @network.reroute(search, goals, [@more_watering()])
   if spare.far_plantings.has(planting) {
-    @network.reroute(Search { direction: :fill }, goals, spare.surplus + [canal])
+    @network.reroute(Search { direction: :fill }, goals, spare.surplus + [@more_watering()])
   } else {
     @network.reroute(search, goals, spare.surplus)
   }

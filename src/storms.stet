@@ -176,7 +176,7 @@ fn Planner.spare_bund(edit self, goal: Goal, room: [Goal]) {
 
 // Most fields that would spill can't be lowered by any means, and one search shows that.
 fn Planner.can_lower(edit self, search: Search, inlet: NodeId, room: [Goal]) -> Bool {
-  var partners = room + [Goal { node: @canal, level: 0 }, Goal { node: @ditch, level: unlimited }]
+  var partners = room + [@less_watering(), @more_draining()]
   partners += @stubble_to_refill()
   for nights in @dry_nights {
     for _, night in nights { partners.push(night.losses_covered) }
@@ -233,10 +233,8 @@ fn Planner.carry_over(edit self, nights: [DryNight]) -> Bool {
 // Empties the nodes that are above their levels, by watering less, by draining more, and then into
 // the nodes that have `room`.
 fn Planner.lower_to(edit self, search: Search, levels: [Goal], room: [Goal]) {
-  less_watering = Goal { node: @canal, level: 0 }
-
   // Saving water isn't worth leaving a field too deep that could have drained.
-  if not search.may_stretch { @network.reroute(search, levels, [less_watering]) }
-  @network.reroute(search, levels, [Goal { node: @ditch, level: unlimited }])
-  @network.reroute(search, levels, room + [less_watering])
+  if not search.may_stretch { @network.reroute(search, levels, [@less_watering()]) }
+  @network.reroute(search, levels, [@more_draining()])
+  @network.reroute(search, levels, room + [@less_watering()])
 }
