@@ -26,7 +26,7 @@ fn Planner.first_day_to_drain(edit self, nights: [DeepNight]) -> Size? {
     mornings = @layers[night.day + 1].mornings
     var outlets = mornings.map(morning => Goal { node: morning.inlet, level: unlimited })
     outlets += [@less_watering(), @more_draining()]
-    is_emptied = @layers[night.day].emptied.any((_, losses) => losses.node == night.pool)
+    is_emptied = @layers[night.day].emptyings().any(each => each.plot.pool == night.pool)
     search = @network.easing(night.arc, may_stretch: is_emptied)
     if @network.flow(night.arc) != night.water
         or @network.can_reroute(search, [night.pool], outlets) {
@@ -103,13 +103,13 @@ fn Planner.ease_earlier_days(edit self, storm: Storm, may_go_back: Bool) -> Size
 }
 
 // Adds a node by which water can go from any place that can spare it to any that can take it.
-fn Planner.add_outside(edit self, levels: [Goal], nights: [DryNight]) -> NodeId {
+fn Planner.add_outside(edit self, levels: [Goal], nights: [Night]) -> NodeId {
   outside = @network.add_node()
   @join(outside, @less_watering(), least: @more_watering().level)
   @join(outside, @more_draining(), least: @less_draining().level)
   for level in levels { @join(outside, level, least: 0) }
   for night in nights {
-    @join(outside, night.losses_covered, night.losses_covered.level)
+    @join(outside, night.losses_covered(), night.losses_covered().level)
   }
 
   outside
@@ -146,8 +146,8 @@ fn Planner.ease_emptyings(edit self, outside: NodeId, may_go_back: Bool) -> Size
   var has_eased = false
   for day in 0..@layers.size {
     var has_less = false
-    for losses in @layers[day].emptied.values() {
-      arc = @network.elastic_arc_from(losses.node) else continue
+    for night in @layers[day].emptyings() {
+      arc = @network.elastic_arc_from(night.plot.pool) else continue
       if @network.ease(arc, may_stretch: true) { has_eased = true }
       if may_go_back and @network.ease(arc, instead: outside, may_stretch: true) { has_less = true }
     }

@@ -45,9 +45,10 @@ fn Planner.overfill(edit self, emptied: [Plot], takers: [Plot]) {
 
 // What would give each of that day's emptied fields back the losses that it let out for a crop.
 fn Planner.losses_let_out(self, layer: Layer) -> List<Goal> {
-  layer.emptied.filter_map((at, losses) => {
+  layer.emptyings().filter_map(night => {
+    losses = night.losses_covered()
     if @network.gap(losses, :fill) <= 0 { return none }
-    let_out = -@gains(layer)[at]
+    let_out = -@gains(layer)[night.field]
     if let_out <= 0 { return none }
     Goal { ..losses, level: min(losses.level, @network.held(losses.node) + let_out) }
   })

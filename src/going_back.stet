@@ -16,17 +16,20 @@ fn Layer.short_pools(self) -> List<NodeId> { @short_crops.map(crop => crop.pool)
 // has had more out of turn, since water passed through it on the way to a later day.
 fn Planner.first_day_to_relieve(edit self, since: Size) -> Size? {
   for day in since..@today() {
+    if @layers[day].short_crops.is_empty() { continue }
     if @layers[day].short_crops.any(crop => @water_of(crop.pool, crop.overnight) != crop.water) {
       return day
     }
 
     if @drains_a_short_crop(@layers[day]) { return day }
 
-    // To draw on the next morning is to take what a field has left over its minimum. An idle pool
-    // has only what it was going to lose.
+    // To draw on the next morning is to take what a field has left over its minimum. One that ran
+    // dry and wanted no water has only what it was going to lose.
     var sources =
       @layers[day + 1].mornings.map(morning => Goal { node: morning.inlet, level: -unlimited })
-    sources += @layers[day].idle_pools
+    sources += @layers[day].nights
+      .filter(night => night.has_been_dry and not night.plot.wants_water())
+      .map(night => night.without_losses())
     sources += [@more_watering(), @less_draining()]
     if @network.can_reroute(Search { direction: :fill }, @layers[day].short_pools(), sources) {
       return day

@@ -22,6 +22,12 @@ data Plot {
   is_emptied: Bool,
 }
 
+fn Plot.wants_water(self) -> Bool { @least > 0 }
+
+// Whether the field has no use for water. It may be harvested, over a week from planting, at a
+// stage that wants none, or being emptied.
+fn Plot.is_idle(self) -> Bool { not @wants_water() and not @is_planted_soon }
+
 // The level at which the plot is this many millimetres too shallow, or when emptying, too deep.
 fn Plot.goal(self, direction: Direction, millimetres_off: Int = 0) -> Goal {
   level = match direction {
@@ -56,17 +62,23 @@ fn plot_of(pool: NodeId, field: Field, day: Day, scheme: Scheme) -> Plot {
 // One field between two days. The inlet holds its water, which came along the overnight arc.
 data Morning { inlet: NodeId, overnight: ArcId? }
 
-// One day's part of the network.
+// One day's part of the network. It has no nights or short crops until the day has ended.
 data Layer {
   start: Mark,
   mornings: List<Morning>,
   gates: List<Gate>,
+  nights: List<Night> = [],      // by field
+  idle_fields: List<Size> = [],  // an index, since it's slow to look through all the nights
   short_crops: List<ShortCrop> = [],
-  idle_pools: List<Goal> = [],       // those that ran dry and wanted no water
-  fallow: Set<Size> = Set(),         // the fields whose stages wanted no water
-  emptied: Map<Size, Goal> = Map(),  // by field, the pool with its losses covered
-  stubble: List<Stubble> = [],
-  eves: List<Eve> = [],
+}
+
+fn Layer.was_fallow(self, at: Size) -> Bool {
+  @nights.get(at) is some(night) and night.plot.is_fallow
+}
+
+// The nights of the fields that had this day as their `empty_on`.
+fn Layer.emptyings(self) -> List<Night> {
+  @idle_fields.filter(at => @nights[at].plot.is_emptied).map(at => @nights[at])
 }
 
 // The day that was opened last.

@@ -25,7 +25,7 @@ fn Planner.even_out_stores(edit self, plots: [Plot]) {
   own = @without_turns(plots)
   held = plots.map(plot => @network.held(plot.pool))
   may_give = List.filled_by(plots.size, at => {
-    plots[at].least > 0 and own[at] <= held[at] <= plots[at].least
+    plots[at].wants_water() and own[at] <= held[at] <= plots[at].least
   })
 
   // Such a crop mustn't give by today's turns, so it lets out no more and takes in no less.

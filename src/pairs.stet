@@ -17,18 +17,14 @@ const least_effort = 600
 // this many times, however often it's planned again. Random seasons need fewer than ten.
 const max_refloods = 50
 
-// A night in the week before a field's planting, which it may spend wet or dry. Its pool is at
-// `emptied` if it has no water to lose.
-data Eve { night: DryNight, emptied: Goal }
-
 // Whether water stood in the field when that day was planned, rather than being sent there since.
-fn Eve.was_standing(self) -> Bool { @emptied.level > 0 }
+fn Night.was_standing(self) -> Bool { @carried_over() > 0 }
 
 // Other flooding days for one field or two, as the nights that they would spend the other way.
-data Reflooding { wetted: List<Eve> = [], dried: List<Eve> = [] }
+data Reflooding { wetted: List<Night> = [], dried: List<Night> = [] }
 
 fn Reflooding.first_day(self) -> Size {
-  (@wetted + @dried).map(eve => eve.night.day).min() else panic("it changes some night")
+  (@wetted + @dried).map(night => night.day).min() else panic("it changes some night")
 }
 
 // What a failed trial shows. Each choice brings at most its gain to these nodes, and two can only
@@ -38,9 +34,9 @@ data Bottleneck { nodes: Set<NodeId>, gains: List<Volume>, need: Volume }
 // What one day's searches have in common.
 data Outlook {
   plots: [Plot],
-  weeks: Map<Size, List<Eve>>,   // by field
-  eves: Map<NodeId, Eve>,        // by the node at either end of the night
-  planting_nodes: List<NodeId>,  // where the newly planted fields have their water
+  weeks: Map<Size, List<Night>>,  // by field, the nights before its planting
+  nights: Map<NodeId, Night>,     // the same nights, by the node at either end
+  planting_nodes: List<NodeId>,   // where the newly planted fields have their water
   spare: Spare,
   effort_left: Int = daily_effort,
 }
@@ -65,18 +61,16 @@ fn Shortage.rules_out(self, one: Size, other: Size) -> Bool {
   @bottlenecks.any(each => each.gains[one] + each.gains[other] < each.need)
 }
 
-fn Planner.is_dry(self, eve: Eve) -> Bool { @dry_nights[eve.night.day].has(eve.night.field) }
-
 // Each way for the field to be wet from some night of the week on, or from none. The nights before
 // that are dried, back to one on which water came to stand there. The smallest changes come first.
-fn Planner.refloodings(self, week: [Eve]) -> List<Reflooding> {
+fn Planner.refloodings(self, week: [Night]) -> List<Reflooding> {
   var found = List<Reflooding>()
-  for first, eve in week {
-    if @is_dry(eve) {
+  for first, night in week {
+    if @is_dry(night) {
       found.push(Reflooding { wetted: week[first..].filter(each => @is_dry(each)) })
     } else if first == 0
         or @is_dry(week[first - 1])
-        or week[first - 1].was_standing() != eve.was_standing() {
+        or week[first - 1].was_standing() != night.was_standing() {
       for start in first + 1..=week.size {
         wetted = week[start..].filter(each => @is_dry(each))
         found.push(Reflooding {
@@ -92,20 +86,20 @@ fn Planner.refloodings(self, week: [Eve]) -> List<Reflooding> {
 
 // The most that the nodes gain if this night is spent the other way. A wet night costs its losses,
 // but can bring water in from outside them.
-fn Planner.night_gain(self, eve: Eve, nodes: Set<NodeId>) -> Volume {
-  arc = eve.night.arc
+fn Planner.night_gain(self, night: Night, nodes: Set<NodeId>) -> Volume {
+  arc = night.arc()
   brought: Volume = if nodes.has(arc.to) { arc.high } else { 0 }
-  match (@is_dry(eve), nodes.has(arc.from)) {
-    (true, true) => @network.gap(eve.night.losses_covered, :empty)
+  match (@is_dry(night), nodes.has(arc.from)) {
+    (true, true) => @network.gap(night.losses_covered(), :empty)
     (true, false) => brought
-    (false, true) => @network.gap(eve.emptied, :empty)
+    (false, true) => @network.gap(night.without_losses(), :empty)
     (false, false) => -brought
   }
 }
 
 fn Planner.gain(self, choice: Reflooding, nodes: Set<NodeId>) -> Volume {
-  choice.wetted.sum(eve => @night_gain(eve, nodes))
-    + choice.dried.sum(eve => @night_gain(eve, nodes))
+  choice.wetted.sum(night => @night_gain(night, nodes))
+    + choice.dried.sum(night => @night_gain(night, nodes))
 }
 
 // Records that these nodes needed more than the choices that were tried could bring them.
@@ -118,8 +112,8 @@ fn Planner.add_bottleneck(
 ) {
   for node in nodes {
     if shortage.rivals.size == max_rivals { break }
-    if outlook.eves.get(node) is some(eve) and @night_gain(eve, nodes) > 0 {
-      shortage.rivals.push_unique(eve.night.field)
+    if outlook.nights.get(node) is some(night) and @night_gain(night, nodes) > 0 {
+      shortage.rivals.push_unique(night.field)
     }
   }
 
@@ -128,7 +122,7 @@ fn Planner.add_bottleneck(
   shortage.bottlenecks.push(Bottleneck { nodes, gains, need })
 }
 
-fn Planner.add_choices(self, edit shortage: Shortage, week: [Eve]) {
+fn Planner.add_choices(self, edit shortage: Shortage, week: [Night]) {
   for choice in @refloodings(week) {
     for edit each in shortage.bottlenecks { each.gains.push(@gain(choice, each.nodes)) }
     shortage.choices.push(choice)
@@ -139,20 +133,23 @@ fn Planner.add_choices(self, edit shortage: Shortage, week: [Eve]) {
 // that aren't met.
 fn Planner.make_up(edit self, goals: [Goal], change: Reflooding, spare: Spare) -> List<Goal> {
   search = Search { direction: :fill }
-  @network.reroute(search, goals, change.dried.map(eve => eve.emptied) + [@more_watering()])
+  @network.reroute(
+    search,
+    goals,
+    change.dried.map(night => night.without_losses()) + [@more_watering()],
+  )
   @network.reroute(search, goals, spare.surplus)
-  @fill_from_stubble(goals, spare.stubble_losses, open_from: change.first_day() + 1)
+  @fill_from_idle_losses(goals, spare.idle_losses, open_from: change.first_day() + 1)
   goals.filter(goal => @network.gap(goal, :fill) > 0)
 }
 
 // Wets and dries the nights in the network, and then fills the goal. Returns what isn't met.
 fn Planner.reflood(edit self, change: Reflooding, goal: Goal, spare: Spare) -> List<Goal> {
-  var costs = change.wetted.map(eve => eve.night.losses_covered)
-  for eve in change.wetted { _ = @network.add_arc(eve.night.arc) }
-  for eve in change.dried {
-    arc = eve.night.arc
-    costs.push(Goal { node: arc.to, level: @network.held(arc.to) })
-    @network.close(@network.elastic_arc_from(arc.from) else panic("a wet night has an arc"))
+  var costs = change.wetted.map(night => night.losses_covered())
+  for night in change.wetted { _ = @network.add_arc(night.arc()) }
+  for night in change.dried {
+    costs.push(Goal { node: night.morning, level: @network.held(night.morning) })
+    @network.close(@network.elastic_arc_from(night.plot.pool) else panic("a wet night has an arc"))
   }
 
   // Failing before the goal is tried makes a smaller bottleneck, which rules out more.
@@ -162,14 +159,14 @@ fn Planner.reflood(edit self, change: Reflooding, goal: Goal, spare: Spare) -> L
 
 // Saves what it can of the water that's left on the dried nights, and finds a place for any that
 // they couldn't lose. Returns whether they're now dry.
-fn Planner.dry_out(edit self, dried: [Eve], plots: [Plot]) -> Bool {
+fn Planner.dry_out(edit self, dried: [Night], plots: [Plot]) -> Bool {
   search = Search { direction: :empty }
-  emptied = dried.map(eve => eve.emptied)
-  crops = plots.filter(plot => plot.least > 0)
-  @network.reroute(search, emptied, [@less_watering()])
-  @network.reroute(search, emptied, crops.map(crop => crop.goal(:empty)))
+  none_lost = dried.map(night => night.without_losses())
+  crops = plots.filter(plot => plot.wants_water())
+  @network.reroute(search, none_lost, [@less_watering()])
+  @network.reroute(search, none_lost, crops.map(crop => crop.goal(:empty)))
 
-  all_lost = dried.map(eve => eve.night.losses_covered)
+  all_lost = dried.map(night => night.losses_covered())
   @network.reroute(search, all_lost, [@more_draining()])
   @network.reroute(search, all_lost, plots.map(plot => plot.goal(:empty)))
   all_lost.all(goal => @network.gap(goal, :empty) <= 0)
@@ -205,11 +202,8 @@ fn Planner.try_reflooding(
   }
 
   @network.keep_trial()
-  for eve in change.wetted { @mark_wet(eve.night) }
-  for eve in change.dried {
-    @dry_nights[eve.night.day][eve.night.field] = eve.night
-    @layers[eve.night.day].idle_pools.push_unique(eve.emptied)
-  }
+  for night in change.wetted { @mark_wet(night) }
+  for night in change.dried { @mark_dry(night) }
 
   :ended
 }
@@ -223,7 +217,7 @@ fn Planner.end_shortage(edit self, edit shortage: Shortage, outlook: Outlook) ->
   for rank in 0..max_rivals {
     rival = try shortage.rivals.get(rank)
     first = shortage.choices.size
-    @add_choices(edit shortage, outlook.weeks.get(rival) else panic("a rival has an eve"))
+    @add_choices(edit shortage, outlook.weeks.get(rival) else panic("a rival has a week"))
 
     // Each choice is tried alone, and then with each of the nearer fields' choices.
     for other in 0..first {
@@ -249,18 +243,25 @@ fn Planner.end_shortage(edit self, edit shortage: Shortage, outlook: Outlook) ->
 }
 
 fn Planner.outlook(edit self, plots: [Plot]) -> Outlook {
-  all_eves = @layers.flat_map(layer => layer.eves)
-  var eves = Map<NodeId, Eve>()
+  before_plantings =
+    @layers.flat_map(layer => layer.nights.filter(night => night.plot.is_planted_soon))
+  var nights = Map<NodeId, Night>()
   var planting_nodes = plots.filter(plot => plot.is_newly_planted).map(plot => plot.pool)
-  for eve in all_eves {
-    for node in [eve.night.arc.from, eve.night.arc.to] {
-      eves[node] = eve
-      if plots[eve.night.field].is_newly_planted { planting_nodes.push(node) }
+  for night in before_plantings {
+    for node in [night.plot.pool, night.morning] {
+      nights[node] = night
+      if plots[night.field].is_newly_planted { planting_nodes.push(node) }
     }
   }
 
-  spare = Spare { ..@spare(plots, []), stubble_losses: @stubble_losses() }
-  Outlook { plots, weeks: all_eves.group_by(eve => eve.night.field), eves, planting_nodes, spare }
+  spare = Spare { ..@spare(plots, []), idle_losses: @idle_losses() }
+  Outlook {
+    plots,
+    weeks: before_plantings.group_by(night => night.field),
+    nights,
+    planting_nodes,
+    spare,
+  }
 }
 
 // Ends what shortages it can, the plantings' own first. Returns the first night that it changed.

@@ -30,11 +30,11 @@ type Planner {
   ditch: NodeId,
   has_limits: Bool,
   layers: List<Layer> = [],
-  dry_nights: List<Map<Size, DryNight>> = [],  // for each day that's ended, by field
+  dry_nights: List<Set<Size>> = [],  // for each day that's ended, the fields that are dry
   stores: Map<Size, Store> = Map(),  // the latest of each field that has had one
-  rounds_left: List<Size>,  // how often we may still go back from each day for its rain
-  refloods_left: List<Size>,  // how often each day may still change the flooding of pairs
-  last_storm: Size? = none,  // the latest day whose rain has come to the last resorts
+  rounds_left: List<Size>,           // how often we may still go back from each day for its rain
+  refloods_left: List<Size>,         // how often each day may still change the flooding of pairs
+  last_storm: Size? = none,          // the latest day whose rain has come to the last resorts
 }
 
 fn Planner.new(day_count: Size, has_limits: Bool) -> Planner {
@@ -75,7 +75,7 @@ fn Planner.plan_day(edit self, scheme: Scheme, day: Day, mornings: [Morning]) ->
   due_a_turn = @too_shallow(plots)
   @meet_targets(plots)
   if @flood_plantings(scheme.fields, plots) is some(again) { return @go_back_to(again) }
-  @share_stubble_losses(plots)
+  @share_idle_losses(plots)
   @return_own_water(plots)
   if @reflood_pairs(plots) is some(again) { return @go_back_to(again) }
   @top_up(due_a_turn)

@@ -15,7 +15,8 @@ fn Planner.store_of(self, at: Size) -> Store {
 // Whether the field has only lately come to want water, or is storing some for when it will.
 fn Planner.is_planting(self, at: Size, plot: Plot) -> Bool {
   recent = @layers.last_items(max_flooding_days + 1)
-  @store_of(at).flooded < @today() or (plot.least > 0 and recent.any(layer => layer.fallow.has(at)))
+  @store_of(at).flooded < @today()
+    or (plot.wants_water() and recent.any(layer => layer.was_fallow(at)))
 }
 
 // Floods the dry fields that need it. Returns the day to plan again from, if other crops have a
@@ -37,8 +38,8 @@ fn Planner.flood_plantings(edit self, fields: [Field], plots: [Plot]) -> Size? {
   var sharers = @hand_out_spare(fields, plots, plantings, spare)
 
   // A field that gives up its losses can store no more, so that's the last resort.
-  spare.stubble_losses = @stubble_losses(spared: plantings)
-  supplied = @supplied_by(spare.stubble_losses.map(loss => loss.node), plantings, plots)
+  spare.idle_losses = @idle_losses(spared: plantings)
+  supplied = @supplied_by(spare.idle_losses.map(loss => loss.node), plantings, plots)
   if not supplied.is_empty() {
     sharers += @hand_out_spare(fields, plots, supplied, spare)
 
@@ -106,25 +107,25 @@ fn Planner.supply_sharers(edit self, fields: [Field], plots: [Plot], spare: Spar
 
   plantings = List
     .filled_by(plots.size, at => Size(at))
-    .filter(at => plots[at].least > 0 and @is_planting(at, plots[at]))
+    .filter(at => plots[at].wants_water() and @is_planting(at, plots[at]))
   if plantings.is_empty() { return false }
   goals = @too_shallow(plots).map(plot => plot.goal(:fill))
   sharers = @network.able_to_fill(goals.map(goal => goal.node))
   sharing = plantings.filter(at => {
-    sharers.has(plots[at].pool) or @flood_starts(at).any(night => sharers.has(night.arc.to))
+    sharers.has(plots[at].pool) or @flood_starts(at).any(night => sharers.has(night.morning))
   })
 
   before = @shortfall(goals)
 
   // The other kinds of spare water have been shared out already.
-  if not sharing.is_empty() { @fill_from_stubble(goals, spare.stubble_losses) }
+  if not sharing.is_empty() { @fill_from_idle_losses(goals, spare.idle_losses) }
   for at in sharing { _ = @flood_as_late_as_possible(goals, fields, at, spare) }
 
   @shortfall(goals) < before
 }
 
 // The nights that the field's flooding could begin on, or be brought forward to.
-fn Planner.flood_starts(self, at: Size) -> List<DryNight> {
+fn Planner.flood_starts(self, at: Size) -> List<Night> {
   @dry_since(at, @store_of(at).wanted - max_flooding_days).filter(night => night.may_be_flooded())
 }
 
@@ -160,7 +161,7 @@ fn Planner.flood_as_late_as_possible(
 // Keeps a field wet from this night on and returns true, if that brings the goals closer.
 fn Planner.flood_from_night(
   edit self,
-  start: DryNight,
+  start: Night,
   fields: [Field],
   goals: [Goal],
   spare: Spare,
@@ -181,16 +182,16 @@ fn Planner.try_wetting_nights(
   edit self,
   at: Size,
   goals: [Goal],
-  nights: [DryNight],
+  nights: [Night],
   spare: Spare,
 ) -> Bool {
   claim @is_no_drier(old self)
 
-  losses = nights.map(night => night.losses_covered)
+  losses = nights.map(night => night.losses_covered())
   before = @shortfall(goals)
 
   @network.begin_trial()
-  for night in nights { _ = @network.add_arc(night.arc) }
+  for night in nights { _ = @network.add_arc(night.arc()) }
   if @is_worth_flooding(goals, spare) {
     @fill_ahead(losses, at, spare)
     if @shortfall(losses) == 0 { @fill_ahead(goals, at, spare) }
@@ -210,10 +211,10 @@ fn Planner.try_wetting_nights(
 fn Planner.shortfall(self, goals: [Goal]) -> Volume { goals.sum(goal => @network.gap(goal, :fill)) }
 
 // The later nights on which the crops below the night's field were dry.
-fn Planner.crops_dry_after(self, start: DryNight, fields: [Field]) -> List<DryNight> {
+fn Planner.crops_dry_after(self, start: Night, fields: [Field]) -> List<Night> {
   fields_below(fields, [start.field])
     .flat_map(at => @dry_since(at, start.day + 1))
-    .filter(night => night.wanted_water)
+    .filter(night => night.plot.wants_water())
 }
 
 // The fields that water from the `sources` can run down to.

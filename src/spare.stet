@@ -5,11 +5,11 @@ part of planner
 data Spare {
   surplus: List<Goal>,        // what today's fields hold over their minimums, or have drained
   far_plantings: List<Size>,  // those that it's worth searching the whole season for
-  stubble_losses: List<Goal> = [],
+  idle_losses: List<Goal> = [],
 }
 
 // A search of the days on which a field may be flooded. Limits often leave the canal's spare water
-// further back. If that weren't taken, every harvested field would be tried by way of the canal.
+// further back. If that weren't taken, every idle field would be tried by way of the canal.
 fn Planner.flooding_search(self) -> Search {
   if @has_limits { Search { direction: :fill } } else { @within_days(max_flooding_days + 1, :fill) }
 }
@@ -21,20 +21,33 @@ fn Planner.spare(edit self, plots: [Plot], plantings: [Size]) -> Spare {
   // On the planting day itself, even a top-up from weeks before gives way. Such searches are slow,
   // so they're only made for the fields that some water can reach.
   planted_today =
-    plantings.filter(at => plots[at].least > 0 and @layers[@today() - 1].fallow.has(at))
+    plantings.filter(at => plots[at].wants_water() and @layers[@today() - 1].was_fallow(at))
   far_plantings = @supplied_by(surplus.map(goal => goal.node) + [@canal], planted_today, plots)
   Spare { surplus, far_plantings }
 }
 
-// What harvested fields have lost, but for the `spared` ones. It may have come from a top-up.
-// A field can give up a day's losses once it keeps nothing overnight, so the latest come first.
-fn Planner.stubble_losses(self, spared: [Size] = []) -> List<Goal> {
-  @layers
-    .flat_map(layer => layer.stubble)
-    .filter(each => not spared.has(each.field))
-    .map(each => Goal { node: each.pool, level: each.dry })
-    .filter(loss => @network.gap(loss, :fill) < 0)
-    .reversed()
+// The goals that `goal_for` finds in the nights that had an idle loss, the earliest first.
+fn Planner.idle_goals(self, goal_for: fn(Night) -> Goal?) -> List<Goal> {
+  var goals = List<Goal>()
+  for layer in @layers {
+    for at in layer.idle_fields {
+      night = layer.nights[at]
+      if night.has_idle_loss() and goal_for(night) is some(goal) { goals.push(goal) }
+    }
+  }
+
+  goals
+}
+
+// What idle fields have lost, but for the `spared` ones. It may have come from a top-up. A field
+// can give up a day's losses once it keeps nothing overnight, so the latest come first.
+fn Planner.idle_losses(self, spared: [Size] = []) -> List<Goal> {
+  losses = @idle_goals(night => {
+    loss = night.without_losses()
+    if @network.gap(loss, :fill) < 0 and not spared.has(night.field) { loss } else { none }
+  })
+
+  losses.reversed()
 }
 
 // The crops that went short on earlier days, and the nodes that are known to be able to fill them.
@@ -44,7 +57,7 @@ fn Planner.needs_before(self, day: Size) -> EarlierNeeds {
   EarlierNeeds { pools: @layers[..day].flat_map(layer => layer.short_pools()) }
 }
 
-// Empties the harvested field for that night, and returns whether it can now give up the loss.
+// Empties the idle field for that night, and returns whether it can now give up the loss.
 // Today doesn't come before the `earlier` needs.
 fn Planner.free_loss(edit self, loss: Goal, edit earlier: EarlierNeeds) -> Bool {
   // An unused overnight arc may be a supplier's only way, and the loss couldn't take that.
@@ -75,7 +88,7 @@ fn Planner.supplied_by(
   if plantings.is_empty() { return [] }
   supplied = @network.in_reach(Search { direction: :empty }, sources)
   plantings.filter(at => {
-    supplied.has(plots[at].pool) or @flood_starts(at).any(night => supplied.has(night.arc.from))
+    supplied.has(plots[at].pool) or @flood_starts(at).any(night => supplied.has(night.plot.pool))
   })
 }
 
@@ -86,38 +99,38 @@ fn Planner.able_to_meet(edit self, goals: [Goal]) -> Set<NodeId> {
 
 // Whether spare water could get to any of these nights, if they and the `others` were all wet. If
 // not, no flooding can begin, and this one search saves a trial for each night.
-fn Planner.may_supply(edit self, nights: [DryNight], others: [DryNight], spare: Spare) -> Bool {
-  losses = nights.map(night => night.losses_covered)
+fn Planner.may_supply(edit self, nights: [Night], others: [Night], spare: Spare) -> Bool {
+  losses = nights.map(night => night.losses_covered())
   if losses.any(loss => @network.gap(loss, :fill) <= 0) { return true }
   pools = losses.map(loss => loss.node)
   sources = spare.surplus + [@more_watering()]
 
   @network.begin_trial()
-  for night in nights + others { _ = @network.add_arc(night.arc) }
+  for night in nights + others { _ = @network.add_arc(night.arc()) }
   var found = @network.can_reroute(Search { direction: :fill }, pools, sources)
-  if not found and not spare.stubble_losses.is_empty() {
+  if not found and not spare.idle_losses.is_empty() {
     in_reach = @network.able_to_fill(pools)
     found =
-      spare.stubble_losses.any(loss => in_reach.has(loss.node) and @network.may_bypass(loss.node))
+      spare.idle_losses.any(loss => in_reach.has(loss.node) and @network.may_bypass(loss.node))
   }
 
   @network.cancel_trial()
   found
 }
 
-// Drawing on harvested fields is slow, and in vain if no spare water could then reach the goals.
+// Drawing on idle fields is slow, and in vain if no spare water could then reach the goals.
 fn Planner.is_worth_flooding(edit self, goals: [Goal], spare: Spare) -> Bool {
-  if spare.stubble_losses.is_empty() { return true }
+  if spare.idle_losses.is_empty() { return true }
   in_reach = @able_to_meet(goals)
   in_reach.has(@canal)
-    or (spare.surplus + spare.stubble_losses).any(source => in_reach.has(source.node))
+    or (spare.surplus + spare.idle_losses).any(source => in_reach.has(source.node))
 }
 
-// Shares what harvested fields would have lost among the crops that are still short.
-fn Planner.share_stubble_losses(edit self, plots: [Plot]) {
+// Shares what idle fields would have lost among the crops that are still short.
+fn Planner.share_idle_losses(edit self, plots: [Plot]) {
   goals = @too_shallow(plots).map(plot => plot.goal(:fill))
   if goals.is_empty() { return }
-  losses = @stubble_losses()
+  losses = @idle_losses()
   if losses.is_empty() { return }
   var in_reach = @able_to_meet(goals), earlier = @needs_before(@today())
   for loss in losses {
@@ -130,11 +143,12 @@ fn Planner.share_stubble_losses(edit self, plots: [Plot]) {
   @even_out(:empty, plots)
 }
 
-// What would let each harvested field that has given up its losses keep water overnight again.
-fn Planner.stubble_to_refill(self) -> List<Goal> {
-  @layers
-    .flat_map(layer => layer.stubble.map(each => Goal { node: each.pool, level: each.wet }))
-    .filter(goal => @network.gap(goal, :fill) > 0)
+// What would let each idle field that has given up its losses keep water overnight again.
+fn Planner.idle_losses_given_up(self) -> List<Goal> {
+  @idle_goals(night => {
+    refilled = night.as_planned()
+    if @network.gap(refilled, :fill) > 0 { refilled } else { none }
+  })
 }
 
 // Fills the nodes with spare water, for this planting's sake. Top-ups are only taken back for what
@@ -148,11 +162,16 @@ fn Planner.fill_ahead(edit self, goals: [Goal], planting: Size, spare: Spare) {
     @network.reroute(search, goals, spare.surplus)
   }
 
-  @fill_from_stubble(goals, spare.stubble_losses)
+  @fill_from_idle_losses(goals, spare.idle_losses)
 }
 
 // From the day `open_from` on, it's for the caller to go back for the crops that went short.
-fn Planner.fill_from_stubble(edit self, goals: [Goal], losses: [Goal], open_from: Size? = none) {
+fn Planner.fill_from_idle_losses(
+  edit self,
+  goals: [Goal],
+  losses: [Goal],
+  open_from: Size? = none,
+) {
   if losses.is_empty() { return }
   var in_reach = @able_to_meet(goals), earlier = @needs_before(open_from else @today())
   for loss in losses {

@@ -150,7 +150,7 @@ fn Planner.ways_to_spare(self) -> List<Search> {
   // the water went instead. So from then on, the emptyings give way in turn, the latest first.
   has_gone_back = @rounds_left[@layers.size] < max_rounds
   for day, layer in reverse @layers {
-    if has_gone_back and not layer.emptied.is_empty() {
+    if has_gone_back and not layer.emptyings().is_empty() {
       searches.push(Search { ..anyhow, least_rank: rank_of(day, is_emptied: false) })
     }
   }
@@ -167,22 +167,25 @@ fn Planner.spare_bund(edit self, goal: Goal, room: [Goal]) {
   while next < searches.size and @network.gap(goal, :empty) > 0 {
     decreases searches.size - next
 
-    next += searches[next..].partition_point(search => not @can_lower(search, goal.node, room))
+    // Most fields that would spill can't be lowered by any means, and one search shows that.
+    takers = @all_takers(room)
+    next += searches[next..].partition_point(
+      search => not @network.can_reroute(search, [goal.node], takers)
+    )
     search = searches.get(next) else return
     @stop_spill(search, goal, room)
     next += 1
   }
 }
 
-// Most fields that would spill can't be lowered by any means, and one search shows that.
-fn Planner.can_lower(edit self, search: Search, inlet: NodeId, room: [Goal]) -> Bool {
-  var partners = room + [@less_watering(), @more_draining()]
-  partners += @stubble_to_refill()
-  for nights in @dry_nights {
-    for _, night in nights { partners.push(night.losses_covered) }
+// Everywhere that a lowered field's water could end up.
+fn Planner.all_takers(self, room: [Goal]) -> List<Goal> {
+  var takers = room + [@less_watering(), @more_draining()] + @idle_losses_given_up()
+  for day, fields in @dry_nights {
+    for at in fields { takers.push(@layers[day].nights[at].losses_covered()) }
   }
 
-  @network.can_reroute(search, [inlet], partners)
+  takers
 }
 
 // Lowers one field as far toward the goal as it can, into dry fields if there's no other way.
@@ -194,15 +197,15 @@ fn Planner.stop_spill(edit self, search: Search, goal: Goal, room: [Goal]) {
 
     spill = @network.gap(goal, :empty)
     @lower_to(search, [goal], room)
-    for stubble in @stubble_to_refill() {
-      @network.reroute(search, [goal], [stubble])
-      if @network.gap(stubble, :fill) <= 0 { @lower_to(search, [goal], room) }
+    for loss in @idle_losses_given_up() {
+      @network.reroute(search, [goal], [loss])
+      if @network.gap(loss, :fill) <= 0 { @lower_to(search, [goal], room) }
     }
 
     var has_wetted = false
     if @network.gap(goal, :empty) > 0 {
       nights = @all_dry_nights()
-      @network.reroute(search, [goal], nights.map(night => night.losses_covered))
+      @network.reroute(search, [goal], nights.map(night => night.losses_covered()))
       has_wetted = @carry_over(nights)
     }
 
@@ -214,16 +217,16 @@ fn Planner.stop_spill(edit self, search: Search, goal: Goal, room: [Goal]) {
 }
 
 // Lets water stay for those of the nights whose losses are covered. Returns whether there were any.
-fn Planner.carry_over(edit self, nights: [DryNight]) -> Bool {
+fn Planner.carry_over(edit self, nights: [Night]) -> Bool {
   claim @is_no_drier(old self)
   claim if result { @dry_total() < (old self).dry_total() }
 
   covered = nights.filter(night => {
-    @network.gap(night.losses_covered, :fill) <= 0 and not @network.enters_a_zone(night.arc)
+    @network.gap(night.losses_covered(), :fill) <= 0 and not @network.enters_a_zone(night.arc())
   })
 
   for night in covered {
-    _ = @network.add_arc(night.arc)
+    _ = @network.add_arc(night.arc())
     @mark_wet(night)
   }
 
