@@ -271,6 +271,7 @@ pub fn Network.reroute(edit self, search: Search, goals: [Goal], partners: [Goal
   @clear_partners(partners)
 }
 
+// How much has to move for all the goals to be reached. One that's past its level counts as 0.
 fn Network.shortfall(self, goals: [Goal], direction: Direction) -> Volume {
   goals.sum(goal => max(@gap(goal, direction), 0))
 }

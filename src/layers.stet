@@ -184,11 +184,6 @@ fn Planner.gains(self, layer: Layer) -> List<Volume> {
 
 // What each plot would hold if today's gates stayed shut.
 fn Planner.without_turns(self, plots: [Plot]) -> List<Volume> {
-  var amounts = plots.map(plot => @network.held(plot.pool))
-  for turn in @turns(@layers[@today()].gates) {
-    if turn.from is :field(from) { amounts[from] += turn.volume }
-    if turn.to is :field(to) { amounts[to] -= turn.volume }
-  }
-
-  amounts
+  gains = @gains(@layers[@today()])
+  List.filled_by(plots.size, at => @network.held(plots[at].pool) - gains[at])
 }

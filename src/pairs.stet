@@ -188,9 +188,9 @@ fn Planner.try_reflooding(
   @network.begin_trial()
   unmet = @reflood(change, shortage.goal, outlook.spare)
   if not unmet.is_empty() {
-    (nodes, shortfall) = (@able_to_meet(unmet), @shortfall(unmet))
+    (nodes, net_need) = (@able_to_meet(unmet), @net_need(unmet))
     @network.cancel_trial()
-    need = @gain(change, nodes) + shortfall
+    need = @gain(change, nodes) + net_need
     @add_bottleneck(edit shortage, outlook, nodes, need)
     return :not_ended
   }
@@ -277,7 +277,7 @@ fn Planner.end_shortages(edit self, plots: [Plot]) -> Size? {
     nodes = @network.in_reach(Search { direction: :fill, max_nodes }, [plot.pool])
     if max_nodes is some(most) and nodes.size > most { continue }
 
-    @add_bottleneck(edit shortage, outlook, nodes, @shortfall([shortage.goal]))
+    @add_bottleneck(edit shortage, outlook, nodes, @net_need([shortage.goal]))
     if @end_shortage(edit shortage, outlook) is some(night) {
       changed = min(changed else night, night)
     } else if shortage.is_crowded() or not plot.is_newly_planted {

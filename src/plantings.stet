@@ -95,9 +95,9 @@ fn Planner.supply_planting(
   if goals.is_empty() { return false }
 
   // A field that was flooded just now may be able to store the water for this one too.
-  before = @shortfall(goals)
+  before = @net_need(goals)
   @fill_ahead(goals, at, spare)
-  @flood_as_late_as_possible(goals, fields, at, spare) or @shortfall(goals) < before
+  @flood_as_late_as_possible(goals, fields, at, spare) or @net_need(goals) < before
 }
 
 // A planting doesn't have enough while a crop that it shares its water with is short, that day or
@@ -115,13 +115,13 @@ fn Planner.supply_sharers(edit self, fields: [Field], plots: [Plot], spare: Spar
     sharers.has(plots[at].pool) or @flood_starts(at).any(night => sharers.has(night.morning))
   })
 
-  before = @shortfall(goals)
+  before = @net_need(goals)
 
   // The other kinds of spare water have been shared out already.
   if not sharing.is_empty() { @fill_from_idle_losses(goals, spare.idle_losses) }
   for at in sharing { _ = @flood_as_late_as_possible(goals, fields, at, spare) }
 
-  @shortfall(goals) < before
+  @net_need(goals) < before
 }
 
 // The nights that the field's flooding could begin on, or be brought forward to.
@@ -142,13 +142,13 @@ fn Planner.flood_as_late_as_possible(
 
   starts = @flood_starts(at)
   first = starts.first() else return false
-  if @shortfall(goals) == 0 or not @may_supply(starts, @crops_dry_after(first, fields), spare) {
+  if @net_need(goals) == 0 or not @may_supply(starts, @crops_dry_after(first, fields), spare) {
     return false
   }
 
   var store = @store_of(at), has_flooded = false
   for start in reverse starts {
-    if @shortfall(goals) == 0 { break }
+    if @net_need(goals) == 0 { break }
     if not @flood_from_night(start, fields, goals, spare) { continue }
     store.flooded = min(store.flooded, start.day)
     @stores[at] = store
@@ -188,16 +188,16 @@ fn Planner.try_wetting_nights(
   claim @is_no_drier(old self)
 
   losses = nights.map(night => night.losses_covered())
-  before = @shortfall(goals)
+  before = @net_need(goals)
 
   @network.begin_trial()
   for night in nights { _ = @network.add_arc(night.arc()) }
   if @is_worth_flooding(goals, spare) {
     @fill_ahead(losses, at, spare)
-    if @shortfall(losses) == 0 { @fill_ahead(goals, at, spare) }
+    if @net_need(losses) == 0 { @fill_ahead(goals, at, spare) }
   }
 
-  if @shortfall(goals) == before {
+  if @net_need(goals) == before {
     @network.cancel_trial()
     return false
   }
@@ -208,7 +208,8 @@ fn Planner.try_wetting_nights(
   true
 }
 
-fn Planner.shortfall(self, goals: [Goal]) -> Volume { goals.sum(goal => @network.gap(goal, :fill)) }
+// What the goals lack in all, less what any of them has over its level.
+fn Planner.net_need(self, goals: [Goal]) -> Volume { goals.sum(goal => @network.gap(goal, :fill)) }
 
 // The later nights on which the crops below the night's field were dry.
 fn Planner.crops_dry_after(self, start: Night, fields: [Field]) -> List<Night> {

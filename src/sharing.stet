@@ -21,7 +21,13 @@ fn Planner.too_deep(self, plots: [Plot]) -> List<Plot> {
 
 // Brings the plots toward their ranges a millimetre at a time, always helping those that are
 // furthest off. So when there isn't enough water or room for all, they end up equally far off.
-fn Planner.share(edit self, search: Search, plots: [Plot], partners: [Goal]) {
+// `partners_for` is given how many millimetres off each step is to leave them.
+fn Planner.help_furthest_first(
+  edit self,
+  search: Search,
+  plots: [Plot],
+  partners_for: fn(Int) -> List<Goal>,
+) {
   direction = search.direction
   var waiting = plots.filter(plot => @millimetres_off(plot, direction) > 0)
   var worst = @furthest_off(waiting, direction)
@@ -29,12 +35,18 @@ fn Planner.share(edit self, search: Search, plots: [Plot], partners: [Goal]) {
     decreases worst
 
     goals = waiting.map(plot => plot.goal(direction, worst - 1))
-    @network.reroute(search, goals, partners)
+    @network.reroute(search, goals, partners_for(worst - 1))
 
     // If a plot is still that far off, nothing more can reach it.
-    waiting.retain(plot => 0 < @millimetres_off(plot, direction) < worst)
+    waiting = plots.filter(plot => 0 < @millimetres_off(plot, direction) < worst)
     worst = @furthest_off(waiting, direction)
   }
+}
+
+// Shares among the plots what the partners have to offer.
+fn Planner.share(edit self, search: Search, plots: [Plot], partners: [Goal]) {
+  off_range = plots.filter(plot => @millimetres_off(plot, search.direction) > 0)
+  @help_furthest_first(search, off_range, _ => copy partners)
 }
 
 // How far the plot may go for another's sake: to that level, but never past its `own` amount.
@@ -50,18 +62,9 @@ fn Plot.giving(self, direction: Direction, millimetres_off: Int, own: Volume) ->
 
 // Helps the plots that are furthest off at the cost of the others, which don't go past `kept`.
 fn Planner.level_off(edit self, search: Search, plots: [Plot], kept: [Volume]) {
-  direction = search.direction
-  var waiting = plots.filter(plot => @millimetres_off(plot, direction) > 0)
-  var worst = @furthest_off(waiting, direction)
-  while worst > 0 {
-    decreases worst
-
-    goals = waiting.map(plot => plot.goal(direction, worst - 1))
-    partners = List.filled_by(plots.size, at => plots[at].giving(direction, worst - 1, kept[at]))
-    @network.reroute(search, goals, partners)
-    waiting = plots.filter(plot => 0 < @millimetres_off(plot, direction) < worst)
-    worst = @furthest_off(waiting, direction)
-  }
+  @help_furthest_first(search, plots, millimetres_off => {
+    List.filled_by(plots.size, at => plots[at].giving(search.direction, millimetres_off, kept[at]))
+  })
 }
 
 // A plot can gain more than its share by serving another, as when a crop below takes its surplus

@@ -126,18 +126,32 @@ fn Planner.is_worth_flooding(edit self, goals: [Goal], spare: Spare) -> Bool {
     or (spare.surplus + spare.idle_losses).any(source => in_reach.has(source.node))
 }
 
+// Frees each of the losses that could reach an unmet goal, and has `spend` use it. The crops that
+// went short before the day `open_from` come first.
+fn Planner.draw_on_losses(
+  edit self,
+  losses: [Goal],
+  goals: [Goal],
+  open_from: Size,
+  spend: fn(edit Planner, Goal),
+) {
+  var in_reach = @able_to_meet(goals), earlier = @needs_before(open_from)
+  for loss in losses {
+    if not in_reach.has(loss.node) or not @free_loss(loss, edit earlier) { continue }
+    spend(edit self, loss)
+    if @network.gap(loss, :fill) < 0 { in_reach = @able_to_meet(goals) }
+  }
+}
+
 // Shares what idle fields would have lost among the crops that are still short.
 fn Planner.share_idle_losses(edit self, plots: [Plot]) {
   goals = @too_shallow(plots).map(plot => plot.goal(:fill))
   if goals.is_empty() { return }
   losses = @idle_losses()
   if losses.is_empty() { return }
-  var in_reach = @able_to_meet(goals), earlier = @needs_before(@today())
-  for loss in losses {
-    if not in_reach.has(loss.node) or not @free_loss(loss, edit earlier) { continue }
-    @share(Search { direction: :fill }, plots, [loss])
-    if @network.gap(loss, :fill) < 0 { in_reach = @able_to_meet(goals) }
-  }
+  @draw_on_losses(losses, goals, @today(), (edit planner, loss) => {
+    planner.share(Search { direction: :fill }, plots, [loss])
+  })
 
   @even_out(:fill, plots)
   @even_out(:empty, plots)
@@ -173,10 +187,7 @@ fn Planner.fill_from_idle_losses(
   open_from: Size? = none,
 ) {
   if losses.is_empty() { return }
-  var in_reach = @able_to_meet(goals), earlier = @needs_before(open_from else @today())
-  for loss in losses {
-    if not in_reach.has(loss.node) or not @free_loss(loss, edit earlier) { continue }
-    @network.reroute(Search { direction: :fill }, goals, [loss])
-    if @network.gap(loss, :fill) < 0 { in_reach = @able_to_meet(goals) }
-  }
+  @draw_on_losses(losses, goals, open_from else @today(), (edit planner, loss) => {
+    planner.network.reroute(Search { direction: :fill }, goals, [loss])
+  })
 }
