@@ -48,19 +48,31 @@ fn Planner.brimming(self, layer: Layer) -> List<NodeId> {
   inlets
 }
 
-// The storm may hold the same water back again, so the stricter test below leaves it these rounds.
+// The turns that are taken to be able to carry a night's water toward a bund. Easing can free a
+// gate that was used up, so with limits, a way through earlier days is no reason to keep water
+// back.
+type Scope = whole_season | from_that_day
+
+// The storm may hold the same water back again, so the narrower scope leaves it these rounds.
 const spared_rounds = 3
 
-// The deep nights whose water could get to no field that later rain fills, by turns from that day
-// on. Easing can free a gate that was used up, so a way through earlier days is no reason to keep
-// one.
-fn Planner.nights_that_spare_no_bund(edit self, days: [Day]) -> List<DeepNight> {
+fn Planner.scopes(self, storm_day: Size) -> List<Scope> {
+  may_narrow = @has_limits and @rounds_left[storm_day] > spared_rounds
+  if may_narrow { [:whole_season, :from_that_day] } else { [:whole_season] }
+}
+
+// The deep nights whose water could get to no field that later rain fills.
+fn Planner.nights_that_spare_no_bund(edit self, days: [Day], scope: Scope) -> List<DeepNight> {
   var nights = @deep_nights(), filled_later = List<NodeId>()
   for day in reverse 0..@layers.size {
-    if nights.any(night => night.day == day) {
-      search = Search { direction: :fill, may_stretch: true, first_arc: @layers[day].start.arcs }
+    if not filled_later.is_empty() and nights.any(night => night.day == day) {
+      first = if scope is :whole_season { 0 } else { day }
+      search = Search { direction: :fill, may_stretch: true, first_arc: @layers[first].start.arcs }
       dangers = @network.in_reach(search, filled_later)
-      nights.retain(night => night.day != day or not dangers.has(night.pool))
+      nights.retain(night => not (first <= night.day <= day and dangers.has(night.pool)))
+
+      // If that covered all the earlier nights, these fields needn't be searched from again.
+      if first == 0 { filled_later.clear() }
     }
 
     if days[day].rain > 0 { filled_later += @brimming(@layers[day]) }
@@ -72,17 +84,11 @@ fn Planner.nights_that_spare_no_bund(edit self, days: [Day]) -> List<DeepNight> 
 // The first day on which a field could be drained further, and its water could get to no field that
 // later rain fills. That happens when other changes take away the reason for holding it back.
 fn Planner.first_day_held_in_vain(edit self, days: [Day], storm_day: Size) -> Size? {
-  var nights = @deep_nights()
-  for day in 0..@layers.size {
-    if days[day].rain == 0 { continue }
-    search = Search { direction: :fill, may_stretch: true }
-    dangers = @network.in_reach(search, @brimming(@layers[day]))
-    nights.retain(night => night.day >= day or not dangers.has(night.pool))
+  for scope in @scopes(storm_day) {
+    if @first_day_to_drain(@nights_that_spare_no_bund(days, scope)) is some(day) { return day }
   }
 
-  if @first_day_to_drain(nights) is some(day) { return day }
-  if not @has_limits or @rounds_left[storm_day] <= spared_rounds { return none }
-  @first_day_to_drain(@nights_that_spare_no_bund(days))
+  none
 }
 
 // Lowers the fields that ended earlier days too deep, where that harms no other and spills nothing.
