@@ -75,19 +75,20 @@ fn Network.look_for_partners(
   found
 }
 
-// Keeps the basins in order, now that the arc may have gained slack. It may have moved a zone too.
-fn Network.breach(edit self, id: ArcId) {
-  if @touches_a_zone(id) { @fenced_for = none }
+fn Network.forget_basins(edit self) { @basins.clear() }
+
+fn Network.forget_stretching_basins(edit self) {
+  @basins.retain(each => not each.search.may_stretch)
+}
+
+// Keeps the basins in order, now that the arc may have gained slack.
+fn Network.mend_basins(edit self, id: ArcId) {
   (from, to) = @ends(id)
   for kind in 0..@basins.size {
     for (near, far) in [(from, to), (to, from)] {
       if @climbs(kind, id, near, @basins[kind].height(far)) { @lift(kind, near, far) }
     }
   }
-}
-
-fn Network.breach_around(edit self, node: NodeId) {
-  for slot in 0..@nodes[node].arcs.size { @breach(@nodes[node].arcs[slot]) }
 }
 
 // Whether the node is below this height, and can be emptied along the arc.

@@ -24,14 +24,15 @@ fn Network.take_bearings(edit self, search: Search, partners: [Goal]) {
     return
   }
 
-  @clear_bearings()
+  // The network may have been cut back since these were learned.
+  for node in @bearings.learned {
+    if node < @nodes.size { @nodes[node].least_steps = 0 }
+  }
+
   @bearings = Bearings { search, partners: copy partners }
 }
 
-fn Network.clear_bearings(edit self) {
-  for node in @bearings.learned { @nodes[node].least_steps = 0 }
-  @bearings.learned.clear()
-}
+fn Network.lose_bearings(edit self) { @bearings.are_lost = true }
 
 fn Network.learn(edit self, node: NodeId, least_steps: Int) {
   edit known = @nodes[node]

@@ -35,20 +35,16 @@ pub fn Network.fence_off(edit self, groups: [List<NodeId>]) {
   }
 
   for node in @fenced { @nodes[node].distance = none }
-  @bearings.are_lost = true
-  for node in unfenced { @breach_around(node) }
+  @note(:fence(unfenced))
   @fenced_for = copy groups
 }
+
+// The zones may have moved. The fence stands as it is, but the next `fence_off` builds it afresh.
+fn Network.doubt_fence(edit self) { @fenced_for = none }
 
 fn Network.touches_a_zone(self, id: ArcId) -> Bool {
   (from, to) = @ends(id)
   @has_fence() and min(@nodes[from].footing.zone, @nodes[to].footing.zone) != no_zone
-}
-
-// Call this when the searches that stretch are over for a while. Their basins are slow to keep up.
-pub fn Network.stop_stretching(edit self) {
-  @basins.retain(each => not each.search.may_stretch)
-  @fence_off([])
 }
 
 fn Network.mark_needy(edit self, node: NodeId) {

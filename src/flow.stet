@@ -2,7 +2,7 @@
 //
 // Rerouting follows chains of changes, each of which sends more along an arc or takes back some of
 // what the arc carries. If any chain could do what's asked, one is found, the shortest first.
-part basins, bearings, fence
+part basins, bearings, fence, memory
 
 import graph
 import ./scheme { Volume }
@@ -81,24 +81,6 @@ pub fn Network.add_node(edit self, held: Volume = 0) -> NodeId {
   @nodes.size - 1
 }
 
-// Searches remember what they've learned. So apart from rerouting, any change that may give an arc
-// slack has to be followed by one of these.
-fn Network.loosen(edit self, id: ArcId) {
-  @bearings.are_lost = true
-  @breach(id)
-}
-
-fn Network.loosen_around(edit self, node: NodeId) {
-  @bearings.are_lost = true
-  @breach_around(node)
-}
-
-fn Network.forget(edit self) {
-  @clear_bearings()
-  @basins.clear()
-  @fenced_for = none
-}
-
 // The arc's flow has already happened, so adding it doesn't change what its nodes hold.
 pub fn Network.add_arc(edit self, arc: Arc) -> ArcId {
   id = @arcs.size
@@ -108,19 +90,19 @@ pub fn Network.add_arc(edit self, arc: Arc) -> ArcId {
   @arcs.push(arc)
   @first_flows.push(arc.flow)
   @remember(:added_arc)
-  @loosen(id)
+  @note(:arc(id))
   id
 }
 
 pub fn Network.set_bounds(edit self, arc: ArcId, low: Volume, high: Volume) {
   @arcs[arc].low = low
   @arcs[arc].high = high
-  @loosen(arc)
+  @note(:arc(arc))
 }
 
 pub fn Network.set_ceiling(edit self, node: NodeId, ceiling: Volume) {
   @nodes[node].ceiling = ceiling
-  @loosen_around(node)
+  @note(:node(node))
 }
 
 // Returns the arc as it is now, and the flow that it was added with.
@@ -140,7 +122,6 @@ pub fn Network.mark(self) -> Mark { Mark { nodes: @nodes.size, arcs: @arcs.size 
 // such an arc goes back to the node that it left. The other arcs keep their flows, but any that
 // were added since the mark get new ids.
 pub fn Network.cut_back_to(edit self, mark: Mark) {
-  @forget()
   var kept = List<(Arc, Volume)>()
   while @arcs.size > mark.arcs {
     (arc, first_flow) = @remove_last_arc()
@@ -153,6 +134,7 @@ pub fn Network.cut_back_to(edit self, mark: Mark) {
   }
 
   @nodes.truncate(mark.nodes)
+  @note(:undone)
   for (arc, first_flow) in reverse kept {
     id = @add_arc(arc)
     @first_flows[id] = first_flow
@@ -166,7 +148,6 @@ pub fn Network.keep_trial(edit self) { @trial = none }
 
 pub fn Network.cancel_trial(edit self) {
   changes = @trial.take() else panic("a trial was begun")
-  @forget()
   for change in reverse changes {
     match change {
       :flow(arc, flow) => @arcs[arc].flow = flow
@@ -175,6 +156,8 @@ pub fn Network.cancel_trial(edit self) {
       :closed(arc, high) => @arcs[arc] = Arc { ..@arcs[arc], high, is_elastic: true }
     }
   }
+
+  @note(:undone)
 }
 
 fn Network.remember(edit self, change: Undo) {
@@ -347,6 +330,7 @@ pub fn Network.close(edit self, id: ArcId) {
   @shift(id, -@flow(id))
   @remember(:closed(id, @arcs[id].high))
   @arcs[id] = Arc { ..@arcs[id], high: 0, is_elastic: false }
+  @note(:arc(id))
 }
 
 fn Network.elastic_flows_from(self, node: NodeId) -> List<ArcId> {
@@ -366,7 +350,7 @@ pub fn Network.bypass(edit self, node: NodeId) -> Bool {
     @reroute(Search { direction: :fill }, [end], [start])
     @shift(id, @gap(end, :fill))
     @arcs[id].high = arc.high
-    @loosen(id)
+    @note(:arc(id))
   }
 
   @elastic_flows_from(node).is_empty()
@@ -376,6 +360,8 @@ pub fn Network.bypass(edit self, node: NodeId) -> Bool {
 pub fn Network.may_bypass(edit self, node: NodeId) -> Bool {
   start = Goal { node, level: -unlimited }
   for id in @elastic_flows_from(node) {
+    // There's no change to note, since the arc is put back as it was, and neither of the searches
+    // in between leaves anything in a memory.
     high = replace(edit @arcs[id].high, 0)
     has_way = not @is_shut_in(node, @arcs[id].to)
       and @can_reroute(Search { direction: :fill }, [@arcs[id].to], [start])
@@ -403,9 +389,9 @@ fn Network.shift(edit self, id: ArcId, amount: Volume) {
   @arcs[id].flow += amount
   @nodes[arc.from].held -= amount
   @nodes[arc.to].held += amount
-  @loosen(id)
+  @note(:arc(id))
   for node in [arc.from, arc.to] {
-    if @nodes[node].has_toll { @loosen_around(node) }
+    if @nodes[node].has_toll { @note(:node(node)) }
   }
 }
 
@@ -503,7 +489,7 @@ fn Network.apply(edit self, search: Search, goal: Goal, chain: [Step], partner: 
     @remember(:flow(step.arc, @flow(step.arc)))
     edit arc = @arcs[step.arc]
     arc.flow += if arc.helps_by_rising(step.node, search.direction) { amount } else { -amount }
-    @breach(step.arc)
+    @note(:chain_arc(step.arc))
   }
 
   for node in [goal.node, partner] { @remember(:held(node, @held(node))) }
@@ -512,6 +498,6 @@ fn Network.apply(edit self, search: Search, goal: Goal, chain: [Step], partner: 
 
   // The node that gains may now have its toll. If that's a goal, its arc may be another's short
   // cut.
-  if search.direction is :fill and @nodes[goal.node].has_toll { @loosen_around(goal.node) }
-  if search.direction is :empty and @nodes[partner].has_toll { @breach_around(partner) }
+  if search.direction is :fill and @nodes[goal.node].has_toll { @note(:node(goal.node)) }
+  if search.direction is :empty and @nodes[partner].has_toll { @note(:chain_end(partner)) }
 }

@@ -64,7 +64,7 @@ test "water that's stretched into a fence only goes to a needy node, and on from
   expect network.held(to) == moved
 }
 
-test "it goes to the earliest group that it could fill, and a new fence takes the old one's place" {
+test "stretched water goes to the earliest group that it could fill, in the latest fence alone" {
   (groups, moved): (List<List<NodeId>>, Volume) =
     each(([], 10), ([[2], [4]], 0), ([[4], [2]], 3), ([[2, 4]], 3))
   var network = forked()
@@ -85,7 +85,7 @@ test "a needy node doesn't pass such water on to another, or take less because o
   expect network.held(4) == moved
 }
 
-test "nor does it pass water on in a search that doesn't stretch, until the fence is gone" {
+test "a needy node passes no water on in a search that doesn't stretch, until the fence is gone" {
   var network = network_of([10, 0, 0], [Arc { from: 0, to: 1 }, Arc { from: 1, to: 2 }])
   (search, partners) = (Search { direction: :empty }, [Goal { node: 2, level: 10 }])
   network.fence_off([[1]])
