@@ -97,6 +97,14 @@ pub fn dry_season(edit rng: random.Rng, max_fields: Int, max_days: Int, planting
   scheme
 }
 
+// A dry season in which every field has a crop from the first day to the last.
+pub fn growing_season(edit rng: random.Rng, max_fields: Int, max_days: Int) -> Scheme {
+  var scheme = dry_season(edit rng, max_fields, max_days, plantings: 0)
+  crop_days = scheme.stages.sum(stage => stage.days)
+  for edit field in scheme.fields { field.planted = june(-rng.below(crop_days - max_days)) }
+  scheme
+}
+
 // A dry season in which so many fields are planted within a few days of each other.
 pub fn close_plantings(
   edit rng: random.Rng,

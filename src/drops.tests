@@ -262,7 +262,7 @@ pub fn could_overtop(scheme: Scheme, plan: [DayPlan], today: Size, at: Size) -> 
 
 // Where a drop could have gone by `today`, harming no field, that dried up in one that wanted none.
 // The week before a planting is left out, since that field may have to be flooded then.
-pub fn reached_from_stubble(scheme: Scheme, plan: [DayPlan], today: Size) -> Set<Place> {
+pub fn reached_from_idle_fields(scheme: Scheme, plan: [DayPlan], today: Size) -> Set<Place> {
   var ways = harmless_ways(scheme, plan, 0, today)
   ways.block(:outside)
 

@@ -124,11 +124,27 @@ test "a mistake in a limit is named" {
     == "forecast.csv: ditch_m3: must be 0 to 1000000000, on line 2"
 }
 
-fn with_empty_on(cell: Str) -> Texts {
-  header = "{field_header.trim()},empty_on"
-  fields = "{header}\nlow,1000,150,20,0,2027-06-01,\ntop,1000,150,30,0,2027-06-01,{cell}\n"
-  Texts { ..texts_with(), fields }
+// The usual texts, with one more column in this file. It's blank in so many of the first rows.
+fn with_column(file: File, header: Str, cell: Str, blank_rows: Size = 0) -> Texts {
+  var texts = texts_with()
+  edit text = match file {
+    :fields => texts.fields
+    :connections => texts.connections
+    :stages => texts.stages
+    :forecast => texts.forecast
+  }
+
+  var widened = ""
+  for row, line in text.lines() {
+    added = if row == 0 { header } else if row <= blank_rows { "" } else { cell }
+    widened.add("{line},{added}\n")
+  }
+
+  text = widened
+  texts
 }
+
+fn with_empty_on(cell: Str) -> Texts { with_column(:fields, "empty_on", cell, blank_rows: 1) }
 
 test "reads the day that a field is emptied on, even outside the forecast" {
   day = each(0, -400, 400)
@@ -221,21 +237,6 @@ fn respelt(edit rng: random.Rng, name: Str) -> Text {
   }
 
   header + marks[rng.below(marks.size)]
-}
-
-// The usual texts, with one more column in this file.
-fn with_column(file: File, header: Str, cell: Str) -> Texts {
-  var texts = texts_with()
-  edit text = match file {
-    :fields => texts.fields
-    :connections => texts.connections
-    :stages => texts.stages
-    :forecast => texts.forecast
-  }
-
-  lines = text.lines()
-  text = "{lines[0]},{header}\n" + lines[1..].map(line => "{line},{cell}\n").join("")
-  texts
 }
 
 // Each with its file, and a cell that makes a difference.

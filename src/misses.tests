@@ -1,9 +1,9 @@
-import ./planner
+import ./plans { plan_for }
 import ./samples { drained_at, emptied_on, fed_at, june, paddy, scheme_of, weather }
 import ./scheme { Day, Depth, Outlet, Rate, Supply }
 
 fn missed(scheme: Scheme) -> List<Text> {
-  plan = ledger.carry_out(scheme, planner.schedule(scheme))
+  plan = plan_for(scheme)
   spells(scheme, plan).map(spell => {
     name = scheme.fields[spell.field].name
     worst = spell.worst.text().without_trailing_zeros()

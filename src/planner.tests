@@ -1,10 +1,11 @@
 import ./misses
+import ./plans { plan_for }
 import ./samples { drained_at, emptied_on, fed_at, june, paddy, scheme_of, weather }
 import ./scheme { Area, Depth, Hours, Stage, Supply }
 
 // The volume in each field at the end of each day. It's also the depth, for an ordinary `paddy`.
 fn outcome(scheme: Scheme) -> List<List<Volume>> {
-  ledger.carry_out(scheme, schedule(scheme)).map(day => day.accounts.map(account => account.water))
+  plan_for(scheme).map(day => day.accounts.map(account => account.water))
 }
 
 test "a field in its range is left alone" {
@@ -91,10 +92,12 @@ test "a field is lowered early when its way out is too narrow for one day" {
   expect outcome(scheme).map(day => day[0]) == [60, 80]
 }
 
-fn spills(scheme: Scheme) -> List<Volume> {
-  plan = ledger.carry_out(scheme, schedule(scheme))
-  plan.map(day => day.accounts.sum(account => account.spilled_out))
+fn spills_by_field(scheme: Scheme) -> List<List<Volume>> {
+  plan_for(scheme).map(day => day.accounts.map(account => account.spilled_out))
 }
+
+// Each day's total.
+fn spills(scheme: Scheme) -> List<Volume> { spills_by_field(scheme).map(day => day.sum()) }
 
 test "a field is lowered ahead of a storm, but not below its range" {
   fields = [paddy("a", 80, [:ditch])]
@@ -108,8 +111,7 @@ test "a field is lowered ahead of a storm, but not below its range" {
 test "room is made for a spill that can't be stopped" {
   fields = [paddy("top", 40, [:field(1)]), Field { ..paddy("low", 80, [:ditch]), bund: 190 }]
   scheme = scheme_of(fields, [weather(0), weather(1, rain: 120)])
-  plan = ledger.carry_out(scheme, schedule(scheme))
-  expect plan[1].accounts.map(account => account.spilled_out) == [10, 0]
+  expect spills_by_field(scheme)[1] == [10, 0]
 }
 
 test "a field is lowered into a dry one ahead of a storm" {
@@ -137,8 +139,7 @@ test "a field isn't lowered into one that would be overtopped in its place" {
 
   // The low field has just the room for its rain and the spill that can't be stopped.
   scheme = scheme_of(fields, [weather(0), weather(1, rain: 85)])
-  plan = ledger.carry_out(scheme, schedule(scheme))
-  expect plan[1].accounts.map(account => account.spilled_out) == [25, 15, 0, 100]
+  expect spills_by_field(scheme)[1] == [25, 15, 0, 100]
 }
 
 test "a release is held back if the next day's rain would then overtop the field below" {
@@ -446,9 +447,7 @@ test "a planting doesn't take what an earlier day's target needs" {
   expect turn_volumes(scheme) == [[80], [], []]
 }
 
-fn meets_every_target(scheme: Scheme) -> Bool {
-  misses.spells(scheme, ledger.carry_out(scheme, schedule(scheme))).is_empty()
-}
+fn meets_every_target(scheme: Scheme) -> Bool { misses.spells(scheme, plan_for(scheme)).is_empty() }
 
 test "flooding starts early enough for a crop that's only short the day after the planting" {
   top = Field { ..planting(2000, 1, gate: true), outlets: [:field(1)] }
@@ -880,11 +879,6 @@ test "a flooded field that's full to its bund stores as much without an emptying
   expect usual[3][1] == 38
   scheme.fields[5].empty_on = june(0)
   expect outcome(scheme) == usual
-}
-
-fn spills_by_field(scheme: Scheme) -> List<List<Volume>> {
-  plan = ledger.carry_out(scheme, schedule(scheme))
-  plan.map(day => day.accounts.map(account => account.spilled_out))
 }
 
 test "water that would spill goes ahead, as far as the field below keeps room for its own rain" {

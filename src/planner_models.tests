@@ -1,11 +1,14 @@
 // Tries the planner on random schemes, against answers that are worked out without it.
 import random
 import time
-import ./drawn { depth_below, dry_season, random_day, random_scheme, rota_scheme, with_limits }
+import ./drawn {
+  depth_below, dry_season, growing_season, random_day, random_scheme, rota_scheme, with_limits,
+}
 import ./drops { harmless_ways, most_through, standing }
 import ./ledger { Account, DayPlan, Turn }
 import ./one_turn { possible_turns }
 import ./planner
+import ./plans { plan_for }
 import ./samples { june, paddy, weather }
 import ./scheme { Day, Depth, Field, Scheme, Stage, Target, Volume }
 
@@ -28,7 +31,7 @@ test "the ledger accepts every plan" (seed: u64) {
   var rng = random.new(seed)
   for _ in 0..10 {
     scheme = random_scheme(edit rng, 12, 14)
-    expect ledger.carry_out(scheme, planner.schedule(scheme)).size == scheme.days.size
+    expect plan_for(scheme).size == scheme.days.size
   }
 }
 
@@ -48,7 +51,7 @@ fn nudged(planned: [Turn], possible: [Turn], choice: Int) -> List<Turn> {
 
 fn expect_no_better_turns(scheme: Scheme) {
   possible = possible_turns(scheme.fields)
-  plan = ledger.carry_out(scheme, planner.schedule(scheme))
+  plan = plan_for(scheme)
 
   // Before the last rain, a field may have been left too deep to spare a bund.
   last_rain = scheme.days.find_last_where(day => day.rain > 0) else 0
@@ -129,7 +132,7 @@ fn safely_supplied(fields: [Field], day: Day, plan: DayPlan, from: Size) -> List
 }
 
 fn expect_no_crop_short_below_spare_water(scheme: Scheme) {
-  for today, plan in ledger.carry_out(scheme, planner.schedule(scheme)) {
+  for today, plan in plan_for(scheme) {
     day = scheme.days[today]
     minimums = scheme.fields.map(field => field.target_on(day.date, scheme.stages).low)
     for from, account in plan.accounts {
@@ -214,7 +217,7 @@ fn solvable_scheme(edit rng: random.Rng, has_limits: Bool) -> Scheme {
 }
 
 fn expect_no_miss(scheme: Scheme) {
-  for today, day in ledger.carry_out(scheme, planner.schedule(scheme)) {
+  for today, day in plan_for(scheme) {
     expect distances(scheme, scheme.days[today], day.accounts).sum() == 0
     expect day.accounts.all(account => account.spilled_out == 0)
   }
@@ -255,7 +258,7 @@ fn has_enough_for_all(scheme: Scheme) -> Bool {
   waiting = Stage { name: "waiting", days: scheme.days.size - 1, low: 0.01, high: 1000 }
   var flooded = Scheme { ..scheme, stages: [waiting] + scheme.stages }
   flooded.fields[0].planted = june(0)
-  for today, day in ledger.carry_out(flooded, planner.schedule(flooded)) {
+  for today, day in plan_for(flooded) {
     if distances(flooded, flooded.days[today], day.accounts).sum() > 0 { return false }
   }
 
@@ -270,7 +273,7 @@ fn uses_up_a_gate(scheme: Scheme, day: Day, turns: [Turn]) -> Bool {
 fn expect_enough_stored(scheme: Scheme) {
   if not has_enough_for_all(scheme) { return }
   var was_short = false
-  for today, day in ledger.carry_out(scheme, planner.schedule(scheme)) {
+  for today, day in plan_for(scheme) {
     missed = distances(scheme, scheme.days[today], day.accounts)
     expect missed[0] == 0
 
@@ -328,7 +331,7 @@ fn is_one_flooding(plan: [DayPlan], at: Size) -> Bool {
 
 // Whether both plans keep each harvested field wet on the same nights. The planner doesn't look for
 // the best choice of those.
-fn has_same_stubble(scheme: Scheme, plan: [DayPlan], other: [DayPlan]) -> Bool {
+fn wets_same_harvested_fields(scheme: Scheme, plan: [DayPlan], other: [DayPlan]) -> Bool {
   for today, day in scheme.days[..plan.size - 1] {
     for at, field in scheme.fields {
       if day.date < field.planted or field.stage_on(day.date, scheme.stages) is not none {
@@ -346,14 +349,14 @@ fn has_same_stubble(scheme: Scheme, plan: [DayPlan], other: [DayPlan]) -> Bool {
 // The misses for each day that the flooding could start on. A plan that also helps an earlier day's
 // crop isn't counted, since no field has to be flooded or emptied for that.
 fn misses_if_flooded(scheme: Scheme, at: Size) -> List<List<List<Volume>>> {
-  ours = ledger.carry_out(scheme, planner.schedule(scheme))
+  ours = plan_for(scheme)
   last = scheme.days.size - 1
   earlier = misses_by(scheme, ours.map(day => day.turns))[..last]
   var choices = List<List<List<Volume>>>()
   for days_ahead in 1..min(scheme.days.size, 8) {
     turns = turns_if_flooded(scheme, at, days_ahead)
     plan = ledger.carry_out(scheme, turns)
-    if is_one_flooding(plan, at) and has_same_stubble(scheme, plan, ours) {
+    if is_one_flooding(plan, at) and wets_same_harvested_fields(scheme, plan, ours) {
       choices.push(misses_by(scheme, turns))
     }
   }
@@ -407,17 +410,11 @@ fn meets_every_target(scheme: Scheme, turns: [List<Turn>]) -> Bool {
   misses_by(scheme, turns).all(day => day.sum() == 0)
 }
 
-// A dry season that's no longer than flooding looks back, in which every field has a crop.
-fn growing_week(edit rng: random.Rng) -> Scheme {
-  var scheme = dry_season(edit rng, 4, 8, plantings: 0)
-  for edit field in scheme.fields { field.planted = june(-rng.below(16)) }
-  scheme
-}
-
 fn expect_flooded_for_the_days_after(seed: u64, has_limits: Bool = false) {
   var rng = random.new(seed)
   for _ in 0..50 {
-    var scheme = growing_week(edit rng)
+    // It's no longer than flooding looks back.
+    var scheme = growing_season(edit rng, 4, 8)
     if has_limits { scheme = with_limits(edit rng, scheme) }
     (at, planted) = (rng.below(scheme.fields.size), rng.below(scheme.days.size))
     scheme.fields[at].start = 0
@@ -503,7 +500,7 @@ fn expect_drained_fields_in_range(seed: u64) {
   var rng = random.new(seed)
   for _ in 0..10 {
     scheme = random_scheme(edit rng, 12, 14)
-    for today, day in ledger.carry_out(scheme, planner.schedule(scheme)) {
+    for today, day in plan_for(scheme) {
       for at, field in scheme.fields {
         if not field.outlets.has(:ditch) { continue }
         expect day.accounts[at].water <= field.target_on(june(today), scheme.stages).high

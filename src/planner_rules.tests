@@ -1,21 +1,21 @@
 // Checks the rules in NOTES.md on random seasons, by asking the model of drops for a better plan.
 import random
 import ./drawn {
-  close_plantings, dry_season, emptied_seasons, limited_seasons, random_scheme, rota_scheme,
-  seasons, terraced_seasons, terraces, two_storms, with_emptyings, with_limits, with_ties,
+  close_plantings, dry_season, emptied_seasons, growing_season, limited_seasons, random_scheme,
+  rota_scheme, seasons, terraced_seasons, terraces, two_storms, with_emptyings, with_limits,
+  with_ties,
 }
 import ./drops {
-  Standing, could_overtop, harmless_ways, reached_from_stubble, standing, ways_before_rain,
+  Standing, could_overtop, harmless_ways, reached_from_idle_fields, standing, ways_before_rain,
   ways_to_empty, ways_to_hold_instead,
 }
 import ./floodings { Flooding, could_end_shortage, floodings_of, planting_day }
 import ./ledger { DayPlan, Turn }
 import ./one_turn { sparings }
 import ./planner
+import ./plans { plan_for }
 import ./samples { june }
 import ./scheme { Field, Scheme, Source, Volume }
-
-fn plan_for(scheme: Scheme) -> List<DayPlan> { ledger.carry_out(scheme, planner.schedule(scheme)) }
 
 fn standings(scheme: Scheme, plan: [DayPlan], today: Size) -> List<Standing> {
   List.filled_by(scheme.fields.size, at => standing(scheme, plan, today, at))
@@ -53,14 +53,14 @@ test "water that's held back isn't left to soak into a dry field above a short c
 fn expect_no_water_left_to_dry(scheme: Scheme) {
   plan = plan_for(scheme)
   for today in 0..plan.size {
-    supplied = reached_from_stubble(scheme, plan, today)
+    supplied = reached_from_idle_fields(scheme, plan, today)
     for at, field in standings(scheme, plan, today) {
       if field.shortfall() > 0 { expect not supplied.has(:pool(today, at)) }
     }
   }
 }
 
-fn expect_stubble_used(seed: u64) {
+fn expect_harvested_losses_used(seed: u64) {
   var rng = random.new(seed)
   for plantings in 0..3 {
     for fields in [3, 4, 8] {
@@ -74,7 +74,7 @@ fn expect_stubble_used(seed: u64) {
 test "no crop is short of water that dried up in a harvested field, however long before" (
   seed: u64,
 ) {
-  expect_stubble_used(seed)
+  expect_harvested_losses_used(seed)
 }
 
 test "no crop is short of water that dried up in a field over a week before it's planted" (
@@ -93,7 +93,7 @@ test "no crop is short of water that dried up in a field over a week before it's
 }
 
 test "losses aren't kept for an earlier crop that the field would have to stay wet to supply" {
-  expect_stubble_used(2054326181641536982)
+  expect_harvested_losses_used(2054326181641536982)
 }
 
 // Whether a field that was planted today, or in the six days before, is this one or could have
@@ -498,10 +498,9 @@ test "between two storms, an emptied field holds no water that another could" (s
 }
 
 // Every crop wants water on every day and there's no rain, so no later day has a field flooded or
-// held back.
-fn growing_season(edit rng: random.Rng) -> Scheme {
-  var scheme = dry_season(edit rng, 8, 10, plantings: 0)
-  for edit field in scheme.fields { field.planted = june(-rng.below(14)) }
+// held back. Half of these have limits.
+fn steady_season(edit rng: random.Rng) -> Scheme {
+  scheme = growing_season(edit rng, 8, 10)
   if rng.below(2) == 0 { scheme } else { with_limits(edit rng, scheme) }
 }
 
@@ -512,7 +511,7 @@ fn misses_on(scheme: Scheme, plan: [DayPlan], today: Size) -> List<(Volume, Volu
 test "an emptying costs no target of the days before it" (seed: u64) {
   var rng = random.new(seed)
   for _ in 0..20 {
-    usual = growing_season(edit rng)
+    usual = steady_season(edit rng)
     scheme = with_emptyings(edit rng, usual)
     (usual_plan, plan) = (plan_for(usual), plan_for(scheme))
     for today, day in scheme.days {
@@ -525,7 +524,7 @@ test "an emptying costs no target of the days before it" (seed: u64) {
 test "turns only leave a field deeper past its maximum on a day with an emptying" (seed: u64) {
   var rng = random.new(seed)
   for _ in 0..20 {
-    usual = growing_season(edit rng)
+    usual = steady_season(edit rng)
     scheme = with_emptyings(edit rng, usual)
     plan = plan_for(scheme)
     for today in 0..plan.size {
