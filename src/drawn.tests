@@ -59,15 +59,17 @@ pub fn rota_scheme(edit rng: random.Rng, max_fields: Int, max_days: Int) -> Sche
   scheme
 }
 
+pub const quick_crop: List<Stage> = [
+  Stage { name: "seedling", days: 14, low: 20, high: 40 },
+  Stage { name: "tillering", days: 10, low: 30, high: 70 },
+]
+
 // Terraces of very different sizes that the canal reaches on some days, with no rain. So many of
 // the fields are dry until they're planted. The others have crops, of which some are soon
 // harvested.
 pub fn dry_season(edit rng: random.Rng, max_fields: Int, max_days: Int, plantings: Int) -> Scheme {
   var scheme = random_scheme(edit rng, max_fields, max_days)
-  scheme.stages = [
-    Stage { name: "seedling", days: 14, low: 20, high: 40 },
-    Stage { name: "tillering", days: 10, low: 30, high: 70 },
-  ]
+  scheme.stages = quick_crop
 
   for at, edit field in scheme.fields {
     field.area = 500 + rng.below(4500)

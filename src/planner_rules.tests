@@ -1,9 +1,9 @@
 // Checks the rules in NOTES.md on random seasons, by asking the model of drops for a better plan.
 import random
 import ./drawn {
-  close_plantings, dry_season, emptied_seasons, growing_season, limited_seasons, random_scheme,
-  rota_scheme, seasons, terraced_seasons, terraces, two_storms, with_emptyings, with_limits,
-  with_ties,
+  close_plantings, dry_season, emptied_seasons, growing_season, limited_seasons, quick_crop,
+  random_scheme, rota_scheme, seasons, terraced_seasons, terraces, two_storms, with_emptyings,
+  with_limits, with_ties,
 }
 import ./drops {
   Standing, could_overtop, harmless_ways, reached_from_idle_fields, standing, ways_before_rain,
@@ -14,8 +14,8 @@ import ./ledger { DayPlan, Turn }
 import ./one_turn { sparings }
 import ./planner
 import ./plans { plan_for }
-import ./samples { june }
-import ./scheme { Field, Scheme, Source, Volume }
+import ./samples { drained_at, emptied_on, june, paddy, weather }
+import ./scheme { Day, Field, Scheme, Source, Volume }
 
 fn standings(scheme: Scheme, plan: [DayPlan], today: Size) -> List<Standing> {
   List.filled_by(scheme.fields.size, at => standing(scheme, plan, today, at))
@@ -582,13 +582,43 @@ test "an emptied field's losses don't go to the ditch" (seed: u64) {
   for scheme in emptied_seasons(seed) { expect_losses_not_drained(scheme) }
 }
 
-test "nor do they if a crop takes them, and another emptied field then has enough for it" {
-  var rng = random.new(51347)
-  plantings = rng.below(4)
-  scheme = dry_season(edit rng, 4, 14, plantings)
-  _ = [rng.below(3), rng.below(2)]  // The search that found it drew these.
-  limited = with_limits(edit rng, scheme)
-  expect_losses_not_drained(with_emptyings(edit rng, limited))
+test "an emptied field's losses aren't drained when another has enough for the crop below" {
+  fields = [
+    Field {
+      ..paddy("f0", 33.03, [:ditch, :field(1)], gate: true),
+      area: 1359,
+      bund: 143.22,
+      seepage: 0.48,
+      planted: june(-12),
+      empty_on: june(1),
+    },
+    Field {
+      ..drained_at(3, paddy("f1", 37.25, [:field(2)])),
+      area: 2080,
+      bund: 81.03,
+      seepage: 4.41,
+      planted: june(-9),
+      empty_on: june(1),
+    },
+    Field {
+      ..drained_at(2, paddy("f2", 0, [:ditch])),
+      area: 4858,
+      bund: 56.07,
+      seepage: 0.17,
+      planted: june(1),
+      empty_on: june(3),
+    },
+  ]
+
+  days = [
+    Day { ..weather(0, evaporation: 3.59, supply: 17), gate_hours: 20, ditch_limit: 20 },
+    Day { ..weather(1, evaporation: 6.32, supply: 0), gate_hours: 20, ditch_limit: 30 },
+    Day { ..weather(2, evaporation: 1.86, supply: 150), gate_hours: 20, ditch_limit: 5 },
+    Day { ..weather(3, evaporation: 10.69, supply: 192), gate_hours: 20, ditch_limit: 45 },
+    Day { ..weather(4, evaporation: 11.12, supply: 0), gate_hours: 20, ditch_limit: 25 },
+  ]
+
+  expect_losses_not_drained(Scheme { fields, stages: quick_crop, days })
 }
 
 test "an emptying outside the forecast changes no turn" (seed: u64) {
@@ -656,10 +686,51 @@ test "with emptyings, no other flooding days for two fields would end a shortage
 }
 
 test "a flooded field that's filled to its bund for a refill can still store more" {
-  var rng = random.new(356814)
-  scheme = close_plantings(edit rng, 4, 6, plantings: 2)
-  _ = [rng.below(3), rng.below(2)]  // The search that found it drew these.
-  expect_no_better_pair(with_emptyings(edit rng, scheme))
+  fields = [
+    Field {
+      ..paddy("f0", 0, [:field(3), :field(1)], gate: true),
+      area: 1829,
+      bund: 112.78,
+      seepage: 3.48,
+      planted: june(3),
+      empty_on: june(5),
+    },
+    Field {
+      ..paddy("f1", 25.6, [:field(2), :field(3)]),
+      area: 4820,
+      bund: 59.2,
+      seepage: 7.75,
+      planted: june(-9),
+      empty_on: june(2),
+    },
+    Field {
+      ..paddy("f2", 38.7, [:field(3)], gate: true),
+      area: 1101,
+      bund: 57.16,
+      seepage: 3.33,
+      planted: june(-3),
+      empty_on: june(2),
+    },
+    Field {
+      ..paddy("f3", 0, [:ditch]),
+      area: 3937,
+      bund: 63.68,
+      seepage: 1.76,
+      planted: june(4),
+      empty_on: june(3),
+    },
+  ]
+
+  days = [
+    weather(0, evaporation: 0.56, supply: 56),
+    weather(1, evaporation: 3.76, supply: 146),
+    weather(2, evaporation: 0.16, supply: 234),
+    weather(3, evaporation: 6.36, supply: 222),
+    weather(4, evaporation: 11.49, supply: 124),
+    weather(5, evaporation: 6.03, supply: 488),
+  ]
+
+  expect_no_better_pair(Scheme { fields, stages: quick_crop, days })
 }
 
 // Whether a chain of these turns leads from the source to the ditch.
