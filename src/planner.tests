@@ -469,7 +469,7 @@ test "a top-up gives way to a planting even if it dried up over a week before" {
   expect meets_every_target(long_after_a_harvest(61, [planting(1000, 16)]))
 }
 
-test "such a top-up is also spare for flooding, if the way there is too narrow for one day" {
+test "a top-up that would dry up is spare for flooding, if the way is too narrow for one day" {
   narrow = Field { ..planting(100, 30), outlets: [:field(3)] }
   expect meets_every_target(long_after_a_harvest(62, [narrow, planting(1000, 16)]))
 }

@@ -491,7 +491,7 @@ test "a planting isn't short if flooding it from another day would do, within th
   expect_flooded_within_limits(seed)
 }
 
-test "nor is a crop short in the days after, if a flooding within the limits would do" (seed: u64) {
+test "no crop is short after a planting if a flooding within the limits would do" (seed: u64) {
   set_time_limit(120s)
   expect_flooded_for_the_days_after(seed, has_limits: true)
 }

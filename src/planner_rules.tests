@@ -401,28 +401,34 @@ test "no field gains room that could have gone to one that's over a millimetre d
   for scheme in seasons(seed) { expect_room_shared(scheme) }
 }
 
-test "within the limits of gates and ditch, no crop is needlessly short or drained" (seed: u64) {
+test "within the limits, no crop is needlessly short" (seed: u64) {
   set_time_limit(120s)
-  for scheme in limited_seasons(seed) {
-    expect_no_needless_shortage(scheme)
-    expect_no_crop_drained(scheme)
-  }
+  for scheme in limited_seasons(seed) { expect_no_needless_shortage(scheme) }
 }
 
-test "within the limits, no field is needlessly too deep or overtopped" (seed: u64) {
+test "within the limits, no short crop lets out its own water" (seed: u64) {
   set_time_limit(120s)
-  for scheme in limited_seasons(seed) {
-    expect_no_needless_depth(scheme)
-    expect_no_needless_spill(scheme)
-  }
+  for scheme in limited_seasons(seed) { expect_no_crop_drained(scheme) }
 }
 
-test "within the limits, water and room are shared, and so is the ditch" (seed: u64) {
+test "within the limits, no field is needlessly too deep" (seed: u64) {
   set_time_limit(120s)
-  for scheme in limited_seasons(seed) {
-    expect_water_shared(scheme)
-    expect_room_shared(scheme)
-  }
+  for scheme in limited_seasons(seed) { expect_no_needless_depth(scheme) }
+}
+
+test "within the limits, no bund is needlessly overtopped" (seed: u64) {
+  set_time_limit(120s)
+  for scheme in limited_seasons(seed) { expect_no_needless_spill(scheme) }
+}
+
+test "within the limits, scarce water is shared" (seed: u64) {
+  set_time_limit(120s)
+  for scheme in limited_seasons(seed) { expect_water_shared(scheme) }
+}
+
+test "within the limits, scarce room is shared, and so is the ditch" (seed: u64) {
+  set_time_limit(120s)
+  for scheme in limited_seasons(seed) { expect_room_shared(scheme) }
 }
 
 test "within the limits, no crop is short of water that dried up in a harvested field" (seed: u64) {
@@ -559,7 +565,7 @@ test "an emptied field's losses are left to it if the canal has enough for every
   expect_losses_left(seed)
 }
 
-test "they're left to it even if its water was only stored there for a crop below" {
+test "an emptied field keeps its losses even if its water was only stored for a crop below" {
   expect_losses_left(1110097620656377553)
 }
 
@@ -634,28 +640,34 @@ test "an emptying outside the forecast changes no turn" (seed: u64) {
   }
 }
 
-test "with emptyings, no crop is needlessly short or drained" (seed: u64) {
+test "with emptyings, no crop is needlessly short" (seed: u64) {
   set_time_limit(120s)
-  for scheme in emptied_seasons(seed) {
-    expect_no_needless_shortage(scheme)
-    expect_no_crop_drained(scheme)
-  }
+  for scheme in emptied_seasons(seed) { expect_no_needless_shortage(scheme) }
 }
 
-test "with emptyings, no field is needlessly too deep or overtopped" (seed: u64) {
+test "with emptyings, no short crop lets out its own water" (seed: u64) {
   set_time_limit(120s)
-  for scheme in emptied_seasons(seed) {
-    expect_no_needless_depth(scheme)
-    expect_no_needless_spill(scheme)
-  }
+  for scheme in emptied_seasons(seed) { expect_no_crop_drained(scheme) }
 }
 
-test "with emptyings, water and room are still shared" (seed: u64) {
+test "with emptyings, no field is needlessly too deep" (seed: u64) {
   set_time_limit(120s)
-  for scheme in emptied_seasons(seed) {
-    expect_water_shared(scheme)
-    expect_room_shared(scheme)
-  }
+  for scheme in emptied_seasons(seed) { expect_no_needless_depth(scheme) }
+}
+
+test "with emptyings, no bund is needlessly overtopped" (seed: u64) {
+  set_time_limit(120s)
+  for scheme in emptied_seasons(seed) { expect_no_needless_spill(scheme) }
+}
+
+test "with emptyings, scarce water is shared" (seed: u64) {
+  set_time_limit(120s)
+  for scheme in emptied_seasons(seed) { expect_water_shared(scheme) }
+}
+
+test "with emptyings, scarce room is shared, and so is the ditch" (seed: u64) {
+  set_time_limit(120s)
+  for scheme in emptied_seasons(seed) { expect_room_shared(scheme) }
 }
 
 fn expect_emptied_losses_used(seed: u64) {
@@ -672,7 +684,7 @@ test "no crop is short of water that dried up in an emptied field" (seed: u64) {
   expect_emptied_losses_used(seed)
 }
 
-test "such water isn't stored in a short crop that would have to let it out again" {
+test "an emptied field's losses aren't stored in a short crop that would have to let them out" {
   expect_emptied_losses_used(7075023951156303478)
 }
 
@@ -765,7 +777,7 @@ test "no bund is overtopped that a harmless change to one turn would spare" (see
   }
 }
 
-test "nor is one with emptyings, even where the emptied fields can't be refilled" (seed: u64) {
+test "no one turn would spare a bund, even where emptied fields can't be refilled" (seed: u64) {
   set_time_limit(120s)
   var rng = random.new(seed)
   for _ in 0..100 {
@@ -790,7 +802,7 @@ test "a crop that's short later still holds water back when the storm's rounds a
   for scheme in drawn_terraces(3903, 10, 16) { expect_no_turn_to_spare_a_bund(scheme) }
 }
 
-test "such water isn't kept from a crop that's short sooner, or let out of a short one" {
+test "a storm's last round keeps no water from a crop that's short sooner, and drains none" {
   (seed, fields, days): (u64, Int, Int) = each((875, 16, 30), (1015888, 10, 16), (1028331, 10, 16))
   for scheme in drawn_terraces(seed, fields, days) {
     expect_no_needless_shortage(scheme)
@@ -815,6 +827,6 @@ test "between two storms, no short crop lets out its own water" (seed: u64) {
   expect_no_crop_drained_between_storms(seed)
 }
 
-test "nor does one to ease a deep field, when the storm's rounds are used up" {
+test "no short crop is drained to ease a deep field, when the storm's rounds are used up" {
   expect_no_crop_drained_between_storms(5028876)
 }
