@@ -69,6 +69,10 @@ pub fn standing(scheme: Scheme, plan: [DayPlan], today: Size, at: Size) -> Stand
   }
 }
 
+pub fn standings(scheme: Scheme, plan: [DayPlan], today: Size) -> List<Standing> {
+  List.filled_by(scheme.fields.size, at => standing(scheme, plan, today, at))
+}
+
 // A crop that has run dry is also short by the losses that it had no water for.
 pub fn Standing.shortfall(self) -> Volume {
   if @account.water < @target.low { @target.low - @account.water + @unmet_losses } else { 0 }

@@ -1,12 +1,9 @@
-import ./misses
-import ./plans { plan_for }
-import ./samples { drained_at, emptied_on, fed_at, june, paddy, scheme_of, weather }
-import ./scheme { Area, Depth, Hours, Stage, Supply }
-
-// The volume in each field at the end of each day. It's also the depth, for an ordinary `paddy`.
-fn outcome(scheme: Scheme) -> List<List<Volume>> {
-  plan_for(scheme).map(day => day.accounts.map(account => account.water))
+import ./plans { meets_every_target, outcome, spills, spills_by_field, turn_volumes }
+import ./samples {
+  drained_at, emptied_on, fed_at, growing, june, lower, paddy, planting, rained_on, scheme_of,
+  seedlings, upper, weather, with_ditch, with_hours, with_ranges,
 }
+import ./scheme { Area, Depth, Stage, Supply }
 
 test "a field in its range is left alone" {
   scheme = scheme_of([paddy("a", 50, [:ditch], gate: true)], [weather(0, supply: 100)])
@@ -91,13 +88,6 @@ test "a field is lowered early when its way out is too narrow for one day" {
   scheme = scheme_of([paddy("top", 80, [:field(1)]), low], [weather(0), weather(1, rain: 40)])
   expect outcome(scheme).map(day => day[0]) == [60, 80]
 }
-
-fn spills_by_field(scheme: Scheme) -> List<List<Volume>> {
-  plan_for(scheme).map(day => day.accounts.map(account => account.spilled_out))
-}
-
-// Each day's total.
-fn spills(scheme: Scheme) -> List<Volume> { spills_by_field(scheme).map(day => day.sum()) }
 
 test "a field is lowered ahead of a storm, but not below its range" {
   fields = [paddy("a", 80, [:ditch])]
@@ -216,25 +206,6 @@ test "a dry field isn't given water that would be gone by planting" {
   expect schedule(scheme_of([field], days)) == [[], [], []]
 }
 
-// A scheme whose seedlings want exactly 30 mm for 14 days, and whose fields lose 8 mm a day.
-fn seedlings(fields: List<Field>, supplies: [Supply]) -> Scheme {
-  days = List.filled_by(supplies.size, day => weather(day, evaporation: 8, supply: supplies[day]))
-  Scheme { fields, stages: [Stage { name: "seedling", days: 14, low: 30, high: 30 }], days }
-}
-
-// A dry field that's planted on the fourth day. A millimetre on it is two cubic metres.
-fn upper(outlets: List<Outlet> = [:field(1)]) -> Field {
-  Field { ..paddy("upper", 0, outlets, gate: true), area: 2000, bund: 200, planted: june(3) }
-}
-
-fn lower(planted: Int = -3) -> Field {
-  Field { ..paddy("lower", 30, [:ditch]), planted: june(planted) }
-}
-
-fn turn_volumes(scheme: Scheme) -> List<List<Volume>> {
-  schedule(scheme).map(turns => turns.map(turn => turn.volume))
-}
-
 test "water that's stored for a planting serves the crop below, and enough is taken for both" {
   scheme = seedlings([upper(), lower()], [500, 0, 0, 0])
   expect turn_volumes(scheme) == [[156, 8], [8], [8], [8]]
@@ -324,21 +295,6 @@ test "a shower before planting doesn't stop a field from being flooded ahead of 
   var scheme = seedlings([upper([])], [500, 0, 0, 0])
   scheme.days[2].rain = 20
   expect outcome(scheme) == [[68], [52], [76], [60]]
-}
-
-// As `seedlings`, but they want 20 to 40 mm, and then 30 to 70.
-fn with_ranges(fields: List<Field>, supplies: [Supply]) -> Scheme {
-  stages: List<Stage> = [
-    Stage { name: "seedling", days: 14, low: 20, high: 40 },
-    Stage { name: "tillering", days: 30, low: 30, high: 70 },
-  ]
-
-  Scheme { ..seedlings(fields, supplies), stages }
-}
-
-// A field that's dry until it's planted on this day.
-fn planting(area: Area, day: Int, gate: Bool = false) -> Field {
-  Field { ..paddy("new", 0, gate: gate), area, planted: june(day) }
 }
 
 test "a crop isn't drained below its minimum for a planting" {
@@ -446,8 +402,6 @@ test "a planting doesn't take what an earlier day's target needs" {
   scheme = with_ranges([old_crop(), planting(1000, 2, gate: true)], [80, 0, 0])
   expect turn_volumes(scheme) == [[80], [], []]
 }
-
-fn meets_every_target(scheme: Scheme) -> Bool { misses.spells(scheme, plan_for(scheme)).is_empty() }
 
 test "flooding starts early enough for a crop that's only short the day after the planting" {
   top = Field { ..planting(2000, 1, gate: true), outlets: [:field(1)] }
@@ -602,16 +556,6 @@ test "each of a hundred pairs is flooded together, if they don't compete" {
   }
 
   expect meets_every_target(scheme)
-}
-
-fn with_hours(take scheme: Scheme, hours: [Hours]) -> Scheme {
-  for today, edit day in scheme.days { day.gate_hours = hours[today] }
-  scheme
-}
-
-fn with_ditch(take scheme: Scheme, limits: [Supply?]) -> Scheme {
-  for today, edit day in scheme.days { day.ditch_limit = limits[today] }
-  scheme
 }
 
 test "a field goes short if its gate is too small, and a second gate makes that up" {
@@ -832,17 +776,6 @@ test "a crop takes water that's soon to be let out anyway, rather than an emptie
     Field { ..paddy("low", 30), bund: 40 },
   ]
   expect outcome(scheme_of(fields, [weather(0), weather(1)])) == [[0, 70, 40], [0, 70, 40]]
-}
-
-// A field of 1,000 m2 that seeps 3 mm a day, and was planted two days before the forecast.
-fn growing(name: Str, start: Depth, outlets: List<Outlet> = [], bund: Depth = 150) -> Field {
-  Field { ..paddy(name, start, outlets), bund, seepage: 3, planted: june(-2) }
-}
-
-// A scheme with one stage, this rain on each day, 5 mm of evaporation, and a closed canal.
-fn rained_on(fields: List<Field>, low: Depth, high: Depth, rains: [Depth]) -> Scheme {
-  days = List.filled_by(rains.size, day => weather(day, rains[day], evaporation: 5))
-  Scheme { fields, stages: [Stage { name: "growing", days: 30, low, high }], days }
 }
 
 test "a field isn't given canal water that the next turn drains" {

@@ -6,7 +6,7 @@ import ./drawn {
   with_limits, with_ties,
 }
 import ./drops {
-  Standing, could_overtop, harmless_ways, reached_from_idle_fields, standing, ways_before_rain,
+  could_overtop, harmless_ways, reached_from_idle_fields, standing, standings, ways_before_rain,
   ways_to_empty, ways_to_hold_instead,
 }
 import ./floodings { Flooding, could_end_shortage, floodings_of, planting_day }
@@ -14,12 +14,8 @@ import ./ledger { DayPlan, Turn }
 import ./one_turn { sparings }
 import ./planner
 import ./plans { plan_for }
-import ./samples { drained_at, emptied_on, june, paddy, weather }
+import ./samples { drained_at, june, paddy, weather }
 import ./scheme { Day, Field, Scheme, Source, Volume }
-
-fn standings(scheme: Scheme, plan: [DayPlan], today: Size) -> List<Standing> {
-  List.filled_by(scheme.fields.size, at => standing(scheme, plan, today, at))
-}
 
 fn expect_no_needless_shortage(scheme: Scheme) {
   plan = plan_for(scheme)
