@@ -10,16 +10,6 @@ test "a field in its range is left alone" {
   expect schedule(scheme) == [[]]
 }
 
-test "canal water is passed down to a field that has no gate" {
-  fields = [paddy("top", 40, [:field(1)], gate: true), paddy("low", 30)]
-  expect schedule(scheme_of(fields, [weather(0, supply: 10)])) == [
-    [
-      Turn { from: :canal, to: :field(0), volume: 10 },
-      Turn { from: :field(0), to: :field(1), volume: 10 },
-    ],
-  ]
-}
-
 test "a field stays too deep rather than overtop the one below" {
   low = Field { ..paddy("low", 120, [:ditch]), area: 100 }
   scheme = scheme_of([paddy("top", 120, [:field(1)]), low], [weather(0, rain: 10), weather(1)])
@@ -63,24 +53,9 @@ test "surplus from above is used before the canal" {
     == [[Turn { from: :field(0), to: :field(1), volume: 50 }]]
 }
 
-test "a field gives what it can spare, but isn't taken below its range" {
-  fields = [paddy("top", 60, [:field(1)]), paddy("low", 0)]
-  expect outcome(scheme_of(fields, [weather(0, evaporation: 5)])) == [[40, 10]]
-}
-
 test "a field with no crop gets no canal water" {
   fields = [Field { ..paddy("a", 0, gate: true), planted: june(9) }]
   expect schedule(scheme_of(fields, [weather(0, evaporation: 5, supply: 100)])) == [[]]
-}
-
-test "a field is filled ahead of the days when the canal is closed" {
-  days = [0, 1, 2].map(day => weather(day, evaporation: 10, supply: if day == 0 { 99 } else { 0 }))
-  expect outcome(scheme_of([paddy("a", 50, gate: true)], days)) == [[60], [50], [40]]
-}
-
-test "filling ahead stops at the top of the range" {
-  days = [weather(0, supply: 99), weather(1, evaporation: 50)]
-  expect outcome(scheme_of([paddy("a", 50, gate: true)], days)) == [[80], [30]]
 }
 
 test "a field is lowered early when its way out is too narrow for one day" {
@@ -138,18 +113,6 @@ test "a release is held back if the next day's rain would then overtop the field
   expect (outcome(scheme), spills(scheme)) == ([[90, 60], [130, 100]], [0, 0])
 }
 
-test "water that's held back to spare a bund serves a crop that's short in the meantime" {
-  fields = [
-    paddy("top", 110, [:field(1), :field(2)]),
-    Field { ..paddy("fallow", 60), bund: 100, planted: june(9) },
-    Field { ..paddy("leaky", 80), seepage: 10 },
-  ]
-
-  scheme = scheme_of(fields, [weather(0), weather(1, evaporation: 40), weather(2, rain: 70)])
-  expect outcome(scheme) == [[90, 70, 80], [40, 30, 40], [110, 100, 100]]
-  expect spills(scheme) == [0, 0, 0]
-}
-
 test "holding back stops after a few rounds, if the crop that takes the water would spill it again" {
   fields = [
     paddy("top", 110, [:field(1), :field(2)]),
@@ -171,19 +134,6 @@ test "a turn is cut back if rain is coming" {
   days = [weather(0, supply: 100), weather(1, rain: 35)]
   expect schedule(scheme_of([paddy("a", 30, [:ditch], gate: true)], days))
     == [[Turn { from: :canal, to: :field(0), volume: 15 }], []]
-}
-
-test "a top-up goes to another field if that one will need it more" {
-  leaky = Field { ..paddy("leaky", 50, gate: true), seepage: 10 }
-  days = [weather(0, supply: 20), weather(1)]
-  expect outcome(scheme_of([paddy("a", 30, gate: true), leaky], days)) == [[40, 50], [40, 40]]
-}
-
-test "a target is met by changing a turn from weeks before" {
-  days =
-    List.filled_by(30, day => weather(day, evaporation: 1, supply: if day == 0 { 99 } else { 0 }))
-  depths = outcome(scheme_of([paddy("a", 45, gate: true)], days))
-  expect (depths[0], depths[29]) == ([69], [40])
 }
 
 // The depths of a dry field that's planted on the last day, and loses 5 mm a day once it's wet.
@@ -252,15 +202,6 @@ test "stored water isn't passed to a crop that has enough" {
   expect outcome(scheme) == [[88, 62], [72, 54], [56, 46], [40, 38]]
 }
 
-test "a planting that's short keeps the water that it stored, though the crop below is short too" {
-  expect outcome(seedlings([upper(), lower()], [141, 0, 0, 0]))
-    == [[117, 30], [93, 30], [69, 30], [53, 22]]
-
-  // This one is only short on the day of the planting.
-  expect outcome(seedlings([Field { ..upper(), planted: june(1) }, lower()], [93, 0]))
-    == [[69, 30], [53, 22]]
-}
-
 test "two crops share the last of the stored water, even if that leaves none for the planting" {
   fields = [upper([:field(1), :field(2)]), lower(), Field { ..lower(), area: 500 }]
   expect outcome(seedlings(fields, [62, 0, 0, 0]))
@@ -295,56 +236,6 @@ test "a shower before planting doesn't stop a field from being flooded ahead of 
   var scheme = seedlings([upper([])], [500, 0, 0, 0])
   scheme.days[2].rain = 20
   expect outcome(scheme) == [[68], [52], [76], [60]]
-}
-
-test "a crop isn't drained below its minimum for a planting" {
-  top = Field { ..paddy("top", 30, [:field(1)], gate: true), area: 500 }
-  scheme = with_ranges([top, planting(4000, 2)], [500, 0, 0])
-  expect turn_volumes(scheme) == [[9], [], [2]]
-  expect outcome(scheme) == [[20, 0], [16, 0], [10, 0]]
-}
-
-// The top field wants 50 to 70 mm. The one below can store nothing, and wants as much on the second
-// day, when the canal is closed.
-fn deepening(supply: Supply) -> Scheme {
-  top = Field { ..paddy("top", 50, [:field(1)], gate: true), planted: june(-21) }
-  var scheme = seedlings([top, lower(planted: -13)], [supply, 0])
-  scheme.stages.push(Stage { name: "tillering", days: 30, low: 50, high: 70 })
-  scheme
-}
-
-test "only what's stored above a crop's minimum goes to a shorter crop below" {
-  expect turn_volumes(deepening(500)) == [[36, 8], [12]]
-  expect outcome(deepening(500)) == [[70, 30], [50, 34]]
-}
-
-test "a crop that's short keeps what earlier turns brought it" {
-  expect turn_volumes(deepening(20)) == [[20, 8], []]
-  expect outcome(deepening(20)) == [[54, 30], [46, 22]]
-}
-
-// The same with a third field like the top one. Neither is due a turn on the first day.
-fn deepening_beside_another(supply: Supply) -> Scheme {
-  var scheme = deepening(supply)
-  scheme.fields[0].start = 58
-  scheme.fields.push(Field { ..scheme.fields[0], name: "beside", outlets: [] })
-  scheme
-}
-
-test "water that can't be stored for the shortest crop is shared equally by the others" {
-  expect outcome(deepening_beside_another(14)) == [[53, 30, 53], [45, 22, 45]]
-}
-
-test "the crops that stay short share the cost of one that keeps its own water" {
-  var scheme = deepening_beside_another(42)
-  scheme.stages[1].high = 90
-  expect outcome(scheme)[1] == [50, 45, 45]
-}
-
-test "a crop shares what the day's turns bring it, and goes short with the one below" {
-  scheme = with_ranges([paddy("top", 20, [:field(1)], gate: true), paddy("low", 20)], [8])
-  expect turn_volumes(scheme) == [[8, 4]]
-  expect outcome(scheme) == [[16, 16]]
 }
 
 test "flooding starts early enough for the planting and the crop that its water passes through" {
@@ -556,20 +447,6 @@ test "each of a hundred pairs is flooded together, if they don't compete" {
   }
 
   expect meets_every_target(scheme)
-}
-
-test "a field goes short if its gate is too small, and a second gate makes that up" {
-  low = fed_at(0.5, paddy("low", 10))
-  expect outcome(scheme_of([low], [weather(0, supply: 99), weather(1)])) == [[22], [22]]
-
-  top = drained_at(1, paddy("top", 40, [:field(1)], gate: true))
-  expect outcome(scheme_of([top, low], [weather(0, supply: 30)])) == [[40, 40]]
-}
-
-test "a field is filled before a day with few hours" {
-  days = [0, 1, 2].map(day => weather(day, evaporation: 10, supply: 99))
-  scheme = scheme_of([fed_at(2, paddy("a", 50))], days)
-  expect turn_volumes(with_hours(scheme, [24, 1, 0])) == [[18], [2], []]
 }
 
 test "a flooding starts earlier through a small gate, but no more than seven days ahead" {

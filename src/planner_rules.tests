@@ -13,38 +13,11 @@ import ./floodings { Flooding, could_end_shortage, floodings_of, planting_day }
 import ./ledger { DayPlan, Turn }
 import ./one_turn { sparings }
 import ./planner
+import ./planner_tests/own_water { expect_no_crop_drained }
+import ./planner_tests/shortages { expect_no_needless_shortage }
 import ./plans { plan_for }
 import ./samples { drained_at, june, paddy, weather }
 import ./scheme { Day, Field, Scheme, Source, Volume }
-
-fn expect_no_needless_shortage(scheme: Scheme) {
-  plan = plan_for(scheme)
-  for today in 0..plan.size {
-    supplied = harmless_ways(scheme, plan, today, today).reached_from(:outside)
-    for at, field in standings(scheme, plan, today) {
-      if field.shortfall() > 0 { expect not supplied.has(:pool(today, at)) }
-    }
-  }
-}
-
-test "no field is too shallow when a change that day would help it and harm no other" (seed: u64) {
-  for scheme in seasons(seed) { expect_no_needless_shortage(scheme) }
-}
-
-test "a field isn't kept wet at the cost of short crops that stored water has passed through" {
-  var rng = random.new(278739)
-  expect_no_needless_shortage(rota_scheme(edit rng, 4, 4))
-}
-
-test "water that's held back in a field that spills anyway still serves the crop below" {
-  var rng = random.new(17476)
-  expect_no_needless_shortage(random_scheme(edit rng, 12, 14))
-}
-
-test "water that's held back isn't left to soak into a dry field above a short crop" {
-  var rng = random.new(11682)
-  expect_no_needless_shortage(with_ties(random_scheme(edit rng, 12, 14)))
-}
 
 fn expect_no_water_left_to_dry(scheme: Scheme) {
   plan = plan_for(scheme)
@@ -175,42 +148,6 @@ test "flooding two fields together keeps the other rules" (seed: u64) {
     expect_no_needless_depth(scheme)
     expect_water_shared(scheme)
   }
-}
-
-fn expect_no_crop_drained(scheme: Scheme) {
-  plan = plan_for(scheme)
-  for today in 0..plan.size {
-    for field in standings(scheme, plan, today) {
-      if field.shortfall() > 0 { expect field.account.released <= field.account.received }
-    }
-  }
-}
-
-test "a crop that ends a day too shallow has let out no more than it took in" (seed: u64) {
-  for scheme in seasons(seed) { expect_no_crop_drained(scheme) }
-}
-
-test "a harvested field's water doesn't go to a planting past a crop that was short before" {
-  var rng = random.new(9124)
-  scheme = dry_season(edit rng, 24, 20, plantings: 12)
-  expect_no_crop_drained(scheme)
-  expect_no_needless_shortage(scheme)
-}
-
-test "a short crop that's full to its bund isn't drained for a later day's sake" {
-  var rng = random.new(2718)
-  expect_no_crop_drained(dry_season(edit rng, 8, 10, plantings: 4))
-}
-
-test "a later day's flooding doesn't pass stored water through a crop that was short" {
-  var rng = random.new(110931)
-  scheme = with_ties(dry_season(edit rng, 12, 14, plantings: 6))
-  expect_no_crop_drained(scheme)
-  expect_no_crop_drained(with_limits(edit rng, scheme))
-}
-
-test "a harvested field isn't emptied through a crop that was short before" {
-  for scheme in seasons(15078558061095104801) { expect_no_crop_drained(scheme) }
 }
 
 fn expect_no_needless_depth(scheme: Scheme) {
@@ -395,16 +332,6 @@ fn expect_room_shared(scheme: Scheme) {
 
 test "no field gains room that could have gone to one that's over a millimetre deeper" (seed: u64) {
   for scheme in seasons(seed) { expect_room_shared(scheme) }
-}
-
-test "within the limits, no crop is needlessly short" (seed: u64) {
-  set_time_limit(120s)
-  for scheme in limited_seasons(seed) { expect_no_needless_shortage(scheme) }
-}
-
-test "within the limits, no short crop lets out its own water" (seed: u64) {
-  set_time_limit(120s)
-  for scheme in limited_seasons(seed) { expect_no_crop_drained(scheme) }
 }
 
 test "within the limits, no field is needlessly too deep" (seed: u64) {
@@ -636,16 +563,6 @@ test "an emptying outside the forecast changes no turn" (seed: u64) {
   }
 }
 
-test "with emptyings, no crop is needlessly short" (seed: u64) {
-  set_time_limit(120s)
-  for scheme in emptied_seasons(seed) { expect_no_needless_shortage(scheme) }
-}
-
-test "with emptyings, no short crop lets out its own water" (seed: u64) {
-  set_time_limit(120s)
-  for scheme in emptied_seasons(seed) { expect_no_crop_drained(scheme) }
-}
-
 test "with emptyings, no field is needlessly too deep" (seed: u64) {
   set_time_limit(120s)
   for scheme in emptied_seasons(seed) { expect_no_needless_depth(scheme) }
@@ -809,20 +726,4 @@ test "a storm's last round keeps no water from a crop that's short sooner, and d
 test "a field that takes water ahead sends on what would spill from it in turn" {
   seed: u64 = each(1030494, 1035266)
   for scheme in drawn_terraces(seed, 10, 16) { expect_no_turn_to_spare_a_bund(scheme) }
-}
-
-fn expect_no_crop_drained_between_storms(seed: u64) {
-  var rng = random.new(seed)
-  for _ in 0..10 {
-    scheme = two_storms(edit rng, 4)
-    expect_no_crop_drained(with_limits(edit rng, scheme))
-  }
-}
-
-test "between two storms, no short crop lets out its own water" (seed: u64) {
-  expect_no_crop_drained_between_storms(seed)
-}
-
-test "no short crop is drained to ease a deep field, when the storm's rounds are used up" {
-  expect_no_crop_drained_between_storms(5028876)
 }
