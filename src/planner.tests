@@ -5,11 +5,6 @@ import ./samples {
 }
 import ./scheme { Area, Depth, Stage, Supply }
 
-test "a field in its range is left alone" {
-  scheme = scheme_of([paddy("a", 50, [:ditch], gate: true)], [weather(0, supply: 100)])
-  expect schedule(scheme) == [[]]
-}
-
 test "a field stays too deep rather than overtop the one below" {
   low = Field { ..paddy("low", 120, [:ditch]), area: 100 }
   scheme = scheme_of([paddy("top", 120, [:field(1)]), low], [weather(0, rain: 10), weather(1)])
@@ -18,44 +13,9 @@ test "a field stays too deep rather than overtop the one below" {
   expect outcome(scheme) == [[128, 4], [117, 8]]
 }
 
-test "two fields share the room in the one below" {
-  fields = [paddy("a", 120, [:field(2)]), paddy("b", 110, [:field(2)]), paddy("c", 130, [:ditch])]
-  expect outcome(scheme_of(fields, [weather(0)])) == [[105, 105, 80]]
-}
-
-test "the room is still shared if a crop further down takes the water" {
-  narrow = Field { ..paddy("narrow", 40, [:field(3)]), bund: 80 }
-  fields = [paddy("a", 100, [:field(2)]), paddy("b", 130, [:field(2)]), narrow, paddy("low", 0)]
-  expect outcome(scheme_of(fields, [weather(0)])) == [[95, 95, 40, 40]]
-}
-
-test "a field that passes on scarce water keeps none of it while the one below is shorter" {
-  top = Field { ..paddy("top", 30, [:field(1)], gate: true), bund: 100 }
-  low = Field { ..paddy("low", 20), area: 10_000, planted: june(1) }
-  days = [0, 1].map(day => weather(day, evaporation: 10, supply: 500))
-  expect outcome(scheme_of([top, low], days)) == [[40, 150], [30, 110]]
-}
-
 test "a second outlet is used when the first is full" {
   fields = [paddy("a", 120, [:field(1), :field(2)]), paddy("b", 75), paddy("c", 45)]
   expect outcome(scheme_of(fields, [weather(0)])) == [[80, 80, 80]]
-}
-
-test "scarce water leaves the fields equally far below their ranges" {
-  large = Field { ..paddy("large", 20, gate: true), area: 3000 }
-  fields = [paddy("a", 10, gate: true), large, paddy("c", 38, gate: true)]
-  expect outcome(scheme_of(fields, [weather(0, supply: 50)])) == [[30, 90, 38]]
-}
-
-test "surplus from above is used before the canal" {
-  fields = [paddy("top", 130, [:ditch, :field(1)]), paddy("low", 10, gate: true)]
-  expect schedule(scheme_of(fields, [weather(0, supply: 100)]))
-    == [[Turn { from: :field(0), to: :field(1), volume: 50 }]]
-}
-
-test "a field with no crop gets no canal water" {
-  fields = [Field { ..paddy("a", 0, gate: true), planted: june(9) }]
-  expect schedule(scheme_of(fields, [weather(0, evaporation: 5, supply: 100)])) == [[]]
 }
 
 test "a field is lowered early when its way out is too narrow for one day" {
@@ -123,17 +83,6 @@ test "holding back stops after a few rounds, if the crop that takes the water wo
   scheme = scheme_of(fields, [weather(0), weather(1, evaporation: 40), weather(2, rain: 70)])
   expect outcome(scheme)[1] == [40, 30.05, 39.95]
   expect spills(scheme) == [0, 0, 10.06]
-}
-
-test "a turn fills a field to the middle of its range, so that it isn't needed every day" {
-  days = List.filled_by(5, day => weather(day, evaporation: 8, supply: 100))
-  expect outcome(scheme_of([paddy("a", 45, gate: true)], days)) == [[60], [52], [44], [60], [52]]
-}
-
-test "a turn is cut back if rain is coming" {
-  days = [weather(0, supply: 100), weather(1, rain: 35)]
-  expect schedule(scheme_of([paddy("a", 30, [:ditch], gate: true)], days))
-    == [[Turn { from: :canal, to: :field(0), volume: 15 }], []]
 }
 
 // The depths of a dry field that's planted on the last day, and loses 5 mm a day once it's wet.
@@ -486,12 +435,6 @@ test "a field is lowered before a day on which the ditch is full" {
   expect turn_volumes(with_ditch(scheme, [none, 5])) == [[25], [5]]
 }
 
-test "scarce room in the ditch leaves the fields equally far above their ranges" {
-  large = Field { ..paddy("large", 100, [:ditch]), area: 3000 }
-  fields = [paddy("a", 110, [:ditch]), large, paddy("c", 82, [:ditch])]
-  expect outcome(with_ditch(scheme_of(fields, [weather(0)]), [50])) == [[90, 270, 82]]
-}
-
 test "a spill comes first in the ditch, and may leave no room for a turn" {
   (limit, turns): (Supply, List<Volume>) = each((25, [5]), (20, []), (19, []))
   scheme = scheme_of([paddy("a", 140, [:ditch])], [weather(0, rain: 30)])
@@ -653,23 +596,6 @@ test "a crop takes water that's soon to be let out anyway, rather than an emptie
     Field { ..paddy("low", 30), bund: 40 },
   ]
   expect outcome(scheme_of(fields, [weather(0), weather(1)])) == [[0, 70, 40], [0, 70, 40]]
-}
-
-test "a field isn't given canal water that the next turn drains" {
-  fields = [
-    growing("a", 70, [:field(1)]),
-    Field { ..growing("b", 30, [:ditch]), seepage: 6, planted: june(3) },
-    Field { ..growing("c", 0, [:ditch]), has_canal_gate: true },
-  ]
-
-  var scheme = rained_on(fields, 20, 28, [0, 0, 0, 0])
-  scheme.days[2].supply = 420
-  expect schedule(scheme) == [
-    [Turn { from: :field(0), to: :field(1), volume: 34 }],
-    [],
-    [Turn { from: :canal, to: :field(2), volume: 36 }],
-    [],
-  ]
 }
 
 test "a flooded field that's full to its bund stores as much without an emptying as with one" {

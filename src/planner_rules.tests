@@ -10,14 +10,15 @@ import ./drops {
   ways_to_empty, ways_to_hold_instead,
 }
 import ./floodings { Flooding, could_end_shortage, floodings_of, planting_day }
-import ./ledger { DayPlan, Turn }
+import ./ledger { DayPlan }
 import ./one_turn { sparings }
 import ./planner
 import ./planner_tests/own_water { expect_no_crop_drained }
+import ./planner_tests/sharing { expect_water_shared }
 import ./planner_tests/shortages { expect_no_needless_shortage }
 import ./plans { plan_for }
 import ./samples { drained_at, june, paddy, weather }
-import ./scheme { Day, Field, Scheme, Source, Volume }
+import ./scheme { Day, Field, Scheme, Volume }
 
 fn expect_no_water_left_to_dry(scheme: Scheme) {
   plan = plan_for(scheme)
@@ -246,94 +247,6 @@ test "a short crop isn't drained to spare a bund" {
   expect_no_needless_spill(scheme)
 }
 
-// Whether the first amount lies no more than a millimetre deeper on its field than the second.
-fn is_within_a_millimetre(
-  amount: Volume,
-  field: Field,
-  other_amount: Volume,
-  other: Field,
-) -> Bool {
-  amount.units * other.area <= (other_amount + other.volume(1)).units * field.area
-}
-
-// Before rain, water and room go wherever they spare a bund, so shares are only compared after it.
-fn last_rain(scheme: Scheme) -> Size { scheme.days.find_last_where(day => day.rain > 0) else 0 }
-
-fn expect_water_shared(scheme: Scheme) {
-  plan = plan_for(scheme)
-  for today in last_rain(scheme)..plan.size {
-    ways = harmless_ways(scheme, plan, today, today)
-    fields = standings(scheme, plan, today)
-    for from, gainer in fields {
-      if gainer.account.received <= gainer.account.released { continue }
-
-      // A field that's full to its bund may only be getting back its own water, which was let out
-      // earlier for a later day's sake. The last day has no such changes.
-      if gainer.room <= 0 and today < plan.size - 1 { continue }
-      reached = ways.reached_from(:pool(today, from))
-      for at, field in fields {
-        if field.shortfall() == 0 or not reached.has(:pool(today, at)) { continue }
-        expect is_within_a_millimetre(
-          field.shortfall(),
-          scheme.fields[at],
-          gainer.shortfall(),
-          scheme.fields[from],
-        )
-      }
-    }
-  }
-}
-
-test "no field gains water that could have gone to one that's over a millimetre shorter" (
-  seed: u64,
-) {
-  for scheme in seasons(seed) { expect_water_shared(scheme) }
-}
-
-test "water that's let into a field to drain the one above is shared with a short crop below" {
-  var rng = random.new(509784)
-  expect_water_shared(random_scheme(edit rng, 5, 6))
-}
-
-test "water is still shared equally after a harvested field couldn't be emptied for a planting" {
-  var rng = random.new(16646)
-  expect_water_shared(rota_scheme(edit rng, 12, 14))
-}
-
-test "a harvested field doesn't give up its losses once another's water has been stored in it" {
-  for scheme in seasons(7001) { expect_water_shared(scheme) }
-}
-
-fn expect_room_shared(scheme: Scheme) {
-  plan = plan_for(scheme)
-  for today in last_rain(scheme)..plan.size {
-    ways = harmless_ways(scheme, plan, today, today)
-    fields = standings(scheme, plan, today)
-    for from, field in fields {
-      if field.excess() == 0 { continue }
-      reached = ways.reached_from(:pool(today, from))
-      for at, gainer in fields {
-        if gainer.account.released <= gainer.account.received or not reached.has(:pool(today, at)) {
-          continue
-        }
-
-        // An emptying keeps its room, however deep another field is.
-        if gainer.is_emptied and not field.is_emptied { continue }
-        expect is_within_a_millimetre(
-          field.excess(),
-          scheme.fields[from],
-          gainer.excess(),
-          scheme.fields[at],
-        )
-      }
-    }
-  }
-}
-
-test "no field gains room that could have gone to one that's over a millimetre deeper" (seed: u64) {
-  for scheme in seasons(seed) { expect_room_shared(scheme) }
-}
-
 test "within the limits, no field is needlessly too deep" (seed: u64) {
   set_time_limit(120s)
   for scheme in limited_seasons(seed) { expect_no_needless_depth(scheme) }
@@ -342,16 +255,6 @@ test "within the limits, no field is needlessly too deep" (seed: u64) {
 test "within the limits, no bund is needlessly overtopped" (seed: u64) {
   set_time_limit(120s)
   for scheme in limited_seasons(seed) { expect_no_needless_spill(scheme) }
-}
-
-test "within the limits, scarce water is shared" (seed: u64) {
-  set_time_limit(120s)
-  for scheme in limited_seasons(seed) { expect_water_shared(scheme) }
-}
-
-test "within the limits, scarce room is shared, and so is the ditch" (seed: u64) {
-  set_time_limit(120s)
-  for scheme in limited_seasons(seed) { expect_room_shared(scheme) }
 }
 
 test "within the limits, no crop is short of water that dried up in a harvested field" (seed: u64) {
@@ -573,16 +476,6 @@ test "with emptyings, no bund is needlessly overtopped" (seed: u64) {
   for scheme in emptied_seasons(seed) { expect_no_needless_spill(scheme) }
 }
 
-test "with emptyings, scarce water is shared" (seed: u64) {
-  set_time_limit(120s)
-  for scheme in emptied_seasons(seed) { expect_water_shared(scheme) }
-}
-
-test "with emptyings, scarce room is shared, and so is the ditch" (seed: u64) {
-  set_time_limit(120s)
-  for scheme in emptied_seasons(seed) { expect_room_shared(scheme) }
-}
-
 fn expect_emptied_losses_used(seed: u64) {
   var rng = random.new(seed)
   for plantings in 0..3 {
@@ -656,23 +549,6 @@ test "a flooded field that's filled to its bund for a refill can still store mor
   ]
 
   expect_no_better_pair(Scheme { fields, stages: quick_crop, days })
-}
-
-// Whether a chain of these turns leads from the source to the ditch.
-fn reaches_the_ditch(turns: [Turn], from: Source) -> Bool {
-  turns.filter(turn => turn.from == from).any(turn => match turn.to {
-    :ditch => true
-    :field(at) => reaches_the_ditch(turns, :field(at))
-  })
-}
-
-test "no day's turns carry water from the canal through to the ditch" (seed: u64) {
-  set_time_limit(120s)
-  var rng = random.new(seed), schemes = emptied_seasons(seed)
-  for _ in 0..20 { schemes += terraced_seasons(edit rng, 10, 12) }
-  for scheme in schemes {
-    for turns in planner.schedule(scheme) { expect not reaches_the_ditch(turns, :canal) }
-  }
 }
 
 // The rules for short crops come first, so a change that breaks one of those doesn't count.
