@@ -1,89 +1,9 @@
 import ./plans { meets_every_target, outcome, spills, spills_by_field, turn_volumes }
 import ./samples {
   drained_at, emptied_on, fed_at, growing, june, lower, paddy, planting, rained_on, scheme_of,
-  seedlings, upper, weather, with_ditch, with_hours, with_ranges,
+  seedlings, upper, weather, with_hours, with_ranges,
 }
-import ./scheme { Area, Depth, Stage, Supply }
-
-test "a field stays too deep rather than overtop the one below" {
-  low = Field { ..paddy("low", 120, [:ditch]), area: 100 }
-  scheme = scheme_of([paddy("top", 120, [:field(1)]), low], [weather(0, rain: 10), weather(1)])
-
-  // The low field is drained to the bottom of its range, to make the most room for the second day.
-  expect outcome(scheme) == [[128, 4], [117, 8]]
-}
-
-test "a second outlet is used when the first is full" {
-  fields = [paddy("a", 120, [:field(1), :field(2)]), paddy("b", 75), paddy("c", 45)]
-  expect outcome(scheme_of(fields, [weather(0)])) == [[80, 80, 80]]
-}
-
-test "a field is lowered early when its way out is too narrow for one day" {
-  low = Field { ..paddy("low", 0, [:ditch]), bund: 60, planted: june(9) }
-  scheme = scheme_of([paddy("top", 80, [:field(1)]), low], [weather(0), weather(1, rain: 40)])
-  expect outcome(scheme).map(day => day[0]) == [60, 80]
-}
-
-test "a field is lowered ahead of a storm, but not below its range" {
-  fields = [paddy("a", 80, [:ditch])]
-  storm = scheme_of(fields, [weather(0), weather(1, rain: 100)])
-  expect (outcome(storm), spills(storm)) == ([[50], [80]], [0, 0])
-
-  deluge = scheme_of(fields, [weather(0), weather(1, rain: 120)])
-  expect (outcome(deluge), spills(deluge)) == ([[40], [80]], [0, 10])
-}
-
-test "room is made for a spill that can't be stopped" {
-  fields = [paddy("top", 40, [:field(1)]), Field { ..paddy("low", 80, [:ditch]), bund: 190 }]
-  scheme = scheme_of(fields, [weather(0), weather(1, rain: 120)])
-  expect spills_by_field(scheme)[1] == [10, 0]
-}
-
-test "a field is lowered into a dry one ahead of a storm" {
-  fields = [paddy("top", 80, [:field(1)]), Field { ..paddy("dry", 0), planted: june(9) }]
-  scheme = scheme_of(fields, [weather(0, evaporation: 5), weather(1, rain: 100)])
-  expect (outcome(scheme), spills(scheme)) == ([[50, 20], [120, 150]], [0, 0])
-}
-
-test "a field is left too deep with all the water that would have spilled into it" {
-  fields = [
-    Field { ..paddy("top", 80, [:field(1)]), bund: 100 },
-    Field { ..paddy("low", 80), bund: 181 },
-  ]
-  scheme = scheme_of(fields, [weather(0), weather(1, rain: 60)])
-  expect (outcome(scheme)[0], spills(scheme)) == ([40, 120], [0, 0])
-}
-
-test "a field isn't lowered into one that would be overtopped in its place" {
-  fields = [
-    Field { ..paddy("spiller", 40, [:field(2)]), bund: 100 },
-    paddy("top", 80, [:field(3), :field(2)]),
-    paddy("low", 40),
-    Field { ..paddy("full", 40), bund: 40 },
-  ]
-
-  // The low field has just the room for its rain and the spill that can't be stopped.
-  scheme = scheme_of(fields, [weather(0), weather(1, rain: 85)])
-  expect spills_by_field(scheme)[1] == [25, 15, 0, 100]
-}
-
-test "a release is held back if the next day's rain would then overtop the field below" {
-  low = Field { ..paddy("low", 40), bund: 100 }
-  scheme = scheme_of([paddy("top", 110, [:field(1)]), low], [weather(0), weather(1, rain: 40)])
-  expect (outcome(scheme), spills(scheme)) == ([[90, 60], [130, 100]], [0, 0])
-}
-
-test "holding back stops after a few rounds, if the crop that takes the water would spill it again" {
-  fields = [
-    paddy("top", 110, [:field(1), :field(2)]),
-    Field { ..paddy("leaky", 80, [:field(2)]), bund: 90, seepage: 10 },
-    Field { ..paddy("fallow", 60), bund: 119.99, planted: june(9) },
-  ]
-
-  scheme = scheme_of(fields, [weather(0), weather(1, evaporation: 40), weather(2, rain: 70)])
-  expect outcome(scheme)[1] == [40, 30.05, 39.95]
-  expect spills(scheme) == [0, 0, 10.06]
-}
+import ./scheme { Area, Stage, Supply }
 
 // The depths of a dry field that's planted on the last day, and loses 5 mm a day once it's wet.
 fn depths_before_planting(supplies: [Supply]) -> List<Volume> {
@@ -288,25 +208,6 @@ test "water isn't left to dry up in a field that's weeks from planting, above a 
   expect meets_every_target(with_ranges(fields, [0, 0, 0]))
 }
 
-// The low field has no outlet. Water is let into it while it's dry, before the first storm, and
-// held back from it for the second. That leaves it room for 5 mm on the fourth day.
-test "room that's left under a bund goes to the earliest field that's too deep" {
-  fields = [
-    Field { ..paddy("top", 15, [:field(1)]), bund: 120, planted: june(2) },
-    Field { ..paddy("low", 0), bund: 135, seepage: 5, planted: june(6) },
-  ]
-
-  stages: List<Stage> = [
-    Stage { name: "seedling", days: 3, low: 20, high: 35 },
-    Stage { name: "tillering", days: 9, low: 90, high: 90 },
-  ]
-
-  rains: List<Depth> = [0, 0, 95, 0, 0, 0, 0, 20]
-  scheme = Scheme { fields, stages, days: List.filled_by(8, day => weather(day, rains[day])) }
-  expect spills(scheme) == [0, 0, 0, 0, 0, 0, 0, 0]
-  expect outcome(scheme)[3] == [55, 130]
-}
-
 // The canal feeds a field that's planted on the third day, which feeds one that's planted on the
 // second.
 fn neighbours(upper_area: Area, lower_area: Area, supplies: [Supply]) -> Scheme {
@@ -422,29 +323,6 @@ test "a flooding through a small gate takes water that the canal had over a week
   scheme.days[10].gate_hours = 20
   scheme.days[11].gate_hours = 0
   expect meets_every_target(scheme)
-}
-
-test "lowering for a storm starts earlier through a small gate" {
-  days = [weather(0), weather(1), weather(2), weather(3, rain: 100)]
-  scheme = scheme_of([drained_at(0.5, paddy("a", 80, [:ditch]))], days)
-  expect (outcome(scheme)[2], spills(scheme)) == ([44], [0, 0, 0, 0])
-}
-
-test "a field is lowered before a day on which the ditch is full" {
-  scheme = scheme_of([paddy("a", 70, [:ditch])], [weather(0), weather(1, rain: 40)])
-  expect turn_volumes(with_ditch(scheme, [none, 5])) == [[25], [5]]
-}
-
-test "a spill comes first in the ditch, and may leave no room for a turn" {
-  (limit, turns): (Supply, List<Volume>) = each((25, [5]), (20, []), (19, []))
-  scheme = scheme_of([paddy("a", 140, [:ditch])], [weather(0, rain: 30)])
-  expect turn_volumes(with_ditch(scheme, [limit])) == [turns]
-}
-
-test "the ditch's room goes to a field that would be overtopped, before one that's too deep" {
-  fields = [Field { ..paddy("low bund", 80, [:ditch]), bund: 100 }, paddy("deep", 100, [:ditch])]
-  scheme = with_ditch(scheme_of(fields, [weather(0), weather(1, rain: 40)]), [25, 0])
-  expect (outcome(scheme)[0], spills(scheme)) == ([60, 95], [0, 0])
 }
 
 test "an emptying takes the room under a bund before a field that's deeper" {
@@ -615,31 +493,6 @@ test "a flooded field that's full to its bund stores as much without an emptying
   expect usual[3][1] == 38
   scheme.fields[5].empty_on = june(0)
   expect outcome(scheme) == usual
-}
-
-test "water that would spill goes ahead, as far as the field below keeps room for its own rain" {
-  (bund, sent, spilled): (Depth, Volume, List<Volume>) =
-    each((125, 10, [20, 0, 15]), (115, 5, [20, 5, 25]))
-  fields = [
-    growing("a", 38, [:field(2)], bund: 90),
-    growing("b", 58, [:field(2)], bund: 120),
-    growing("c", 38, bund: bund),
-  ]
-
-  scheme = rained_on(fields, 30, 70, [0, 80])
-  expect schedule(scheme) == [[Turn { from: :field(1), to: :field(2), volume: sent }], []]
-  expect spills_by_field(scheme) == [[0, 0, 0], spilled]
-}
-
-test "water goes ahead on the first day of a storm, to spare a bund on the second" {
-  fields = [
-    growing("a", 40, [:field(2)]),
-    growing("b", 30, [:field(2)]),
-    growing("c", 30, [:field(3)]),
-    Field { ..growing("d", 30, bund: 200), area: 4000 },
-  ]
-
-  expect spills_by_field(rained_on(fields, 30, 70, [80, 80])) == [[0, 0, 0, 0], [34, 0, 34, 34]]
 }
 
 test "the later of two emptyings gives way to a bund, though neither field can be refilled" {

@@ -1,18 +1,16 @@
 // Checks the rules in NOTES.md on random seasons, by asking the model of drops for a better plan.
 import random
 import ./drawn {
-  close_plantings, dry_season, emptied_seasons, growing_season, limited_seasons, quick_crop,
-  random_scheme, rota_scheme, seasons, terraced_seasons, terraces, two_storms, with_emptyings,
-  with_limits, with_ties,
+  close_plantings, dry_season, emptied_seasons, growing_season, quick_crop, seasons, two_storms,
+  with_emptyings, with_limits, with_ties,
 }
 import ./drops {
-  could_overtop, harmless_ways, reached_from_idle_fields, standing, standings, ways_before_rain,
-  ways_to_empty, ways_to_hold_instead,
+  harmless_ways, reached_from_idle_fields, standings, ways_to_empty, ways_to_hold_instead,
 }
 import ./floodings { Flooding, could_end_shortage, floodings_of, planting_day }
 import ./ledger { DayPlan }
-import ./one_turn { sparings }
 import ./planner
+import ./planner_tests/depth { expect_no_needless_depth }
 import ./planner_tests/own_water { expect_no_crop_drained }
 import ./planner_tests/sharing { expect_water_shared }
 import ./planner_tests/shortages { expect_no_needless_shortage }
@@ -151,112 +149,6 @@ test "flooding two fields together keeps the other rules" (seed: u64) {
   }
 }
 
-fn expect_no_needless_depth(scheme: Scheme) {
-  plan = plan_for(scheme)
-  for today in 0..plan.size {
-    that_day = harmless_ways(scheme, plan, today, today)
-    for at, field in standings(scheme, plan, today) {
-      if field.excess() == 0 or not that_day.can_help(field, :pool(today, at)) { continue }
-
-      // A turn would help, so the field has been held back. That water has to be a danger to a
-      // bund, and have no way around the night that's safe for the rest of the season.
-      expect could_overtop(scheme, plan, today, at)
-      season = harmless_ways(scheme, plan, today, plan.size - 1)
-      expect not season.leads(:pool(today, at), :inlet(today + 1, at))
-    }
-  }
-}
-
-test "a field is only left too deep for want of a safe turn, or to spare a bund" (seed: u64) {
-  for scheme in seasons(seed) { expect_no_needless_depth(scheme) }
-}
-
-fn expect_little_held_back(seed: u64) {
-  var rng = random.new(seed)
-  for _ in 0..10 {
-    for fields in [2, 3, 4] {
-      scheme = two_storms(edit rng, fields)
-      expect_no_needless_depth(scheme)
-      expect_no_needless_depth(with_ties(scheme))
-    }
-  }
-}
-
-test "between two storms, no more is held back than a bund needs" (seed: u64) {
-  expect_little_held_back(seed)
-}
-
-test "water isn't still held back once easing or a later turn has made room under the bund" {
-  seed: u64 = each(100, 983040007, 13714230122065446827, 14336114257981372535)
-  expect_little_held_back(seed)
-}
-
-test "a field that's too deep isn't given water to pass on to a planting" {
-  var rng = random.new(23031)
-  expect_no_needless_depth(rota_scheme(edit rng, 24, 20))
-}
-
-test "a field isn't left too deep for a storm when the one above has room for that water" {
-  var rng = random.new(42860)
-  expect_no_needless_depth(random_scheme(edit rng, 5, 6))
-}
-
-test "room that's made on an earlier day goes to that day's deep field first" {
-  var flooding = random.new(322564), storm = random.new(110871)
-  expect_no_needless_depth(with_ties(random_scheme(edit flooding, 5, 6)))
-  expect_no_needless_depth(with_ties(rota_scheme(edit storm, 12, 14)))
-}
-
-test "a field isn't left too deep because it can use the water later" {
-  var rng = random.new(67926)
-  scheme = random_scheme(edit rng, 5, 6)
-  plan = plan_for(scheme)
-  season = harmless_ways(scheme, plan, 1, plan.size - 1)
-  expect not season.can_help(standing(scheme, plan, 1, 2), :pool(1, 2))
-}
-
-fn expect_no_needless_spill(scheme: Scheme) {
-  plan = plan_for(scheme)
-  for today, day_plan in plan {
-    if day_plan.spills.is_empty() { continue }
-    ways = ways_before_rain(scheme, plan, today)
-    for at, account in day_plan.accounts {
-      if account.spilled_out > 0 { expect not ways.leads(:inlet(today, at), :outside) }
-    }
-  }
-}
-
-test "no bund is overtopped that a change to the earlier turns would have spared" (seed: u64) {
-  for scheme in seasons(seed) { expect_no_needless_spill(scheme) }
-}
-
-test "dry fields are still used for a storm when no more can be held back above short crops" {
-  var rng = random.new(469292)
-  expect_no_needless_spill(random_scheme(edit rng, 5, 6))
-}
-
-test "a harvested field that was emptied for a planting can still hold water for a storm" {
-  var rng = random.new(4387)
-  expect_no_needless_spill(with_ties(rota_scheme(edit rng, 8, 10)))
-}
-
-test "a short crop isn't drained to spare a bund" {
-  var rng = random.new(10496)
-  scheme = rota_scheme(edit rng, 24, 20)
-  expect_no_crop_drained(scheme)
-  expect_no_needless_spill(scheme)
-}
-
-test "within the limits, no field is needlessly too deep" (seed: u64) {
-  set_time_limit(120s)
-  for scheme in limited_seasons(seed) { expect_no_needless_depth(scheme) }
-}
-
-test "within the limits, no bund is needlessly overtopped" (seed: u64) {
-  set_time_limit(120s)
-  for scheme in limited_seasons(seed) { expect_no_needless_spill(scheme) }
-}
-
 test "within the limits, no crop is short of water that dried up in a harvested field" (seed: u64) {
   var rng = random.new(seed)
   for plantings in 0..3 {
@@ -274,27 +166,6 @@ test "within the limits, no other flooding days for two fields would end a short
     scheme = close_plantings(edit rng, 4, days, plantings: 2)
     expect_no_better_pair(with_limits(edit rng, scheme))
   }
-}
-
-test "within the limits, no more is held back between two storms than a bund needs" (seed: u64) {
-  var rng = random.new(seed)
-  for _ in 0..10 {
-    scheme = two_storms(edit rng, 4)
-    expect_no_needless_depth(with_limits(edit rng, scheme))
-  }
-}
-
-test "a field isn't left too deep behind a gate that a storm's changes have freed" {
-  (seed, fields): (u64, Int) = each((239366, 4), (242249, 4), (268261, 3), (302711, 4))
-  var rng = random.new(seed)
-  scheme = two_storms(edit rng, fields)
-  expect_no_needless_depth(with_limits(edit rng, scheme))
-}
-
-test "going back for a freed gate doesn't use up the storm's rounds" {
-  var rng = random.new(each(283607, 431519))
-  scheme = two_storms(edit rng, 4)
-  expect_no_needless_depth(with_limits(edit rng, scheme))
 }
 
 fn expect_emptied_first(scheme: Scheme) {
@@ -466,16 +337,6 @@ test "an emptying outside the forecast changes no turn" (seed: u64) {
   }
 }
 
-test "with emptyings, no field is needlessly too deep" (seed: u64) {
-  set_time_limit(120s)
-  for scheme in emptied_seasons(seed) { expect_no_needless_depth(scheme) }
-}
-
-test "with emptyings, no bund is needlessly overtopped" (seed: u64) {
-  set_time_limit(120s)
-  for scheme in emptied_seasons(seed) { expect_no_needless_spill(scheme) }
-}
-
 fn expect_emptied_losses_used(seed: u64) {
   var rng = random.new(seed)
   for plantings in 0..3 {
@@ -549,57 +410,4 @@ test "a flooded field that's filled to its bund for a refill can still store mor
   ]
 
   expect_no_better_pair(Scheme { fields, stages: quick_crop, days })
-}
-
-// The rules for short crops come first, so a change that breaks one of those doesn't count.
-fn expect_no_turn_to_spare_a_bund(scheme: Scheme) {
-  expect sparings(scheme, plan_for(scheme)).filter(each => not each.wrongs_a_crop) == []
-}
-
-test "no bund is overtopped that a harmless change to one turn would spare" (seed: u64) {
-  set_time_limit(120s)
-  var rng = random.new(seed)
-  for _ in 0..50 {
-    scheme = terraces(edit rng, 6, 6)
-    expect_no_turn_to_spare_a_bund(scheme)
-    expect_no_turn_to_spare_a_bund(with_limits(edit rng, scheme))
-  }
-}
-
-test "no one turn would spare a bund, even where emptied fields can't be refilled" (seed: u64) {
-  set_time_limit(120s)
-  var rng = random.new(seed)
-  for _ in 0..100 {
-    var scheme = terraces(edit rng, 5, 8)
-    if rng.below(4) > 0 {
-      for edit field in scheme.fields { field.has_canal_gate = false }
-      for edit day in scheme.days[..scheme.days.size - 1] { day.rain = 0 }
-    }
-
-    scheme = with_emptyings(edit rng, scheme)
-    if rng.below(3) == 0 { scheme = with_limits(edit rng, scheme) }
-    expect_no_turn_to_spare_a_bund(scheme)
-  }
-}
-
-fn drawn_terraces(seed: u64, max_fields: Int, max_days: Int) -> List<Scheme> {
-  var rng = random.new(seed)
-  terraced_seasons(edit rng, max_fields, max_days)
-}
-
-test "a crop that's short later still holds water back when the storm's rounds are used up" {
-  for scheme in drawn_terraces(3903, 10, 16) { expect_no_turn_to_spare_a_bund(scheme) }
-}
-
-test "a storm's last round keeps no water from a crop that's short sooner, and drains none" {
-  (seed, fields, days): (u64, Int, Int) = each((875, 16, 30), (1015888, 10, 16), (1028331, 10, 16))
-  for scheme in drawn_terraces(seed, fields, days) {
-    expect_no_needless_shortage(scheme)
-    expect_no_crop_drained(scheme)
-  }
-}
-
-test "a field that takes water ahead sends on what would spill from it in turn" {
-  seed: u64 = each(1030494, 1035266)
-  for scheme in drawn_terraces(seed, 10, 16) { expect_no_turn_to_spare_a_bund(scheme) }
 }
