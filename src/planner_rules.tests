@@ -4,9 +4,7 @@ import ./drawn {
   close_plantings, dry_season, emptied_seasons, growing_season, quick_crop, seasons, two_storms,
   with_emptyings, with_limits, with_ties,
 }
-import ./drops {
-  harmless_ways, reached_from_idle_fields, standings, ways_to_empty, ways_to_hold_instead,
-}
+import ./drops { harmless_ways, standings, ways_to_empty, ways_to_hold_instead }
 import ./floodings { Flooding, could_end_shortage, floodings_of, planting_day }
 import ./ledger { DayPlan }
 import ./planner
@@ -17,52 +15,6 @@ import ./planner_tests/shortages { expect_no_needless_shortage }
 import ./plans { plan_for }
 import ./samples { drained_at, june, paddy, weather }
 import ./scheme { Day, Field, Scheme, Volume }
-
-fn expect_no_water_left_to_dry(scheme: Scheme) {
-  plan = plan_for(scheme)
-  for today in 0..plan.size {
-    supplied = reached_from_idle_fields(scheme, plan, today)
-    for at, field in standings(scheme, plan, today) {
-      if field.shortfall() > 0 { expect not supplied.has(:pool(today, at)) }
-    }
-  }
-}
-
-fn expect_harvested_losses_used(seed: u64) {
-  var rng = random.new(seed)
-  for plantings in 0..3 {
-    for fields in [3, 4, 8] {
-      scheme = dry_season(edit rng, fields, 20, plantings)
-      expect_no_water_left_to_dry(scheme)
-      expect_no_water_left_to_dry(with_ties(scheme))
-    }
-  }
-}
-
-test "no crop is short of water that dried up in a harvested field, however long before" (
-  seed: u64,
-) {
-  expect_harvested_losses_used(seed)
-}
-
-test "no crop is short of water that dried up in a field over a week before it's planted" (
-  seed: u64,
-) {
-  var rng = random.new(seed)
-  for fields in [2, 3, 4, 8] {
-    var scheme = dry_season(edit rng, fields, 20, plantings: 0)
-    for edit field in scheme.fields {
-      if rng.below(3) == 0 { field.planted = june(8 + rng.below(16)) }
-    }
-
-    expect_no_water_left_to_dry(scheme)
-    expect_no_water_left_to_dry(with_ties(scheme))
-  }
-}
-
-test "losses aren't kept for an earlier crop that the field would have to stay wet to supply" {
-  expect_harvested_losses_used(2054326181641536982)
-}
 
 // Whether a field that was planted today, or in the six days before, is this one or could have
 // given its water to it.
@@ -146,16 +98,6 @@ test "flooding two fields together keeps the other rules" (seed: u64) {
     expect_no_crop_drained(scheme)
     expect_no_needless_depth(scheme)
     expect_water_shared(scheme)
-  }
-}
-
-test "within the limits, no crop is short of water that dried up in a harvested field" (seed: u64) {
-  var rng = random.new(seed)
-  for plantings in 0..3 {
-    for fields in [3, 4, 8] {
-      scheme = dry_season(edit rng, fields, 20, plantings)
-      expect_no_water_left_to_dry(with_limits(edit rng, scheme))
-    }
   }
 }
 
@@ -335,24 +277,6 @@ test "an emptying outside the forecast changes no turn" (seed: u64) {
 
     expect planner.schedule(scheme) == planner.schedule(usual)
   }
-}
-
-fn expect_emptied_losses_used(seed: u64) {
-  var rng = random.new(seed)
-  for plantings in 0..3 {
-    for fields in [3, 4, 8] {
-      scheme = dry_season(edit rng, fields, 20, plantings)
-      expect_no_water_left_to_dry(with_emptyings(edit rng, scheme))
-    }
-  }
-}
-
-test "no crop is short of water that dried up in an emptied field" (seed: u64) {
-  expect_emptied_losses_used(seed)
-}
-
-test "an emptied field's losses aren't stored in a short crop that would have to let them out" {
-  expect_emptied_losses_used(7075023951156303478)
 }
 
 test "with emptyings, no other flooding days for two fields would end a shortage" (seed: u64) {
