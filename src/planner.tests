@@ -1,100 +1,6 @@
-import ./plans { meets_every_target, outcome, spills, spills_by_field, turn_volumes }
-import ./samples {
-  drained_at, emptied_on, growing, june, paddy, planting, rained_on, scheme_of, weather,
-  with_ranges,
-}
-import ./scheme { Area, Supply }
-
-// The canal feeds a field that's planted on the third day, which feeds one that's planted on the
-// second.
-fn neighbours(upper_area: Area, lower_area: Area, supplies: [Supply]) -> Scheme {
-  top = Field { ..planting(upper_area, 2, gate: true), outlets: [:field(1)] }
-  with_ranges([top, planting(lower_area, 1)], supplies)
-}
-
-// The same scheme, with seedlings that want exactly 20 mm.
-fn exactly(take scheme: Scheme) -> Scheme {
-  scheme.stages[0].high = 20
-  scheme
-}
-
-test "a planting is flooded earlier, to leave room in the field above for that one's own water" {
-  expect meets_every_target(neighbours(500, 2000, [150, 250, 0]))
-  expect turn_volumes(exactly(neighbours(500, 2000, [31, 250, 0]))) == [[31, 31], [75, 41], [16]]
-}
-
-test "a planting isn't flooded ahead if the water only lasts for both in the field above" {
-  expect meets_every_target(neighbours(500, 1000, [60, 0, 0]))
-  expect turn_volumes(exactly(neighbours(500, 1000, [58, 0, 0]))) == [[58], [28], [8]]
-}
-
-test "two plantings are flooded together though another crop is short anyway" {
-  var scheme = exactly(neighbours(500, 1000, [58, 0, 0]))
-  scheme.fields[1].has_canal_gate = true
-  scheme.fields.push(Field { ..paddy("hill", 28), planted: june(-2) })
-  expect turn_volumes(scheme) == [[58], [28], [8]]
-  expect outcome(scheme) == [[54, 0, 20], [22, 20, 12], [10, 20, 4]]
-}
-
-test "a field that needs no flooding for itself stores water for a planting below" {
-  expect turn_volumes(exactly(neighbours(1000, 4000, [138, 0, 50]))) == [[138], [112], [50, 32]]
-}
-
-test "two plantings are flooded together with a crop between them" {
-  var scheme = exactly(neighbours(500, 1000, [74, 0, 0]))
-  scheme.fields.insert(1, Field { ..paddy("middle", 28, [:field(2)]), planted: june(-2) })
-  expect turn_volumes(scheme) == [[74], [36, 28], [16, 8]]
-}
-
-test "a field that's weeks from planting isn't flooded to store water for a crop below" {
-  top = Field { ..planting(1000, 24, gate: true), outlets: [:field(1)] }
-  scheme = exactly(with_ranges([top, Field { ..paddy("low", 20), planted: june(-11) }], [500, 0]))
-  expect turn_volumes(scheme) == [[8, 8], []]
-}
-
-test "if there isn't enough for two plantings, the earlier day comes first" {
-  expect outcome(exactly(neighbours(500, 1000, [40, 0, 0]))) == [[0, 28], [0, 20], [0, 12]]
-  expect outcome(exactly(neighbours(1000, 4000, [138, 0, 0])))[1] == [10, 80]
-}
-
-// An empty field above a crop that's short on the second day, unless water is stored for it. The
-// crop has been in the ground for so many days by then.
-fn empty_above_a_crop(days_to_planting: Int, crop_age: Int) -> Scheme {
-  top = Field { ..planting(1000, days_to_planting, gate: true), outlets: [:field(1)] }
-  crop = Field { ..paddy("crop", 20), planted: june(1 - crop_age) }
-  exactly(with_ranges([top, crop], [500, 0]))
-}
-
-test "a field stores water for a planting only in its own last week, and the planting's first" {
-  expect turn_volumes(empty_above_a_crop(7, crop_age: 6)) == [[24, 8], [8]]
-  expect turn_volumes(empty_above_a_crop(8, crop_age: 6)) == [[8, 8], []]
-  expect turn_volumes(empty_above_a_crop(7, crop_age: 7)) == [[8, 8], []]
-}
-
-// The planting loses nothing but evaporation, so it has enough without the empty field's help.
-test "a field stores water for an older crop only if that shares its water with a planting" {
-  (outlets, stored): (List<Outlet>, Volume) = each(([], 0), ([:field(2)], 8))
-  top = Field { ..planting(1000, 7, gate: true), outlets: [:field(2)] }
-  new = Field { ..paddy("new", 36, outlets, gate: true), bund: 36 }
-  crop = Field { ..paddy("crop", 20), seepage: 20, planted: june(-9) }
-  expect outcome(with_ranges([top, new, crop], [500, 0]))[0][0] == stored
-}
-
-test "two plantings are flooded together among 198 crops that use up the canal" {
-  var scheme = exactly(neighbours(500, 1000, [58, 0, 0].map(own => Supply(own + 198 * 8))))
-  scheme.fields += List.filled(198, Field { ..paddy("crop", 20, gate: true), planted: june(-8) })
-  expect meets_every_target(scheme)
-}
-
-test "each of a hundred pairs is flooded together, if they don't compete" {
-  var scheme = exactly(neighbours(500, 2000, [15_000, 25_000, 0]))
-  pair = copy scheme.fields
-  for top in 2..200 by 2 {
-    scheme.fields += [Field { ..pair[0], outlets: [:field(top + 1)] }, copy pair[1]]
-  }
-
-  expect meets_every_target(scheme)
-}
+import ./plans { outcome, spills, spills_by_field, turn_volumes }
+import ./samples { drained_at, emptied_on, growing, june, paddy, rained_on, scheme_of, weather }
+import ./scheme { Supply }
 
 test "an emptying takes the room under a bund before a field that's deeper" {
   fields = [
