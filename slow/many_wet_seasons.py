@@ -12,7 +12,7 @@ sys.path.append(str(Path(__file__).resolve().parent.parent / "test"))
 from wet_seasons import drawn_season, timed_audit
 
 times = sorted(
-    timed_audit(*drawn_season(random.Random(seed), run_length))
+    timed_audit(drawn_season(random.Random(seed), run_length))
     for run_length in [25, 50, 100] for seed in range(10, 26)
 )
 assert times[-3] <= 10, "more than two seasons took over ten seconds"

@@ -3,7 +3,8 @@
 import sys
 
 sys.dont_write_bytecode = True
-from season import audit, seasons, with_emptyings
+from audit import audit
+from season import seasons, with_emptyings
 
 for _, limited, rng in seasons():
-    audit(*with_emptyings(rng, *limited))
+    audit(with_emptyings(rng, limited))
