@@ -58,6 +58,13 @@ test "room that's left under a bund goes to the earliest field that's too deep" 
   expect outcome(scheme)[3] == [55, 130]
 }
 
+// If a field is too deep although a safe change that day would help, its water is a danger to a
+// bund.
+//
+// It's known to fail on rare seeds. Easing can't go back for a storm that has used up its five
+// rounds, so a field may stay deeper than the bund needs. That's what seed 6713549779481719492
+// meets between two storms, within the limits. A few schemes with emptyings fail after just one
+// round, such as one of `emptied_seasons(4958)`, and the cause of those hasn't been traced.
 pub fn expect_no_needless_depth(scheme: Scheme) {
   plan = plan_for(scheme)
   for today in 0..plan.size {
@@ -74,15 +81,18 @@ pub fn expect_no_needless_depth(scheme: Scheme) {
   }
 }
 
+// Rare seeds can fail, as `expect_no_needless_depth` explains.
 test "a field is only left too deep for want of a safe turn, or to spare a bund" (seed: u64) {
   for scheme in seasons(seed) { expect_no_needless_depth(scheme) }
 }
 
+// Rare seeds can fail, as `expect_no_needless_depth` explains.
 test "within the limits, no field is needlessly too deep" (seed: u64) {
   set_time_limit(120s)
   for scheme in limited_seasons(seed) { expect_no_needless_depth(scheme) }
 }
 
+// Rare seeds can fail, as `expect_no_needless_depth` explains.
 test "with emptyings, no field is needlessly too deep" (seed: u64) {
   set_time_limit(120s)
   for scheme in emptied_seasons(seed) { expect_no_needless_depth(scheme) }
@@ -99,10 +109,12 @@ fn expect_little_held_back(seed: u64) {
   }
 }
 
+// Rare seeds can fail, as `expect_no_needless_depth` explains.
 test "between two storms, no more is held back than a bund needs" (seed: u64) {
   expect_little_held_back(seed)
 }
 
+// Rare seeds can fail, as `expect_no_needless_depth` explains.
 test "within the limits, no more is held back between two storms than a bund needs" (seed: u64) {
   var rng = random.new(seed)
   for _ in 0..10 {

@@ -27,6 +27,7 @@ test "a crop takes water that's soon to be let out anyway, rather than an emptie
   expect outcome(scheme_of(fields, [weather(0), weather(1)])) == [[0, 70, 40], [0, 70, 40]]
 }
 
+// These seasons have no rain or limits, and every field has its own gate on an ample canal.
 fn expect_losses_left(seed: u64) {
   var rng = random.new(seed)
   for _ in 0..20 {

@@ -136,6 +136,14 @@ test "an emptied field that has its losses back can still hold water for a storm
   expect spills_by_field(rained_on(fields, 20, 60, [10, 0, 70, 70]))[3] == [0, 80, 143]
 }
 
+// An emptied field keeps no water that a safe change could let out, however deep that leaves other
+// fields from that day on. Before rain, this leaves out holding water back where a short crop could
+// take it.
+//
+// It's known to fail on rare seeds. A storm that has used up its five rounds can leave water in an
+// emptied field, as with seed 104060 between two storms. And the model can find a change that rule
+// 7 forbids, by storing water in a short crop that's full to its bund, as with seed 4532 there. Not
+// every failure has been traced to one of those: see `emptied_seasons(1427)`.
 fn expect_emptied_first(scheme: Scheme) {
   plan = plan_for(scheme)
   for today in 0..plan.size {
@@ -153,11 +161,13 @@ fn expect_emptied_first(scheme: Scheme) {
   }
 }
 
+// Rare seeds can fail, as `expect_emptied_first` explains.
 test "an emptied field only keeps water that no other could take, however deep" (seed: u64) {
   set_time_limit(120s)
   for scheme in emptied_seasons(seed) { expect_emptied_first(scheme) }
 }
 
+// Rare seeds can fail, as `expect_emptied_first` explains.
 test "between two storms, an emptied field holds no water that another could" (seed: u64) {
   var rng = random.new(seed)
   for _ in 0..10 {
@@ -220,6 +230,8 @@ fn misses_on(scheme: Scheme, plan: [DayPlan], today: Size) -> List<(Volume, Volu
   standings(scheme, plan, today).map(field => (field.shortfall(), field.excess()))
 }
 
+// This only holds for steady seasons. Elsewhere an emptying can take away the reason for a flooding
+// that would have served an earlier day too.
 test "an emptying costs no target of the days before it" (seed: u64) {
   var rng = random.new(seed)
   for _ in 0..20 {

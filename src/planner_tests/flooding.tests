@@ -1,5 +1,5 @@
 // A dry field is flooded ahead of its planting, and that water serves the crops below.
-// src/planner_models.tests tries this on drawn schemes.
+// models.tests tries this on drawn schemes.
 import ../planner
 import ../plans { meets_every_target, outcome, turn_volumes }
 import ../samples {

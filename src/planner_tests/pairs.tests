@@ -131,6 +131,9 @@ fn flooding_choices(scheme: Scheme, today: Size) -> List<List<Flooding>> {
   choices
 }
 
+// No planting, or crop that it could give water to, is short if other flooding days for two fields
+// would end that and harm no other. This is tried on two plantings with no rain, against plans that
+// keep the other fields wet on the same nights. Pairs in a large scheme have only examples.
 fn expect_no_better_pair(scheme: Scheme) {
   plan = plan_for(scheme)
   for today in 0..plan.size {

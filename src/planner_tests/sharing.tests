@@ -49,6 +49,7 @@ fn is_within_a_millimetre(
 // Before rain, water and room go wherever they spare a bund, so shares are only compared after it.
 fn last_rain(scheme: Scheme) -> Size { scheme.days.find_last_where(day => day.rain > 0) else 0 }
 
+// This compares what each field gains by one day's turns. Sharing between days has only examples.
 pub fn expect_water_shared(scheme: Scheme) {
   plan = plan_for(scheme)
   for today in last_rain(scheme)..plan.size {

@@ -72,6 +72,8 @@ test "water that's held back to spare a bund serves a crop that's short in the m
   expect spills(scheme) == [0, 0, 0]
 }
 
+// No safe change to a day's turns would help a field that's too shallow that day, and harm no
+// other.
 pub fn expect_no_needless_shortage(scheme: Scheme) {
   plan = plan_for(scheme)
   for today in 0..plan.size {

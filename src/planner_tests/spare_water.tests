@@ -85,6 +85,9 @@ test "what would dry up on an emptying day goes to a crop that's short later" {
   expect outcome(scheme_of([top, paddy("low", 45)], days)) == [[0, 45], [0, 40]]
 }
 
+// This is tried on seasons with no rain, and only counts what a field lost on a day that it ended
+// dry. It leaves out the week before that field's planting, and water that a short crop, full to
+// its bund, would have to store and let out again.
 fn expect_no_water_left_to_dry(scheme: Scheme) {
   plan = plan_for(scheme)
   for today in 0..plan.size {

@@ -112,6 +112,13 @@ test "water goes ahead on the first day of a storm, to spare a bund on the secon
   expect spills_by_field(rained_on(fields, 30, 70, [80, 80])) == [[0, 0, 0, 0], [34, 0, 34, 34]]
 }
 
+// No earlier turns could have spared a bund without making a field short or overtopping another.
+// This leaves out holding water back where a short crop could take it, as in a field that's emptied
+// and can't be refilled.
+//
+// It's known to fail on a few schemes in a million, where several turns would have to change. The
+// planner gives up on a spill after five rounds and five passes, but no such scheme has been traced
+// to that.
 fn expect_no_needless_spill(scheme: Scheme) {
   plan = plan_for(scheme)
   for today, day_plan in plan {
@@ -123,15 +130,18 @@ fn expect_no_needless_spill(scheme: Scheme) {
   }
 }
 
+// Rare seeds can fail, as `expect_no_needless_spill` explains.
 test "no bund is overtopped that a change to the earlier turns would have spared" (seed: u64) {
   for scheme in seasons(seed) { expect_no_needless_spill(scheme) }
 }
 
+// Rare seeds can fail, as `expect_no_needless_spill` explains.
 test "within the limits, no bund is needlessly overtopped" (seed: u64) {
   set_time_limit(120s)
   for scheme in limited_seasons(seed) { expect_no_needless_spill(scheme) }
 }
 
+// Rare seeds can fail, as `expect_no_needless_spill` explains.
 test "with emptyings, no bund is needlessly overtopped" (seed: u64) {
   set_time_limit(120s)
   for scheme in emptied_seasons(seed) { expect_no_needless_spill(scheme) }
@@ -154,11 +164,16 @@ test "a short crop isn't drained to spare a bund" {
   expect_no_needless_spill(scheme)
 }
 
-// The rules for short crops come first, so a change that breaks one of those doesn't count.
+// The rules for short crops come first, so a change doesn't count if a short crop could then have
+// had more that day, or lets out its own water.
+//
+// It's known to fail on about one scheme in a million. A storm that has used up its five rounds
+// fences off the short crops, and can then keep a spill that one turn would have made smaller.
 fn expect_no_turn_to_spare_a_bund(scheme: Scheme) {
   expect sparings(scheme, plan_for(scheme)).filter(each => not each.wrongs_a_crop) == []
 }
 
+// Rare seeds can fail, as `expect_no_turn_to_spare_a_bund` explains.
 test "no bund is overtopped that a harmless change to one turn would spare" (seed: u64) {
   set_time_limit(120s)
   var rng = random.new(seed)
@@ -169,6 +184,7 @@ test "no bund is overtopped that a harmless change to one turn would spare" (see
   }
 }
 
+// Rare seeds can fail, as `expect_no_turn_to_spare_a_bund` explains.
 test "no one turn would spare a bund, even where emptied fields can't be refilled" (seed: u64) {
   set_time_limit(120s)
   var rng = random.new(seed)

@@ -1,16 +1,16 @@
 // Tries the planner on random schemes, against answers that are worked out without it.
 import random
 import time
-import ./drawn {
+import ../drawn {
   depth_below, dry_season, growing_season, random_day, random_scheme, rota_scheme, with_limits,
 }
-import ./drops { harmless_ways, most_through, standing }
-import ./ledger { Account, DayPlan, Turn }
-import ./one_turn { possible_turns }
-import ./planner
-import ./plans { plan_for }
-import ./samples { june, paddy, weather }
-import ./scheme { Day, Depth, Field, Scheme, Stage, Target, Volume }
+import ../drops { harmless_ways, most_through, standing }
+import ../ledger { Account, DayPlan, Turn }
+import ../one_turn { possible_turns }
+import ../planner
+import ../plans { plan_for }
+import ../samples { june, paddy, weather }
+import ../scheme { Day, Depth, Field, Scheme, Stage, Target, Volume }
 
 // How far the field ends from its range. If it should be flooded and has run dry, the losses that
 // it had no water for count too, since its crop went without.
@@ -270,6 +270,7 @@ fn uses_up_a_gate(scheme: Scheme, day: Day, turns: [Turn]) -> Bool {
     or day.gate_hours == 0
 }
 
+// This is tried on one planting, with no rain and exact depths. Other cases have only examples.
 fn expect_enough_stored(scheme: Scheme) {
   if not has_enough_for_all(scheme) { return }
   var was_short = false
@@ -410,6 +411,7 @@ fn meets_every_target(scheme: Scheme, turns: [List<Turn>]) -> Bool {
   misses_by(scheme, turns).all(day => day.sum() == 0)
 }
 
+// This is tried on one planting in up to eight dry days, with no miss before it.
 fn expect_flooded_for_the_days_after(seed: u64, has_limits: Bool = false) {
   var rng = random.new(seed)
   for _ in 0..50 {
@@ -454,6 +456,8 @@ fn is_no_worse(misses: [List<Volume>], others: [List<Volume>]) -> Bool {
   true
 }
 
+// This is tried on one planting with no rain, against plans that have the same misses on earlier
+// days, and keep harvested fields wet on the same nights.
 fn expect_spare_water_used(scheme: Scheme, at: Size) {
   last = scheme.days.size - 1
   ours = misses_by(scheme, planner.schedule(scheme))
