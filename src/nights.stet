@@ -1,7 +1,7 @@
 // Ends a day, and joins its layer to the next.
 //
-// What's left is carried overnight, along an arc to the next day's inlet that keeps it in the
-// field's range. So a day's needs can be met by changing earlier turns, as by filling a field
+// What a field has left is carried overnight, along an arc to the next day's inlet that keeps it in
+// the field's range. So a day's needs can be met by changing earlier turns, as by filling a field
 // before the canal closes, but never at the cost of an earlier day's target.
 part of planner
 
@@ -15,7 +15,7 @@ data Night {
   plot: Plot,
   evening: Volume,     // what the pool held, before the day's losses
   morning: NodeId,     // the next day's inlet
-  has_been_dry: Bool,  // even if it's been flooded since
+  has_been_dry: Bool,  // even if it's been flooded since. Only the layer's copy is kept up.
 }
 
 fn Night.carried_over(self) -> Volume { max(@evening - @plot.loss, 0) }

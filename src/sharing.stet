@@ -11,42 +11,47 @@ fn Planner.furthest_off(self, plots: [Plot], direction: Direction) -> Int {
   plots.map(plot => @millimetres_off(plot, direction)).max() else 0
 }
 
-fn Planner.too_shallow(self, plots: [Plot]) -> List<Plot> {
-  plots.filter(plot => @millimetres_off(plot, :fill) > 0)
+fn Planner.off_range(self, plots: [Plot], direction: Direction) -> List<Plot> {
+  plots.filter(plot => @network.gap(plot.goal(direction), direction) > 0)
 }
 
-fn Planner.too_deep(self, plots: [Plot]) -> List<Plot> {
-  plots.filter(plot => @millimetres_off(plot, :empty) > 0)
-}
+fn Planner.too_shallow(self, plots: [Plot]) -> List<Plot> { @off_range(plots, :fill) }
+fn Planner.too_deep(self, plots: [Plot]) -> List<Plot> { @off_range(plots, :empty) }
 
 // Brings the plots toward their ranges a millimetre at a time, always helping those that are
 // furthest off. So when there isn't enough water or room for all, they end up equally far off.
-// `partners_for` is given how many millimetres off each step is to leave them.
+// Each `step` reroutes toward its goals, which are so many millimetres off the plots' ranges.
 fn Planner.help_furthest_first(
   edit self,
-  search: Search,
+  direction: Direction,
   plots: [Plot],
-  partners_for: fn(Int) -> List<Goal>,
+  step: fn(edit Network, [Goal], Int),
 ) {
-  direction = search.direction
-  var waiting = plots.filter(plot => @millimetres_off(plot, direction) > 0)
+  var waiting = @off_range(plots, direction)
   var worst = @furthest_off(waiting, direction)
   while worst > 0 {
     decreases worst
 
-    goals = waiting.map(plot => plot.goal(direction, worst - 1))
-    @network.reroute(search, goals, partners_for(worst - 1))
+    step(edit @network, waiting.map(plot => plot.goal(direction, worst - 1)), worst - 1)
 
     // If a plot is still that far off, nothing more can reach it.
-    waiting = plots.filter(plot => 0 < @millimetres_off(plot, direction) < worst)
-    worst = @furthest_off(waiting, direction)
+    stuck = replace(edit worst, 0)
+    waiting.clear()
+    for plot in plots {
+      off = @millimetres_off(plot, direction)
+      if not (0 < off < stuck) { continue }
+      waiting.push(plot)
+      worst = max(worst, off)
+    }
   }
 }
 
 // Shares among the plots what the partners have to offer.
 fn Planner.share(edit self, search: Search, plots: [Plot], partners: [Goal]) {
-  off_range = plots.filter(plot => @millimetres_off(plot, search.direction) > 0)
-  @help_furthest_first(search, off_range, _ => copy partners)
+  needy = @off_range(plots, search.direction)
+  @help_furthest_first(search.direction, needy, (edit network, goals, _) => {
+    network.reroute(search, goals, partners)
+  })
 }
 
 // How far the plot may go for another's sake: to that level, but never past its `own` amount.
@@ -62,8 +67,9 @@ fn Plot.giving(self, direction: Direction, millimetres_off: Int, own: Volume) ->
 
 // Helps the plots that are furthest off at the cost of the others, which don't go past `kept`.
 fn Planner.level_off(edit self, search: Search, plots: [Plot], kept: [Volume]) {
-  @help_furthest_first(search, plots, millimetres_off => {
-    List.filled_by(plots.size, at => plots[at].giving(search.direction, millimetres_off, kept[at]))
+  @help_furthest_first(search.direction, plots, (edit network, goals, off) => {
+    givers = List.filled_by(plots.size, at => plots[at].giving(search.direction, off, kept[at]))
+    network.reroute(search, goals, givers)
   })
 }
 
@@ -105,6 +111,7 @@ fn Planner.meet_targets(edit self, plots: [Plot]) {
 // Lowers the `drained` plots toward their ranges, and takes none of the `plots` past its maximum.
 // Each outlet is only used for what the ones before it can't take.
 fn Planner.drain(edit self, drained: [Plot], plots: [Plot]) {
+  if @too_deep(drained).is_empty() { return }
   at_most = plots.map(plot => plot.goal(:empty))
 
   @share(@within_days(days_to_save_water, :empty), drained, [@less_watering()])

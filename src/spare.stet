@@ -32,7 +32,7 @@ fn Planner.idle_goals(self, goal_for: fn(Night) -> Goal?) -> List<Goal> {
   for layer in @layers {
     for at in layer.idle_fields {
       night = layer.nights[at]
-      if night.has_idle_loss() and goal_for(night) is some(goal) { goals.push(goal) }
+      if goal_for(night) is some(goal) and night.has_idle_loss() { goals.push(goal) }
     }
   }
 

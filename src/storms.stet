@@ -181,8 +181,10 @@ fn Planner.spare_bund(edit self, goal: Goal, room: [Goal]) {
 // Everywhere that a lowered field's water could end up.
 fn Planner.all_takers(self, room: [Goal]) -> List<Goal> {
   var takers = room + [@less_watering(), @more_draining()] + @idle_losses_given_up()
+  takers.reserve(@dry_nights.sum(fields => fields.size))
   for day, fields in @dry_nights {
-    for at in fields { takers.push(@layers[day].nights[at].losses_covered()) }
+    nights = @layers[day].nights
+    for at in fields { takers.push(nights[at].losses_covered()) }
   }
 
   takers
